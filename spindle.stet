@@ -1,4 +1,4 @@
-// What the driver reads from a spindle, in the units that the whole package uses.
+// The device that the driver runs, and the units that the whole package uses.
 
 pub module
 
@@ -18,3 +18,24 @@ pub const degree = 100
 pub const turn = 360 * degree
 
 pub data Sample { angle: Angle, torque: Torque }
+
+// In revolutions a minute.
+pub type Speed = Int where 1 <= it <= 10_000
+
+// In samples a second.
+pub type SampleRate = Int where 100 <= it <= 1_000_000
+
+pub type Command = forward(Speed) | backward(Speed) | brake
+
+// A spindle on a robot's arm. Provide this for your hardware, or use the simulator.
+pub port Spindle {
+  // Puts the socket on the bolt at this position, unless it's already there, and sets the angle to
+  // zero. Returns the rate at which `read` will deliver samples.
+  begin(position: Str) -> SampleRate
+
+  // Waits for the next sample. Returns none if it doesn't come, or if a sensor reports a fault.
+  read() -> Sample?
+
+  // The spindle follows a command until it's given another.
+  drive(command: Command)
+}

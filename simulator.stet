@@ -1,0 +1,145 @@
+// A simulated spindle, and the bolts that it turns.
+//
+// The motor has inertia and obeys a command one sample late, and the torque sensor is noisy. Each
+// bolt remembers how far it has been turned and stretched. This module works in degrees and newton
+// meters, as floats, and shares no arithmetic with the driver.
+
+pub module
+
+import random
+import ./spindle { Angle, Command, Sample, SampleRate, Spindle, Torque }
+
+// How fast the motor speeds up and brakes, in degrees a second squared. That's 600 rpm in 10 ms.
+const acceleration = 360_000.0
+
+// The degrees over which the curve rounds off as a bolt yields or a thread strips.
+const knee_width = 4.0
+
+// The defaults describe a sound M10 bolt in a hard joint.
+pub data Joint {
+  seats_at: F64 = 2880.0,  // degrees from the start of the thread
+  drag: F64 = 0.5,         // the torque while it runs free
+  stiffness: F64 = 1.0,    // newton meters for each degree after seating
+  strength: F64 = 65.0,    // the torque at which it yields
+  flaw: Flaw = :sound,
+}
+
+pub type Flaw =
+  | sound
+  | crosses(Size)  // The thread starts crossed this many times, and then starts true.
+  | strips(F64)    // The thread gives way at this torque, before the bolt can yield.
+  | burr(F64)      // Half a turn before seating, the torque rises by this much for a moment.
+  | no_thread      // The bolt spins freely, and never seats.
+
+// A bolt in its joint, as it really is, whatever the driver believes.
+pub type Bolt {
+  joint: Joint,
+  pub readonly depth: F64 = 0.0,  // degrees from the start of the thread
+  pub readonly deepest: F64 = 0.0,
+  pub readonly attempts: Size = 0,  // how often the driver has begun on it
+  back_outs: Size = 0,
+}
+
+// The degrees by which the bolt has been turned past its yield point.
+pub fn Bolt.stretch(self) -> F64 {
+  if @joint.flaw is :strips(_) | :no_thread { return 0.0 }
+  max(0.0, @deepest - @joint.knee(@joint.strength))
+}
+
+fn Joint.knee(self, torque: F64) -> F64 { @seats_at + (torque - @drag) / @stiffness }
+
+// The torque that it takes to turn the bolt at its present depth.
+fn Bolt.resistance(self) -> F64 {
+  joint = @joint
+  clamping = joint.clamping(@depth, joint.strength, 0.05)
+  joint.drag + match joint.flaw {
+    :sound => clamping
+    :crosses(times) if @back_outs < times => 0.02 * max(0.0, @depth - 90.0)
+    :crosses(_) => clamping
+    :strips(torque) => joint.clamping(@depth, torque, -0.4)
+    :burr(torque) =>
+      clamping + torque * max(0.0, 1.0 - (@depth + 180.0 - joint.seats_at).abs() / 5.0)
+    :no_thread => 0.0
+  }
+}
+
+// The torque that comes from clamping. It rises in a straight line up to `limit`, and goes on from
+// there with a slope that's `share_after` times as steep.
+fn Joint.clamping(self, depth: F64, limit: F64, share_after: F64) -> F64 {
+  into_knee = max(0.0, depth - @knee(limit) + knee_width / 2.0)
+  past_knee = if into_knee < knee_width {
+    into_knee * into_knee / (2.0 * knee_width)
+  } else {
+    into_knee - knee_width / 2.0
+  }
+
+  max(0.0, @stiffness * (depth - @seats_at - (1.0 - share_after) * past_knee))
+}
+
+// A bolt that's turned back past the start of its thread just clicks round there.
+fn Bolt.rotate(edit self, degrees: F64) {
+  if @depth > 0.0 and @depth + degrees <= 0.0 { @back_outs += 1 }
+  @depth = max(0.0, @depth + degrees)
+  @deepest = max(@deepest, @depth)
+}
+
+pub type Simulator {
+  pub readonly bolts: Map<Text, Bolt> = Map(),
+  pub readonly speed: F64 = 0.0,  // degrees a second
+  rate: SampleRate,
+  noise: F64,
+  rng: random.Rng,
+  position: Text = "",
+  angle: F64 = 0.0,
+  command: Command = :brake,
+  next_command: Command = :brake,
+}
+
+// `noise` is the torque sensor's standard deviation. The same seed always gives the same run.
+pub fn Simulator.new(seed: Int = 0, noise: F64 = 0.05, rate: SampleRate = 4000) -> Simulator {
+  Simulator { rate, noise, rng: random.new(seed) }
+}
+
+// Puts a new bolt at a position, in place of any that was there.
+pub fn Simulator.insert(edit self, position: Str, joint: Joint = Joint {}) {
+  @bolts[position] = Bolt { joint }
+}
+
+pub Simulator is Spindle {
+  fn begin(edit self, position: Str) -> SampleRate {
+    if @speed != 0.0 { panic("the socket was moved while the spindle was turning") }
+    @position = position
+    @angle = 0.0
+    if edit @bolts.get(position) is some(bolt) { bolt.attempts += 1 }
+    @rate
+  }
+
+  // There's no reading at a position that has no joint, or beyond a sensor's range.
+  fn read(edit self) -> Sample? {
+    edit bolt = try @bolts.get(@position)
+    seconds = 1.0 / F64(@rate)
+    most = acceleration * seconds
+    @speed += (target_speed(@command) - @speed).clamp(-most, most)
+    @command = @next_command
+    @angle += @speed * seconds
+    bolt.rotate(@speed * seconds)
+
+    // The spindle only feels the bolt while it turns it.
+    direction = if @speed > 0.0 { 1.0 } else if @speed < 0.0 { -1.0 } else { 0.0 }
+    torque = direction * bolt.resistance() + @noise * @rng.normal()
+    Sample {
+      angle: try Angle.of(try (@angle * 100.0).round().to_int()),
+      torque: try Torque.of(try (torque * 1000.0).round().to_int()),
+    }
+  }
+
+  fn drive(edit self, command: Command) { @next_command = command }
+}
+
+fn target_speed(command: Command) -> F64 {
+  match command {
+    :forward(rpm) => 6.0 * F64(rpm)
+    :backward(rpm) => -6.0 * F64(rpm)
+    :brake => 0.0
+  }
+}
