@@ -1,0 +1,103 @@
+// What was measured in one attempt on a bolt, and the verdict on it.
+import ../spindle { Sample, Torque }
+import ./recipe { Recipe }
+
+pub table Fault | meaning: Str {
+  torque_low    | "the bolt yielded below the recipe's torque"
+  torque_high   | "the torque went above the recipe's"
+  angle_low     | "the bolt yielded too soon after seating"
+  angle_high    | "the bolt turned too far after seating"
+  crossed       | "the thread bound before the bolt seated"
+  stripped      | "the torque fell away after the bolt seated"
+  never_seated  | "the bolt is missing, or its hole has no thread left"
+  stuck         | "the bolt wouldn't turn back, and may be tight already"
+  timed_out     | "the attempt took too long"
+  bad_reading   | "a sample was lost, or its angle was impossible"
+  brake_failed  | "the spindle didn't stop in time"
+}
+
+pub type Verdict = passed | rejected(Fault)
+
+Verdict is Shown {
+  fn text(self) -> Text {
+    match self {
+      :passed => "passed"
+      :rejected(fault) => "{fault.name}: {fault.meaning}"
+    }
+  }
+}
+
+// Angles are the spindle's own, which are zero where the attempt began.
+pub data Measurements {
+  // Where the bolt began to turn forward.
+  started_at: i32 = 0,
+
+  // Where its head met the part, if it did.
+  seated_at: i32? = none,
+
+  // Where it began to stretch, if it was seen to.
+  yielded_at: i32? = none,
+
+  // The sample at the furthest angle that it reached, and the highest torque of any sample. Both
+  // include braking.
+  final: Sample = Sample { angle: 0, torque: 0 },
+  peak_torque: Torque = 0,
+}
+
+pub fn Measurements.angle_after_seating(self) -> Int? { @final.angle - Int(try @seated_at) }
+
+pub type Report {
+  pub readonly verdict: Verdict,
+  pub readonly recipe: Recipe,
+  pub readonly measured: Measurements,
+
+  // At most 64 points of torque against angle, from the start of the thread to the final sample.
+  pub readonly curve: List<Sample>,
+}
+  claim if @verdict is :passed { is_within(@measured, @recipe) and has_held(@measured) }
+
+pub spec fn is_within(measured: Measurements, recipe: Recipe) -> Bool {
+  recipe.torque.min <= measured.final.torque <= recipe.torque.max
+    and measured.peak_torque <= recipe.torque.max
+    and measured.seated_at is some(seat)
+    and recipe.angle.min <= measured.final.angle - seat <= recipe.angle.max
+}
+
+// The bolt yielded, and still carried three quarters of its highest torque at the end.
+pub spec fn has_held(measured: Measurements) -> Bool {
+  measured.yielded_at is not none and 4 * measured.final.torque >= 3 * measured.peak_torque
+}
+
+// Whether a torque is so far below an earlier one that the thread or the bolt must have given way.
+internal fn has_collapsed(torque: Torque, highest: Torque) -> Bool { 4 * torque < 3 * highest }
+
+// Judges an attempt once the spindle has stopped. `fault` is whatever cut it short, and is none if
+// it was stopped because the bolt had yielded.
+internal fn Report.new(
+  recipe: Recipe,
+  fault: Fault?,
+  measured: Measurements,
+  take curve: List<Sample>,
+) -> Report {
+  proved require fault is not none
+    or (measured.seated_at is not none and measured.yielded_at is not none)
+
+  claim (result.verdict is :passed)
+    == (fault is none and is_within(measured, recipe) and has_held(measured))
+  claim if fault is some(cause) { result.verdict == :rejected(cause) }
+  claim result.recipe == recipe and result.measured == measured and result.curve == old curve
+
+  found = fault else final_fault(recipe, measured)
+  verdict: Verdict = if found is some(cause) { :rejected(cause) } else { :passed }
+  Report { verdict, recipe, measured, curve }
+}
+
+fn final_fault(recipe: Recipe, measured: Measurements) -> Fault? {
+  angle = measured.angle_after_seating() else panic("a bolt can't yield before it seats")
+  if has_collapsed(measured.final.torque, measured.peak_torque) { return :stripped }
+  if max(measured.peak_torque, measured.final.torque) > recipe.torque.max { return :torque_high }
+  if measured.final.torque < recipe.torque.min { return :torque_low }
+  if angle > recipe.angle.max { return :angle_high }
+  if angle < recipe.angle.min { return :angle_low }
+  none
+}
