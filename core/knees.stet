@@ -1,0 +1,121 @@
+// Finds the two knees of a tightening curve in the sliding slope: seating, where the slope rises,
+// and yield, where it falls again.
+//
+// A knee only counts once the slope has stayed on its far side for a whole window, so that a burr
+// or a slip in the friction isn't taken for one.
+import ../spindle { Sample, Torque, degree }
+import ./fit { Fit, Slope, window_size }
+import ./recipe { Recipe }
+import ./report { has_collapsed }
+
+pub type Ending = yielded | stripped
+
+pub type Knees {
+  fit: Fit = Fit.new(),
+
+  // Whether the latest points show the bolt turning with no sign of a load.
+  pub readonly is_free: Bool = true,
+  pub readonly seated_at: i32? = none,
+
+  // Where the slope fell to the recipe's share of its steepest, unless it has recovered since.
+  pub readonly flattened_at: i32? = none,
+  pub readonly ending: Ending? = none,
+
+  // How many points in a row have been on the far side of the knee that comes next.
+  streak: Streak = 0,
+
+  // The torque that the bolt took while it last ran free.
+  drag: Torque = 0,
+
+  // These three are kept from seating on.
+  highest_torque: Torque = 0,
+  steepest: Slope = 0,
+  earlier_slope: Slope = 0,
+}
+  claim if @ending == :yielded { @seated_at is not none and @flattened_at is not none }
+
+type Streak = Int where 0 <= it <= window_size
+
+pub fn Knees.new() -> Knees {
+  claim result.seated_at is none and result.ending is none
+
+  Knees {}
+}
+
+// Whether the slope is that of a bolt that's clamping.
+pub fn Knees.is_steep(self, recipe: Recipe) -> Bool {
+  @fit.slope() is some(slope) and slope >= recipe.seating_slope
+}
+
+// Takes the next point. Once there's an ending, further points are ignored.
+pub fn Knees.add(edit self, point: Sample, recipe: Recipe) {
+  proved require recipe.seating_slope > 0
+
+  claim if old @seated_at is not none { @seated_at == old @seated_at }
+  claim never panics
+
+  if @ending is not none { return }
+  @fit.add(point)
+  slope = @fit.slope() else return
+  if @seated_at is none {
+    @watch_for_seating(point, slope, recipe)
+  } else {
+    @watch_for_yield(point, slope, recipe)
+  }
+}
+
+fn Knees.watch_for_seating(edit self, point: Sample, slope: Slope, recipe: Recipe) {
+  proved require recipe.seating_slope > 0 and @ending is none
+
+  is_steep = slope >= recipe.seating_slope
+  is_loaded = point.torque > recipe.free_torque
+  @is_free = not is_steep and not is_loaded
+  @streak = if is_steep { min(@streak + 1, window_size) } else { 0 }
+
+  // The oldest point comes before any rise that the slope hasn't shown yet.
+  if @is_free { @drag = min(@fit.oldest().torque, recipe.free_torque) }
+  if @streak < window_size or not is_loaded { return }
+
+  // The whole window is now on the straight part of the curve. Following that line back down to
+  // the drag gives the seating angle, however late it was noticed.
+  center = @fit.center()
+  @seated_at = i32(center.angle - (center.torque - @drag) * degree / slope)
+  @highest_torque = point.torque
+  @steepest = slope
+  @streak = 0
+}
+
+fn Knees.watch_for_yield(edit self, point: Sample, slope: Slope, recipe: Recipe) {
+  proved require @seated_at is not none and @ending is none
+
+  @highest_torque = max(@highest_torque, point.torque)
+  @steepest = max(@steepest, slope)
+  if has_collapsed(point.torque, @highest_torque) {
+    @ending = :stripped
+    return
+  }
+
+  if i128(slope) * 100 > i128(@steepest) * recipe.yield_percent {
+    @flattened_at = none
+    @streak = 0
+    return
+  }
+
+  if @flattened_at is none { @flattened_at = i32(@fit.center().angle) }
+  @streak = min(@streak + 1, window_size)
+  if @streak == window_size {
+    @ending = ending_for(slope, @earlier_slope, @steepest)
+    @streak = window_size / 2
+  }
+
+  if @streak == window_size / 2 { @earlier_slope = slope }
+}
+
+// A stripping thread flattens the curve at first, just as yield does. But its slope goes on down
+// through zero, while a yielding bolt's settles. Returns none if it's too soon to tell, since the
+// slope is still moving from what it was half a window earlier.
+fn ending_for(slope: Slope, earlier_slope: Slope, steepest: Slope) -> Ending? {
+  margin = steepest / 20
+  if slope < -margin { return :stripped }
+  if (i128(earlier_slope) - slope).abs() <= margin { :yielded } else { none }
+}

@@ -1,0 +1,58 @@
+import ./samples { m10 }
+
+// Feeds in a point for each quarter of a degree, along straight lines between the corners. A corner
+// is an angle in degrees and a torque in newton meters.
+fn follow(corners: [(Int, Int)]) -> Knees {
+  var knees = Knees.new()
+  for i in 1..corners.size {
+    (from_angle, from_torque) = corners[i - 1]
+    (to_angle, to_torque) = corners[i]
+    steps = 4 * (to_angle - from_angle)
+    for step in 0..steps {
+      torque = 1000 * from_torque + 1000 * (to_torque - from_torque) * step / steps
+      knees.add(Sample { angle: 100 * from_angle + 25 * step, torque }, m10)
+    }
+  }
+
+  knees
+}
+
+test "seating is placed where the rise began, whatever the drag and the stiffness" {
+  drag = each(0, 2)
+  knees = follow([(0, drag), (100, drag), (140, drag + each(10, 40, 200))])
+
+  // A slope of 250 can be rounded down to 249, which moves a seat that's 10° back by 0.04°.
+  expect knees.seated_at is some(seat) and (seat - 10_000).abs() <= 4
+  expect knees.ending is none and not knees.is_free
+}
+
+test "a short bump isn't seating" {
+  knees = follow([(0, 1), (100, 1), (101, 5), (102, 1), (200, 1)])
+  expect knees.seated_at is none and knees.is_free
+}
+
+test "a gentle rise isn't seating, but it isn't free running" {
+  knees = follow([(0, 1), (100, 1), (300, 20)])
+  expect knees.seated_at is none and not knees.is_free
+}
+
+test "yield is placed at the knee, and is sure within 7 degrees" {
+  knees = follow([(0, 1), (100, 1), (160, 61), (167, 61)])
+  expect knees.ending == :yielded
+  expect knees.flattened_at is some(knee) and (knee - 16_000).abs() <= 25
+}
+
+test "a slip in the friction is neither yield nor stripping" {
+  slip = each(1..=9)
+  knees = follow([(0, 1), (100, 1), (140, 41), (141, 41 - slip), (161, 61 - slip)])
+  expect knees.ending is none and knees.flattened_at is none
+}
+
+test "a curve that rounds off and falls is stripped" {
+  corners = [(0, 1), (100, 1), (160, 61), (164, 63), (168, 64), (172, 64), (176, 63), (190, 55)]
+  expect follow(corners).ending == :stripped
+}
+
+test "a bolt that snaps isn't taken to have yielded" {
+  expect follow([(0, 1), (100, 1), (160, 61), (161, 0), (200, 0)]).ending == :stripped
+}
