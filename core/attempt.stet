@@ -1,0 +1,243 @@
+// One attempt on a bolt, as a state machine that takes each sample and returns the next command.
+//
+// It uses no port and no heap, and has no loop, so every sample takes about the same time.
+import cost
+import ../spindle { Angle, Command, Sample, SampleRate, Torque }
+import ./averager { Averager, max_samples }
+import ./curve { Recorder, max_curve_size }
+import ./knees { Knees }
+import ./recipe { Recipe, TimeLimit }
+import ./report { Fault, Measurements, Report }
+import ./standstill { Standstill, encoder_jitter, samples_to_rest }
+
+// While the bolt runs free, the curve is offered one point in this many, which leaves most of its
+// room for the tightening.
+const free_running_stride = 64
+
+// Backing and starting are the two halves of finding the thread.
+pub type Stage = backing | starting | running_down | tightening | braking | stopped
+
+type SampleCount = Int where 0 <= it <= max_samples
+
+pub type Attempt {
+  pub readonly recipe: Recipe,
+  pub readonly stage: Stage = :backing,
+
+  // Why the brake went on, unless that was for yield.
+  pub readonly fault: Fault? = none,
+
+  // What's left of the recipe's two time limits.
+  turning_samples: SampleCount,
+  braking_samples: SampleCount,
+
+  // No working encoder moves further than this from one sample to the next.
+  max_jump: Int,
+  last_angle: Angle = 0,
+
+  started_at: Angle = 0,
+  pub readonly final: Sample = Sample { angle: 0, torque: 0 },
+  pub readonly peak_torque: Torque = 0,
+
+  averager: Averager = Averager.new(0),
+  pub readonly knees: Knees = Knees.new(),
+  recorder: Recorder = Recorder.new(),
+  recorded_at: Angle = 0,
+  standstill: Standstill,
+}
+  claim @recipe.seating_slope > 0
+  claim if is_turning(@stage) { @fault is none }
+  claim @averager.count + @turning_samples <= max_samples
+  claim @recorder.offered + @turning_samples <= max_samples
+  claim is_turning(@stage) or @fault is not none or @knees.ending == :yielded
+
+pub fn is_turning(stage: Stage) -> Bool { stage is not (:braking | :stopped) }
+
+pub fn Attempt.new(recipe: Recipe, rate: SampleRate) -> Attempt {
+  proved require recipe.problem() is none
+
+  claim result.recipe == recipe and result.stage is :backing
+
+  // One rpm is 600 hundredths of a degree a second. Allow for twice the speed that was asked for.
+  top_speed = max(recipe.rundown_speed, max(recipe.finding_speed, recipe.tightening_speed))
+  Attempt {
+    recipe,
+    turning_samples: samples_in(recipe.time_limit, rate),
+    braking_samples: samples_in(recipe.braking_limit, rate) + samples_to_rest(rate),
+    max_jump: 2 * 600 * top_speed / rate + encoder_jitter,
+    standstill: Standstill.new(rate),
+  }
+}
+
+fn samples_in(time: TimeLimit, rate: SampleRate) -> Int {
+  (time.micros() * rate).ceil_div(1_000_000)
+}
+
+// No attempt takes more samples than this before it has stopped.
+pub spec fn Attempt.samples_left(self) -> Int {
+  @turning_samples + @braking_samples + match @stage {
+    :stopped => 0
+    :braking => 1
+    else => 2
+  }
+}
+
+// Takes the next sample, or none if it was lost, and returns what the spindle should do now.
+pub fn Attempt.step(edit self, reading: Sample?) -> Command {
+  proved require @stage is not :stopped
+
+  // The brake goes on at the first sample that's lost or over a limit, and then stays on.
+  claim (result is :brake) == not is_turning(@stage)
+  claim if not is_turning(old @stage) or reading is none { result is :brake }
+  claim if reading is some(sample) and sample.torque > @recipe.torque.max { result is :brake }
+  claim if reading is some(sample) and @knees.seated_at is some(seat) {
+    sample.angle - seat <= @recipe.angle.max or result is :brake
+  }
+
+  claim if @knees.ending is not none { result is :brake }
+
+  // A fault is never forgotten, and every sample counts toward the verdict, even under the brake.
+  claim if old @fault is not none or reading is none { @fault is not none }
+  claim if reading is some(sample) {
+    @peak_torque == max(old @peak_torque, sample.torque)
+      and @final
+        == if old @stage is :backing or sample.angle > old @final.angle {
+          sample
+        } else {
+          old @final
+        }
+  } else {
+    @peak_torque == old @peak_torque and @final == old @final
+  }
+
+  claim @recipe == old @recipe and @samples_left() < (old self).samples_left()
+  claim never panics
+  claim never allocates
+  claim cost.steps() <= 100
+
+  is_believable = reading is some(sample) and (sample.angle - @last_angle).abs() <= @max_jump
+  if reading is some(sample) { @measure(sample) }
+  believed = if is_believable { reading } else { none }
+  if is_turning(@stage) { @turn(believed) } else { @wait_for_rest(believed) }
+  @command()
+}
+
+fn Attempt.measure(edit self, sample: Sample) {
+  @last_angle = sample.angle
+  @peak_torque = max(@peak_torque, sample.torque)
+  if @stage is :backing or sample.angle > @final.angle { @final = sample }
+}
+
+fn Attempt.turn(edit self, reading: Sample?) {
+  proved require is_turning(@stage)
+
+  sample = reading else return @brake_for(:bad_reading)
+  if @turning_samples == 0 { return @brake_for(:timed_out) }
+  @follow(sample)
+  if @fault_at(sample) is some(fault) { return @brake_for(fault) }
+
+  travel = sample.angle - @started_at
+  if @knees.ending == :yielded {
+    @stage = :braking
+  } else if @knees.seated_at is not none {
+    @stage = :tightening
+  } else if @stage is :starting and travel >= @recipe.start_angle {
+    @stage = :running_down
+  } else if @stage is :backing and sample.angle <= -@recipe.back_angle {
+    @stage = :starting
+    @started_at = sample.angle
+    @recorded_at = sample.angle
+    @averager = Averager.new(sample.angle)
+  }
+}
+
+fn Attempt.brake_for(edit self, fault: Fault) {
+  @fault = fault
+  @stage = :braking
+}
+
+// Spends one sample of the time limit. If the bolt is going forward, this also passes the sample
+// through the averager to the slope and the curve.
+fn Attempt.follow(edit self, sample: Sample) {
+  proved require is_turning(@stage) and @turning_samples > 0
+
+  @turning_samples -= 1
+  if @stage is :backing { return }
+  point = @averager.add(sample, @recipe.point_spacing) else return
+  @knees.add(point, @recipe)
+
+  is_due = point.angle - @recorded_at >= free_running_stride * @recipe.point_spacing
+  if is_due or not @knees.is_free or @recorder.offered == 0 {
+    @recorder.offer(point)
+    @recorded_at = point.angle
+  }
+}
+
+// Limits are tested on each raw sample, since a jammed spindle makes no points.
+fn Attempt.fault_at(self, sample: Sample) -> Fault? {
+  if @stage is :backing and sample.torque.abs() > @recipe.free_torque { return :stuck }
+  if @knees.ending == :stripped { return :stripped }
+  if @knees.seated_at is some(seat) {
+    if sample.angle - Int(seat) > @recipe.angle.max { return :angle_high }
+  } else if @stage is not :backing and @rundown_fault(sample) is some(fault) {
+    return fault
+  }
+
+  if sample.torque > @recipe.torque.max { :torque_high } else { none }
+}
+
+// A crossed thread takes torque before the bolt could have seated, or takes a great deal without
+// the steep slope of a bolt that's clamping.
+fn Attempt.rundown_fault(self, sample: Sample) -> Fault? {
+  travel = sample.angle - @started_at
+  is_loaded = sample.torque > @recipe.free_torque
+  if is_loaded and travel < @recipe.rundown.min { return :crossed }
+  if sample.torque <= @recipe.safe_torque and travel <= @recipe.rundown.max { return none }
+
+  // A bolt that seats at the very end of the rundown needs a few more degrees to show it.
+  if @knees.is_steep(@recipe) { none } else if is_loaded { :crossed } else { :never_seated }
+}
+
+// A spindle's fault takes the place of a bolt's, since the measurements can no longer be trusted.
+fn Attempt.wait_for_rest(edit self, reading: Sample?) {
+  proved require @stage is :braking
+
+  if reading is none { @fault = :bad_reading }
+  if reading is some(sample) and @standstill.observe(sample.angle) {
+    @stage = :stopped
+  } else if @braking_samples > 0 {
+    @braking_samples -= 1
+  } else {
+    if reading is not none { @fault = :brake_failed }
+    @stage = :stopped
+  }
+}
+
+fn Attempt.command(self) -> Command {
+  match @stage {
+    :backing => :backward(@recipe.finding_speed)
+    :starting => :forward(@recipe.finding_speed)
+    :running_down if @knees.is_free => :forward(@recipe.rundown_speed)
+    :running_down | :tightening => :forward(@recipe.tightening_speed)
+    :braking | :stopped => :brake
+  }
+}
+
+pub fn Attempt.report(self) -> Report {
+  proved require @stage is :stopped
+
+  claim result.recipe == @recipe and result.curve.size <= max_curve_size
+  claim result.measured.final == @final and result.measured.peak_torque == @peak_torque
+  claim result.measured.seated_at == @knees.seated_at
+  claim (result.measured.yielded_at is not none) == (@knees.ending == :yielded)
+  claim if @fault is some(fault) { result.verdict == :rejected(fault) }
+
+  measured = Measurements {
+    started_at: i32(@started_at),
+    seated_at: @knees.seated_at,
+    yielded_at: if @knees.ending == :yielded { @knees.flattened_at } else { none },
+    final: @final,
+    peak_torque: @peak_torque,
+  }
+
+  Report.new(@recipe, @fault, measured, @recorder.curve(@final))
+}

@@ -1,0 +1,83 @@
+import ../simulator { Bolt, Joint, Simulator }
+import ../spindle { Spindle }
+import ./recipe { AngleRange }
+import ./samples { m10 }
+
+data Run { report: Report, bolt: Bolt, stages: List<Stage> }
+
+fn run(joint: Joint, recipe: Recipe = m10, seed: Int = 0, rate: SampleRate = 4000) -> Run {
+  var simulator = Simulator.new(seed, rate: rate), stages = List<Stage>()
+  simulator.insert("a", joint)
+  report = with Spindle = edit simulator {
+    var attempt = Attempt.new(recipe, Spindle.begin("a"))
+    while attempt.stage is not :stopped {
+      Spindle.drive(attempt.step(Spindle.read()))
+      if stages.last() != attempt.stage { stages.push(attempt.stage) }
+    }
+
+    attempt.report()
+  }
+
+  expect simulator.speed == 0.0
+  Run { report, bolt: simulator.bolts.get("a") else panic("no bolt"), stages }
+}
+
+test "a sound bolt goes through every stage, and stops just after it yields" {
+  joint = Joint { stiffness: each(0.75, 1.0, 1.25), drag: each(0.2, 2.0) }
+  Run { report, bolt, stages } = run(joint, seed: each(0..3), rate: each(2000, 4000, 10_000))
+  expect report.verdict == :passed
+  expect stages == Stage.all
+  expect 2.0 < bolt.stretch() < 10.0
+
+  // Both knees are placed to within a degree or two of where they really are.
+  measured = report.measured
+  knee = (joint.strength - joint.drag) / joint.stiffness
+  expect measured.seated_at is some(seat) and (seat - measured.started_at - 288_000).abs() < 150
+  expect measured.seated_at is some(seat)
+    and measured.yielded_at is some(yield)
+    and (F64(yield - seat) / 100.0 - knee).abs() < 1.0
+}
+
+fn fault_of(joint: Joint) -> Fault? {
+  if run(joint).report.verdict is :rejected(fault) { fault } else { none }
+}
+
+test fault_of {
+  Joint { seats_at: 2521.0 }    => none
+  Joint { seats_at: 3235.0 }    => none
+  Joint { flaw: :burr(4.0) }    => none
+  Joint { flaw: :crosses(1) }   => :crossed
+  Joint { seats_at: 2500.0 }    => :crossed
+  Joint { stiffness: 0.1 }      => :crossed
+  Joint { flaw: :strips(15.0) } => :stripped
+  Joint { flaw: :strips(40.0) } => :stripped
+  Joint { flaw: :strips(62.0) } => :stripped
+  Joint { flaw: :no_thread }    => :never_seated
+  Joint { seats_at: 3250.0 }    => :never_seated
+  Joint { drag: 4.0 }           => :stuck
+  Joint { strength: 50.0 }      => :torque_low
+  Joint { strength: 90.0 }      => :torque_high
+  Joint { stiffness: 1.8 }      => :angle_low
+  Joint { stiffness: 0.5 }      => :angle_high
+}
+
+test "a crossed thread is stopped before it's ruined" {
+  expect run(Joint { flaw: :crosses(1) }).report.measured.peak_torque < 3300
+}
+
+test "a bolt that would have passed is rejected for what braking adds" {
+  unlimited = run(Joint {}).report.measured.angle_after_seating() else panic("not seated")
+  recipe = Recipe { ..m10, angle: AngleRange { min: 5000, max: Angle(unlimited - 1) } }
+  report = run(Joint {}, recipe).report
+  expect report.measured.yielded_at is not none
+  expect report.verdict == :rejected(:angle_high)
+}
+
+test "the curve is short, in order, and shows both the rundown and the tightening" {
+  report = run(Joint {}).report
+  curve = report.curve
+  expect 32 <= curve.size <= 64 and curve.map(point => point.angle).is_sorted()
+  expect curve[0].angle - report.measured.started_at < 100 and curve.last() == report.measured.final
+  expect curve.count(point => point.torque < 1000) >= 10
+  expect curve.count(point => point.torque > 3000) >= 20
+}
