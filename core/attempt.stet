@@ -26,6 +26,10 @@ pub type Attempt {
   // Why the brake went on, unless that was for yield.
   pub readonly fault: Fault? = none,
 
+  // Backing ends at this angle, and may take no more than this torque.
+  back_to: Int,
+  back_torque: Torque,
+
   // What's left of the recipe's two time limits.
   turning_samples: SampleCount,
   braking_samples: SampleCount,
@@ -52,7 +56,8 @@ pub type Attempt {
 
 pub fn is_turning(stage: Stage) -> Bool { stage is not (:braking | :stopped) }
 
-pub fn Attempt.new(recipe: Recipe, rate: SampleRate) -> Attempt {
+// `crossed` is what the previous attempt measured, if this one has to back its bolt out first.
+pub fn Attempt.new(recipe: Recipe, rate: SampleRate, crossed: Measurements? = none) -> Attempt {
   proved require recipe.problem() is none
 
   claim result.recipe == recipe and result.stage is :backing
@@ -61,6 +66,8 @@ pub fn Attempt.new(recipe: Recipe, rate: SampleRate) -> Attempt {
   top_speed = max(recipe.rundown_speed, max(recipe.finding_speed, recipe.tightening_speed))
   Attempt {
     recipe,
+    back_to: -(recipe.back_angle + (crossed?.travel() else 0)),
+    back_torque: if crossed is none { recipe.free_torque } else { recipe.safe_torque },
     turning_samples: samples_in(recipe.time_limit, rate),
     braking_samples: samples_in(recipe.braking_limit, rate) + samples_to_rest(rate),
     max_jump: 2 * 600 * top_speed / rate + encoder_jitter,
@@ -142,7 +149,7 @@ fn Attempt.turn(edit self, reading: Sample?) {
     @stage = :tightening
   } else if @stage is :starting and travel >= @recipe.start_angle {
     @stage = :running_down
-  } else if @stage is :backing and sample.angle <= -@recipe.back_angle {
+  } else if @stage is :backing and sample.angle <= @back_to {
     @stage = :starting
     @started_at = sample.angle
     @recorded_at = sample.angle
@@ -174,7 +181,7 @@ fn Attempt.follow(edit self, sample: Sample) {
 
 // Limits are tested on each raw sample, since a jammed spindle makes no points.
 fn Attempt.fault_at(self, sample: Sample) -> Fault? {
-  if @stage is :backing and sample.torque.abs() > @recipe.free_torque { return :stuck }
+  if @stage is :backing and sample.torque.abs() > @back_torque { return :stuck }
   if @knees.ending == :stripped { return :stripped }
   if @knees.seated_at is some(seat) {
     if sample.angle - Int(seat) > @recipe.angle.max { return :angle_high }

@@ -1,4 +1,4 @@
-import ../simulator { Joint, Simulator }
+import ../simulator { Bolt, Joint, Simulator }
 import ../spindle { Command, Sample, SampleRate }
 import ./report { Verdict }
 import ./samples { m10 }
@@ -50,7 +50,7 @@ fn outcome(trouble: Trouble, from: Int = 1) -> Outcome {
   var simulator = Simulator.new(), troubled = Troubled { trouble, from }
   simulator.insert("a")
   report = with Spindle = take simulator {
-    with Spindle = edit troubled { run_attempt("a", m10) }
+    with Spindle = edit troubled { run_attempt("a", m10, none) }
   }
 
   braked_at = troubled.braked_at else panic("the spindle was left running")
@@ -94,4 +94,51 @@ test "a spindle that doesn't stop is reported after 250 ms, and 10 ms to see it 
   result = outcome(:dead_brake)
   expect result.verdict == :rejected(:brake_failed)
   expect result.samples - result.braked_at == 1041
+}
+
+// Returns each attempt's verdict, and the bolt as it was left.
+fn with_retries(joint: Joint, retries: u8 = 1) -> (List<Verdict>, Bolt) {
+  var simulator = Simulator.new()
+  simulator.insert("a", joint)
+  reports = with Spindle = edit simulator { run_bolt("a", Recipe { ..m10, retries }) }
+  (reports.map(report => report.verdict), simulator.bolts.get("a") else panic("no bolt"))
+}
+
+const crossed = Verdict.rejected(:crossed)
+
+test "a crossed thread is backed out and retried, as often as the recipe says" {
+  expect with_retries(Joint { flaw: :crosses(1) }).0 == [crossed, :passed]
+  expect with_retries(Joint { flaw: :crosses(1) }, 0).0 == [crossed]
+  expect with_retries(Joint { flaw: :crosses(2) }).0 == [crossed, crossed]
+  expect with_retries(Joint { flaw: :crosses(2) }, 5).0 == [crossed, crossed, :passed]
+}
+
+test "a bolt that has carried a load gets one attempt" {
+  joint = each(
+    Joint { strength: 50.0 },
+    Joint { strength: 74.0, stiffness: 2.0 },
+    Joint { stiffness: 0.1, strength: 20.0 },
+    Joint { flaw: :strips(15.0) },
+    // This one seats so early that it counts as crossed, and yields before the spindle can stop.
+    Joint { seats_at: 2000.0, stiffness: 5.0 },
+  )
+
+  (verdicts, bolt) = with_retries(joint, 5)
+  expect verdicts.size == 1 and verdicts[0] != :passed and bolt.attempts == 1
+}
+
+test "a crossed thread isn't retried if a sample was lost under the brake" {
+  var simulator = Simulator.new()
+  simulator.insert("a", Joint { flaw: :crosses(1) })
+  var clean = Troubled { trouble: :nothing, from: 1 }
+  _ = with Spindle = copy simulator {
+    with Spindle = edit clean { run_attempt("a", m10, none) }
+  }
+
+  from = (clean.braked_at else panic("no brake")) + 2
+  reports = with Spindle = take simulator {
+    with Spindle = (Troubled { trouble: :lost_sample, from }) { run_bolt("a", m10) }
+  }
+
+  expect reports.map(report => report.verdict) == [:rejected(:bad_reading)]
 }

@@ -44,6 +44,9 @@ pub data Recipe {
   // How long one attempt may turn for, and how long the spindle may then take to stop.
   time_limit: TimeLimit = 20s,
   braking_limit: TimeLimit = 250ms,
+
+  // How often a crossed thread is backed out and started again.
+  retries: u8 = 1,
 }
 
 pub table RecipeProblem | rule: Str {

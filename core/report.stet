@@ -44,6 +44,9 @@ pub data Measurements {
   peak_torque: Torque = 0,
 }
 
+// How far the bolt turned forward in all.
+pub fn Measurements.travel(self) -> Int { @final.angle - Int(@started_at) }
+
 pub fn Measurements.angle_after_seating(self) -> Int? { @final.angle - Int(try @seated_at) }
 
 pub type Report {
@@ -100,4 +103,23 @@ fn final_fault(recipe: Recipe, measured: Measurements) -> Fault? {
   if angle > recipe.angle.max { return :angle_high }
   if angle < recipe.angle.min { return :angle_low }
   none
+}
+
+// Whether the driver may back the bolt out and try again by itself. Yield shows a few degrees late,
+// so it's not enough that none was seen: the bolt must never have carried a load.
+pub fn Report.may_retry(self) -> Bool {
+  claim if result { is_unstretched(self) }
+
+  @verdict == :rejected(:crossed)
+    and @measured.seated_at is none
+    and @measured.yielded_at is none
+    and @measured.peak_torque <= @recipe.safe_torque
+    and @measured.travel() < @recipe.rundown.min
+}
+
+// The bolt wasn't seen to yield, and can't have done so unseen.
+pub spec fn is_unstretched(report: Report) -> Bool {
+  report.measured.yielded_at is none
+    and report.measured.seated_at is none
+    and report.measured.peak_torque <= report.recipe.safe_torque
 }
