@@ -229,10 +229,11 @@ fn Attempt.command(self) -> Command {
   }
 }
 
-pub fn Attempt.report(self) -> Report {
+pub fn Attempt.report(self, position: Str) -> Report {
   proved require @stage is :stopped
 
-  claim result.recipe == @recipe and result.curve.size <= max_curve_size
+  claim result.position == position and result.recipe == @recipe
+  claim result.curve.size <= max_curve_size
   claim result.measured.final == @final and result.measured.peak_torque == @peak_torque
   claim result.measured.seated_at == @knees.seated_at
   claim (result.measured.yielded_at is not none) == (@knees.ending == :yielded)
@@ -246,5 +247,5 @@ pub fn Attempt.report(self) -> Report {
     peak_torque: @peak_torque,
   }
 
-  Report.new(@recipe, @fault, measured, @recorder.curve(@final))
+  Report.new(position, @recipe, @fault, measured, @recorder.curve(@final))
 }

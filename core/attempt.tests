@@ -15,7 +15,7 @@ fn run(joint: Joint, recipe: Recipe = m10, seed: Int = 0, rate: SampleRate = 400
       if stages.last() != attempt.stage { stages.push(attempt.stage) }
     }
 
-    attempt.report()
+    attempt.report("a")
   }
 
   expect simulator.speed == 0.0

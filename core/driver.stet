@@ -23,11 +23,13 @@ pub fn run_bolt(position: Str, recipe: Recipe) -> List<Report> {
 
   claim before Spindle.begin(place) { place == position }
   claim 1 <= result.size <= Int(recipe.retries) + 1
-  claim last run_attempt returned latest and result.last() == latest and latest.recipe == recipe
+  claim last run_attempt returned latest and result.last() == latest
+  claim every report in result { report.position == position and report.recipe == recipe }
 
   var reports = List<Report>(), crossed: Measurements? = none
   loop {
     invariant reports.size <= recipe.retries
+    invariant every report in reports { report.position == position and report.recipe == recipe }
     invariant stayed_under(recipe.safe_torque)
     invariant every run_attempt returned earlier { is_unstretched(earlier) }
 
@@ -49,7 +51,7 @@ fn run_attempt(position: Str, recipe: Recipe, crossed: Measurements?) -> Report 
 
   // A pass rests on what the spindle read at this position, and on this recipe.
   claim Spindle.begin.calls.size == 1 and Spindle.begin(position) called
-  claim result.recipe == recipe
+  claim result.position == position and result.recipe == recipe
   claim if result.verdict is :passed { stayed_under(recipe.torque.max) }
   claim if result.verdict is :passed { Spindle.read returned some(result.measured.final) }
 
@@ -82,5 +84,5 @@ fn run_attempt(position: Str, recipe: Recipe, crossed: Measurements?) -> Report 
     Spindle.drive(attempt.step(Spindle.read()))
   }
 
-  attempt.report()
+  attempt.report(position)
 }

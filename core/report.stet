@@ -50,6 +50,7 @@ pub fn Measurements.travel(self) -> Int { @final.angle - Int(@started_at) }
 pub fn Measurements.angle_after_seating(self) -> Int? { @final.angle - Int(try @seated_at) }
 
 pub type Report {
+  pub readonly position: Text,
   pub readonly verdict: Verdict,
   pub readonly recipe: Recipe,
   pub readonly measured: Measurements,
@@ -77,6 +78,7 @@ internal fn has_collapsed(torque: Torque, highest: Torque) -> Bool { 4 * torque 
 // Judges an attempt once the spindle has stopped. `fault` is whatever cut it short, and is none if
 // it was stopped because the bolt had yielded.
 internal fn Report.new(
+  position: Str,
   recipe: Recipe,
   fault: Fault?,
   measured: Measurements,
@@ -88,11 +90,12 @@ internal fn Report.new(
   claim (result.verdict is :passed)
     == (fault is none and is_within(measured, recipe) and has_held(measured))
   claim if fault is some(cause) { result.verdict == :rejected(cause) }
-  claim result.recipe == recipe and result.measured == measured and result.curve == old curve
+  claim result.position == position and result.recipe == recipe
+  claim result.measured == measured and result.curve == old curve
 
   found = fault else final_fault(recipe, measured)
   verdict: Verdict = if found is some(cause) { :rejected(cause) } else { :passed }
-  Report { verdict, recipe, measured, curve }
+  Report { position, verdict, recipe, measured, curve }
 }
 
 fn final_fault(recipe: Recipe, measured: Measurements) -> Fault? {

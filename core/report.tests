@@ -4,7 +4,7 @@ import ./samples { m10 }
 fn verdict_at(torque: Torque, peak_torque: Torque, angle: u16) -> Verdict {
   final = Sample { angle: 250_000 + Int(angle), torque }
   measured = Measurements { seated_at: 250_000, yielded_at: 254_000, final, peak_torque }
-  Report.new(m10, none, measured, []).verdict
+  Report.new("a", m10, none, measured, []).verdict
 }
 
 test verdict_at {
@@ -18,6 +18,6 @@ test verdict_at {
   55_499, 74_000, 7000   => :rejected(:stripped)
 }
 
-expect Report.new(m10, :crossed, Measurements {}, []).verdict == :rejected(:crossed)
+expect Report.new("a", m10, :crossed, Measurements {}, []).verdict == :rejected(:crossed)
 expect "{Verdict.passed}" == "passed"
 expect "{Verdict.rejected(:timed_out)}" == "timed_out: the attempt took too long"
