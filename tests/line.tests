@@ -1,0 +1,113 @@
+// Checks the driver's verdicts against what really happened to the simulated bolts, and a part
+// against a plain model.
+import random
+import wrench { Part, Position, Recipe, Status, AngleRange, TorqueRange }
+import ../core/samples { m10 }
+import ../simulator { Flaw, Joint, Simulator }
+import ../spindle { Spindle }
+
+fn between(edit rng: random.Rng, low: F64, high: F64) -> F64 { low + (high - low) * rng.float() }
+
+// Good and bad joints of every kind, on both sides of each of the recipe's limits.
+fn any_joint(edit rng: random.Rng) -> Joint {
+  strength = between(edit rng, 45.0, 85.0)
+  flaw: Flaw = match rng.below(8) {
+    0 => :crosses(Size(rng.between(1, 2)))
+    1 => :strips(between(edit rng, 5.0, strength))
+    2 => :burr(between(edit rng, 1.0, 10.0))
+    3 => :no_thread
+    else => :sound
+  }
+
+  Joint {
+    seats_at: between(edit rng, 2400.0, 3300.0),
+    drag: between(edit rng, 0.0, 2.5),
+    stiffness: between(edit rng, 0.5, 2.0),
+    strength,
+    flaw,
+  }
+}
+
+test "the verdict agrees with what happened to the bolt" (seed: Int) {
+  var rng = random.new(seed), simulator = Simulator.new(seed)
+  joint = any_joint(edit rng)
+  simulator.insert("a", joint)
+  var part = Part.new([Position { name: "a", recipe: m10 }])
+  verdict = with Spindle = edit simulator { part.fasten("a") }
+  bolt = simulator.bolts.get("a") else panic("no bolt")
+  expect simulator.speed == 0.0
+
+  // No bolt is pulled far past yield, and one that passes has yielded, within the recipe. The
+  // margins are for the sensor's noise, and for the little that a bolt hardens as it stretches.
+  expect bolt.stretch() < 12.0
+  if verdict is :passed {
+    expect bolt.stretch() > 0.0
+    expect 54.0 < joint.strength < 75.0
+    expect 49.0 < bolt.deepest - joint.seats_at < 101.0
+  }
+
+  to_yield = (joint.strength - joint.drag) / joint.stiffness
+  is_good = joint.flaw is :sound | :crosses(1)
+    and 2525.0 < joint.seats_at < 3230.0
+    and 55.5 < joint.strength < 73.5
+    and 48.0 < to_yield < 89.0
+  if is_good { expect verdict == :passed }
+}
+
+type Place = left | right
+type Step = fasten(Place) | put_good_bolt(Place) | put_weak_bolt(Place) | release
+type Steps = List<Step> where it.size <= 12
+
+// A short bolt at a low sample rate, to keep the runs quick.
+const short = Recipe {
+  ..m10,
+  rundown: AngleRange { min: 0, max: 9000 },
+  back_angle: 0,
+  start_angle: 0,
+  rundown_speed: 100,
+}
+
+test "a part agrees with a plain model" (steps: Steps) with Spindle = Simulator.new(rate: 1000) {
+  var part = Part.new(Place.all.map(place => Position { name: place.name, recipe: short }))
+  var statuses = [Status.waiting; 2], is_good = [true; 2], is_released = false
+  for place in Place.all { Spindle.insert(place.name, Joint { seats_at: 30.0 }) }
+
+  for step in steps {
+    match step {
+      :fasten(place) => {
+        at = Int(place)
+        if statuses[at] is :waiting {
+          expect (part.fasten(place.name) is :passed) == is_good[at]
+          statuses[at] = if is_good[at] { :passed } else { :rejected }
+        } else {
+          expect part.fasten(place.name) fails wrench.Refusal(_)
+        }
+      }
+      :put_good_bolt(place) | :put_weak_bolt(place) => if is_released {
+        expect part.replace_bolt(place.name) fails :already_released
+      } else {
+        at = Int(place)
+        is_good[at] = step is :put_good_bolt(_)
+        statuses[at] = :waiting
+        Spindle.insert(place.name, Joint {
+          seats_at: 30.0,
+          strength: if is_good[at] { 65.0 } else { 45.0 },
+        })
+
+        part.replace_bolt(place.name)
+      }
+      :release => {
+        is_released = statuses.all(status => status is :passed)
+        if is_released {
+          part.release()
+        } else {
+          expect part.release() fails wrench.Unfinished { .. }
+        }
+      }
+    }
+
+    expect part.is_released == is_released
+    expect part.records.map((_, record) => record.status) == statuses
+    expect Spindle.bolts.all((_, bolt) => bolt.attempts <= 1)
+  }
+}
