@@ -10,9 +10,11 @@ import ./recipe { Recipe, TimeLimit }
 import ./report { Fault, Measurements, Report }
 import ./standstill { Standstill, encoder_jitter, samples_to_rest }
 
-// While the bolt runs free, the curve is offered one point in this many, which leaves most of its
-// room for the tightening.
-const free_running_stride = 64
+// The curve is offered a point each time that the bolt has turned this many of the recipe's point
+// spacings. Going by angle keeps the knee at seating, which the spindle passes at full speed, and
+// the wide gap leaves most of the curve's room for the tightening.
+const free_gap = 256
+const loaded_gap = 4
 
 // Backing and starting are the two halves of finding the thread.
 pub type Stage = backing | starting | running_down | tightening | braking | stopped
@@ -172,8 +174,8 @@ fn Attempt.follow(edit self, sample: Sample) {
   point = @averager.add(sample, @recipe.point_spacing) else return
   @knees.add(point, @recipe)
 
-  is_due = point.angle - @recorded_at >= free_running_stride * @recipe.point_spacing
-  if is_due or not @knees.is_free or @recorder.offered == 0 {
+  gap = if @knees.is_free { free_gap } else { loaded_gap }
+  if point.angle - @recorded_at >= gap * @recipe.point_spacing or @recorder.offered == 0 {
     @recorder.offer(point)
     @recorded_at = point.angle
   }

@@ -80,4 +80,5 @@ test "the curve is short, in order, and shows both the rundown and the tightenin
   expect curve[0].angle - report.measured.started_at < 100 and curve.last() == report.measured.final
   expect curve.count(point => point.torque < 1000) >= 10
   expect curve.count(point => point.torque > 3000) >= 20
+  expect curve.count(point => 1000 < point.torque < 15_000) >= 3
 }
