@@ -80,3 +80,13 @@ test "a spindle's fault is recorded, and stops the caller" with Spindle = statio
   expect verdicts(part, "a") == [:rejected(:bad_reading)]
   expect part.fasten("a") fails :needs_new_bolt
 }
+
+expect "{ListError.listed_twice("a")}" == "position a is listed twice"
+
+expect "{ListError.bad_recipe("a", :negative_back_angle)}"
+  == "the recipe for a can't be used: back_angle can't be negative"
+
+expect "{Refusal.already_passed}" == "that bolt has already passed"
+
+expect "{SpindleFault { fault: :brake_failed }}"
+  == "the spindle needs attention: the spindle didn't stop in time"

@@ -1,12 +1,21 @@
 import ../simulator { Bolt, Joint, Simulator }
 import ../spindle { Spindle }
-import ./recipe { AngleRange }
+import ./recipe { AngleRange, TorqueRange }
+import ./report { Verdict }
 import ./samples { m10 }
 
 data Run { report: Report, bolt: Bolt, stages: List<Stage> }
 
-fn run(joint: Joint, recipe: Recipe = m10, seed: Int = 0, rate: SampleRate = 4000) -> Run {
-  var simulator = Simulator.new(seed, rate: rate), stages = List<Stage>()
+fn run(
+  joint: Joint,
+  recipe: Recipe = m10,
+  seed: Int = 0,
+  rate: SampleRate = 4000,
+  noise: F64 = 0.05,
+) -> Run {
+  require recipe.problem() is none
+
+  var simulator = Simulator.new(seed, noise, rate), stages = List<Stage>()
   simulator.insert("a", joint)
   report = with Spindle = edit simulator {
     var attempt = Attempt.new(recipe, Spindle.begin("a"))
@@ -81,4 +90,35 @@ test "the curve is short, in order, and shows both the rundown and the tightenin
   expect curve.count(point => point.torque < 1000) >= 10
   expect curve.count(point => point.torque > 3000) >= 20
   expect curve.count(point => 1000 < point.torque < 15_000) >= 3
+}
+
+test "a sensor that's ten times as noisy changes no verdict" {
+  (joint, verdict) = each(
+    (Joint {}, Verdict.passed),
+    (Joint { flaw: :crosses(1) }, Verdict.rejected(:crossed)),
+    (Joint { flaw: :strips(62.0) }, Verdict.rejected(:stripped)),
+  )
+
+  recipe = Recipe { ..m10, free_torque: 4000 }
+  expect run(joint, recipe, seed: each(0..20), noise: 0.5).report.verdict == verdict
+}
+
+test "a small bolt in a soft joint is stopped at yield" {
+  joint = Joint { drag: 0.1, stiffness: 0.02, strength: 12.0 }
+  recipe = Recipe {
+    ..m10,
+    torque: TorqueRange { min: 10_000, max: 14_000 },
+    angle: AngleRange { min: 50_000, max: 75_000 },
+    free_torque: 600,
+    safe_torque: 5000,
+    seating_slope: 4,
+    point_spacing: 240,
+    tightening_speed: 100,
+  }
+
+  Run { report, bolt, .. } = run(joint, recipe, seed: each(0..20))
+  expect report.verdict == :passed
+  expect 0.0 < bolt.stretch() < 75.0
+  expect report.measured.seated_at is some(seat)
+    and (seat - report.measured.started_at - 288_000).abs() < 500
 }
