@@ -143,6 +143,8 @@ pub fn Part.fasten(edit self, position: Str) -> Verdict fails Refusal | SpindleF
 
   claim @records.get(position)?.status != :waiting
 
+  claim run_bolt.calls.size <= 1
+  claim never uses Spindle except [run_bolt]
   claim before run_bolt(place, _) { place == position }
   claim if succeeds {
     (result is :passed) == (@records.get(position)?.status == :passed)

@@ -49,6 +49,14 @@ fn run_attempt(position: Str, recipe: Recipe, crossed: Measurements?) -> Report 
   claim last Spindle.drive(command) returned _ and command is :brake
   claim terminates
 
+  // Each sample goes to the state machine, and its answer goes to the spindle before the next one.
+  claim before Attempt.step(_, reading) { last Spindle.read returned latest and latest == reading }
+  claim before Spindle.drive(command) { last Attempt.step returned answer and answer == command }
+  claim before Spindle.read() {
+    Attempt.step.calls.size == Spindle.read.calls.size
+      and Spindle.drive.calls.size == Spindle.read.calls.size
+  }
+
   // A pass rests on what the spindle read at this position, and on this recipe.
   claim Spindle.begin.calls.size == 1 and Spindle.begin(position) called
   claim result.position == position and result.recipe == recipe
