@@ -1,5 +1,6 @@
 #!/bin/sh
-# Builds a separate program that imports the package, and whose spindle waits as a real one does.
+# Builds a separate program that imports the package, and whose spindle waits as a real one does: for
+# a timer, for a pipe or for files. The sound bolt has to pass in each way.
 set -eu
 package=$PWD
 station=$(mktemp -d)
@@ -11,6 +12,8 @@ stet add "$package" plant/wrench
 
 cat > src/main.stet <<'STET'
 import clock { Timer }
+import io
+import system { Fs }
 import plant/wrench { AngleRange, Part, Position, Recipe, TorqueRange }
 import plant/wrench/simulator { Simulator }
 import plant/wrench/spindle { Command, Sample, SampleRate, Spindle, degree, newton_meter, turn }
@@ -24,10 +27,26 @@ const m10 = Recipe {
   seating_slope: newton_meter / 5,
 }
 
-// Waits before each operation, and then passes it on to the simulator.
-type Waiting {}
+type Way = pause | pipe | files
 
-fn Waiting.wait(self) { _ = Timer.sleep(250us) }
+// Waits before each operation, and then passes it on to the simulator.
+type Waiting { way: Way }
+
+fn Waiting.wait(self) {
+  has_worked = match @way {
+    :pause => Timer.sleep(250us) is :woke
+    :pipe => echo() catch _ { false }
+    :files => Fs.write("register", "x") is :done and (io.read_text("register") catch _ { "" }) == "x"
+  }
+
+  if not has_worked { panic("the {@way} didn't work") }
+}
+
+// Standard output leads back to standard input.
+fn echo() -> Bool {
+  io.write_stdout("x\n")
+  io.read_stdin_line(10) is not none
+}
 
 Waiting is Spindle {
   fn begin(self, position: Str) -> SampleRate {
@@ -47,15 +66,22 @@ Waiting is Spindle {
 }
 
 fn main() {
+  [word] = Env.args() else panic("name one way to wait")
+  way = Way.all.first_where(each => word == each.name) else panic("there's no such way")
   var simulator = Simulator.new(), part = Part.new([Position { name: "a", recipe: m10 }])
   simulator.insert("a")
   with Spindle = take simulator {
-    with Spindle = (Waiting {}) { Log.line("{part.fasten("a")}") }
+    with Spindle = (Waiting { way }) { Log.line("{part.fasten("a")}") }
   }
 
   part.release()
 }
 STET
 
+# An importer owes the package's claims of its provider, so those mustn't rule out waiting either.
+stet prove
 stet build src/main.stet -o station
-./station
+./station pause
+./station files
+mkfifo pipe
+./station pipe <>pipe >pipe
