@@ -114,26 +114,31 @@ pub Simulator is Spindle {
     @rate
   }
 
-  // There's no reading at a position that has no joint, or beyond a sensor's range.
-  fn read(edit self) -> Sample? {
-    edit bolt = try @bolts.get(@position)
-    seconds = 1.0 / F64(@rate)
-    most = acceleration * seconds
-    @speed += (target_speed(@command) - @speed).clamp(-most, most)
-    @command = @next_command
-    @angle += @speed * seconds
-    bolt.rotate(@speed * seconds)
-
-    // The spindle only feels the bolt while it turns it.
-    direction = if @speed > 0.0 { 1.0 } else if @speed < 0.0 { -1.0 } else { 0.0 }
-    torque = direction * bolt.resistance() + @noise * @rng.normal()
-    Sample {
-      angle: try Angle.of(try (@angle * 100.0).round().to_int()),
-      torque: try Torque.of(try (torque * 1000.0).round().to_int()),
-    }
+  fn read(edit self) -> Spindle.read {
+    if @advance() is some(sample) { :ok(sample) } else { :failed }
   }
 
   fn drive(edit self, command: Command) { @next_command = command }
+}
+
+// Runs the motor until the next sample. There's none at a position that has no joint, or beyond a
+// sensor's range.
+fn Simulator.advance(edit self) -> Sample? {
+  edit bolt = try @bolts.get(@position)
+  seconds = 1.0 / F64(@rate)
+  most = acceleration * seconds
+  @speed += (target_speed(@command) - @speed).clamp(-most, most)
+  @command = @next_command
+  @angle += @speed * seconds
+  bolt.rotate(@speed * seconds)
+
+  // The spindle only feels the bolt while it turns it.
+  direction = if @speed > 0.0 { 1.0 } else if @speed < 0.0 { -1.0 } else { 0.0 }
+  torque = direction * bolt.resistance() + @noise * @rng.normal()
+  Sample {
+    angle: try Angle.of(try (@angle * 100.0).round().to_int()),
+    torque: try Torque.of(try (torque * 1000.0).round().to_int()),
+  }
 }
 
 fn target_speed(command: Command) -> F64 {

@@ -10,7 +10,7 @@ fn torque_at(degrees: Int, joint: Joint) -> Int {
     _ = Spindle.begin("a")
     Spindle.drive(:forward(100))
     loop {
-      sample = Spindle.read() else panic("no sample")
+      :ok(sample) = Spindle.read() else panic("no sample")
       if sample.angle >= degrees * 100 { return sample.torque / 1000 }
     }
   }
@@ -31,15 +31,15 @@ test "a fast spindle turns on for about 18 degrees under its brake" with Spindle
   expect Spindle.begin("a") == 4000
   Spindle.drive(:forward(600))
   for _ in 0..100 { _ = Spindle.read() }
-  before = Spindle.read() else panic("no sample")
+  :ok(before) = Spindle.read() else panic("no sample")
   Spindle.drive(:brake)
   for _ in 0..41 { _ = Spindle.read() }
-  after = Spindle.read() else panic("no sample")
+  :ok(after) = Spindle.read() else panic("no sample")
   expect Spindle.speed == 0.0
   expect 1800 <= after.angle - before.angle <= 1900
 }
 
 test "there's no reading where there's no joint" with Spindle = quiet(Joint {}) {
   _ = Spindle.begin("b")
-  expect Spindle.read() is none
+  expect Spindle.read() is :failed
 }

@@ -27,14 +27,17 @@ pub type SampleRate = Int where 100 <= it <= 1_000_000
 
 pub type Command = forward(Speed) | backward(Speed) | brake
 
+// How long the driver waits for a sample. That's ten samples at the lowest rate.
+pub const reply_limit = 100ms
+
 // A spindle on a robot's arm. Provide this for your hardware, or use the simulator.
 pub port Spindle {
   // Puts the socket on the bolt at this position, unless it's already there, and sets the angle to
   // zero. Returns the rate at which `read` will deliver samples.
   begin(position: Str) -> SampleRate
 
-  // Waits for the next sample. Returns none if it doesn't come, or if a sensor reports a fault.
-  read() -> Sample?
+  // Waits for the next sample. Returns `:failed` if it was lost, or if a sensor reports a fault.
+  read() within reply_limit -> ok(Sample) | failed
 
   // The spindle follows a command until it's given another.
   drive(command: Command)

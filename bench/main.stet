@@ -31,7 +31,7 @@ fn record() -> List<Sample> {
   with Spindle = take simulator {
     var attempt = Attempt.new(m10, Spindle.begin("a"))
     while attempt.stage is not :stopped {
-      sample = Spindle.read() else panic("the simulator lost a sample")
+      :ok(sample) = Spindle.read() else panic("the simulator lost a sample")
       samples.push(sample)
       Spindle.drive(attempt.step(sample))
     }

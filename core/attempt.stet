@@ -1,7 +1,7 @@
 // One attempt on a bolt, as a state machine that takes each sample and returns the next command.
 //
 // It uses no port and no heap, and has no loop, so every sample takes about the same time.
-import ../spindle { Angle, Command, Sample, SampleRate, Torque }
+import ../spindle { Angle, Command, Sample, SampleRate, Torque, reply_limit }
 import ./averager { Averager, max_samples }
 import ./curve { Recorder, max_curve_size }
 import ./knees { Knees }
@@ -34,6 +34,9 @@ pub type Attempt {
   // What's left of the recipe's two time limits.
   turning_samples: SampleCount,
   braking_samples: SampleCount,
+
+  // How many more operations may run out their time before the braking limit counts as spent.
+  late_waits: Size,
 
   // No working encoder moves further than this from one sample to the next.
   max_jump: Int,
@@ -71,6 +74,7 @@ pub fn Attempt.new(recipe: Recipe, rate: SampleRate, crossed: Measurements? = no
     back_torque: if crossed is none { recipe.free_torque } else { recipe.safe_torque },
     turning_samples: samples_in(recipe.time_limit, rate),
     braking_samples: samples_in(recipe.braking_limit, rate) + samples_to_rest(rate),
+    late_waits: recipe.braking_limit.micros().ceil_div(reply_limit.micros()),
     max_jump: 2 * 600 * top_speed / rate + encoder_jitter,
     standstill: Standstill.new(rate),
   }
@@ -127,6 +131,14 @@ pub fn Attempt.step(edit self, reading: Sample?) -> Command {
   believed = if is_believable { reading } else { none }
   if is_turning(@stage) { @turn(believed) } else { @wait_for_rest(believed) }
   @command()
+}
+
+// Counts an operation that ran out its time. The braking limit is otherwise counted in samples, and
+// a spindle that has gone silent would hold the caller for a whole wait on each of them.
+pub fn Attempt.count_late_wait(edit self) {
+  proved require not is_turning(@stage)
+
+  if @late_waits == 0 { @stage = :stopped } else { @late_waits -= 1 }
 }
 
 fn Attempt.measure(edit self, sample: Sample) {

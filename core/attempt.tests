@@ -20,7 +20,8 @@ fn run(
   report = with Spindle = edit simulator {
     var attempt = Attempt.new(recipe, Spindle.begin("a"))
     while attempt.stage is not :stopped {
-      Spindle.drive(attempt.step(Spindle.read()))
+      :ok(sample) = Spindle.read() else panic("no sample")
+      Spindle.drive(attempt.step(sample))
       if stages.last() != attempt.stage { stages.push(attempt.stage) }
     }
 

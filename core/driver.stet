@@ -6,7 +6,7 @@ import ./report { Measurements, Report, is_unstretched }
 
 // Whether every sample so far has arrived, and had no more torque than this.
 spec fn stayed_under(limit: Int) -> Bool {
-  every Spindle.read() returned reading { reading is some(sample) and sample.torque <= limit }
+  every Spindle.read() returned reading { reading is :ok(sample) and sample.torque <= limit }
 }
 
 // Tightens the bolt at a position, with any retries, and returns a report for each attempt.
@@ -47,10 +47,22 @@ fn run_attempt(position: Str, recipe: Recipe, crossed: Measurements?) -> Report 
   // The spindle is never driven after a sample that's lost or too high, and never left running.
   claim before Spindle.drive(command) { command is :brake or stayed_under(recipe.torque.max) }
   claim last Spindle.drive(command) returned _ and command is :brake
-  claim terminates
+
+  // Every attempt ends. It takes no more readings than fit in the recipe's two time limits and the
+  // 10 ms of rest, give or take their rounding.
+  claim before Spindle.read() {
+    last Spindle.begin returned rate
+      and Spindle.read.calls.size
+        <= (recipe.time_limit.micros() + recipe.braking_limit.micros() + 10_000) * rate / 1_000_000
+          + 4
+  }
 
   // Each sample goes to the state machine, and its answer goes to the spindle before the next one.
-  claim before Attempt.step(_, reading) { last Spindle.read returned latest and latest == reading }
+  claim before Attempt.step(_, reading) {
+    last Spindle.read returned latest
+      and if reading is some(sample) { latest == :ok(sample) } else { latest is not :ok(_) }
+  }
+
   claim before Spindle.drive(command) { last Attempt.step returned answer and answer == command }
   claim before Spindle.read() {
     Attempt.step.calls.size == Spindle.read.calls.size
@@ -61,24 +73,25 @@ fn run_attempt(position: Str, recipe: Recipe, crossed: Measurements?) -> Report 
   claim Spindle.begin.calls.size == 1 and Spindle.begin(position) called
   claim result.position == position and result.recipe == recipe
   claim if result.verdict is :passed { stayed_under(recipe.torque.max) }
-  claim if result.verdict is :passed { Spindle.read returned some(result.measured.final) }
+  claim if result.verdict is :passed { Spindle.read returned :ok(result.measured.final) }
 
   claim if result.verdict == :rejected(:crossed) { stayed_under(result.measured.peak_torque) }
 
   // No torque that was read is left out of the report.
   claim every Spindle.read() returned reading {
-    if reading is some(sample) { sample.torque <= result.measured.peak_torque }
+    if reading is :ok(sample) { sample.torque <= result.measured.peak_torque }
   }
 
   var attempt = Attempt.new(recipe, Spindle.begin(position), crossed)
+  spec allowed = attempt.samples_left()
   while attempt.stage is not :stopped {
-    decreases attempt.samples_left()
+    invariant Spindle.read.calls.size + attempt.samples_left() <= allowed
     invariant attempt.recipe == recipe
     invariant if is_turning(attempt.stage) { stayed_under(recipe.torque.max) }
     invariant is_turning(attempt.stage)
       or (last Spindle.drive(command) returned _ and command is :brake)
     invariant every Spindle.read() returned reading {
-      if reading is some(sample) {
+      if reading is :ok(sample) {
         sample.torque <= attempt.peak_torque
       } else {
         attempt.fault is some(:bad_reading | :brake_failed)
@@ -87,9 +100,17 @@ fn run_attempt(position: Str, recipe: Recipe, crossed: Measurements?) -> Report 
 
     invariant attempt.stage is :backing
       or attempt.fault is not none
-      or Spindle.read returned some(attempt.final)
+      or Spindle.read returned :ok(attempt.final)
 
-    Spindle.drive(attempt.step(Spindle.read()))
+    // A cancel loses a sample, and so puts the brake on. It mustn't end the wait for rest too.
+    reading = if is_turning(attempt.stage) {
+      Spindle.read()
+    } else {
+      as_cleanup(() => Spindle.read())
+    }
+
+    Spindle.drive(attempt.step(if reading is :ok(sample) { sample } else { none }))
+    if reading is :timed_out | :canceled | :cut_short(_) { attempt.count_late_wait() }
   }
 
   attempt.report(position)

@@ -10,25 +10,25 @@ type Troubled {
   trouble: Trouble,
   from: Int,
   samples: Int = 0,
-  held: Sample? = none,
+  held: Sample = Sample { angle: 0, torque: 0 },
   braked_at: Int? = none,
 }
 
 Troubled is Spindle {
   forward begin
 
-  fn read(edit self) -> Sample? {
+  fn read(edit self) -> Spindle.read {
     @samples += 1
-    sample = try Spindle.read()
+    :ok(sample) = Spindle.read() else return :failed
     if @samples <= @from { @held = sample }
-    if @samples < @from { return sample }
+    if @samples < @from { return :ok(sample) }
     match @trouble {
-      :lost_sample if @samples == @from => none
-      :dead_sensor => none
-      :encoder_jump => Sample { ..sample, angle: sample.angle + 500 }
-      :torque_spike if @samples == @from => Sample { ..sample, torque: 75_001 }
-      :jam => @held
-      else => sample
+      :lost_sample if @samples == @from => :failed
+      :dead_sensor => :failed
+      :encoder_jump => :ok(Sample { ..sample, angle: sample.angle + 500 })
+      :torque_spike if @samples == @from => :ok(Sample { ..sample, torque: 75_001 })
+      :jam => :ok(@held)
+      else => :ok(sample)
     }
   }
 

@@ -16,7 +16,7 @@ import io
 import system { Fs }
 import plant/wrench { AngleRange, Part, Position, Recipe, TorqueRange }
 import plant/wrench/simulator { Simulator }
-import plant/wrench/spindle { Command, Sample, SampleRate, Spindle, degree, newton_meter, turn }
+import plant/wrench/spindle { Command, SampleRate, Spindle, degree, newton_meter, turn }
 
 const m10 = Recipe {
   torque: TorqueRange { min: 55 * newton_meter, max: 75 * newton_meter },
@@ -54,7 +54,7 @@ Waiting is Spindle {
     Spindle.begin(position)
   }
 
-  fn read(self) -> Sample? {
+  fn read(self) -> Spindle.read {
     @wait()
     Spindle.read()
   }
