@@ -118,7 +118,10 @@ pub Simulator is Spindle {
     if @advance() is some(sample) { :ok(sample) } else { :failed }
   }
 
-  fn drive(edit self, command: Command) { @next_command = command }
+  fn drive(edit self, command: Command) -> Spindle.drive {
+    @next_command = command
+    :done
+  }
 }
 
 // Runs the motor until the next sample. There's none at a position that has no joint, or beyond a

@@ -8,7 +8,7 @@ fn quiet(joint: Joint) -> Simulator {
 fn torque_at(degrees: Int, joint: Joint) -> Int {
   with Spindle = quiet(joint) {
     _ = Spindle.begin("a")
-    Spindle.drive(:forward(100))
+    _ = Spindle.drive(:forward(100))
     loop {
       :ok(sample) = Spindle.read() else panic("no sample")
       if sample.angle >= degrees * 100 { return sample.torque / 1000 }
@@ -29,10 +29,10 @@ test torque_at {
 
 test "a fast spindle turns on for about 18 degrees under its brake" with Spindle = quiet(Joint {}) {
   expect Spindle.begin("a") == 4000
-  Spindle.drive(:forward(600))
+  _ = Spindle.drive(:forward(600))
   for _ in 0..100 { _ = Spindle.read() }
   :ok(before) = Spindle.read() else panic("no sample")
-  Spindle.drive(:brake)
+  _ = Spindle.drive(:brake)
   for _ in 0..41 { _ = Spindle.read() }
   :ok(after) = Spindle.read() else panic("no sample")
   expect Spindle.speed == 0.0

@@ -27,7 +27,8 @@ pub type SampleRate = Int where 100 <= it <= 1_000_000
 
 pub type Command = forward(Speed) | backward(Speed) | brake
 
-// How long the driver waits for a sample. That's ten samples at the lowest rate.
+// How long the driver waits for a sample, or for a command to be taken. That's ten samples at the
+// lowest rate.
 pub const reply_limit = 100ms
 
 // A spindle on a robot's arm. Provide this for your hardware, or use the simulator.
@@ -39,6 +40,7 @@ pub port Spindle {
   // Waits for the next sample. Returns `:failed` if it was lost, or if a sensor reports a fault.
   read() within reply_limit -> ok(Sample) | failed
 
-  // The spindle follows a command until it's given another.
-  drive(command: Command)
+  // The spindle follows a command until it's given another. Commands must reach it in order, so
+  // that one which was late can't undo the brake that follows it.
+  drive(command: Command) within reply_limit -> done | failed
 }

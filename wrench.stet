@@ -165,9 +165,7 @@ pub fn Part.fasten(edit self, position: Str) -> Verdict fails Refusal | SpindleF
   verdict = reports[reports.size - 1].verdict
   record.reports.append(reports)
   record.status = if verdict is :passed { :passed } else { :rejected }
-  if verdict is :rejected(fault) and fault is :bad_reading | :brake_failed {
-    fail SpindleFault { fault }
-  }
+  if verdict is :rejected(fault) and fault.blames_spindle() { fail SpindleFault { fault } }
 
   verdict
 }

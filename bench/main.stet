@@ -33,7 +33,7 @@ fn record() -> List<Sample> {
     while attempt.stage is not :stopped {
       :ok(sample) = Spindle.read() else panic("the simulator lost a sample")
       samples.push(sample)
-      Spindle.drive(attempt.step(sample))
+      _ = Spindle.drive(attempt.step(sample))
     }
   }
 

@@ -133,6 +133,15 @@ pub fn Attempt.step(edit self, reading: Sample?) -> Command {
   @command()
 }
 
+// Takes the news that the last command failed, so that the spindle may be doing anything. This
+// replaces a bolt's fault, but not an earlier one of the spindle's, which is nearer the cause.
+pub fn Attempt.lose_command(edit self) {
+  claim not is_turning(@stage) and @fault is some(fault) and fault.blames_spindle()
+
+  if @fault?.blames_spindle() != true { @fault = :command_failed }
+  if is_turning(@stage) { @stage = :braking }
+}
+
 // Counts an operation that ran out its time. The braking limit is otherwise counted in samples, and
 // a spindle that has gone silent would hold the caller for a whole wait on each of them.
 pub fn Attempt.count_late_wait(edit self) {

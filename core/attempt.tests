@@ -21,7 +21,7 @@ fn run(
     var attempt = Attempt.new(recipe, Spindle.begin("a"))
     while attempt.stage is not :stopped {
       :ok(sample) = Spindle.read() else panic("no sample")
-      Spindle.drive(attempt.step(sample))
+      expect Spindle.drive(attempt.step(sample)) is :done
       if stages.last() != attempt.stage { stages.push(attempt.stage) }
     }
 

@@ -1,6 +1,6 @@
 // Runs the spindle. Nothing else in the package calls its port.
-import ../spindle { Spindle }
-import ./attempt { Attempt, is_turning }
+import ../spindle { Command, Spindle }
+import ./attempt { Attempt, Stage, is_turning }
 import ./recipe { Recipe }
 import ./report { Measurements, Report, is_unstretched }
 
@@ -8,6 +8,13 @@ import ./report { Measurements, Report, is_unstretched }
 spec fn stayed_under(limit: Int) -> Bool {
   every Spindle.read() returned reading { reading is :ok(sample) and sample.torque <= limit }
 }
+
+// Whether the spindle has taken every command so far.
+spec fn has_obeyed() -> Bool {
+  every Spindle.drive(_) returned answer { answer is :done }
+}
+
+spec fn was_told_to_brake() -> Bool { last Spindle.drive(command) returned _ and command is :brake }
 
 // Tightens the bolt at a position, with any retries, and returns a report for each attempt.
 pub fn run_bolt(position: Str, recipe: Recipe) -> List<Report> {
@@ -21,6 +28,9 @@ pub fn run_bolt(position: Str, recipe: Recipe) -> List<Report> {
   // The same from the bolt's side: no attempt follows a torque that could have stretched it.
   claim before Spindle.begin(_) { stayed_under(recipe.safe_torque) }
 
+  // Nor does one follow a command that failed.
+  claim before Spindle.begin(_) { has_obeyed() }
+
   claim before Spindle.begin(place) { place == position }
   claim 1 <= result.size <= Int(recipe.retries) + 1
   claim last run_attempt returned latest and result.last() == latest
@@ -30,7 +40,7 @@ pub fn run_bolt(position: Str, recipe: Recipe) -> List<Report> {
   loop {
     invariant reports.size <= recipe.retries
     invariant every report in reports { report.position == position and report.recipe == recipe }
-    invariant stayed_under(recipe.safe_torque)
+    invariant stayed_under(recipe.safe_torque) and has_obeyed()
     invariant every run_attempt returned earlier { is_unstretched(earlier) }
 
     report = run_attempt(position, recipe, crossed)
@@ -46,7 +56,12 @@ fn run_attempt(position: Str, recipe: Recipe, crossed: Measurements?) -> Report 
 
   // The spindle is never driven after a sample that's lost or too high, and never left running.
   claim before Spindle.drive(command) { command is :brake or stayed_under(recipe.torque.max) }
-  claim last Spindle.drive(command) returned _ and command is :brake
+  claim was_told_to_brake()
+
+  // After a command fails, the brake is sent before anything else, and the bolt is rejected.
+  claim before Spindle.drive(command) { command is :brake or has_obeyed() }
+  claim before Spindle.read() { has_obeyed() or was_told_to_brake() }
+  claim has_obeyed() or (result.verdict is :rejected(fault) and fault.blames_spindle())
 
   // Every attempt ends. It takes no more readings than fit in the recipe's two time limits and the
   // 10 ms of rest, give or take their rounding.
@@ -63,10 +78,13 @@ fn run_attempt(position: Str, recipe: Recipe, crossed: Measurements?) -> Report 
       and if reading is some(sample) { latest == :ok(sample) } else { latest is not :ok(_) }
   }
 
-  claim before Spindle.drive(command) { last Attempt.step returned answer and answer == command }
+  claim before Spindle.drive(command) {
+    (last Attempt.step returned answer and answer == command) or not has_obeyed()
+  }
+
   claim before Spindle.read() {
     Attempt.step.calls.size == Spindle.read.calls.size
-      and Spindle.drive.calls.size == Spindle.read.calls.size
+      and Spindle.drive.calls.size == Spindle.read.calls.size + Attempt.lose_command.calls.size
   }
 
   // A pass rests on what the spindle read at this position, and on this recipe.
@@ -88,13 +106,13 @@ fn run_attempt(position: Str, recipe: Recipe, crossed: Measurements?) -> Report 
     invariant Spindle.read.calls.size + attempt.samples_left() <= allowed
     invariant attempt.recipe == recipe
     invariant if is_turning(attempt.stage) { stayed_under(recipe.torque.max) }
-    invariant is_turning(attempt.stage)
-      or (last Spindle.drive(command) returned _ and command is :brake)
+    invariant is_turning(attempt.stage) or was_told_to_brake()
+    invariant has_obeyed() or (attempt.fault is some(fault) and fault.blames_spindle())
     invariant every Spindle.read() returned reading {
       if reading is :ok(sample) {
         sample.torque <= attempt.peak_torque
       } else {
-        attempt.fault is some(:bad_reading | :brake_failed)
+        attempt.fault is some(fault) and fault.blames_spindle()
       }
     }
 
@@ -102,16 +120,27 @@ fn run_attempt(position: Str, recipe: Recipe, crossed: Measurements?) -> Report 
       or attempt.fault is not none
       or Spindle.read returned :ok(attempt.final)
 
-    // A cancel loses a sample, and so puts the brake on. It mustn't end the wait for rest too.
-    reading = if is_turning(attempt.stage) {
-      Spindle.read()
-    } else {
-      as_cleanup(() => Spindle.read())
+    reading = read(attempt.stage)
+    answer = drive(attempt.step(if reading is :ok(sample) { sample } else { none }))
+    if answer is not :done {
+      attempt.lose_command()
+      _ = drive(:brake)  // The attempt is at fault already, so a second failure adds nothing.
     }
 
-    Spindle.drive(attempt.step(if reading is :ok(sample) { sample } else { none }))
-    if reading is :timed_out | :canceled | :cut_short(_) { attempt.count_late_wait() }
+    is_late = reading is :timed_out | :canceled | :cut_short(_)
+      or answer is :timed_out | :canceled | :cut_short(_)
+    if is_late { attempt.count_late_wait() }
   }
 
   attempt.report(position)
+}
+
+// A cancel loses a sample, and so puts the brake on. It mustn't end the wait for rest too.
+fn read(stage: Stage) -> Spindle.read {
+  if is_turning(stage) { Spindle.read() } else { as_cleanup(() => Spindle.read()) }
+}
+
+// A canceled task's calls never reach the spindle, unless they're made as cleanup.
+fn drive(command: Command) -> Spindle.drive {
+  if command is :brake { as_cleanup(() => Spindle.drive(command)) } else { Spindle.drive(command) }
 }

@@ -32,10 +32,10 @@ Troubled is Spindle {
     }
   }
 
-  fn drive(edit self, command: Command) {
+  fn drive(edit self, command: Command) -> Spindle.drive {
     if command is :brake {
       @braked_at = @braked_at else @samples
-      if @trouble is :dead_brake { return }
+      if @trouble is :dead_brake { return :done }
     } else if @braked_at is not none {
       panic("the spindle was driven after its brake went on")
     }

@@ -2,19 +2,23 @@
 import ../spindle { Sample, Torque }
 import ./recipe { Recipe }
 
-pub table Fault | meaning: Str {
-  torque_low    | "the bolt yielded below the recipe's torque"
-  torque_high   | "the torque went above the recipe's"
-  angle_low     | "the bolt yielded too soon after seating"
-  angle_high    | "the bolt turned too far after seating"
-  crossed       | "the thread bound before the bolt seated"
-  stripped      | "the torque fell away after the bolt seated"
-  never_seated  | "the bolt is missing, or its hole has no thread left"
-  stuck         | "the bolt wouldn't turn back, and may be tight already"
-  timed_out     | "the attempt took too long"
-  bad_reading   | "a sample was lost, or its angle was impossible"
-  brake_failed  | "the spindle didn't stop in time"
+pub table Fault  | meaning: Str {
+  torque_low     | "the bolt yielded below the recipe's torque"
+  torque_high    | "the torque went above the recipe's"
+  angle_low      | "the bolt yielded too soon after seating"
+  angle_high     | "the bolt turned too far after seating"
+  crossed        | "the thread bound before the bolt seated"
+  stripped       | "the torque fell away after the bolt seated"
+  never_seated   | "the bolt is missing, or its hole has no thread left"
+  stuck          | "the bolt wouldn't turn back, and may be tight already"
+  timed_out      | "the attempt took too long"
+  bad_reading    | "a sample was lost, or its angle was impossible"
+  brake_failed   | "the spindle didn't stop in time"
+  command_failed | "the spindle didn't take a command"
 }
+
+// Whether it's the spindle that needs attention, and not the bolt.
+pub fn Fault.blames_spindle(self) -> Bool { self is :bad_reading | :brake_failed | :command_failed }
 
 pub type Verdict = passed | rejected(Fault)
 

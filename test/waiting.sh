@@ -59,7 +59,7 @@ Waiting is Spindle {
     Spindle.read()
   }
 
-  fn drive(self, command: Command) {
+  fn drive(self, command: Command) -> Spindle.drive {
     @wait()
     Spindle.drive(command)
   }

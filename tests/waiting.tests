@@ -31,7 +31,9 @@ data Sent { command: Command, after_reads: Int }
 // Stands between the driver and the simulator.
 type Link {
   bad_reads: Outage = Outage {},
+  bad_commands: Outage = Outage {},
   sample_time: Duration = 0s,
+  command_time: Duration = 0s,
   reads: Int = 0,
   sent: List<Sent> = [],
 }
@@ -45,9 +47,10 @@ Link is Spindle {
     if @bad_reads.lets_through(@reads) { Spindle.read() } else { :failed }
   }
 
-  fn drive(edit self, command: Command) {
+  fn drive(edit self, command: Command) -> Spindle.drive {
     @sent.push(Sent { command, after_reads: @reads })
-    Spindle.drive(command)
+    if @command_time > 0s and tasks.sleep(@command_time) is not :woke { return :canceled }
+    if @bad_commands.lets_through(@sent.size) { Spindle.drive(command) } else { :failed }
   }
 }
 
@@ -79,14 +82,16 @@ fn Station.braked_at(self) -> Int {
   @link.sent[first].after_reads
 }
 
-test "a spindle that takes nearly its whole limit for each reading passes a sound bolt" {
-  var station = Station.new(Link { sample_time: 99ms })
+test "a spindle that takes nearly its whole limit each time passes a sound bolt" {
+  var station = Station.new(Link { sample_time: 99ms, command_time: 99ms })
   expect station.fasten() == :passed
 }
 
-test "a reading may not take more than 100 ms" {
+test "neither a reading nor a command may take more than 100 ms" {
   var station = Station.new(Link { sample_time: 101ms })
   expect station.fasten() fails SpindleFault { fault: :bad_reading }
+  station = Station.new(Link { command_time: 101ms })
+  expect station.fasten() fails SpindleFault { fault: :command_failed }
 }
 
 test "a reading that fails or is late is a lost sample" {
@@ -112,4 +117,53 @@ test "a canceled reading is a lost sample, and the spindle is still brought to r
 
   expect station.record() == (:rejected, [:rejected(:bad_reading)])
   expect station.braked_at() == deadline.ms() / 2 + 1 and station.simulator.speed == 0.0
+}
+
+// The number of the first such command, counting from 1, when nothing goes wrong.
+fn number_of(command: Command, joint: Joint = Joint {}) -> Int {
+  var station = Station.new(Link {}, joint)
+  _ = station.fasten()
+  1 + (station.link.sent.find_where(sent => sent.command == command) else panic("it wasn't sent"))
+}
+
+test "a command that fails or is late is followed at once by the brake" {
+  number = number_of(each(Command.backward(120), :forward(600), :forward(20), :brake))
+  var station = Station.new(Link { bad_commands: once(each(Mishap.all), number) })
+  expect station.fasten() fails SpindleFault { fault: :command_failed }
+  expect station.record() == (:rejected, [:rejected(:command_failed)])
+  expect station.link.sent[number] == Sent { command: :brake, after_reads: number }
+  expect station.braked_at() == number and station.simulator.speed == 0.0
+}
+
+test "a crossed thread isn't retried if its brake had to be sent twice" {
+  joint = Joint { flaw: :crosses(1) }
+  var station = Station.new(Link { bad_commands: once(:failed, number_of(:brake, joint)) }, joint)
+  expect station.fasten() fails SpindleFault { fault: :command_failed }
+  expect station.record() == (:rejected, [:rejected(:command_failed)])
+}
+
+test "a spindle that takes no more commands is told to brake until the braking limit" {
+  var station = Station.new(Link { bad_commands: from(:failed, 5000) })
+  expect station.fasten() fails SpindleFault { fault: :brake_failed }
+  expect station.braked_at() == 5000 and station.link.reads == 6041
+
+  station = Station.new(Link { bad_commands: from(:silent, 5000) })
+  expect station.fasten() fails SpindleFault { fault: :command_failed }
+  expect station.braked_at() == 5000 and station.link.reads == 5003
+}
+
+test "a cancel in the middle of a command still lets the brake through" {
+  var station = Station.new(Link { command_time: 2ms })
+  expect tasks.limit_waits(10_001ms, () => station.fasten()) fails SpindleFault {
+    fault: :command_failed,
+  }
+
+  expect station.braked_at() == 5001 and station.simulator.speed == 0.0
+}
+
+test "a cancel in the middle of braking doesn't interrupt it" {
+  var station = Station.new(Link { command_time: 2ms })
+  deadline = 2ms * number_of(:brake) - 1ms
+  expect tasks.limit_waits(deadline, () => station.fasten()) == :passed
+  expect station.simulator.speed == 0.0
 }
