@@ -1,19 +1,20 @@
 # Notes
 
 ## Open questions
-- **Must a bolt yield in order to pass?** The spec says that the driver stops as the bolt begins to stretch, so we take it that it must. A bolt that reaches the recipe's highest torque or angle without yielding is rejected.
-- **Which bolts are retried automatically?** The spec only rules out those that have yielded. Yield shows a few degrees after it starts, so any bolt that has carried a load may have yielded unseen. We retry only a thread that crossed before the bolt could have seated, and at a torque too low to stretch it.
-- **Should a part outlive a restart?** The spec says that curves are stored, but not where. A part and its reports are kept in memory, for the caller to save. After a restart, finding the thread rejects its tight bolts as stuck.
+None.
 
 ## Rules that must always hold
 1. A bolt passes only when both its torque and its angle after seating are within its recipe, counting what the spindle added while it braked.
 2. A bolt that has yielded is never retried automatically.
 3. A part is released only when every listed position has its own passing result.
-4. The brake goes on at the first reading that's over the recipe's limits, and the spindle is never left running.
+4. The brake goes on at the first reading that's over the recipe's limits, and the spindle is never left running. However an operation fails, the last command sent to a spindle that was started is the brake.
 5. Every sample takes a small, fixed amount of work, however long the bolt has been turning.
 6. A thread that's seen to cross or strip never passes.
 
 ## Other rules
+- A bolt must yield in order to pass. One that reaches the recipe's highest torque or angle first is rejected.
+- Only a thread that crossed before the bolt could have seated, at a torque too low to stretch it, is retried automatically.
+- A part and its reports are kept in memory, for the caller to save. After a restart, finding the thread rejects its tight bolts as stuck.
 - Both ends of a recipe's ranges are inside them. The torque that's judged is the one at the furthest angle, and the peak must not be over the range either.
 - The seating angle is where the straight part of the curve, extended back, meets the torque of free running.
 - The slope is fitted to 16 points. Seating and yield each have to last for 16 points, so a shorter burr or slip is ignored, and a bolt turns about 35 point spacings past its yield point.
@@ -21,5 +22,6 @@
 - A rejected position stays closed until its bolt is replaced, whatever the fault. Replacing a bolt that had passed withdraws its pass.
 - A part needs at least one position, and no name may be listed twice. A released part can't be changed.
 - An angle that moves twice as fast as the recipe's top speed is a bad reading. The spindle is at rest after 10 ms within 0.05°.
-- A spindle's fault under the brake replaces the bolt's own, and rules out a retry.
+- A spindle's fault under the brake replaces the bolt's own, and rules out a retry. A brake command that fails is such a fault, even if the next one works. A failed command doesn't replace an earlier fault of the spindle's.
+- Once the brake is on, a cancel doesn't interrupt the wait for rest, for up to 5 s. The driver gives up on a spindle when its late answers have used up the recipe's braking limit, which at 250 ms is the fourth of them.
 - Readings go up to 4,000 N·m and 1,000 turns, sample rates from 100 Hz to 1 MHz, and time limits up to an hour. Those keep the arithmetic within 64 bits.

@@ -106,12 +106,12 @@ pub fn Simulator.insert(edit self, position: Str, joint: Joint = Joint {}) {
 }
 
 pub Simulator is Spindle {
-  fn begin(edit self, position: Str) -> SampleRate {
+  fn begin(edit self, position: Str) -> Spindle.begin {
     if @speed != 0.0 { panic("the socket was moved while the spindle was turning") }
     @position = position
     @angle = 0.0
     if edit @bolts.get(position) is some(bolt) { bolt.attempts += 1 }
-    @rate
+    :ok(@rate)
   }
 
   fn read(edit self) -> Spindle.read {

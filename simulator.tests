@@ -28,7 +28,7 @@ test torque_at {
 }
 
 test "a fast spindle turns on for about 18 degrees under its brake" with Spindle = quiet(Joint {}) {
-  expect Spindle.begin("a") == 4000
+  expect Spindle.begin("a") == :ok(4000)
   _ = Spindle.drive(:forward(600))
   for _ in 0..100 { _ = Spindle.read() }
   :ok(before) = Spindle.read() else panic("no sample")

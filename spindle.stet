@@ -34,8 +34,8 @@ pub const reply_limit = 100ms
 // A spindle on a robot's arm. Provide this for your hardware, or use the simulator.
 pub port Spindle {
   // Puts the socket on the bolt at this position, unless it's already there, and sets the angle to
-  // zero. Returns the rate at which `read` will deliver samples.
-  begin(position: Str) -> SampleRate
+  // zero. Returns the rate at which `read` will deliver samples. It mustn't turn the bolt.
+  begin(position: Str) within 30s -> ok(SampleRate) | failed
 
   // Waits for the next sample. Returns `:failed` if it was lost, or if a sensor reports a fault.
   read() within reply_limit -> ok(Sample) | failed

@@ -6,7 +6,7 @@
 
 pub module
 
-import ./core/driver { run_bolt }
+import ./core/driver { Run, has_worked, run_bolt, was_told_to_brake }
 import ./core/recipe as recipes
 import ./core/report as reporting
 import ./spindle { Spindle }
@@ -22,6 +22,7 @@ pub type Report = reporting.Report
 pub type Measurements = reporting.Measurements
 pub type Verdict = reporting.Verdict
 pub type Fault = reporting.Fault
+pub type NotStarted = driver.NotStarted
 
 pub data Position { name: Text, recipe: Recipe }
 
@@ -132,7 +133,11 @@ pub fn Part.new(positions: [Position]) -> Part fails ListError {
 
 // Tightens the bolt at a position that's waiting, and returns the verdict on its last attempt. A
 // bad bolt is a verdict, but a bad spindle is a failure, so that a loop over the positions stops.
-pub fn Part.fasten(edit self, position: Str) -> Verdict fails Refusal | SpindleFault uses Spindle {
+//
+// After `NotStarted` the position is still waiting, unless it was a retry that couldn't begin. Then
+// the earlier reports are kept, and the bolt is rejected.
+pub fn Part.fasten(edit self, position: Str) -> Verdict fails Refusal | NotStarted | SpindleFault
+    uses Spindle {
   spec was_waiting = (old @records).get(position)?.status == :waiting
 
   // A bolt is run once. Calling this again can't retry it.
@@ -141,7 +146,14 @@ pub fn Part.fasten(edit self, position: Str) -> Verdict fails Refusal | SpindleF
     Spindle.drive never called and identical(@records, old @records)
   }
 
-  claim @records.get(position)?.status != :waiting
+  claim if @records.get(position)?.status == :waiting {
+    fails NotStarted and Spindle.drive never called and identical(@records, old @records)
+  }
+
+  // However an operation fails, the last command is the brake, and the caller is told.
+  claim Spindle.drive never called or was_told_to_brake()
+  claim has_worked() or fails SpindleFault
+  claim (every Spindle.begin(_) returned answer { answer is :ok(_) }) or fails NotStarted
 
   claim run_bolt.calls.size <= 1
   claim never uses Spindle except [run_bolt]
@@ -161,10 +173,12 @@ pub fn Part.fasten(edit self, position: Str) -> Verdict fails Refusal | SpindleF
     :rejected => fail Refusal.needs_new_bolt
   }
 
-  reports = run_bolt(position, record.recipe)
+  Run { reports, not_started } = run_bolt(position, record.recipe)
+  if not_started is some(cause) and reports.is_empty() { fail cause }
   verdict = reports[reports.size - 1].verdict
   record.reports.append(reports)
   record.status = if verdict is :passed { :passed } else { :rejected }
+  if not_started is some(cause) { fail cause }
   if verdict is :rejected(fault) and fault.blames_spindle() { fail SpindleFault { fault } }
 
   verdict

@@ -29,7 +29,8 @@ fn record() -> List<Sample> {
   var simulator = Simulator.new(rate: rate), samples = List<Sample>()
   simulator.insert("a")
   with Spindle = take simulator {
-    var attempt = Attempt.new(m10, Spindle.begin("a"))
+    _ = Spindle.begin("a")
+    var attempt = Attempt.new(m10, rate)
     while attempt.stage is not :stopped {
       :ok(sample) = Spindle.read() else panic("the simulator lost a sample")
       samples.push(sample)

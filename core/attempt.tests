@@ -18,7 +18,8 @@ fn run(
   var simulator = Simulator.new(seed, noise, rate), stages = List<Stage>()
   simulator.insert("a", joint)
   report = with Spindle = edit simulator {
-    var attempt = Attempt.new(recipe, Spindle.begin("a"))
+    expect Spindle.begin("a") == :ok(rate)
+    var attempt = Attempt.new(recipe, rate)
     while attempt.stage is not :stopped {
       :ok(sample) = Spindle.read() else panic("no sample")
       expect Spindle.drive(attempt.step(sample)) is :done

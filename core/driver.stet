@@ -1,8 +1,20 @@
 // Runs the spindle. Nothing else in the package calls its port.
-import ../spindle { Command, Spindle }
+import ../spindle { Command, SampleRate, Spindle }
 import ./attempt { Attempt, Stage, is_turning }
 import ./recipe { Recipe }
 import ./report { Measurements, Report, is_unstretched }
+
+// Why an attempt couldn't begin. It turned nothing, and has no report.
+pub table NotStarted | meaning: Str {
+  no_socket          | "the socket couldn't be put on the bolt"
+}
+
+NotStarted is Shown {
+  fn text(self) -> Text { @meaning }
+}
+
+// A report on each attempt that was made, and why the next one wasn't, if it was due.
+pub data Run { reports: List<Report>, not_started: NotStarted? = none }
 
 // Whether every sample so far has arrived, and had no more torque than this.
 spec fn stayed_under(limit: Int) -> Bool {
@@ -14,14 +26,21 @@ spec fn has_obeyed() -> Bool {
   every Spindle.drive(_) returned answer { answer is :done }
 }
 
-spec fn was_told_to_brake() -> Bool { last Spindle.drive(command) returned _ and command is :brake }
+// Whether no reading and no command has failed so far.
+pub spec fn has_worked() -> Bool {
+  has_obeyed() and every Spindle.read() returned reading { reading is :ok(_) }
+}
 
-// Tightens the bolt at a position, with any retries, and returns a report for each attempt.
-pub fn run_bolt(position: Str, recipe: Recipe) -> List<Report> {
+pub spec fn was_told_to_brake() -> Bool {
+  last Spindle.drive(command) returned _ and command is :brake
+}
+
+// Tightens the bolt at a position, with any retries.
+pub fn run_bolt(position: Str, recipe: Recipe) -> Run {
   proved require recipe.problem() is none
 
   // A bolt that has yielded is never retried.
-  claim before run_attempt(_, _, _) {
+  claim before run_attempt(_, _, _, _) {
     every run_attempt returned earlier { is_unstretched(earlier) }
   }
 
@@ -31,27 +50,52 @@ pub fn run_bolt(position: Str, recipe: Recipe) -> List<Report> {
   // Nor does one follow a command that failed.
   claim before Spindle.begin(_) { has_obeyed() }
 
+  // Each attempt has the socket put on this bolt first, and runs at the rate that came back.
   claim before Spindle.begin(place) { place == position }
-  claim 1 <= result.size <= Int(recipe.retries) + 1
-  claim last run_attempt returned latest and result.last() == latest
-  claim every report in result { report.position == position and report.recipe == recipe }
+  claim before run_attempt(_, _, rate, _) {
+    last Spindle.begin returned :ok(rate) and Spindle.begin.calls.size == run_attempt.calls.size + 1
+  }
+
+  claim never uses Spindle except [Spindle.begin, run_attempt]
+
+  claim result.reports.size == run_attempt.calls.size <= Int(recipe.retries) + 1
+  claim every report in result.reports { report.position == position and report.recipe == recipe }
+  claim if result.reports.last() is some(latest) {
+    last run_attempt returned latest
+      and was_told_to_brake()
+      and (has_worked() or (latest.verdict is :rejected(fault) and fault.blames_spindle()))
+  } else {
+    result.not_started is not none and Spindle.drive never called
+  }
 
   var reports = List<Report>(), crossed: Measurements? = none
   loop {
     invariant reports.size <= recipe.retries
+    invariant if reports.last() is some(latest) {
+      last run_attempt returned latest and was_told_to_brake()
+    } else {
+      Spindle.drive never called
+    }
+
     invariant every report in reports { report.position == position and report.recipe == recipe }
     invariant stayed_under(recipe.safe_torque) and has_obeyed()
     invariant every run_attempt returned earlier { is_unstretched(earlier) }
 
-    report = run_attempt(position, recipe, crossed)
+    rate = begin(position) catch cause { return Run { reports, not_started: cause } }
+    report = run_attempt(position, recipe, rate, crossed)
     is_final = not report.may_retry() or reports.size == recipe.retries
     crossed = report.measured
     reports.push(report)
-    if is_final { return reports }
+    if is_final { return Run { reports } }
   }
 }
 
-fn run_attempt(position: Str, recipe: Recipe, crossed: Measurements?) -> Report {
+fn begin(position: Str) -> SampleRate fails NotStarted {
+  :ok(rate) = Spindle.begin(position) else fail :no_socket
+  rate
+}
+
+fn run_attempt(position: Str, recipe: Recipe, rate: SampleRate, crossed: Measurements?) -> Report {
   proved require recipe.problem() is none
 
   // The spindle is never driven after a sample that's lost or too high, and never left running.
@@ -61,15 +105,14 @@ fn run_attempt(position: Str, recipe: Recipe, crossed: Measurements?) -> Report 
   // After a command fails, the brake is sent before anything else, and the bolt is rejected.
   claim before Spindle.drive(command) { command is :brake or has_obeyed() }
   claim before Spindle.read() { has_obeyed() or was_told_to_brake() }
-  claim has_obeyed() or (result.verdict is :rejected(fault) and fault.blames_spindle())
+  claim has_worked() or (result.verdict is :rejected(fault) and fault.blames_spindle())
 
   // Every attempt ends. It takes no more readings than fit in the recipe's two time limits and the
   // 10 ms of rest, give or take their rounding.
   claim before Spindle.read() {
-    last Spindle.begin returned rate
-      and Spindle.read.calls.size
-        <= (recipe.time_limit.micros() + recipe.braking_limit.micros() + 10_000) * rate / 1_000_000
-          + 4
+    Spindle.read.calls.size
+      <= (recipe.time_limit.micros() + recipe.braking_limit.micros() + 10_000) * rate / 1_000_000
+        + 4
   }
 
   // Each sample goes to the state machine, and its answer goes to the spindle before the next one.
@@ -88,7 +131,7 @@ fn run_attempt(position: Str, recipe: Recipe, crossed: Measurements?) -> Report 
   }
 
   // A pass rests on what the spindle read at this position, and on this recipe.
-  claim Spindle.begin.calls.size == 1 and Spindle.begin(position) called
+  claim Spindle.begin never called
   claim result.position == position and result.recipe == recipe
   claim if result.verdict is :passed { stayed_under(recipe.torque.max) }
   claim if result.verdict is :passed { Spindle.read returned :ok(result.measured.final) }
@@ -100,7 +143,7 @@ fn run_attempt(position: Str, recipe: Recipe, crossed: Measurements?) -> Report 
     if reading is :ok(sample) { sample.torque <= result.measured.peak_torque }
   }
 
-  var attempt = Attempt.new(recipe, Spindle.begin(position), crossed)
+  var attempt = Attempt.new(recipe, rate, crossed)
   spec allowed = attempt.samples_left()
   while attempt.stage is not :stopped {
     invariant Spindle.read.calls.size + attempt.samples_left() <= allowed

@@ -50,7 +50,7 @@ fn outcome(trouble: Trouble, from: Int = 1) -> Outcome {
   var simulator = Simulator.new(), troubled = Troubled { trouble, from }
   simulator.insert("a")
   report = with Spindle = take simulator {
-    with Spindle = edit troubled { run_attempt("a", m10, none) }
+    with Spindle = edit troubled { run_attempt("a", m10, begin("a"), none) }
   }
 
   braked_at = troubled.braked_at else panic("the spindle was left running")
@@ -100,7 +100,7 @@ test "a spindle that doesn't stop is reported after 250 ms, and 10 ms to see it 
 fn with_retries(joint: Joint, retries: u8 = 1) -> (List<Verdict>, Bolt) {
   var simulator = Simulator.new()
   simulator.insert("a", joint)
-  reports = with Spindle = edit simulator { run_bolt("a", Recipe { ..m10, retries }) }
+  reports = with Spindle = edit simulator { run_bolt("a", Recipe { ..m10, retries }).reports }
   (reports.map(report => report.verdict), simulator.bolts.get("a") else panic("no bolt"))
 }
 
@@ -132,12 +132,12 @@ test "a crossed thread isn't retried if a sample was lost under the brake" {
   simulator.insert("a", Joint { flaw: :crosses(1) })
   var clean = Troubled { trouble: :nothing, from: 1 }
   _ = with Spindle = copy simulator {
-    with Spindle = edit clean { run_attempt("a", m10, none) }
+    with Spindle = edit clean { run_attempt("a", m10, begin("a"), none) }
   }
 
   from = (clean.braked_at else panic("no brake")) + 2
   reports = with Spindle = take simulator {
-    with Spindle = (Troubled { trouble: :lost_sample, from }) { run_bolt("a", m10) }
+    with Spindle = (Troubled { trouble: :lost_sample, from }) { run_bolt("a", m10).reports }
   }
 
   expect reports.map(report => report.verdict) == [:rejected(:bad_reading)]

@@ -13,10 +13,9 @@ stet add "$package" plant/wrench
 cat > src/main.stet <<'STET'
 import clock { Timer }
 import io
-import system { Fs }
 import plant/wrench { AngleRange, Part, Position, Recipe, TorqueRange }
 import plant/wrench/simulator { Simulator }
-import plant/wrench/spindle { Command, SampleRate, Spindle, degree, newton_meter, turn }
+import plant/wrench/spindle { Command, Spindle, degree, newton_meter, turn }
 
 const m10 = Recipe {
   torque: TorqueRange { min: 55 * newton_meter, max: 75 * newton_meter },
@@ -34,12 +33,17 @@ type Waiting { way: Way }
 
 fn Waiting.wait(self) {
   has_worked = match @way {
-    :pause => Timer.sleep(250us) is :woke
+    :pause => Timer.sleep(250us) is not (:timed_out | :canceled)
     :pipe => echo() catch _ { false }
-    :files => Fs.write("register", "x") is :done and (io.read_text("register") catch _ { "" }) == "x"
+    :files => use_register() catch _ { false }
   }
 
   if not has_worked { panic("the {@way} didn't work") }
+}
+
+fn use_register() -> Bool {
+  io.open_to_write("register").write_at(0, "x")
+  io.read_text("register") == "x"
 }
 
 // Standard output leads back to standard input.
@@ -49,7 +53,7 @@ fn echo() -> Bool {
 }
 
 Waiting is Spindle {
-  fn begin(self, position: Str) -> SampleRate {
+  fn begin(self, position: Str) -> Spindle.begin {
     @wait()
     Spindle.begin(position)
   }
@@ -79,6 +83,7 @@ fn main() {
 STET
 
 # An importer owes the package's claims of its provider, so those mustn't rule out waiting either.
+stet needs src/main.stet --fix
 stet prove
 stet build src/main.stet -o station
 ./station pause

@@ -1,7 +1,7 @@
 // Runs a part on a spindle whose operations take time, and sometimes fail.
 import sim
 import tasks
-import wrench { Part, Position, SpindleFault, Status, Verdict }
+import wrench { NotStarted, Part, Position, SpindleFault, Status, Verdict }
 import ../core/samples { m10 }
 import ../simulator { Joint, Simulator }
 import ../spindle { Command, Spindle }
@@ -30,16 +30,23 @@ data Sent { command: Command, after_reads: Int }
 
 // Stands between the driver and the simulator.
 type Link {
+  bad_begins: Outage = Outage {},
   bad_reads: Outage = Outage {},
   bad_commands: Outage = Outage {},
+  begin_time: Duration = 0s,
   sample_time: Duration = 0s,
   command_time: Duration = 0s,
+  begins: Int = 0,
   reads: Int = 0,
   sent: List<Sent> = [],
 }
 
 Link is Spindle {
-  forward begin
+  fn begin(edit self, position: Str) -> Spindle.begin {
+    @begins += 1
+    if @begin_time > 0s and tasks.sleep(@begin_time) is not :woke { return :canceled }
+    if @bad_begins.lets_through(@begins) { Spindle.begin(position) } else { :failed }
+  }
 
   fn read(edit self) -> Spindle.read {
     @reads += 1
@@ -83,7 +90,7 @@ fn Station.braked_at(self) -> Int {
 }
 
 test "a spindle that takes nearly its whole limit each time passes a sound bolt" {
-  var station = Station.new(Link { sample_time: 99ms, command_time: 99ms })
+  var station = Station.new(Link { begin_time: 29_999ms, sample_time: 99ms, command_time: 99ms })
   expect station.fasten() == :passed
 }
 
@@ -166,4 +173,27 @@ test "a cancel in the middle of braking doesn't interrupt it" {
   deadline = 2ms * number_of(:brake) - 1ms
   expect tasks.limit_waits(deadline, () => station.fasten()) == :passed
   expect station.simulator.speed == 0.0
+}
+
+test "if the socket can't be put on, nothing turns and the position can be run later" {
+  var station = Station.new(Link { bad_begins: once(each(Mishap.all), 1) })
+  expect station.fasten() fails NotStarted.no_socket
+  expect station.link.sent.is_empty() and station.record() == (:waiting, [])
+  expect station.fasten() == :passed
+}
+
+test "putting the socket on may not take more than 30 s, or outlast a cancel" {
+  (begin_time, deadline) = each((30_001ms, 1h), (2s, 1s), (0s, 0s))
+  var station = Station.new(Link { begin_time })
+  expect tasks.limit_waits(deadline, () => station.fasten()) fails NotStarted.no_socket
+  expect station.link.sent.is_empty() and station.record() == (:waiting, [])
+}
+
+test "if the socket can't be put on for a retry, the first report is kept and the bolt rejected" {
+  link = Link { bad_begins: once(each(Mishap.all), 2) }
+  var station = Station.new(link, Joint { flaw: :crosses(1) })
+  expect station.fasten() fails NotStarted.no_socket
+  expect station.record() == (:rejected, [:rejected(:crossed)])
+  expect station.braked_at() > 0 and station.simulator.speed == 0.0
+  expect station.fasten() fails :needs_new_bolt
 }
