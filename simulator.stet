@@ -22,6 +22,7 @@ pub data Joint {
   stiffness: F64 = 1.0,    // newton meters for each degree after seating
   strength: F64 = 65.0,    // the torque at which it yields
   flaw: Flaw = :sound,
+  seating: F64 = 0.0,  // degrees over which its slope rises, half before the seat and half after
 }
 
 pub type Flaw =
@@ -66,14 +67,15 @@ fn Bolt.resistance(self) -> F64 {
 // The torque that comes from clamping. It rises in a straight line up to `limit`, and goes on from
 // there with a slope that's `share_after` times as steep.
 fn Joint.clamping(self, depth: F64, limit: F64, share_after: F64) -> F64 {
-  into_knee = max(0.0, depth - @knee(limit) + knee_width / 2.0)
-  past_knee = if into_knee < knee_width {
-    into_knee * into_knee / (2.0 * knee_width)
-  } else {
-    into_knee - knee_width / 2.0
-  }
+  past_seat = rounded(depth - @seats_at, @seating)
+  past_knee = rounded(depth - @knee(limit), knee_width)
+  max(0.0, @stiffness * (past_seat - (1.0 - share_after) * past_knee))
+}
 
-  max(0.0, @stiffness * (depth - @seats_at - (1.0 - share_after) * past_knee))
+// This is `max(0, degrees)`, but its slope rises evenly over `width` in place of the corner.
+fn rounded(degrees: F64, width: F64) -> F64 {
+  into = max(0.0, degrees + width / 2.0)
+  if into < width { into * into / (2.0 * width) } else { into - width / 2.0 }
 }
 
 // A bolt that's turned back past the start of its thread just clicks round there.

@@ -20,6 +20,9 @@ test torque_at {
   2879, Joint {}                      => 0
   2910, Joint {}                      => 30
   2985, Joint {}                      => 67
+  2860, Joint { seating: 40.0 }       => 0
+  2880, Joint { seating: 40.0 }       => 5
+  2910, Joint { seating: 40.0 }       => 30
   2910, Joint { stiffness: 0.25 }     => 8
   400, Joint { flaw: :crosses(1) }    => 6
   2960, Joint { flaw: :strips(40.0) } => 23

@@ -124,3 +124,20 @@ test "a small bolt in a soft joint is stopped at yield" {
   expect report.measured.seated_at is some(seat)
     and (seat - report.measured.started_at - 288_000).abs() < 500
 }
+
+fn seat_of(report: Report) -> Int { Int(report.measured.seated_at else panic("not seated")) }
+
+test "a bolt that seats gradually passes, with the seat of one that seats at once" {
+  report = run(Joint { seating: each(30.0, 40.0, 60.0) }).report
+  expect (seat_of(report) - seat_of(run(Joint {}).report)).abs() <= 200
+  expect report.verdict == :passed
+}
+
+test "a bolt that seats gradually is judged by its 73° after the true seat" {
+  (angle, verdict) = each(
+    (AngleRange { min: 8000, max: 10_000 }, Verdict.rejected(:angle_low)),
+    (AngleRange { min: 6000, max: 8000 }, Verdict.passed),
+  )
+
+  expect run(Joint { seating: 40.0 }, Recipe { ..m10, angle }).report.verdict == verdict
+}
