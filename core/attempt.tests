@@ -106,7 +106,7 @@ test "a sensor that's ten times as noisy changes no verdict" {
 }
 
 test "a small bolt in a soft joint is stopped at yield" {
-  joint = Joint { drag: 0.1, stiffness: 0.02, strength: 12.0 }
+  joint = Joint { drag: 0.1, stiffness: 0.02, strength: 12.0, seating: each(0.0, 40.0, 150.0) }
   recipe = Recipe {
     ..m10,
     torque: TorqueRange { min: 10_000, max: 14_000 },
@@ -123,6 +123,8 @@ test "a small bolt in a soft joint is stopped at yield" {
   expect 0.0 < bolt.stretch() < 75.0
   expect report.measured.seated_at is some(seat)
     and (seat - report.measured.started_at - 288_000).abs() < 500
+  expect report.measured.angle_after_seating() is some(angle)
+    and (F64(angle) / 100.0 - (bolt.deepest - joint.seats_at)).abs() <= 2.0
 }
 
 fn seat_of(report: Report) -> Int { Int(report.measured.seated_at else panic("not seated")) }

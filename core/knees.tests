@@ -56,3 +56,20 @@ test "a curve that rounds off and falls is stripped" {
 test "a bolt that snaps isn't taken to have yielded" {
   expect follow([(0, 1), (100, 1), (160, 61), (161, 0), (200, 0)]).ending == :stripped
 }
+
+// Each of these curves has a straight part that meets its drag at 100°.
+test "only the straight part and the latest drag decide the seat" {
+  corners: List<(Int, Int)> = each(
+    // A gasket is crushed first, at a third of the slope.
+    [(0, 1), (70, 1), (115, 16), (160, 61)],
+    // A locking nut drags from some way down its thread.
+    [(-100, 0), (30, 0), (40, 2), (100, 2), (160, 62)],
+    // The torque creeps up past `free_torque`, too gently to be seating.
+    [(-100, 1), (0, 1), (110, 11), (160, 61)],
+    // A burr is steeper than the straight part, in its middle or at its end.
+    [(0, 1), (100, 1), (130, 31), (131, 35), (134, 35), (160, 61)],
+    [(0, 1), (100, 1), (155, 56), (156, 60), (159, 60), (160, 61)],
+  )
+
+  expect follow(corners).seated_at is some(seat) and (seat - 10_000).abs() <= 100
+}

@@ -4,7 +4,7 @@ import random
 import wrench { Part, Position, Recipe, Status, AngleRange, TorqueRange }
 import ../core/samples { m10 }
 import ../simulator { Flaw, Joint, Simulator }
-import ../spindle { Spindle }
+import ../spindle { Angle, SampleRate, Spindle }
 
 fn between(edit rng: random.Rng, low: F64, high: F64) -> F64 { low + (high - low) * rng.float() }
 
@@ -52,6 +52,43 @@ test "the verdict agrees with what happened to the bolt" (seed: Int) {
     and 55.5 < joint.strength < 73.5
     and 48.0 < to_yield < 89.0
   if is_good { expect verdict == :passed }
+}
+
+test "a bolt is judged by its angle after the true seat, however it seats" (seed: Int) {
+  var rng = random.new(seed)
+  var joint = Joint {
+    seats_at: between(edit rng, 2700.0, 3100.0),
+    drag: between(edit rng, 0.0, 2.5),
+    stiffness: between(edit rng, 0.55, 2.5),
+    strength: between(edit rng, 58.0, 72.0),
+  }
+
+  // Yield starts to round the curve off 2° early, so this leaves at least 20° of it straight.
+  widest = 2.0 * ((joint.strength - joint.drag) / joint.stiffness - 22.0)
+  joint.seating = each(0.0, between(edit rng, 0.0, widest), widest)
+
+  lowest = Angle(rng.between(2000, 11_000))
+  recipe = Recipe { ..m10, angle: AngleRange { min: lowest, max: lowest + 3000 } }
+  var simulator = Simulator.new(seed, rate: SampleRate(rng.between(1000, 5000)))
+  simulator.insert("a", joint)
+  var part = Part.new([Position { name: "a", recipe }])
+  verdict = with Spindle = edit simulator { part.fasten("a") }
+  bolt = simulator.bolts.get("a") else panic("no bolt")
+  record = part.records.get("a") else panic("no record")
+
+  // A bolt that was stopped at its highest angle may not have reached its straight part.
+  true_angle = 100.0 * (bolt.deepest - joint.seats_at)
+  reported = record.reports[0].measured.angle_after_seating() else panic("not seated")
+  if true_angle >= 100.0 * (joint.seating / 2.0 + 20.0) {
+    expect (F64(reported) - true_angle).abs() <= 200.0
+  }
+
+  margin = min(true_angle - F64(recipe.angle.min), F64(recipe.angle.max) - true_angle)
+  if verdict is :passed { expect margin >= -200.0 }
+
+  // Nor is a good bolt rejected, or cut short, if its range has room for 14° past yield.
+  to_yield = 100.0 * (joint.strength - joint.drag) / joint.stiffness
+  if margin > 200.0 and to_yield + 1400.0 < F64(recipe.angle.max) { expect verdict == :passed }
 }
 
 type Place = left | right
