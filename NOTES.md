@@ -1,10 +1,10 @@
 # Notes
 
 ## Open questions
-None.
+- **Can a joint take most of a turn to seat?** The seat should be within 2° wherever 20° of the curve is straight. We meet that where seating takes up to 200°. Beyond that, in a soft joint, ordinary noise can hide where the straight part begins, and the seat comes out too early, sometimes by tens of degrees. We take it that such joints aren't used.
 
 ## Rules that must always hold
-1. A bolt passes only when both its torque and its angle after seating are within its recipe, counting what the spindle added while it braked.
+1. A bolt passes only when both its torque and its angle after seating are within its recipe, measured from the true seat and counting what the spindle added while it braked.
 2. A bolt that has yielded is never retried automatically.
 3. A part is released only when every listed position has its own passing result.
 4. The brake goes on at the first reading that's over the recipe's limits, and the spindle is never left running. However an operation fails, the last command sent to a spindle that was started is the brake.
@@ -16,9 +16,9 @@ None.
 - Only a thread that crossed before the bolt could have seated, at a torque too low to stretch it, is retried automatically.
 - A part and its reports are kept in memory, for the caller to save. After a restart, finding the thread rejects its tight bolts as stuck.
 - Both ends of a recipe's ranges are inside them. The torque that's judged is the one at the furthest angle, and the peak must not be over the range either.
-- The seating angle is where the straight part of the curve, extended back, meets the torque of free running.
+- The seating angle is where the straight part of the curve, extended back, meets the torque of free running. If there are several straight parts, as behind a gasket, it's the one that gains the most torque. The seat is placed within 2° if 20° of the curve is straight. A bolt that's stopped before then reports the seat as it stood.
 - The slope is fitted to 16 points. Seating and yield each have to last for 16 points, so a shorter burr or slip is ignored, and a bolt turns about 35 point spacings past its yield point.
-- Before the earliest seating angle, one sample over `free_torque` means a crossed thread.
+- Before the earliest seating angle, one sample over `free_torque` means a crossed thread, even if it's the start of a gradual seating.
 - A rejected position stays closed until its bolt is replaced, whatever the fault. Replacing a bolt that had passed withdraws its pass.
 - A part needs at least one position, and no name may be listed twice. A released part can't be changed.
 - An angle that moves twice as fast as the recipe's top speed is a bad reading. The spindle is at rest after 10 ms within 0.05°.

@@ -21,7 +21,7 @@ pub type Averager {
 pub fn Averager.new(start: Angle) -> Averager { Averager { edge: start } }
 
 // Returns the mean of the samples since the last point, once the angle has advanced by `spacing`.
-pub fn Averager.add(edit self, sample: Sample, spacing: Angle) -> Sample? {
+pub fn Averager.add(edit self, sample: Sample, spacing: Int) -> Sample? {
   require @count < max_samples
 
   claim @count <= old @count + 1

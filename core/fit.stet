@@ -58,5 +58,3 @@ pub fn Fit.center(self) -> Sample {
 
   Sample { angle: @angles / window_size, torque: @torques / window_size }
 }
-
-pub fn Fit.oldest(self) -> Sample { @points[@next] }

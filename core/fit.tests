@@ -28,7 +28,6 @@ fn line(count: Size, torque_step: Int) -> List<Sample> {
 expect fit_of(line(15, 250)).slope() is none
 expect fit_of(line(16, 250)).slope() == 1000
 expect fit_of(line(100, -50)).slope() == -200
-expect fit_of(line(20, 250)).oldest() == Sample { angle: 5100, torque: 1700 }
 expect fit_of(line(16, 200)).center() == Sample { angle: 5187, torque: 2200 }
 expect fit_of(List.filled(16, Sample { angle: 7, torque: 9 })).slope() is none
 

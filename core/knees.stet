@@ -4,9 +4,11 @@
 // A knee only counts once the slope has stayed on its far side for a whole window, so that a burr
 // or a slip in the friction isn't taken for one.
 import ../spindle { Sample, Torque, degree }
+import ./averager { max_samples }
 import ./fit { Fit, Slope, window_size }
 import ./recipe { Recipe }
 import ./report { has_collapsed }
+import ./straight { Straight }
 
 pub type Ending = yielded | stripped
 
@@ -15,7 +17,10 @@ pub type Knees {
 
   // Whether the latest points show the bolt turning with no sign of a load.
   pub readonly is_free: Bool = true,
+
+  // The seat may move after it's first found, as more of the curve comes in.
   pub readonly seated_at: i32? = none,
+  pub readonly straight: Straight = Straight.new(0, 0),
 
   // Where the slope fell to the recipe's share of its steepest, unless it has recovered since.
   pub readonly flattened_at: i32? = none,
@@ -24,7 +29,7 @@ pub type Knees {
   // How many points in a row have been on the far side of the knee that comes next.
   streak: Streak = 0,
 
-  // The torque that the bolt took while it last ran free.
+  // The torque that the bolt took while it last ran free, with a level curve.
   drag: Torque = 0,
 
   // These three are kept from seating on.
@@ -50,16 +55,20 @@ pub fn Knees.is_steep(self, recipe: Recipe) -> Bool {
 // Takes the next point. Once there's an ending, further points are ignored.
 pub fn Knees.add(edit self, point: Sample, recipe: Recipe) {
   proved require recipe.seating_slope > 0
+  require @straight.averager.count < max_samples
 
-  claim if old @seated_at is not none { @seated_at == old @seated_at }
+  claim if old @seated_at is not none { @seated_at is not none }
+  claim @straight.averager.count <= old @straight.averager.count + 1
   claim never panics
 
   if @ending is not none { return }
   @fit.add(point)
+  if @is_free { @straight = Straight.new(point.angle, @drag) } else { @straight.add(point, recipe) }
   slope = @fit.slope() else return
   if @seated_at is none {
     @watch_for_seating(point, slope, recipe)
   } else {
+    @seated_at = @straight.seat else @seated_at
     @watch_for_yield(point, slope, recipe)
   }
 }
@@ -72,13 +81,18 @@ fn Knees.watch_for_seating(edit self, point: Sample, slope: Slope, recipe: Recip
   @is_free = not is_steep and not is_loaded
   @streak = if is_steep { min(@streak + 1, window_size) } else { 0 }
 
-  // The oldest point comes before any rise that the slope hasn't shown yet.
-  if @is_free { @drag = min(@fit.oldest().torque, recipe.free_torque) }
+  // A joint that seats gradually gains torque long before it's steep, and that isn't drag. In a
+  // soft joint a little torque is worth degrees, so the drag is smoothed too.
+  center = @fit.center()
+  is_level = slope.abs() <= recipe.seating_slope / 10
+  if @is_free and is_level {
+    @drag += (min(center.torque, recipe.free_torque) - @drag) / 8
+  }
+
   if @streak < window_size or not is_loaded { return }
 
-  // The whole window is now on the straight part of the curve. Following that line back down to
-  // the drag gives the seating angle, however late it was noticed.
-  center = @fit.center()
+  // Following this window's line back down to the drag gives a first seat. It's too early if the
+  // slope is still rising, and only stands until the straight part has one.
   @seated_at = i32(center.angle - (center.torque - @drag) * degree / slope)
   @highest_torque = point.torque
   @steepest = slope

@@ -73,3 +73,9 @@ test "only the straight part and the latest drag decide the seat" {
 
   expect follow(corners).seated_at is some(seat) and (seat - 10_000).abs() <= 100
 }
+
+test "a slip in the friction doesn't move the seat" {
+  at = each(12, 20, 40, 55)
+  corners = [(0, 1), (100, 1), (100 + at, 1 + at), (101 + at, at - 1), (170, 68)]
+  expect follow(corners).seated_at is some(seat) and (seat - 10_000).abs() <= 25
+}
