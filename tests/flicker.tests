@@ -1,14 +1,19 @@
 // Runs a part on a spindle whose encoder flickers, and whose brake may be slow.
+import random
 import wrench { Part, Position, Report }
 import ../core/samples { m10 }
 import ../simulator { Joint, Simulator }
-import ../spindle { Command, Sample, Spindle, Torque }
+import ../spindle { Command, SampleRate, Spindle, Torque }
 
 // Stands between the driver and the simulator. The samples after the brake count from 1.
 type Quirks {
   // This sample's angle reads too high by `blip`.
   blip_at: Int = 20,
   blip: Int = 0,
+
+  // Every angle is off by up to this much, either way.
+  flicker: Int = 0,
+  rng: random.Rng = random.new(0),
 
   // The brake is obeyed this many samples late.
   brake_delay: Int = 0,
@@ -17,7 +22,15 @@ type Quirks {
   weak_from: Int? = none,
   weak_torque: Torque = 40_000,
 
+  // At rest, the torque loses this much in each sample, and doesn't vanish at once.
+  fade: Int = 4_000_000,
+
   since_brake: Int? = none,
+  torque: Torque = 0,
+
+  // The true angles of the last sample that wasn't weakened, and of the last one of all.
+  sound_to: Int = 0,
+  angle: Int = 0,
 }
 
 Quirks is Spindle {
@@ -25,12 +38,20 @@ Quirks is Spindle {
 
   fn read(edit self) -> Spindle.read {
     :ok(real) = Spindle.read() else return :failed
-    count = 1 + (@since_brake else return :ok(real))
-    @since_brake = count
     var sample = real
-    is_turning = real.torque > 1000
-    if is_turning and @weak_from is some(first) and count >= first { sample.torque = @weak_torque }
-    if count == @blip_at { sample.angle += @blip }
+    sample.angle += @rng.between(-@flicker, @flicker)
+    @since_brake = @since_brake.map(count => count + 1)
+    if @since_brake == @blip_at { sample.angle += @blip }
+    if @since_brake is not none and real.torque.abs() < 300 {
+      sample.torque = max(real.torque, @torque - @fade)
+    } else if @since_brake is some(count) and @weak_from is some(first) and count >= first {
+      sample.torque = @weak_torque
+    } else {
+      @sound_to = real.angle
+    }
+
+    @torque = sample.torque
+    @angle = real.angle
     :ok(sample)
   }
 
@@ -44,14 +65,19 @@ Quirks is Spindle {
   }
 }
 
-fn report_with(take quirks: Quirks) -> Report {
-  var simulator = Simulator.new(), part = Part.new([Position { name: "a", recipe: m10 }])
-  simulator.insert("a")
+fn Quirks.report(edit self, joint: Joint = Joint {}, rate: SampleRate = 4000) -> Report {
+  var simulator = Simulator.new(rate: rate)
+  var part = Part.new([Position { name: "a", recipe: m10 }])
+  simulator.insert("a", joint)
   with Spindle = take simulator {
-    with Spindle = take quirks { _ = part.fasten("a") }
+    with Spindle = edit self { _ = part.fasten("a") }
   }
 
   part.records.get("a")?.reports.last() else panic("no report")
+}
+
+fn report_with(take quirks: Quirks, joint: Joint = Joint {}, rate: SampleRate = 4000) -> Report {
+  quirks.report(joint, rate)
 }
 
 test "one high angle at rest doesn't strip a good bolt" {
@@ -62,4 +88,43 @@ test "one high angle at rest doesn't strip a good bolt" {
 test "a thread that gives way under a slow brake is stripped" {
   report = report_with(Quirks { brake_delay: 50, weak_from: 10 })
   expect report.verdict == :rejected(:stripped) and report.measured.final.torque == 40_000
+}
+
+test "a blip at any moment of rest leaves the report as it was" {
+  fade = each(4_000_000, 4000)
+  report = report_with(Quirks { blip_at: each(3, 4, 6, 20, 41), blip: each(-5, 1, 5), fade })
+  expect report == report_with(Quirks {})
+}
+
+test "flicker of up to 0.05° on every sample changes no verdict, and hides no torque" (seed: Int) {
+  var rng = random.new(seed)
+  joint = each(
+    Joint {},
+    Joint { strength: 50.0 },
+    Joint { flaw: :strips(62.0) },
+    Joint { flaw: :crosses(2) },
+  )
+
+  rate = SampleRate(rng.between(1000, 5000))
+  steady = report_with(Quirks {}, joint, rate)
+  report = report_with(Quirks { flicker: rng.between(1, 5), rng }, joint, rate)
+  expect report.verdict == steady.verdict
+  expect (report.measured.final.torque - steady.measured.final.torque).abs()
+    <= steady.measured.final.torque / 10
+}
+
+test "flicker isn't taken for a jump when the angle barely moves between samples" {
+  expect report_with(Quirks { flicker: 5 }, rate: 100_000).verdict == :passed
+}
+
+test "a thread is stripped if it gives way, to any torque, and then turns more than 0.05°" {
+  var quirks = Quirks {
+    brake_delay: each(1..=4),
+    weak_from: 1,
+    weak_torque: each(0, 10_000, 48_000),
+  }
+
+  report = quirks.report()
+  expect quirks.angle - quirks.sound_to > 5
+  expect report.verdict == :rejected(:stripped)
 }
