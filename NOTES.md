@@ -10,6 +10,7 @@
 4. The brake goes on at the first reading that's over the recipe's limits, and the spindle is never left running. However an operation fails, the last command sent to a spindle that was started is the brake.
 5. Every sample takes a small, fixed amount of work, however long the bolt has been turning.
 6. A thread that's seen to cross or strip never passes.
+7. Flicker of up to 0.05° doesn't change a verdict, or make the reported torque that of an idle spindle.
 
 ## Other rules
 - A bolt must yield in order to pass. One that reaches the recipe's highest torque or angle first is rejected.
@@ -21,7 +22,8 @@
 - Before the earliest seating angle, one sample over `free_torque` means a crossed thread, even if it's the start of a gradual seating.
 - A rejected position stays closed until its bolt is replaced, whatever the fault. Replacing a bolt that had passed withdraws its pass.
 - A part needs at least one position, and no name may be listed twice. A released part can't be changed.
-- An angle that moves twice as fast as the recipe's top speed is a bad reading. The spindle is at rest after 10 ms within 0.05°.
+- An angle that moves twice as fast as the recipe's top speed is a bad reading, once flicker is allowed for. The spindle is at rest after 10 ms within 0.05° of one reading, or 20 ms within 0.1°.
+- An angle may flicker by 0.05° either way. So under the brake, a sample that has lost over 5% of the torque isn't the furthest unless it's more than 0.05° further. One that has lost three quarters must also stay there for 10 ms, or be more than 0.1° further.
 - A spindle's fault under the brake replaces the bolt's own, and rules out a retry. A brake command that fails is such a fault, even if the next one works. A failed command doesn't replace an earlier fault of the spindle's.
 - Once the brake is on, a cancel doesn't interrupt the wait for rest, for up to 5 s. The driver gives up on a spindle when its late answers have used up the recipe's braking limit, which at 250 ms is the fourth of them.
 - Readings go up to 4,000 N·m and 1,000 turns, sample rates from 100 Hz to 1 MHz, and time limits up to an hour. Those keep the arithmetic within 64 bits.

@@ -46,6 +46,10 @@ pub type Attempt {
   pub readonly final: Sample = Sample { angle: 0, torque: 0 },
   pub readonly peak_torque: Torque = 0,
 
+  // How many samples in a row have been more than the flicker past `final`, without replacing it.
+  doubts: Size = 0,
+  max_doubts: Size,
+
   averager: Averager = Averager.new(0),
   pub readonly knees: Knees = Knees.new(),
   recorder: Recorder = Recorder.new(),
@@ -53,6 +57,7 @@ pub type Attempt {
   standstill: Standstill,
 }
   claim @recipe.seating_slope > 0
+  claim @doubts <= @max_doubts
   claim if is_turning(@stage) { @fault is none }
   claim @averager.count + @turning_samples <= max_samples
   claim @knees.straight.averager.count + @turning_samples <= max_samples
@@ -76,7 +81,8 @@ pub fn Attempt.new(recipe: Recipe, rate: SampleRate, crossed: Measurements? = no
     turning_samples: samples_in(recipe.time_limit, rate),
     braking_samples: samples_in(recipe.braking_limit, rate) + samples_to_rest(rate),
     late_waits: recipe.braking_limit.micros().ceil_div(reply_limit.micros()),
-    max_jump: 2 * 600 * top_speed / rate + encoder_jitter,
+    max_jump: (2 * 600 * top_speed).ceil_div(rate) + 2 * encoder_jitter,
+    max_doubts: samples_to_rest(rate),
     standstill: Standstill.new(rate),
   }
 }
@@ -91,6 +97,20 @@ pub spec fn Attempt.samples_left(self) -> Int {
     :stopped => 0
     :braking => 1
     else => 2
+  }
+}
+
+// The final sample is the furthest one. But under the brake, flicker never makes it one that has
+// lost the load. Between the flicker and twice that, it depends on whether the spindle stays there.
+spec fn is_right_final(final: Sample, before: Sample, sample: Sample, was_turning: Bool) -> Bool {
+  gain = sample.angle - before.angle
+  has_load = 20 * sample.torque >= 19 * before.torque.abs()
+  if gain > 2 * encoder_jitter or (gain > 0 and (was_turning or has_load)) {
+    final == sample
+  } else if gain <= encoder_jitter {
+    final == before
+  } else {
+    final == sample or final == before
   }
 }
 
@@ -112,14 +132,18 @@ pub fn Attempt.step(edit self, reading: Sample?) -> Command {
   claim if old @fault is not none or reading is none { @fault is not none }
   claim if reading is some(sample) {
     @peak_torque == max(old @peak_torque, sample.torque)
-      and @final
-        == if old @stage is :backing or sample.angle > old @final.angle {
-          sample
-        } else {
-          old @final
-        }
+      and if old @stage is :backing {
+        @final == sample
+      } else {
+        is_right_final(@final, old @final, sample, is_turning(old @stage))
+      }
   } else {
     @peak_torque == old @peak_torque and @final == old @final
+  }
+
+  // The spindle doesn't come to rest more than the flicker past the sample that's judged.
+  claim if @stage is :stopped and @fault is none {
+    reading is some(sample) and sample.angle - @final.angle <= encoder_jitter
   }
 
   claim @recipe == old @recipe and @samples_left() < (old self).samples_left()
@@ -154,7 +178,29 @@ pub fn Attempt.count_late_wait(edit self) {
 fn Attempt.measure(edit self, sample: Sample) {
   @last_angle = sample.angle
   @peak_torque = max(@peak_torque, sample.torque)
-  if @stage is :backing or sample.angle > @final.angle { @final = sample }
+
+  gain = sample.angle - @final.angle
+  allowed = if is_turning(@stage) { 0 } else { flicker_allowed(sample.torque, @final.torque) }
+  if @stage is :backing or gain > allowed or (gain > encoder_jitter and @doubts == @max_doubts) {
+    @final = sample
+    @doubts = 0
+  } else {
+    @doubts = if gain > encoder_jitter { @doubts + 1 } else { 0 }
+  }
+}
+
+// How far past the final sample a braking spindle may read, and be taken to have only flickered. A
+// sample that still carries the load is taken at its word. One that's idle has to be clear of both
+// its own flicker and the final sample's, or else stay past the first for as long as rest takes.
+fn flicker_allowed(torque: Torque, final: Torque) -> Int {
+  load = final.abs()
+  if 20 * torque >= 19 * load {
+    0
+  } else if 4 * torque > load {
+    encoder_jitter
+  } else {
+    2 * encoder_jitter
+  }
 }
 
 fn Attempt.turn(edit self, reading: Sample?) {
@@ -232,7 +278,7 @@ fn Attempt.wait_for_rest(edit self, reading: Sample?) {
   proved require @stage is :braking
 
   if reading is none { @fault = :bad_reading }
-  if reading is some(sample) and @standstill.observe(sample.angle) {
+  if reading is some(sample) and @standstill.observe(sample.angle) and @doubts == 0 {
     @stage = :stopped
   } else if @braking_samples > 0 {
     @braking_samples -= 1

@@ -3,6 +3,7 @@ import ../spindle { Command, SampleRate, Spindle }
 import ./attempt { Attempt, Stage, is_turning }
 import ./recipe { Recipe }
 import ./report { Measurements, Report, is_unstretched }
+import ./standstill { encoder_jitter }
 
 // Why an attempt couldn't begin. It turned nothing, and has no report.
 pub table NotStarted | meaning: Str {
@@ -135,6 +136,10 @@ fn run_attempt(position: Str, recipe: Recipe, rate: SampleRate, crossed: Measure
   claim result.position == position and result.recipe == recipe
   claim if result.verdict is :passed { stayed_under(recipe.torque.max) }
   claim if result.verdict is :passed { Spindle.read returned :ok(result.measured.final) }
+  claim if result.verdict is :passed {
+    last Spindle.read returned :ok(at_rest)
+      and at_rest.angle - result.measured.final.angle <= encoder_jitter
+  }
 
   claim if result.verdict == :rejected(:crossed) { stayed_under(result.measured.peak_torque) }
 
@@ -162,6 +167,11 @@ fn run_attempt(position: Str, recipe: Recipe, rate: SampleRate, crossed: Measure
     invariant attempt.stage is :backing
       or attempt.fault is not none
       or Spindle.read returned :ok(attempt.final)
+
+    invariant if attempt.stage is :stopped and attempt.fault is none {
+      last Spindle.read returned :ok(at_rest)
+        and at_rest.angle - attempt.final.angle <= encoder_jitter
+    }
 
     reading = read(attempt.stage)
     answer = drive(attempt.step(if reading is :ok(sample) { sample } else { none }))

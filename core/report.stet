@@ -43,7 +43,7 @@ pub data Measurements {
   yielded_at: i32? = none,
 
   // The sample at the furthest angle that it reached, and the highest torque of any sample. Both
-  // include braking.
+  // include braking, but the encoder's flicker at rest doesn't count as turning further.
   final: Sample = Sample { angle: 0, torque: 0 },
   peak_torque: Torque = 0,
 }

@@ -1,27 +1,40 @@
 // Tells when a braking spindle has come to rest.
 import ../spindle { Angle, SampleRate }
 
-// An encoder at rest may flicker by this much, in hundredths of a degree.
+// An encoder at rest may flicker by this much either way, in hundredths of a degree.
 pub const encoder_jitter = 5
 
 // The spindle is at rest once it has kept to one angle for a hundredth of a second.
 pub fn samples_to_rest(rate: SampleRate) -> Int { rate.ceil_div(100) }
 
-pub type Standstill { angle: Angle? = none, needed: u32, seen: u32 = 0 }
+// Two readings that flicker opposite ways are twice the jitter apart. The wide hold allows for
+// that, and lasts twice as long so that it lets no faster creep through.
+pub type Standstill { narrow: Hold, wide: Hold }
 
 pub fn Standstill.new(rate: SampleRate) -> Standstill {
-  Standstill { needed: u32(samples_to_rest(rate)) }
+  needed = u32(samples_to_rest(rate))
+  Standstill {
+    narrow: Hold { slack: encoder_jitter, needed },
+    wide: Hold { slack: 2 * encoder_jitter, needed: 2 * needed },
+  }
 }
 
 // Takes the next sample's angle, and returns whether the spindle is now at rest.
 pub fn Standstill.observe(edit self, angle: Angle) -> Bool {
-  is_still = @angle is some(held) and (angle - held).abs() <= encoder_jitter
+  @narrow.observe(angle)
+  @wide.observe(angle)
+  @narrow.seen >= @narrow.needed or @wide.seen >= @wide.needed
+}
+
+// Counts the samples in a row that have kept within `slack` of one angle.
+type Hold { slack: Int, needed: u32, angle: Angle? = none, seen: u32 = 0 }
+
+fn Hold.observe(edit self, angle: Angle) {
+  is_still = @angle is some(held) and (angle - held).abs() <= @slack
   if not is_still {
     @angle = angle
     @seen = 0
   } else if @seen < @needed {
     @seen += 1
   }
-
-  @seen >= @needed
 }

@@ -15,3 +15,11 @@ test "a flickering encoder is at rest after 10 ms" {
 test "a spindle that creeps at 2 rpm isn't at rest" {
   expect rests_at(List.filled_by(500, i => Angle(i * 12 / 10))) is none
 }
+
+test "an encoder that flickers 0.05° both ways is at rest after 20 ms" {
+  expect rests_at(List.filled_by(50, i => Angle(195 + 10 * (i % 2)))) == 20
+}
+
+test "a spindle that creeps at 1 rpm, the slowest speed, isn't at rest" {
+  expect rests_at(List.filled_by(500, i => Angle(i * 6 / 10))) is none
+}
