@@ -1,8 +1,9 @@
 // Runs good bolts on spindles that deliver few samples.
+import random
 import wrench { NotStarted, Part, Position, Recipe, Verdict }
 import ../core/samples { m10 }
 import ../simulator { Joint, Simulator }
-import ../spindle { SampleRate, Spindle }
+import ../spindle { SampleRate, Speed, Spindle, Torque }
 
 // Returns none if the bolt was refused, which has to leave it unturned and still waiting.
 fn verdict_at(rate: SampleRate, recipe: Recipe = m10, joint: Joint = Joint {}) -> Verdict? {
@@ -22,4 +23,29 @@ fn verdict_at(rate: SampleRate, recipe: Recipe = m10, joint: Joint = Joint {}) -
 test "a slow spindle passes the sound bolt, or refuses it" {
   expect verdict_at(each(100, 250, 500)) is none | some(:passed)
   expect verdict_at(1000) == :passed
+}
+
+test "a good bolt passes or is refused, whatever the rate and the speeds" (seed: Int) {
+  var rng = random.new(seed)
+  recipe = Recipe {
+    ..m10,
+    safe_torque: Torque(rng.between(8000, 40_000)),
+    finding_speed: Speed(rng.between(30, 120)),
+    rundown_speed: Speed(rng.between(60, 600)),
+    tightening_speed: Speed(rng.between(4, 40)),
+  }
+
+  joint = Joint {
+    seats_at: each(F64(rng.between(2560, 3230)), 3230.0),
+    stiffness: 0.9 + 0.3 * rng.float(),
+    seating: each(0.0, 40.0),
+  }
+
+  rate = SampleRate(rng.between(100, 1200))
+  expect verdict_at(rate, recipe, joint) is none | some(:passed)
+}
+
+test "at 1 kHz, a good bolt passes wherever it seats, and however low its safe torque" {
+  recipe = Recipe { ..m10, safe_torque: each(8000, 25_000) }
+  expect verdict_at(1000, recipe, Joint { seats_at: each(2525.0, 2880.0, 3235.0) }) == :passed
 }
