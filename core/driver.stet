@@ -8,6 +8,7 @@ import ./standstill { encoder_jitter }
 // Why an attempt couldn't begin. It turned nothing, and has no report.
 pub table NotStarted | meaning: Str {
   no_socket          | "the socket couldn't be put on the bolt"
+  rate_too_low       | "the spindle's samples are too far apart for the recipe's speeds"
 }
 
 NotStarted is Shown {
@@ -54,7 +55,9 @@ pub fn run_bolt(position: Str, recipe: Recipe) -> Run {
   // Each attempt has the socket put on this bolt first, and runs at the rate that came back.
   claim before Spindle.begin(place) { place == position }
   claim before run_attempt(_, _, rate, _) {
-    last Spindle.begin returned :ok(rate) and Spindle.begin.calls.size == run_attempt.calls.size + 1
+    last Spindle.begin returned :ok(rate)
+      and recipe.suits_rate(rate)
+      and Spindle.begin.calls.size == run_attempt.calls.size + 1
   }
 
   claim never uses Spindle except [Spindle.begin, run_attempt]
@@ -82,7 +85,7 @@ pub fn run_bolt(position: Str, recipe: Recipe) -> Run {
     invariant stayed_under(recipe.safe_torque) and has_obeyed()
     invariant every run_attempt returned earlier { is_unstretched(earlier) }
 
-    rate = begin(position) catch cause { return Run { reports, not_started: cause } }
+    rate = begin(position, recipe) catch cause { return Run { reports, not_started: cause } }
     report = run_attempt(position, recipe, rate, crossed)
     is_final = not report.may_retry() or reports.size == recipe.retries
     crossed = report.measured
@@ -91,8 +94,9 @@ pub fn run_bolt(position: Str, recipe: Recipe) -> Run {
   }
 }
 
-fn begin(position: Str) -> SampleRate fails NotStarted {
+fn begin(position: Str, recipe: Recipe) -> SampleRate fails NotStarted {
   :ok(rate) = Spindle.begin(position) else fail :no_socket
+  if not recipe.suits_rate(rate) { fail :rate_too_low }
   rate
 }
 

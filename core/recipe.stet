@@ -1,5 +1,5 @@
 // How one kind of bolt is tightened, and what it has to measure in order to pass.
-import ../spindle { Angle, Speed, Torque, degree, turn }
+import ../spindle { Angle, SampleRate, Speed, Torque, degree, turn }
 
 // Both ends are inside the range.
 pub data TorqueRange { min: Torque, max: Torque }
@@ -70,4 +70,12 @@ pub fn Recipe.problem(self) -> RecipeProblem? {
   if @seating_slope <= 0 { return :slope_not_positive }
   if @point_spacing <= 0 { return :spacing_not_positive }
   none
+}
+
+// Whether a spindle's samples come often enough for the recipe's speeds. From one to the next it
+// may turn 16 point spacings, which is one window of the slope, and just 2 while it's tightening.
+pub fn Recipe.suits_rate(self, rate: SampleRate) -> Bool {
+  // One rpm is 600 hundredths of a degree a second.
+  600 * max(@finding_speed, @rundown_speed) <= 16 * @point_spacing * rate
+    and 600 * @tightening_speed <= 2 * @point_spacing * rate
 }

@@ -14,3 +14,12 @@ expect Recipe { ..m10, back_angle: -1 }.problem() == :negative_back_angle
 expect Recipe { ..m10, back_angle: 0, start_angle: 0 }.problem() is none
 expect Recipe { ..m10, seating_slope: 0 }.problem() == :slope_not_positive
 expect Recipe { ..m10, point_spacing: 0 }.problem() == :spacing_not_positive
+
+expect m10.suits_rate(900) and not m10.suits_rate(899)
+
+test "slower speeds suit a slower spindle, until the tightening sets the limit" {
+  slow = Recipe { ..m10, finding_speed: 60, rundown_speed: 60 }
+  expect slow.suits_rate(240) and not slow.suits_rate(239)
+  expect Recipe { ..slow, tightening_speed: 8 }.suits_rate(100)
+  expect not Recipe { ..slow, tightening_speed: 8, finding_speed: 120 }.suits_rate(100)
+}

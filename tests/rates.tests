@@ -49,3 +49,15 @@ test "at 1 kHz, a good bolt passes wherever it seats, and however low its safe t
   recipe = Recipe { ..m10, safe_torque: each(8000, 25_000) }
   expect verdict_at(1000, recipe, Joint { seats_at: each(2525.0, 2880.0, 3235.0) }) == :passed
 }
+
+test "a refusal says why, and a recipe with lower speeds passes on the same spindle"
+    with Spindle = Simulator.new(rate: 100) {
+  Spindle.insert("a")
+  var part = Part.new([Position { name: "a", recipe: m10 }])
+  expect part.fasten("a") fails NotStarted.rate_too_low
+
+  slow = Recipe { ..m10, finding_speed: 60, rundown_speed: 60, tightening_speed: 8 }
+  expect verdict_at(100, slow) == :passed
+}
+
+expect verdict_at(899) is none and verdict_at(900) == :passed
