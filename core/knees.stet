@@ -32,6 +32,12 @@ pub type Knees {
   // The torque that the bolt took while it last ran free, with a level curve.
   drag: Torque = 0,
 
+  // The last point that wasn't over the recipe's `free_torque`, how many have come since, and
+  // whether the curve has climbed from there at the slope of clamping.
+  last_unloaded: Sample? = none,
+  loaded_points: Streak = 0,
+  has_climbed: Bool = false,
+
   // These three are kept from seating on.
   highest_torque: Torque = 0,
   steepest: Slope = 0,
@@ -47,9 +53,11 @@ pub fn Knees.new() -> Knees {
   Knees {}
 }
 
-// Whether the slope is that of a bolt that's clamping.
+// Whether the slope is that of a bolt that's clamping. When points are far apart, a bolt is loaded
+// within a few of them, while the fit's window is still mostly free running. So the climb counts
+// too.
 pub fn Knees.is_steep(self, recipe: Recipe) -> Bool {
-  @fit.slope() is some(slope) and slope >= recipe.seating_slope
+  @has_climbed or (@fit.slope() is some(slope) and slope >= recipe.seating_slope)
 }
 
 // Takes the next point. Once there's an ending, further points are ignored.
@@ -64,6 +72,7 @@ pub fn Knees.add(edit self, point: Sample, recipe: Recipe) {
   if @ending is not none { return }
   @fit.add(point)
   if @is_free { @straight = Straight.new(point.angle, @drag) } else { @straight.add(point, recipe) }
+  @follow_climb(point, recipe)
   slope = @fit.slope() else return
   if @seated_at is none {
     @watch_for_seating(point, slope, recipe)
@@ -71,6 +80,17 @@ pub fn Knees.add(edit self, point: Sample, recipe: Recipe) {
     @seated_at = @straight.seat else @seated_at
     @watch_for_yield(point, slope, recipe)
   }
+}
+
+// Once the whole window is loaded, only the fit counts. Otherwise a thread that bound suddenly
+// would go on looking steep for a long way.
+fn Knees.follow_climb(edit self, point: Sample, recipe: Recipe) {
+  is_loaded = point.torque > recipe.free_torque
+  if not is_loaded { @last_unloaded = point }
+  @loaded_points = if is_loaded { min(@loaded_points + 1, window_size) } else { 0 }
+  @has_climbed = 0 < @loaded_points < window_size
+    and @last_unloaded is some(foot)
+    and (point.torque - foot.torque) * degree >= (point.angle - foot.angle) * recipe.seating_slope
 }
 
 fn Knees.watch_for_seating(edit self, point: Sample, slope: Slope, recipe: Recipe) {

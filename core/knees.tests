@@ -79,3 +79,17 @@ test "a slip in the friction doesn't move the seat" {
   corners = [(0, 1), (100, 1), (100 + at, 1 + at), (101 + at, at - 1), (170, 68)]
   expect follow(corners).seated_at is some(seat) and (seat - 10_000).abs() <= 25
 }
+
+test "a sudden load is steep at once, but not after it has stayed level for a window" {
+  var knees = Knees.new()
+  for i in 0..20 { knees.add(Sample { angle: 400 * i, torque: 500 }, m10) }
+  knees.add(Sample { angle: 8000, torque: 9000 }, m10)
+  expect knees.is_steep(m10)
+
+  knees = Knees.new()
+  for i in 0..36 {
+    knees.add(Sample { angle: 25 * i, torque: if i < 20 { 500 } else { 40_000 } }, m10)
+  }
+
+  expect not knees.is_steep(m10)
+}
