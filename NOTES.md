@@ -2,6 +2,7 @@
 
 ## Open questions
 - **Can a joint take most of a turn to seat?** The seat should be within 2° wherever 20° of the curve is straight. We meet that where seating takes up to 200°. Beyond that, in a soft joint, ordinary noise can hide where the straight part begins, and the seat comes out too early, sometimes by tens of degrees. We take it that such joints aren't used.
+- **Is a provider's answer late if it blocked without waiting?** A limit can only end a wait. To time code that blocks, the package would need every importer to grant it the clock, so we take such an answer as it comes. For the same reason, a recipe's time limits are counted in samples.
 
 ## Rules that must always hold
 1. A bolt passes only when both its torque and its angle after seating are within its recipe, measured from the true seat and counting what the spindle added while it braked.

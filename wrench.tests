@@ -86,6 +86,7 @@ expect "{ListError.listed_twice("a")}" == "position a is listed twice"
 expect "{ListError.bad_recipe("a", :negative_back_angle)}"
   == "the recipe for a can't be used: back_angle can't be negative"
 
+expect "{NotStarted.no_socket}" == "the socket couldn't be put on the bolt"
 expect "{Refusal.already_passed}" == "that bolt has already passed"
 
 expect "{SpindleFault { fault: :brake_failed }}"
