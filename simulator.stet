@@ -6,14 +6,12 @@
 
 pub module
 
+import math { tau }
 import random
 import ./spindle { Angle, Command, Sample, SampleRate, Spindle, Torque }
 
 // How fast the motor speeds up and brakes, in degrees a second squared. That's 600 rpm in 10 ms.
 const acceleration = 360_000.0
-
-// The degrees over which the curve rounds off as a bolt yields or a thread strips.
-const knee_width = 4.0
 
 // The defaults describe a sound M10 bolt in a hard joint.
 pub data Joint {
@@ -23,7 +21,21 @@ pub data Joint {
   strength: F64 = 65.0,    // the torque at which it yields
   flaw: Flaw = :sound,
   seating: F64 = 0.0,  // degrees over which its slope rises, half before the seat and half after
+
+  // The degrees over which the curve rounds off as the bolt yields or the thread strips, and how.
+  rounding: F64 = 4.0,
+  bend: Bend = :even,
+
+  // A stripped thread ends up losing this share of the stiffness in each degree.
+  fall: F64 = 0.4,
+
+  // The torque wavers by this much either way at the bolt's strength, and by less under less load.
+  ripple: F64 = 0.0,
+  ripple_period: F64 = 10.0,  // degrees
 }
+
+// Whether a slope makes its change evenly, mostly at the start or mostly at the end.
+pub type Bend = even | early | late
 
 pub type Flaw =
   | sound
@@ -57,7 +69,7 @@ fn Bolt.resistance(self) -> F64 {
     :sound => clamping
     :crosses(times) if @back_outs < times => 0.02 * max(0.0, @depth - 90.0)
     :crosses(_) => clamping
-    :strips(torque) => joint.clamping(@depth, torque, -0.4)
+    :strips(torque) => joint.clamping(@depth, torque, -joint.fall)
     :burr(torque) =>
       clamping + torque * max(0.0, 1.0 - (@depth + 180.0 - joint.seats_at).abs() / 5.0)
     :no_thread => 0.0
@@ -67,15 +79,30 @@ fn Bolt.resistance(self) -> F64 {
 // The torque that comes from clamping. It rises in a straight line up to `limit`, and goes on from
 // there with a slope that's `share_after` times as steep.
 fn Joint.clamping(self, depth: F64, limit: F64, share_after: F64) -> F64 {
-  past_seat = rounded(depth - @seats_at, @seating)
-  past_knee = rounded(depth - @knee(limit), knee_width)
-  max(0.0, @stiffness * (past_seat - (1.0 - share_after) * past_knee))
+  past_seat = rounded(depth - @seats_at, @seating, :even)
+  past_knee = rounded(depth - @knee(limit), @rounding, @bend)
+  smooth = max(0.0, @stiffness * (past_seat - (1.0 - share_after) * past_knee))
+  if @ripple == 0.0 { return smooth }
+  smooth * (1.0 + @ripple / @strength * (tau * depth / @ripple_period).sin())
 }
 
-// This is `max(0, degrees)`, but its slope rises evenly over `width` in place of the corner.
-fn rounded(degrees: F64, width: F64) -> F64 {
-  into = max(0.0, degrees + width / 2.0)
-  if into < width { into * into / (2.0 * width) } else { into - width / 2.0 }
+// This is `max(0, degrees)`, but its slope rises over `width` in place of the corner.
+fn rounded(degrees: F64, width: F64, bend: Bend) -> F64 {
+  share_before = match bend {
+    :even => 1.0 / 2.0
+    :early => 1.0 / 3.0
+    :late => 2.0 / 3.0
+  }
+
+  into = degrees + share_before * width
+  if into <= 0.0 { return 0.0 }
+  if into >= width { return degrees }
+  done = into / width
+  into * done * match bend {
+    :even => 1.0 / 2.0
+    :early => 1.0 - done / 3.0
+    :late => done / 3.0
+  }
 }
 
 // A bolt that's turned back past the start of its thread just clicks round there.

@@ -30,6 +30,27 @@ test torque_at {
   2985, Joint { flaw: :no_thread }    => 0
 }
 
+// These threads would turn a sharp corner at 2,941.5°.
+fn stripping_at(degrees: Int, bend: Bend, fall: F64) -> Int {
+  torque_at(degrees, Joint { flaw: :strips(62.0), rounding: 40.0, bend, fall })
+}
+
+test stripping_at {
+  2910, :even, 0.4  => 30
+  2941, :even, 0.4  => 54
+  2941, :early, 0.4 => 56
+  2941, :late, 0.4  => 56
+  2980, :even, 0.4  => 46
+  2980, :early, 0.4 => 46
+  2980, :late, 0.4  => 46
+  2980, :even, 1.0  => 23
+}
+
+test "a ripple grows with the load" {
+  rough = Joint { ripple: 13.0, ripple_period: 40.0 }
+  expect [2870, 2890, 2910, 2930].map(at => torque_at(at, rough)) == [0, 12, 24, 60]
+}
+
 test "a fast spindle turns on for about 18 degrees under its brake" with Spindle = quiet(Joint {}) {
   expect Spindle.begin("a") == :ok(4000)
   _ = Spindle.drive(:forward(600))
