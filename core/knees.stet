@@ -5,6 +5,7 @@
 // or a slip in the friction isn't taken for one.
 import ../spindle { Sample, Torque, degree }
 import ./averager { max_samples }
+import ./descent { Descent, is_flattened, slope_margin }
 import ./fit { Fit, Slope, window_size }
 import ./recipe { Recipe }
 import ./report { has_collapsed }
@@ -38,10 +39,11 @@ pub type Knees {
   loaded_points: Streak = 0,
   has_climbed: Bool = false,
 
-  // These three are kept from seating on.
+  // These four are kept from seating on.
   highest_torque: Torque = 0,
   steepest: Slope = 0,
   earlier_slope: Slope = 0,
+  descent: Descent = Descent.new(),
 }
   claim if @ending == :yielded { @seated_at is not none and @flattened_at is not none }
 
@@ -116,6 +118,7 @@ fn Knees.watch_for_seating(edit self, point: Sample, slope: Slope, recipe: Recip
   @seated_at = i32(center.angle - (center.torque - @drag) * degree / slope)
   @highest_torque = point.torque
   @steepest = slope
+  @descent.follow(point.angle, slope, slope, recipe)
   @streak = 0
 }
 
@@ -124,12 +127,13 @@ fn Knees.watch_for_yield(edit self, point: Sample, slope: Slope, recipe: Recipe)
 
   @highest_torque = max(@highest_torque, point.torque)
   @steepest = max(@steepest, slope)
+  @descent.follow(point.angle, slope, @steepest, recipe)
   if has_collapsed(point.torque, @highest_torque) {
     @ending = :stripped
     return
   }
 
-  if i128(slope) * 100 > i128(@steepest) * recipe.yield_percent {
+  if not is_flattened(slope, @steepest, recipe) {
     @flattened_at = none
     @streak = 0
     return
@@ -138,7 +142,7 @@ fn Knees.watch_for_yield(edit self, point: Sample, slope: Slope, recipe: Recipe)
   if @flattened_at is none { @flattened_at = i32(@fit.center().angle) }
   @streak = min(@streak + 1, window_size)
   if @streak == window_size {
-    @ending = ending_for(slope, @earlier_slope, @steepest)
+    @ending = @ending_for(point, slope, recipe)
     @streak = window_size / 2
   }
 
@@ -147,9 +151,10 @@ fn Knees.watch_for_yield(edit self, point: Sample, slope: Slope, recipe: Recipe)
 
 // A stripping thread flattens the curve at first, just as yield does. But its slope goes on down
 // through zero, while a yielding bolt's settles. Returns none if it's too soon to tell, since the
-// slope is still moving from what it was half a window earlier.
-fn ending_for(slope: Slope, earlier_slope: Slope, steepest: Slope) -> Ending? {
-  margin = steepest / 20
+// slope has moved from what it was half a window earlier, or may still be falling slowly.
+fn Knees.ending_for(self, point: Sample, slope: Slope, recipe: Recipe) -> Ending? {
+  margin = slope_margin(@steepest)
   if slope < -margin { return :stripped }
-  if (i128(earlier_slope) - slope).abs() <= margin { :yielded } else { none }
+  is_steady = (i128(@earlier_slope) - slope).abs() <= margin
+  if is_steady and @descent.has_stopped(point.angle, @steepest, recipe) { :yielded } else { none }
 }

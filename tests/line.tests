@@ -5,8 +5,7 @@ import wrench { Part, Position, Recipe, Status, AngleRange, TorqueRange }
 import ../core/samples { m10 }
 import ../simulator { Flaw, Joint, Simulator }
 import ../spindle { Angle, SampleRate, Spindle }
-
-fn between(edit rng: random.Rng, low: F64, high: F64) -> F64 { low + (high - low) * rng.float() }
+import ./bolts { between }
 
 // Good and bad joints of every kind, on both sides of each of the recipe's limits.
 fn any_joint(edit rng: random.Rng) -> Joint {

@@ -1,0 +1,50 @@
+// Runs threads that strip in many ways, beside good bolts whose curves round off as theirs do.
+import random
+import wrench { AngleRange, Percent, Recipe, TorqueRange }
+import ../core/samples { m10 }
+import ../simulator { Bend, Joint }
+import ../spindle { SampleRate }
+import ./bolts { between, fasten }
+
+// These ranges are too wide to reject a thread that the slope lets through.
+const lax = Recipe {
+  ..m10,
+  torque: TorqueRange { min: 26_000, max: 90_000 },
+  angle: AngleRange { min: 1000, max: 30_000 },
+  free_torque: 4000,
+}
+
+test "a thread that strips slowly isn't taken to have yielded, even by a noisy sensor" {
+  (rounding, noise) = each((20.0, 0.5), (40.0, 0.15), (40.0, 0.5), (60.0, 0.05))
+  joint = Joint { flaw: :strips(62.0), rounding }
+  expect fasten(joint, m10, each(0..20), noise).0.verdict is :rejected(_)
+}
+
+test "a thread is stripped, whatever the shape of its curve" (seed: Int) {
+  var rng = random.new(seed)
+  joint = Joint {
+    stiffness: between(edit rng, 0.7, 1.3),
+    flaw: :strips(between(edit rng, 58.0, 72.0)),
+    rounding: between(edit rng, 0.0, 60.0),
+    bend: each(Bend.all),
+    fall: between(edit rng, 0.3, 2.0),
+  }
+
+  recipe = Recipe { ..lax, yield_percent: Percent(rng.between(30, 70)) }
+  rate = SampleRate(rng.between(1000, 5000))
+  noise = each(0.0, 0.05, 0.15)
+  expect fasten(joint, recipe, seed, noise, rate).0.verdict == :rejected(:stripped)
+}
+
+test "a bolt that yields slowly passes, and is stopped soon after its slope settles" (seed: Int) {
+  var rng = random.new(seed)
+  joint = Joint { rounding: between(edit rng, 0.0, 40.0), bend: each(Bend.all) }
+  (report, bolt) = fasten(joint, lax, seed)
+  expect report.verdict == :passed
+  expect 0.0 < bolt.stretch() < 12.0 + joint.rounding
+}
+
+test "M10 has room for a bolt that takes 20° to yield" {
+  joint = Joint { rounding: 20.0, bend: each(Bend.all) }
+  expect fasten(joint, m10, each(0..5), each(0.05, 0.15)).0.verdict == :passed
+}
