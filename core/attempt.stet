@@ -252,6 +252,7 @@ fn Attempt.follow(edit self, sample: Sample) {
 fn Attempt.fault_at(self, sample: Sample) -> Fault? {
   if @stage is :backing and sample.torque.abs() > @back_torque { return :stuck }
   if @knees.ending == :stripped { return :stripped }
+  if @stage is not :backing and @is_loaded_early(sample) { return :crossed }
   if @knees.seated_at is some(seat) {
     if sample.angle - Int(seat) > @recipe.angle.max { return :angle_high }
   } else if @stage is not :backing and @rundown_fault(sample) is some(fault) {
@@ -261,12 +262,16 @@ fn Attempt.fault_at(self, sample: Sample) -> Fault? {
   if sample.torque > @recipe.torque.max { :torque_high } else { none }
 }
 
-// A crossed thread takes torque before the bolt could have seated, or takes a great deal without
-// the steep slope of a bolt that's clamping.
+// A crossed thread takes torque before the bolt could have seated. That counts even if this very
+// sample has made it look seated.
+fn Attempt.is_loaded_early(self, sample: Sample) -> Bool {
+  sample.torque > @recipe.free_torque and sample.angle - @started_at < @recipe.rundown.min
+}
+
+// Later on, it takes a great deal of torque without the steep slope of a bolt that's clamping.
 fn Attempt.rundown_fault(self, sample: Sample) -> Fault? {
   travel = sample.angle - @started_at
   is_loaded = sample.torque > @recipe.free_torque
-  if is_loaded and travel < @recipe.rundown.min { return :crossed }
   if sample.torque <= @recipe.safe_torque and travel <= @recipe.rundown.max { return none }
 
   // A bolt that seats at the very end of the rundown needs a few more degrees to show it.

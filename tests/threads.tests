@@ -48,3 +48,10 @@ test "M10 has room for a bolt that takes 20° to yield" {
   joint = Joint { rounding: 20.0, bend: each(Bend.all) }
   expect fasten(joint, m10, each(0..5), each(0.05, 0.15)).0.verdict == :passed
 }
+
+// With few samples to a point, the first one over `free_torque` can also be the one that seats.
+test "a thread that binds turns too early is crossed, however much it looks like seating" {
+  recipe = Recipe { ..m10, free_torque: each(3000, 8000, 12_000), rundown_speed: 150 }
+  joint = Joint { seats_at: 500.0 + F64(each(0..8)) / 7.0, seating: each(0.0, 60.0) }
+  expect fasten(joint, recipe, rate: each(240, 900)).0.verdict == :rejected(:crossed)
+}
