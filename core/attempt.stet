@@ -127,6 +127,16 @@ pub fn Attempt.step(edit self, reading: Sample?) -> Command {
   }
 
   claim if @knees.ending is not none { result is :brake }
+  claim if @knees.ending == :stripped and old @knees.ending != :stripped { @fault is not none }
+
+  // Going forward, any load before the earliest seating angle is a fault, whatever the slope shows.
+  claim if reading is some(sample) and old @stage is :starting | :running_down | :tightening {
+    sample.torque <= @recipe.free_torque
+      or sample.angle - @started_at >= @recipe.rundown.min
+      or @fault is not none
+  }
+
+  claim old @stage is :backing or (@stage is not :backing and @started_at == old @started_at)
 
   // A fault is never forgotten, and every sample counts toward the verdict, even under the brake.
   claim if old @fault is not none or reading is none { @fault is not none }

@@ -33,6 +33,13 @@ pub spec fn has_worked() -> Bool {
   has_obeyed() and every Spindle.read() returned reading { reading is :ok(_) }
 }
 
+// Whether every sample so far has left the attempt without a fault.
+spec fn has_seen_no_fault() -> Bool {
+  every Attempt.step(attempt, _) returned _ {
+    attempt.fault is none and attempt.knees.ending != :stripped
+  }
+}
+
 pub spec fn was_told_to_brake() -> Bool {
   last Spindle.drive(command) returned _ and command is :brake
 }
@@ -147,6 +154,9 @@ fn run_attempt(position: Str, recipe: Recipe, rate: SampleRate, crossed: Measure
 
   claim if result.verdict == :rejected(:crossed) { stayed_under(result.measured.peak_torque) }
 
+  // A thread that was seen to cross or strip at any sample doesn't pass, nor does any other fault.
+  claim if result.verdict is :passed { has_seen_no_fault() }
+
   // No torque that was read is left out of the report.
   claim every Spindle.read() returned reading {
     if reading is :ok(sample) { sample.torque <= result.measured.peak_torque }
@@ -157,6 +167,8 @@ fn run_attempt(position: Str, recipe: Recipe, rate: SampleRate, crossed: Measure
   while attempt.stage is not :stopped {
     invariant Spindle.read.calls.size + attempt.samples_left() <= allowed
     invariant attempt.recipe == recipe
+    invariant attempt.fault is not none
+      or (has_seen_no_fault() and attempt.knees.ending != :stripped)
     invariant if is_turning(attempt.stage) { stayed_under(recipe.torque.max) }
     invariant is_turning(attempt.stage) or was_told_to_brake()
     invariant has_obeyed() or (attempt.fault is some(fault) and fault.blames_spindle())

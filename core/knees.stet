@@ -46,6 +46,7 @@ pub type Knees {
   descent: Descent = Descent.new(),
 }
   claim if @ending == :yielded { @seated_at is not none and @flattened_at is not none }
+  claim if @seated_at is not none { @steepest > 0 }
 
 type Streak = Int where 0 <= it <= window_size
 
@@ -68,6 +69,21 @@ pub fn Knees.add(edit self, point: Sample, recipe: Recipe) {
   require @straight.averager.count < max_samples
 
   claim if old @seated_at is not none { @seated_at is not none }
+  claim if old @ending is not none { identical(self, old self) }
+
+  // After seating, a point that has lost a quarter of the highest torque means a stripped thread.
+  claim if old @seated_at is not none and old @ending is none and @fit.slope() is not none {
+    @highest_torque == max(old @highest_torque, point.torque)
+      and (4 * point.torque >= 3 * @highest_torque or @ending == :stripped)
+  }
+
+  // Yield is never found while the curve is still steep, or while it's falling.
+  claim if @ending == :yielded and old @ending is none {
+    @fit.slope() is some(slope)
+      and 100 * slope <= recipe.yield_percent * @steepest
+      and 20 * slope >= -@steepest
+  }
+
   claim @straight.averager.count <= old @straight.averager.count + 1
   claim never panics
 
