@@ -60,7 +60,7 @@ pub type Attempt {
   claim @doubts <= @max_doubts
   claim if is_turning(@stage) { @fault is none }
   claim @averager.count + @turning_samples <= max_samples
-  claim @knees.straight.averager.count + @turning_samples <= max_samples
+  claim @knees.straight.pending() + @turning_samples <= max_samples
   claim @recorder.offered + @turning_samples <= max_samples
   claim is_turning(@stage) or @fault is not none or @knees.ending == :yielded
 

@@ -66,7 +66,7 @@ pub fn Knees.is_steep(self, recipe: Recipe) -> Bool {
 // Takes the next point. Once there's an ending, further points are ignored.
 pub fn Knees.add(edit self, point: Sample, recipe: Recipe) {
   proved require recipe.seating_slope > 0
-  require @straight.averager.count < max_samples
+  require @straight.pending() < max_samples
 
   claim if old @seated_at is not none { @seated_at is not none }
   claim if old @ending is not none { identical(self, old self) }
@@ -84,7 +84,7 @@ pub fn Knees.add(edit self, point: Sample, recipe: Recipe) {
       and 20 * slope >= -@steepest
   }
 
-  claim @straight.averager.count <= old @straight.averager.count + 1
+  claim @straight.pending() <= (old @straight).pending() + 1
   claim never panics
 
   if @ending is not none { return }

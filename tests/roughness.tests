@@ -1,0 +1,41 @@
+// Runs bolts whose torque ripples as they're tightened, and compares their seats with the true
+// ones.
+import random
+import wrench { AngleRange, Recipe }
+import ../core/samples { m10 }
+import ../simulator { Joint }
+import ../spindle { SampleRate }
+import ./bolts { between, fasten }
+
+// The degrees by which the report overstates the angle after seating.
+fn seat_error(joint: Joint, seed: Int = 0, rate: SampleRate = 4000) -> F64 {
+  recipe = Recipe { ..m10, angle: AngleRange { min: 2000, max: 20_000 } }
+  (report, bolt) = fasten(joint, recipe, seed, rate: rate)
+  reported = report.measured.angle_after_seating() else panic("not seated")
+  F64(reported) / 100.0 - (bolt.deepest - joint.seats_at)
+}
+
+test "a ripple of 0.2 N·m hardly moves a gradual seat, wherever its crests fall" {
+  joint = Joint {
+    seats_at: 2880.0 + F64(each(0..30)) / 2.0,
+    seating: 40.0,
+    ripple: 0.2,
+    ripple_period: each(10.0, 15.0),
+  }
+
+  expect seat_error(joint).abs() <= 0.5
+}
+
+test "the seat is within 2° on a rough joint that seats within 40°" (seed: Int) {
+  var rng = random.new(seed)
+  joint = Joint {
+    seats_at: between(edit rng, 2700.0, 3100.0),
+    drag: between(edit rng, 0.0, 2.5),
+    stiffness: between(edit rng, 0.75, 1.05),
+    seating: between(edit rng, 0.0, 40.0),
+    ripple: each(between(edit rng, 0.0, 0.2), 0.2),
+    ripple_period: between(edit rng, 1.0, 40.0),
+  }
+
+  expect seat_error(joint, seed, SampleRate(rng.between(1000, 5000))).abs() <= 2.0
+}
