@@ -129,6 +129,9 @@ pub fn Attempt.step(edit self, reading: Sample?) -> Command {
   claim if @knees.ending is not none { result is :brake }
   claim if @knees.ending == :stripped and old @knees.ending != :stripped { @fault is not none }
 
+  // Nothing that's read while backing, or once the brake is on, moves the seat or the ending.
+  claim if old @stage is :backing | :braking { identical(@knees, old @knees) }
+
   // Going forward, any load before the earliest seating angle is a fault, whatever the slope shows.
   claim if reading is some(sample) and old @stage is :starting | :running_down | :tightening {
     sample.torque <= @recipe.free_torque

@@ -154,6 +154,11 @@ fn run_attempt(position: Str, recipe: Recipe, rate: SampleRate, crossed: Measure
 
   claim if result.verdict == :rejected(:crossed) { stayed_under(result.measured.peak_torque) }
 
+  // The seat that's judged is the one that stood when the brake went on.
+  claim every Attempt.step(attempt, _) returned command {
+    if command is :brake { attempt.knees.seated_at == result.measured.seated_at }
+  }
+
   // A thread that was seen to cross or strip at any sample doesn't pass, nor does any other fault.
   claim if result.verdict is :passed { has_seen_no_fault() }
 
@@ -167,6 +172,12 @@ fn run_attempt(position: Str, recipe: Recipe, rate: SampleRate, crossed: Measure
   while attempt.stage is not :stopped {
     invariant Spindle.read.calls.size + attempt.samples_left() <= allowed
     invariant attempt.recipe == recipe
+    invariant every Attempt.step(earlier, _) returned command {
+      if command is :brake {
+        not is_turning(attempt.stage) and earlier.knees.seated_at == attempt.knees.seated_at
+      }
+    }
+
     invariant attempt.fault is not none
       or (has_seen_no_fault() and attempt.knees.ending != :stripped)
     invariant if is_turning(attempt.stage) { stayed_under(recipe.torque.max) }

@@ -9,7 +9,7 @@ import ./descent { Descent, is_flattened, slope_margin }
 import ./fit { Fit, Slope, window_size }
 import ./recipe { Recipe }
 import ./report { has_collapsed }
-import ./straight { Straight }
+import ./straight { Straight, meets_drag }
 
 pub type Ending = yielded | stripped
 
@@ -46,7 +46,7 @@ pub type Knees {
   descent: Descent = Descent.new(),
 }
   claim if @ending == :yielded { @seated_at is not none and @flattened_at is not none }
-  claim if @seated_at is not none { @steepest > 0 }
+  claim if @seated_at is not none { @steepest > 0 and not @is_free }
 
 type Streak = Int where 0 <= it <= window_size
 
@@ -68,7 +68,28 @@ pub fn Knees.add(edit self, point: Sample, recipe: Recipe) {
   proved require recipe.seating_slope > 0
   require @straight.pending() < max_samples
 
-  claim if old @seated_at is not none { @seated_at is not none }
+  // The seat is first placed under load, on the line of a window that's steep.
+  claim if old @seated_at is none and @seated_at is some(seat) {
+    point.torque > recipe.free_torque
+      and @fit.slope() is some(slope)
+      and slope >= recipe.seating_slope
+      and meets_drag(seat, @fit.center(), @drag, slope, degree)
+  }
+
+  // From then on it follows the straight part's, and the search for that is never begun afresh.
+  claim if old @seated_at is not none {
+    @seated_at is not none
+      and @seated_at
+        == if old @ending is none and @fit.slope() is not none {
+          @straight.seat else old @seated_at
+        } else {
+          old @seated_at
+        }
+      and @straight.drag == old @straight.drag
+      and @straight.score >= old @straight.score
+      and (@straight.seat == old @straight.seat or @straight.score > old @straight.score)
+  }
+
   claim if old @ending is not none { identical(self, old self) }
 
   // After seating, a point that has lost a quarter of the highest torque means a stripped thread.
@@ -112,7 +133,7 @@ fn Knees.follow_climb(edit self, point: Sample, recipe: Recipe) {
 }
 
 fn Knees.watch_for_seating(edit self, point: Sample, slope: Slope, recipe: Recipe) {
-  proved require recipe.seating_slope > 0 and @ending is none
+  proved require recipe.seating_slope > 0 and @seated_at is none and @ending is none
 
   is_steep = slope >= recipe.seating_slope
   is_loaded = point.torque > recipe.free_torque

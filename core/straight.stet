@@ -48,7 +48,7 @@ fn Tracer.add(edit self, point: Sample, step_size: Int) -> Stretch? {
 }
 
 pub type Straight {
-  drag: Torque,
+  pub readonly drag: Torque,
   fine: Tracer,
   coarse: Tracer,
 
@@ -63,6 +63,24 @@ pub type Straight {
   // Where that line meets the drag.
   pub readonly seat: i32? = none,
 }
+  claim (@seat is none) == (@best is none)
+  claim if @seat is some(seat) and @best is some(best) {
+    best.to.angle > best.from.angle
+      and best.to.torque > best.from.torque
+      and meets_drag(
+        seat,
+        @anchor,
+        @drag,
+        best.to.torque - best.from.torque,
+        best.to.angle - best.from.angle,
+      )
+  }
+
+// A line through `point`, which gains `rise` in `span`, is at the torque `drag` within 0.01° of
+// `seat`.
+pub spec fn meets_drag(seat: Int, point: Sample, drag: Int, rise: Int, span: Int) -> Bool {
+  -rise < (point.angle - seat) * rise - (point.torque - drag) * span < rise
+}
 
 // Begins at an angle where the bolt was still running free, with a torque of `drag`.
 pub fn Straight.new(start: Angle, drag: Torque) -> Straight {
@@ -73,10 +91,21 @@ pub fn Straight.new(start: Angle, drag: Torque) -> Straight {
 // The most points that are waiting to be averaged into one step.
 pub fn Straight.pending(self) -> Int { max(@fine.averager.count, @coarse.averager.count) }
 
+// The best stretch is as steep as the recipe says that a seated bolt is, and its gain is the score.
+pub spec fn Straight.is_clamping(self, recipe: Recipe) -> Bool {
+  best = @best else return false
+  rise = best.to.torque - best.from.torque
+  rise * degree >= (best.to.angle - best.from.angle) * recipe.seating_slope
+    and (@score == fine_weight * rise or @score == coarse_weight * rise)
+}
+
 pub fn Straight.add(edit self, point: Sample, recipe: Recipe) {
   proved require recipe.seating_slope > 0
   require @pending() < max_samples
 
+  // The seat only moves for a steep stretch that outscores every one before it.
+  claim @score >= old @score and @drag == old @drag
+  claim if @seat != old @seat { @score > old @score and @is_clamping(recipe) }
   claim @pending() <= (old self).pending() + 1
   claim never panics
 
@@ -98,4 +127,72 @@ fn Straight.consider(edit self, stretch: Stretch, weight: u8, recipe: Recipe) {
   @best = stretch
   @score = rise * weight
   @seat = i32(@anchor.angle - (@anchor.torque - @drag) * span / rise)
+}
+
+// A joint as it really is: past its seat, it gains `stiffness` in each degree.
+pub spec data TrueJoint { seat: Int, drag: Int, stiffness: Int }
+
+// How far a point's torque is above the joint's straight part, times `degree`.
+spec fn excess(point: Sample, joint: TrueJoint) -> Int {
+  (point.torque - joint.drag) * degree - joint.stiffness * (point.angle - joint.seat)
+}
+
+// The seat is as true as the three points that it rests on, if the drag is right. Their error
+// counts once as it is, and twice more for each time that the stretch's gain goes into the anchor's
+// load. So at 1 N·m a degree, 0.2 N·m is worth at most 1.61° if those are 20 and 70 N·m.
+pub proof fn seat_is_near_the_true_one(straight: Straight, joint: TrueJoint, error: Int) {
+  require joint.stiffness > 0 and joint.drag == straight.drag
+
+  claim if straight.seat is some(seat)
+      and straight.best is some(best)
+      and excess(best.from, joint).abs() <= error * degree
+      and excess(best.to, joint).abs() <= error * degree
+      and excess(straight.anchor, joint).abs() <= error * degree {
+    rise = best.to.torque - best.from.torque
+    load = (straight.anchor.torque - joint.drag).abs()
+    ((seat - joint.seat).abs() - 1) * joint.stiffness * rise <= error * degree * (rise + 2 * load)
+  }
+
+  if straight.seat is some(seat) and straight.best is some(best) {
+    anchor = straight.anchor
+    rise = best.to.torque - best.from.torque
+    load = anchor.torque - joint.drag
+    rounding = (anchor.angle - seat) * rise - load * (best.to.angle - best.from.angle)
+    tilt = excess(best.to, joint) - excess(best.from, joint)
+    errors_add_up(
+      seat - joint.seat,
+      joint.stiffness,
+      rise,
+      load,
+      excess(anchor, joint),
+      tilt,
+      rounding,
+      error * degree,
+    )
+  }
+}
+
+// The seat misses by what the line's tilt, its lift and the rounding each add.
+proof fn errors_add_up(
+  miss: Int,
+  stiffness: Int,
+  rise: Int,
+  load: Int,
+  lift: Int,
+  tilt: Int,
+  rounding: Int,
+  limit: Int,
+) {
+  require stiffness > 0 and rise > 0 and rounding.abs() < rise
+  require miss * stiffness * rise == load * tilt - lift * rise - stiffness * rounding
+
+  claim if lift.abs() <= limit and tilt.abs() <= 2 * limit {
+    (miss.abs() - 1) * stiffness * rise <= limit * (rise + 2 * load.abs())
+  }
+
+  if lift.abs() <= limit and tilt.abs() <= 2 * limit {
+    prove (load * tilt).abs() <= 2 * limit * load.abs()
+    prove (lift * rise).abs() <= limit * rise
+    prove (stiffness * rounding).abs() <= stiffness * rise
+  }
 }
