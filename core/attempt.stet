@@ -15,6 +15,10 @@ import ./standstill { Standstill, encoder_jitter, samples_to_rest }
 const free_gap = 256
 const loaded_gap = 4
 
+// Flicker can fall on the same side for a few samples in a row, so on a slow spindle the 10 ms of
+// rest aren't enough to show that it has really turned further.
+const least_doubts = 16
+
 // Backing and starting are the two halves of finding the thread.
 pub type Stage = backing | starting | running_down | tightening | braking | stopped
 
@@ -82,7 +86,7 @@ pub fn Attempt.new(recipe: Recipe, rate: SampleRate, crossed: Measurements? = no
     braking_samples: samples_in(recipe.braking_limit, rate) + samples_to_rest(rate),
     late_waits: recipe.braking_limit.micros().ceil_div(reply_limit.micros()),
     max_jump: (2 * 600 * top_speed).ceil_div(rate) + 2 * encoder_jitter,
-    max_doubts: samples_to_rest(rate),
+    max_doubts: max(samples_to_rest(rate), least_doubts),
     standstill: Standstill.new(rate),
   }
 }
@@ -204,7 +208,7 @@ fn Attempt.measure(edit self, sample: Sample) {
 
 // How far past the final sample a braking spindle may read, and be taken to have only flickered. A
 // sample that still carries the load is taken at its word. One that's idle has to be clear of both
-// its own flicker and the final sample's, or else stay past the first for as long as rest takes.
+// its own flicker and the final sample's, or else stay past the first for over `max_doubts`.
 fn flicker_allowed(torque: Torque, final: Torque) -> Int {
   load = final.abs()
   if 20 * torque >= 19 * load {

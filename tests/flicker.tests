@@ -1,6 +1,6 @@
 // Runs a part on a spindle whose encoder flickers, and whose brake may be slow.
 import random
-import wrench { Part, Position, Report }
+import wrench { AngleRange, Part, Position, Recipe, Report }
 import ../core/samples { m10 }
 import ../simulator { Joint, Simulator }
 import ../spindle { Command, SampleRate, Spindle, Torque }
@@ -65,9 +65,14 @@ Quirks is Spindle {
   }
 }
 
-fn Quirks.report(edit self, joint: Joint = Joint {}, rate: SampleRate = 4000) -> Report {
+fn Quirks.report(
+  edit self,
+  joint: Joint = Joint {},
+  rate: SampleRate = 4000,
+  recipe: Recipe = m10,
+) -> Report {
   var simulator = Simulator.new(rate: rate)
-  var part = Part.new([Position { name: "a", recipe: m10 }])
+  var part = Part.new([Position { name: "a", recipe }])
   simulator.insert("a", joint)
   with Spindle = take simulator {
     with Spindle = edit self { _ = part.fasten("a") }
@@ -126,5 +131,28 @@ test "a thread is stripped if it gives way, to any torque, and then turns more t
 
   report = quirks.report()
   expect quirks.angle - quirks.sound_to > 5
+  expect report.verdict == :rejected(:stripped)
+}
+
+// A short bolt, at speeds that suit the slowest spindle.
+const slow = Recipe {
+  ..m10,
+  rundown: AngleRange { min: 0, max: 9000 },
+  back_angle: 0,
+  start_angle: 0,
+  finding_speed: 30,
+  rundown_speed: 30,
+  tightening_speed: 8,
+}
+
+test "flicker doesn't strip a good bolt when 10 ms is only a few samples" {
+  var quirks = Quirks { flicker: 5, rng: random.new(each(0..100)) }
+  expect quirks.report(Joint { seats_at: 60.0 }, each(100, 240, 500), slow).verdict == :passed
+}
+
+test "a slow spindle still sees a thread give way, if it stays more than 0.05° further on" {
+  var quirks = Quirks { weak_from: 1, weak_torque: 0 }
+  report = quirks.report(Joint { seats_at: 60.0 }, each(500, 600, 750), slow)
+  expect 5 < quirks.angle - quirks.sound_to <= 10
   expect report.verdict == :rejected(:stripped)
 }
