@@ -1,13 +1,15 @@
 // One attempt on a bolt, as a state machine that takes each sample and returns the next command.
 //
 // It uses no port and no heap, and has no loop, so every sample takes about the same time.
-import ../spindle { Angle, Command, Sample, SampleRate, Torque, reply_limit }
+import ../spindle { Angle, Command, Sample, SampleRate, Torque, reply_limit, turn }
 import ./averager { Averager, max_samples }
 import ./curve { Recorder, max_curve_size }
 import ./knees { Knees }
 import ./recipe { Recipe, TimeLimit }
 import ./report { Fault, Measurements, Report }
 import ./standstill { Standstill, encoder_jitter, samples_to_rest }
+
+part flicker
 
 // The curve is offered a point each time that the bolt has turned this many of the recipe's point
 // spacings. Going by angle keeps the knee at seating, which the spindle passes at full speed, and
@@ -75,6 +77,16 @@ pub fn Attempt.new(recipe: Recipe, rate: SampleRate, crossed: Measurements? = no
   proved require recipe.problem() is none
 
   claim result.recipe == recipe and result.stage is :backing
+
+  // Twice the recipe's fastest speed is believed, even between readings that flicker opposite ways.
+  claim every speed in [recipe.finding_speed, recipe.rundown_speed, recipe.tightening_speed] {
+    (result.max_jump - 2 * encoder_jitter) * rate >= 2 * speed * turn / 60
+  }
+
+  // At rest, flicker may stay on one side for 10 ms and for 16 samples. It can't put off the end by
+  // more than twice that and 40 ms.
+  claim result.max_doubts == max(rate.ceil_div(100), 16)
+  claim result.samples_to_settle() <= 2 * result.max_doubts + 4 * rate.ceil_div(100) + 2
 
   // One rpm is 600 hundredths of a degree a second. Allow for twice the speed that was asked for.
   top_speed = max(recipe.rundown_speed, max(recipe.finding_speed, recipe.tightening_speed))
@@ -157,6 +169,14 @@ pub fn Attempt.step(edit self, reading: Sample?) -> Command {
   } else {
     @peak_torque == old @peak_torque and @final == old @final
   }
+
+  // A reading that's in step with the one before is never the cause of a bad reading.
+  claim if reading is some(sample) and (sample.angle - old @last_angle).abs() <= @max_jump {
+    @fault != :bad_reading or old @fault == :bad_reading
+  }
+
+  claim @max_jump == old @max_jump
+  claim if reading is some(sample) { @last_angle == sample.angle }
 
   // The spindle doesn't come to rest more than the flicker past the sample that's judged.
   claim if @stage is :stopped and @fault is none {

@@ -143,3 +143,19 @@ test "a bolt that seats gradually is judged by its 73° after the true seat" {
 
   expect run(Joint { seating: 40.0 }, Recipe { ..m10, angle }).report.verdict == verdict
 }
+
+test "what's proved of flicker applies to a real bolt, from the moment that its spindle stops"
+    with Spindle = Simulator.new() {
+  Spindle.insert("a")
+  _ = Spindle.begin("a")
+  var attempt = Attempt.new(m10, 4000)
+  while attempt.stage is not :braking or Spindle.speed != 0.0 {
+    :ok(sample) = Spindle.read() else panic("no sample")
+    _ = Spindle.drive(attempt.step(sample))
+  }
+
+  rest = attempt.last_angle
+  samples = List.filled_by(300, i => Sample { angle: rest - 5 + 10 * (i % 2), torque: 50 })
+  attempt.flicker_at_rest(rest, samples)
+  expect attempt.stage is :stopped and attempt.report("a") == run(Joint {}).report
+}

@@ -10,13 +10,26 @@ pub fn samples_to_rest(rate: SampleRate) -> Int { rate.ceil_div(100) }
 // Two readings that flicker opposite ways are twice the jitter apart. The wide hold allows for
 // that, and lasts twice as long so that it lets no faster creep through.
 pub type Standstill { narrow: Hold, wide: Hold }
+  claim @wide.slack == 2 * encoder_jitter and @wide.seen <= @wide.needed
 
 pub fn Standstill.new(rate: SampleRate) -> Standstill {
+  claim result.patience() == 2 * samples_to_rest(rate)
+
   needed = u32(samples_to_rest(rate))
   Standstill {
     narrow: Hold { slack: encoder_jitter, needed },
     wide: Hold { slack: 2 * encoder_jitter, needed: 2 * needed },
   }
+}
+
+// How many samples the wide hold lasts, and how many of those are still to come.
+pub spec fn Standstill.patience(self) -> Int { @wide.needed }
+pub spec fn Standstill.remaining(self) -> Int { @wide.needed - @wide.seen }
+
+// Whether the wide hold is on a reading that could have come from a spindle at `rest`. No flicker
+// about that angle can then start it again.
+pub spec fn Standstill.is_holding(self, rest: Int) -> Bool {
+  @wide.angle is some(held) and (held - rest).abs() <= encoder_jitter
 }
 
 // Takes the next sample's angle, and returns whether the spindle is now at rest.
