@@ -3,6 +3,7 @@ import ../spindle { Command, SampleRate, Spindle }
 import ./attempt { Attempt, Stage, is_turning }
 import ./recipe { Recipe }
 import ./report { Measurements, Report, is_unstretched }
+import ./shelter { Shelter, sheltered }
 import ./standstill { encoder_jitter }
 
 // Why an attempt couldn't begin. It turned nothing, and has no report.
@@ -114,6 +115,9 @@ fn run_attempt(position: Str, recipe: Recipe, rate: SampleRate, crossed: Measure
   claim before Spindle.drive(command) { command is :brake or stayed_under(recipe.torque.max) }
   claim was_told_to_brake()
 
+  // A cancel can't keep the brake from the spindle, since it can only be sent from a shelter.
+  claim never uses Spindle.drive except [send_brake, send_motion]
+
   // After a command fails, the brake is sent before anything else, and the bolt is rejected.
   claim before Spindle.drive(command) { command is :brake or has_obeyed() }
   claim before Spindle.read() { has_obeyed() or was_told_to_brake() }
@@ -220,7 +224,14 @@ fn read(stage: Stage) -> Spindle.read {
   if is_turning(stage) { Spindle.read() } else { as_cleanup(() => Spindle.read()) }
 }
 
-// A canceled task's calls never reach the spindle, unless they're made as cleanup.
 fn drive(command: Command) -> Spindle.drive {
-  if command is :brake { as_cleanup(() => Spindle.drive(command)) } else { Spindle.drive(command) }
+  if command is :brake { sheltered(shelter => send_brake(shelter)) } else { send_motion(command) }
+}
+
+fn send_brake(_shelter: Shelter) -> Spindle.drive { Spindle.drive(:brake) }
+
+fn send_motion(command: Command) -> Spindle.drive {
+  proved require command is not :brake
+
+  Spindle.drive(command)
 }

@@ -1,7 +1,7 @@
 // Runs a part on a spindle whose operations take time, and sometimes fail.
 import sim
 import tasks
-import wrench { NotStarted, Part, Position, SpindleFault, Status, Verdict }
+import wrench { AngleRange, NotStarted, Part, Position, Recipe, SpindleFault, Status, Verdict }
 import ../core/samples { m10 }
 import ../simulator { Joint, Simulator }
 import ../spindle { Command, Spindle }
@@ -173,6 +173,46 @@ test "a cancel in the middle of braking doesn't interrupt it" {
   deadline = 2ms * number_of(:brake) - 1ms
   expect tasks.limit_waits(deadline, () => station.fasten()) == :passed
   expect station.simulator.speed == 0.0
+}
+
+// A bolt that takes under 500 samples, and still goes through every stage.
+fn Station.quick(take link: Link) -> Station {
+  sim.set_max_delay(0ms)
+  recipe = Recipe {
+    ..m10,
+    rundown: AngleRange { min: 2000, max: 20_000 },
+    back_angle: 1000,
+    start_angle: 1000,
+    tightening_speed: 60,
+  }
+
+  var simulator = Simulator.new(rate: 1000)
+  simulator.insert("a", Joint { seats_at: 100.0 })
+  Station { part: Part.new([Position { name: "a", recipe }]), simulator, link }
+}
+
+type Cancel = deadline | other_task
+
+// Returns whether the bolt passed.
+fn Station.fasten_until(edit self, time: Duration, cancel: Cancel) -> Bool {
+  match cancel {
+    :deadline => tasks.limit_waits(time, () => @fasten()) is :passed
+    :other_task => tasks.cancel_when(() => @fasten(), () => { _ = tasks.sleep(time) }) is :passed
+  }
+}
+
+test "whichever reading or command is canceled, the spindle gets the brake and comes to rest" {
+  link = Link { sample_time: 2ms, command_time: 2ms }
+  var uncanceled = Station.quick(link)
+  expect uncanceled.fasten() == :passed
+  cancel = each(Cancel.all)
+  for operation in 0..2 * uncanceled.link.reads {
+    var station = Station.quick(link)
+    has_passed = station.fasten_until(2ms * operation + 1ms, cancel) catch SpindleFault(_) { false }
+    expect has_passed == (operation >= 2 * uncanceled.braked_at() - 1)
+    expect station.braked_at() == min(operation / 2 + 1, uncanceled.braked_at())
+    expect station.simulator.speed == 0.0
+  }
 }
 
 test "if the socket can't be put on, nothing turns and the position can be run later" {
