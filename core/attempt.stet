@@ -1,6 +1,7 @@
 // One attempt on a bolt, as a state machine that takes each sample and returns the next command.
 //
 // It uses no port and no heap, and has no loop, so every sample takes about the same time.
+// test/work.py checks that of its machine code.
 import ../spindle { Angle, Command, Sample, SampleRate, Torque, reply_limit, turn }
 import ./averager { Averager, max_samples }
 import ./curve { Recorder, max_curve_size }
@@ -186,6 +187,7 @@ pub fn Attempt.step(edit self, reading: Sample?) -> Command {
   claim @recipe == old @recipe and @samples_left() < (old self).samples_left()
   claim never panics
   claim never allocates
+  claim never frees
   claim terminates
 
   is_believable = reading is some(sample) and (sample.angle - @last_angle).abs() <= @max_jump
