@@ -1,7 +1,9 @@
 # Notes
 
 ## Open questions
-- **Can a joint take most of a turn to seat?** The seat should be within 2° wherever 20° of the curve is straight. We meet that where seating takes up to 200°. Beyond that, in a soft joint, ordinary noise can hide where the straight part begins, and the seat comes out too early, sometimes by tens of degrees. We take it that such joints aren't used.
+- **How rough, noisy or slow to seat can a joint be?** Rules 1 and 6 are about the real bolt, and past some point its curve no longer shows the seat or a stripping thread. README.md gives the limits that we measured. The driver doesn't notice when a joint is beyond them, and may then pass it wrongly. We take it that such joints and sensors aren't used.
+- **May a bolt that yields gradually be turned further?** We wait longer to be sure that it isn't stripping, which stretches it more and may take it past its recipe's angle. We take that to be better than passing a stripped thread.
+- **How far does rule 7 go?** Flicker can tip a bolt that's right at a limit, or a spindle that stops just within its braking limit. And a reading that stays over 0.05° past the final one may be flicker or a thread giving way. We take it for the thread, and reject the bolt.
 - **Is a provider's answer late if it blocked without waiting?** A limit can only end a wait. To time code that blocks, the package would need every importer to grant it the clock, so we take such an answer as it comes. For the same reason, a recipe's time limits are counted in samples.
 
 ## Rules that must always hold
@@ -18,13 +20,14 @@
 - Only a thread that crossed before the bolt could have seated, at a torque too low to stretch it, is retried automatically.
 - A part and its reports are kept in memory, for the caller to save. After a restart, finding the thread rejects its tight bolts as stuck.
 - Both ends of a recipe's ranges are inside them. The torque that's judged is the one at the furthest angle, and the peak must not be over the range either.
-- The seating angle is where the straight part of the curve, extended back, meets the torque of free running. If there are several straight parts, as behind a gasket, it's the one that gains the most torque. The seat is placed within 2° if 20° of the curve is straight. A bolt that's stopped before then reports the seat as it stood.
-- The slope is fitted to 16 points. Seating and yield each have to last for 16 points, so a shorter burr or slip is ignored, and a bolt turns about 35 point spacings past its yield point.
-- Before the earliest seating angle, one sample over `free_torque` means a crossed thread, even if it's the start of a gradual seating.
+- The seating angle is where the straight part of the curve, extended back, meets the torque of free running. If there are several straight parts, as behind a gasket, it's the one that gains the most torque. One that's only straight once its ripple is averaged out counts for two thirds of its gain. A bolt that's stopped before then reports the seat as it stood.
+- The slope is fitted to 16 points. Seating and yield each have to last for 16 points, so a shorter burr or slip is ignored, and a bolt that yields sharply turns about 35 point spacings past its yield point.
+- A flattened slope is yield once it has stopped falling. It has to hold for as long as it would take, at the pace at which it flattened, to lose twice what it has left, and at least a quarter of its steepest.
+- Before the earliest seating angle, one sample over `free_torque` means a crossed thread, even if it's the start of a gradual seating. If that sample also makes the bolt look seated, it isn't retried.
 - A rejected position stays closed until its bolt is replaced, whatever the fault. Replacing a bolt that had passed withdraws its pass.
 - A part needs at least one position, and no name may be listed twice. A released part can't be changed.
 - An angle that moves twice as fast as the recipe's top speed is a bad reading, once flicker is allowed for. The spindle is at rest after 10 ms within 0.05° of one reading, or 20 ms within 0.1°.
-- An angle may flicker by 0.05° either way. So under the brake, a sample that has lost over 5% of the torque isn't the furthest unless it's more than 0.05° further. One that has lost three quarters must also stay there for 10 ms, or be more than 0.1° further.
+- An angle may flicker by 0.05° either way. So under the brake, a sample that has lost over 5% of the torque isn't the furthest unless it's more than 0.05° further. One that has lost three quarters must also stay there for 10 ms and 16 samples, or be more than 0.1° further. If the braking limit runs out first, that's `brake_failed`.
 - A spindle's fault under the brake replaces the bolt's own, and rules out a retry. A brake command that fails is such a fault, even if the next one works. A failed command doesn't replace an earlier fault of the spindle's.
 - Once the brake is on, a cancel doesn't interrupt the wait for rest, for up to 5 s. The driver gives up on a spindle when its late answers have used up the recipe's braking limit, which at 250 ms is the fourth of them.
 - Readings go up to 4,000 N·m and 1,000 turns, sample rates from 100 Hz to 1 MHz, and time limits up to an hour. Those keep the arithmetic within 64 bits.
