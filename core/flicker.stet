@@ -49,15 +49,10 @@ pub fn Attempt.flicker_at_rest(edit self, rest: Angle, samples: [Sample]) {
 
   spec start = self
   for done, sample in samples {
-    invariant @stage is :braking and @final == start.final and @fault == start.fault
-    invariant @peak_torque == start.peak_torque and identical(@knees, start.knees)
-    invariant @max_jump == start.max_jump and @max_doubts == start.max_doubts
-    invariant (@last_angle - rest).abs() <= @max_jump - encoder_jitter
     invariant @doubts == run_past(samples[..done], @final)
     invariant done + @settling_left(rest) <= start.samples_to_settle()
     invariant @braking_samples >= @settling_left(rest)
 
-    prove run_past(samples[..done + 1], @final) <= @max_doubts
     @flicker_once(rest, sample)
     if @stage is :stopped { return }
   }

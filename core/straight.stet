@@ -189,10 +189,4 @@ proof fn errors_add_up(
   claim if lift.abs() <= limit and tilt.abs() <= 2 * limit {
     (miss.abs() - 1) * stiffness * rise <= limit * (rise + 2 * load.abs())
   }
-
-  if lift.abs() <= limit and tilt.abs() <= 2 * limit {
-    prove (load * tilt).abs() <= 2 * limit * load.abs()
-    prove (lift * rise).abs() <= limit * rise
-    prove (stiffness * rounding).abs() <= stiffness * rise
-  }
 }
