@@ -31,7 +31,7 @@ test "the seat is within 2° on a rough joint that seats within 40°" (seed: Int
   joint = Joint {
     seats_at: between(edit rng, 2700.0, 3100.0),
     drag: between(edit rng, 0.0, 2.5),
-    stiffness: between(edit rng, 0.75, 1.05),
+    stiffness: between(edit rng, 0.75, 1.5),
     seating: between(edit rng, 0.0, 40.0),
     ripple: each(between(edit rng, 0.0, 0.2), 0.2),
     ripple_period: between(edit rng, 1.0, 40.0),
