@@ -1,11 +1,10 @@
 // Times the driver's work for each sample, on a recording of a sound bolt. With the argument
 // `longest`, it runs the longest attempt that a recipe allows, which is an hour at 1 MHz.
 import clock { FineClock }
-import hint
 import ../core/attempt { Attempt }
 import ../core/recipe { AngleRange, Recipe, TorqueRange }
 import ../simulator { Simulator }
-import ../spindle { Command, Sample, SampleRate, Spindle, degree, newton_meter, turn }
+import ../spindle { Sample, SampleRate, Spindle, degree, newton_meter, turn }
 
 const rate = 4000
 const rounds = 10_000
@@ -68,7 +67,7 @@ fn time_slowest(samples: [Sample]) {
     for index, sample in samples {
       if attempt.stage is :stopped { break }
       start = FineClock.nanos()
-      if one_step(edit attempt, sample) is :brake { brakes += 1 }
+      if attempt.step(sample) is :brake { brakes += 1 }
       best[index] = min(best[index], FineClock.nanos() - start)
     }
   }
@@ -76,14 +75,6 @@ fn time_slowest(samples: [Sample]) {
   Console.print(
     "with the clock's own time, samples took {best.min() else 0} to {best.max() else 0} ns, and {brakes / 100} were under the brake"
   )
-}
-
-// test/work.py follows every path through this function's machine code.
-fn one_step(edit attempt: Attempt, reading: Sample?) -> Command {
-  require attempt.stage is not :stopped
-
-  hint.no_inline()
-  attempt.step(reading)
 }
 
 // The spindle finds the thread and then jams, so the averager has to sum every sample.

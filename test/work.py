@@ -93,7 +93,11 @@ def check_every_path(folder):
     """The state machine's code has no loop, so its longest path limits any sample in any state."""
     run("stet", "build", "bench/main.stet", "-o", f"{folder}/bench")
     program = Program(f"{folder}/bench")
-    longest = program.longest_path(program.functions["main.one_step"])
+    step = program.functions.get("attempt.Attempt.step")
+    if step is None:
+        sys.exit("the benchmark has inlined every call of Attempt.step, so there's no copy to read")
+
+    longest = program.longest_path(step)
     print(f"no step can take more than {longest} instructions")
     if longest > LONGEST_PATH:
         sys.exit(f"that's over the limit of {LONGEST_PATH}")
