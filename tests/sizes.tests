@@ -1,8 +1,9 @@
 // Runs screws and bolts of every size, whose curves differ only in their scale.
+import random
 import wrench { AngleRange, Recipe, TorqueRange }
 import ../core/samples { m10 }
-import ../simulator { Joint }
-import ./bolts { fasten }
+import ../simulator { Bend, Joint }
+import ./bolts { between, fasten }
 
 // Suits a soft joint that takes 600° from its seat to this torque.
 fn soft_recipe(strength: Int) -> Recipe {
@@ -21,4 +22,24 @@ fn soft_recipe(strength: Int) -> Recipe {
 test "an M4 screw that strips at 3 N·m is stripped" {
   joint = Joint { drag: 0.025, stiffness: 0.005, flaw: :strips(3.0), rounding: 200.0 }
   expect fasten(joint, soft_recipe(3000), noise: 0.002).0.verdict == :rejected(:stripped)
+}
+
+test "a joint's size changes neither its verdict nor its seat" (seed: Int) {
+  var rng = random.new(seed)
+  size = each(rng.between(1800, 5000), rng.between(5000, 20_000), rng.between(20_000, 2_000_000))
+  strength = F64(size) / 1000.0
+  strips = each(false, true)
+  joint = Joint {
+    drag: strength / 120.0,
+    stiffness: strength / between(edit rng, 550.0, 650.0),
+    strength,
+    flaw: if strips { :strips(strength) } else { :sound },
+    rounding: between(edit rng, 0.0, 300.0),
+    bend: rng.choice(Bend.all) else panic("there are no bends"),
+  }
+
+  (report, bolt) = fasten(joint, soft_recipe(size), seed, strength / 1300.0)
+  expect report.verdict == if strips { :rejected(:stripped) } else { :passed }
+  expect report.measured.angle_after_seating() is some(angle)
+    and (F64(angle) / 100.0 - (bolt.deepest - joint.seats_at)).abs() <= 1.0
 }
