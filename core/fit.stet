@@ -2,12 +2,18 @@
 //
 // The fit keeps running sums, so a new point costs the same whatever the window's size. They're
 // integers, so taking an old point out is exact, and they never drift.
-import ../spindle { Sample, degree, max_angle, max_torque }
+import ../spindle { Sample, Torque, degree, max_angle, max_torque }
 
 pub const window_size = 16
 
-// In thousandths of a newton meter for each degree.
+// A slope is the torque that's gained in this angle. A small screw in a soft joint gains only a few
+// units in one degree, which is too coarse to show its slope fall by a twentieth.
+const span_degrees = 64
+pub const slope_span = span_degrees * degree
+
 pub type Slope = Int
+
+pub fn slope_of(per_degree: Torque) -> Slope { per_degree * span_degrees }
 
 pub type Fit {
   // A ring whose unused slots are zero, so that they add nothing to the sums.
@@ -49,7 +55,10 @@ pub fn Fit.slope(self) -> Slope? {
 
   spread = window_size * @squares - @angles * @angles
   if not @is_full or spread <= 0 { return none }
-  (window_size * @products - @angles * @torques) * degree / spread
+
+  // Scaling the spread down keeps this in 64 bits, and loses nothing if the points are evenly
+  // spaced.
+  (window_size * @products - @angles * @torques) * degree / spread.ceil_div(span_degrees)
 }
 
 // The mean of the points, which the line passes through.

@@ -18,7 +18,8 @@ fn plain_slope(points: [Sample]) -> Int? {
     }
   }
 
-  if run == 0 { none } else { Int(rise * 100 / run) }
+  // Each pair was counted twice. The slope is for 64°, and the run is rounded up to suit.
+  if run == 0 { none } else { Int(rise / 2 * 100 / ((run / 2 + 63) / 64)) }
 }
 
 fn line(count: Size, torque_step: Int) -> List<Sample> {
@@ -26,8 +27,8 @@ fn line(count: Size, torque_step: Int) -> List<Sample> {
 }
 
 expect fit_of(line(15, 250)).slope() is none
-expect fit_of(line(16, 250)).slope() == 1000
-expect fit_of(line(100, -50)).slope() == -200
+expect fit_of(line(16, 250)).slope() == 64_000
+expect fit_of(line(100, -50)).slope() == -12_800
 expect fit_of(line(16, 200)).center() == Sample { angle: 5187, torque: 2200 }
 expect fit_of(List.filled(16, Sample { angle: 7, torque: 9 })).slope() is none
 

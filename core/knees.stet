@@ -6,7 +6,7 @@
 import ../spindle { Sample, Torque, degree }
 import ./averager { max_samples }
 import ./descent { Descent, is_flattened, slope_margin }
-import ./fit { Fit, Slope, window_size }
+import ./fit { Fit, Slope, slope_of, slope_span, window_size }
 import ./recipe { Recipe }
 import ./report { has_collapsed }
 import ./straight { Straight, meets_drag }
@@ -60,7 +60,7 @@ pub fn Knees.new() -> Knees {
 // within a few of them, while the fit's window is still mostly free running. So the climb counts
 // too.
 pub fn Knees.is_steep(self, recipe: Recipe) -> Bool {
-  @has_climbed or (@fit.slope() is some(slope) and slope >= recipe.seating_slope)
+  @has_climbed or (@fit.slope() is some(slope) and slope >= slope_of(recipe.seating_slope))
 }
 
 // Takes the next point. Once there's an ending, further points are ignored.
@@ -72,8 +72,8 @@ pub fn Knees.add(edit self, point: Sample, recipe: Recipe) {
   claim if old @seated_at is none and @seated_at is some(seat) {
     point.torque > recipe.free_torque
       and @fit.slope() is some(slope)
-      and slope >= recipe.seating_slope
-      and meets_drag(seat, @fit.center(), @drag, slope, degree)
+      and slope >= slope_of(recipe.seating_slope)
+      and meets_drag(seat, @fit.center(), @drag, slope, slope_span)
   }
 
   // From then on it follows the straight part's, and the search for that is never begun afresh.
@@ -135,7 +135,7 @@ fn Knees.follow_climb(edit self, point: Sample, recipe: Recipe) {
 fn Knees.watch_for_seating(edit self, point: Sample, slope: Slope, recipe: Recipe) {
   proved require recipe.seating_slope > 0 and @seated_at is none and @ending is none
 
-  is_steep = slope >= recipe.seating_slope
+  is_steep = slope >= slope_of(recipe.seating_slope)
   is_loaded = point.torque > recipe.free_torque
   @is_free = not is_steep and not is_loaded
   @streak = if is_steep { min(@streak + 1, window_size) } else { 0 }
@@ -143,16 +143,17 @@ fn Knees.watch_for_seating(edit self, point: Sample, slope: Slope, recipe: Recip
   // A joint that seats gradually gains torque long before it's steep, and that isn't drag. In a
   // soft joint a little torque is worth degrees, so the drag is smoothed too.
   center = @fit.center()
-  is_level = slope.abs() <= recipe.seating_slope / 10
+  is_level = slope.abs() <= slope_of(recipe.seating_slope) / 10
   if @is_free and is_level {
-    @drag += (min(center.torque, recipe.free_torque) - @drag) / 8
+    gap = min(center.torque, recipe.free_torque) - @drag
+    @drag += gap.sign() * gap.abs().ceil_div(8)  // Rounding down would leave it short for good.
   }
 
   if @streak < window_size or not is_loaded { return }
 
   // Following this window's line back down to the drag gives a first seat. It's too early if the
   // slope is still rising, and only stands until the straight part has one.
-  @seated_at = i32(center.angle - (center.torque - @drag) * degree / slope)
+  @seated_at = i32(center.angle - (center.torque - @drag) * slope_span / slope)
   @highest_torque = point.torque
   @steepest = slope
   @descent.follow(point.angle, slope, slope, recipe)

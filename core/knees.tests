@@ -21,7 +21,7 @@ test "seating is placed where the rise began, whatever the drag and the stiffnes
   drag = each(0, 2)
   knees = follow([(0, drag), (100, drag), (140, drag + each(10, 40, 200))])
 
-  // A slope of 250 can be rounded down to 249, which moves a seat that's 10° back by 0.04°.
+  // The test's torques and the means of its points are rounded, which can move the seat a little.
   expect knees.seated_at is some(seat) and (seat - 10_000).abs() <= 4
   expect knees.ending is none and not knees.is_free
 }

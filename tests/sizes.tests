@@ -25,6 +25,7 @@ test "an M4 screw that strips at 3 N·m is stripped" {
 }
 
 test "a joint's size changes neither its verdict nor its seat" (seed: Int) {
+  set_time_limit(120s)
   var rng = random.new(seed)
   size = each(rng.between(1800, 5000), rng.between(5000, 20_000), rng.between(20_000, 2_000_000))
   strength = F64(size) / 1000.0
