@@ -1,0 +1,62 @@
+// Runs bolts whose friction changes along the way, which adds torque but no clamping.
+import wrench { Part, Position, Recipe, Report }
+import ../core/samples { m10 }
+import ../simulator { Bolt, Joint, Simulator }
+import ../spindle { Sample, Spindle, Torque }
+
+// A depth in degrees from the start of the thread, and the newton meters that are added there.
+type Corner = (F64, F64)
+
+// Stands between the driver and the simulator, and adds friction along lines between the corners.
+type Friction { corners: List<Corner>, start: Int = 0, angle: Int = 0 }
+
+Friction is Spindle {
+  forward begin, drive
+
+  fn read(edit self) -> Spindle.read {
+    :ok(real) = Spindle.read() else return :failed
+    @start = min(@start, real.angle)
+    added = if real.angle > @angle { @at(F64(real.angle - @start) / 100.0) } else { 0.0 }
+    @angle = real.angle
+    :ok(Sample {
+      ..real,
+      torque: Torque(real.torque + (1000.0 * added).to_int_clamped(-99_000, 99_000)),
+    })
+  }
+}
+
+fn Friction.at(self, depth: F64) -> F64 {
+  next = @corners.find_where(corner => corner.0 > depth) else return @corners[@corners.size - 1].1
+  if next == 0 { return 0.0 }
+  (from, from_torque) = @corners[next - 1]
+  (to, to_torque) = @corners[next]
+  from_torque + (to_torque - from_torque) * (depth - from) / (to - from)
+}
+
+fn fasten(joint: Joint, corners: [Corner], recipe: Recipe = m10, seed: Int = 0) -> (Report, Bolt) {
+  var simulator = Simulator.new(seed), part = Part.new([Position { name: "a", recipe }])
+  simulator.insert("a", joint)
+  with Spindle = edit simulator {
+    with Spindle = (Friction { corners: copy corners }) { _ = part.fasten("a") }
+  }
+
+  report = part.records.get("a")?.reports.last() else panic("no report")
+  (report, simulator.bolts.get("a") else panic("no bolt"))
+}
+
+// The torque is out by `height` in the middle of these degrees. A negative one is a slip.
+fn burr(from: F64, width: F64, height: F64) -> List<Corner> {
+  [(from, 0.0), (from + width / 2.0, height), (from + width, 0.0)]
+}
+
+test "a burr while tightening neither stops a bolt before it yields, nor overstretches it" {
+  (from, height) = each((2925.0, 5.0), (2905.0, 2.0))
+  (report, bolt) = fasten(Joint { strength: 68.0 }, burr(from, 3.0, height))
+  expect 2.0 < bolt.stretch() < 10.0
+  expect report.verdict == :passed
+}
+
+test "a burr doesn't let a thread pass that's about to strip" {
+  joint = Joint { flaw: :strips(62.0) }
+  expect fasten(joint, burr(2925.0, 3.0, 5.0)).0.verdict == :rejected(:stripped)
+}
