@@ -1,8 +1,10 @@
 // Runs bolts whose friction changes along the way, which adds torque but no clamping.
+import random
 import wrench { Part, Position, Recipe, Report }
 import ../core/samples { m10 }
-import ../simulator { Bolt, Joint, Simulator }
+import ../simulator { Bend, Bolt, Joint, Simulator }
 import ../spindle { Sample, Spindle, Torque }
+import ./bolts { between }
 
 // A depth in degrees from the start of the thread, and the newton meters that are added there.
 type Corner = (F64, F64)
@@ -59,4 +61,29 @@ test "a burr while tightening neither stops a bolt before it yields, nor overstr
 test "a burr doesn't let a thread pass that's about to strip" {
   joint = Joint { flaw: :strips(62.0) }
   expect fasten(joint, burr(2925.0, 3.0, 5.0)).0.verdict == :rejected(:stripped)
+}
+
+test "a burr or a slip in the straight part changes no verdict, and a bolt stops at yield" (
+  seed: Int,
+) {
+  set_time_limit(120s)
+  var rng = random.new(seed)
+  strips = each(false, true)
+  joint = Joint {
+    stiffness: between(edit rng, 0.9, 1.2),
+    flaw: if strips { :strips(65.0) } else { :sound },
+    rounding: between(edit rng, 0.0, if strips { 40.0 } else { 16.0 }),
+    bend: rng.choice(Bend.all) else panic("there are no bends"),
+  }
+
+  // It's shorter than the fit's window, and ends two windows before the curve can round off. A
+  // quarter of the load would be a stripped thread.
+  straight = 64.5 / joint.stiffness - joint.rounding * 2.0 / 3.0
+  at = between(edit rng, 10.0, straight - 12.0)
+  height = between(edit rng, -0.2, 0.2) * at * joint.stiffness
+  corners = burr(joint.seats_at + at, between(edit rng, 0.1, 4.0), height)
+
+  (report, bolt) = fasten(joint, corners, seed: seed)
+  expect report.verdict == if strips { :rejected(:stripped) } else { :passed }
+  if not strips { expect 0.0 < bolt.stretch() < 8.0 + joint.rounding }
 }
