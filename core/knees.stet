@@ -23,7 +23,7 @@ pub type Knees {
   pub readonly seated_at: i32? = none,
   pub readonly straight: Straight = Straight.new(0, 0),
 
-  // Where the slope fell to the recipe's share of its steepest, unless it has recovered since.
+  // Where the slope fell to the recipe's share of the straight part's, unless it has recovered.
   pub readonly flattened_at: i32? = none,
   pub readonly ending: Ending? = none,
 
@@ -41,12 +41,12 @@ pub type Knees {
 
   // These four are kept from seating on.
   highest_torque: Torque = 0,
-  steepest: Slope = 0,
+  straight_slope: Slope = 0,
   earlier_slope: Slope = 0,
   descent: Descent = Descent.new(),
 }
   claim if @ending == :yielded { @seated_at is not none and @flattened_at is not none }
-  claim if @seated_at is not none { @steepest > 0 and not @is_free }
+  claim if @seated_at is not none { @straight_slope > 0 and not @is_free }
 
 type Streak = Int where 0 <= it <= window_size
 
@@ -101,8 +101,9 @@ pub fn Knees.add(edit self, point: Sample, recipe: Recipe) {
   // Yield is never found while the curve is still steep, or while it's falling.
   claim if @ending == :yielded and old @ending is none {
     @fit.slope() is some(slope)
-      and 100 * slope <= recipe.yield_percent * @steepest
-      and 20 * slope >= -@steepest
+      and @straight_slope == (@straight.slope() else old @straight_slope)
+      and 100 * slope <= recipe.yield_percent * @straight_slope
+      and 20 * slope >= -@straight_slope
   }
 
   claim @straight.pending() <= (old @straight).pending() + 1
@@ -155,7 +156,7 @@ fn Knees.watch_for_seating(edit self, point: Sample, slope: Slope, recipe: Recip
   // slope is still rising, and only stands until the straight part has one.
   @seated_at = i32(center.angle - (center.torque - @drag) * slope_span / slope)
   @highest_torque = point.torque
-  @steepest = slope
+  @straight_slope = slope
   @descent.follow(point.angle, slope, slope, recipe)
   @streak = 0
 }
@@ -164,14 +165,16 @@ fn Knees.watch_for_yield(edit self, point: Sample, slope: Slope, recipe: Recipe)
   proved require @seated_at is not none and @ending is none
 
   @highest_torque = max(@highest_torque, point.torque)
-  @steepest = max(@steepest, slope)
-  @descent.follow(point.angle, slope, @steepest, recipe)
+
+  // The steepest window won't do here. After a burr, the straight part would look flat beside it.
+  @straight_slope = @straight.slope() else @straight_slope
+  @descent.follow(point.angle, slope, @straight_slope, recipe)
   if has_collapsed(point.torque, @highest_torque) {
     @ending = :stripped
     return
   }
 
-  if not is_flattened(slope, @steepest, recipe) {
+  if not is_flattened(slope, @straight_slope, recipe) {
     @flattened_at = none
     @streak = 0
     return
@@ -191,8 +194,12 @@ fn Knees.watch_for_yield(edit self, point: Sample, slope: Slope, recipe: Recipe)
 // through zero, while a yielding bolt's settles. Returns none if it's too soon to tell, since the
 // slope has moved from what it was half a window earlier, or may still be falling slowly.
 fn Knees.ending_for(self, point: Sample, slope: Slope, recipe: Recipe) -> Ending? {
-  margin = slope_margin(@steepest)
+  margin = slope_margin(@straight_slope)
   if slope < -margin { return :stripped }
   is_steady = (i128(@earlier_slope) - slope).abs() <= margin
-  if is_steady and @descent.has_stopped(point.angle, @steepest, recipe) { :yielded } else { none }
+  if is_steady and @descent.has_stopped(point.angle, @straight_slope, recipe) {
+    :yielded
+  } else {
+    none
+  }
 }

@@ -26,7 +26,7 @@ pub data Recipe {
   // really gains.
   seating_slope: Torque,
 
-  // The bolt is yielding when the slope has fallen to this share of its steepest.
+  // The bolt is yielding when the slope has fallen to this share of the straight part's.
   yield_percent: Percent = 50,
 
   // Samples are averaged into points this far apart, and the slope is fitted to the last 16. Make

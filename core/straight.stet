@@ -8,6 +8,7 @@
 // ripple out.
 import ../spindle { Angle, Sample, Torque, degree }
 import ./averager { Averager, max_samples }
+import ./fit { Slope, slope_span }
 import ./recipe { Recipe }
 
 // The curve is followed in steps of at least this many point spacings. Shorter fine steps would be
@@ -66,7 +67,7 @@ pub type Straight {
   claim (@seat is none) == (@best is none)
   claim if @seat is some(seat) and @best is some(best) {
     best.to.angle > best.from.angle
-      and best.to.torque > best.from.torque
+      and (best.to.torque - best.from.torque) * degree >= best.to.angle - best.from.angle
       and meets_drag(
         seat,
         @anchor,
@@ -86,6 +87,14 @@ pub spec fn meets_drag(seat: Int, point: Sample, drag: Int, rise: Int, span: Int
 pub fn Straight.new(start: Angle, drag: Torque) -> Straight {
   tracer = Tracer { averager: Averager.new(start) }
   Straight { drag, fine: tracer, coarse: tracer }
+}
+
+// The best stretch's slope.
+pub fn Straight.slope(self) -> Slope? {
+  claim if result is some(slope) { slope > 0 }
+
+  best = try @best
+  best.rise() * slope_span / best.span()
 }
 
 // The most points that are waiting to be averaged into one step.
