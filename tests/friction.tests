@@ -87,3 +87,9 @@ test "a burr or a slip in the straight part changes no verdict, and a bolt stops
   expect report.verdict == if strips { :rejected(:stripped) } else { :passed }
   if not strips { expect 0.0 < bolt.stretch() < 8.0 + joint.rounding }
 }
+
+test "a thread that binds at 20 N·m for its last turn is crossed" {
+  // Only 45 N·m of its 65 clamp, so it really turns just 46° after seating.
+  joint = Joint { stiffness: 1.2, strength: 45.0 }
+  expect fasten(joint, [(2530.0, 0.0), (2750.0, 20.0)]).0.verdict == :rejected(:crossed)
+}
