@@ -93,3 +93,33 @@ test "a thread that binds at 20 N·m for its last turn is crossed" {
   joint = Joint { stiffness: 1.2, strength: 45.0 }
   expect fasten(joint, [(2530.0, 0.0), (2750.0, 20.0)]).0.verdict == :rejected(:crossed)
 }
+
+test "a thread that binds for longer than a whole tightening is crossed, wherever" (seed: Int) {
+  var rng = random.new(seed)
+  from = between(edit rng, 2525.0, 2700.0)
+  height = between(edit rng, 3.0, 24.0)
+  top = from + height / between(edit rng, 0.1, 0.15)
+  end = top + between(edit rng, 105.0, 150.0)
+
+  // It either stays bound until the bolt seats, or runs free again first.
+  frees = each(false, true)
+  corners = [
+    (from, 0.0),
+    (top, height),
+    (end, height),
+    (end + 50.0, if frees { 0.0 } else { height }),
+  ]
+  joint = Joint {
+    seats_at: if frees { end + 100.0 } else { end },
+    strength: if frees { 65.0 } else { 65.0 - height },
+  }
+
+  (report, bolt) = fasten(joint, corners, seed: seed)
+  expect report.verdict == :rejected(:crossed) and bolt.attempts == 1
+}
+
+test "a gasket that takes less than a whole tightening to crush isn't a crossed thread" {
+  corners = [(2880.0 - each(20.0, 60.0, 110.0), 0.0), (2880.0, 3.5)]
+  expect fasten(Joint {}, corners).0.verdict == :passed
+  expect fasten(Joint { strength: 55.0 }, [(2770.0, 0.0), (2880.0, 10.0)]).0.verdict == :passed
+}
