@@ -24,6 +24,7 @@
 - The slope is fitted to 16 points. Seating and yield each have to last for 16 points, so a shorter burr or slip is ignored, and a bolt that yields sharply turns about 35 point spacings past its yield point.
 - A flattened slope is yield once it has stopped falling. It has to hold for as long as it would take, at the pace at which it flattened, to lose twice what it has left, and at least a quarter of the straight part's slope. That time starts afresh only if the slope recovers for 16 points.
 - Before the earliest seating angle, one sample over `free_torque` means a crossed thread, even if it's the start of a gradual seating. If that sample also makes the bolt look seated, it isn't retried.
+- After that angle, a load that isn't steep means a crossed thread once it's over `safe_torque`, or has stayed over `free_torque` for longer than the recipe's highest angle. A gasket that takes longer to crush needs a higher `free_torque`.
 - A rejected position stays closed until its bolt is replaced, whatever the fault. Replacing a bolt that had passed withdraws its pass.
 - A part needs at least one position, and no name may be listed twice. A released part can't be changed.
 - An angle that moves twice as fast as the recipe's top speed is a bad reading, once flicker is allowed for. The spindle is at rest after 10 ms within 0.05° of one reading, or 20 ms within 0.1°.

@@ -307,11 +307,14 @@ fn Attempt.is_loaded_early(self, sample: Sample) -> Bool {
   sample.torque > @recipe.free_torque and sample.angle - @started_at < @recipe.rundown.min
 }
 
-// Later on, it takes a great deal of torque without the steep slope of a bolt that's clamping.
+// Later on, it takes torque without the steep slope of a bolt that's clamping: either a great deal,
+// or for longer than the recipe allows a whole tightening.
 fn Attempt.rundown_fault(self, sample: Sample) -> Fault? {
   travel = sample.angle - @started_at
   is_loaded = sample.torque > @recipe.free_torque
-  if sample.torque <= @recipe.safe_torque and travel <= @recipe.rundown.max { return none }
+  loaded_for = sample.angle - (@knees.last_unloaded?.angle else @started_at)
+  has_bound = sample.torque > @recipe.safe_torque or (is_loaded and loaded_for > @recipe.angle.max)
+  if not has_bound and travel <= @recipe.rundown.max { return none }
 
   // A bolt that seats at the very end of the rundown needs a few more degrees to show it.
   if @knees.is_steep(@recipe) { none } else if is_loaded { :crossed } else { :never_seated }

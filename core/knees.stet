@@ -35,7 +35,7 @@ pub type Knees {
 
   // The last point that wasn't over the recipe's `free_torque`, how many have come since, and
   // whether the curve has climbed from there at the slope of clamping.
-  last_unloaded: Sample? = none,
+  pub readonly last_unloaded: Sample? = none,
   loaded_points: Streak = 0,
   has_climbed: Bool = false,
 

@@ -75,9 +75,15 @@ test "a bolt is judged by its angle after the true seat, however it seats" (seed
   bolt = simulator.bolts.get("a") else panic("no bolt")
   record = part.records.get("a") else panic("no record")
 
+  // Only a load that begins further before the seat than the recipe's whole angle looks like
+  // binding.
+  reported = record.reports[0].measured.angle_after_seating() else {
+    expect verdict == :rejected(:crossed) and 100.0 * joint.seating / 2.0 > F64(recipe.angle.max)
+    return
+  }
+
   // A bolt that was stopped at its highest angle may not have reached its straight part.
   true_angle = 100.0 * (bolt.deepest - joint.seats_at)
-  reported = record.reports[0].measured.angle_after_seating() else panic("not seated")
   if true_angle >= 100.0 * (joint.seating / 2.0 + 20.0) {
     expect (F64(reported) - true_angle).abs() <= 200.0
   }
