@@ -118,6 +118,12 @@ test "flicker of up to 0.05° on every sample changes no verdict, and hides no t
     <= steady.measured.final.torque / 10
 }
 
+test "flicker doesn't reject a good bolt whose torque takes a few milliseconds to fade" {
+  var quirks = Quirks { flicker: 5, fade: each(4000, 600), rng: random.new(each(0..30)) }
+  report = quirks.report()
+  expect report.verdict == :passed and 65_000 <= report.measured.final.torque <= 66_000
+}
+
 test "flicker isn't taken for a jump when the angle barely moves between samples" {
   expect report_with(Quirks { flicker: 5 }, rate: 100_000).verdict == :passed
 }
