@@ -16,9 +16,9 @@ spec fn Attempt.settling_left(self, rest: Int) -> Int {
     + if @standstill.is_holding(rest) { 0 } else { @standstill.patience() + @max_doubts + 1 }
 }
 
-// The sample could have come from an idle spindle that's at the angle `rest`.
-spec fn is_idle_at(sample: Sample, rest: Int, final: Sample) -> Bool {
-  (sample.angle - rest).abs() <= encoder_jitter and 4 * sample.torque <= final.torque
+// The sample could have come from a spindle that's at the angle `rest`, and has begun to let go.
+spec fn is_slack_at(sample: Sample, rest: Int, final: Sample) -> Bool {
+  (sample.angle - rest).abs() <= encoder_jitter and 20 * sample.torque < 19 * final.torque
 }
 
 // How many samples in a row, at the end of these, are more than the flicker past the final one.
@@ -36,7 +36,7 @@ pub fn Attempt.flicker_at_rest(edit self, rest: Angle, samples: [Sample]) {
   proved require @stage is :braking and @doubts == 0 and @max_jump >= 2 * encoder_jitter
   proved require 0 < @final.torque <= @peak_torque and @final.angle >= rest - encoder_jitter
   proved require (@last_angle - rest).abs() <= @max_jump - encoder_jitter
-  proved require every sample in samples { is_idle_at(sample, rest, @final) }
+  proved require every sample in samples { is_slack_at(sample, rest, @final) }
   proved require @braking_samples >= @samples_to_settle()
 
   // Flicker that stays on one side for longer than this can't be told from a thread giving way.
@@ -61,7 +61,7 @@ pub fn Attempt.flicker_at_rest(edit self, rest: Angle, samples: [Sample]) {
 fn Attempt.flicker_once(edit self, rest: Angle, sample: Sample) {
   proved require @stage is :braking and @braking_samples > 0
   proved require 0 < @final.torque <= @peak_torque and @final.angle >= rest - encoder_jitter
-  proved require is_idle_at(sample, rest, @final)
+  proved require is_slack_at(sample, rest, @final)
     and (sample.angle - @last_angle).abs() <= @max_jump
   proved require @doubts < @max_doubts or sample.angle - @final.angle <= encoder_jitter
 

@@ -124,6 +124,20 @@ test "flicker doesn't reject a good bolt whose torque takes a few milliseconds t
   expect report.verdict == :passed and 65_000 <= report.measured.final.torque <= 66_000
 }
 
+test "flicker doesn't lower the reported torque, however slowly the torque fades" (seed: Int) {
+  var rng = random.new(seed)
+  fade = each(rng.between(1, 100), rng.between(100, 3000), rng.between(3000, 70_000))
+  rate = SampleRate(rng.between(1000, 5000))
+  brake_delay = each(0, rng.between(1, 20))
+  steady = report_with(Quirks { fade, brake_delay }, rate: rate)
+  flicker = rng.between(1, 5)
+  report = report_with(Quirks { fade, brake_delay, flicker, rng }, rate: rate)
+
+  // Flicker may move the stop by a few degrees, which with the noise is worth under 0.6 N·m.
+  expect report.verdict == :passed
+  expect (report.measured.final.torque - steady.measured.final.torque).abs() < 600
+}
+
 test "flicker isn't taken for a jump when the angle barely moves between samples" {
   expect report_with(Quirks { flicker: 5 }, rate: 100_000).verdict == :passed
 }
