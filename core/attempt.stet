@@ -53,8 +53,12 @@ pub type Attempt {
   pub readonly final: Sample = Sample { angle: 0, torque: 0 },
   pub readonly peak_torque: Torque = 0,
 
+  // Where the latest short leg of braking began, and the highest torque in it.
+  pub readonly leg: Sample = Sample { angle: 0, torque: 0 },
+
   // How many samples in a row have been more than the flicker past `final`, without replacing it.
-  doubts: Size = 0,
+  pub readonly doubts: Size = 0,
+  pub readonly first_doubt: Sample = Sample { angle: 0, torque: 0 },
   max_doubts: Size,
 
   averager: Averager = Averager.new(0),
@@ -64,7 +68,9 @@ pub type Attempt {
   standstill: Standstill,
 }
   claim @recipe.seating_slope > 0
+  claim @leg.torque <= @final.torque
   claim @doubts <= @max_doubts
+  claim @doubts == 0 or encoder_jitter < @first_doubt.angle - @final.angle <= 2 * encoder_jitter
   claim if is_turning(@stage) { @fault is none }
   claim @averager.count + @turning_samples <= max_samples
   claim @knees.straight.pending() + @turning_samples <= max_samples
@@ -117,17 +123,21 @@ pub spec fn Attempt.samples_left(self) -> Int {
   }
 }
 
-// The final sample is the furthest one. But under the brake, flicker never makes it one that has
-// lost the load. Between the flicker and twice that, it depends on whether the spindle stays there.
-spec fn is_right_final(final: Sample, before: Sample, sample: Sample, was_turning: Bool) -> Bool {
+// The final sample is the furthest one. But under the brake, one that may only have flickered
+// needn't lower the torque, and one that has lost the load only counts if the spindle stays there.
+spec fn is_right_final(final: Sample, earlier: Attempt, sample: Sample) -> Bool {
+  before = earlier.final
   gain = sample.angle - before.angle
   has_load = 20 * sample.torque >= 19 * before.torque.abs()
-  if gain > 2 * encoder_jitter or (gain > 0 and (was_turning or has_load)) {
+  if gain > 2 * encoder_jitter or (gain > 0 and is_turning(earlier.stage)) {
     final == sample
+  } else if gain > 0 and has_load {
+    final.angle == sample.angle
+      and sample.torque <= final.torque <= max(sample.torque, before.torque)
   } else if gain <= encoder_jitter {
     final == before
   } else {
-    final == sample or final == before
+    final == before or final == (if earlier.doubts == 0 { sample } else { earlier.first_doubt })
   }
 }
 
@@ -165,7 +175,7 @@ pub fn Attempt.step(edit self, reading: Sample?) -> Command {
       and if old @stage is :backing {
         @final == sample
       } else {
-        is_right_final(@final, old @final, sample, is_turning(old @stage))
+        is_right_final(@final, old self, sample)
       }
   } else {
     @peak_torque == old @peak_torque and @final == old @final
@@ -214,32 +224,47 @@ pub fn Attempt.count_late_wait(edit self) {
   if @late_waits == 0 { @stage = :stopped } else { @late_waits -= 1 }
 }
 
+// Under the brake, a sample that's only a little further may have flickered while the torque faded.
+// If it still carries the load, its angle is believed. If not, it has to be clear of both its own
+// flicker and the final sample's, or else the spindle has to stay past the first for `max_doubts`.
 fn Attempt.measure(edit self, sample: Sample) {
   @last_angle = sample.angle
   @peak_torque = max(@peak_torque, sample.torque)
 
   gain = sample.angle - @final.angle
-  allowed = if is_turning(@stage) { 0 } else { flicker_allowed(sample.torque, @final.torque) }
-  if @stage is :backing or gain > allowed or (gain > encoder_jitter and @doubts == @max_doubts) {
-    @final = sample
-    @doubts = 0
+  if @stage is :backing or gain > (if is_turning(@stage) { 0 } else { 2 * encoder_jitter }) {
+    @move_to(sample)
+  } else if gain > 0 and 20 * sample.torque >= 19 * @final.torque.abs() {
+    @edge_to(sample)
+  } else if gain > encoder_jitter {
+    if @doubts == 0 { @first_doubt = sample }
+    if @doubts == @max_doubts { @move_to(@first_doubt) } else { @doubts += 1 }
   } else {
-    @doubts = if gain > encoder_jitter { @doubts + 1 } else { 0 }
+    @doubts = 0
   }
 }
 
-// How far past the final sample a braking spindle may read, and be taken to have only flickered. A
-// sample that still carries the load is taken at its word. One that's idle has to be clear of both
-// its own flicker and the final sample's, or else stay past the first for over `max_doubts`.
-fn flicker_allowed(torque: Torque, final: Torque) -> Int {
-  load = final.abs()
-  if 20 * torque >= 19 * load {
-    0
-  } else if 4 * torque > load {
-    encoder_jitter
+fn Attempt.move_to(edit self, sample: Sample) {
+  @final = sample
+  @leg = sample
+  @doubts = 0
+}
+
+// The final torque is the highest in this leg and the one before. A leg is wider than the flicker,
+// so a spindle at rest can begin at most one more, and never loses the torque at which it stopped.
+fn Attempt.edge_to(edit self, sample: Sample) {
+  proved require sample.angle > @final.angle
+
+  is_new_leg = sample.angle - @leg.angle > 2 * encoder_jitter
+  earlier = if is_new_leg { @leg.torque } else { @final.torque }
+  @final = Sample { angle: sample.angle, torque: max(earlier, sample.torque) }
+  @leg = if is_new_leg {
+    sample
   } else {
-    2 * encoder_jitter
+    Sample { ..@leg, torque: max(@leg.torque, sample.torque) }
   }
+
+  @doubts = 0
 }
 
 fn Attempt.turn(edit self, reading: Sample?) {

@@ -24,6 +24,14 @@ spec fn stayed_under(limit: Int) -> Bool {
   every Spindle.read() returned reading { reading is :ok(sample) and sample.torque <= limit }
 }
 
+spec fn has_read_angle(angle: Int) -> Bool {
+  any Spindle.read() returned reading { reading is :ok(sample) and sample.angle == angle }
+}
+
+spec fn has_read_torque(torque: Int) -> Bool {
+  any Spindle.read() returned reading { reading is :ok(sample) and sample.torque == torque }
+}
+
 // Whether the spindle has taken every command so far.
 spec fn has_obeyed() -> Bool {
   every Spindle.drive(_) returned answer { answer is :done }
@@ -150,7 +158,10 @@ fn run_attempt(position: Str, recipe: Recipe, rate: SampleRate, crossed: Measure
   claim Spindle.begin never called
   claim result.position == position and result.recipe == recipe
   claim if result.verdict is :passed { stayed_under(recipe.torque.max) }
-  claim if result.verdict is :passed { Spindle.read returned :ok(result.measured.final) }
+  claim if result.verdict is :passed {
+    has_read_angle(result.measured.final.angle) and has_read_torque(result.measured.final.torque)
+  }
+
   claim if result.verdict is :passed {
     last Spindle.read returned :ok(at_rest)
       and at_rest.angle - result.measured.final.angle <= encoder_jitter
@@ -197,7 +208,10 @@ fn run_attempt(position: Str, recipe: Recipe, rate: SampleRate, crossed: Measure
 
     invariant attempt.stage is :backing
       or attempt.fault is not none
-      or Spindle.read returned :ok(attempt.final)
+      or (has_read_angle(attempt.final.angle)
+        and has_read_torque(attempt.final.torque)
+        and has_read_torque(attempt.leg.torque)
+        and (attempt.doubts == 0 or Spindle.read returned :ok(attempt.first_doubt)))
 
     invariant if attempt.stage is :stopped and attempt.fault is none {
       last Spindle.read returned :ok(at_rest)

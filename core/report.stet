@@ -42,8 +42,8 @@ pub data Measurements {
   // Where it began to stretch, if it was seen to.
   yielded_at: i32? = none,
 
-  // The sample at the furthest angle that it reached, and the highest torque of any sample. Both
-  // include braking, but the encoder's flicker at rest doesn't count as turning further.
+  // The furthest angle that it reached, with the torque there, and the highest torque of any
+  // sample. Both include braking, but the encoder's flicker at rest doesn't lower the final torque.
   final: Sample = Sample { angle: 0, torque: 0 },
   peak_torque: Torque = 0,
 }

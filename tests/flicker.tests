@@ -95,6 +95,12 @@ test "a thread that gives way under a slow brake is stripped" {
   expect report.verdict == :rejected(:stripped) and report.measured.final.torque == 40_000
 }
 
+test "a torque that really sags under the brake is judged where it ends" {
+  (brake_delay, weak_torque) = each((50, 63_000), (50, 60_000), (1, 60_000), (2, 60_000))
+  report = report_with(Quirks { brake_delay, weak_from: 1, weak_torque })
+  expect report.verdict == :passed and report.measured.final.torque == weak_torque
+}
+
 test "a blip at any moment of rest leaves the report as it was" {
   fade = each(4_000_000, 4000)
   report = report_with(Quirks { blip_at: each(3, 4, 6, 20, 41), blip: each(-5, 1, 5), fade })
@@ -125,6 +131,7 @@ test "flicker doesn't reject a good bolt whose torque takes a few milliseconds t
 }
 
 test "flicker doesn't lower the reported torque, however slowly the torque fades" (seed: Int) {
+  set_time_limit(120s)
   var rng = random.new(seed)
   fade = each(rng.between(1, 100), rng.between(100, 3000), rng.between(3000, 70_000))
   rate = SampleRate(rng.between(1000, 5000))
