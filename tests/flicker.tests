@@ -1,6 +1,6 @@
 // Runs a part on a spindle whose encoder flickers, and whose brake may be slow.
 import random
-import wrench { AngleRange, Part, Position, Recipe, Report }
+import wrench { AngleRange, Part, Position, Recipe, Report, SpindleFault }
 import ../core/samples { m10 }
 import ../simulator { Joint, Simulator }
 import ../spindle { Command, SampleRate, Spindle, Torque }
@@ -182,4 +182,12 @@ test "a slow spindle still sees a thread give way, if it stays more than 0.05° 
   report = quirks.report(Joint { seats_at: 60.0 }, each(500, 600, 750), slow)
   expect 5 < quirks.angle - quirks.sound_to <= 10
   expect report.verdict == :rejected(:stripped)
+}
+
+test "flicker doesn't hide a dead brake on a spindle that tightens at 1 rpm" {
+  var quirks = Quirks { flicker: 5, brake_delay: 1_000_000 }
+  recipe = Recipe { ..slow, tightening_speed: 1 }
+  expect quirks.report(Joint { seats_at: 60.0 }, 1000, recipe) fails SpindleFault {
+    fault: :brake_failed,
+  }
 }
