@@ -3,7 +3,7 @@ import random
 import wrench { AngleRange, Part, Position, Recipe, Report, SpindleFault }
 import ../core/samples { m10 }
 import ../simulator { Joint, Simulator }
-import ../spindle { Command, SampleRate, Spindle, Torque }
+import ../spindle { Command, SampleRate, Speed, Spindle, Torque }
 
 // Stands between the driver and the simulator. The samples after the brake count from 1.
 type Quirks {
@@ -188,6 +188,17 @@ test "flicker doesn't hide a dead brake on a spindle that tightens at 1 rpm" {
   var quirks = Quirks { flicker: 5, brake_delay: 1_000_000 }
   recipe = Recipe { ..slow, tightening_speed: 1 }
   expect quirks.report(Joint { seats_at: 60.0 }, 1000, recipe) fails SpindleFault {
+    fault: :brake_failed,
+  }
+}
+
+test "a spindle that's still turning is never taken to be at rest, at any speed" (seed: Int) {
+  set_time_limit(120s)
+  var rng = random.new(seed)
+  recipe = Recipe { ..slow, tightening_speed: each(1, 2, 3, Speed(rng.between(4, 8))) }
+  rate = SampleRate(rng.between(100, 600))
+  var quirks = Quirks { flicker: rng.between(0, 5), brake_delay: 1_000_000, rng }
+  expect quirks.report(Joint { seats_at: 60.0 }, rate, recipe) fails SpindleFault {
     fault: :brake_failed,
   }
 }
