@@ -18,8 +18,8 @@ part flicker
 const free_gap = 256
 const loaded_gap = 4
 
-// Flicker can fall on the same side for a few samples in a row, so on a slow spindle the 10 ms of
-// rest aren't enough to show that it has really turned further.
+// Flicker can fall on the same side for a few samples in a row, so on a slow spindle 10 ms aren't
+// enough to show that it has really turned further.
 const least_doubts = 16
 
 // Backing and starting are the two halves of finding the thread.
@@ -91,9 +91,10 @@ pub fn Attempt.new(recipe: Recipe, rate: SampleRate, crossed: Measurements? = no
   }
 
   // At rest, flicker may stay on one side for 10 ms and for 16 samples. It can't put off the end by
-  // more than twice that and 40 ms.
+  // more than twice that and 40 ms, or 120 ms if the recipe has a speed under 3 rpm.
   claim result.max_doubts == max(rate.ceil_div(100), 16)
-  claim result.samples_to_settle() <= 2 * result.max_doubts + 4 * rate.ceil_div(100) + 2
+  claim result.samples_to_settle()
+    <= 2 * result.max_doubts + 4 * samples_to_rest(rate, recipe.slowest_speed()) + 2
 
   // One rpm is 600 hundredths of a degree a second. Allow for twice the speed that was asked for.
   top_speed = max(recipe.rundown_speed, max(recipe.finding_speed, recipe.tightening_speed))
@@ -102,11 +103,12 @@ pub fn Attempt.new(recipe: Recipe, rate: SampleRate, crossed: Measurements? = no
     back_to: -(recipe.back_angle + (crossed?.travel() else 0)),
     back_torque: if crossed is none { recipe.free_torque } else { recipe.safe_torque },
     turning_samples: samples_in(recipe.time_limit, rate),
-    braking_samples: samples_in(recipe.braking_limit, rate) + samples_to_rest(rate),
+    braking_samples: samples_in(recipe.braking_limit, rate)
+      + samples_to_rest(rate, recipe.slowest_speed()),
     late_waits: recipe.braking_limit.micros().ceil_div(reply_limit.micros()),
     max_jump: (2 * 600 * top_speed).ceil_div(rate) + 2 * encoder_jitter,
-    max_doubts: max(samples_to_rest(rate), least_doubts),
-    standstill: Standstill.new(rate),
+    max_doubts: max(samples_in(10ms, rate), least_doubts),
+    standstill: Standstill.new(rate, recipe.slowest_speed()),
   }
 }
 

@@ -132,10 +132,13 @@ fn run_attempt(position: Str, recipe: Recipe, rate: SampleRate, crossed: Measure
   claim has_worked() or (result.verdict is :rejected(fault) and fault.blames_spindle())
 
   // Every attempt ends. It takes no more readings than fit in the recipe's two time limits and the
-  // 10 ms of rest, give or take their rounding.
+  // time to see it at rest, give or take their rounding.
+  spec rest_micros = if recipe.slowest_speed() < 3 { 30_000 } else { 10_000 }
+
   claim before Spindle.read() {
     Spindle.read.calls.size
-      <= (recipe.time_limit.micros() + recipe.braking_limit.micros() + 10_000) * rate / 1_000_000
+      <= (recipe.time_limit.micros() + recipe.braking_limit.micros() + rest_micros) * rate
+          / 1_000_000
         + 4
   }
 

@@ -72,6 +72,10 @@ pub fn Recipe.problem(self) -> RecipeProblem? {
   none
 }
 
+internal fn Recipe.slowest_speed(self) -> Speed {
+  min(@finding_speed, min(@rundown_speed, @tightening_speed))
+}
+
 // Whether a spindle's samples come often enough for the recipe's speeds. From one to the next it
 // may turn 16 point spacings, which is one window of the slope, and just 2 while it's tightening.
 pub fn Recipe.suits_rate(self, rate: SampleRate) -> Bool {

@@ -1,21 +1,30 @@
 // Tells when a braking spindle has come to rest.
-import ../spindle { Angle, SampleRate }
+import ../spindle { Angle, SampleRate, Speed }
 
 // An encoder at rest may flicker by this much either way, in hundredths of a degree.
 pub const encoder_jitter = 5
 
-// The spindle is at rest once it has kept to one angle for a hundredth of a second.
-pub fn samples_to_rest(rate: SampleRate) -> Int { rate.ceil_div(100) }
+// The spindle is at rest once it has kept to one angle for a hundredth of a second. Under 3 rpm it
+// takes two or three of those, or flicker could hide that it's still turning.
+pub fn samples_to_rest(rate: SampleRate, slowest: Speed) -> Int {
+  // One rpm is 600 hundredths of a degree a second. That long at this speed is more than the hold's
+  // slack and the flicker of both readings.
+  claim result * 600 * slowest > 3 * encoder_jitter * rate
+  claim rate.ceil_div(100) <= result <= (if slowest < 3 { 3 * rate } else { rate }).ceil_div(100)
+
+  hundredths = if slowest < 3 { 4 - slowest } else { 1 }
+  (hundredths * rate).ceil_div(100)
+}
 
 // Two readings that flicker opposite ways are twice the jitter apart. The wide hold allows for
 // that, and lasts twice as long so that it lets no faster creep through.
 pub type Standstill { narrow: Hold, wide: Hold }
   claim @wide.slack == 2 * encoder_jitter and @wide.seen <= @wide.needed
 
-pub fn Standstill.new(rate: SampleRate) -> Standstill {
-  claim result.patience() == 2 * samples_to_rest(rate)
+pub fn Standstill.new(rate: SampleRate, slowest: Speed) -> Standstill {
+  claim result.patience() == 2 * samples_to_rest(rate, slowest)
 
-  needed = u32(samples_to_rest(rate))
+  needed = u32(samples_to_rest(rate, slowest))
   Standstill {
     narrow: Hold { slack: encoder_jitter, needed },
     wide: Hold { slack: 2 * encoder_jitter, needed: 2 * needed },

@@ -1,6 +1,6 @@
 // Returns the index of the sample at which a spindle that's sampled at 1 kHz is found at rest.
 fn rests_at(angles: [Angle]) -> Int? {
-  var standstill = Standstill.new(1000)
+  var standstill = Standstill.new(1000, 20)
   for index, angle in angles {
     if standstill.observe(angle) { return index }
   }
