@@ -1,0 +1,26 @@
+// Runs bolts that were put in by hand, and so seat soon after they begin to turn.
+import wrench { AngleRange, Recipe }
+import ../core/samples { m10 }
+import ../simulator { Joint }
+import ../spindle { SampleRate }
+import ./bolts { fasten }
+
+const started = Recipe {
+  ..m10,
+  rundown: AngleRange { min: 0, max: 36_000 },
+  back_angle: 0,
+  start_angle: 0,
+}
+
+// Checks that a good bolt passes just after it yields, by its angle after the true seat.
+fn expect_pass(joint: Joint, recipe: Recipe, seed: Int, rate: SampleRate) {
+  (report, bolt) = fasten(joint, recipe, seed, rate: rate)
+  expect report.verdict == :passed and 0.0 < bolt.stretch() < 13.0
+  expect report.measured.angle_after_seating() is some(angle)
+    and (F64(angle) / 100.0 - (bolt.deepest - joint.seats_at)).abs() <= 2.0
+}
+
+test "a bolt that seats within its first 40° passes, with its true seat" {
+  (seats_at, stiffness) = each((5.0, 1.3), (40.0, 0.75))
+  expect_pass(Joint { seats_at, stiffness, drag: 2.5 }, started, 0, 900)
+}
