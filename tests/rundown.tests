@@ -1,9 +1,10 @@
 // Runs bolts that were put in by hand, and so seat soon after they begin to turn.
+import random
 import wrench { AngleRange, Recipe }
 import ../core/samples { m10 }
 import ../simulator { Joint }
 import ../spindle { SampleRate }
-import ./bolts { fasten }
+import ./bolts { between, fasten }
 
 const started = Recipe {
   ..m10,
@@ -23,4 +24,16 @@ fn expect_pass(joint: Joint, recipe: Recipe, seed: Int, rate: SampleRate) {
 test "a bolt that seats within its first 40° passes, with its true seat" {
   (seats_at, stiffness) = each((5.0, 1.3), (40.0, 0.75))
   expect_pass(Joint { seats_at, stiffness, drag: 2.5 }, started, 0, 900)
+}
+
+test "a good bolt passes with its true seat, however soon after 6° it seats" (seed: Int) {
+  var rng = random.new(seed)
+  joint = Joint {
+    seats_at: each(between(edit rng, 6.0, 20.0), between(edit rng, 20.0, 200.0)),
+    drag: between(edit rng, 0.0, 2.5),
+    stiffness: between(edit rng, 0.75, 1.3),
+  }
+
+  recipe = Recipe { ..started, back_angle: each(0, 500) }
+  expect_pass(joint, recipe, seed, SampleRate(rng.between(900, 4000)))
 }
