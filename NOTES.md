@@ -21,6 +21,7 @@
 - A part and its reports are kept in memory, for the caller to save. After a restart, finding the thread rejects its tight bolts as stuck.
 - Both ends of a recipe's ranges are inside them. The torque that's judged is the one at the furthest angle, and the peak must not be over the range either.
 - The seating angle is where the straight part of the curve, extended back, meets the torque of free running. If there are several straight parts, as behind a gasket, it's the one that gains the most torque. One that's only straight once its ripple is averaged out counts for two thirds of its gain. A bolt that's stopped before then reports the seat as it stood.
+- The rundown speed is only used once the bolt has run free for 16 points. One that seats before then is taken to have no free-running torque, which puts its seat early.
 - The slope is fitted to 16 points. Seating and yield each have to last for 16 points, so a shorter burr or slip is ignored, and a bolt that yields sharply turns about 35 point spacings past its yield point.
 - A flattened slope is yield once it has stopped falling. It has to hold for as long as it would take, at the pace at which it flattened, to lose twice what it has left, and at least a quarter of the straight part's slope. That time starts afresh only if the slope recovers for 16 points.
 - Before the earliest seating angle, one sample over `free_torque` means a crossed thread, even if it's the start of a gradual seating. If that sample also makes the bolt look seated, it isn't retried.

@@ -366,7 +366,7 @@ fn Attempt.command(self) -> Command {
   match @stage {
     :backing => :backward(@recipe.finding_speed)
     :starting => :forward(@recipe.finding_speed)
-    :running_down if @knees.is_free => :forward(@recipe.rundown_speed)
+    :running_down if @knees.is_known_free() => :forward(@recipe.rundown_speed)
     :running_down | :tightening => :forward(@recipe.tightening_speed)
     :braking | :stopped => :brake
   }

@@ -19,7 +19,7 @@ pub type Fit {
   // A ring whose unused slots are zero, so that they add nothing to the sums.
   points: [Sample; window_size] = [Sample { angle: 0, torque: 0 }; window_size],
   next: Slot = 0,
-  is_full: Bool = false,
+  pub readonly is_full: Bool = false,
   angles: Int = 0,
   torques: Int = 0,
   squares: Int = 0,

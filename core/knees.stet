@@ -32,6 +32,7 @@ pub type Knees {
 
   // The torque that the bolt took while it last ran free, with a level curve.
   drag: Torque = 0,
+  has_drag: Bool = false,
 
   // The last point that wasn't over the recipe's `free_torque`, how many have come since, and
   // whether the curve has climbed from there at the slope of clamping.
@@ -55,6 +56,9 @@ pub fn Knees.new() -> Knees {
 
   Knees {}
 }
+
+// Whether it's safe to go fast. A load isn't looked for until the fit's window is full.
+pub fn Knees.is_known_free(self) -> Bool { @is_free and @fit.is_full }
 
 // Whether the slope is that of a bolt that's clamping. When points are far apart, a bolt is loaded
 // within a few of them, while the fit's window is still mostly free running. So the climb counts
@@ -147,7 +151,10 @@ fn Knees.watch_for_seating(edit self, point: Sample, slope: Slope, recipe: Recip
   is_level = slope.abs() <= slope_of(recipe.seating_slope) / 10
   if @is_free and is_level {
     gap = min(center.torque, recipe.free_torque) - @drag
-    @drag += gap.sign() * gap.abs().ceil_div(8)  // Rounding down would leave it short for good.
+
+    // Rounding down would leave it short for good.
+    @drag += if @has_drag { gap.sign() * gap.abs().ceil_div(8) } else { gap }
+    @has_drag = true
   }
 
   if @streak < window_size or not is_loaded { return }
