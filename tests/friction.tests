@@ -1,6 +1,6 @@
 // Runs bolts whose friction changes along the way, which adds torque but no clamping.
 import random
-import wrench { Part, Position, Recipe, Report }
+import wrench { AngleRange, Part, Position, Recipe, Report }
 import ../core/samples { m10 }
 import ../simulator { Bend, Bolt, Joint, Simulator }
 import ../spindle { Sample, Spindle, Torque }
@@ -122,4 +122,14 @@ test "a gasket that takes less than a whole tightening to crush isn't a crossed 
   corners = [(2880.0 - each(20.0, 60.0, 110.0), 0.0), (2880.0, 3.5)]
   expect fasten(Joint {}, corners).0.verdict == :passed
   expect fasten(Joint { strength: 55.0 }, [(2770.0, 0.0), (2880.0, 10.0)]).0.verdict == :passed
+}
+
+test "a bolt stops at yield even if a soft gasket gained most of its torque" (seed: Int) {
+  var rng = random.new(seed)
+  gain = each(40.0, between(edit rng, 10.0, 40.0))
+  slope = between(edit rng, 0.22, 0.5)
+  joint = Joint { stiffness: each(3.0, between(edit rng, 1.0, 3.0)), strength: 65.0 - gain }
+  recipe = Recipe { ..m10, angle: AngleRange { min: 1000, max: 30_000 } }
+  (report, bolt) = fasten(joint, [(2880.0 - gain / slope, 0.0), (2880.0, gain)], recipe, seed)
+  expect report.verdict == :passed and 0.0 < bolt.stretch() < 13.0
 }
