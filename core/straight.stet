@@ -28,6 +28,8 @@ data Stretch { from: Sample, to: Sample }
 fn Stretch.span(self) -> Int { @to.angle - @from.angle }
 fn Stretch.rise(self) -> Int { @to.torque - @from.torque }
 
+fn Stretch.slope(self) -> Slope { @rise() * slope_span / @span() }
+
 // A stretch of one point is parallel to any other.
 fn Stretch.is_parallel(self, other: Stretch) -> Bool {
   expected = @rise() * other.span()
@@ -56,6 +58,9 @@ pub type Straight {
   // The steep stretch that has gained the most torque, and that gain times its weight.
   best: Stretch? = none,
   pub readonly score: Int = 0,
+
+  // The slope of the steepest coarse stretch, whatever it gained.
+  steepest: Slope = 0,
 
   // An early point that had the best stretch's slope. The line is drawn through this, so that a
   // later slip in the friction doesn't shift it.
@@ -89,12 +94,14 @@ pub fn Straight.new(start: Angle, drag: Torque) -> Straight {
   Straight { drag, fine: tracer, coarse: tracer }
 }
 
-// The best stretch's slope.
+// The slope that yield is judged against, which is the best stretch's. But a bolt that's far
+// stiffer than its gasket is still steeper than that once it yields. So it's at least half of the
+// steepest coarse stretch's, which is more than a burr can add.
 pub fn Straight.slope(self) -> Slope? {
   claim if result is some(slope) { slope > 0 }
 
   best = try @best
-  best.rise() * slope_span / best.span()
+  max(best.slope(), @steepest / 2)
 }
 
 // The most points that are waiting to be averaged into one step.
@@ -122,6 +129,7 @@ pub fn Straight.add(edit self, point: Sample, recipe: Recipe) {
   @consider(fine, fine_weight, recipe)
   coarse = @coarse.add(fine.to, coarse_step * recipe.point_spacing) else return
   @consider(coarse, coarse_weight, recipe)
+  if coarse.span() > 0 { @steepest = max(@steepest, coarse.slope()) }
 }
 
 fn Straight.consider(edit self, stretch: Stretch, weight: u8, recipe: Recipe) {
