@@ -2,6 +2,9 @@
 
 ## Open questions
 - **How rough, noisy or slow to seat can a joint be?** Rules 1 and 6 are about the real bolt, and past some point its curve no longer shows the seat or a stripping thread. README.md gives the limits that we measured. The driver doesn't notice when a joint is beyond them, and may then pass it wrongly. We take it that such joints and sensors aren't used.
+- **How much friction may come just before the seat?** A thread that binds gently for less than the recipe's highest angle looks like a gasket, and passes with up to `safe_torque` of friction and too large an angle. A recipe could state how long seating may take. For now we allow it.
+- **Is a slope of 0 to −5% yield?** We take it for yield, so a thread that loses its torque that slowly passes.
+- **Should a dead or reversed torque sensor stop the spindle?** It reads as free running, so the bolt is driven at full speed to the end of its rundown, which ruins it, and is rejected as `never_seated`. A recipe gives no lowest torque to hold it to.
 - **May a bolt that yields gradually be turned further?** We wait longer to be sure that it isn't stripping, which stretches it more and may take it past its recipe's angle. We take that to be better than passing a stripped thread.
 - **How far does rule 7 go?** Flicker can tip a bolt that's right at a limit, or a spindle that stops just within its braking limit. And a reading that stays over 0.05° past the final one may be flicker or a thread giving way. We take it for the thread, and reject the bolt.
 - **Is a provider's answer late if it blocked without waiting?** A limit can only end a wait. To time code that blocks, the package would need every importer to grant it the clock, so we take such an answer as it comes. For the same reason, a recipe's time limits are counted in samples.
@@ -18,11 +21,12 @@
 ## Other rules
 - A bolt must yield in order to pass. One that reaches the recipe's highest torque or angle first is rejected.
 - Only a thread that crossed before the bolt could have seated, at a torque too low to stretch it, is retried automatically.
-- A part and its reports are kept in memory, for the caller to save. After a restart, finding the thread rejects its tight bolts as stuck.
+- A part and its reports are kept in memory, for the caller to save. After a restart, finding the thread rejects its tight bolts as stuck. With a `back_angle` of 0 they're nudged forward instead, and rejected as crossed.
 - Both ends of a recipe's ranges are inside them. The torque that's judged is the one at the furthest angle, and the peak must not be over the range either.
 - The seating angle is where the straight part of the curve, extended back, meets the torque of free running. If there are several straight parts, as behind a gasket, it's the one that gains the most torque. One that's only straight once its ripple is averaged out counts for two thirds of its gain. A bolt that's stopped before then reports the seat as it stood.
 - The rundown speed is only used once the bolt has run free for 16 points. One that seats before then is taken to have no free-running torque, which puts its seat early.
-- The slope is fitted to 16 points. Seating and yield each have to last for 16 points, so a shorter burr or slip is ignored, and a bolt that yields sharply turns about 35 point spacings past its yield point.
+- The slope is fitted to 16 points. Seating and yield each have to last for 16 points, so a shorter burr or slip is ignored, unless it loses a quarter of the torque or is a lasting drop that's long enough to look like stripping. A bolt that yields sharply turns about 35 point spacings past its yield point.
+- Yield is judged against the slope of the straight part, or half of the steepest slope that lasted for about 36 point spacings, if that's more.
 - A flattened slope is yield once it has stopped falling. It has to hold for as long as it would take, at the pace at which it flattened, to lose twice what it has left, and at least a quarter of the straight part's slope. That time starts afresh only if the slope recovers for 16 points.
 - Before the earliest seating angle, one sample over `free_torque` means a crossed thread, even if it's the start of a gradual seating. If that sample also makes the bolt look seated, it isn't retried.
 - After that angle, a load that isn't steep means a crossed thread once it's over `safe_torque`, or has stayed over `free_torque` for longer than the recipe's highest angle. A gasket that takes longer to crush needs a higher `free_torque`.
