@@ -30,9 +30,10 @@ pub type Knees {
   // How many points in a row have been on the far side of the knee that comes next.
   streak: Streak = 0,
 
-  // The torque that the bolt took while it last ran free, with a level curve.
+  // The torque that the bolt took while it last ran free, with a level curve. It starts as the
+  // second point's, since the first may hold samples from before the bolt went forward.
   drag: Torque = 0,
-  has_drag: Bool = false,
+  first_points: u8 = 0,
 
   // The last point that wasn't over the recipe's `free_torque`, how many have come since, and
   // whether the curve has climbed from there at the slope of clamping.
@@ -115,6 +116,11 @@ pub fn Knees.add(edit self, point: Sample, recipe: Recipe) {
 
   if @ending is not none { return }
   @fit.add(point)
+  if @first_points < 2 {
+    @first_points += 1
+    @drag = min(point.torque, recipe.free_torque)
+  }
+
   if @is_free { @straight = Straight.new(point.angle, @drag) } else { @straight.add(point, recipe) }
   @follow_climb(point, recipe)
   slope = @fit.slope() else return
@@ -151,10 +157,7 @@ fn Knees.watch_for_seating(edit self, point: Sample, slope: Slope, recipe: Recip
   is_level = slope.abs() <= slope_of(recipe.seating_slope) / 10
   if @is_free and is_level {
     gap = min(center.torque, recipe.free_torque) - @drag
-
-    // Rounding down would leave it short for good.
-    @drag += if @has_drag { gap.sign() * gap.abs().ceil_div(8) } else { gap }
-    @has_drag = true
+    @drag += gap.sign() * gap.abs().ceil_div(8)  // Rounding down would leave it short for good.
   }
 
   if @streak < window_size or not is_loaded { return }

@@ -26,10 +26,15 @@ test "a bolt that seats within its first 40° passes, with its true seat" {
   expect_pass(Joint { seats_at, stiffness, drag: 2.5 }, started, 0, 900)
 }
 
-test "a good bolt passes with its true seat, however soon after 6° it seats" (seed: Int) {
+test "the drag is known even if the bolt seats before the fit's window is full" {
+  joint = Joint { seats_at: each(2.0, 6.06), stiffness: 0.82, drag: 2.5 }
+  expect_pass(joint, Recipe { ..started, back_angle: 500 }, 0, 1079)
+}
+
+test "a good bolt passes with its true seat, however soon after 2° it seats" (seed: Int) {
   var rng = random.new(seed)
   joint = Joint {
-    seats_at: each(between(edit rng, 6.0, 20.0), between(edit rng, 20.0, 200.0)),
+    seats_at: each(between(edit rng, 2.0, 20.0), between(edit rng, 20.0, 200.0)),
     drag: between(edit rng, 0.0, 2.5),
     stiffness: between(edit rng, 0.75, 1.3),
   }
