@@ -26,6 +26,10 @@ pub data Recipe {
   // really gains.
   seating_slope: Torque,
 
+  // How far ahead of its seat a bolt may be loaded, from where its curve last rose above
+  // `free_torque`. With none, a thread that binds just before the seat is taken for a gasket.
+  seating_allowance: Angle? = none,
+
   // The bolt is yielding when the slope has fallen to this share of the straight part's.
   yield_percent: Percent = 50,
 

@@ -10,3 +10,6 @@ pub const m10 = Recipe {
   safe_torque: 25_000,
   seating_slope: 200,
 }
+
+// README.md's recipe. `m10` has no allowance, so that it suits gaskets too.
+pub const strict_m10 = Recipe { ..m10, seating_allowance: 2500 }

@@ -1,7 +1,7 @@
 // Runs bolts whose friction changes along the way, which adds torque but no clamping.
 import random
 import wrench { AngleRange, Part, Position, Recipe, Report }
-import ../core/samples { m10 }
+import ../core/samples { m10, strict_m10 }
 import ../simulator { Bend, Bolt, Joint, Simulator }
 import ../spindle { Sample, Spindle, Torque }
 import ./bolts { between }
@@ -132,4 +132,15 @@ test "a bolt stops at yield even if a soft gasket gained most of its torque" (se
   recipe = Recipe { ..m10, angle: AngleRange { min: 1000, max: 30_000 } }
   (report, bolt) = fasten(joint, [(2880.0 - gain / slope, 0.0), (2880.0, gain)], recipe, seed)
   expect report.verdict == :passed and 0.0 < bolt.stretch() < 13.0
+}
+
+// The friction rises evenly to `height` over these last degrees before the seat, and stays.
+fn binding(degrees: F64, height: F64) -> List<Corner> {
+  [(2880.0 - degrees, 0.0), (2880.0, height)]
+}
+
+test "a thread that binds up to 18 N·m over its last 110° is crossed, and isn't retried" {
+  // Only 38 N·m of its 56 clamp, so it really turns just 46° after seating.
+  (report, bolt) = fasten(Joint { strength: 38.0 }, binding(110.0, 18.0), strict_m10)
+  expect report.verdict == :rejected(:crossed) and bolt.attempts == 1
 }
