@@ -3,7 +3,7 @@ import random
 import wrench { AngleRange, Part, Position, Recipe, Report }
 import ../core/samples { m10, strict_m10 }
 import ../simulator { Bend, Bolt, Joint, Simulator }
-import ../spindle { Sample, Spindle, Torque }
+import ../spindle { Angle, Sample, Spindle, Torque }
 import ./bolts { between }
 
 // A depth in degrees from the start of the thread, and the newton meters that are added there.
@@ -143,4 +143,36 @@ test "a thread that binds up to 18 N·m over its last 110° is crossed, and isn'
   // Only 38 N·m of its 56 clamp, so it really turns just 46° after seating.
   (report, bolt) = fasten(Joint { strength: 38.0 }, binding(110.0, 18.0), strict_m10)
   expect report.verdict == :rejected(:crossed) and bolt.attempts == 1
+}
+
+test "a bolt is crossed if it's loaded further ahead than allowed, and else is left alone" (
+  seed: Int,
+) {
+  set_time_limit(120s)
+  var rng = random.new(seed)
+  var joint = Joint { stiffness: between(edit rng, 0.8, 1.3) }, corners = List<Corner>()
+
+  // The load begins where the drag has gained 2.5 N·m. Friction puts the seat early.
+  ahead = if each(false, true) {
+    joint.seating = between(edit rng, 30.0, 60.0)
+    joint.seating / 2.0 - (5.0 * joint.seating / joint.stiffness).sqrt()
+  } else {
+    (degrees, height) = (between(edit rng, 45.0, 100.0), between(edit rng, 5.0, 18.0))
+    joint.strength = between(edit rng, 50.0, 80.0) - height
+    corners = binding(degrees, height)
+    degrees * (1.0 - 2.5 / height) - height / joint.stiffness
+  }
+
+  unlimited = fasten(joint, corners, m10, seed).0
+  is_allowed = each(false, true)
+  allowance = if is_allowed {
+    ahead + between(edit rng, 2.0, 20.0)
+  } else {
+    between(edit rng, 0.0, ahead - 2.0)
+  }
+
+  seating_allowance = Angle((100.0 * allowance).to_int_clamped(0, 20_000))
+  (report, bolt) = fasten(joint, corners, Recipe { ..m10, seating_allowance }, seed)
+  expect report.verdict == if is_allowed { unlimited.verdict } else { :rejected(:crossed) }
+  expect report.measured == unlimited.measured and bolt.attempts == 1
 }
