@@ -2,7 +2,6 @@
 
 ## Open questions
 - **How rough, noisy or slow to seat can a joint be?** Rules 1 and 6 are about the real bolt, and past some point its curve no longer shows the seat or a stripping thread. README.md gives the limits that we measured. The driver doesn't notice when a joint is beyond them, and may then pass it wrongly. We take it that such joints and sensors aren't used.
-- **How much friction may come just before the seat?** A thread that binds gently for less than the recipe's highest angle looks like a gasket, and passes with up to `safe_torque` of friction and too large an angle. A recipe could state how long seating may take. For now we allow it.
 - **Is a slope of 0 to −5% yield?** We take it for yield, so a thread that loses its torque that slowly passes.
 - **Should a dead or reversed torque sensor stop the spindle?** It reads as free running, so the bolt is driven at full speed to the end of its rundown, which ruins it, and is rejected as `never_seated`. A recipe gives no lowest torque to hold it to.
 - **May a bolt that yields gradually be turned further?** We wait longer to be sure that it isn't stripping, which stretches it more and may take it past its recipe's angle. We take that to be better than passing a stripped thread.
@@ -10,8 +9,8 @@
 - **Is a provider's answer late if it blocked without waiting?** A limit can only end a wait. To time code that blocks, the package would need every importer to grant it the clock, so we take such an answer as it comes. For the same reason, a recipe's time limits are counted in samples.
 
 ## Rules that must always hold
-1. A bolt passes only when both its torque and its angle after seating are within its recipe, measured from the true seat and counting what the spindle added while it braked.
-2. A bolt that has yielded is never retried automatically.
+1. A bolt passes only when both its torque and its angle after seating are within its recipe, measured from the true seat and counting what the spindle added while it braked, and it wasn't loaded further ahead of its seat than the recipe allows.
+2. A bolt that has seated or yielded is never retried automatically.
 3. A part is released only when every listed position has its own passing result.
 4. The brake goes on at the first reading that's over the recipe's limits, and the spindle is never left running. However an operation fails, the last command sent to a spindle that was started is the brake.
 5. Every sample takes a small, fixed amount of work, however long the bolt has been turning.
@@ -30,6 +29,7 @@
 - A flattened slope is yield once it has stopped falling. It has to hold for as long as it would take, at the pace at which it flattened, to lose twice what it has left, and at least a quarter of the straight part's slope. That time starts afresh only if the slope recovers for 16 points.
 - Before the earliest seating angle, one sample over `free_torque` means a crossed thread, even if it's the start of a gradual seating. If that sample also makes the bolt look seated, it isn't retried.
 - After that angle, a load that isn't steep means a crossed thread once it's over `safe_torque`, or has stayed over `free_torque` for longer than the recipe's highest angle. A gasket that takes longer to crush needs a higher `free_torque`.
+- The seating allowance is judged once the spindle has stopped, so a thread that bound is tightened as any other, and then called crossed. Exactly the allowance is fine, and a negative one is a bad recipe. It replaces a fault of torque or angle, but not stripping, a timeout or a spindle's fault.
 - A rejected position stays closed until its bolt is replaced, whatever the fault. Replacing a bolt that had passed withdraws its pass.
 - A part needs at least one position, and no name may be listed twice. A released part can't be changed.
 - An angle that moves twice as fast as the recipe's top speed is a bad reading, once flicker is allowed for. The spindle is at rest after 10 ms within 0.05° of one reading, or 20 ms within 0.1°. That takes twice as long if the recipe has a speed of 2 rpm, and three times at 1 rpm.

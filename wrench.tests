@@ -21,6 +21,10 @@ expect Part.new([
   Position { name: "a", recipe: Recipe { ..m10, seating_slope: 0 } },
 ]) fails :bad_recipe("a", :slope_not_positive)
 
+expect Part.new([
+  Position { name: "a", recipe: Recipe { ..m10, seating_allowance: -100 } },
+]) fails :bad_recipe("a", :negative_allowance)
+
 test "a part is released once every position has passed, and not before"
     with Spindle = station([("a", Joint {}), ("b", Joint { flaw: :crosses(1) })]) {
   var part = part_with(["a", "b"])

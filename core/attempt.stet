@@ -7,7 +7,7 @@ import ./averager { Averager, max_samples }
 import ./curve { Recorder, max_curve_size }
 import ./knees { Knees }
 import ./recipe { Recipe, TimeLimit }
-import ./report { Fault, Measurements, Report }
+import ./report { Fault, Measurements, Report, is_rejected_for }
 import ./standstill { Standstill, encoder_jitter, samples_to_rest }
 
 part flicker
@@ -68,6 +68,7 @@ pub type Attempt {
   standstill: Standstill,
 }
   claim @recipe.seating_slope > 0
+  claim if @knees.last_unloaded is some(foot) { foot.torque <= @recipe.free_torque }
   claim @leg.torque <= @final.torque
   claim @doubts <= @max_doubts
   claim @doubts == 0 or encoder_jitter < @first_doubt.angle - @final.angle <= 2 * encoder_jitter
@@ -379,11 +380,13 @@ pub fn Attempt.report(self, position: Str) -> Report {
   claim result.curve.size <= max_curve_size
   claim result.measured.final == @final and result.measured.peak_torque == @peak_torque
   claim result.measured.seated_at == @knees.seated_at
+  claim result.measured.loaded_at == @knees.loaded_at
   claim (result.measured.yielded_at is not none) == (@knees.ending == :yielded)
-  claim if @fault is some(fault) { result.verdict == :rejected(fault) }
+  claim if @fault is some(fault) { is_rejected_for(result, fault) }
 
   measured = Measurements {
     started_at: i32(@started_at),
+    loaded_at: @knees.loaded_at,
     seated_at: @knees.seated_at,
     yielded_at: if @knees.ending == :yielded { @knees.flattened_at } else { none },
     final: @final,

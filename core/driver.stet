@@ -172,9 +172,12 @@ fn run_attempt(position: Str, recipe: Recipe, rate: SampleRate, crossed: Measure
 
   claim if result.verdict == :rejected(:crossed) { stayed_under(result.measured.peak_torque) }
 
-  // The seat that's judged is the one that stood when the brake went on.
+  // The seat and the load's start that are judged are those that stood when the brake went on.
   claim every Attempt.step(attempt, _) returned command {
-    if command is :brake { attempt.knees.seated_at == result.measured.seated_at }
+    if command is :brake {
+      attempt.knees.seated_at == result.measured.seated_at
+        and attempt.knees.loaded_at == result.measured.loaded_at
+    }
   }
 
   // A thread that was seen to cross or strip at any sample doesn't pass, nor does any other fault.
@@ -192,7 +195,9 @@ fn run_attempt(position: Str, recipe: Recipe, rate: SampleRate, crossed: Measure
     invariant attempt.recipe == recipe
     invariant every Attempt.step(earlier, _) returned command {
       if command is :brake {
-        not is_turning(attempt.stage) and earlier.knees.seated_at == attempt.knees.seated_at
+        not is_turning(attempt.stage)
+          and earlier.knees.seated_at == attempt.knees.seated_at
+          and earlier.knees.loaded_at == attempt.knees.loaded_at
       }
     }
 

@@ -41,6 +41,9 @@ pub type Knees {
   loaded_points: Streak = 0,
   has_climbed: Bool = false,
 
+  // Where the curve last rose above `free_torque`.
+  pub readonly loaded_at: i32? = none,
+
   // These four are kept from seating on.
   highest_torque: Torque = 0,
   straight_slope: Slope = 0,
@@ -49,6 +52,7 @@ pub type Knees {
 }
   claim if @ending == :yielded { @seated_at is not none and @flattened_at is not none }
   claim if @seated_at is not none { @straight_slope > 0 and not @is_free }
+  claim if @seated_at is not none or @loaded_points > 0 { @loaded_at is not none }
 
 type Streak = Int where 0 <= it <= window_size
 
@@ -71,7 +75,34 @@ pub fn Knees.is_steep(self, recipe: Recipe) -> Bool {
 // Takes the next point. Once there's an ending, further points are ignored.
 pub fn Knees.add(edit self, point: Sample, recipe: Recipe) {
   proved require recipe.seating_slope > 0
+  proved require if @last_unloaded is some(foot) { foot.torque <= recipe.free_torque }
   require @straight.pending() < max_samples
+
+  // The load begins afresh whenever the curve rises above `free_torque`, on the line between the
+  // points to either side. If the very first point is loaded, it begins there.
+  spec is_loaded = point.torque > recipe.free_torque
+
+  claim if old @ending is none {
+    (@loaded_points > 0) == is_loaded
+      and @last_unloaded == if is_loaded { old @last_unloaded } else { some(point) }
+  }
+
+  claim if old @ending is none and old @loaded_points == 0 and is_loaded {
+    @loaded_at is some(start)
+      and if @last_unloaded is some(foot) {
+        meets_drag(
+          start,
+          point,
+          recipe.free_torque,
+          point.torque - foot.torque,
+          point.angle - foot.angle,
+        )
+      } else {
+        start == point.angle
+      }
+  } else {
+    @loaded_at == old @loaded_at
+  }
 
   // The seat is first placed under load, on the line of a window that's steep.
   claim if old @seated_at is none and @seated_at is some(seat) {
@@ -136,15 +167,28 @@ pub fn Knees.add(edit self, point: Sample, recipe: Recipe) {
 // would go on looking steep for a long way.
 fn Knees.follow_climb(edit self, point: Sample, recipe: Recipe) {
   is_loaded = point.torque > recipe.free_torque
-  if not is_loaded { @last_unloaded = point }
+  if not is_loaded {
+    @last_unloaded = point
+  } else if @loaded_points == 0 {
+    @loaded_at = i32(@rises_at(point, recipe.free_torque))
+  }
+
   @loaded_points = if is_loaded { min(@loaded_points + 1, window_size) } else { 0 }
   @has_climbed = 0 < @loaded_points < window_size
     and @last_unloaded is some(foot)
     and (point.torque - foot.torque) * degree >= (point.angle - foot.angle) * recipe.seating_slope
 }
 
+// Where the curve passed this torque on its way up to the point. At the rundown's speed, the point
+// itself may be degrees further on.
+fn Knees.rises_at(self, point: Sample, torque: Torque) -> Int {
+  foot = @last_unloaded else return point.angle
+  point.angle - (point.torque - torque) * (point.angle - foot.angle) / (point.torque - foot.torque)
+}
+
 fn Knees.watch_for_seating(edit self, point: Sample, slope: Slope, recipe: Recipe) {
   proved require recipe.seating_slope > 0 and @seated_at is none and @ending is none
+  proved require point.torque <= recipe.free_torque or @loaded_at is not none
 
   is_steep = slope >= slope_of(recipe.seating_slope)
   is_loaded = point.torque > recipe.free_torque

@@ -26,6 +26,13 @@ test "seating is placed where the rise began, whatever the drag and the stiffnes
   expect knees.ending is none and not knees.is_free
 }
 
+test "the load begins where the curve last rose above the free torque, even between two points" {
+  expect follow([(0, 1), (100, 1), (120, 61)]).loaded_at == 10_067
+  expect follow([(0, 1), (10, 1), (40, 4), (70, 1), (100, 1), (160, 61)]).loaded_at == 10_200
+  expect follow([(5, 4), (65, 64)]).loaded_at == 500
+  expect follow([(0, 1), (20, 3), (40, 3)]).loaded_at is none
+}
+
 test "a short bump isn't seating" {
   knees = follow([(0, 1), (100, 1), (101, 5), (102, 1), (200, 1)])
   expect knees.seated_at is none and knees.is_free

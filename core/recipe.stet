@@ -60,6 +60,7 @@ pub table RecipeProblem | rule: Str {
   negative_back_angle   | "back_angle can't be negative"
   slope_not_positive    | "seating_slope must be more than 0"
   spacing_not_positive  | "point_spacing must be more than 0"
+  negative_allowance    | "seating_allowance can't be negative"
 }
 
 // Returns the first thing that makes the recipe unusable.
@@ -73,6 +74,7 @@ pub fn Recipe.problem(self) -> RecipeProblem? {
   if @back_angle < 0 { return :negative_back_angle }
   if @seating_slope <= 0 { return :slope_not_positive }
   if @point_spacing <= 0 { return :spacing_not_positive }
+  if @seating_allowance is some(allowance) and allowance < 0 { return :negative_allowance }
   none
 }
 

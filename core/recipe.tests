@@ -14,6 +14,8 @@ expect Recipe { ..m10, back_angle: -1 }.problem() == :negative_back_angle
 expect Recipe { ..m10, back_angle: 0, start_angle: 0 }.problem() is none
 expect Recipe { ..m10, seating_slope: 0 }.problem() == :slope_not_positive
 expect Recipe { ..m10, point_spacing: 0 }.problem() == :spacing_not_positive
+expect Recipe { ..m10, seating_allowance: -1 }.problem() == :negative_allowance
+expect Recipe { ..m10, seating_allowance: 0 }.problem() is none
 
 expect m10.suits_rate(900) and not m10.suits_rate(899)
 

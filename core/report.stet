@@ -36,6 +36,9 @@ pub data Measurements {
   // Where the bolt began to turn forward.
   started_at: i32 = 0,
 
+  // Where its curve last rose above the recipe's `free_torque`, if it did.
+  loaded_at: i32? = none,
+
   // Where its head met the part, if it did.
   seated_at: i32? = none,
 
@@ -53,6 +56,10 @@ pub fn Measurements.travel(self) -> Int { @final.angle - Int(@started_at) }
 
 pub fn Measurements.angle_after_seating(self) -> Int? { @final.angle - Int(try @seated_at) }
 
+// How far ahead of its seat the bolt was loaded, which is negative if it seated sharply. This is
+// what a recipe's `seating_allowance` limits.
+pub fn Measurements.loaded_ahead(self) -> Int? { Int(try @seated_at) - Int(try @loaded_at) }
+
 pub type Report {
   pub readonly position: Text,
   pub readonly verdict: Verdict,
@@ -69,6 +76,27 @@ pub spec fn is_within(measured: Measurements, recipe: Recipe) -> Bool {
     and measured.peak_torque <= recipe.torque.max
     and measured.seated_at is some(seat)
     and recipe.angle.min <= measured.final.angle - seat <= recipe.angle.max
+    and is_within_allowance(measured, recipe)
+}
+
+// The recipe has no allowance, or the seat is known to be no further than that past the load.
+pub spec fn is_within_allowance(measured: Measurements, recipe: Recipe) -> Bool {
+  allowance = recipe.seating_allowance else return true
+  measured.seated_at is some(seat)
+    and measured.loaded_at is some(start)
+    and seat - start <= allowance
+}
+
+spec fn is_over_allowance(report: Report) -> Bool {
+  report.measured.seated_at is not none and not is_within_allowance(report.measured, report.recipe)
+}
+
+// The fault that cut an attempt short is its verdict. But a thread that bound puts out both the
+// torque and the angle, so it comes before their faults.
+pub spec fn is_rejected_for(report: Report, fault: Fault) -> Bool {
+  is_about_ranges = fault is :torque_low | :torque_high | :angle_low | :angle_high
+  report.verdict
+    == :rejected(if is_about_ranges and is_over_allowance(report) { :crossed } else { fault })
 }
 
 // The bolt yielded, and still carried three quarters of its highest torque at the end.
@@ -90,16 +118,33 @@ internal fn Report.new(
 ) -> Report {
   proved require fault is not none
     or (measured.seated_at is not none and measured.yielded_at is not none)
+  proved require measured.seated_at is none or measured.loaded_at is not none
 
   claim (result.verdict is :passed)
     == (fault is none and is_within(measured, recipe) and has_held(measured))
-  claim if fault is some(cause) { result.verdict == :rejected(cause) }
+  claim if fault is some(cause) { is_rejected_for(result, cause) }
+  claim if fault is none {
+    (result.verdict == :rejected(:crossed)) == (is_over_allowance(result) and has_held(measured))
+  }
+
   claim result.position == position and result.recipe == recipe
   claim result.measured == measured and result.curve == old curve
 
-  found = fault else final_fault(recipe, measured)
+  var found = fault else final_fault(recipe, measured)
+  if found is none | some(:torque_low | :torque_high | :angle_low | :angle_high)
+      and has_bound(recipe, measured) {
+    found = :crossed
+  }
+
   verdict: Verdict = if found is some(cause) { :rejected(cause) } else { :passed }
   Report { position, verdict, recipe, measured, curve }
+}
+
+// The seat can move until the brake goes on, so this can't be judged any sooner.
+fn has_bound(recipe: Recipe, measured: Measurements) -> Bool {
+  recipe.seating_allowance is some(allowance)
+    and measured.loaded_ahead() is some(ahead)
+    and ahead > allowance
 }
 
 fn final_fault(recipe: Recipe, measured: Measurements) -> Fault? {

@@ -1,6 +1,6 @@
 // Runs bolts whose friction changes along the way, which adds torque but no clamping.
 import random
-import wrench { AngleRange, Part, Position, Recipe, Report }
+import wrench { AngleRange, Part, Position, Recipe, Report, Verdict }
 import ../core/samples { m10, strict_m10 }
 import ../simulator { Bend, Bolt, Joint, Simulator }
 import ../spindle { Angle, Sample, Spindle, Torque }
@@ -28,7 +28,8 @@ Friction is Spindle {
 }
 
 fn Friction.at(self, depth: F64) -> F64 {
-  next = @corners.find_where(corner => corner.0 > depth) else return @corners[@corners.size - 1].1
+  last = @corners.last() else return 0.0
+  next = @corners.find_where(corner => corner.0 > depth) else return last.1
   if next == 0 { return 0.0 }
   (from, from_torque) = @corners[next - 1]
   (to, to_torque) = @corners[next]
@@ -143,6 +144,29 @@ test "a thread that binds up to 18 N·m over its last 110° is crossed, and isn'
   // Only 38 N·m of its 56 clamp, so it really turns just 46° after seating.
   (report, bolt) = fasten(Joint { strength: 38.0 }, binding(110.0, 18.0), strict_m10)
   expect report.verdict == :rejected(:crossed) and bolt.attempts == 1
+  expect report.measured.loaded_ahead() is some(ahead) and 7600 <= ahead <= 7800
+}
+
+test "a thread that binds up to 10 N·m over its last 60° passes only if 35° are allowed" {
+  (recipe, verdict) = each(
+    (strict_m10, Verdict.rejected(:crossed)),
+    (Recipe { ..m10, seating_allowance: 4500 }, Verdict.passed),
+    (m10, Verdict.passed),
+  )
+
+  expect fasten(Joint { strength: 55.0 }, binding(60.0, 10.0), recipe).0.verdict == verdict
+}
+
+test "friction that's as steep as clamping can use up the angle before the seat has moved past it" {
+  report = fasten(Joint { strength: 50.0 }, binding(83.0, 18.0), strict_m10).0
+  expect report.verdict == :rejected(:angle_high)
+}
+
+test "a bolt that seats over 60° is loaded 13° ahead, which M10 allows" {
+  joint = Joint { seating: 60.0 }
+  expect fasten(joint, [], strict_m10).0.verdict == :passed
+  tight = Recipe { ..m10, seating_allowance: 800 }
+  expect fasten(joint, [], tight).0.verdict == :rejected(:crossed)
 }
 
 test "a bolt is crossed if it's loaded further ahead than allowed, and else is left alone" (
@@ -163,7 +187,9 @@ test "a bolt is crossed if it's loaded further ahead than allowed, and else is l
     degrees * (1.0 - 2.5 / height) - height / joint.stiffness
   }
 
-  unlimited = fasten(joint, corners, m10, seed).0
+  // There's room to reach the straight part, even if the friction is taken for the seat at first.
+  recipe = Recipe { ..m10, angle: AngleRange { min: 5000, max: 20_000 } }
+  unlimited = fasten(joint, corners, recipe, seed).0
   is_allowed = each(false, true)
   allowance = if is_allowed {
     ahead + between(edit rng, 2.0, 20.0)
@@ -172,7 +198,7 @@ test "a bolt is crossed if it's loaded further ahead than allowed, and else is l
   }
 
   seating_allowance = Angle((100.0 * allowance).to_int_clamped(0, 20_000))
-  (report, bolt) = fasten(joint, corners, Recipe { ..m10, seating_allowance }, seed)
+  (report, bolt) = fasten(joint, corners, Recipe { ..recipe, seating_allowance }, seed)
   expect report.verdict == if is_allowed { unlimited.verdict } else { :rejected(:crossed) }
   expect report.measured == unlimited.measured and bolt.attempts == 1
 }
