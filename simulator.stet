@@ -32,6 +32,11 @@ pub data Joint {
   // The torque wavers by this much either way at the bolt's strength, and by less under less load.
   ripple: F64 = 0.0,
   ripple_period: F64 = 10.0,  // degrees
+
+  // A washer holds the torque level once it's this high, for as many degrees as it takes to
+  // flatten.
+  washer_strength: F64 = 10.5,
+  flattening: F64 = 0.0,
 }
 
 // Whether a slope makes its change evenly, mostly at the start or mostly at the end.
@@ -56,10 +61,15 @@ pub type Bolt {
 // The degrees by which the bolt has been turned past its yield point.
 pub fn Bolt.stretch(self) -> F64 {
   if @joint.flaw is :strips(_) | :no_thread { return 0.0 }
-  max(0.0, @deepest - @joint.knee(@joint.strength))
+  max(0.0, @joint.without_washer(@deepest) - @joint.knee(@joint.strength))
 }
 
 fn Joint.knee(self, torque: F64) -> F64 { @seats_at + (torque - @drag) / @stiffness }
+
+// The depth that would give the same torque if there were no washer to flatten.
+fn Joint.without_washer(self, depth: F64) -> F64 {
+  depth - (depth - @knee(@washer_strength)).clamp(0.0, @flattening)
+}
 
 // The torque that it takes to turn the bolt at its present depth.
 fn Bolt.resistance(self) -> F64 {
@@ -79,8 +89,9 @@ fn Bolt.resistance(self) -> F64 {
 // The torque that comes from clamping. It rises in a straight line up to `limit`, and goes on from
 // there with a slope that's `share_after` times as steep.
 fn Joint.clamping(self, depth: F64, limit: F64, share_after: F64) -> F64 {
-  past_seat = rounded(depth - @seats_at, @seating, :even)
-  past_knee = rounded(depth - @knee(limit), @rounding, @bend)
+  net_depth = @without_washer(depth)
+  past_seat = rounded(net_depth - @seats_at, @seating, :even)
+  past_knee = rounded(net_depth - @knee(limit), @rounding, @bend)
   smooth = max(0.0, @stiffness * (past_seat - (1.0 - share_after) * past_knee))
   if @ripple == 0.0 { return smooth }
   smooth * (1.0 + @ripple / @strength * (tau * depth / @ripple_period).sin())

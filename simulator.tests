@@ -24,6 +24,8 @@ test torque_at {
   2880, Joint { seating: 40.0 }       => 5
   2910, Joint { seating: 40.0 }       => 30
   2910, Joint { stiffness: 0.25 }     => 8
+  2895, Joint { flattening: 8.0 }     => 10
+  2910, Joint { flattening: 8.0 }     => 22
   400, Joint { flaw: :crosses(1) }    => 6
   2960, Joint { flaw: :strips(40.0) } => 23
   2700, Joint { flaw: :burr(4.0) }    => 4
