@@ -69,6 +69,8 @@ pub type Attempt {
 }
   claim @recipe.seating_slope > 0
   claim if @knees.last_unloaded is some(foot) { foot.torque <= @recipe.free_torque }
+  claim @averager.is_under(@peak_torque)
+  claim if @knees.ending == :yielded { @peak_torque > @recipe.safe_torque }
   claim @leg.torque <= @final.torque
   claim @doubts <= @max_doubts
   claim @doubts == 0 or encoder_jitter < @first_doubt.angle - @final.angle <= 2 * encoder_jitter
@@ -272,6 +274,7 @@ fn Attempt.edge_to(edit self, sample: Sample) {
 
 fn Attempt.turn(edit self, reading: Sample?) {
   proved require is_turning(@stage)
+  proved require if reading is some(sample) { sample.torque <= @peak_torque }
 
   sample = reading else return @brake_for(:bad_reading)
   if @turning_samples == 0 { return @brake_for(:timed_out) }
@@ -301,7 +304,7 @@ fn Attempt.brake_for(edit self, fault: Fault) {
 // Spends one sample of the time limit. If the bolt is going forward, this also passes the sample
 // through the averager to the slope and the curve.
 fn Attempt.follow(edit self, sample: Sample) {
-  proved require is_turning(@stage) and @turning_samples > 0
+  proved require is_turning(@stage) and @turning_samples > 0 and sample.torque <= @peak_torque
 
   @turning_samples -= 1
   if @stage is :backing { return }

@@ -20,6 +20,9 @@ pub type Averager {
 
 pub fn Averager.new(start: Angle) -> Averager { Averager { edge: start } }
 
+// The mean of the samples that are waiting has no more torque than this.
+pub spec fn Averager.is_under(self, limit: Int) -> Bool { @torques <= limit * @count }
+
 // Returns the mean of the samples since the last point, once the angle has advanced by `spacing`.
 pub fn Averager.add(edit self, sample: Sample, spacing: Int) -> Sample? {
   require @count < max_samples

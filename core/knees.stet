@@ -142,6 +142,12 @@ pub fn Knees.add(edit self, point: Sample, recipe: Recipe) {
       and 20 * slope >= -@straight_slope
   }
 
+  // Nor is it found, or its point placed, at a torque that can't stretch the bolt.
+  claim if @ending == :yielded and old @ending is none { point.torque > recipe.safe_torque }
+  claim if @flattened_at != old @flattened_at and @flattened_at is some(angle) {
+    angle == @fit.center().angle and @fit.center().torque > recipe.safe_torque
+  }
+
   claim @straight.pending() <= (old @straight).pending() + 1
   claim never panics
 

@@ -71,6 +71,9 @@ pub type Report {
 }
   claim if @verdict is :passed { is_within(@measured, @recipe) and has_held(@measured) }
 
+  // A bolt that never carried more than the safe torque isn't said to have yielded.
+  claim @measured.yielded_at is none or @measured.peak_torque > @recipe.safe_torque
+
 pub spec fn is_within(measured: Measurements, recipe: Recipe) -> Bool {
   recipe.torque.min <= measured.final.torque <= recipe.torque.max
     and measured.peak_torque <= recipe.torque.max
@@ -119,6 +122,7 @@ internal fn Report.new(
   proved require fault is not none
     or (measured.seated_at is not none and measured.yielded_at is not none)
   proved require measured.seated_at is none or measured.loaded_at is not none
+  proved require measured.yielded_at is none or measured.peak_torque > recipe.safe_torque
 
   claim (result.verdict is :passed)
     == (fault is none and is_within(measured, recipe) and has_held(measured))

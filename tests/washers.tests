@@ -1,8 +1,10 @@
 // Runs bolts whose curves flatten too soon to be yield, as when a washer gives way.
+import random
 import wrench { AngleRange, Recipe }
-import ../core/samples { strict_m10 }
+import ../core/samples { m10, strict_m10 }
 import ../simulator { Joint }
-import ./bolts { fasten }
+import ../spindle { SampleRate }
+import ./bolts { between, fasten }
 
 test "a bolt whose washer flattens passes, with the angle of its straight part" {
   (washer_strength, flattening) = each((10.5, 8.0), (10.5, 20.0), (20.5, 10.0))
@@ -26,4 +28,37 @@ test "a curve that flattens over the safe torque has yielded, and one that falls
   joint = each(Joint { washer_strength: 30.5, flattening: 20.0 }, Joint { strength: 40.0 })
   expect fasten(joint, strict_m10).0.verdict == :rejected(:torque_low)
   expect fasten(Joint { flaw: :strips(15.0) }, strict_m10).0.verdict == :rejected(:stripped)
+}
+
+test "a washer that takes 6° or more changes neither a bolt's verdict nor its angle" (seed: Int) {
+  set_time_limit(120s)
+  var rng = random.new(seed)
+  strips = each(false, true)
+  joint = Joint {
+    seats_at: between(edit rng, 2700.0, 3100.0),
+    drag: between(edit rng, 0.0, 2.5),
+    stiffness: between(edit rng, 0.8, 1.2),
+    flaw: if strips { :strips(65.0) } else { :sound },
+    washer_strength: between(edit rng, 4.0, 25.0),
+    flattening: each(6.0, between(edit rng, 6.0, 30.0)),
+  }
+
+  (report, bolt) = fasten(joint, m10, seed, rate: SampleRate(rng.between(1000, 5000)))
+  expect report.verdict == if strips { :rejected(:stripped) } else { :passed }
+  clamped_for = bolt.deepest - joint.seats_at - joint.flattening
+  expect report.measured.angle_after_seating() is some(angle)
+    and (F64(angle) / 100.0 - clamped_for).abs() <= 2.0
+  if not strips { expect 0.0 < bolt.stretch() < 13.0 }
+}
+
+test "a weak bolt is said to have yielded only if that was over the safe torque" (seed: Int) {
+  set_time_limit(120s)
+  var rng = random.new(seed)
+  is_low = each(false, true)
+  strength = if is_low { between(edit rng, 10.0, 24.7) } else { between(edit rng, 25.3, 50.0) }
+  joint = Joint { stiffness: between(edit rng, 0.8, 1.2), strength }
+  (report, bolt) = fasten(joint, strict_m10, seed)
+  expect report.verdict == :rejected(if is_low { :angle_high } else { :torque_low })
+  expect (report.measured.yielded_at is none) == is_low and bolt.attempts == 1
+  expect bolt.deepest - joint.seats_at < 102.0
 }
