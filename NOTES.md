@@ -16,6 +16,7 @@
 5. Every sample takes a small, fixed amount of work, however long the bolt has been turning.
 6. A thread that's seen to cross or strip never passes.
 7. Flicker of up to 0.05° doesn't change a verdict, or make the reported torque that of an idle spindle.
+8. No bolt is said to have yielded at or under its recipe's `safe_torque`.
 
 ## Other rules
 - A bolt must yield in order to pass. One that reaches the recipe's highest torque or angle first is rejected.
@@ -23,10 +24,12 @@
 - A part and its reports are kept in memory, for the caller to save. After a restart, finding the thread rejects its tight bolts as stuck. With a `back_angle` of 0 they're nudged forward instead, and rejected as crossed.
 - Both ends of a recipe's ranges are inside them. The torque that's judged is the one at the furthest angle, and the peak must not be over the range either.
 - The seating angle is where the straight part of the curve, extended back, meets the torque of free running. If there are several straight parts, as behind a gasket, it's the one that gains the most torque. One that's only straight once its ripple is averaged out counts for two thirds of its gain. A bolt that's stopped before then reports the seat as it stood.
+- A level stretch at or under `safe_torque` is measured by how far it sets the curve back. To be sure of those of 24 point spacings, one of 22 counts too. Two shorter slips only add up if there's no straight step of the curve between them, which takes 12 to 24 point spacings.
 - The rundown speed is only used once the bolt has run free for 16 points. If it seats before then, its free-running torque is taken from its second point. One that's loaded even then has its seat put up to 2.5° late.
 - The slope is fitted to 16 points. Seating and yield each have to last for 16 points, so a shorter burr or slip is ignored, unless it loses a quarter of the torque or is a lasting drop that's long enough to look like stripping. A bolt that yields sharply turns about 35 point spacings past its yield point.
 - Yield is judged against the slope of the straight part, or half of the steepest slope that lasted for about 36 point spacings, if that's more.
-- A flattened slope is yield once it has stopped falling. It has to hold for as long as it would take, at the pace at which it flattened, to lose twice what it has left, and at least a quarter of the straight part's slope. That time starts afresh only if the slope recovers for 16 points.
+- A curve that flattens at or under `safe_torque` can't yield until its slope has recovered, even if it creeps past that torque meanwhile.
+- Any other flattened slope is yield once it has stopped falling. It has to hold for as long as it would take, at the pace at which it flattened, to lose twice what it has left, and at least a quarter of the straight part's slope. That time starts afresh only if the slope recovers for 16 points.
 - Before the earliest seating angle, one sample over `free_torque` means a crossed thread, even if it's the start of a gradual seating. If that sample also makes the bolt look seated, it isn't retried.
 - After that angle, a load that isn't steep means a crossed thread once it's over `safe_torque`, or has stayed over `free_torque` for longer than the recipe's highest angle. A gasket that takes longer to crush needs a higher `free_torque`.
 - The seating allowance is judged once the spindle has stopped, so a thread that bound is tightened as any other, and then called crossed. Exactly the allowance is fine, and a negative one is a bad recipe. It replaces a fault of torque or angle, but not stripping, a timeout or a spindle's fault.

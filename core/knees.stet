@@ -24,7 +24,9 @@ pub type Knees {
   pub readonly straight: Straight = Straight.new(0, 0),
 
   // Where the slope fell to the recipe's share of the straight part's, unless it has recovered.
+  // There's none if that was at a torque too low to stretch the bolt, as when a washer gives way.
   pub readonly flattened_at: i32? = none,
+  has_flattened_low: Bool = false,
   pub readonly ending: Ending? = none,
 
   // How many points in a row have been on the far side of the knee that comes next.
@@ -236,11 +238,20 @@ fn Knees.watch_for_yield(edit self, point: Sample, slope: Slope, recipe: Recipe)
 
   if not is_flattened(slope, @straight_slope, recipe) {
     @flattened_at = none
+    @has_flattened_low = false
     @streak = 0
     return
   }
 
-  if @flattened_at is none { @flattened_at = i32(@fit.center().angle) }
+  // A curve that flattened low hasn't yielded, even if it goes on to creep past `safe_torque`.
+  center = @fit.center()
+  if point.torque <= recipe.safe_torque { @has_flattened_low = true }
+  if @has_flattened_low {
+    @flattened_at = none
+  } else if @flattened_at is none and center.torque > recipe.safe_torque {
+    @flattened_at = i32(center.angle)
+  }
+
   @streak = min(@streak + 1, window_size)
   if @streak == window_size {
     @ending = @ending_for(point, slope, recipe)
@@ -256,6 +267,7 @@ fn Knees.watch_for_yield(edit self, point: Sample, slope: Slope, recipe: Recipe)
 fn Knees.ending_for(self, point: Sample, slope: Slope, recipe: Recipe) -> Ending? {
   margin = slope_margin(@straight_slope)
   if slope < -margin { return :stripped }
+  if @flattened_at is none { return none }
   is_steady = (i128(@earlier_slope) - slope).abs() <= margin
   if is_steady and @descent.has_stopped(point.angle, @straight_slope, recipe) {
     :yielded

@@ -87,6 +87,54 @@ test "a slip in the friction doesn't move the seat" {
   expect follow(corners).seated_at is some(seat) and (seat - 10_000).abs() <= 25
 }
 
+test "a plateau under the safe torque moves the seat if it lasts 6°" {
+  (level, degrees, moves_by) = each((15, 5, 0), (15, 6, 6), (25, 6, 6), (15, 30, 30))
+  end = 99 + level + degrees
+  knees = follow([(0, 1), (100, 1), (99 + level, level), (end, level), (end + 45, level + 45)])
+  expect knees.seated_at is some(seat) and (seat - 100 * (100 + moves_by)).abs() <= 25
+  expect knees.ending is none
+}
+
+test "the seat stays if the part before a plateau gained more, or a slip is over the safe torque" {
+  corners: List<(Int, Int)> = each(
+    [(0, 1), (100, 1), (124, 25), (134, 25), (149, 40), (160, 40)],
+    [(0, 1), (100, 1), (125, 26), (145, 38), (190, 83)],
+  )
+
+  expect follow(corners).seated_at is some(seat) and (seat - 10_000).abs() <= 25
+}
+
+test "two plateaus each move the seat, but two short slips don't add up to one" {
+  (each_for, moves_by) = each((4, 0), (8, 16))
+  at = 125 + each_for
+  corners = [
+    (0, 1),
+    (100, 1),
+    (112, 13),
+    (112 + each_for, 13),
+    (at - 1, 25),
+    (at - 1 + each_for, 25),
+  ]
+  knees = follow(corners + [(at + 39 + each_for, 65)])
+  expect knees.seated_at is some(seat) and (seat - 100 * (100 + moves_by)).abs() <= 25
+}
+
+test "a sudden drop in a soft joint's friction isn't a plateau, however long it takes to regain" {
+  corners = [(0, 1), (100, 1), (160, 21), (161, 19), (281, 59)]
+  expect follow(corners).seated_at is some(seat) and (seat - 10_000).abs() <= 25
+}
+
+test "a curve that flattens at the safe torque hasn't yielded, even if it creeps past that" {
+  corners = [(0, 1), (100, 1), (124, 25), (134, 25), (174, 28)]
+  expect follow(corners).ending is none and follow(corners).flattened_at is none
+  expect follow(corners + [(204, 58), (214, 58)]).ending == :yielded
+  expect follow([(0, 1), (100, 1), (125, 26), (135, 26)]).ending == :yielded
+}
+
+test "a curve that falls after a plateau is stripped" {
+  expect follow([(0, 1), (100, 1), (120, 21), (140, 21), (160, 18)]).ending == :stripped
+}
+
 test "a sudden load is steep at once, but not after it has stayed level for a window" {
   var knees = Knees.new()
   for i in 0..20 { knees.add(Sample { angle: 400 * i, torque: 500 }, m10) }

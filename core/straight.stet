@@ -9,6 +9,7 @@
 import ../spindle { Angle, Sample, Torque, degree }
 import ./averager { Averager, max_samples }
 import ./fit { Slope, slope_span }
+import ./plateau { Plateau }
 import ./recipe { Recipe }
 
 // The curve is followed in steps of at least this many point spacings. Shorter fine steps would be
@@ -63,8 +64,9 @@ pub type Straight {
   steepest: Slope = 0,
 
   // An early point that had the best stretch's slope. The line is drawn through this, so that a
-  // later slip in the friction doesn't shift it.
+  // later slip in the friction doesn't shift it. A long plateau does, so it's then chosen afresh.
   anchor: Sample = Sample { angle: 0, torque: 0 },
+  plateau: Plateau,
 
   // Where that line meets the drag.
   pub readonly seat: i32? = none,
@@ -91,7 +93,12 @@ pub spec fn meets_drag(seat: Int, point: Sample, drag: Int, rise: Int, span: Int
 // Begins at an angle where the bolt was still running free, with a torque of `drag`.
 pub fn Straight.new(start: Angle, drag: Torque) -> Straight {
   tracer = Tracer { averager: Averager.new(start) }
-  Straight { drag, fine: tracer, coarse: tracer }
+  Straight {
+    drag,
+    fine: tracer,
+    coarse: tracer,
+    plateau: Plateau.new(Sample { angle: start, torque: drag }),
+  }
 }
 
 // The slope that yield is judged against, which is the best stretch's. But a bolt that's far
@@ -125,8 +132,14 @@ pub fn Straight.add(edit self, point: Sample, recipe: Recipe) {
   claim @pending() <= (old self).pending() + 1
   claim never panics
 
+  // Once the straight part is over the safe torque, no plateau can be low.
+  if @best is some(best) and best.to.torque <= recipe.safe_torque {
+    @plateau.follow(point, best.rise(), best.span(), recipe)
+  }
+
   fine = @fine.add(point, fine_step * recipe.point_spacing) else return
   @consider(fine, fine_weight, recipe)
+  if fine.span() > 0 and @best?.is_parallel(fine) == true { @plateau.restart(fine.to) }
   coarse = @coarse.add(fine.to, coarse_step * recipe.point_spacing) else return
   @consider(coarse, coarse_weight, recipe)
   if coarse.span() > 0 { @steepest = max(@steepest, coarse.slope()) }
@@ -140,7 +153,11 @@ fn Straight.consider(edit self, stretch: Stretch, weight: u8, recipe: Recipe) {
   is_steep = span > 0 and rise * degree >= span * recipe.seating_slope
   if not is_steep or rise * weight <= @score { return }
 
-  if @best?.is_parallel(stretch) != true { @anchor = stretch.to }
+  if @plateau.was_long or @best?.is_parallel(stretch) != true {
+    @anchor = stretch.to
+    @plateau.forget()
+  }
+
   @best = stretch
   @score = rise * weight
   @seat = i32(@anchor.angle - (@anchor.torque - @drag) * span / rise)
