@@ -1,0 +1,53 @@
+// Runs a part on a spindle whose torque sensor reads wrongly.
+import wrench { Part, Position, Recipe, SpindleFault, Verdict }
+import ../core/samples { strict_m10 }
+import ../simulator { Bolt, Joint, Simulator }
+import ../spindle { Command, Sample, SampleRate, Spindle }
+
+// Stands between the driver and the simulator.
+type Sensor { is_reversed: Bool = false, last_command: Command? = none }
+
+Sensor is Spindle {
+  forward begin
+
+  fn read(edit self) -> Spindle.read {
+    :ok(real) = Spindle.read() else return :failed
+    :ok(Sample { ..real, torque: if @is_reversed { -real.torque } else { real.torque } })
+  }
+
+  fn drive(edit self, command: Command) -> Spindle.drive {
+    @last_command = command
+    Spindle.drive(command)
+  }
+}
+
+// Each attempt's verdict, what the caller was told of the spindle, and the bolt as it was left.
+data Outcome { verdicts: List<Verdict>, spindle_fault: SpindleFault?, bolt: Bolt }
+
+fn outcome(
+  take sensor: Sensor,
+  joint: Joint = Joint {},
+  recipe: Recipe = strict_m10,
+  rate: SampleRate = 4000,
+) -> Outcome {
+  var simulator = Simulator.new(rate: rate), part = Part.new([Position { name: "a", recipe }])
+  var spindle_fault: SpindleFault? = none
+  simulator.insert("a", joint)
+  with Spindle = edit simulator {
+    with Spindle = edit sensor {
+      _ = part.fasten("a") catch SpindleFault(fault) { spindle_fault = fault }
+    }
+  }
+
+  expect sensor.last_command == :brake and simulator.speed == 0.0
+  record = part.records.get("a") else panic("no record")
+  bolt = simulator.bolts.get("a") else panic("no bolt")
+  Outcome { verdicts: record.reports.map(report => report.verdict), spindle_fault, bolt }
+}
+
+test "a reversed sensor stops the spindle and the caller, within 30° of the seat" {
+  Outcome { verdicts, spindle_fault, bolt } = outcome(Sensor { is_reversed: true })
+  expect verdicts == [:rejected(:bad_reading)]
+  expect spindle_fault == SpindleFault { fault: :bad_reading }
+  expect bolt.deepest < 2880.0 + 30.0
+}
