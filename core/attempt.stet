@@ -186,6 +186,16 @@ pub fn Attempt.step(edit self, reading: Sample?) -> Command {
     @peak_torque == old @peak_torque and @final == old @final
   }
 
+  // A bolt that hasn't seated can't pull the spindle forward. This covers a sample that has turned
+  // further than flicker could, and a test covers slower spindles.
+  spec pulls_forward = reading is some(sample)
+    and old @stage is :starting | :running_down
+    and sample.torque < -(old @recipe).free_torque
+
+  claim if pulls_forward and @last_angle - old @last_angle > 2 * encoder_jitter {
+    @fault == :bad_reading
+  }
+
   // A reading that's in step with the one before is never the cause of a bad reading.
   claim if reading is some(sample) and (sample.angle - old @last_angle).abs() <= @max_jump {
     @fault != :bad_reading or old @fault == :bad_reading

@@ -1,18 +1,31 @@
 // Runs a part on a spindle whose torque sensor reads wrongly.
+import random
 import wrench { Part, Position, Recipe, SpindleFault, Verdict }
 import ../core/samples { strict_m10 }
 import ../simulator { Bolt, Joint, Simulator }
-import ../spindle { Command, Sample, SampleRate, Spindle }
+import ../spindle { Command, Sample, SampleRate, Speed, Spindle }
+import ./bolts { between }
 
 // Stands between the driver and the simulator.
-type Sensor { is_reversed: Bool = false, last_command: Command? = none }
+type Sensor {
+  is_reversed: Bool = false,
+
+  // Every angle is off by up to this much, either way.
+  flicker: Int = 0,
+  rng: random.Rng = random.new(0),
+
+  last_command: Command? = none,
+}
 
 Sensor is Spindle {
   forward begin
 
   fn read(edit self) -> Spindle.read {
     :ok(real) = Spindle.read() else return :failed
-    :ok(Sample { ..real, torque: if @is_reversed { -real.torque } else { real.torque } })
+    :ok(Sample {
+      angle: real.angle + @rng.between(-@flicker, @flicker),
+      torque: if @is_reversed { -real.torque } else { real.torque },
+    })
   }
 
   fn drive(edit self, command: Command) -> Spindle.drive {
@@ -50,4 +63,24 @@ test "a reversed sensor stops the spindle and the caller, within 30° of the sea
   expect verdicts == [:rejected(:bad_reading)]
   expect spindle_fault == SpindleFault { fault: :bad_reading }
   expect bolt.deepest < 2880.0 + 30.0
+}
+
+test "a reversed sensor stretches no bolt, at any speed or rate, and with any flicker" (seed: Int) {
+  set_time_limit(120s)
+  var rng = random.new(seed)
+  joint = Joint {
+    seats_at: between(edit rng, 10.0, 100.0),
+    drag: between(edit rng, 0.0, 2.5),
+    stiffness: between(edit rng, 0.5, 2.0),
+    seating: between(edit rng, 0.0, 20.0),
+  }
+
+  // At the lower speeds, the bolt turns less from one sample to the next than its angle flickers.
+  speed = Speed(each(rng.between(5, 20), rng.between(20, 600)))
+  recipe = Recipe { ..strict_m10, back_angle: 500, finding_speed: speed, rundown_speed: speed }
+  rate = SampleRate(rng.between(900, 5000))
+  sensor = Sensor { is_reversed: true, flicker: rng.between(0, 5), rng }
+  Outcome { verdicts, spindle_fault, bolt } = outcome(sensor, joint, recipe, rate)
+  expect verdicts == [:rejected(:bad_reading)] and spindle_fault is not none
+  expect bolt.stretch() == 0.0
 }
