@@ -3,7 +3,6 @@
 ## Open questions
 - **How rough, noisy or slow to seat can a joint be?** Rules 1 and 6 are about the real bolt, and past some point its curve no longer shows the seat or a stripping thread. README.md gives the limits that we measured. The driver doesn't notice when a joint is beyond them, and may then pass it wrongly. We take it that such joints and sensors aren't used.
 - **Is a slope of 0 to −5% yield?** We take it for yield, so a thread that loses its torque that slowly passes.
-- **Should a dead or reversed torque sensor stop the spindle?** It reads as free running, so the bolt is driven at full speed to the end of its rundown, which ruins it, and is rejected as `never_seated`. A recipe gives no lowest torque to hold it to.
 - **May a bolt that yields gradually be turned further?** We wait longer to be sure that it isn't stripping, which stretches it more and may take it past its recipe's angle. We take that to be better than passing a stripped thread.
 - **How far does rule 7 go?** Flicker can tip a bolt that's right at a limit, or a spindle that stops just within its braking limit. And a reading that stays over 0.05° past the final one may be flicker or a thread giving way. We take it for the thread, and reject the bolt.
 - **Is a provider's answer late if it blocked without waiting?** A limit can only end a wait. To time code that blocks, the package would need every importer to grant it the clock, so we take such an answer as it comes. For the same reason, a recipe's time limits are counted in samples.
@@ -36,6 +35,7 @@
 - A rejected position stays closed until its bolt is replaced, whatever the fault. Replacing a bolt that had passed withdraws its pass.
 - A part needs at least one position, and no name may be listed twice. A released part can't be changed.
 - An angle that moves twice as fast as the recipe's top speed is a bad reading, once flicker is allowed for. The spindle is at rest after 10 ms within 0.05° of one reading, or 20 ms within 0.1°. That takes twice as long if the recipe has a speed of 2 rpm, and three times at 1 rpm.
+- A torque below minus `free_torque` is a bad reading while a bolt that hasn't seated is driven forward and turning forward. After turning back, it's only turning forward once it has gained more than 0.1°, so that flicker doesn't count.
 - An angle may flicker by 0.05° either way. So under the brake, a sample that has lost over 5% of the torque isn't the furthest unless it's more than 0.1° further, or the spindle stays more than 0.05° further for 10 ms and 16 samples. If the braking limit runs out first, that's `brake_failed`. A smaller loss counts once the bolt has turned 0.1° to 0.4° with it.
 - A spindle's fault under the brake replaces the bolt's own, and rules out a retry. A brake command that fails is such a fault, even if the next one works. A failed command doesn't replace an earlier fault of the spindle's.
 - Once the brake is on, a cancel doesn't interrupt the wait for rest, for up to 5 s. The driver gives up on a spindle when its late answers have used up the recipe's braking limit, which at 250 ms is the fourth of them.

@@ -49,6 +49,10 @@ pub type Attempt {
   max_jump: Int,
   last_angle: Angle = 0,
 
+  // A reading past this shows the spindle turning forward. The angle pushes it ahead, and drags it
+  // back with enough slack that flicker can't get past it while the spindle is turning back.
+  forward_mark: Int = 2 * encoder_jitter,
+
   started_at: Angle = 0,
   pub readonly final: Sample = Sample { angle: 0, torque: 0 },
   pub readonly peak_torque: Torque = 0,
@@ -71,6 +75,7 @@ pub type Attempt {
   claim if @knees.last_unloaded is some(foot) { foot.torque <= @recipe.free_torque }
   claim @averager.is_under(@peak_torque)
   claim if @knees.ending == :yielded { @peak_torque > @recipe.safe_torque }
+  claim @last_angle <= @forward_mark <= @last_angle + 2 * encoder_jitter
   claim @leg.torque <= @final.torque
   claim @doubts <= @max_doubts
   claim @doubts == 0 or encoder_jitter < @first_doubt.angle - @final.angle <= 2 * encoder_jitter
@@ -196,9 +201,11 @@ pub fn Attempt.step(edit self, reading: Sample?) -> Command {
     @fault == :bad_reading
   }
 
-  // A reading that's in step with the one before is never the cause of a bad reading.
+  // Any other reading that's in step with the one before is never the cause of a bad reading.
   claim if reading is some(sample) and (sample.angle - old @last_angle).abs() <= @max_jump {
-    @fault != :bad_reading or old @fault == :bad_reading
+    @fault != :bad_reading
+      or old @fault == :bad_reading
+      or (pulls_forward and sample.angle > old @last_angle)
   }
 
   claim @max_jump == old @max_jump
@@ -215,11 +222,21 @@ pub fn Attempt.step(edit self, reading: Sample?) -> Command {
   claim never frees
   claim terminates
 
-  is_believable = reading is some(sample) and (sample.angle - @last_angle).abs() <= @max_jump
+  is_believable = reading is some(sample)
+    and (sample.angle - @last_angle).abs() <= @max_jump
+    and not @is_reversed(sample)
   if reading is some(sample) { @measure(sample) }
   believed = if is_believable { reading } else { none }
   if is_turning(@stage) { @turn(believed) } else { @wait_for_rest(believed) }
   @command()
+}
+
+// A thread resists being turned. So a backward torque is real just after backing, until the spindle
+// has turned round, but from then on it means that the sensor is reversed.
+fn Attempt.is_reversed(self, sample: Sample) -> Bool {
+  sample.torque < -@recipe.free_torque
+    and @stage is :starting | :running_down
+    and sample.angle > @forward_mark
 }
 
 // Takes the news that the last command failed, so that the spindle may be doing anything. This
@@ -244,6 +261,7 @@ pub fn Attempt.count_late_wait(edit self) {
 // flicker and the final sample's, or else the spindle has to stay past the first for `max_doubts`.
 fn Attempt.measure(edit self, sample: Sample) {
   @last_angle = sample.angle
+  @forward_mark = @forward_mark.clamp(sample.angle, sample.angle + 2 * encoder_jitter)
   @peak_torque = max(@peak_torque, sample.torque)
 
   gain = sample.angle - @final.angle

@@ -159,3 +159,35 @@ test "what's proved of flicker applies to a real bolt, from the moment that its 
   attempt.flicker_at_rest(rest, samples)
   expect attempt.stage is :stopped and attempt.report("a") == run(Joint {}).report
 }
+
+// The fault after these samples, on an attempt that goes forward from the first.
+fn fault_after(samples: [(Angle, Torque)]) -> Fault? {
+  var attempt = Attempt.new(Recipe { ..m10, back_angle: 0 }, 4000)
+  for (angle, torque) in samples { _ = attempt.step(Sample { angle, torque }) }
+  attempt.fault
+}
+
+test fault_after {
+  [(0, 0), (50, -3000)]                              => none
+  [(0, 0), (50, -3001)]                              => :bad_reading
+  [(0, 0), (50, 0), (51, -3001)]                     => :bad_reading
+  [(0, 0), (50, 0), (50, -3001)]                     => none
+  [(0, 0), (50, 0), (20, -3001)]                     => none
+  [(0, 0), (-40, -9000), (-55, -9000), (-45, -9000)] => none
+  [(0, 0), (-40, -9000), (-55, -9000), (-44, -9000)] => :bad_reading
+}
+
+test "flicker doesn't make a bound thread a bad reading while the spindle still turns back" (
+  steps: List<(Step, Flicker)>,
+) {
+  var angle = 0, samples: List<(Angle, Torque)> = [(0, 0)]
+  for (step, flicker) in steps {
+    angle -= step
+    samples.push((Angle(angle + flicker), -9000))
+  }
+
+  expect fault_after(samples) is none
+}
+
+type Step = Int where 0 <= it <= 12
+type Flicker = Int where -5 <= it <= 5

@@ -3,7 +3,15 @@ import ../spindle { Command, Sample, SampleRate }
 import ./report { Verdict }
 import ./samples { m10 }
 
-type Trouble = nothing | lost_sample | dead_sensor | encoder_jump | torque_spike | jam | dead_brake
+type Trouble =
+  | nothing
+  | lost_sample
+  | dead_sensor
+  | encoder_jump
+  | torque_spike
+  | backward_spike
+  | jam
+  | dead_brake
 
 // Passes everything on to the simulator, but goes wrong from one sample on.
 type Troubled {
@@ -27,6 +35,7 @@ Troubled is Spindle {
       :dead_sensor => :failed
       :encoder_jump => :ok(Sample { ..sample, angle: sample.angle + 500 })
       :torque_spike if @samples == @from => :ok(Sample { ..sample, torque: 75_001 })
+      :backward_spike if @samples == @from => :ok(Sample { ..sample, torque: -3001 })
       :jam => :ok(@held)
       else => :ok(sample)
     }
@@ -77,6 +86,17 @@ test "one sample over the torque limit brakes at once" {
 
   result = outcome(:torque_spike, from)
   expect result.verdict == verdict and result.braked_at == from
+}
+
+test "one backward torque is a bad reading only from backing until the bolt seats" {
+  (from, verdict) = each(
+    (1000, Verdict.rejected(:stuck)),
+    (3000, Verdict.rejected(:bad_reading)),
+    (5000, Verdict.rejected(:bad_reading)),
+    (8000, Verdict.passed),
+  )
+
+  expect outcome(:backward_spike, from).verdict == verdict
 }
 
 test "trouble under the brake still rejects a bolt that had yielded well" {

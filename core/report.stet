@@ -12,7 +12,7 @@ pub table Fault  | meaning: Str {
   never_seated   | "the bolt is missing, or its hole has no thread left"
   stuck          | "the bolt wouldn't turn back, and may be tight already"
   timed_out      | "the attempt took too long"
-  bad_reading    | "a sample was lost, or its angle was impossible"
+  bad_reading    | "a sample was lost, or its angle or torque was impossible"
   brake_failed   | "the spindle didn't stop in time"
   command_failed | "the spindle didn't take a command"
 }
