@@ -76,7 +76,7 @@ pub type Attempt {
   claim @averager.is_under(@peak_torque)
   claim if @knees.ending == :yielded { @peak_torque > @recipe.safe_torque }
   claim @last_angle <= @forward_mark <= @last_angle + 2 * encoder_jitter
-  claim @leg.torque <= @final.torque
+  claim @leg.torque <= @final.torque and 0 <= @final.angle - @leg.angle <= 2 * encoder_jitter
   claim @doubts <= @max_doubts
   claim @doubts == 0 or encoder_jitter < @first_doubt.angle - @final.angle <= 2 * encoder_jitter
   claim if is_turning(@stage) { @fault is none }
@@ -286,7 +286,7 @@ fn Attempt.move_to(edit self, sample: Sample) {
 // The final torque is the highest in this leg and the one before. A leg is wider than the flicker,
 // so a spindle at rest can begin at most one more, and never loses the torque at which it stopped.
 fn Attempt.edge_to(edit self, sample: Sample) {
-  proved require sample.angle > @final.angle
+  proved require 0 < sample.angle - @final.angle <= 2 * encoder_jitter
 
   is_new_leg = sample.angle - @leg.angle > 2 * encoder_jitter
   earlier = if is_new_leg { @leg.torque } else { @final.torque }

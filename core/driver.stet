@@ -28,8 +28,11 @@ spec fn has_read_angle(angle: Int) -> Bool {
   any Spindle.read() returned reading { reading is :ok(sample) and sample.angle == angle }
 }
 
-spec fn has_read_torque(torque: Int) -> Bool {
-  any Spindle.read() returned reading { reading is :ok(sample) and sample.torque == torque }
+// Whether a sample had this torque, at an angle in this range.
+spec fn has_read_torque(torque: Int, from: Int, to: Int) -> Bool {
+  any Spindle.read() returned reading {
+    reading is :ok(sample) and sample.torque == torque and from <= sample.angle <= to
+  }
 }
 
 // Whether the spindle has taken every command so far.
@@ -161,8 +164,11 @@ fn run_attempt(position: Str, recipe: Recipe, rate: SampleRate, crossed: Measure
   claim Spindle.begin never called
   claim result.position == position and result.recipe == recipe
   claim if result.verdict is :passed { stayed_under(recipe.torque.max) }
+
+  // The torque that's judged was read at most 0.4° before the final angle, which was read too.
   claim if result.verdict is :passed {
-    has_read_angle(result.measured.final.angle) and has_read_torque(result.measured.final.torque)
+    final = result.measured.final
+    has_read_angle(final.angle) and has_read_torque(final.torque, final.angle - 40, final.angle)
   }
 
   claim if result.verdict is :passed {
@@ -217,8 +223,12 @@ fn run_attempt(position: Str, recipe: Recipe, rate: SampleRate, crossed: Measure
     invariant attempt.stage is :backing
       or attempt.fault is not none
       or (has_read_angle(attempt.final.angle)
-        and has_read_torque(attempt.final.torque)
-        and has_read_torque(attempt.leg.torque)
+        and has_read_torque(
+          attempt.final.torque,
+          attempt.leg.angle - 4 * encoder_jitter,
+          attempt.final.angle,
+        )
+        and has_read_torque(attempt.leg.torque, attempt.leg.angle, attempt.final.angle)
         and (attempt.doubts == 0 or Spindle.read returned :ok(attempt.first_doubt)))
 
     invariant if attempt.stage is :stopped and attempt.fault is none {
