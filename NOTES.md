@@ -1,11 +1,7 @@
 # Notes
 
 ## Open questions
-- **How rough, noisy or slow to seat can a joint be?** Rules 1 and 6 are about the real bolt, and past some point its curve no longer shows the seat or a stripping thread. README.md gives the limits that we measured. The driver doesn't notice when a joint is beyond them, and may then pass it wrongly. We take it that such joints and sensors aren't used.
-- **Is a slope of 0 to −5% yield?** We take it for yield, so a thread that loses its torque that slowly passes.
-- **May a bolt that yields gradually be turned further?** We wait longer to be sure that it isn't stripping, which stretches it more and may take it past its recipe's angle. We take that to be better than passing a stripped thread.
-- **How far does rule 7 go?** Flicker can tip a bolt that's right at a limit, or a spindle that stops just within its braking limit. And a reading that stays over 0.05° past the final one may be flicker or a thread giving way. We take it for the thread, and reject the bolt.
-- **Is a provider's answer late if it blocked without waiting?** A limit can only end a wait. To time code that blocks, the package would need every importer to grant it the clock, so we take such an answer as it comes. For the same reason, a recipe's time limits are counted in samples.
+- **Should a curve that flattens before it's seen to seat be `angle_high` too?** Seating takes 16 steep points, and until then a low, flat curve is just what a bound thread gives. So we still call it `crossed`, with no retry, if it lasts for the highest angle or passes `safe_torque` before it's steep again. That can reject a good bolt whose washer gives just under `safe_torque`, on a slow spindle or in a stiff joint.
 
 ## Rules that must always hold
 1. A bolt passes only when both its torque and its angle after seating are within its recipe, measured from the true seat and counting what the spindle added while it braked, and it wasn't loaded further ahead of its seat than the recipe allows.
@@ -18,6 +14,7 @@
 8. No bolt is said to have yielded at or under its recipe's `safe_torque`.
 
 ## Other rules
+README.md gives the limits within which the rules above hold of the real bolt.
 - A bolt must yield in order to pass. One that reaches the recipe's highest torque or angle first is rejected.
 - Only a thread that crossed before the bolt could have seated, at a torque too low to stretch it, is retried automatically.
 - A part and its reports are kept in memory, for the caller to save. After a restart, finding the thread rejects its tight bolts as stuck. With a `back_angle` of 0 they're nudged forward instead, and rejected as crossed.

@@ -39,3 +39,14 @@ test "the seat is within 2° on a rough joint that seats within 40°" (seed: Int
 
   expect seat_error(joint, seed, SampleRate(rng.between(1000, 5000))).abs() <= 2.0
 }
+
+test "a point spacing of 0.5° copes with a ripple of 0.3 N·m every 5°" (seed: Int) {
+  var rng = random.new(seed)
+  recipe = Recipe { ..m10, point_spacing: 50 }
+  good = Joint { seats_at: between(edit rng, 2700.0, 3100.0), ripple: 0.3, ripple_period: 5.0 }
+  (report, bolt) = fasten(good, recipe, seed)
+  expect report.verdict == :passed and 0.0 < bolt.stretch() < 17.0
+
+  stripping = Joint { ..good, flaw: :strips(62.0), rounding: between(edit rng, 0.0, 60.0) }
+  expect fasten(stripping, recipe, seed).0.verdict == :rejected(:stripped)
+}

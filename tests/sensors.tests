@@ -3,12 +3,15 @@ import random
 import wrench { Part, Position, Recipe, SpindleFault, Verdict }
 import ../core/samples { strict_m10 }
 import ../simulator { Bolt, Joint, Simulator }
-import ../spindle { Command, Sample, SampleRate, Speed, Spindle }
+import ../spindle { Command, Sample, SampleRate, Speed, Spindle, Torque, max_torque }
 import ./bolts { between }
 
 // Stands between the driver and the simulator.
 type Sensor {
   is_reversed: Bool = false,
+
+  // It reads no more than this, either way.
+  range: Torque = max_torque,
 
   // Every angle is off by up to this much, either way.
   flicker: Int = 0,
@@ -22,9 +25,10 @@ Sensor is Spindle {
 
   fn read(edit self) -> Spindle.read {
     :ok(real) = Spindle.read() else return :failed
+    torque = real.torque.clamp(-@range, @range)
     :ok(Sample {
       angle: real.angle + @rng.between(-@flicker, @flicker),
-      torque: if @is_reversed { -real.torque } else { real.torque },
+      torque: if @is_reversed { -torque } else { torque },
     })
   }
 
@@ -83,4 +87,16 @@ test "a reversed sensor stretches no bolt, at any speed or rate, and with any fl
   Outcome { verdicts, spindle_fault, bolt } = outcome(sensor, joint, recipe, rate)
   expect verdicts == [:rejected(:bad_reading)] and spindle_fault is not none
   expect bolt.stretch() == 0.0
+}
+
+// README.md gives these as limits.
+test "a dead sensor looks like a missing bolt, and one that saturates looks like a flat curve" {
+  (range, verdict) = each(
+    (0, Verdict.rejected(:never_seated)),
+    (20_000, Verdict.rejected(:angle_high)),
+    (40_000, Verdict.rejected(:torque_low)),
+    (60_000, Verdict.passed),
+  )
+
+  expect outcome(Sensor { range: Torque(range) }).verdicts == [verdict]
 }
