@@ -80,6 +80,7 @@ pub type Attempt {
   claim @doubts <= @max_doubts
   claim @doubts == 0 or encoder_jitter < @first_doubt.angle - @final.angle <= 2 * encoder_jitter
   claim if is_turning(@stage) { @fault is none }
+  claim if @stage is :tightening { @knees.seated_at is not none }
   claim @averager.count + @turning_samples <= max_samples
   claim @knees.straight.pending() + @turning_samples <= max_samples
   claim @recorder.offered + @turning_samples <= max_samples
@@ -413,6 +414,7 @@ pub fn Attempt.report(self, position: Str) -> Report {
   claim result.measured.seated_at == @knees.seated_at
   claim result.measured.loaded_at == @knees.loaded_at
   claim (result.measured.yielded_at is not none) == (@knees.ending == :yielded)
+  claim result.measured.yielded_at is none or result.measured.yielded_at == @knees.flattened_at
   claim if @fault is some(fault) { is_rejected_for(result, fault) }
 
   measured = Measurements {

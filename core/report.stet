@@ -71,6 +71,11 @@ pub type Report {
 }
   claim if @verdict is :passed { is_within(@measured, @recipe) and has_held(@measured) }
 
+  // A thread that bound is never blamed on the bolt's torque or angle.
+  claim if @verdict is :rejected(fault) and is_over_allowance(@measured, @recipe) {
+    not is_about_ranges(fault)
+  }
+
   // A bolt that never carried more than the safe torque isn't said to have yielded.
   claim @measured.yielded_at is none or @measured.peak_torque > @recipe.safe_torque
 
@@ -90,16 +95,19 @@ pub spec fn is_within_allowance(measured: Measurements, recipe: Recipe) -> Bool 
     and seat - start <= allowance
 }
 
-spec fn is_over_allowance(report: Report) -> Bool {
-  report.measured.seated_at is not none and not is_within_allowance(report.measured, report.recipe)
+spec fn is_over_allowance(measured: Measurements, recipe: Recipe) -> Bool {
+  measured.seated_at is not none and not is_within_allowance(measured, recipe)
+}
+
+spec fn is_about_ranges(fault: Fault) -> Bool {
+  fault is :torque_low | :torque_high | :angle_low | :angle_high
 }
 
 // The fault that cut an attempt short is its verdict. But a thread that bound puts out both the
 // torque and the angle, so it comes before their faults.
 pub spec fn is_rejected_for(report: Report, fault: Fault) -> Bool {
-  is_about_ranges = fault is :torque_low | :torque_high | :angle_low | :angle_high
-  report.verdict
-    == :rejected(if is_about_ranges and is_over_allowance(report) { :crossed } else { fault })
+  is_outranked = is_about_ranges(fault) and is_over_allowance(report.measured, report.recipe)
+  report.verdict == :rejected(if is_outranked { :crossed } else { fault })
 }
 
 // The bolt yielded, and still carried three quarters of its highest torque at the end.
@@ -128,7 +136,8 @@ internal fn Report.new(
     == (fault is none and is_within(measured, recipe) and has_held(measured))
   claim if fault is some(cause) { is_rejected_for(result, cause) }
   claim if fault is none {
-    (result.verdict == :rejected(:crossed)) == (is_over_allowance(result) and has_held(measured))
+    (result.verdict == :rejected(:crossed))
+      == (is_over_allowance(measured, recipe) and has_held(measured))
   }
 
   claim result.position == position and result.recipe == recipe
