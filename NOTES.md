@@ -1,21 +1,28 @@
 # Notes
 
 ## Open questions
-- **Should a curve that flattens before it's seen to seat be `angle_high` too?** Seating takes 16 steep points, and until then a low, flat curve is just what a bound thread gives. So we still call it `crossed`, with no retry, if it lasts for the highest angle or passes `safe_torque` before it's steep again. That can reject a good bolt whose washer gives just under `safe_torque`, on a slow spindle or in a stiff joint.
+None.
 
 ## Rules that must always hold
-1. A bolt passes only when both its torque and its angle after seating are within its recipe, measured from the true seat and counting what the spindle added while it braked, and it wasn't loaded further ahead of its seat than the recipe allows.
-2. A bolt that has seated or yielded is never retried automatically.
+1. A bolt passes only after all its steps, when both its torque and its whole angle after seating are within its recipe, measured from the true seat and counting what the spindle added while it braked, and it wasn't loaded further ahead of its seat than the recipe allows.
+2. A bolt that has seated or yielded is never turned back or retried automatically.
 3. A part is released only when every listed position has its own passing result.
 4. The brake goes on at the first reading that's over the recipe's limits, and the spindle is never left running. However an operation fails, the last command sent to a spindle that was started is the brake.
 5. Every sample takes a small, fixed amount of work, however long the bolt has been turning.
 6. A thread that's seen to cross or strip never passes.
 7. Flicker of up to 0.05° doesn't change a verdict, or make the reported torque that of an idle spindle.
 8. No bolt is said to have yielded at or under its recipe's `safe_torque`.
+9. No bolt is given a step while any bolt on its part lacks an earlier one, and a step that's done is never run again on the same bolt.
 
 ## Other rules
 README.md gives the limits within which the rules above hold of the real bolt.
-- A bolt must yield in order to pass. One that reaches the recipe's highest torque or angle first is rejected.
+- A recipe has up to four steps: rising ones to a torque, and then either ones by an angle or one to yield. Without any, it has one step, to yield.
+- A step to a torque ends at the first reading at or over it once the bolt has seated, and rejects a bolt that yields first. A step by an angle may go through yield, but not through a falling curve.
+- The recipe's highest torque and angle stop every step, and its lowest are judged only after the last. Time limits are for each attempt.
+- Only the first step finds the thread, is retried, and places the seat. A later one only turns forward, at the tightening speed.
+- A later step's angle counts from the first reading with nine tenths of the previous step's final torque. The bolt is `loosened` if that reading is further than the take-up, or hasn't come by then.
+- A rejected bolt keeps the steps that it had done, so it holds back the rounds after the one that it failed in, but not that one. A replaced bolt starts again at its first step.
+- A curve that flattens before it's seen to seat is `crossed`, with no retry, if it lasts for the highest angle or passes `safe_torque` before it's steep again.
 - Only a thread that crossed before the bolt could have seated, at a torque too low to stretch it, is retried automatically.
 - A part and its reports are kept in memory, for the caller to save. After a restart, finding the thread rejects its tight bolts as stuck. With a `back_angle` of 0 they're nudged forward instead, and rejected as crossed.
 - Both ends of a recipe's ranges are inside them. The torque that's judged is the one at the furthest angle, and the peak must not be over the range either.
