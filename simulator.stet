@@ -37,6 +37,14 @@ pub data Joint {
   // flatten.
   washer_strength: F64 = 10.5,
   flattening: F64 = 0.0,
+
+  // Each time that the socket is put on, it turns forward this many degrees with no load. It then
+  // winds up, by this many newton meters in each degree, until the bolt turns.
+  play: F64 = 0.0,
+  socket_stiffness: F64 = F64.infinity(),
+
+  // A bolt that's tight has lost this much torque whenever the socket comes back to it.
+  settling: F64 = 0.0,
 }
 
 // Whether a slope makes its change evenly, mostly at the start or mostly at the end.
@@ -56,12 +64,18 @@ pub type Bolt {
   pub readonly deepest: F64 = 0.0,
   pub readonly attempts: Size = 0,  // how often the driver has begun on it
   back_outs: Size = 0,
+
+  // The degrees of its depth that settling has taken, and what was left of its depth before it last
+  // settled.
+  settled: F64 = 0.0,
+  settled_from: F64? = none,
 }
 
 // The degrees by which the bolt has been turned past its yield point.
 pub fn Bolt.stretch(self) -> F64 {
   if @joint.flaw is :strips(_) | :no_thread { return 0.0 }
-  max(0.0, @joint.without_washer(@deepest) - @joint.knee(@joint.strength))
+  furthest = max(@deepest - @settled, @settled_from else 0.0)
+  max(0.0, @joint.without_washer(furthest) - @joint.knee(@joint.strength))
 }
 
 fn Joint.knee(self, torque: F64) -> F64 { @seats_at + (torque - @drag) / @stiffness }
@@ -71,17 +85,27 @@ fn Joint.without_washer(self, depth: F64) -> F64 {
   depth - (depth - @knee(@washer_strength)).clamp(0.0, @flattening)
 }
 
-// The torque that it takes to turn the bolt at its present depth.
+// The torque that it takes to turn the bolt at its present depth. What it lost by settling comes
+// back at the joint's full stiffness, even if it had yielded.
 fn Bolt.resistance(self) -> F64 {
+  depth = @depth - @settled
+  if @settled_from is some(before) and depth < before {
+    return max(@joint.drag, @resistance_at(before) - @joint.stiffness * (before - depth))
+  }
+
+  @resistance_at(depth)
+}
+
+fn Bolt.resistance_at(self, depth: F64) -> F64 {
   joint = @joint
-  clamping = joint.clamping(@depth, joint.strength, 0.05)
+  clamping = joint.clamping(depth, joint.strength, 0.05)
   joint.drag + match joint.flaw {
     :sound => clamping
-    :crosses(times) if @back_outs < times => 0.02 * max(0.0, @depth - 90.0)
+    :crosses(times) if @back_outs < times => 0.02 * max(0.0, depth - 90.0)
     :crosses(_) => clamping
-    :strips(torque) => joint.clamping(@depth, torque, -joint.fall)
+    :strips(torque) => joint.clamping(depth, torque, -joint.fall)
     :burr(torque) =>
-      clamping + torque * max(0.0, 1.0 - (@depth + 180.0 - joint.seats_at).abs() / 5.0)
+      clamping + torque * max(0.0, 1.0 - (depth + 180.0 - joint.seats_at).abs() / 5.0)
     :no_thread => 0.0
   }
 }
@@ -123,6 +147,13 @@ fn Bolt.rotate(edit self, degrees: F64) {
   @deepest = max(@deepest, @depth)
 }
 
+fn Bolt.settle(edit self) {
+  depth = @depth - @settled
+  if @joint.settling == 0.0 or depth <= @joint.seats_at { return }
+  @settled_from = max(depth, @settled_from else depth)
+  @settled += @joint.settling / @joint.stiffness
+}
+
 pub type Simulator {
   pub readonly bolts: Map<Text, Bolt> = Map(),
   pub readonly speed: F64 = 0.0,  // degrees a second
@@ -131,6 +162,7 @@ pub type Simulator {
   rng: random.Rng,
   position: Text = "",
   angle: F64 = 0.0,
+  slack: F64 = 0.0,  // how far the spindle has to turn forward before the bolt does
   command: Command = :brake,
   next_command: Command = :brake,
 }
@@ -145,12 +177,23 @@ pub fn Simulator.insert(edit self, position: Str, joint: Joint = Joint {}) {
   @bolts[position] = Bolt { joint }
 }
 
+// Turns a bolt back, as a person might while the socket is off.
+pub fn Simulator.undo(edit self, position: Str, degrees: F64) {
+  edit bolt = @bolts.get(position) else panic("there's no bolt at {position}")
+  bolt.rotate(-degrees)
+}
+
 pub Simulator is Spindle {
   fn begin(edit self, position: Str) -> Spindle.begin {
     if @speed != 0.0 { panic("the socket was moved while the spindle was turning") }
     @position = position
     @angle = 0.0
-    if edit @bolts.get(position) is some(bolt) { bolt.attempts += 1 }
+    if edit @bolts.get(position) is some(bolt) {
+      bolt.attempts += 1
+      bolt.settle()
+      @slack = bolt.joint.play + bolt.resistance() / bolt.joint.socket_stiffness
+    }
+
     :ok(@rate)
   }
 
@@ -173,11 +216,15 @@ fn Simulator.advance(edit self) -> Sample? {
   @speed += (target_speed(@command) - @speed).clamp(-most, most)
   @command = @next_command
   @angle += @speed * seconds
-  bolt.rotate(@speed * seconds)
+  taken_up = (@speed * seconds).clamp(0.0, @slack)
+  @slack -= taken_up
+  bolt.rotate(@speed * seconds - taken_up)
 
   // The spindle only feels the bolt while it turns it.
   direction = if @speed > 0.0 { 1.0 } else if @speed < 0.0 { -1.0 } else { 0.0 }
-  torque = direction * bolt.resistance() + @noise * @rng.normal()
+  var load = bolt.resistance()
+  if @speed > 0.0 and @slack > 0.0 { load = max(0.0, load - @slack * bolt.joint.socket_stiffness) }
+  torque = direction * load + @noise * @rng.normal()
   Sample {
     angle: try Angle.of(try (@angle * 100.0).round().to_int()),
     torque: try Torque.of(try (torque * 1000.0).round().to_int()),

@@ -4,16 +4,22 @@ fn quiet(joint: Joint) -> Simulator {
   simulator
 }
 
-// Turns a bolt slowly to this angle, and returns the torque there in whole newton meters.
-fn torque_at(degrees: Int, joint: Joint) -> Int {
-  with Spindle = quiet(joint) {
-    _ = Spindle.begin("a")
-    _ = Spindle.drive(:forward(100))
-    loop {
-      :ok(sample) = Spindle.read() else panic("no sample")
-      if sample.angle >= degrees * 100 { return sample.torque / 1000 }
+// Turns a bolt slowly by this angle, and returns the torque there in whole newton meters.
+fn turn_by(degrees: Int, speed: spindle.Speed = 100) -> Int {
+  _ = Spindle.begin("a")
+  _ = Spindle.drive(:forward(speed))
+  loop {
+    :ok(sample) = Spindle.read() else panic("no sample")
+    if sample.angle >= degrees * 100 {
+      _ = Spindle.drive(:brake)
+      for _ in 0..10 { _ = Spindle.read() }
+      return sample.torque / 1000
     }
   }
+}
+
+fn torque_at(degrees: Int, joint: Joint) -> Int {
+  with Spindle = quiet(joint) { turn_by(degrees) }
 }
 
 test torque_at {
@@ -46,6 +52,35 @@ test stripping_at {
   2980, :early, 0.4 => 46
   2980, :late, 0.4  => 46
   2980, :even, 1.0  => 23
+}
+
+// The torque this far into a second visit, where the first went to `first` degrees after the seat.
+fn torque_on_return(first: Int, degrees: Int, settling: F64) -> Int {
+  with Spindle = quiet(Joint { seats_at: 10.0, play: 7.95, socket_stiffness: 10.0, settling }) {
+    _ = turn_by(18 + first, 5)
+    turn_by(degrees, 5)
+  }
+}
+
+test torque_on_return {
+  30, 7, 0.0  => 0
+  30, 9, 0.0  => 10
+  30, 10, 0.0 => 20
+  30, 12, 0.0 => 31
+  30, 21, 0.0 => 40
+  30, 12, 8.0 => 24
+  30, 21, 8.0 => 33
+
+  // These have yielded.
+  90, 18, 0.0 => 66
+  90, 18, 8.0 => 62
+  90, 30, 8.0 => 66
+}
+
+test "a bolt that's undone has to be turned that far again" with Spindle = quiet(Joint {}) {
+  expect turn_by(2910, 20) == 30
+  Spindle.undo("a", 90.0)
+  expect turn_by(50, 5) == 0 and turn_by(40, 5) == 30
 }
 
 test "a ripple grows with the load" {
