@@ -12,6 +12,8 @@ import ./core/report as reporting
 import ./spindle { Spindle }
 
 pub type Recipe = recipes.Recipe
+pub type Step = recipes.Step
+pub type StepNumber = recipes.StepNumber
 pub type TorqueRange = recipes.TorqueRange
 pub type AngleRange = recipes.AngleRange
 pub type Percent = recipes.Percent

@@ -8,10 +8,25 @@ pub data AngleRange { min: Angle, max: Angle }
 pub type Percent = Int where 1 <= it <= 99
 pub type TimeLimit = Duration where 0s < it <= 1h
 
+pub type Step = to_torque(Torque) | by_angle(Angle) | to_yield
+
+const max_steps = 4
+
+// A recipe's steps count from 1.
+pub type StepNumber = Int where 1 <= it <= max_steps
+
 pub data Recipe {
   // A bolt passes with a final torque, and an angle after seating, in these ranges.
   torque: TorqueRange,
   angle: AngleRange,
+
+  // Up to four: rising steps to a torque, and then perhaps steps by an angle, or one to yield.
+  // Without any, there's one step, to yield.
+  steps: List<Step> = [],
+
+  // How far the spindle may turn in a later step, before it has nine tenths of the torque at which
+  // the one before ended. Leave room for the socket's play, and for the joint to have settled.
+  take_up: Angle = 30 * degree,
 
   // How far a sound bolt turns forward before it seats.
   rundown: AngleRange,
@@ -61,6 +76,12 @@ pub table RecipeProblem | rule: Str {
   slope_not_positive    | "seating_slope must be more than 0"
   spacing_not_positive  | "point_spacing must be more than 0"
   negative_allowance    | "seating_allowance can't be negative"
+  negative_take_up      | "take_up can't be negative"
+  too_many_steps        | "it can't have more than four steps"
+  steps_out_of_order    | "its steps go to torques first, and then by angles or once to yield"
+  bad_step_torque       | "its steps' torques must rise, from over free_torque to at most torque.max"
+  bad_step_angle        | "a step's angle must be more than 0"
+  last_torque_too_low   | "a last step to a torque must reach torque.min"
 }
 
 // Returns the first thing that makes the recipe unusable.
@@ -75,7 +96,42 @@ pub fn Recipe.problem(self) -> RecipeProblem? {
   if @seating_slope <= 0 { return :slope_not_positive }
   if @point_spacing <= 0 { return :spacing_not_positive }
   if @seating_allowance is some(allowance) and allowance < 0 { return :negative_allowance }
+  if @take_up < 0 { return :negative_take_up }
+  if @steps.size > max_steps { return :too_many_steps }
+  @steps_problem()
+}
+
+fn Recipe.steps_problem(self) -> RecipeProblem? {
+  if @steps is [:to_yield] { return none }
+  for at, step in @steps {
+    match (@steps.get(at - 1), step) {
+      (none, :to_torque(torque)) => if torque <= @free_torque { return :bad_step_torque }
+      (some(:to_torque(lower)), :to_torque(torque)) => if torque <= lower {
+        return :bad_step_torque
+      }
+      (some(:to_torque(_) | :by_angle(_)), :by_angle(angle)) => if angle <= 0 {
+        return :bad_step_angle
+      }
+      (some(:to_torque(_)), :to_yield) => {}
+      else => return :steps_out_of_order
+    }
+
+    if step is :to_torque(torque) and torque > @torque.max { return :bad_step_torque }
+  }
+
+  if @steps.last() is some(:to_torque(torque)) and torque < @torque.min {
+    return :last_torque_too_low
+  }
+
   none
+}
+
+pub fn Recipe.step_count(self) -> Size { max(@steps.size, 1) }
+
+pub fn Recipe.step(self, number: StepNumber) -> Step {
+  require number <= @step_count()
+
+  if @steps.is_empty() { :to_yield } else { @steps[number - 1] }
 }
 
 internal fn Recipe.slowest_speed(self) -> Speed {
