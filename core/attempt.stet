@@ -6,7 +6,7 @@ import ../spindle { Angle, Command, Sample, SampleRate, Torque, reply_limit, tur
 import ./averager { Averager, max_samples }
 import ./curve { Recorder, max_curve_size }
 import ./knees { Knees }
-import ./recipe { Recipe, TimeLimit }
+import ./recipe { Recipe, Step, StepNumber, TimeLimit }
 import ./report { Fault, Measurements, Report, is_rejected_for }
 import ./standstill { Standstill, encoder_jitter, samples_to_rest }
 
@@ -29,9 +29,14 @@ type SampleCount = Int where 0 <= it <= max_samples
 
 pub type Attempt {
   pub readonly recipe: Recipe,
+
+  // Which of the recipe's steps this is an attempt at.
+  pub readonly number: StepNumber = 1,
+  pub readonly goal: Step,
+
   pub readonly stage: Stage = :backing,
 
-  // Why the brake went on, unless that was for yield.
+  // Why the brake went on, unless that was for yield or the end of the step.
   pub readonly fault: Fault? = none,
 
   // Backing ends at this angle, and may take no more than this torque.
@@ -72,6 +77,7 @@ pub type Attempt {
   standstill: Standstill,
 }
   claim @recipe.seating_slope > 0
+  claim @number <= @recipe.step_count() and @goal == @recipe.step(@number)
   claim if @knees.last_unloaded is some(foot) { foot.torque <= @recipe.free_torque }
   claim @averager.is_under(@peak_torque)
   claim if @knees.ending == :yielded { @peak_torque > @recipe.safe_torque }
@@ -84,7 +90,10 @@ pub type Attempt {
   claim @averager.count + @turning_samples <= max_samples
   claim @knees.straight.pending() + @turning_samples <= max_samples
   claim @recorder.offered + @turning_samples <= max_samples
-  claim is_turning(@stage) or @fault is not none or @knees.ending == :yielded
+  claim is_turning(@stage)
+    or @fault is not none
+    or @knees.ending == :yielded
+    or (@knees.seated_at is not none and @goal is :to_torque(torque) and @peak_torque >= torque)
 
 pub fn is_turning(stage: Stage) -> Bool { stage is not (:braking | :stopped) }
 
@@ -109,6 +118,7 @@ pub fn Attempt.new(recipe: Recipe, rate: SampleRate, crossed: Measurements? = no
   top_speed = max(recipe.rundown_speed, max(recipe.finding_speed, recipe.tightening_speed))
   Attempt {
     recipe,
+    goal: recipe.step(1),
     back_to: -(recipe.back_angle + (crossed?.travel() else 0)),
     back_torque: if crossed is none { recipe.free_torque } else { recipe.safe_torque },
     turning_samples: samples_in(recipe.time_limit, rate),
@@ -311,7 +321,7 @@ fn Attempt.turn(edit self, reading: Sample?) {
   if @fault_at(sample) is some(fault) { return @brake_for(fault) }
 
   travel = sample.angle - @started_at
-  if @knees.ending == :yielded {
+  if @ends_step(sample) {
     @stage = :braking
   } else if @knees.seated_at is not none {
     @stage = :tightening
@@ -322,6 +332,15 @@ fn Attempt.turn(edit self, reading: Sample?) {
     @started_at = sample.angle
     @recorded_at = sample.angle
     @averager = Averager.new(sample.angle)
+  }
+}
+
+// Yield ends a step to a torque too, and the report then rejects the bolt for it.
+fn Attempt.ends_step(self, sample: Sample) -> Bool {
+  has_yielded = @knees.ending == :yielded
+  match @goal {
+    :to_torque(torque) => has_yielded or (sample.torque >= torque and @knees.seated_at is not none)
+    :by_angle(_) | :to_yield => has_yielded
   }
 }
 
@@ -426,5 +445,5 @@ pub fn Attempt.report(self, position: Str) -> Report {
     peak_torque: @peak_torque,
   }
 
-  Report.new(position, @recipe, @fault, measured, @recorder.curve(@final))
+  Report.new(position, @recipe, @number, @fault, measured, @recorder.curve(@final))
 }

@@ -178,7 +178,7 @@ test fault_after {
 }
 
 test "flicker doesn't make a bound thread a bad reading while the spindle still turns back" (
-  steps: List<(Step, Flicker)>,
+  steps: List<(Stride, Flicker)>,
 ) {
   var angle = 0, samples: List<(Angle, Torque)> = [(0, 0)]
   for (step, flicker) in steps {
@@ -189,5 +189,5 @@ test "flicker doesn't make a bound thread a bad reading while the spindle still 
   expect fault_after(samples) is none
 }
 
-type Step = Int where 0 <= it <= 12
+type Stride = Int where 0 <= it <= 12
 type Flicker = Int where -5 <= it <= 5

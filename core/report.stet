@@ -1,14 +1,15 @@
 // What was measured in one attempt on a bolt, and the verdict on it.
 import ../spindle { Sample, Torque }
-import ./recipe { Recipe }
+import ./recipe { Recipe, Step, StepNumber }
 
 pub table Fault  | meaning: Str {
-  torque_low     | "the bolt yielded below the recipe's torque"
+  torque_low     | "the bolt ended below the recipe's torque"
   torque_high    | "the torque went above the recipe's"
-  angle_low      | "the bolt yielded too soon after seating"
+  angle_low      | "the bolt ended too soon after seating"
   angle_high     | "the bolt turned too far after seating"
   crossed        | "the thread bound before the bolt seated"
   stripped       | "the torque fell away after the bolt seated"
+  yielded        | "the bolt yielded before it reached the step's torque"
   never_seated   | "the bolt is missing, or its hole has no thread left"
   stuck          | "the bolt wouldn't turn back, and may be tight already"
   timed_out      | "the attempt took too long"
@@ -20,12 +21,14 @@ pub table Fault  | meaning: Str {
 // Whether it's the spindle that needs attention, and not the bolt.
 pub fn Fault.blames_spindle(self) -> Bool { self is :bad_reading | :brake_failed | :command_failed }
 
-pub type Verdict = passed | rejected(Fault)
+// A bolt passes at its last step. An earlier step that goes well is just done.
+pub type Verdict = passed | step_done | rejected(Fault)
 
 Verdict is Shown {
   fn text(self) -> Text {
     match self {
       :passed => "passed"
+      :step_done => "done, with more steps to come"
       :rejected(fault) => "{fault.name}: {fault.meaning}"
     }
   }
@@ -62,6 +65,7 @@ pub fn Measurements.loaded_ahead(self) -> Int? { Int(try @seated_at) - Int(try @
 
 pub type Report {
   pub readonly position: Text,
+  pub readonly step: StepNumber,
   pub readonly verdict: Verdict,
   pub readonly recipe: Recipe,
   pub readonly measured: Measurements,
@@ -69,7 +73,16 @@ pub type Report {
   // At most 64 points of torque against angle, from the start of the thread to the final sample.
   pub readonly curve: List<Sample>,
 }
-  claim if @verdict is :passed { is_within(@measured, @recipe) and has_held(@measured) }
+  claim @step <= @recipe.step_count()
+  claim if @verdict is :passed {
+    @step == @recipe.step_count() and is_within(@measured, @recipe)
+  }
+  claim if @verdict is :step_done {
+    @step < @recipe.step_count() and is_under_limits(@measured, @recipe)
+  }
+
+  claim @verdict is :rejected(_)
+    or (has_done(@measured, @recipe.step(@step)) and has_held(@measured))
 
   // A thread that bound is never blamed on the bolt's torque or angle.
   claim if @verdict is :rejected(fault) and is_over_allowance(@measured, @recipe) {
@@ -80,10 +93,18 @@ pub type Report {
   claim @measured.yielded_at is none or @measured.peak_torque > @recipe.safe_torque
 
 pub spec fn is_within(measured: Measurements, recipe: Recipe) -> Bool {
-  recipe.torque.min <= measured.final.torque <= recipe.torque.max
+  is_under_limits(measured, recipe)
+    and recipe.torque.min <= measured.final.torque
+    and measured.seated_at is some(seat)
+    and recipe.angle.min <= measured.final.angle - seat
+}
+
+// These limits hold at every step.
+pub spec fn is_under_limits(measured: Measurements, recipe: Recipe) -> Bool {
+  measured.final.torque <= recipe.torque.max
     and measured.peak_torque <= recipe.torque.max
     and measured.seated_at is some(seat)
-    and recipe.angle.min <= measured.final.angle - seat <= recipe.angle.max
+    and measured.final.angle - seat <= recipe.angle.max
     and is_within_allowance(measured, recipe)
 }
 
@@ -110,47 +131,74 @@ pub spec fn is_rejected_for(report: Report, fault: Fault) -> Bool {
   report.verdict == :rejected(if is_outranked { :crossed } else { fault })
 }
 
-// The bolt yielded, and still carried three quarters of its highest torque at the end.
+// The bolt did what the step asks.
+pub spec fn has_done(measured: Measurements, step: Step) -> Bool {
+  match step {
+    :to_torque(torque) => measured.peak_torque >= torque and measured.yielded_at is none
+    :by_angle(_) => false
+    :to_yield => measured.yielded_at is not none
+  }
+}
+
+spec fn has_yielded_early(measured: Measurements, step: Step) -> Bool {
+  step is :to_torque(_) and measured.yielded_at is not none
+}
+
+// The bolt still carried three quarters of its highest torque at the end.
 pub spec fn has_held(measured: Measurements) -> Bool {
-  measured.yielded_at is not none and 4 * measured.final.torque >= 3 * measured.peak_torque
+  4 * measured.final.torque >= 3 * measured.peak_torque
 }
 
 // Whether a torque is so far below an earlier one that the thread or the bolt must have given way.
 internal fn has_collapsed(torque: Torque, highest: Torque) -> Bool { 4 * torque < 3 * highest }
 
 // Judges an attempt once the spindle has stopped. `fault` is whatever cut it short, and is none if
-// it was stopped because the bolt had yielded.
+// it was stopped at the end of its step, or because the bolt had yielded.
 internal fn Report.new(
   position: Str,
   recipe: Recipe,
+  step: StepNumber,
   fault: Fault?,
   measured: Measurements,
   take curve: List<Sample>,
 ) -> Report {
+  proved require step <= recipe.step_count()
   proved require fault is not none
-    or (measured.seated_at is not none and measured.yielded_at is not none)
+    or (measured.seated_at is not none
+      and (has_done(measured, recipe.step(step)) or has_yielded_early(measured, recipe.step(step))))
   proved require measured.seated_at is none or measured.loaded_at is not none
   proved require measured.yielded_at is none or measured.peak_torque > recipe.safe_torque
 
+  spec is_sound = fault is none and has_done(measured, recipe.step(step)) and has_held(measured)
+
   claim (result.verdict is :passed)
-    == (fault is none and is_within(measured, recipe) and has_held(measured))
-  claim if fault is some(cause) { is_rejected_for(result, cause) }
-  claim if fault is none {
-    (result.verdict == :rejected(:crossed))
-      == (is_over_allowance(measured, recipe) and has_held(measured))
+    == (is_sound and step == recipe.step_count() and is_within(measured, recipe))
+  claim (result.verdict is :step_done)
+    == (is_sound and step < recipe.step_count() and is_under_limits(measured, recipe))
+  claim if fault is none and has_held(measured) {
+    (result.verdict == :rejected(:yielded)) == has_yielded_early(measured, recipe.step(step))
   }
 
-  claim result.position == position and result.recipe == recipe
+  claim if fault is some(cause) { is_rejected_for(result, cause) }
+  claim if fault is none {
+    (result.verdict == :rejected(:crossed)) == (is_sound and is_over_allowance(measured, recipe))
+  }
+
+  claim result.position == position and result.recipe == recipe and result.step == step
   claim result.measured == measured and result.curve == old curve
 
-  var found = fault else final_fault(recipe, measured)
+  var found = fault else final_fault(recipe, step, measured)
   if found is none | some(:torque_low | :torque_high | :angle_low | :angle_high)
       and has_bound(recipe, measured) {
     found = :crossed
   }
 
-  verdict: Verdict = if found is some(cause) { :rejected(cause) } else { :passed }
-  Report { position, verdict, recipe, measured, curve }
+  verdict: Verdict = match found {
+    some(cause) => :rejected(cause)
+    none => if step == recipe.step_count() { :passed } else { :step_done }
+  }
+
+  Report { position, step, verdict, recipe, measured, curve }
 }
 
 // The seat can move until the brake goes on, so this can't be judged any sooner.
@@ -160,13 +208,15 @@ fn has_bound(recipe: Recipe, measured: Measurements) -> Bool {
     and ahead > allowance
 }
 
-fn final_fault(recipe: Recipe, measured: Measurements) -> Fault? {
-  angle = measured.angle_after_seating() else panic("a bolt can't yield before it seats")
+fn final_fault(recipe: Recipe, step: StepNumber, measured: Measurements) -> Fault? {
+  angle = measured.angle_after_seating() else panic("a step can't end before its bolt seats")
+  is_last = step == recipe.step_count()
   if has_collapsed(measured.final.torque, measured.peak_torque) { return :stripped }
+  if recipe.step(step) is :to_torque(_) and measured.yielded_at is not none { return :yielded }
   if max(measured.peak_torque, measured.final.torque) > recipe.torque.max { return :torque_high }
-  if measured.final.torque < recipe.torque.min { return :torque_low }
+  if is_last and measured.final.torque < recipe.torque.min { return :torque_low }
   if angle > recipe.angle.max { return :angle_high }
-  if angle < recipe.angle.min { return :angle_low }
+  if is_last and angle < recipe.angle.min { return :angle_low }
   none
 }
 

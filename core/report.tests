@@ -11,7 +11,7 @@ fn verdict_at(torque: Torque, peak_torque: Torque, angle: u16) -> Verdict {
     peak_torque,
   }
 
-  Report.new("a", m10, none, measured, []).verdict
+  Report.new("a", m10, 1, none, measured, []).verdict
 }
 
 test verdict_at {
@@ -35,7 +35,7 @@ fn verdict_ahead(ahead: u16, fault: Fault?, torque: Torque, angle: u16) -> Verdi
     peak_torque: max(torque, 60_000),
   }
 
-  Report.new("a", strict_m10, fault, measured, []).verdict
+  Report.new("a", strict_m10, 1, fault, measured, []).verdict
 }
 
 test verdict_ahead {
@@ -54,6 +54,7 @@ test verdict_ahead {
   2501, :command_failed, 65_000, 7000 => :rejected(:command_failed)
 }
 
-expect Report.new("a", m10, :crossed, Measurements {}, []).verdict == :rejected(:crossed)
+expect Report.new("a", m10, 1, :crossed, Measurements {}, []).verdict == :rejected(:crossed)
 expect "{Verdict.passed}" == "passed"
+expect "{Verdict.step_done}" == "done, with more steps to come"
 expect "{Verdict.rejected(:timed_out)}" == "timed_out: the attempt took too long"
