@@ -27,9 +27,17 @@ pub type Descent {
   // Where it last fell by more than the margin, and to what.
   fell_at: Angle = 0,
   fell_to: Slope = 0,
+
+  // How much of the fall was timed in earlier steps. This is never forgotten, since a joint that
+  // has settled is steep again for a while, even if its thread is giving way.
+  timed_earlier: i32 = 0,
 }
 
 pub fn Descent.new() -> Descent { Descent {} }
+
+pub fn Descent.for_next_step(self) -> Descent { Descent { timed_earlier: i32(@timed_for()) } }
+
+fn Descent.timed_for(self) -> Int { @unflattened_at - @halfway_at + @timed_earlier }
 
 pub fn Descent.follow(edit self, angle: Angle, slope: Slope, straight: Slope, recipe: Recipe) {
   claim never panics
@@ -52,8 +60,7 @@ pub fn Descent.has_stopped(self, angle: Angle, straight: Slope, recipe: Recipe) 
   claim never panics
 
   held_for = max(angle - @fell_at, window_size / 2 * recipe.point_spacing)
-  timed_for = @unflattened_at - @halfway_at
   timed_loss = i128(straight) * (100 - recipe.yield_percent) / 200
   needed_loss = max(2 * i128(@fell_to), i128(straight) / 4)
-  timed_loss * held_for >= needed_loss * timed_for
+  timed_loss * held_for >= needed_loss * @timed_for()
 }

@@ -19,7 +19,8 @@ pub type Knees {
   // Whether the latest points show the bolt turning with no sign of a load.
   pub readonly is_free: Bool = true,
 
-  // The seat may move after it's first found, as more of the curve comes in.
+  // The seat may move after it's first found, as more of the curve comes in. It and `loaded_at`
+  // only mean something in a bolt's first step, since each step has its own zero of angle.
   pub readonly seated_at: i32? = none,
   pub readonly straight: Straight = Straight.new(0, 0),
 
@@ -62,6 +63,32 @@ pub fn Knees.new() -> Knees {
   claim result.seated_at is none and result.ending is none
 
   Knees {}
+}
+
+// A later step may have too little of the straight part to measure, and begins with the socket's
+// much steeper wind-up. So it's judged against the slope that's known, through a fresh window.
+pub fn Knees.for_next_step(self) -> Knees {
+  claim result.seated_at == @seated_at and result.ending is none and result.straight.pending() == 0
+  claim result.last_unloaded == @last_unloaded
+
+  var straight = @straight
+  straight.restart(0)
+  Knees {
+    ..self,
+    fit: Fit.new(),
+    straight,
+    flattened_at: none,
+    ending: none,
+    streak: 0,
+    descent: @descent.for_next_step(),
+  }
+}
+
+// Begins a later step's curve, at the sample that took up the load.
+pub fn Knees.take_up(edit self, sample: Sample, recipe: Recipe) {
+  @straight.restart(sample.angle)
+  @highest_torque = sample.torque
+  @descent.follow(sample.angle, @straight_slope, @straight_slope, recipe)
 }
 
 // Whether it's safe to go fast. A load isn't looked for until the fit's window is full.
@@ -118,11 +145,7 @@ pub fn Knees.add(edit self, point: Sample, recipe: Recipe) {
   claim if old @seated_at is not none {
     @seated_at is not none
       and @seated_at
-        == if old @ending is none and @fit.slope() is not none {
-          @straight.seat else old @seated_at
-        } else {
-          old @seated_at
-        }
+        == if old @ending is none { @straight.seat else old @seated_at } else { old @seated_at }
       and @straight.drag == old @straight.drag
       and @straight.score >= old @straight.score
       and (@straight.seat == old @straight.seat or @straight.score > old @straight.score)
@@ -131,7 +154,7 @@ pub fn Knees.add(edit self, point: Sample, recipe: Recipe) {
   claim if old @ending is not none { identical(self, old self) }
 
   // After seating, a point that has lost a quarter of the highest torque means a stripped thread.
-  claim if old @seated_at is not none and old @ending is none and @fit.slope() is not none {
+  claim if old @seated_at is not none and old @ending is none {
     @highest_torque == max(old @highest_torque, point.torque)
       and (4 * point.torque >= 3 * @highest_torque or @ending == :stripped)
   }
@@ -162,12 +185,11 @@ pub fn Knees.add(edit self, point: Sample, recipe: Recipe) {
 
   if @is_free { @straight = Straight.new(point.angle, @drag) } else { @straight.add(point, recipe) }
   @follow_climb(point, recipe)
-  slope = @fit.slope() else return
-  if @seated_at is none {
-    @watch_for_seating(point, slope, recipe)
-  } else {
+  if @seated_at is not none {
     @seated_at = @straight.seat else @seated_at
-    @watch_for_yield(point, slope, recipe)
+    @watch_for_yield(point, recipe)
+  } else if @fit.slope() is some(slope) {
+    @watch_for_seating(point, slope, recipe)
   }
 }
 
@@ -223,19 +245,20 @@ fn Knees.watch_for_seating(edit self, point: Sample, slope: Slope, recipe: Recip
   @streak = 0
 }
 
-fn Knees.watch_for_yield(edit self, point: Sample, slope: Slope, recipe: Recipe) {
+fn Knees.watch_for_yield(edit self, point: Sample, recipe: Recipe) {
   proved require @seated_at is not none and @ending is none
 
   @highest_torque = max(@highest_torque, point.torque)
-
-  // The steepest window won't do here. After a burr, the straight part would look flat beside it.
-  @straight_slope = @straight.slope() else @straight_slope
-  @descent.follow(point.angle, slope, @straight_slope, recipe)
   if has_collapsed(point.torque, @highest_torque) {
     @ending = :stripped
     return
   }
 
+  slope = @fit.slope() else return
+
+  // The steepest window won't do here. After a burr, the straight part would look flat beside it.
+  @straight_slope = @straight.slope() else @straight_slope
+  @descent.follow(point.angle, slope, @straight_slope, recipe)
   if not is_flattened(slope, @straight_slope, recipe) {
     @flattened_at = none
     @has_flattened_low = false

@@ -2,8 +2,8 @@ import ./samples { m10 }
 
 // Feeds in a point for each quarter of a degree, along straight lines between the corners. A corner
 // is an angle in degrees and a torque in newton meters.
-fn follow(corners: [(Int, Int)]) -> Knees {
-  var knees = Knees.new()
+fn follow(corners: [(Int, Int)], take earlier: Knees = Knees.new()) -> Knees {
+  var knees = earlier
   for i in 1..corners.size {
     (from_angle, from_torque) = corners[i - 1]
     (to_angle, to_torque) = corners[i]
@@ -147,4 +147,29 @@ test "a sudden load is steep at once, but not after it has stayed level for a wi
   }
 
   expect not knees.is_steep(m10)
+}
+
+// Follows a first step that climbs 1 N·m a degree to `torque`, and then these corners in a second.
+fn follow_later(torque: Torque, corners: [(Int, Int)]) -> Knees {
+  var knees = follow([(0, 1), (100, 1), (99 + torque, torque)]).for_next_step()
+  knees.take_up(
+    Sample { angle: spindle.Angle(100 * corners[0].0), torque: Torque(1000 * corners[0].1) },
+    m10,
+  )
+  follow(corners, knees)
+}
+
+test "in a later step, the end of the socket's wind-up isn't yield" {
+  corners = [(10, 40), (11, 50), (36, 75)]
+  expect follow_later(44, corners).ending is none
+  expect follow_later(44, corners + [(43, 75)]).ending == :yielded
+}
+
+test "a later step sees yield or stripping, even with no straight part of its own" {
+  expect follow_later(60, [(10, 54), (11, 60), (21, 60)]).ending == :yielded
+  expect follow_later(60, [(10, 54), (11, 60), (21, 56)]).ending == :stripped
+}
+
+test "a later step sees a collapse before its window is full" {
+  expect follow_later(60, [(10, 54), (11, 30), (12, 30)]).ending == :stripped
 }

@@ -101,6 +101,12 @@ pub fn Straight.new(start: Angle, drag: Torque) -> Straight {
   }
 }
 
+// Follows the curve afresh from this angle, and keeps the stretches that it has found.
+pub fn Straight.restart(edit self, start: Angle) {
+  @fine = Tracer { averager: Averager.new(start) }
+  @coarse = @fine
+}
+
 // The slope that yield is judged against, which is the best stretch's. But a bolt that's far
 // stiffer than its gasket is still steeper than that once it yields. So it's at least half of the
 // steepest coarse stretch's, which is more than a burr can add.
