@@ -28,11 +28,15 @@ pub type NotStarted = driver.NotStarted
 
 pub data Position { name: Text, recipe: Recipe }
 
+// A position is waiting for as long as it has a step to run.
 pub type Status = waiting | passed | rejected
 
 pub type Record {
   pub readonly recipe: Recipe,
   pub readonly status: Status = :waiting,
+
+  // How many of the recipe's steps the present bolt has been through without a fault.
+  pub readonly steps_done: Size = 0,
 
   // Every attempt at this position, oldest first, including those on bolts since replaced.
   pub readonly reports: List<Report> = [],
@@ -133,7 +137,7 @@ pub fn Part.new(positions: [Position]) -> Part fails ListError {
   Part { records }
 }
 
-// Tightens the bolt at a position that's waiting, and returns the verdict on its last attempt. A
+// Runs the next step at a position that's waiting, and returns the verdict on its last attempt. A
 // bad bolt is a verdict, but a bad spindle is a failure, so that a loop over the positions stops.
 //
 // After `NotStarted` the position is still waiting, unless it was a retry that couldn't begin. Then
@@ -159,7 +163,7 @@ pub fn Part.fasten(edit self, position: Str) -> Verdict fails Refusal | NotStart
 
   claim run_bolt.calls.size <= 1
   claim never uses Spindle except [run_bolt]
-  claim before run_bolt(place, _) { place == position }
+  claim before run_bolt(place, _, _) { place == position }
   claim if succeeds {
     (result is :passed) == (@records.get(position)?.status == :passed)
   }
@@ -175,19 +179,26 @@ pub fn Part.fasten(edit self, position: Str) -> Verdict fails Refusal | NotStart
     :rejected => fail Refusal.needs_new_bolt
   }
 
-  Run { reports, not_started } = run_bolt(position, record.recipe)
+  done: Report? = if record.steps_done > 0 { record.reports[record.reports.size - 1] } else { none }
+  Run { reports, not_started } = run_bolt(position, record.recipe, done)
   if not_started is some(cause) and reports.is_empty() { fail cause }
   verdict = reports[reports.size - 1].verdict
   record.reports.append(reports)
-  record.status = if verdict is :passed { :passed } else { :rejected }
+  if verdict is not :rejected(_) { record.steps_done += 1 }
+  record.status = match verdict {
+    :passed => :passed
+    :step_done => :waiting
+    :rejected(_) => :rejected
+  }
+
   if not_started is some(cause) { fail cause }
   if verdict is :rejected(fault) and fault.blames_spindle() { fail SpindleFault { fault } }
 
   verdict
 }
 
-// Records that a person has put a new bolt at this position, which then has to pass afresh. This is
-// the only way for a bolt's position to be run again, so never call it without that person.
+// Records that a person has put a new bolt at this position, which starts at its first step. This
+// is the only way for a step to be run again, so never call it without that person.
 pub fn Part.replace_bolt(edit self, position: Str) fails Refusal {
   claim fails == (old @is_released or not (old @records).has(position))
   claim if succeeds { @records.get(position)?.status == :waiting }
@@ -198,6 +209,7 @@ pub fn Part.replace_bolt(edit self, position: Str) fails Refusal {
   if @is_released { fail :already_released }
   edit record = @records.get(position) else fail :unknown_position
   record.status = :waiting
+  record.steps_done = 0
 }
 
 // The positions that have no passing result, in the order that they were listed.

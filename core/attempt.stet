@@ -22,8 +22,9 @@ const loaded_gap = 4
 // enough to show that it has really turned further.
 const least_doubts = 16
 
-// Backing and starting are the two halves of finding the thread.
-pub type Stage = backing | starting | running_down | tightening | braking | stopped
+// Backing and starting are the two halves of finding the thread. A later step begins by taking up
+// the socket's play, and then goes straight to tightening.
+pub type Stage = backing | starting | running_down | taking_up | tightening | braking | stopped
 
 type SampleCount = Int where 0 <= it <= max_samples
 
@@ -33,6 +34,10 @@ pub type Attempt {
   // Which of the recipe's steps this is an attempt at.
   pub readonly number: StepNumber = 1,
   pub readonly goal: Step,
+
+  // In a later step, what the one before measured, and where this one took up the load.
+  pub readonly earlier: Measurements? = none,
+  pub readonly taken_up_at: Angle? = none,
 
   pub readonly stage: Stage = :backing,
 
@@ -78,6 +83,16 @@ pub type Attempt {
 }
   claim @recipe.seating_slope > 0
   claim @number <= @recipe.step_count() and @goal == @recipe.step(@number)
+  claim if @earlier is some(earlier) {
+    @stage is not (:backing | :starting | :running_down)
+      and earlier.seated_at is not none
+      and earlier.loaded_at is not none
+      and @knees.seated_at is not none
+  } else {
+    @stage is not :taking_up and @taken_up_at is none
+  }
+
+  claim if @stage is :taking_up { @taken_up_at is none and @knees.ending is none }
   claim if @knees.last_unloaded is some(foot) { foot.torque <= @recipe.free_torque }
   claim @averager.is_under(@peak_torque)
   claim if @knees.ending == :yielded { @peak_torque > @recipe.safe_torque }
@@ -101,7 +116,7 @@ pub fn is_turning(stage: Stage) -> Bool { stage is not (:braking | :stopped) }
 pub fn Attempt.new(recipe: Recipe, rate: SampleRate, crossed: Measurements? = none) -> Attempt {
   proved require recipe.problem() is none
 
-  claim result.recipe == recipe and result.stage is :backing
+  claim result.recipe == recipe and result.stage is :backing and result.number == 1
 
   // Twice the recipe's fastest speed is believed, even between readings that flicker opposite ways.
   claim every speed in [recipe.finding_speed, recipe.rundown_speed, recipe.tightening_speed] {
@@ -129,6 +144,33 @@ pub fn Attempt.new(recipe: Recipe, rate: SampleRate, crossed: Measurements? = no
     max_doubts: max(samples_in(10ms, rate), least_doubts),
     standstill: Standstill.new(rate, recipe.slowest_speed()),
   }
+}
+
+// Begins the step after one that's done.
+pub fn Attempt.after(done: Report, rate: SampleRate) -> Attempt {
+  proved require done.verdict is :step_done and done.recipe.problem() is none
+
+  number = StepNumber(done.step + 1)
+  Attempt {
+    ..Attempt.new(done.recipe, rate),
+    number,
+    goal: done.recipe.step(number),
+    earlier: done.measured,
+    stage: :taking_up,
+    knees: done.knees.for_next_step(),
+  }
+}
+
+// Where the bolt seated, if it has. Only its first step decides that.
+pub fn Attempt.seat(self) -> Int? {
+  if @earlier is some(earlier) { @carry_over(earlier.seated_at) } else { Int(try @knees.seated_at) }
+}
+
+// Turns one of the previous step's angles into this step's, as if the bolt had gone on from where
+// it stopped. None of the turning before the load was taken up counts.
+fn Attempt.carry_over(self, angle: i32?) -> Int? {
+  earlier = try @earlier
+  Int(try angle) - earlier.final.angle + (@taken_up_at else @final.angle)
 }
 
 fn samples_in(time: TimeLimit, rate: SampleRate) -> Int {
@@ -170,7 +212,7 @@ pub fn Attempt.step(edit self, reading: Sample?) -> Command {
   claim (result is :brake) == not is_turning(@stage)
   claim if not is_turning(old @stage) or reading is none { result is :brake }
   claim if reading is some(sample) and sample.torque > @recipe.torque.max { result is :brake }
-  claim if reading is some(sample) and @knees.seated_at is some(seat) {
+  claim if reading is some(sample) and @seat() is some(seat) {
     sample.angle - seat <= @recipe.angle.max or result is :brake
   }
 
@@ -181,7 +223,9 @@ pub fn Attempt.step(edit self, reading: Sample?) -> Command {
   claim if old @stage is :backing | :braking { identical(@knees, old @knees) }
 
   // Going forward, any load before the earliest seating angle is a fault, whatever the slope shows.
-  claim if reading is some(sample) and old @stage is :starting | :running_down | :tightening {
+  claim if reading is some(sample)
+      and @earlier is none
+      and old @stage is :starting | :running_down | :tightening {
     sample.torque <= @recipe.free_torque
       or sample.angle - @started_at >= @recipe.rundown.min
       or @fault is not none
@@ -193,7 +237,7 @@ pub fn Attempt.step(edit self, reading: Sample?) -> Command {
   claim if old @fault is not none or reading is none { @fault is not none }
   claim if reading is some(sample) {
     @peak_torque == max(old @peak_torque, sample.torque)
-      and if old @stage is :backing {
+      and if old @stage is :backing | :taking_up {
         @final == sample
       } else {
         is_right_final(@final, old self, sample)
@@ -202,10 +246,10 @@ pub fn Attempt.step(edit self, reading: Sample?) -> Command {
     @peak_torque == old @peak_torque and @final == old @final
   }
 
-  // A bolt that hasn't seated can't pull the spindle forward. This covers a sample that has turned
-  // further than flicker could, and a test covers slower spindles.
+  // A bolt can't pull the spindle forward before it seats, or while the play is taken up. This
+  // covers a sample that has turned further than flicker could, and a test covers slower spindles.
   spec pulls_forward = reading is some(sample)
-    and old @stage is :starting | :running_down
+    and old @stage is :starting | :running_down | :taking_up
     and sample.torque < -(old @recipe).free_torque
 
   claim if pulls_forward and @last_angle - old @last_angle > 2 * encoder_jitter {
@@ -246,7 +290,7 @@ pub fn Attempt.step(edit self, reading: Sample?) -> Command {
 // has turned round, but from then on it means that the sensor is reversed.
 fn Attempt.is_reversed(self, sample: Sample) -> Bool {
   sample.torque < -@recipe.free_torque
-    and @stage is :starting | :running_down
+    and @stage is :starting | :running_down | :taking_up
     and sample.angle > @forward_mark
 }
 
@@ -276,7 +320,8 @@ fn Attempt.measure(edit self, sample: Sample) {
   @peak_torque = max(@peak_torque, sample.torque)
 
   gain = sample.angle - @final.angle
-  if @stage is :backing or gain > (if is_turning(@stage) { 0 } else { 2 * encoder_jitter }) {
+  if @stage is :backing | :taking_up
+      or gain > (if is_turning(@stage) { 0 } else { 2 * encoder_jitter }) {
     @move_to(sample)
   } else if gain > 0 and 20 * sample.torque >= 19 * @final.torque.abs() {
     @edge_to(sample)
@@ -324,7 +369,7 @@ fn Attempt.turn(edit self, reading: Sample?) {
   if @ends_step(sample) {
     @stage = :braking
   } else if @knees.seated_at is not none {
-    @stage = :tightening
+    if @stage is not :taking_up { @stage = :tightening }
   } else if @stage is :starting and travel >= @recipe.start_angle {
     @stage = :running_down
   } else if @stage is :backing and sample.angle <= @back_to {
@@ -356,8 +401,9 @@ fn Attempt.follow(edit self, sample: Sample) {
 
   @turning_samples -= 1
   if @stage is :backing { return }
+  if @stage is :taking_up and @takes_up_load(sample) { return @take_up(sample) }
   point = @averager.add(sample, @recipe.point_spacing) else return
-  @knees.add(point, @recipe)
+  if @stage is not :taking_up { @knees.add(point, @recipe) }
 
   gap = if @knees.is_free { free_gap } else { loaded_gap }
   if point.angle - @recorded_at >= gap * @recipe.point_spacing or @recorder.offered == 0 {
@@ -366,13 +412,29 @@ fn Attempt.follow(edit self, sample: Sample) {
   }
 }
 
+fn Attempt.takes_up_load(self, sample: Sample) -> Bool {
+  @earlier is some(earlier)
+    and 10 * sample.torque >= 9 * earlier.final.torque
+    and sample.angle <= @recipe.take_up
+}
+
+fn Attempt.take_up(edit self, sample: Sample) {
+  proved require @stage is :taking_up
+
+  @stage = :tightening
+  @taken_up_at = sample.angle
+  @averager = Averager.new(sample.angle)
+  @knees.take_up(sample, @recipe)
+}
+
 // Limits are tested on each raw sample, since a jammed spindle makes no points.
 fn Attempt.fault_at(self, sample: Sample) -> Fault? {
   if @stage is :backing and sample.torque.abs() > @back_torque { return :stuck }
+  if @stage is :taking_up and sample.angle > @recipe.take_up { return :loosened }
   if @knees.ending == :stripped { return :stripped }
-  if @stage is not :backing and @is_loaded_early(sample) { return :crossed }
-  if @knees.seated_at is some(seat) {
-    if sample.angle - Int(seat) > @recipe.angle.max { return :angle_high }
+  if @stage is not :backing and @earlier is none and @is_loaded_early(sample) { return :crossed }
+  if @seat() is some(seat) {
+    if sample.angle - seat > @recipe.angle.max { return :angle_high }
   } else if @stage is not :backing and @rundown_fault(sample) is some(fault) {
     return fault
   }
@@ -419,7 +481,7 @@ fn Attempt.command(self) -> Command {
     :backing => :backward(@recipe.finding_speed)
     :starting => :forward(@recipe.finding_speed)
     :running_down if @knees.is_known_free() => :forward(@recipe.rundown_speed)
-    :running_down | :tightening => :forward(@recipe.tightening_speed)
+    :running_down | :taking_up | :tightening => :forward(@recipe.tightening_speed)
     :braking | :stopped => :brake
   }
 }
@@ -430,20 +492,21 @@ pub fn Attempt.report(self, position: Str) -> Report {
   claim result.position == position and result.recipe == @recipe
   claim result.curve.size <= max_curve_size
   claim result.measured.final == @final and result.measured.peak_torque == @peak_torque
-  claim result.measured.seated_at == @knees.seated_at
-  claim result.measured.loaded_at == @knees.loaded_at
+  claim result.measured.seated_at == @seat()
+  claim if @earlier is none { result.measured.loaded_at == @knees.loaded_at }
   claim (result.measured.yielded_at is not none) == (@knees.ending == :yielded)
   claim result.measured.yielded_at is none or result.measured.yielded_at == @knees.flattened_at
   claim if @fault is some(fault) { is_rejected_for(result, fault) }
 
   measured = Measurements {
     started_at: i32(@started_at),
-    loaded_at: @knees.loaded_at,
-    seated_at: @knees.seated_at,
+    taken_up_at: @taken_up_at.map(angle => i32(angle)),
+    loaded_at: @carry_over(@earlier?.loaded_at).map(angle => i32(angle)) else @knees.loaded_at,
+    seated_at: @seat().map(angle => i32(angle)),
     yielded_at: if @knees.ending == :yielded { @knees.flattened_at } else { none },
     final: @final,
     peak_torque: @peak_torque,
   }
 
-  Report.new(position, @recipe, @number, @fault, measured, @recorder.curve(@final))
+  Report.new(position, @recipe, @number, @fault, measured, @recorder.curve(@final), @knees)
 }

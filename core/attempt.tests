@@ -37,7 +37,7 @@ test "a sound bolt goes through every stage, and stops just after it yields" {
   joint = Joint { stiffness: each(0.75, 1.0, 1.25), drag: each(0.2, 2.0) }
   Run { report, bolt, stages } = run(joint, seed: each(0..3), rate: each(2000, 4000, 10_000))
   expect report.verdict == :passed
-  expect stages == Stage.all
+  expect stages == Stage.all.filter(stage => stage is not :taking_up)
   expect 2.0 < bolt.stretch() < 10.0
 
   // Both knees are placed to within a degree or two of where they really are.
@@ -191,3 +191,35 @@ test "flicker doesn't make a bound thread a bad reading while the spindle still 
 
 type Stride = Int where 0 <= it <= 12
 type Flicker = Int where -5 <= it <= 5
+
+// The second of these steps, after a first that ended at 30 N·m and 29.5°, with these samples.
+fn later_attempt(goal: Step, samples: [(Angle, Torque)]) -> Attempt {
+  recipe = Recipe { ..m10, steps: [:to_torque(30_000), goal], take_up: 100 }
+  first = run(Joint {}, recipe).report
+  measured = Measurements {
+    loaded_at: 250,
+    seated_at: 0,
+    final: Sample { angle: 2950, torque: 30_000 },
+    peak_torque: 30_000,
+  }
+
+  var attempt = Attempt.after(Report.new("a", recipe, 1, none, measured, [], first.knees), 4000)
+  for (angle, torque) in samples { _ = attempt.step(Sample { angle, torque }) }
+  attempt
+}
+
+fn taking_up(samples: [(Angle, Torque)]) -> (Stage, Fault?, Int?) {
+  attempt = later_attempt(:to_yield, samples)
+  (attempt.stage, attempt.fault, attempt.seat())
+}
+
+test taking_up {
+  [(0, 27_000)]                                => (:tightening, none, -2950)
+  [(50, 26_999), (100, 26_999)]                => (:taking_up, none, -2850)
+  [(50, 26_999), (100, 27_000), (150, 27_000)] => (:tightening, none, -2850)
+  [(50, 26_999), (101, 27_000)]                => (:braking, :loosened, -2849)
+  [(50, 75_001)]                               => (:braking, :torque_high, -2900)
+}
+
+expect later_attempt(:to_torque(60_000), [(0, 27_000), (1, 59_999)]).stage is :tightening
+expect later_attempt(:to_torque(60_000), [(0, 27_000), (1, 60_000)]).stage is :braking

@@ -18,6 +18,8 @@ pub type Averager {
   claim -max_angle * @count <= @angles <= max_angle * @count
   claim -max_torque * @count <= @torques <= max_torque * @count
 
+Averager is Equal
+
 pub fn Averager.new(start: Angle) -> Averager { Averager { edge: start } }
 
 // The mean of the samples that are waiting has no more torque than this.

@@ -33,6 +33,8 @@ pub type Descent {
   timed_earlier: i32 = 0,
 }
 
+Descent is Equal
+
 pub fn Descent.new() -> Descent { Descent {} }
 
 pub fn Descent.for_next_step(self) -> Descent { Descent { timed_earlier: i32(@timed_for()) } }

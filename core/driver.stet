@@ -56,12 +56,15 @@ pub spec fn was_told_to_brake() -> Bool {
   last Spindle.drive(command) returned _ and command is :brake
 }
 
-// Tightens the bolt at a position, with any retries.
-pub fn run_bolt(position: Str, recipe: Recipe) -> Run {
+// Runs the step after `done` on the bolt at a position, or else its first step, with any retries.
+pub fn run_bolt(position: Str, recipe: Recipe, done: Report? = none) -> Run {
   proved require recipe.problem() is none
+  proved require if done is some(report) {
+    report.verdict is :step_done and report.recipe == recipe
+  }
 
   // A bolt that has yielded is never retried.
-  claim before run_attempt(_, _, _, _) {
+  claim before run_attempt(_, _, _, _, _) {
     every run_attempt returned earlier { is_unstretched(earlier) }
   }
 
@@ -73,7 +76,7 @@ pub fn run_bolt(position: Str, recipe: Recipe) -> Run {
 
   // Each attempt has the socket put on this bolt first, and runs at the rate that came back.
   claim before Spindle.begin(place) { place == position }
-  claim before run_attempt(_, _, rate, _) {
+  claim before run_attempt(_, _, rate, _, _) {
     last Spindle.begin returned :ok(rate)
       and recipe.suits_rate(rate)
       and Spindle.begin.calls.size == run_attempt.calls.size + 1
@@ -105,7 +108,7 @@ pub fn run_bolt(position: Str, recipe: Recipe) -> Run {
     invariant every run_attempt returned earlier { is_unstretched(earlier) }
 
     rate = begin(position, recipe) catch cause { return Run { reports, not_started: cause } }
-    report = run_attempt(position, recipe, rate, crossed)
+    report = run_attempt(position, recipe, rate, crossed, done)
     is_final = not report.may_retry() or reports.size == recipe.retries
     crossed = report.measured
     reports.push(report)
@@ -119,8 +122,17 @@ fn begin(position: Str, recipe: Recipe) -> SampleRate fails NotStarted {
   rate
 }
 
-fn run_attempt(position: Str, recipe: Recipe, rate: SampleRate, crossed: Measurements?) -> Report {
+fn run_attempt(
+  position: Str,
+  recipe: Recipe,
+  rate: SampleRate,
+  crossed: Measurements?,
+  done: Report? = none,
+) -> Report {
   proved require recipe.problem() is none
+  proved require if done is some(report) {
+    report.verdict is :step_done and report.recipe == recipe
+  }
 
   // The spindle is never driven after a sample that's lost or too high, and never left running.
   claim before Spindle.drive(command) { command is :brake or stayed_under(recipe.torque.max) }
@@ -194,7 +206,12 @@ fn run_attempt(position: Str, recipe: Recipe, rate: SampleRate, crossed: Measure
     if reading is :ok(sample) { sample.torque <= result.measured.peak_torque }
   }
 
-  var attempt = Attempt.new(recipe, rate, crossed)
+  var attempt = if done is some(report) {
+    Attempt.after(report, rate)
+  } else {
+    Attempt.new(recipe, rate, crossed)
+  }
+
   spec allowed = attempt.samples_left()
   while attempt.stage is not :stopped {
     invariant Spindle.read.calls.size + attempt.samples_left() <= allowed

@@ -30,6 +30,8 @@ pub type Fit {
   claim @squares == @points.sum(point => point.angle * point.angle)
   claim @products == @points.sum(point => point.angle * point.torque)
 
+Fit is Equal
+
 type Slot = Int where 0 <= it < window_size
 
 pub fn Fit.new() -> Fit { Fit {} }

@@ -57,6 +57,8 @@ pub type Knees {
   claim if @seated_at is not none { @straight_slope > 0 and not @is_free }
   claim if @seated_at is not none or @loaded_points > 0 { @loaded_at is not none }
 
+Knees is Equal
+
 type Streak = Int where 0 <= it <= window_size
 
 pub fn Knees.new() -> Knees {

@@ -25,6 +25,8 @@ pub type Plateau {
   pub readonly was_long: Bool = false,
 }
 
+Plateau is Equal
+
 type Length = Int where 0 <= it <= long_spacings * max_angle
 
 pub fn Plateau.new(start: Sample) -> Plateau { Plateau { latest: start } }

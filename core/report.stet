@@ -1,5 +1,6 @@
 // What was measured in one attempt on a bolt, and the verdict on it.
 import ../spindle { Sample, Torque }
+import ./knees { Knees }
 import ./recipe { Recipe, Step, StepNumber }
 
 pub table Fault  | meaning: Str {
@@ -10,6 +11,7 @@ pub table Fault  | meaning: Str {
   crossed        | "the thread bound before the bolt seated"
   stripped       | "the torque fell away after the bolt seated"
   yielded        | "the bolt yielded before it reached the step's torque"
+  loosened       | "the bolt had lost its torque since the step before"
   never_seated   | "the bolt is missing, or its hole has no thread left"
   stuck          | "the bolt wouldn't turn back, and may be tight already"
   timed_out      | "the attempt took too long"
@@ -34,10 +36,16 @@ Verdict is Shown {
   }
 }
 
-// Angles are the spindle's own, which are zero where the attempt began.
+// Angles are the spindle's own, which are zero where the attempt began. Those that an earlier step
+// found are as far behind `taken_up_at` as they were behind that step's end. If the load was never
+// taken up, they're that far behind the final angle.
 pub data Measurements {
   // Where the bolt began to turn forward.
   started_at: i32 = 0,
+
+  // In a later step, where it first had nine tenths of the previous step's final torque. The step's
+  // angle counts from here.
+  taken_up_at: i32? = none,
 
   // Where its curve last rose above the recipe's `free_torque`, if it did.
   loaded_at: i32? = none,
@@ -57,6 +65,7 @@ pub data Measurements {
 // How far the bolt turned forward in all.
 pub fn Measurements.travel(self) -> Int { @final.angle - Int(@started_at) }
 
+// This includes the angle of any earlier steps.
 pub fn Measurements.angle_after_seating(self) -> Int? { @final.angle - Int(try @seated_at) }
 
 // How far ahead of its seat the bolt was loaded, which is negative if it seated sharply. This is
@@ -70,9 +79,16 @@ pub type Report {
   pub readonly recipe: Recipe,
   pub readonly measured: Measurements,
 
-  // At most 64 points of torque against angle, from the start of the thread to the final sample.
+  // At most 64 points of torque against angle, from the start of the thread or of a later step, to
+  // the final sample.
   pub readonly curve: List<Sample>,
+
+  // What was learned of the curve's slope, for the next step to go on from.
+  internal readonly knees: Knees,
 }
+  claim if @knees.last_unloaded is some(foot) { foot.torque <= @recipe.free_torque }
+  claim @measured.seated_at is none
+    or (@measured.loaded_at is not none and @knees.seated_at is not none)
   claim @step <= @recipe.step_count()
   claim if @verdict is :passed {
     @step == @recipe.step_count() and is_within(@measured, @recipe)
@@ -91,6 +107,9 @@ pub type Report {
 
   // A bolt that never carried more than the safe torque isn't said to have yielded.
   claim @measured.yielded_at is none or @measured.peak_torque > @recipe.safe_torque
+
+// Callers can compare reports, though they can't see `knees`.
+Report is Equal
 
 pub spec fn is_within(measured: Measurements, recipe: Recipe) -> Bool {
   is_under_limits(measured, recipe)
@@ -161,12 +180,15 @@ internal fn Report.new(
   fault: Fault?,
   measured: Measurements,
   take curve: List<Sample>,
+  knees: Knees = Knees.new(),
 ) -> Report {
+  proved require if knees.last_unloaded is some(foot) { foot.torque <= recipe.free_torque }
   proved require step <= recipe.step_count()
   proved require fault is not none
     or (measured.seated_at is not none
       and (has_done(measured, recipe.step(step)) or has_yielded_early(measured, recipe.step(step))))
-  proved require measured.seated_at is none or measured.loaded_at is not none
+  proved require measured.seated_at is none
+    or (measured.loaded_at is not none and knees.seated_at is not none)
   proved require measured.yielded_at is none or measured.peak_torque > recipe.safe_torque
 
   spec is_sound = fault is none and has_done(measured, recipe.step(step)) and has_held(measured)
@@ -198,7 +220,7 @@ internal fn Report.new(
     none => if step == recipe.step_count() { :passed } else { :step_done }
   }
 
-  Report { position, step, verdict, recipe, measured, curve }
+  Report { position, step, verdict, recipe, measured, curve, knees }
 }
 
 // The seat can move until the brake goes on, so this can't be judged any sooner.

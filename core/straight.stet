@@ -40,6 +40,8 @@ fn Stretch.is_parallel(self, other: Stretch) -> Bool {
 // Follows the curve in steps of one size.
 type Tracer { averager: Averager, latest: Stretch? = none }
 
+Tracer is Equal
+
 // Whenever a step ends, returns the stretch that it belongs to.
 fn Tracer.add(edit self, point: Sample, step_size: Int) -> Stretch? {
   require @averager.count < max_samples
@@ -83,6 +85,8 @@ pub type Straight {
         best.to.angle - best.from.angle,
       )
   }
+
+Straight is Equal
 
 // A line through `point`, which gains `rise` in `span`, is at the torque `drag` within 0.01° of
 // `seat`.

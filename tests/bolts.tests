@@ -8,7 +8,7 @@ pub fn between(edit rng: random.Rng, low: F64, high: F64) -> F64 {
   low + (high - low) * rng.float()
 }
 
-// The last report on the bolt, and the bolt as it was left.
+// Runs steps until one isn't just done. Returns the last report, and the bolt as it was left.
 pub fn fasten(
   joint: Joint,
   recipe: Recipe,
@@ -19,7 +19,10 @@ pub fn fasten(
   var simulator = Simulator.new(seed, noise, rate)
   var part = Part.new([Position { name: "a", recipe }])
   simulator.insert("a", joint)
-  with Spindle = edit simulator { _ = part.fasten("a") }
+  with Spindle = edit simulator {
+    while part.fasten("a") is :step_done {}
+  }
+
   report = part.records.get("a")?.reports.last() else panic("no report")
   (report, simulator.bolts.get("a") else panic("no bolt"))
 }

@@ -1,9 +1,11 @@
 // Tightens bolts in steps.
 import random
-import wrench { AngleRange, Recipe, Report, TorqueRange, Verdict }
+import wrench {
+  AngleRange, Part, Position, Recipe, Report, SpindleFault, Step, TorqueRange, Verdict,
+}
 import ../core/samples { strict_m10 }
-import ../simulator { Joint }
-import ../spindle { SampleRate, Torque }
+import ../simulator { Bend, Bolt, Joint, Simulator }
+import ../spindle { Command, Sample, SampleRate, Spindle, Torque }
 import ./bolts { between, fasten }
 
 // Whether the report has this torque to 0.5 N·m, and this angle after seating to 2°.
@@ -12,6 +14,56 @@ fn ended_at(report: Report, torque: F64, degrees: F64) -> Bool {
     and report.measured.angle_after_seating() is some(angle)
     and (F64(angle) / 100.0 - degrees).abs() <= 2.0
 }
+
+fn m10_with(take steps: List<Step>) -> Recipe { Recipe { ..strict_m10, steps } }
+
+fn to_torque(newton_meters: F64) -> Step {
+  :to_torque(Torque((1000.0 * newton_meters).to_int() else panic("not a torque")))
+}
+
+// Stands between the driver and the simulator, and keeps what passed since the socket went on.
+type Tap { is_reversed: Bool = false, samples: List<Sample> = [], commands: List<Command> = [] }
+
+Tap is Spindle {
+  fn begin(edit self, position: Str) -> Spindle.begin {
+    @samples.clear()
+    @commands.clear()
+    Spindle.begin(position)
+  }
+
+  fn read(edit self) -> Spindle.read {
+    :ok(real) = Spindle.read() else return :failed
+    sample = if @is_reversed { Sample { ..real, torque: -real.torque } } else { real }
+    @samples.push(sample)
+    :ok(sample)
+  }
+
+  fn drive(edit self, command: Command) -> Spindle.drive {
+    @commands.push(command)
+    Spindle.drive(command)
+  }
+}
+
+// One bolt, whose steps are run one at a time.
+type Station { part: Part, simulator: Simulator, tap: Tap = Tap {} }
+
+fn Station.new(joint: Joint, recipe: Recipe, seed: Int = 0, rate: SampleRate = 4000) -> Station {
+  var simulator = Simulator.new(seed, rate: rate)
+  simulator.insert("a", joint)
+  Station { part: Part.new([Position { name: "a", recipe }]), simulator }
+}
+
+fn Station.run_step(edit self) -> Report {
+  verdict = with Spindle = edit @simulator {
+    with Spindle = edit @tap { @part.fasten("a") }
+  }
+
+  report = @part.records.get("a")?.reports.last() else panic("no report")
+  expect report.verdict == verdict
+  report
+}
+
+fn Station.bolt(self) -> Bolt { @simulator.bolts.get("a") else panic("no bolt") }
 
 const to_45 = Recipe {
   ..strict_m10,
@@ -44,15 +96,20 @@ test "a first step is retried, and has its allowance judged" {
   (report, bolt) = fasten(Joint { flaw: :crosses(1) }, to_45)
   expect report.verdict == :passed and bolt.attempts == 2
 
-  recipe = Recipe { ..strict_m10, steps: [:to_torque(50_000), :to_yield] }
-  expect fasten(Joint { seating: 40.0 }, recipe).0.verdict == :step_done
-  tight = Recipe { ..recipe, seating_allowance: 100 }
-  expect fasten(Joint { seating: 40.0 }, tight).0.verdict == :rejected(:crossed)
+  (seating_allowance, verdict) = each((2500, Verdict.step_done), (100, Verdict.rejected(:crossed)))
+  recipe = Recipe {
+    ..m10_with([:to_torque(50_000), :to_yield]),
+    seating_allowance: spindle.Angle(seating_allowance),
+  }
+
+  var station = Station.new(Joint { seating: 40.0 }, recipe)
+  expect station.run_step().verdict == verdict
 }
 
 test "a low torque doesn't end a step until the bolt has been seen to seat" {
-  recipe = Recipe { ..strict_m10, steps: [:to_torque(3500), :to_yield] }
-  report = fasten(Joint { flaw: each(:sound, :burr(5.0)) }, recipe).0
+  recipe = m10_with([:to_torque(3500), :to_yield])
+  var station = Station.new(Joint { flaw: each(:sound, :burr(5.0)) }, recipe)
+  report = station.run_step()
   torque = F64(report.measured.final.torque) / 1000.0
   expect report.verdict == :step_done and 3.5 < torque < 25.0
   expect ended_at(report, torque, torque - 0.5)
@@ -67,16 +124,130 @@ test "a step to a torque ends there, unless the bolt is 10° past yield by then"
     strength: each(65.0, between(edit rng, torque - 5.0, torque + 1.0)),
   }
 
-  recipe = Recipe {
-    ..strict_m10,
-    steps: [:to_torque(Torque((1000.0 * torque).to_int_clamped(0, 75_000))), :to_yield],
-  }
-
-  (report, bolt) = fasten(joint, recipe, seed, rate: SampleRate(rng.between(2000, 5000)))
+  rate = SampleRate(rng.between(2000, 5000))
+  var station = Station.new(joint, m10_with([to_torque(torque), :to_yield]), seed, rate)
+  report = station.run_step()
+  bolt = station.bolt()
   expect bolt.stretch() < 10.0
   if report.verdict == :rejected(:yielded) {
     expect bolt.stretch() > 0.0
   } else {
     expect report.verdict == :step_done and ended_at(report, torque, bolt.deepest - joint.seats_at)
   }
+}
+
+// The socket turns 8° with no load, and then winds up at 10 N·m a degree.
+const with_play = Joint { play: 8.0, socket_stiffness: 10.0 }
+
+test "a later step takes up the play, and only turns forward" {
+  (first, settling, degrees) = each((30.0, 0.0, 73.0), (60.0, 0.0, 73.0), (30.0, 8.0, 76.0))
+  var station =
+    Station.new(Joint { ..with_play, settling }, m10_with([to_torque(first), :to_yield]))
+  done = station.run_step()
+  expect done.verdict == :step_done and ended_at(done, first, first - 0.5)
+  expect station.part.release() fails wrench.Unfinished { positions: ["a"] }
+
+  report = station.run_step()
+  expect report.verdict == :passed and report.step == 2 and ended_at(report, 65.5, degrees)
+  expect station.tap.commands.all(command => command is :forward(20) | :brake)
+  expect report.measured.loaded_ahead() == done.measured.loaded_ahead()
+  station.part.release()
+
+  // The angle counts from exactly that reading, and the curve is this step's own.
+  start = station.tap.samples.first_where(it => 10 * it.torque >= 9 * done.measured.final.torque)
+    else panic("no load")
+  expect report.measured.taken_up_at == i32(start.angle)
+  expect report.measured.angle_after_seating() == done.measured.angle_after_seating()
+    .map(angle => angle + report.measured.final.angle - start.angle)
+  expect report.curve[0].torque < 1000 and report.curve.last() == report.measured.final
+}
+
+test "a bolt that was undone is loosened, and needs a new one" {
+  (take_up, degrees) = each((3000, 30), (1000, 10))
+  recipe = Recipe { ..m10_with([:to_torque(30_000), :to_yield]), take_up: spindle.Angle(take_up) }
+  var station = Station.new(Joint {}, recipe)
+  done = station.run_step()
+  station.simulator.undo("a", 90.0)
+  report = station.run_step()
+  expect report.verdict == :rejected(:loosened) and station.bolt().attempts == 2
+  expect report.measured.travel() / 100 == degrees and report.measured.taken_up_at is none
+  expect report.measured.angle_after_seating() == done.measured.angle_after_seating()
+  expect station.run_step() fails :needs_new_bolt
+
+  station.simulator.insert("a")
+  station.part.replace_bolt("a")
+  expect station.run_step().verdict == :step_done and station.run_step().verdict == :passed
+}
+
+test "a later step to a torque passes there, or rejects a bolt that yields or strips first" {
+  recipe = m10_with([:to_torque(30_000), :to_torque(each(45_000, 56_000)), :to_torque(60_000)])
+  (report, bolt) = fasten(with_play, recipe)
+  expect report.verdict == :passed and ended_at(report, 60.0, 60.5) and bolt.stretch() == 0.0
+  expect fasten(Joint { ..with_play, strength: 57.0 }, recipe).0.verdict == :rejected(:yielded)
+  expect fasten(Joint { ..with_play, flaw: :strips(57.0) }, recipe).0.verdict
+    == :rejected(:stripped)
+}
+
+test "a step whose torque was overshot by the one before is done without turning the bolt" {
+  var station =
+    Station.new(with_play, m10_with([:to_torque(4000), :to_torque(8000), :to_yield]), rate: 900)
+  expect station.run_step().measured.final.torque > 15_000
+  depth = station.bolt().depth
+  expect station.run_step().verdict == :step_done and station.bolt().depth == depth
+  expect station.run_step().verdict == :passed
+}
+
+test "a sensor that's reversed between steps stops the spindle before the bolt turns" {
+  var station = Station.new(with_play, m10_with([:to_torque(30_000), :to_yield]))
+  _ = station.run_step()
+  depth = station.bolt().depth
+  station.tap.is_reversed = true
+  expect station.run_step() fails SpindleFault { fault: :bad_reading }
+  expect station.bolt().depth == depth
+}
+
+// These ranges are too wide to reject a thread that the slope lets through.
+fn lax(take steps: List<Step>) -> Recipe {
+  Recipe {
+    ..m10_with(steps),
+    torque: TorqueRange { min: 26_000, max: 90_000 },
+    angle: AngleRange { min: 1000, max: 30_000 },
+  }
+}
+
+fn any_play(edit rng: random.Rng) -> Joint {
+  Joint {
+    play: between(edit rng, 0.0, 10.0),
+    socket_stiffness: between(edit rng, 8.0, 50.0),
+    settling: between(edit rng, 0.0, 8.0),
+  }
+}
+
+test "a thread that strips is never taken to yield, wherever the steps cut its curve" (seed: Int) {
+  set_time_limit(120s)
+  var rng = random.new(seed)
+  joint = Joint {
+    ..any_play(edit rng),
+    stiffness: between(edit rng, 0.8, 1.3),
+    flaw: :strips(62.0),
+    rounding: between(edit rng, 0.0, 60.0),
+    bend: each(Bend.all),
+    fall: between(edit rng, 0.3, 2.0),
+  }
+
+  first = between(edit rng, 40.0, 60.0)
+  recipe = lax([to_torque(first), to_torque(first + between(edit rng, 0.1, 4.0)), :to_yield])
+  report = fasten(joint, recipe, seed, rate: SampleRate(rng.between(1000, 5000))).0
+  expect report.verdict == :rejected(:stripped)
+}
+
+test "a sound bolt is stopped soon after yield, wherever its first step ends" (seed: Int) {
+  set_time_limit(120s)
+  var rng = random.new(seed)
+  joint = Joint { ..any_play(edit rng), stiffness: between(edit rng, 0.8, 1.2) }
+  first = each(between(edit rng, 4.0, 60.0), between(edit rng, 60.0, 65.0))
+  rate = SampleRate(rng.between(1000, 5000))
+  (report, bolt) = fasten(joint, lax([to_torque(first), :to_yield]), seed, rate: rate)
+  expect report.verdict == :passed and 0.0 < bolt.stretch() < 20.0
+  if first < 58.0 { expect bolt.stretch() < 11.0 }
 }
