@@ -26,7 +26,7 @@ pub data Joint {
   rounding: F64 = 4.0,
   bend: Bend = :even,
 
-  // A stripped thread ends up losing this share of the stiffness in each degree.
+  // A stripped thread or a necked bolt ends up losing this share of the stiffness in each degree.
   fall: F64 = 0.4,
 
   // The torque wavers by this much either way at the bolt's strength, and by less under less load.
@@ -54,6 +54,7 @@ pub type Flaw =
   | sound
   | crosses(Size)  // The thread starts crossed this many times, and then starts true.
   | strips(F64)    // The thread gives way at this torque, before the bolt can yield.
+  | necks(F64)     // The bolt yields, and its torque falls from this many degrees after the seat.
   | burr(F64)      // Half a turn before seating, the torque rises by this much for a moment.
   | no_thread      // The bolt spins freely, and never seats.
 
@@ -104,6 +105,11 @@ fn Bolt.resistance_at(self, depth: F64) -> F64 {
     :crosses(times) if @back_outs < times => 0.02 * max(0.0, depth - 90.0)
     :crosses(_) => clamping
     :strips(torque) => joint.clamping(depth, torque, -joint.fall)
+    :necks(degrees) => {
+      onset = joint.seats_at + degrees
+      held = joint.clamping(min(depth, onset), joint.strength, 0.05)
+      max(0.0, held - joint.fall * joint.stiffness * max(0.0, depth - onset))
+    }
     :burr(torque) =>
       clamping + torque * max(0.0, 1.0 - (depth + 180.0 - joint.seats_at).abs() / 5.0)
     :no_thread => 0.0

@@ -34,6 +34,7 @@ test torque_at {
   2910, Joint { flattening: 8.0 }     => 22
   400, Joint { flaw: :crosses(1) }    => 6
   2960, Joint { flaw: :strips(40.0) } => 23
+  2966, Joint { flaw: :necks(76.0) }  => 61
   2700, Joint { flaw: :burr(4.0) }    => 4
   2985, Joint { flaw: :no_thread }    => 0
 }

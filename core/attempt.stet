@@ -95,7 +95,7 @@ pub type Attempt {
   claim if @stage is :taking_up { @taken_up_at is none and @knees.ending is none }
   claim if @knees.last_unloaded is some(foot) { foot.torque <= @recipe.free_torque }
   claim @averager.is_under(@peak_torque)
-  claim if @knees.ending == :yielded { @peak_torque > @recipe.safe_torque }
+  claim if @knees.yielded_at is not none { @peak_torque > @recipe.safe_torque }
   claim @last_angle <= @forward_mark <= @last_angle + 2 * encoder_jitter
   claim @leg.torque <= @final.torque and 0 <= @final.angle - @leg.angle <= 2 * encoder_jitter
   claim @doubts <= @max_doubts
@@ -107,8 +107,11 @@ pub type Attempt {
   claim @recorder.offered + @turning_samples <= max_samples
   claim is_turning(@stage)
     or @fault is not none
-    or @knees.ending == :yielded
-    or (@knees.seated_at is not none and @goal is :to_torque(torque) and @peak_torque >= torque)
+    or (@knees.seated_at is not none and match @goal {
+      :to_torque(torque) => @peak_torque >= torque or @knees.ending == :yielded
+      :by_angle(angle) => @taken_up_at is some(start) and @final.angle - start >= angle
+      :to_yield => @knees.ending == :yielded
+    })
 
 pub fn is_turning(stage: Stage) -> Bool { stage is not (:braking | :stopped) }
 
@@ -216,7 +219,8 @@ pub fn Attempt.step(edit self, reading: Sample?) -> Command {
     sample.angle - seat <= @recipe.angle.max or result is :brake
   }
 
-  claim if @knees.ending is not none { result is :brake }
+  claim if @knees.ending == :stripped { result is :brake }
+  claim if @knees.ending == :yielded and @goal is not :by_angle(_) { result is :brake }
   claim if @knees.ending == :stripped and old @knees.ending != :stripped { @fault is not none }
 
   // Nothing that's read while backing, or once the brake is on, moves the seat or the ending.
@@ -385,7 +389,8 @@ fn Attempt.ends_step(self, sample: Sample) -> Bool {
   has_yielded = @knees.ending == :yielded
   match @goal {
     :to_torque(torque) => has_yielded or (sample.torque >= torque and @knees.seated_at is not none)
-    :by_angle(_) | :to_yield => has_yielded
+    :by_angle(angle) => @taken_up_at is some(start) and sample.angle - start >= angle
+    :to_yield => has_yielded
   }
 }
 
@@ -494,16 +499,17 @@ pub fn Attempt.report(self, position: Str) -> Report {
   claim result.measured.final == @final and result.measured.peak_torque == @peak_torque
   claim result.measured.seated_at == @seat()
   claim if @earlier is none { result.measured.loaded_at == @knees.loaded_at }
-  claim (result.measured.yielded_at is not none) == (@knees.ending == :yielded)
-  claim result.measured.yielded_at is none or result.measured.yielded_at == @knees.flattened_at
+  claim if @earlier?.yielded_at is none { result.measured.yielded_at == @knees.yielded_at }
   claim if @fault is some(fault) { is_rejected_for(result, fault) }
 
+  // An attempt that never had the load back can't vouch for an earlier step's yield point.
+  yielded_earlier = if @peak_torque > @recipe.safe_torque { @earlier?.yielded_at } else { none }
   measured = Measurements {
     started_at: i32(@started_at),
     taken_up_at: @taken_up_at.map(angle => i32(angle)),
     loaded_at: @carry_over(@earlier?.loaded_at).map(angle => i32(angle)) else @knees.loaded_at,
     seated_at: @seat().map(angle => i32(angle)),
-    yielded_at: if @knees.ending == :yielded { @knees.flattened_at } else { none },
+    yielded_at: @carry_over(yielded_earlier).map(angle => i32(angle)) else @knees.yielded_at,
     final: @final,
     peak_torque: @peak_torque,
   }

@@ -223,3 +223,5 @@ test taking_up {
 
 expect later_attempt(:to_torque(60_000), [(0, 27_000), (1, 59_999)]).stage is :tightening
 expect later_attempt(:to_torque(60_000), [(0, 27_000), (1, 60_000)]).stage is :braking
+expect later_attempt(:by_angle(100), [(50, 27_000), (149, 28_000)]).stage is :tightening
+expect later_attempt(:by_angle(100), [(50, 27_000), (150, 28_000)]).stage is :braking

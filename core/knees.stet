@@ -28,7 +28,10 @@ pub type Knees {
   // There's none if that was at a torque too low to stretch the bolt, as when a washer gives way.
   pub readonly flattened_at: i32? = none,
   has_flattened_low: Bool = false,
+
+  // A bolt that has yielded may go on to strip, and keeps its yield point.
   pub readonly ending: Ending? = none,
+  pub readonly yielded_at: i32? = none,
 
   // How many points in a row have been on the far side of the knee that comes next.
   streak: Streak = 0,
@@ -53,7 +56,8 @@ pub type Knees {
   earlier_slope: Slope = 0,
   descent: Descent = Descent.new(),
 }
-  claim if @ending == :yielded { @seated_at is not none and @flattened_at is not none }
+  claim if @ending == :yielded { @yielded_at is not none }
+  claim if @yielded_at is not none { @seated_at is not none and @ending is not none }
   claim if @seated_at is not none { @straight_slope > 0 and not @is_free }
   claim if @seated_at is not none or @loaded_points > 0 { @loaded_at is not none }
 
@@ -81,6 +85,7 @@ pub fn Knees.for_next_step(self) -> Knees {
     straight,
     flattened_at: none,
     ending: none,
+    yielded_at: none,
     streak: 0,
     descent: @descent.for_next_step(),
   }
@@ -103,7 +108,7 @@ pub fn Knees.is_steep(self, recipe: Recipe) -> Bool {
   @has_climbed or (@fit.slope() is some(slope) and slope >= slope_of(recipe.seating_slope))
 }
 
-// Takes the next point. Once there's an ending, further points are ignored.
+// Takes the next point. Once the thread has stripped, further points are ignored.
 pub fn Knees.add(edit self, point: Sample, recipe: Recipe) {
   proved require recipe.seating_slope > 0
   proved require if @last_unloaded is some(foot) { foot.torque <= recipe.free_torque }
@@ -113,12 +118,12 @@ pub fn Knees.add(edit self, point: Sample, recipe: Recipe) {
   // points to either side. If the very first point is loaded, it begins there.
   spec is_loaded = point.torque > recipe.free_torque
 
-  claim if old @ending is none {
+  claim if old @ending != :stripped {
     (@loaded_points > 0) == is_loaded
       and @last_unloaded == if is_loaded { old @last_unloaded } else { some(point) }
   }
 
-  claim if old @ending is none and old @loaded_points == 0 and is_loaded {
+  claim if old @ending != :stripped and old @loaded_points == 0 and is_loaded {
     @loaded_at is some(start)
       and if @last_unloaded is some(foot) {
         meets_drag(
@@ -147,22 +152,27 @@ pub fn Knees.add(edit self, point: Sample, recipe: Recipe) {
   claim if old @seated_at is not none {
     @seated_at is not none
       and @seated_at
-        == if old @ending is none { @straight.seat else old @seated_at } else { old @seated_at }
+        == if old @ending != :stripped {
+          @straight.seat else old @seated_at
+        } else {
+          old @seated_at
+        }
       and @straight.drag == old @straight.drag
       and @straight.score >= old @straight.score
       and (@straight.seat == old @straight.seat or @straight.score > old @straight.score)
   }
 
-  claim if old @ending is not none { identical(self, old self) }
+  claim if old @ending == :stripped { identical(self, old self) }
+  claim if old @yielded_at is not none { @yielded_at == old @yielded_at }
 
   // After seating, a point that has lost a quarter of the highest torque means a stripped thread.
-  claim if old @seated_at is not none and old @ending is none {
+  claim if old @seated_at is not none and old @ending != :stripped {
     @highest_torque == max(old @highest_torque, point.torque)
       and (4 * point.torque >= 3 * @highest_torque or @ending == :stripped)
   }
 
   // Yield is never found while the curve is still steep, or while it's falling.
-  claim if @ending == :yielded and old @ending is none {
+  claim if @yielded_at != old @yielded_at {
     @fit.slope() is some(slope)
       and @straight_slope == (@straight.slope() else old @straight_slope)
       and 100 * slope <= recipe.yield_percent * @straight_slope
@@ -170,7 +180,10 @@ pub fn Knees.add(edit self, point: Sample, recipe: Recipe) {
   }
 
   // Nor is it found, or its point placed, at a torque that can't stretch the bolt.
-  claim if @ending == :yielded and old @ending is none { point.torque > recipe.safe_torque }
+  claim if @yielded_at != old @yielded_at {
+    point.torque > recipe.safe_torque and @yielded_at == @flattened_at
+  }
+
   claim if @flattened_at != old @flattened_at and @flattened_at is some(angle) {
     angle == @fit.center().angle and @fit.center().torque > recipe.safe_torque
   }
@@ -178,7 +191,7 @@ pub fn Knees.add(edit self, point: Sample, recipe: Recipe) {
   claim @straight.pending() <= (old @straight).pending() + 1
   claim never panics
 
-  if @ending is not none { return }
+  if @ending == :stripped { return }
   @fit.add(point)
   if @first_points < 2 {
     @first_points += 1
@@ -248,7 +261,7 @@ fn Knees.watch_for_seating(edit self, point: Sample, slope: Slope, recipe: Recip
 }
 
 fn Knees.watch_for_yield(edit self, point: Sample, recipe: Recipe) {
-  proved require @seated_at is not none and @ending is none
+  proved require @seated_at is not none and @ending != :stripped
 
   @highest_torque = max(@highest_torque, point.torque)
   if has_collapsed(point.torque, @highest_torque) {
@@ -279,7 +292,8 @@ fn Knees.watch_for_yield(edit self, point: Sample, recipe: Recipe) {
 
   @streak = min(@streak + 1, window_size)
   if @streak == window_size {
-    @ending = @ending_for(point, slope, recipe)
+    @ending = @ending_for(point, slope, recipe) else @ending
+    if @ending == :yielded { @yielded_at = @yielded_at else @flattened_at }
     @streak = window_size / 2
   }
 

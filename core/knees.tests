@@ -60,6 +60,12 @@ test "a curve that rounds off and falls is stripped" {
   expect follow(corners).ending == :stripped
 }
 
+test "a curve that falls after yield is stripped, and keeps its yield point" {
+  knees = follow([(0, 1), (100, 1), (160, 61), (170, 61), (175, 59)])
+  expect knees.ending == :stripped
+  expect knees.yielded_at is some(knee) and (knee - 16_000).abs() <= 25
+}
+
 test "a bolt that snaps isn't taken to have yielded" {
   expect follow([(0, 1), (100, 1), (160, 61), (161, 0), (200, 0)]).ending == :stripped
 }

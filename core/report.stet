@@ -53,7 +53,7 @@ pub data Measurements {
   // Where its head met the part, if it did.
   seated_at: i32? = none,
 
-  // Where it began to stretch, if it was seen to.
+  // Where it began to stretch, if it was seen to in this step or an earlier one.
   yielded_at: i32? = none,
 
   // The furthest angle that it reached, with the torque there, and the highest torque of any
@@ -154,7 +154,8 @@ pub spec fn is_rejected_for(report: Report, fault: Fault) -> Bool {
 pub spec fn has_done(measured: Measurements, step: Step) -> Bool {
   match step {
     :to_torque(torque) => measured.peak_torque >= torque and measured.yielded_at is none
-    :by_angle(_) => false
+    :by_angle(angle) =>
+      measured.taken_up_at is some(start) and measured.final.angle - start >= angle
     :to_yield => measured.yielded_at is not none
   }
 }

@@ -251,3 +251,84 @@ test "a sound bolt is stopped soon after yield, wherever its first step ends" (s
   expect report.verdict == :passed and 0.0 < bolt.stretch() < 20.0
   if first < 58.0 { expect bolt.stretch() < 11.0 }
 }
+
+test "a step by an angle turns on through yield, and reports it" {
+  var station = Station.new(Joint {}, m10_with([:to_torque(30_000), :by_angle(6000)]))
+  done = station.run_step()
+  expect done.verdict == :step_done and ended_at(done, 30.0, 29.5)
+  expect station.part.release() fails wrench.Unfinished { .. }
+
+  report = station.run_step()
+  expect report.verdict == :passed and ended_at(report, 66.3, 89.5)
+  expect yields_at(report, 64.5)
+}
+
+// Whether the report has a yield point, within 2° of this angle after seating.
+fn yields_at(report: Report, degrees: F64) -> Bool {
+  report.measured.yielded_at is some(knee)
+    and report.measured.seated_at is some(seat)
+    and (F64(knee - seat) / 100.0 - degrees).abs() <= 2.0
+}
+
+test "the recipe's highest angle stops a step by an angle" {
+  report = fasten(Joint {}, m10_with([:to_torque(30_000), :by_angle(8000)])).0
+  expect report.verdict == :rejected(:angle_high) and ended_at(report, 66.8, 100.0)
+}
+
+test "a curve that falls after yield is stripped" {
+  report = fasten(Joint { flaw: :necks(76.0) }, m10_with([:to_torque(30_000), :by_angle(6000)])).0
+  expect report.verdict == :rejected(:stripped) and yields_at(report, 64.5)
+}
+
+test "four steps add up their angles" {
+  recipe = m10_with([:to_torque(30_000), :to_torque(50_000), :by_angle(2000), :by_angle(2000)])
+  report = fasten(Joint {}, recipe).0
+  expect report.verdict == :passed and report.step == 4 and ended_at(report, 66.3, 89.5)
+  expect report.measured.yielded_at is not none
+}
+
+test "a yield point stays in the reports of later steps" {
+  recipe = m10_with([:to_torque(30_000), :by_angle(5000), :by_angle(each(100, 1500))])
+  report = fasten(with_play, recipe).0
+  expect report.verdict == :passed and yields_at(report, 65.0)
+}
+
+test "the lowest torque and angle are only judged after the last step" {
+  (degrees, verdict) = each((500, Verdict.rejected(:torque_low)), (2500, Verdict.passed))
+  recipe = m10_with([:to_torque(30_000), :by_angle(500), :by_angle(spindle.Angle(degrees))])
+  report = fasten(Joint {}, recipe).0
+  expect report.step == 3 and report.verdict == verdict
+}
+
+test "steps by an angle are judged by what happened to the bolt" (seed: Int) {
+  set_time_limit(120s)
+  var rng = random.new(seed)
+  necks_at = between(edit rng, 70.0, 100.0)
+  necks = each(false, true)
+  joint = Joint {
+    ..any_play(edit rng),
+    settling: 0.0,
+    stiffness: between(edit rng, 0.95, 1.2),
+    flaw: if necks { :necks(necks_at) } else { :sound },
+  }
+
+  angles =
+    [rng.between(100, 4000), rng.between(1200, 4000)].map(it => Step.by_angle(spindle.Angle(it)))
+  recipe = m10_with([to_torque(between(edit rng, 25.0, 50.0))] + angles)
+  (report, bolt) = fasten(joint, recipe, seed, rate: SampleRate(rng.between(1000, 5000)))
+
+  // Each later step counts the last tenth of the socket's wind-up, which is under 0.9° here.
+  turned = bolt.deepest - joint.seats_at
+  expect report.measured.angle_after_seating() is some(angle)
+    and -1.0 < F64(angle) / 100.0 - turned < 2.5
+  expect turned < 101.0
+
+  has_fallen = necks and turned > necks_at
+  if report.verdict == :passed {
+    expect turned > 48.0 and report.measured.final.torque >= 55_000
+    expect not has_fallen or turned < necks_at + 5.0
+  }
+
+  if report.verdict == :rejected(:stripped) { expect has_fallen }
+  if not necks and 58.0 < turned < 97.0 { expect report.verdict == :passed }
+}
