@@ -1,5 +1,5 @@
-// A driver for a robot's powered wrench. It tightens each bolt of a part to yield, gives it a
-// verdict and a short curve, and releases the part once every position has passed.
+// A driver for a robot's powered wrench. It tightens the bolts of a part in steps, gives each step
+// a verdict and a short curve, and releases the part once every position has passed.
 //
 // Start with `Part`. The hardware's port and the units are in the module `spindle`, and `simulator`
 // provides that port.
@@ -98,6 +98,7 @@ pub table Refusal  | meaning: Str {
   unknown_position | "the part has no such position"
   already_passed   | "that bolt has already passed"
   needs_new_bolt   | "that bolt was rejected, and someone has to replace it"
+  out_of_turn      | "another bolt on the part still lacks an earlier step"
   already_released | "the part has already been released"
 }
 
@@ -172,13 +173,8 @@ pub fn Part.fasten(edit self, position: Str) -> Verdict fails Refusal | NotStart
     other == position or @records.get(other) == (old @records).get(other)
   }
 
-  edit record = @records.get(position) else fail Refusal.unknown_position
-  match record.status {
-    :waiting => {}
-    :passed => fail Refusal.already_passed
-    :rejected => fail Refusal.needs_new_bolt
-  }
-
+  if @refusal(position) is some(refusal) { fail refusal }
+  edit record = @records.get(position) else panic("an unknown position is refused")
   done: Report? = if record.steps_done > 0 { record.reports[record.reports.size - 1] } else { none }
   Run { reports, not_started } = run_bolt(position, record.recipe, done)
   if not_started is some(cause) and reports.is_empty() { fail cause }
@@ -195,6 +191,32 @@ pub fn Part.fasten(edit self, position: Str) -> Verdict fails Refusal | NotStart
   if verdict is :rejected(fault) and fault.blames_spindle() { fail SpindleFault { fault } }
 
   verdict
+}
+
+// Why the next step at this position may not be run now, if there's a reason.
+fn Part.refusal(self, position: Str) -> Refusal? {
+  record = @records.get(position) else return :unknown_position
+  match record.status {
+    :waiting if @records.any((_, other) => other.is_behind(record)) => :out_of_turn
+    :waiting => none
+    :passed => :already_passed
+    :rejected => :needs_new_bolt
+  }
+}
+
+// Whether this bolt lacks a step of its own recipe that the other has done.
+fn Record.is_behind(self, other: Record) -> Bool {
+  @steps_done < min(other.steps_done, @recipe.step_count())
+}
+
+// The first listed position whose next step may be run now. There's none once every bolt has
+// passed, or while a rejected one holds the rest back.
+pub fn Part.next_position(self) -> Text? {
+  for name, _ in @records {
+    if @refusal(name) is none { return name }
+  }
+
+  none
 }
 
 // Records that a person has put a new bolt at this position, which starts at its first step. This
