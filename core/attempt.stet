@@ -24,7 +24,7 @@ const least_doubts = 16
 
 // Backing and starting are the two halves of finding the thread. A later step begins by taking up
 // the socket's play, and then goes straight to tightening.
-pub type Stage = backing | starting | running_down | taking_up | tightening | braking | stopped
+pub type Stage = taking_up | backing | starting | running_down | tightening | braking | stopped
 
 type SampleCount = Int where 0 <= it <= max_samples
 
@@ -166,7 +166,7 @@ pub fn Attempt.after(done: Report, rate: SampleRate) -> Attempt {
 
 // Where the bolt seated, if it has. Only its first step decides that.
 pub fn Attempt.seat(self) -> Int? {
-  if @earlier is some(earlier) { @carry_over(earlier.seated_at) } else { Int(try @knees.seated_at) }
+  if @earlier is none { Int(try @knees.seated_at) } else { @carry_over(@earlier?.seated_at) }
 }
 
 // Turns one of the previous step's angles into this step's, as if the bolt had gone on from where
@@ -366,14 +366,13 @@ fn Attempt.turn(edit self, reading: Sample?) {
 
   sample = reading else return @brake_for(:bad_reading)
   if @turning_samples == 0 { return @brake_for(:timed_out) }
+  if @stage is :taking_up { return @take_up(sample) }
   @follow(sample)
   if @fault_at(sample) is some(fault) { return @brake_for(fault) }
 
   travel = sample.angle - @started_at
-  if @ends_step(sample) {
-    @stage = :braking
-  } else if @knees.seated_at is not none {
-    if @stage is not :taking_up { @stage = :tightening }
+  if @knees.seated_at is not none {
+    @stage = if @ends_step(sample) { :braking } else { :tightening }
   } else if @stage is :starting and travel >= @recipe.start_angle {
     @stage = :running_down
   } else if @stage is :backing and sample.angle <= @back_to {
@@ -384,11 +383,30 @@ fn Attempt.turn(edit self, reading: Sample?) {
   }
 }
 
-// Yield ends a step to a torque too, and the report then rejects the bolt for it.
+// The socket's play and wind-up go into the curve, but say nothing of the bolt's slope or angle.
+fn Attempt.take_up(edit self, sample: Sample) {
+  proved require @stage is :taking_up and @turning_samples > 0 and sample.torque <= @peak_torque
+
+  @turning_samples -= 1
+  if sample.angle > @recipe.take_up { return @brake_for(:loosened) }
+  if @earlier is some(earlier) and 10 * sample.torque >= 9 * earlier.final.torque {
+    @stage = :tightening
+    @taken_up_at = sample.angle
+    @averager = Averager.new(sample.angle)
+    @knees.take_up(sample, @recipe)
+  } else if @averager.add(sample, @recipe.point_spacing) is some(point) {
+    @record(point)
+  }
+
+  if sample.torque > @recipe.torque.max { return @brake_for(:torque_high) }
+  if @ends_step(sample) { @stage = :braking }
+}
+
+// For a bolt that has seated. Yield ends a step to a torque too, and the report then rejects it.
 fn Attempt.ends_step(self, sample: Sample) -> Bool {
   has_yielded = @knees.ending == :yielded
   match @goal {
-    :to_torque(torque) => has_yielded or (sample.torque >= torque and @knees.seated_at is not none)
+    :to_torque(torque) => has_yielded or sample.torque >= torque
     :by_angle(angle) => @taken_up_at is some(start) and sample.angle - start >= angle
     :to_yield => has_yielded
   }
@@ -406,10 +424,12 @@ fn Attempt.follow(edit self, sample: Sample) {
 
   @turning_samples -= 1
   if @stage is :backing { return }
-  if @stage is :taking_up and @takes_up_load(sample) { return @take_up(sample) }
   point = @averager.add(sample, @recipe.point_spacing) else return
-  if @stage is not :taking_up { @knees.add(point, @recipe) }
+  @knees.add(point, @recipe)
+  @record(point)
+}
 
+inline fn Attempt.record(edit self, point: Sample) {
   gap = if @knees.is_free { free_gap } else { loaded_gap }
   if point.angle - @recorded_at >= gap * @recipe.point_spacing or @recorder.offered == 0 {
     @recorder.offer(point)
@@ -417,27 +437,11 @@ fn Attempt.follow(edit self, sample: Sample) {
   }
 }
 
-fn Attempt.takes_up_load(self, sample: Sample) -> Bool {
-  @earlier is some(earlier)
-    and 10 * sample.torque >= 9 * earlier.final.torque
-    and sample.angle <= @recipe.take_up
-}
-
-fn Attempt.take_up(edit self, sample: Sample) {
-  proved require @stage is :taking_up
-
-  @stage = :tightening
-  @taken_up_at = sample.angle
-  @averager = Averager.new(sample.angle)
-  @knees.take_up(sample, @recipe)
-}
-
 // Limits are tested on each raw sample, since a jammed spindle makes no points.
 fn Attempt.fault_at(self, sample: Sample) -> Fault? {
   if @stage is :backing and sample.torque.abs() > @back_torque { return :stuck }
-  if @stage is :taking_up and sample.angle > @recipe.take_up { return :loosened }
   if @knees.ending == :stripped { return :stripped }
-  if @stage is not :backing and @earlier is none and @is_loaded_early(sample) { return :crossed }
+  if @stage is not :backing and @is_loaded_early(sample) and @earlier is none { return :crossed }
   if @seat() is some(seat) {
     if sample.angle - seat > @recipe.angle.max { return :angle_high }
   } else if @stage is not :backing and @rundown_fault(sample) is some(fault) {
