@@ -6,9 +6,9 @@
 
 pub module
 
-import ./core/driver { Run, has_worked, run_bolt, was_told_to_brake }
+import ./core/driver { Run, has_worked, only_tightened, run_bolt, was_told_to_brake }
 import ./core/recipe as recipes
-import ./core/report as reporting
+import ./core/report as reporting { goes_on_from, step_after }
 import ./spindle { Spindle }
 
 pub type Recipe = recipes.Recipe
@@ -54,6 +54,9 @@ pub unique type Part {
     if record.status is :passed { has_own_pass(name, record) }
   }
 
+  // A bolt passes only after all its steps.
+  claim every name, record in @records { has_own_steps(name, record) }
+
   // A part is released only when every listed position has its own passing result.
   claim if @is_released {
     every name, record in @records { record.status is :passed and has_own_pass(name, record) }
@@ -66,12 +69,39 @@ pub unique type Part {
     }
   }
 
-  // Only a new bolt reopens a position.
+  // Only a new bolt reopens a position, or undoes a step.
   claim every pub method except [replace_bolt] {
     every name: Text {
-      if @records.get(name)?.status == :waiting { (old @records).get(name)?.status == :waiting }
+      if @records.get(name) is some(now) and (old @records).get(name) is some(before) {
+        now.steps_done >= before.steps_done
+          and (now.status is not :waiting or before.status is :waiting)
+      }
     }
   }
+
+// Unless the bolt was rejected, its latest reports are of its steps so far, in order. Each went
+// well, and went on from the one before.
+spec fn has_own_steps(name: Text, record: Record) -> Bool {
+  first = record.reports.size - record.steps_done
+  first >= 0
+    and record.steps_done <= record.recipe.step_count()
+    and (record.status is :passed) == (record.steps_done == record.recipe.step_count())
+    and (record.status is :rejected or every at in first..record.reports.size {
+      report = record.reports[at]
+      report.step == at - first + 1
+        and report.verdict is not :rejected(_)
+        and report.position == name
+        and report.recipe == record.recipe
+        and (at == first or goes_on_from(report.measured, record.reports[at - 1].measured))
+    })
+}
+
+// The position has a step to run, and no bolt on the part lacks an earlier one of its own recipe.
+spec fn is_due(records: Map<Text, Record>, name: Text) -> Bool {
+  records.get(name) is some(record) and record.status is :waiting and every _, other in records {
+    other.steps_done >= record.steps_done or other.status is :passed
+  }
+}
 
 // The latest attempt at this position passed, and was made there by its own recipe.
 spec fn has_own_pass(name: Text, record: Record) -> Bool {
@@ -145,16 +175,24 @@ pub fn Part.new(positions: [Position]) -> Part fails ListError {
 // the earlier reports are kept, and the bolt is rejected.
 pub fn Part.fasten(edit self, position: Str) -> Verdict fails Refusal | NotStarted | SpindleFault
     uses Spindle {
-  spec was_waiting = (old @records).get(position)?.status == :waiting
+  spec was_due = is_due(old @records, position)
+  spec steps_before = (old @records).get(position)?.steps_done else 0
 
-  // A bolt is run once. Calling this again can't retry it.
-  claim (fails Refusal) == not was_waiting
-  claim if not was_waiting {
+  // A step is run once, and in its turn. Calling this again can't retry it.
+  claim (fails Refusal) == not was_due
+  claim before run_bolt(_, _, done) { step_after(done) == steps_before + 1 }
+  claim if not was_due {
     Spindle.drive never called and identical(@records, old @records)
   }
 
-  claim if @records.get(position)?.status == :waiting {
-    fails NotStarted and Spindle.drive never called and identical(@records, old @records)
+  claim if was_due and @records.get(position) is some(record) and record.status is not :rejected {
+    record.steps_done == steps_before + 1
+      or (fails NotStarted and Spindle.drive never called and identical(@records, old @records))
+  }
+
+  // A bolt that has been through a step is never turned back.
+  claim if steps_before > 0 and @records.get(position) is some(record) {
+    only_tightened(record.recipe)
   }
 
   // However an operation fails, the last command is the brake, and the caller is told.
@@ -167,6 +205,7 @@ pub fn Part.fasten(edit self, position: Str) -> Verdict fails Refusal | NotStart
   claim before run_bolt(place, _, _) { place == position }
   claim if succeeds {
     (result is :passed) == (@records.get(position)?.status == :passed)
+      and (result is :step_done) == (@records.get(position)?.status == :waiting)
   }
 
   claim every other: Text {
@@ -212,6 +251,8 @@ fn Record.is_behind(self, other: Record) -> Bool {
 // The first listed position whose next step may be run now. There's none once every bolt has
 // passed, or while a rejected one holds the rest back.
 pub fn Part.next_position(self) -> Text? {
+  claim result == @records.keys().first_where(name => is_due(@records, name))
+
   for name, _ in @records {
     if @refusal(name) is none { return name }
   }
@@ -223,7 +264,10 @@ pub fn Part.next_position(self) -> Text? {
 // is the only way for a step to be run again, so never call it without that person.
 pub fn Part.replace_bolt(edit self, position: Str) fails Refusal {
   claim fails == (old @is_released or not (old @records).has(position))
-  claim if succeeds { @records.get(position)?.status == :waiting }
+  claim if succeeds {
+    @records.get(position) is some(record) and record.status is :waiting and record.steps_done == 0
+  }
+
   claim every other: Text {
     other == position or @records.get(other) == (old @records).get(other)
   }

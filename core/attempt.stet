@@ -7,7 +7,7 @@ import ./averager { Averager, max_samples }
 import ./curve { Recorder, max_curve_size }
 import ./knees { Knees }
 import ./recipe { Recipe, Step, StepNumber, TimeLimit }
-import ./report { Fault, Measurements, Report, is_rejected_for }
+import ./report { Fault, Measurements, Report, goes_on_from, is_rejected_for }
 import ./standstill { Standstill, encoder_jitter, samples_to_rest }
 
 part flicker
@@ -85,7 +85,8 @@ pub type Attempt {
   claim @number <= @recipe.step_count() and @goal == @recipe.step(@number)
   claim if @earlier is some(earlier) {
     @stage is not (:backing | :starting | :running_down)
-      and earlier.seated_at is not none
+      and earlier.seated_at is some(seat)
+      and earlier.final.angle - seat <= @recipe.angle.max
       and earlier.loaded_at is not none
       and @knees.seated_at is not none
   } else {
@@ -102,6 +103,7 @@ pub type Attempt {
   claim @doubts == 0 or encoder_jitter < @first_doubt.angle - @final.angle <= 2 * encoder_jitter
   claim if is_turning(@stage) { @fault is none }
   claim if @stage is :tightening { @knees.seated_at is not none }
+  claim if @stage is :tightening and @earlier is not none { @taken_up_at is not none }
   claim @averager.count + @turning_samples <= max_samples
   claim @knees.straight.pending() + @turning_samples <= max_samples
   claim @recorder.offered + @turning_samples <= max_samples
@@ -219,9 +221,41 @@ pub fn Attempt.step(edit self, reading: Sample?) -> Command {
     sample.angle - seat <= @recipe.angle.max or result is :brake
   }
 
+  // It goes on at the first sample that ends the step, too.
+  claim if reading is some(sample) and @seat() is not none and @goal is :to_torque(torque) {
+    sample.torque < torque or result is :brake
+  }
+
+  claim if reading is some(sample) and @taken_up_at is some(start) and @goal is :by_angle(angle) {
+    sample.angle - start < angle or result is :brake
+  }
+
   claim if @knees.ending == :stripped { result is :brake }
   claim if @knees.ending == :yielded and @goal is not :by_angle(_) { result is :brake }
   claim if @knees.ending == :stripped and old @knees.ending != :stripped { @fault is not none }
+
+  // A bolt that has seated, in this step or an earlier one, is only turned slowly forward.
+  claim if @seat() is not none {
+    result is :brake or result == :forward(@recipe.tightening_speed)
+  }
+
+  claim if (old self).seat() is not none { @seat() is not none }
+
+  // The load is taken up at the first sample with nine tenths of the previous step's final torque.
+  // The bolt is loosened if the spindle is past the take-up by then, and for no other reason.
+  claim if old @stage is :taking_up
+      and reading is some(sample)
+      and @earlier is some(earlier)
+      and @fault is not some(:bad_reading | :timed_out) {
+    is_too_far = sample.angle > @recipe.take_up
+    has_load = 10 * sample.torque >= 9 * earlier.final.torque
+    (@fault == :loosened) == is_too_far
+      and @taken_up_at == if has_load and not is_too_far { some(sample.angle) } else { none }
+  } else {
+    @taken_up_at == old @taken_up_at and (@fault != :loosened or old @fault == :loosened)
+  }
+
+  claim @number == old @number and @earlier == old @earlier
 
   // Nothing that's read while backing, or once the brake is on, moves the seat or the ending.
   claim if old @stage is :backing | :braking { identical(@knees, old @knees) }
@@ -338,6 +372,8 @@ fn Attempt.measure(edit self, sample: Sample) {
 }
 
 fn Attempt.move_to(edit self, sample: Sample) {
+  proved require is_turning(@stage) or sample.angle >= @final.angle
+
   @final = sample
   @leg = sample
   @doubts = 0
@@ -362,7 +398,9 @@ fn Attempt.edge_to(edit self, sample: Sample) {
 
 fn Attempt.turn(edit self, reading: Sample?) {
   proved require is_turning(@stage)
-  proved require if reading is some(sample) { sample.torque <= @peak_torque }
+  proved require if reading is some(sample) {
+    sample.torque <= @peak_torque and sample.angle <= @final.angle
+  }
 
   sample = reading else return @brake_for(:bad_reading)
   if @turning_samples == 0 { return @brake_for(:timed_out) }
@@ -385,7 +423,8 @@ fn Attempt.turn(edit self, reading: Sample?) {
 
 // The socket's play and wind-up go into the curve, but say nothing of the bolt's slope or angle.
 fn Attempt.take_up(edit self, sample: Sample) {
-  proved require @stage is :taking_up and @turning_samples > 0 and sample.torque <= @peak_torque
+  proved require @stage is :taking_up and @turning_samples > 0
+  proved require sample.torque <= @peak_torque and sample.angle <= @final.angle
 
   @turning_samples -= 1
   if sample.angle > @recipe.take_up { return @brake_for(:loosened) }
@@ -421,15 +460,19 @@ fn Attempt.brake_for(edit self, fault: Fault) {
 // through the averager to the slope and the curve.
 fn Attempt.follow(edit self, sample: Sample) {
   proved require is_turning(@stage) and @turning_samples > 0 and sample.torque <= @peak_torque
+  proved require @stage is not :taking_up
 
   @turning_samples -= 1
   if @stage is :backing { return }
   point = @averager.add(sample, @recipe.point_spacing) else return
+  prove point.torque <= @peak_torque
   @knees.add(point, @recipe)
   @record(point)
 }
 
 inline fn Attempt.record(edit self, point: Sample) {
+  proved require @recorder.offered + @turning_samples < max_samples
+
   gap = if @knees.is_free { free_gap } else { loaded_gap }
   if point.angle - @recorded_at >= gap * @recipe.point_spacing or @recorder.offered == 0 {
     @recorder.offer(point)
@@ -502,7 +545,13 @@ pub fn Attempt.report(self, position: Str) -> Report {
   claim result.curve.size <= max_curve_size
   claim result.measured.final == @final and result.measured.peak_torque == @peak_torque
   claim result.measured.seated_at == @seat()
-  claim if @earlier is none { result.measured.loaded_at == @knees.loaded_at }
+  claim result.step == @number and result.measured.taken_up_at == @taken_up_at
+  claim if @earlier is some(earlier) {
+    goes_on_from(result.measured, earlier)
+  } else {
+    result.measured.loaded_at == @knees.loaded_at
+  }
+
   claim if @earlier?.yielded_at is none { result.measured.yielded_at == @knees.yielded_at }
   claim if @fault is some(fault) { is_rejected_for(result, fault) }
 

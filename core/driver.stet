@@ -2,7 +2,7 @@
 import ../spindle { Command, SampleRate, Spindle }
 import ./attempt { Attempt, Stage, is_turning }
 import ./recipe { Recipe }
-import ./report { Measurements, Report, is_unstretched }
+import ./report { Measurements, Report, goes_on_from, is_unstretched, step_after }
 import ./shelter { Shelter, sheltered }
 import ./standstill { encoder_jitter }
 
@@ -35,6 +35,13 @@ spec fn has_read_torque(torque: Int, from: Int, to: Int) -> Bool {
   }
 }
 
+// Whether a sample at this angle had nine tenths of this torque.
+spec fn has_read_load(angle: Int, torque: Int) -> Bool {
+  any Spindle.read() returned reading {
+    reading is :ok(sample) and sample.angle == angle and 10 * sample.torque >= 9 * torque
+  }
+}
+
 // Whether the spindle has taken every command so far.
 spec fn has_obeyed() -> Bool {
   every Spindle.drive(_) returned answer { answer is :done }
@@ -56,6 +63,12 @@ pub spec fn was_told_to_brake() -> Bool {
   last Spindle.drive(command) returned _ and command is :brake
 }
 
+pub spec fn only_tightened(recipe: Recipe) -> Bool {
+  every Spindle.drive(command) returned _ {
+    command is :brake or command == :forward(recipe.tightening_speed)
+  }
+}
+
 // Runs the step after `done` on the bolt at a position, or else its first step, with any retries.
 pub fn run_bolt(position: Str, recipe: Recipe, done: Report? = none) -> Run {
   proved require recipe.problem() is none
@@ -74,6 +87,9 @@ pub fn run_bolt(position: Str, recipe: Recipe, done: Report? = none) -> Run {
   // Nor does one follow a command that failed.
   claim before Spindle.begin(_) { has_obeyed() }
 
+  // A later step is never retried, and never turns the bolt back.
+  claim if done is not none { run_attempt.calls.size <= 1 and only_tightened(recipe) }
+
   // Each attempt has the socket put on this bolt first, and runs at the rate that came back.
   claim before Spindle.begin(place) { place == position }
   claim before run_attempt(_, _, rate, _, _) {
@@ -88,6 +104,8 @@ pub fn run_bolt(position: Str, recipe: Recipe, done: Report? = none) -> Run {
   claim every report in result.reports { report.position == position and report.recipe == recipe }
   claim if result.reports.last() is some(latest) {
     last run_attempt returned latest
+      and latest.step == step_after(done)
+      and (if done is some(earlier) { goes_on_from(latest.measured, earlier.measured) })
       and was_told_to_brake()
       and (has_worked() or (latest.verdict is :rejected(fault) and fault.blames_spindle()))
   } else {
@@ -98,7 +116,7 @@ pub fn run_bolt(position: Str, recipe: Recipe, done: Report? = none) -> Run {
   loop {
     invariant reports.size <= recipe.retries
     invariant if reports.last() is some(latest) {
-      last run_attempt returned latest and was_told_to_brake()
+      last run_attempt returned latest and was_told_to_brake() and done is none and latest.step == 1
     } else {
       Spindle.drive never called
     }
@@ -172,34 +190,45 @@ fn run_attempt(
       and Spindle.drive.calls.size == Spindle.read.calls.size + Attempt.lose_command.calls.size
   }
 
-  // A pass rests on what the spindle read at this position, and on this recipe.
+  // A later step only turns forward, and adds to the angle from a reading that had the load.
+  claim result.step == step_after(done)
+  claim if done is some(earlier) {
+    only_tightened(recipe)
+      and goes_on_from(result.measured, earlier.measured)
+      and if result.measured.taken_up_at is some(start) {
+        start <= recipe.take_up and has_read_load(start, earlier.measured.final.torque)
+      }
+  }
+
+  // A step that goes well rests on what the spindle read at this position, and on this recipe.
   claim Spindle.begin never called
   claim result.position == position and result.recipe == recipe
-  claim if result.verdict is :passed { stayed_under(recipe.torque.max) }
+  claim if result.verdict is not :rejected(_) { stayed_under(recipe.torque.max) }
 
   // The torque that's judged was read at most 0.4° before the final angle, which was read too.
-  claim if result.verdict is :passed {
+  claim if result.verdict is not :rejected(_) {
     final = result.measured.final
     has_read_angle(final.angle) and has_read_torque(final.torque, final.angle - 40, final.angle)
   }
 
-  claim if result.verdict is :passed {
+  claim if result.verdict is not :rejected(_) {
     last Spindle.read returned :ok(at_rest)
       and at_rest.angle - result.measured.final.angle <= encoder_jitter
   }
 
   claim if result.verdict == :rejected(:crossed) { stayed_under(result.measured.peak_torque) }
 
-  // The seat and the load's start that are judged are those that stood when the brake went on.
+  // The seat and the load's start that a first step finds are those that stood when the brake went
+  // on.
   claim every Attempt.step(attempt, _) returned command {
-    if command is :brake {
+    if command is :brake and done is none {
       attempt.knees.seated_at == result.measured.seated_at
         and attempt.knees.loaded_at == result.measured.loaded_at
     }
   }
 
   // A thread that was seen to cross or strip at any sample doesn't pass, nor does any other fault.
-  claim if result.verdict is :passed { has_seen_no_fault() }
+  claim if result.verdict is not :rejected(_) { has_seen_no_fault() }
 
   // No torque that was read is left out of the report.
   claim every Spindle.read() returned reading {
@@ -215,7 +244,12 @@ fn run_attempt(
   spec allowed = attempt.samples_left()
   while attempt.stage is not :stopped {
     invariant Spindle.read.calls.size + attempt.samples_left() <= allowed
-    invariant attempt.recipe == recipe
+    invariant attempt.recipe == recipe and attempt.number == step_after(done)
+    invariant attempt.earlier == done?.measured and (done is none or only_tightened(recipe))
+    invariant if attempt.taken_up_at is some(start) and done is some(earlier) {
+      start <= recipe.take_up and has_read_load(start, earlier.measured.final.torque)
+    }
+
     invariant every Attempt.step(earlier, _) returned command {
       if command is :brake {
         not is_turning(attempt.stage)
@@ -237,7 +271,7 @@ fn run_attempt(
       }
     }
 
-    invariant attempt.stage is :backing
+    invariant attempt.stage is :backing | :taking_up
       or attempt.fault is not none
       or (has_read_angle(attempt.final.angle)
         and has_read_torque(

@@ -160,6 +160,21 @@ pub spec fn has_done(measured: Measurements, step: Step) -> Bool {
   }
 }
 
+// The seat and the load's start are the earlier step's, and the angle after seating has grown by
+// just what was turned once the load was taken up.
+pub spec fn goes_on_from(measured: Measurements, earlier: Measurements) -> Bool {
+  turned = if measured.taken_up_at is some(start) { measured.final.angle - start } else { 0 }
+  measured.loaded_ahead() == earlier.loaded_ahead()
+    and earlier.angle_after_seating() is some(angle)
+    and measured.angle_after_seating() is some(total)
+    and total == angle + turned
+}
+
+// The number of the step that follows `done`.
+pub spec fn step_after(done: Report?) -> Int {
+  if done is some(report) { report.step + 1 } else { 1 }
+}
+
 spec fn has_yielded_early(measured: Measurements, step: Step) -> Bool {
   step is :to_torque(_) and measured.yielded_at is not none
 }
