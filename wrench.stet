@@ -236,16 +236,25 @@ pub fn Part.fasten(edit self, position: Str) -> Verdict fails Refusal | NotStart
 fn Part.refusal(self, position: Str) -> Refusal? {
   record = @records.get(position) else return :unknown_position
   match record.status {
-    :waiting if @records.any((_, other) => other.is_behind(record)) => :out_of_turn
+    :waiting if record.steps_done > @rounds_done() => :out_of_turn
     :waiting => none
     :passed => :already_passed
     :rejected => :needs_new_bolt
   }
 }
 
-// Whether this bolt lacks a step of its own recipe that the other has done.
-fn Record.is_behind(self, other: Record) -> Bool {
-  @steps_done < min(other.steps_done, @recipe.step_count())
+// How many steps every bolt has been through, apart from those that have no more.
+fn Part.rounds_done(self) -> Int {
+  claim every _, record in @records { record.status is :passed or record.steps_done >= result }
+  claim result == Int.max_value()
+    or any _, record in @records { record.status is not :passed and record.steps_done == result }
+
+  var fewest = Int.max_value()
+  for _, record in @records {
+    if record.status is not :passed { fewest = min(fewest, record.steps_done) }
+  }
+
+  fewest
 }
 
 // The first listed position whose next step may be run now. There's none once every bolt has
@@ -253,8 +262,9 @@ fn Record.is_behind(self, other: Record) -> Bool {
 pub fn Part.next_position(self) -> Text? {
   claim result == @records.keys().first_where(name => is_due(@records, name))
 
-  for name, _ in @records {
-    if @refusal(name) is none { return name }
+  rounds_done = @rounds_done()
+  for name, record in @records {
+    if record.status is :waiting and record.steps_done == rounds_done { return name }
   }
 
   none
