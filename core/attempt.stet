@@ -162,7 +162,7 @@ pub fn Attempt.after(done: Report, rate: SampleRate) -> Attempt {
     goal: done.recipe.step(number),
     earlier: done.measured,
     stage: :taking_up,
-    knees: done.knees.for_next_step(),
+    knees: done.knees.for_next_step(done.recipe),
   }
 }
 

@@ -37,7 +37,12 @@ Descent is Equal
 
 pub fn Descent.new() -> Descent { Descent {} }
 
-pub fn Descent.for_next_step(self) -> Descent { Descent { timed_earlier: i32(@timed_for()) } }
+// No window spans two steps, so a slope that had begun to fall does so unseen for that long.
+pub fn Descent.for_next_step(self, straight: Slope, recipe: Recipe) -> Descent {
+  was_falling = i128(straight) - @fell_to > slope_margin(straight)
+  unseen = if was_falling { window_size * recipe.point_spacing } else { 0 }
+  Descent { timed_earlier: i32(@timed_for() + unseen) }
+}
 
 fn Descent.timed_for(self) -> Int { @unflattened_at - @halfway_at + @timed_earlier }
 

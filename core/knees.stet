@@ -73,7 +73,7 @@ pub fn Knees.new() -> Knees {
 
 // A later step may have too little of the straight part to measure, and begins with the socket's
 // much steeper wind-up. So it's judged against the slope that's known, through a fresh window.
-pub fn Knees.for_next_step(self) -> Knees {
+pub fn Knees.for_next_step(self, recipe: Recipe) -> Knees {
   claim result.seated_at == @seated_at and result.ending is none and result.straight.pending() == 0
   claim result.last_unloaded == @last_unloaded
 
@@ -87,7 +87,7 @@ pub fn Knees.for_next_step(self) -> Knees {
     ending: none,
     yielded_at: none,
     streak: 0,
-    descent: @descent.for_next_step(),
+    descent: @descent.for_next_step(@straight_slope, recipe),
   }
 }
 

@@ -241,6 +241,23 @@ test "a thread that strips is never taken to yield, wherever the steps cut its c
   expect report.verdict == :rejected(:stripped)
 }
 
+// Its slope is then between halfway and flattened, which is the stretch that's timed.
+test "a thread doesn't pass because the first step ended in the midst of its fall" {
+  (first, rounding) = each((51.6, 55.0), (54.0, 42.0))
+  joint = Joint {
+    ..with_play,
+    settling: each(0.0, 7.0),
+    flaw: :strips(62.0),
+    rounding,
+    bend: :early,
+    fall: 0.32,
+    stiffness: 0.9,
+  }
+
+  report = fasten(joint, lax([to_torque(first), :to_yield]), each(0..100), 0.15, 1200).0
+  expect report.verdict == :rejected(:stripped)
+}
+
 test "a sound bolt is stopped soon after yield, wherever its first step ends" (seed: Int) {
   set_time_limit(120s)
   var rng = random.new(seed)
