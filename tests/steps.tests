@@ -22,7 +22,19 @@ fn to_torque(newton_meters: F64) -> Step {
 }
 
 // Stands between the driver and the simulator, and keeps what passed since the socket went on.
-type Tap { is_reversed: Bool = false, samples: List<Sample> = [], commands: List<Command> = [] }
+type Tap {
+  is_reversed: Bool = false,
+
+  // Every angle is off by up to this much, either way.
+  flicker: Int = 0,
+  rng: random.Rng = random.new(0),
+
+  // A sample is lost once this many have come.
+  loses_after: Int? = none,
+
+  samples: List<Sample> = [],
+  commands: List<Command> = [],
+}
 
 Tap is Spindle {
   fn begin(edit self, position: Str) -> Spindle.begin {
@@ -33,9 +45,14 @@ Tap is Spindle {
 
   fn read(edit self) -> Spindle.read {
     :ok(real) = Spindle.read() else return :failed
-    sample = if @is_reversed { Sample { ..real, torque: -real.torque } } else { real }
+    sample = Sample {
+      angle: real.angle + @rng.between(-@flicker, @flicker),
+      torque: if @is_reversed { -real.torque } else { real.torque },
+    }
+
+    is_lost = @loses_after == @samples.size
     @samples.push(sample)
-    :ok(sample)
+    if is_lost { :failed } else { :ok(sample) }
   }
 
   fn drive(edit self, command: Command) -> Spindle.drive {
@@ -348,4 +365,58 @@ test "steps by an angle are judged by what happened to the bolt" (seed: Int) {
 
   if report.verdict == :rejected(:stripped) { expect has_fallen }
   if not necks and 58.0 < turned < 97.0 { expect report.verdict == :passed }
+}
+
+// These fall before the spindle moves, in the play, in the wind-up and in the tightening.
+test "a sample that's lost in a later step brakes at once, and the step isn't run again" {
+  var station = Station.new(with_play, m10_with([:to_torque(30_000), :to_yield]))
+  _ = station.run_step()
+  samples = each(0, 100, 320, 1000)
+  station.tap.loses_after = samples
+  expect station.run_step() fails SpindleFault { fault: :bad_reading }
+  expect station.tap.commands.find(:brake) == samples and station.simulator.speed == 0.0
+  expect station.run_step() fails :needs_new_bolt
+}
+
+test "each step has the whole time limit, which the take-up counts toward" {
+  slow = Recipe { ..m10_with([:to_torque(30_000), :to_yield]), tightening_speed: 2, time_limit: 5s }
+  report = fasten(with_play, slow).0
+  expect report.verdict == :passed
+  report_with_play = fasten(Joint { play: 25.0 }, slow).0
+  expect report_with_play.step == 2 and report_with_play.verdict == :rejected(:timed_out)
+}
+
+test "flicker of up to 0.05° changes no step's verdict, and hides no torque" (seed: Int) {
+  set_time_limit(120s)
+  var rng = random.new(seed)
+  joint = any_play(edit rng)
+  last = each(Step.to_torque(60_000), :by_angle(3500), :to_yield)
+  recipe = m10_with([:to_torque(30_000), :to_torque(45_000), last])
+  var steady = Station.new(joint, recipe, seed, SampleRate(rng.between(1000, 5000)))
+  var shaky = Station { ..Station.new(joint, recipe), simulator: steady.simulator }
+  shaky.tap = Tap { flicker: rng.between(1, 5), rng }
+  for verdict in [Verdict.step_done, :step_done, :passed] {
+    expected = steady.run_step()
+    report = shaky.run_step()
+    expect expected.verdict == verdict and report.verdict == verdict
+    expect (report.measured.final.torque - expected.measured.final.torque).abs() < 1000
+  }
+}
+
+// README.md gives these as limits.
+test "yield and stripping are seen unless they begin in a step's last 9° and 6°" {
+  yielding = fasten(with_play, lax([:to_torque(30_000), :by_angle(each(4200, 4500))])).0
+  turned = yielding.measured.angle_after_seating() else panic("no seat")
+  expect (yielding.measured.yielded_at is not none) == (turned > 6450 + 900)
+
+  (angle, verdict) = each((3500, Verdict.passed), (3850, Verdict.rejected(:stripped)))
+  recipe = lax([:to_torque(30_000), :by_angle(spindle.Angle(angle))])
+  expect fasten(Joint { ..with_play, flaw: :strips(62.0) }, recipe).0.verdict == verdict
+}
+
+test "a first step that ends before the straight part leaves the seat early" {
+  (first, early_by) = each((30_000, 700), (40_000, 0))
+  (report, bolt) = fasten(Joint { seating: 60.0 }, lax([:to_torque(Torque(first)), :to_yield]))
+  expect report.measured.angle_after_seating() is some(angle)
+    and (F64(angle - early_by) / 100.0 - (bolt.deepest - 2880.0)).abs() <= 2.0
 }
