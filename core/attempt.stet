@@ -432,7 +432,7 @@ fn Attempt.take_up(edit self, sample: Sample) {
     @stage = :tightening
     @taken_up_at = sample.angle
     @averager = Averager.new(sample.angle)
-    @knees.take_up(sample, @recipe)
+    @knees.take_up(sample)
   } else if @averager.add(sample, @recipe.point_spacing) is some(point) {
     @record(point)
   }

@@ -37,9 +37,11 @@ Descent is Equal
 
 pub fn Descent.new() -> Descent { Descent {} }
 
-// No window spans two steps, so a slope that had begun to fall does so unseen for that long.
+// No window spans two steps, so a slope that was on its way to flattening falls unseen for that
+// long.
 pub fn Descent.for_next_step(self, straight: Slope, recipe: Recipe) -> Descent {
   was_falling = i128(straight) - @fell_to > slope_margin(straight)
+    and not is_flattened(@fell_to, straight, recipe)
   unseen = if was_falling { window_size * recipe.point_spacing } else { 0 }
   Descent { timed_earlier: i32(@timed_for() + unseen) }
 }

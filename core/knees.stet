@@ -92,10 +92,9 @@ pub fn Knees.for_next_step(self, recipe: Recipe) -> Knees {
 }
 
 // Begins a later step's curve, at the sample that took up the load.
-pub fn Knees.take_up(edit self, sample: Sample, recipe: Recipe) {
+pub fn Knees.take_up(edit self, sample: Sample) {
   @straight.restart(sample.angle)
   @highest_torque = sample.torque
-  @descent.follow(sample.angle, @straight_slope, @straight_slope, recipe)
 }
 
 // Whether it's safe to go fast. A load isn't looked for until the fit's window is full.
@@ -269,7 +268,11 @@ fn Knees.watch_for_yield(edit self, point: Sample, recipe: Recipe) {
     return
   }
 
-  slope = @fit.slope() else return
+  // In a later step, the timing of the slope's fall begins once the window is full.
+  slope = @fit.slope() else {
+    @descent.follow(point.angle, @straight_slope, @straight_slope, recipe)
+    return
+  }
 
   // The steepest window won't do here. After a burr, the straight part would look flat beside it.
   @straight_slope = @straight.slope() else @straight_slope

@@ -158,10 +158,11 @@ test "a sudden load is steep at once, but not after it has stayed level for a wi
 // Follows a first step that climbs 1 N·m a degree to `torque`, and then these corners in a second.
 fn follow_later(torque: Torque, corners: [(Int, Int)]) -> Knees {
   var knees = follow([(0, 1), (100, 1), (99 + torque, torque)]).for_next_step(m10)
-  knees.take_up(
-    Sample { angle: spindle.Angle(100 * corners[0].0), torque: Torque(1000 * corners[0].1) },
-    m10,
-  )
+  knees.take_up(Sample {
+    angle: spindle.Angle(100 * corners[0].0),
+    torque: Torque(1000 * corners[0].1),
+  })
+
   follow(corners, knees)
 }
 

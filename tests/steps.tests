@@ -321,6 +321,13 @@ test "four steps add up their angles" {
   expect report.measured.yielded_at is not none
 }
 
+test "a yield that began too late in one step is reported by the next" {
+  joint = Joint { ..with_play, settling: each(0.0, 8.0) }
+  recipe = m10_with([to_torque(each(64.0, 64.5, 65.0, 65.3)), :by_angle(1800)])
+  report = fasten(joint, recipe, each(0..5)).0
+  expect report.verdict == :passed and report.measured.yielded_at is not none
+}
+
 test "a yield point stays in the reports of later steps" {
   recipe = m10_with([:to_torque(30_000), :by_angle(5000), :by_angle(each(100, 1500))])
   report = fasten(with_play, recipe).0
