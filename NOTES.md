@@ -21,6 +21,9 @@ README.md gives the limits within which the rules above hold of the real bolt.
 - The recipe's highest torque and angle stop every step, and its lowest are judged only after the last. Time limits are for each attempt.
 - Only the first step finds the thread, is retried, and places the seat. A later one only turns forward, at the tightening speed.
 - A later step's angle counts from the first reading with nine tenths of the previous step's final torque. The bolt is `loosened` if that reading is further than the take-up, or hasn't come by then.
+- A step to a torque ends at that reading even if the load hasn't been taken up, as when the step before overshot. It then adds no angle, and nor does a step that's `loosened`.
+- A later step judges yield against the straight part that earlier ones found, and watches the slope afresh from where it took up the load. No window spans two steps, so a slope that was on its way to flattening is taken to have fallen for 16 point spacings more. A yield that began too late to be seen is placed near the start of the step that sees it.
+- A later report repeats the seat, the load's start and any yield point, in its own angles. It leaves the yield point out if that attempt stayed at or under `safe_torque`.
 - A rejected bolt keeps the steps that it had done, so it holds back the rounds after the one that it failed in, but not that one. A replaced bolt starts again at its first step.
 - A curve that flattens before it's seen to seat is `crossed`, with no retry, if it lasts for the highest angle or passes `safe_torque` before it's steep again.
 - Only a thread that crossed before the bolt could have seated, at a torque too low to stretch it, is retried automatically.
@@ -35,11 +38,11 @@ README.md gives the limits within which the rules above hold of the real bolt.
 - Any other flattened slope is yield once it has stopped falling. It has to hold for as long as it would take, at the pace at which it flattened, to lose twice what it has left, and at least a quarter of the straight part's slope. That time starts afresh only if the slope recovers for 16 points.
 - Before the earliest seating angle, one sample over `free_torque` means a crossed thread, even if it's the start of a gradual seating. If that sample also makes the bolt look seated, it isn't retried.
 - After that angle, a load that isn't steep means a crossed thread once it's over `safe_torque`, or has stayed over `free_torque` for longer than the recipe's highest angle. A gasket that takes longer to crush needs a higher `free_torque`.
-- The seating allowance is judged once the spindle has stopped, so a thread that bound is tightened as any other, and then called crossed. Exactly the allowance is fine, and a negative one is a bad recipe. It replaces a fault of torque or angle, but not stripping, a timeout or a spindle's fault.
+- The seating allowance is judged once the spindle has stopped, so a thread that bound is tightened as any other, and then called crossed. Exactly the allowance is fine, and a negative one is a bad recipe. It replaces a fault of torque or angle, but not stripping, `yielded`, a timeout or a spindle's fault.
 - A rejected position stays closed until its bolt is replaced, whatever the fault. Replacing a bolt that had passed withdraws its pass.
 - A part needs at least one position, and no name may be listed twice. A released part can't be changed.
 - An angle that moves twice as fast as the recipe's top speed is a bad reading, once flicker is allowed for. The spindle is at rest after 10 ms within 0.05° of one reading, or 20 ms within 0.1°. That takes twice as long if the recipe has a speed of 2 rpm, and three times at 1 rpm.
-- A torque below minus `free_torque` is a bad reading while a bolt that hasn't seated is driven forward and turning forward. After turning back, it's only turning forward once it has gained more than 0.1°, so that flicker doesn't count.
+- A torque below minus `free_torque` is a bad reading while a bolt that hasn't seated is driven forward and turning forward, and while a later step takes up the load. After turning back, it's only turning forward once it has gained more than 0.1°, so that flicker doesn't count.
 - An angle may flicker by 0.05° either way. So under the brake, a sample that has lost over 5% of the torque isn't the furthest unless it's more than 0.1° further, or the spindle stays more than 0.05° further for 10 ms and 16 samples. If the braking limit runs out first, that's `brake_failed`. A smaller loss counts once the bolt has turned 0.1° to 0.4° with it.
 - A spindle's fault under the brake replaces the bolt's own, and rules out a retry. A brake command that fails is such a fault, even if the next one works. A failed command doesn't replace an earlier fault of the spindle's.
 - Once the brake is on, a cancel doesn't interrupt the wait for rest, for up to 5 s. The driver gives up on a spindle when its late answers have used up the recipe's braking limit, which at 250 ms is the fourth of them.
