@@ -283,7 +283,9 @@ test "a sound bolt is stopped soon after yield, wherever its first step ends" (s
   rate = SampleRate(rng.between(1000, 5000))
   (report, bolt) = fasten(joint, lax([to_torque(first), :to_yield]), seed, rate: rate)
   expect report.verdict == :passed and 0.0 < bolt.stretch() < 20.0
-  if first < 58.0 { expect bolt.stretch() < 11.0 }
+
+  // A recipe without steps goes up to 11.7° past yield too, at rates near 1 kHz.
+  if first < 58.0 { expect bolt.stretch() < 12.0 }
 }
 
 test "a step by an angle turns on through yield, and reports it" {
