@@ -1,7 +1,7 @@
 # Notes
 
 ## Open questions
-None.
+- Should a lost sample be retried once the bolt has seated? The ticket "Start again after one lost sample" doesn't list that as an exception, but rule 2 forbids it, and SPEC.md does for a bolt that has yielded. So it isn't retried, and nor is one in a later step. That leaves about the last fifth of an M10 bolt's samples.
 
 ## Rules that must always hold
 1. A bolt passes only after all its steps, when both its torque and its whole angle after seating are within its recipe, measured from the true seat and counting what the spindle added while it braked, and it wasn't loaded further ahead of its seat than the recipe allows.
@@ -13,6 +13,8 @@ None.
 7. Flicker of up to 0.05° doesn't change a verdict, or make the reported torque that of an idle spindle.
 8. No bolt is said to have yielded at or under its recipe's `safe_torque`.
 9. No bolt is given a step while any bolt on its part lacks an earlier one, and a step that's done is never run again on the same bolt.
+10. The brake goes on at a lost sample, and the attempt that lost it never passes.
+11. Every attempt has its own report, and a request makes at most one more attempt than the recipe has retries.
 
 ## Other rules
 README.md gives the limits within which the rules above hold of the real bolt.
@@ -26,7 +28,11 @@ README.md gives the limits within which the rules above hold of the real bolt.
 - A later report repeats the seat, the load's start and any yield point, in its own angles. It leaves the yield point out if that attempt stayed at or under `safe_torque`.
 - A rejected bolt keeps the steps that it had done, so it holds back the rounds after the one that it failed in, but not that one. A replaced bolt starts again at its first step.
 - A curve that flattens before it's seen to seat is `crossed`, with no retry, if it lasts for the highest angle or passes `safe_torque` before it's steep again.
-- Only a thread that crossed before the bolt could have seated, at a torque too low to stretch it, is retried automatically.
+- Two things are retried automatically, and share the recipe's retries: a thread that crossed before the bolt could have seated, and one sample that was lost while the spindle was driven. Neither is if the torque was ever high enough to stretch the bolt.
+- A lost sample isn't retried if the bolt may have seated, even under the brake. Past the earliest seating angle, that's a steep slope at the loss, or a torque over `free_torque` from the reading before it on. While backing, it's a torque that would have been `stuck`.
+- The reading after a sample that's lost while the spindle is driven may be twice as far on as any other. One that's further has jumped, as it may if the spindle ran on during a late read.
+- A retry turns back by `back_angle` and all that the request has left turned in. It may use up to `safe_torque` for that, but only `free_torque` if no attempt has gone forward yet.
+- A request that's canceled before a lost sample's retry begins fails with `bad_reading`. If the cancel comes while the socket is being put on, it may fail with `no_socket` instead.
 - A part and its reports are kept in memory, for the caller to save. After a restart, finding the thread rejects its tight bolts as stuck. With a `back_angle` of 0 they're nudged forward instead, and rejected as crossed.
 - Both ends of a recipe's ranges are inside them. The torque that's judged is the one at the furthest angle, and the peak must not be over the range either.
 - The seating angle is where the straight part of the curve, extended back, meets the torque of free running. If there are several straight parts, as behind a gasket, it's the one that gains the most torque. One that's only straight once its ripple is averaged out counts for two thirds of its gain. A bolt that's stopped before then reports the seat as it stood.
@@ -44,6 +50,6 @@ README.md gives the limits within which the rules above hold of the real bolt.
 - An angle that moves twice as fast as the recipe's top speed is a bad reading, once flicker is allowed for. The spindle is at rest after 10 ms within 0.05° of one reading, or 20 ms within 0.1°. That takes twice as long if the recipe has a speed of 2 rpm, and three times at 1 rpm.
 - A torque below minus `free_torque` is a bad reading while a bolt that hasn't seated is driven forward and turning forward, and while a later step takes up the load. After turning back, it's only turning forward once it has gained more than 0.1°, so that flicker doesn't count.
 - An angle may flicker by 0.05° either way. So under the brake, a sample that has lost over 5% of the torque isn't the furthest unless it's more than 0.1° further, or the spindle stays more than 0.05° further for 10 ms and 16 samples. If the braking limit runs out first, that's `brake_failed`. A smaller loss counts once the bolt has turned 0.1° to 0.4° with it.
-- A spindle's fault under the brake replaces the bolt's own, and rules out a retry. A brake command that fails is such a fault, even if the next one works. A failed command doesn't replace an earlier fault of the spindle's.
+- A spindle's fault under the brake replaces the bolt's own, and rules out a retry, as a second lost sample does. A brake command that fails is such a fault, even if the next one works. A failed command doesn't replace an earlier fault of the spindle's.
 - Once the brake is on, a cancel doesn't interrupt the wait for rest, for up to 5 s. The driver gives up on a spindle when its late answers have used up the recipe's braking limit, which at 250 ms is the fourth of them.
 - Readings go up to 4,000 N·m and 1,000 turns, sample rates from 100 Hz to 1 MHz, and time limits up to an hour. Those keep the arithmetic within 64 bits.
