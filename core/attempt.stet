@@ -7,7 +7,7 @@ import ./averager { Averager, max_samples }
 import ./curve { Recorder, max_curve_size }
 import ./knees { Knees }
 import ./recipe { Recipe, Step, StepNumber, TimeLimit }
-import ./report { Fault, Measurements, Report, goes_on_from, is_rejected_for }
+import ./report { Fault, Loss, Measurements, Report, goes_on_from, is_rejected_for }
 import ./standstill { Standstill, encoder_jitter, samples_to_rest }
 
 part flicker
@@ -44,6 +44,10 @@ pub type Attempt {
   // Why the brake went on, unless that was for yield or the end of the step.
   pub readonly fault: Fault? = none,
 
+  // The lost sample that put the brake on. There's none once anything else has gone wrong with the
+  // spindle, or if the bolt may have seated.
+  pub readonly lone_loss: Loss? = none,
+
   // Backing ends at this angle, and may take no more than this torque.
   back_to: Int,
   back_torque: Torque,
@@ -58,6 +62,9 @@ pub type Attempt {
   // No working encoder moves further than this from one sample to the next.
   max_jump: Int,
   last_angle: Angle = 0,
+
+  // Whether the brake has just gone on for a lost sample, so that `last_angle` is two samples old.
+  has_gap: Bool = false,
 
   // A reading past this shows the spindle turning forward. The angle pushes it ahead, and drags it
   // back with enough slack that flicker can't get past it while the spindle is turning back.
@@ -102,6 +109,7 @@ pub type Attempt {
   claim @doubts <= @max_doubts
   claim @doubts == 0 or encoder_jitter < @first_doubt.angle - @final.angle <= 2 * encoder_jitter
   claim if is_turning(@stage) { @fault is none }
+  claim if @lone_loss is not none { @fault == :bad_reading and @knees.seated_at is none }
   claim if @stage is :tightening { @knees.seated_at is not none }
   claim if @stage is :tightening and @earlier is not none { @taken_up_at is not none }
   claim @averager.count + @turning_samples <= max_samples
@@ -315,13 +323,16 @@ pub fn Attempt.step(edit self, reading: Sample?) -> Command {
   claim never frees
   claim terminates
 
-  is_believable = reading is some(sample)
-    and (sample.angle - @last_angle).abs() <= @max_jump
-    and not @is_reversed(sample)
-  if reading is some(sample) { @measure(sample) }
+  is_believable = reading is some(sample) and not @has_jumped(sample) and not @is_reversed(sample)
+  if reading is some(sample) { @measure(sample) } else if is_turning(@stage) { @lose_sample() }
   believed = if is_believable { reading } else { none }
   if is_turning(@stage) { @turn(believed) } else { @wait_for_rest(believed) }
   @command()
+}
+
+fn Attempt.has_jumped(self, sample: Sample) -> Bool {
+  distance = (sample.angle - @last_angle).abs()
+  distance > @max_jump and not (@has_gap and distance.ceil_div(2) <= @max_jump)
 }
 
 // A thread resists being turned. So a backward torque is real just after backing, until the spindle
@@ -332,11 +343,31 @@ fn Attempt.is_reversed(self, sample: Sample) -> Bool {
     and sample.angle > @forward_mark
 }
 
+// Notes a sample that's lost while the spindle is driven.
+fn Attempt.lose_sample(edit self) {
+  loss: Loss = if @stage is :backing { :backing } else { :going_forward }
+  is_unseated = @knees.seated_at is none
+    and (@knees.is_free or @is_too_soon_to_seat(@final))
+    and @is_loose(@final, loss)
+  @lone_loss = if is_unseated { loss } else { none }
+  @has_gap = true
+}
+
+// Whether a bolt that hasn't seated could give this torque, on a sensor that isn't reversed. A bolt
+// can seat while the spindle brakes from its rundown, when the slope is no longer watched.
+fn Attempt.is_loose(self, sample: Sample, loss: Loss) -> Bool {
+  match loss {
+    :backing => sample.torque.abs() <= @back_torque
+    :going_forward => sample.torque.abs() <= @recipe.free_torque or @is_loaded_early(sample)
+  }
+}
+
 // Takes the news that the last command failed, so that the spindle may be doing anything. This
 // replaces a bolt's fault, but not an earlier one of the spindle's, which is nearer the cause.
 pub fn Attempt.lose_command(edit self) {
   claim not is_turning(@stage) and @fault is some(fault) and fault.blames_spindle()
 
+  @lone_loss = none
   if @fault?.blames_spindle() != true { @fault = :command_failed }
   if is_turning(@stage) { @stage = :braking }
 }
@@ -346,7 +377,13 @@ pub fn Attempt.lose_command(edit self) {
 pub fn Attempt.count_late_wait(edit self) {
   proved require not is_turning(@stage)
 
-  if @late_waits == 0 { @stage = :stopped } else { @late_waits -= 1 }
+  if @late_waits == 0 { @give_up() } else { @late_waits -= 1 }
+}
+
+// Ends the attempt, though the spindle hasn't been seen at rest.
+fn Attempt.give_up(edit self) {
+  @lone_loss = none
+  @stage = :stopped
 }
 
 // Under the brake, a sample that's only a little further may have flickered while the torque faded.
@@ -497,7 +534,11 @@ fn Attempt.fault_at(self, sample: Sample) -> Fault? {
 // A crossed thread takes torque before the bolt could have seated. That counts even if this very
 // sample has made it look seated.
 fn Attempt.is_loaded_early(self, sample: Sample) -> Bool {
-  sample.torque > @recipe.free_torque and sample.angle - @started_at < @recipe.rundown.min
+  sample.torque > @recipe.free_torque and @is_too_soon_to_seat(sample)
+}
+
+fn Attempt.is_too_soon_to_seat(self, sample: Sample) -> Bool {
+  sample.angle - @started_at < @recipe.rundown.min
 }
 
 // Later on, it takes torque without the steep slope of a bolt that's clamping: either a great deal,
@@ -517,6 +558,11 @@ fn Attempt.rundown_fault(self, sample: Sample) -> Fault? {
 fn Attempt.wait_for_rest(edit self, reading: Sample?) {
   proved require @stage is :braking
 
+  @has_gap = false
+  if @lone_loss is some(loss) and not (reading is some(sample) and @is_loose(sample, loss)) {
+    @lone_loss = none
+  }
+
   if reading is none { @fault = :bad_reading }
   if reading is some(sample) and @standstill.observe(sample.angle) and @doubts == 0 {
     @stage = :stopped
@@ -524,7 +570,7 @@ fn Attempt.wait_for_rest(edit self, reading: Sample?) {
     @braking_samples -= 1
   } else {
     if reading is not none { @fault = :brake_failed }
-    @stage = :stopped
+    @give_up()
   }
 }
 

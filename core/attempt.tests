@@ -225,3 +225,72 @@ expect later_attempt(:to_torque(60_000), [(0, 27_000), (1, 59_999)]).stage is :t
 expect later_attempt(:to_torque(60_000), [(0, 27_000), (1, 60_000)]).stage is :braking
 expect later_attempt(:by_angle(100), [(50, 27_000), (149, 28_000)]).stage is :tightening
 expect later_attempt(:by_angle(100), [(50, 27_000), (150, 28_000)]).stage is :braking
+
+// An attempt after these readings, of which none is a lost sample. Its bolt can seat from 2° on.
+fn after_readings(back_angle: Angle, readings: [(Angle, Torque)?]) -> Attempt {
+  rundown = AngleRange { min: 200, max: 10_000 }
+  var attempt = Attempt.new(Recipe { ..m10, back_angle, start_angle: 0, rundown }, 4000)
+  for reading in readings {
+    _ = attempt.step(reading.map(((angle, torque)) => Sample { angle, torque }))
+  }
+
+  attempt
+}
+
+fn loss_going_forward(readings: [(Angle, Torque)?]) -> Loss? {
+  after_readings(0, readings).lone_loss
+}
+
+// One sample may be 1.9° from the one before.
+test loss_going_forward {
+  [(0, 0), (90, 500)]                                 => none
+  [(0, 0), (90, 500), none]                           => :going_forward
+  [(0, 0), (90, 500), none, none]                     => none
+  [(0, 0), (90, 500), none, (270, 500), none]         => none
+  [(0, 0), (191, 500)]                                => none
+  [(0, 0), (90, 3001), none]                          => none
+  [(0, 0), none, (380, 500), (570, 500)]              => :going_forward
+  [(0, 0), none, (381, 500)]                          => none
+  [(0, 0), none, (180, 500), (371, 500)]              => none
+  [(0, 0), none, (199, 3001)]                         => :going_forward
+  [(0, 0), none, (200, 3000)]                         => :going_forward
+  [(0, 0), none, (200, 3001), (200, 0)]               => none
+  [(0, 0), none, (100, -3000)]                        => :going_forward
+  [(0, 0), none, (100, -3001), (100, 0)]              => none
+  [(0, 0), (150, 500), (300, 3001), none, (300, 0)]   => none
+  [(0, 0), (150, 500), (300, 3001), (450, 500), none] => :going_forward
+}
+
+fn loss_backing(readings: [(Angle, Torque)?]) -> Loss? {
+  after_readings(36_000, readings).lone_loss
+}
+
+test loss_backing {
+  [none]                       => :backing
+  [(0, 0), none, (-20, -3000)] => :backing
+  [(0, 0), none, (-20, -3001)] => none
+  [(0, 0), none, (-20, 3001)]  => none
+  [(0, 0), (-20, -3001), none] => none
+}
+
+test "a loss isn't alone if a command then fails, or the spindle isn't seen at rest" {
+  lost = after_readings(0, [(0, 0), none])
+  var attempt = copy lost
+  attempt.lose_command()
+  expect attempt.lone_loss is none
+
+  attempt = copy lost
+  while attempt.stage is not :stopped { attempt.count_late_wait() }
+  expect attempt.lone_loss is none
+
+  attempt = copy lost
+  while attempt.stage is not :stopped {
+    _ = attempt.step(Sample { angle: attempt.last_angle + 1, torque: 500 })
+  }
+
+  expect attempt.fault == :brake_failed and attempt.lone_loss is none
+
+  attempt = copy lost
+  while attempt.stage is not :stopped { _ = attempt.step(Sample { angle: 0, torque: 0 }) }
+  expect attempt.fault == :bad_reading and attempt.lone_loss == :going_forward
+}

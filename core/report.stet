@@ -23,6 +23,9 @@ pub table Fault  | meaning: Str {
 // Whether it's the spindle that needs attention, and not the bolt.
 pub fn Fault.blames_spindle(self) -> Bool { self is :bad_reading | :brake_failed | :command_failed }
 
+// Which way the bolt was being driven when a sample was lost.
+pub type Loss = backing | going_forward
+
 // A bolt passes at its last step. An earlier step that goes well is just done.
 pub type Verdict = passed | step_done | rejected(Fault)
 
