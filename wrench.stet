@@ -6,7 +6,7 @@
 
 pub module
 
-import ./core/driver { Run, has_worked, only_tightened, run_bolt, was_told_to_brake }
+import ./core/driver { Run, has_recovered, only_tightened, run_bolt, was_told_to_brake }
 import ./core/recipe as recipes
 import ./core/report as reporting { goes_on_from, step_after }
 import ./spindle { Spindle }
@@ -169,7 +169,8 @@ pub fn Part.new(positions: [Position]) -> Part fails ListError {
 }
 
 // Runs the next step at a position that's waiting, and returns the verdict on its last attempt. A
-// bad bolt is a verdict, but a bad spindle is a failure, so that a loop over the positions stops.
+// bad bolt is a verdict, but a bad spindle is a failure, so that a loop over the positions stops. A
+// lost sample that was retried only shows in the reports.
 //
 // After `NotStarted` the position is still waiting, unless it was a retry that couldn't begin. Then
 // the earlier reports are kept, and the bolt is rejected.
@@ -195,10 +196,13 @@ pub fn Part.fasten(edit self, position: Str) -> Verdict fails Refusal | NotStart
     only_tightened(record.recipe)
   }
 
-  // However an operation fails, the last command is the brake, and the caller is told.
+  // However an operation fails, the last command is the brake. The caller is told, unless it was a
+  // lost sample and the bolt was started again.
   claim Spindle.drive never called or was_told_to_brake()
-  claim has_worked() or fails SpindleFault
-  claim (every Spindle.begin(_) returned answer { answer is :ok(_) }) or fails NotStarted
+  claim has_recovered() or fails SpindleFault
+  claim every Spindle.begin(_) returned answer {
+    answer is :ok(_) or fails NotStarted or (answer is :canceled and fails SpindleFault)
+  }
 
   claim run_bolt.calls.size <= 1
   claim never uses Spindle except [run_bolt]

@@ -16,6 +16,7 @@ const recipe = Recipe {
   start_angle: 0,
   time_limit: 1h,
   braking_limit: 1h,
+  retries: 0,
 }
 
 // Turns a quarter of a degree a sample, so that each one is a point, and then loses a sample.

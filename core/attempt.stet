@@ -125,8 +125,9 @@ pub type Attempt {
 
 pub fn is_turning(stage: Stage) -> Bool { stage is not (:braking | :stopped) }
 
-// `crossed` is what the previous attempt measured, if this one has to back its bolt out first.
-pub fn Attempt.new(recipe: Recipe, rate: SampleRate, crossed: Measurements? = none) -> Attempt {
+// `depth` is how far earlier attempts have left the bolt turned in, if any of them drove it
+// forward. This one has to back it out first.
+pub fn Attempt.new(recipe: Recipe, rate: SampleRate, depth: Int? = none) -> Attempt {
   proved require recipe.problem() is none
 
   claim result.recipe == recipe and result.stage is :backing and result.number == 1
@@ -147,8 +148,8 @@ pub fn Attempt.new(recipe: Recipe, rate: SampleRate, crossed: Measurements? = no
   Attempt {
     recipe,
     goal: recipe.step(1),
-    back_to: -(recipe.back_angle + (crossed?.travel() else 0)),
-    back_torque: if crossed is none { recipe.free_torque } else { recipe.safe_torque },
+    back_to: -(recipe.back_angle + (depth else 0)),
+    back_torque: if depth is none { recipe.free_torque } else { recipe.safe_torque },
     turning_samples: samples_in(recipe.time_limit, rate),
     braking_samples: samples_in(recipe.braking_limit, rate)
       + samples_to_rest(rate, recipe.slowest_speed()),
@@ -588,7 +589,7 @@ pub fn Attempt.report(self, position: Str) -> Report {
   proved require @stage is :stopped
 
   claim result.position == position and result.recipe == @recipe
-  claim result.curve.size <= max_curve_size
+  claim result.curve.size <= max_curve_size and result.lone_loss == @lone_loss
   claim result.measured.final == @final and result.measured.peak_torque == @peak_torque
   claim result.measured.seated_at == @seat()
   claim result.step == @number and result.measured.taken_up_at == @taken_up_at
@@ -613,5 +614,6 @@ pub fn Attempt.report(self, position: Str) -> Report {
     peak_torque: @peak_torque,
   }
 
-  Report.new(position, @recipe, @number, @fault, measured, @recorder.curve(@final), @knees)
+  curve = @recorder.curve(@final)
+  Report.new(position, @recipe, @number, @fault, measured, curve, @knees, @lone_loss)
 }

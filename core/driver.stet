@@ -2,7 +2,7 @@
 import ../spindle { Command, SampleRate, Spindle }
 import ./attempt { Attempt, Stage, is_turning }
 import ./recipe { Recipe }
-import ./report { Measurements, Report, goes_on_from, is_unstretched, step_after }
+import ./report { Report, goes_on_from, is_unstretched, step_after }
 import ./shelter { Shelter, sheltered }
 import ./standstill { encoder_jitter }
 
@@ -16,12 +16,22 @@ NotStarted is Shown {
   fn text(self) -> Text { @meaning }
 }
 
+// The request was canceled before the socket was on.
+data Canceled {}
+
 // A report on each attempt that was made, and why the next one wasn't, if it was due.
 pub data Run { reports: List<Report>, not_started: NotStarted? = none }
 
 // Whether every sample so far has arrived, and had no more torque than this.
 spec fn stayed_under(limit: Int) -> Bool {
   every Spindle.read() returned reading { reading is :ok(sample) and sample.torque <= limit }
+}
+
+// The same, of just the samples that have arrived.
+spec fn has_read_no_more_than(limit: Int) -> Bool {
+  every Spindle.read() returned reading {
+    if reading is :ok(sample) { sample.torque <= limit }
+  }
 }
 
 spec fn has_read_angle(angle: Int) -> Bool {
@@ -48,8 +58,15 @@ spec fn has_obeyed() -> Bool {
 }
 
 // Whether no reading and no command has failed so far.
-pub spec fn has_worked() -> Bool {
+spec fn has_worked() -> Bool {
   has_obeyed() and every Spindle.read() returned reading { reading is :ok(_) }
+}
+
+// Whether the spindle has taken every command, and any sample that it lost was followed by a new
+// attempt.
+pub spec fn has_recovered() -> Bool {
+  has_obeyed()
+    and after Spindle.read() returned reading { reading is :ok(_) or Spindle.begin called }
 }
 
 // Whether every sample so far has left the attempt without a fault.
@@ -82,7 +99,7 @@ pub fn run_bolt(position: Str, recipe: Recipe, done: Report? = none) -> Run {
   }
 
   // The same from the bolt's side: no attempt follows a torque that could have stretched it.
-  claim before Spindle.begin(_) { stayed_under(recipe.safe_torque) }
+  claim before Spindle.begin(_) { has_read_no_more_than(recipe.safe_torque) }
 
   // Nor does one follow a command that failed.
   claim before Spindle.begin(_) { has_obeyed() }
@@ -107,12 +124,12 @@ pub fn run_bolt(position: Str, recipe: Recipe, done: Report? = none) -> Run {
       and latest.step == step_after(done)
       and (if done is some(earlier) { goes_on_from(latest.measured, earlier.measured) })
       and was_told_to_brake()
-      and (has_worked() or (latest.verdict is :rejected(fault) and fault.blames_spindle()))
+      and (has_recovered() or (latest.verdict is :rejected(fault) and fault.blames_spindle()))
   } else {
     result.not_started is not none and Spindle.drive never called
   }
 
-  var reports = List<Report>(), crossed: Measurements? = none
+  var reports = List<Report>(), depth: Int? = none
   loop {
     invariant reports.size <= recipe.retries
     invariant if reports.last() is some(latest) {
@@ -122,21 +139,41 @@ pub fn run_bolt(position: Str, recipe: Recipe, done: Report? = none) -> Run {
     }
 
     invariant every report in reports { report.position == position and report.recipe == recipe }
-    invariant stayed_under(recipe.safe_torque) and has_obeyed()
+    invariant has_read_no_more_than(recipe.safe_torque) and has_obeyed()
     invariant every run_attempt returned earlier { is_unstretched(earlier) }
 
-    rate = begin(position, recipe) catch cause { return Run { reports, not_started: cause } }
-    report = run_attempt(position, recipe, rate, crossed, done)
+    rate = begin(position, recipe) catch failure {
+      // A cancel can look like a late sample, and only shows here. That sample's fault then stands.
+      not_started: NotStarted? = match failure {
+        NotStarted(cause) => cause
+        Canceled(_) => if reports.last()?.lone_loss is none { :no_socket } else { none }
+      }
+
+      return Run { reports, not_started }
+    }
+
+    report = run_attempt(position, recipe, rate, depth, done)
     is_final = not report.may_retry() or reports.size == recipe.retries
-    crossed = report.measured
+    depth = depth_after(report, depth)
     reports.push(report)
     if is_final { return Run { reports } }
   }
 }
 
-fn begin(position: Str, recipe: Recipe) -> SampleRate fails NotStarted {
-  :ok(rate) = Spindle.begin(position) else fail :no_socket
-  if not recipe.suits_rate(rate) { fail :rate_too_low }
+// How far the bolt is turned in after this attempt, unless none has driven it forward. One that was
+// cut short while backing has only undone some of the depth that it began with.
+fn depth_after(report: Report, depth: Int?) -> Int? {
+  travel = report.measured.travel()
+  if report.lone_loss == :backing { max((try depth) + travel, 0) } else { travel }
+}
+
+// A canceled task's call doesn't reach the spindle. Asking `tasks` about that instead would need a
+// grant from every program that imports the package.
+fn begin(position: Str, recipe: Recipe) -> SampleRate fails NotStarted | Canceled {
+  answer = Spindle.begin(position)
+  if answer is :canceled { fail Canceled {} }
+  :ok(rate) = answer else fail NotStarted.no_socket
+  if not recipe.suits_rate(rate) { fail NotStarted.rate_too_low }
   rate
 }
 
@@ -144,7 +181,7 @@ fn run_attempt(
   position: Str,
   recipe: Recipe,
   rate: SampleRate,
-  crossed: Measurements?,
+  depth: Int?,
   done: Report? = none,
 ) -> Report {
   proved require recipe.problem() is none
@@ -238,7 +275,7 @@ fn run_attempt(
   var attempt = if done is some(report) {
     Attempt.after(report, rate)
   } else {
-    Attempt.new(recipe, rate, crossed)
+    Attempt.new(recipe, rate, depth)
   }
 
   spec allowed = attempt.samples_left()

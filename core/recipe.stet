@@ -64,7 +64,8 @@ pub data Recipe {
   time_limit: TimeLimit = 20s,
   braking_limit: TimeLimit = 250ms,
 
-  // How often a crossed thread is backed out and started again.
+  // How often one request may back its bolt out and start again, after a crossed thread or a lost
+  // sample.
   retries: u8 = 1,
 }
 

@@ -88,7 +88,12 @@ pub type Report {
 
   // What was learned of the curve's slope, for the next step to go on from.
   internal readonly knees: Knees,
+
+  // The lost sample that cut the attempt short, if nothing else went wrong with the spindle and the
+  // bolt stayed loose.
+  internal readonly lone_loss: Loss?,
 }
+  claim if @lone_loss is not none { @verdict == :rejected(:bad_reading) }
   claim if @knees.last_unloaded is some(foot) { foot.torque <= @recipe.free_torque }
   claim @measured.seated_at is none
     or (@measured.loaded_at is not none and @knees.seated_at is not none)
@@ -111,7 +116,7 @@ pub type Report {
   // A bolt that never carried more than the safe torque isn't said to have yielded.
   claim @measured.yielded_at is none or @measured.peak_torque > @recipe.safe_torque
 
-// Callers can compare reports, though they can't see `knees`.
+// Callers can compare reports, though they can't see every field.
 Report is Equal
 
 pub spec fn is_within(measured: Measurements, recipe: Recipe) -> Bool {
@@ -200,7 +205,9 @@ internal fn Report.new(
   measured: Measurements,
   take curve: List<Sample>,
   knees: Knees = Knees.new(),
+  lone_loss: Loss? = none,
 ) -> Report {
+  proved require lone_loss is none or fault == :bad_reading
   proved require if knees.last_unloaded is some(foot) { foot.torque <= recipe.free_torque }
   proved require step <= recipe.step_count()
   proved require fault is not none
@@ -226,7 +233,7 @@ internal fn Report.new(
   }
 
   claim result.position == position and result.recipe == recipe and result.step == step
-  claim result.measured == measured and result.curve == old curve
+  claim result.measured == measured and result.curve == old curve and result.lone_loss == lone_loss
 
   var found = fault else final_fault(recipe, step, measured)
   if found is none | some(:torque_low | :torque_high | :angle_low | :angle_high)
@@ -239,7 +246,7 @@ internal fn Report.new(
     none => if step == recipe.step_count() { :passed } else { :step_done }
   }
 
-  Report { position, step, verdict, recipe, measured, curve, knees }
+  Report { position, step, verdict, recipe, measured, curve, knees, lone_loss }
 }
 
 // The seat can move until the brake goes on, so this can't be judged any sooner.
@@ -266,11 +273,11 @@ fn final_fault(recipe: Recipe, step: StepNumber, measured: Measurements) -> Faul
 pub fn Report.may_retry(self) -> Bool {
   claim if result { is_unstretched(self) }
 
-  @verdict == :rejected(:crossed)
+  has_crossed_early = @verdict == :rejected(:crossed) and @measured.travel() < @recipe.rundown.min
+  (has_crossed_early or @lone_loss is not none)
     and @measured.seated_at is none
     and @measured.yielded_at is none
     and @measured.peak_torque <= @recipe.safe_torque
-    and @measured.travel() < @recipe.rundown.min
 }
 
 // The bolt wasn't seen to yield, and can't have done so unseen.

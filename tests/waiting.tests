@@ -63,11 +63,11 @@ Link is Spindle {
 
 type Station { part: Part, simulator: Simulator, link: Link }
 
-fn Station.new(take link: Link, joint: Joint = Joint {}) -> Station {
+fn Station.new(take link: Link, joint: Joint = Joint {}, recipe: Recipe = m10) -> Station {
   sim.set_max_delay(0ms)
   var simulator = Simulator.new()
   simulator.insert("a", joint)
-  Station { part: Part.new([Position { name: "a", recipe: m10 }]), simulator, link }
+  Station { part: Part.new([Position { name: "a", recipe }]), simulator, link }
 }
 
 fn Station.fasten(edit self) -> Verdict {
@@ -102,7 +102,8 @@ test "neither a reading nor a command may take more than 100 ms" {
 }
 
 test "a reading that fails or is late is a lost sample" {
-  var station = Station.new(Link { bad_reads: once(each(Mishap.all), 5000) })
+  link = Link { bad_reads: once(each(Mishap.all), 5000) }
+  var station = Station.new(link, recipe: Recipe { ..m10, retries: 0 })
   expect station.fasten() fails SpindleFault { fault: :bad_reading }
   expect station.record() == (:rejected, [:rejected(:bad_reading)])
   expect station.braked_at() == 5000 and station.simulator.speed == 0.0
