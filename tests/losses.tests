@@ -1,10 +1,12 @@
 // Runs a part on a spindle that loses a sample now and then.
+import random
 import sim
 import tasks
 import wrench { NotStarted, Part, Position, Recipe, Record, SpindleFault, Verdict }
 import ../core/samples { strict_m10 }
 import ../simulator { Bolt, Joint, Simulator }
 import ../spindle { Command, Sample, Spindle, turn }
+import ./bolts { between }
 
 // `brake_lost` loses the sample, and then fails the command that follows it. A `slow` sample takes
 // 50 ms, which is in time unless the request is canceled meanwhile.
@@ -17,6 +19,7 @@ data Glitch { attempt: Int = 1, sample: Int, mishap: Mishap = :lost }
 type Cable {
   glitches: List<Glitch>,
   sockets: Int = Int.max_value(),  // how often the socket can be put on
+  is_reversed: Bool = false,
   attempts: Int = 0,
   samples: Int = 0,
 
@@ -38,7 +41,8 @@ Cable is Spindle {
 
   fn read(edit self) -> Spindle.read {
     @samples += 1
-    :ok(sample) = Spindle.read() else return :failed
+    :ok(real) = Spindle.read() else return :failed
+    sample = Sample { ..real, torque: if @is_reversed { -real.torque } else { real.torque } }
     match @mishap() {
       none => :ok(sample)
       some(:lost | :brake_lost) => :failed
@@ -197,4 +201,99 @@ test "if the socket can't be put on after a lost sample, its report is kept and 
   station.cable.sockets = 1
   expect station.fasten() fails NotStarted.no_socket
   expect station.gave_up_after([bad_reading])
+}
+
+// The station after a request whose first attempt lost this sample.
+fn after_loss(sample: Int, joint: Joint, retries: u8 = 1, is_reversed: Bool = false) -> Station {
+  var station = Station.new([Glitch { sample }], with_retries(retries), joint)
+  station.cable.is_reversed = is_reversed
+  _ = station.fasten() catch SpindleFault(_) {}
+  station
+}
+
+// The spindle is at full speed as the bolt seats, at about sample 6,900, and takes 18° to stop.
+test "a bolt is retried right up to its seat, and not once it has seated, even under the brake" {
+  joint = Joint { stiffness: each(1.0, 5.0) }
+  sample = each(6840..6940)
+  first = after_loss(sample, joint, retries: 0).bolt()
+  station = after_loss(sample, joint)
+
+  // A load within `free_torque` can't be told from drag.
+  load = joint.drag + (first.deepest - joint.seats_at) * joint.stiffness
+  if load < 2.8 { expect station.bolt().attempts == 2 }
+  if load > 3.2 {
+    expect station.gave_up_after([bad_reading]) and station.bolt().depth == first.deepest
+  }
+}
+
+test "wherever a sample is lost, a sound bolt either passes or is left where it stopped" (
+  seed: Int,
+) {
+  var rng = random.new(seed)
+  joint = Joint {
+    seats_at: between(edit rng, 2600.0, 3200.0),
+    drag: between(edit rng, 0.0, 2.5),
+    seating: between(edit rng, 0.0, 40.0),
+  }
+
+  sample = rng.between(1, 8000)
+  first = after_loss(sample, joint, retries: 0).bolt()
+  station = after_loss(sample, joint)
+  expect station.verdicts()[0] == bad_reading and station.cable.braked_at[0] == sample
+  if first.deepest < joint.seats_at - joint.seating / 2.0 or station.bolt().attempts > 1 {
+    expect first.deepest < joint.seats_at + 3.2
+    expect station.verdicts() == [bad_reading, :passed] and station.ended_at(65.5, 73.0)
+  } else {
+    expect station.gave_up_after([bad_reading]) and station.bolt().depth == first.deepest
+  }
+}
+
+test "a reversed sensor can't hide that a bolt seated under the brake" {
+  sample = each(6840..6940)
+  joint = Joint { stiffness: 5.0 }
+  if after_loss(sample, joint, retries: 0).bolt().deepest > joint.seats_at + 1.0 {
+    expect after_loss(sample, joint, is_reversed: true).gave_up_after([bad_reading])
+  }
+}
+
+test "a burr that the bolt has passed doesn't stop its retry, or its backing out" {
+  var station = Station.new([Glitch { sample: 6800 }], joint: Joint { flaw: :burr(8.0) })
+  expect station.fasten() == :passed and station.verdicts() == [bad_reading, :passed]
+  expect station.record().reports[0].measured.peak_torque > strict_m10.free_torque
+}
+
+test "a thread that crosses as the sample is lost is backed out like any other" {
+  joint = Joint { flaw: :crosses(1) }
+  var clean = Station.new([], joint: joint)
+  _ = clean.fasten()
+  var station =
+    Station.new([Glitch { sample: clean.cable.braked_at[0] - each(0..4) }], joint: joint)
+  expect station.fasten() == :passed and station.verdicts() == [bad_reading, :passed]
+}
+
+test "a lost sample doesn't get a bolt that was snug already backed out" {
+  snug = Recipe { ..strict_m10, steps: [:to_torque(20_000), :to_yield] }
+  sample = each(1..4)
+  var station = Station.new([Glitch { attempt: 2, sample }], snug)
+  expect station.fasten() == :step_done
+  depth = station.bolt().depth
+
+  // The station has restarted, and knows nothing of the first run.
+  station.part = Part.new([Position { name: "a", recipe: snug }])
+  if sample == 1 {
+    // Nothing has turned, so it's the retry that finds the bolt tight.
+    expect station.fasten() == :rejected(:stuck) and station.verdicts().size == 2
+  } else {
+    expect station.fasten() fails SpindleFault { fault: :bad_reading }
+    expect station.verdicts() == [bad_reading]
+  }
+
+  expect depth - station.bolt().depth < 0.5
+}
+
+test "a request that loses a sample in every attempt uses the most retries, and reports on each" {
+  glitches = List.filled_by(300, at => Glitch { attempt: at + 1, sample: 100 })
+  var station = Station.new(glitches, with_retries(255))
+  expect station.fasten() fails SpindleFault { fault: :bad_reading }
+  expect station.gave_up_after(List.filled(256, bad_reading))
 }
