@@ -211,10 +211,10 @@ fn after_loss(sample: Int, joint: Joint, retries: u8 = 1, is_reversed: Bool = fa
   station
 }
 
-// The spindle is at full speed as the bolt seats, at about sample 6,900, and takes 18° to stop.
+// The spindle is at full speed as the bolt seats, at about sample 6,820, and takes 18° to stop.
 test "a bolt is retried right up to its seat, and not once it has seated, even under the brake" {
   joint = Joint { stiffness: each(1.0, 5.0) }
-  sample = each(6840..6940)
+  sample = each(6780..6860)
   first = after_loss(sample, joint, retries: 0).bolt()
   station = after_loss(sample, joint)
 
@@ -249,7 +249,7 @@ test "wherever a sample is lost, a sound bolt either passes or is left where it 
 }
 
 test "a reversed sensor can't hide that a bolt seated under the brake" {
-  sample = each(6840..6940)
+  sample = each(6780..6860)
   joint = Joint { stiffness: 5.0 }
   if after_loss(sample, joint, retries: 0).bolt().deepest > joint.seats_at + 1.0 {
     expect after_loss(sample, joint, is_reversed: true).gave_up_after([bad_reading])
@@ -257,7 +257,7 @@ test "a reversed sensor can't hide that a bolt seated under the brake" {
 }
 
 test "a burr that the bolt has passed doesn't stop its retry, or its backing out" {
-  var station = Station.new([Glitch { sample: 6800 }], joint: Joint { flaw: :burr(8.0) })
+  var station = Station.new([Glitch { sample: 6700 }], joint: Joint { flaw: :burr(8.0) })
   expect station.fasten() == :passed and station.verdicts() == [bad_reading, :passed]
   expect station.record().reports[0].measured.peak_torque > strict_m10.free_torque
 }
