@@ -204,6 +204,12 @@ pub fn Part.fasten(edit self, position: Str) -> Verdict fails Refusal | NotStart
     answer is :ok(_) or fails NotStarted or (answer is :canceled and fails SpindleFault)
   }
 
+  // Every attempt has its own report, and there's at most one more than the recipe has retries.
+  claim if @records.get(position) is some(record) and (old @records).get(position) is some(before) {
+    record.reports.size == before.reports.size + driver.run_attempt.calls.size
+      and record.reports.size <= before.reports.size + Int(record.recipe.retries) + 1
+  }
+
   claim run_bolt.calls.size <= 1
   claim never uses Spindle except [run_bolt]
   claim before run_bolt(place, _, _) { place == position }

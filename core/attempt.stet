@@ -88,7 +88,7 @@ pub type Attempt {
   recorded_at: Angle = 0,
   standstill: Standstill,
 }
-  claim @recipe.seating_slope > 0
+  claim @recipe.seating_slope > 0 and @recipe.free_torque > 0
   claim @number <= @recipe.step_count() and @goal == @recipe.step(@number)
   claim if @earlier is some(earlier) {
     @stage is not (:backing | :starting | :running_down)
@@ -110,6 +110,7 @@ pub type Attempt {
   claim @doubts == 0 or encoder_jitter < @first_doubt.angle - @final.angle <= 2 * encoder_jitter
   claim if is_turning(@stage) { @fault is none }
   claim if @lone_loss is not none { @fault == :bad_reading and @knees.seated_at is none }
+  claim not (@has_gap and is_turning(@stage))
   claim if @stage is :tightening { @knees.seated_at is not none }
   claim if @stage is :tightening and @earlier is not none { @taken_up_at is not none }
   claim @averager.count + @turning_samples <= max_samples
@@ -280,6 +281,29 @@ pub fn Attempt.step(edit self, reading: Sample?) -> Command {
 
   claim old @stage is :backing or (@stage is not :backing and @started_at == old @started_at)
 
+  // Only a lost sample that puts the brake on can be retried. A second one rules that out, and so
+  // does a jump, or a torque that's reversed or could be that of a bolt that has seated.
+  claim if @lone_loss is some(loss) {
+    if is_turning(old @stage) {
+      reading is none and (loss is :backing) == (old @stage is :backing)
+    } else {
+      old @lone_loss == loss
+        and reading is some(sample)
+        and (sample.angle - old @last_angle).abs() <= (if old @has_gap { 2 } else { 1 }) * @max_jump
+    }
+  }
+
+  claim if @lone_loss is some(loss) {
+    Sample { angle, torque } = if reading is some(sample) { sample } else { @final }
+    match loss {
+      :backing => torque.abs() <= @back_torque
+      :going_forward => -@recipe.free_torque <= torque
+        and (torque <= @recipe.free_torque or angle - @started_at < @recipe.rundown.min)
+    }
+  }
+
+  claim if @has_gap { is_turning(old @stage) and reading is none }
+
   // A fault is never forgotten, and every sample counts toward the verdict, even under the brake.
   claim if old @fault is not none or reading is none { @fault is not none }
   claim if reading is some(sample) {
@@ -325,9 +349,16 @@ pub fn Attempt.step(edit self, reading: Sample?) -> Command {
   claim terminates
 
   is_believable = reading is some(sample) and not @has_jumped(sample) and not @is_reversed(sample)
-  if reading is some(sample) { @measure(sample) } else if is_turning(@stage) { @lose_sample() }
+  if reading is some(sample) { @measure(sample) }
   believed = if is_believable { reading } else { none }
-  if is_turning(@stage) { @turn(believed) } else { @wait_for_rest(believed) }
+  if not is_turning(@stage) {
+    @wait_for_rest(believed)
+  } else if reading is none {
+    @lose_sample()
+  } else {
+    @turn(believed)
+  }
+
   @command()
 }
 
@@ -344,12 +375,15 @@ fn Attempt.is_reversed(self, sample: Sample) -> Bool {
     and sample.angle > @forward_mark
 }
 
-// Notes a sample that's lost while the spindle is driven.
+// Brakes for a sample that's lost while the spindle is driven.
 fn Attempt.lose_sample(edit self) {
+  proved require is_turning(@stage)
+
   loss: Loss = if @stage is :backing { :backing } else { :going_forward }
   is_unseated = @knees.seated_at is none
     and (@knees.is_free or @is_too_soon_to_seat(@final))
     and @is_loose(@final, loss)
+  @brake_for(:bad_reading)
   @lone_loss = if is_unseated { loss } else { none }
   @has_gap = true
 }
@@ -383,6 +417,8 @@ pub fn Attempt.count_late_wait(edit self) {
 
 // Ends the attempt, though the spindle hasn't been seen at rest.
 fn Attempt.give_up(edit self) {
+  proved require not is_turning(@stage)
+
   @lone_loss = none
   @stage = :stopped
 }
@@ -490,6 +526,8 @@ fn Attempt.ends_step(self, sample: Sample) -> Bool {
 }
 
 fn Attempt.brake_for(edit self, fault: Fault) {
+  proved require is_turning(@stage)
+
   @fault = fault
   @stage = :braking
 }
@@ -570,8 +608,8 @@ fn Attempt.wait_for_rest(edit self, reading: Sample?) {
   } else if @braking_samples > 0 {
     @braking_samples -= 1
   } else {
-    if reading is not none { @fault = :brake_failed }
     @give_up()
+    if reading is not none { @fault = :brake_failed }
   }
 }
 

@@ -69,6 +69,12 @@ pub spec fn has_recovered() -> Bool {
     and after Spindle.read() returned reading { reading is :ok(_) or Spindle.begin called }
 }
 
+spec fn has_lost_at_most_one() -> Bool {
+  after Spindle.read() returned reading {
+    reading is :ok(_) or every Spindle.read() returned later { later is :ok(_) }
+  }
+}
+
 // Whether every sample so far has left the attempt without a fault.
 spec fn has_seen_no_fault() -> Bool {
   every Attempt.step(attempt, _) returned _ {
@@ -104,6 +110,13 @@ pub fn run_bolt(position: Str, recipe: Recipe, done: Report? = none) -> Run {
   // Nor does one follow a command that failed.
   claim before Spindle.begin(_) { has_obeyed() }
 
+  // Each attempt that's retried crossed its thread, or had one lost sample as its only fault.
+  claim before run_attempt(_, _, _, _, _) {
+    every run_attempt returned earlier {
+      earlier.verdict == :rejected(:crossed) or earlier.lone_loss is not none
+    }
+  }
+
   // A later step is never retried, and never turns the bolt back.
   claim if done is not none { run_attempt.calls.size <= 1 and only_tightened(recipe) }
 
@@ -118,6 +131,7 @@ pub fn run_bolt(position: Str, recipe: Recipe, done: Report? = none) -> Run {
   claim never uses Spindle except [Spindle.begin, run_attempt]
 
   claim result.reports.size == run_attempt.calls.size <= Int(recipe.retries) + 1
+  claim every run_attempt returned report { result.reports.has(report) }
   claim every report in result.reports { report.position == position and report.recipe == recipe }
   claim if result.reports.last() is some(latest) {
     last run_attempt returned latest
@@ -141,6 +155,9 @@ pub fn run_bolt(position: Str, recipe: Recipe, done: Report? = none) -> Run {
     invariant every report in reports { report.position == position and report.recipe == recipe }
     invariant has_read_no_more_than(recipe.safe_torque) and has_obeyed()
     invariant every run_attempt returned earlier { is_unstretched(earlier) }
+    invariant every run_attempt returned earlier {
+      earlier.verdict == :rejected(:crossed) or earlier.lone_loss is not none
+    }
 
     rate = begin(position, recipe) catch failure {
       // A cancel can look like a late sample, and only shows here. That sample's fault then stands.
@@ -200,6 +217,9 @@ fn run_attempt(
   claim before Spindle.drive(command) { command is :brake or has_obeyed() }
   claim before Spindle.read() { has_obeyed() or was_told_to_brake() }
   claim has_worked() or (result.verdict is :rejected(fault) and fault.blames_spindle())
+
+  // A loss that may be retried was the only one, and every command was taken.
+  claim if result.lone_loss is not none { has_obeyed() and has_lost_at_most_one() }
 
   // Every attempt ends. It takes no more readings than fit in the recipe's two time limits and the
   // time to see it at rest, give or take their rounding.
@@ -299,6 +319,10 @@ fn run_attempt(
       or (has_seen_no_fault() and attempt.knees.ending != :stripped)
     invariant if is_turning(attempt.stage) { stayed_under(recipe.torque.max) }
     invariant is_turning(attempt.stage) or was_told_to_brake()
+    invariant if attempt.lone_loss is not none or is_turning(attempt.stage) {
+      has_obeyed() and has_lost_at_most_one()
+    }
+
     invariant has_obeyed() or (attempt.fault is some(fault) and fault.blames_spindle())
     invariant every Spindle.read() returned reading {
       if reading is :ok(sample) {
