@@ -353,10 +353,12 @@ pub fn Attempt.step(edit self, reading: Sample?) -> Command {
   believed = if is_believable { reading } else { none }
   if not is_turning(@stage) {
     @wait_for_rest(believed)
+  } else if believed is some(sample) {
+    @turn(sample)
   } else if reading is none {
     @lose_sample()
   } else {
-    @turn(believed)
+    @brake_for(:bad_reading)
   }
 
   @command()
@@ -470,13 +472,10 @@ fn Attempt.edge_to(edit self, sample: Sample) {
   @doubts = 0
 }
 
-fn Attempt.turn(edit self, reading: Sample?) {
+fn Attempt.turn(edit self, sample: Sample) {
   proved require is_turning(@stage)
-  proved require if reading is some(sample) {
-    sample.torque <= @peak_torque and sample.angle <= @final.angle
-  }
+  proved require sample.torque <= @peak_torque and sample.angle <= @final.angle
 
-  sample = reading else return @brake_for(:bad_reading)
   if @turning_samples == 0 { return @brake_for(:timed_out) }
   if @stage is :taking_up { return @take_up(sample) }
   @follow(sample)
