@@ -45,3 +45,37 @@ A sound bolt is lost:
 - **A bolt that was started by hand isn't backed right out.** One that begins three turns in passes with a `rundown` of 5.5 to 6.5 turns. After losing its 5,000th sample, the retry begins from one turn in, and calls it `never_seated`.
 - **A sample that's lost after seating** still stops the station, from M10's 6,818th on. That's the open question in NOTES.md.
 - **A dead torque sensor** stretches the bolt by 315°, and `fasten` answers `never_seated`, so the caller goes on to the next.
+
+## 2027-01-09, a second review, at ecad6a4
+
+I looked where the first review hadn't, again from a program that imports the package. I varied the recipe's speeds, `point_spacing` and `yield_percent`, and ran 120,000 bolts in up to four steps, with low first steps and soft sockets. I tried spindles that obey late or hold their torque at rest, coarse and frozen encoders, offset sensors, bolts undone between steps, restarts, and the stored curves. Nothing panicked or was slow.
+
+Failed commands and cancels showed no bug. I gave 40,000 bolts a run of failed commands, half of them with a lost sample too, and every request that met one failed with a `SpindleFault`. On the real clock, a deadline and a cancel each had the spindle at rest within 17 ms, whether its provider slept, polled or read a file.
+
+The terms are the first review's. Where I count 40 bolts, they have different seeds, and seats 0.1° apart.
+
+### Bugs, worst first
+
+**1. A stripped thread passes a step to a torque, if the rundown is fast.**
+- Input: M10 with `rundown_speed: 1200` and `steps: [:to_torque(60_000)]`, and `Joint { flaw: :strips(62.0) }`. `suits_rate` allows up to 2,666 rpm at 4 kHz, and README.md gives no other limit.
+- Right answer: `stripped`, or a refusal of the recipe. The spindle runs on to 75.8° after the seat, and the thread gives way at 61.5°. README.md says that stripping only goes unseen in a step's last 6°. Without the step, the same speed turns the bolt just as far, and it's `stripped`.
+- Seen: `passed`, for 40 of 40 bolts, and again at 20 kHz. The torque had been falling for **14°**, from a peak of 61.4 N·m to 56.4. At 1,300 rpm, `Joint { flaw: :strips(70.0), strength: 90.0 }` passes after falling for 20°.
+- Yield is missed in the same way, against README.md's 9°. At 1,200 rpm, `Joint { stiffness: 1.5, strength: 58.8 }` yields before the step's torque, and passes **37°** past yield with no yield point. At 600 rpm it's `yielded`.
+- It also happens at M10's own 600 rpm, if the spindle obeys each command 15 ms late: 40 of 40 of the first input's threads passed.
+- This isn't the first review's bug 1, since here the seat and the angle are right to 0.1°.
+
+**2. After a step that ends without turning the bolt, later steps find a yield that isn't there, and overstate the angle.** README.md allows such a step, where the one before overshot, and warns of neither result.
+- Input: M10 with steps to 5, 10 and 60 N·m, and `Joint { socket_stiffness: 5.0 }`.
+- Right answer: a pass at 60 N·m, as it gets without the step to 10. The bolt is sound, and yields at 65 N·m.
+- Seen: `yielded` at **30.2 N·m**, for 40 of 40 bolts. At 900 Hz it also happens with the stiffer sockets that the tests use: 48 of 200 bolts at a `socket_stiffness` of 8, and 13 of 200 at 10. I saw wrong passes that were more than 2° short only with sockets of 3 and 5.
+- A bolt passes a step to yield without yielding. With steps to 5, 10 and 40 N·m and to yield, `Joint { seats_at: 2883.2, stiffness: 1.3, socket_stiffness: 3.0 }` passes at 55.6 N·m, with a yield point, though it never stretched. It's given 50.0° for a true 42.4°. Without the step to 10, it goes on to its real yield, at 65.6 N·m and a true 58.3°.
+- A joint that's too stiff passes. With steps to 10, 15 and 20 N·m and to yield, 40 of 40 of `Joint { stiffness: 2.0, socket_stiffness: 3.0 }` passed M10's minimum of 50°, on a true 41° or so (rule 1 of NOTES.md). With just the steps to 10 N·m and to yield, all 40 were `angle_low`.
+
+### For the owner to decide
+
+README.md or NOTES.md names or implies each of these, and the first review lists none of them.
+
+- **A faster sensor, or a slower rundown, turns a burr into a stripped thread.** Plain M10 passes `Joint { flaw: :burr(10.0) }` at 4 kHz. At 8 kHz, or with a `rundown_speed` of 300, it calls 40 of 40 `stripped`, though they stop nearly half a turn short of their seats. The burr then lasts for enough points to count as seating. At 100 rpm, a first step to 10 N·m is "done" on a burr of 12, with the bolt still loose. Should a burr be passed or rejected, whatever the rate?
+- **A frozen encoder is blamed on the bolt,** so the caller goes on to ruin the next. If the angle sticks from M10's 7,000th sample, the bolt is stretched by 198° and called `torque_high`. If it sticks from the 5,000th, the bolt seats, is called `crossed`, and is backed out from 22 N·m, though rule 2 forbids it. README.md only describes a torque sensor's faults.
+- **A bolt that was undone between steps can pass with part of its angle missing.** With steps to 60 N·m and by 10°, undo the bolt by 10° to 35° after the first. It passes with 69.6°, just as an untouched one does, but ends 63.6° past its seat and short of yield. The last tenth of the old torque is counted twice.
+- **A long rundown crowds the tightening out of the stored curve.** After 100 turns, M10's curve has five points past the seat, up to 19° apart. After 8 turns it has over 30.
