@@ -1,86 +1,11 @@
 // Tightens bolts in steps.
 import random
-import wrench {
-  AngleRange, Part, Position, Recipe, Report, SpindleFault, Step, TorqueRange, Verdict,
-}
+import wrench { AngleRange, Recipe, Report, SpindleFault, Step, TorqueRange, Verdict }
 import ../core/samples { strict_m10 }
-import ../simulator { Bend, Bolt, Joint, Simulator }
-import ../spindle { Command, Sample, SampleRate, Spindle, Torque }
+import ../simulator { Bend, Joint }
+import ../spindle { SampleRate, Torque }
 import ./bolts { between, fasten }
-
-// Whether the report has this torque to 0.5 N·m, and this angle after seating to 2°.
-fn ended_at(report: Report, torque: F64, degrees: F64) -> Bool {
-  (F64(report.measured.final.torque) / 1000.0 - torque).abs() <= 0.5
-    and report.measured.angle_after_seating() is some(angle)
-    and (F64(angle) / 100.0 - degrees).abs() <= 2.0
-}
-
-fn m10_with(take steps: List<Step>) -> Recipe { Recipe { ..strict_m10, steps } }
-
-fn to_torque(newton_meters: F64) -> Step {
-  :to_torque(Torque((1000.0 * newton_meters).to_int() else panic("not a torque")))
-}
-
-// Stands between the driver and the simulator, and keeps what passed since the socket went on.
-type Tap {
-  is_reversed: Bool = false,
-
-  // Every angle is off by up to this much, either way.
-  flicker: Int = 0,
-  rng: random.Rng = random.new(0),
-
-  // A sample is lost once this many have come.
-  loses_after: Int? = none,
-
-  samples: List<Sample> = [],
-  commands: List<Command> = [],
-}
-
-Tap is Spindle {
-  fn begin(edit self, position: Str) -> Spindle.begin {
-    @samples.clear()
-    @commands.clear()
-    Spindle.begin(position)
-  }
-
-  fn read(edit self) -> Spindle.read {
-    :ok(real) = Spindle.read() else return :failed
-    sample = Sample {
-      angle: real.angle + @rng.between(-@flicker, @flicker),
-      torque: if @is_reversed { -real.torque } else { real.torque },
-    }
-
-    is_lost = @loses_after == @samples.size
-    @samples.push(sample)
-    if is_lost { :failed } else { :ok(sample) }
-  }
-
-  fn drive(edit self, command: Command) -> Spindle.drive {
-    @commands.push(command)
-    Spindle.drive(command)
-  }
-}
-
-// One bolt, whose steps are run one at a time.
-type Station { part: Part, simulator: Simulator, tap: Tap = Tap {} }
-
-fn Station.new(joint: Joint, recipe: Recipe, seed: Int = 0, rate: SampleRate = 4000) -> Station {
-  var simulator = Simulator.new(seed, rate: rate)
-  simulator.insert("a", joint)
-  Station { part: Part.new([Position { name: "a", recipe }]), simulator }
-}
-
-fn Station.run_step(edit self) -> Report {
-  verdict = with Spindle = edit @simulator {
-    with Spindle = edit @tap { @part.fasten("a") }
-  }
-
-  report = @part.records.get("a")?.reports.last() else panic("no report")
-  expect report.verdict == verdict
-  report
-}
-
-fn Station.bolt(self) -> Bolt { @simulator.bolts.get("a") else panic("no bolt") }
+import ./station { Station, Tap, ended_at, m10_with, to_torque }
 
 const to_45 = Recipe {
   ..strict_m10,
