@@ -29,6 +29,9 @@ pub data Tap {
   // A sample is lost once this many have come.
   loses_after: Int? = none,
 
+  // Each command is obeyed this many samples late.
+  delay: Int = 0,
+
   samples: List<Sample> = [],
   commands: List<Command> = [],
 }
@@ -54,7 +57,8 @@ pub Tap is Spindle {
 
   fn drive(edit self, command: Command) -> Spindle.drive {
     @commands.push(command)
-    Spindle.drive(command)
+    due = @commands.get(@commands.size - 1 - @delay) else return :done
+    Spindle.drive(due)
   }
 }
 
@@ -78,3 +82,16 @@ pub fn Station.run_step(edit self) -> Report {
 }
 
 pub fn Station.bolt(self) -> Bolt { @simulator.bolts.get("a") else panic("no bolt") }
+
+// Runs steps until one isn't just done, and returns its report.
+pub fn Station.finish(edit self) -> Report {
+  loop {
+    report = @run_step()
+    if report.verdict is not :step_done { return report }
+  }
+}
+
+// One of forty such bolts, which have different noise, and seats 0.1° apart.
+pub fn one_of_forty(number: Int, joint: Joint, recipe: Recipe, rate: SampleRate = 4000) -> Station {
+  Station.new(Joint { ..joint, seats_at: joint.seats_at + F64(number) / 10.0 }, recipe, number, rate)
+}
