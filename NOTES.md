@@ -9,7 +9,7 @@
 3. A part is released only when every listed position has its own passing result.
 4. The brake goes on at the first reading that's over the recipe's limits, and the spindle is never left running. However an operation fails, the last command sent to a spindle that was started is the brake.
 5. Every sample takes a small, fixed amount of work, however long the bolt has been turning.
-6. A thread that's seen to cross or strip never passes.
+6. A thread that's seen to cross or strip never passes. One that strips while the spindle slows or brakes is judged like any other.
 7. Flicker of up to 0.05° doesn't change a verdict, or make the reported torque that of an idle spindle.
 8. No bolt is said to have yielded at or under its recipe's `safe_torque`.
 9. No bolt is given a step while any bolt on its part lacks an earlier one, and a step that's done is never run again on the same bolt.
@@ -19,7 +19,9 @@
 ## Other rules
 README.md gives the limits within which the rules above hold of the real bolt.
 - A recipe has up to four steps: rising ones to a torque, and then either ones by an angle or one to yield. Without any, it has one step, to yield.
-- A step to a torque ends at the first reading at or over it once the bolt has seated, and rejects a bolt that yields first. A step by an angle may go through yield, but not through a falling curve.
+- A step to a torque ends at the first reading at or over it once the bolt has seated, and rejects a bolt that yields, even after that reading. A step by an angle may go through yield, but not through a falling curve.
+- Under the brake, the slope, the seat and the stored curve go on following the furthest sample, unless the attempt has a fault already.
+- A curve that flattened where its points were over two spacings apart, and is still flat when the spindle stops, is judged there and then. It's stripped if its slope is falling, and has otherwise yielded.
 - The recipe's highest torque and angle stop every step, and its lowest are judged only after the last. Time limits are for each attempt.
 - Only the first step finds the thread, is retried, and places the seat. A later one only turns forward, at the tightening speed.
 - A later step's angle counts from the first reading with nine tenths of the previous step's final torque. The bolt is `loosened` if that reading is further than the take-up, or hasn't come by then.

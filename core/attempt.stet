@@ -113,16 +113,21 @@ pub type Attempt {
   claim not (@has_gap and is_turning(@stage))
   claim if @stage is :tightening { @knees.seated_at is not none }
   claim if @stage is :tightening and @earlier is not none { @taken_up_at is not none }
-  claim @averager.count + @turning_samples <= max_samples
-  claim @knees.straight.pending() + @turning_samples <= max_samples
-  claim @recorder.offered + @turning_samples <= max_samples
+  claim @final.torque <= @peak_torque and @first_doubt.torque <= @peak_torque
+  claim @has_room_for(0)
   claim is_turning(@stage)
     or @fault is not none
     or (@knees.seated_at is not none and match @goal {
-      :to_torque(torque) => @peak_torque >= torque or @knees.ending == :yielded
+      :to_torque(torque) => @peak_torque >= torque or @knees.yielded_at is not none
       :by_angle(angle) => @taken_up_at is some(start) and @final.angle - start >= angle
-      :to_yield => @knees.ending == :yielded
+      :to_yield => @knees.yielded_at is not none
     })
+
+// Nothing that counts samples or points can overflow, with this many on top of the time limits.
+spec fn Attempt.has_room_for(self, extra: Int) -> Bool {
+  max(@averager.count, max(@knees.straight.pending(), @recorder.offered))
+    <= max_samples - @turning_samples - @braking_samples - extra
+}
 
 pub fn is_turning(stage: Stage) -> Bool { stage is not (:braking | :stopped) }
 
@@ -267,8 +272,12 @@ pub fn Attempt.step(edit self, reading: Sample?) -> Command {
 
   claim @number == old @number and @earlier == old @earlier
 
-  // Nothing that's read while backing, or once the brake is on, moves the seat or the ending.
-  claim if old @stage is :backing | :braking { identical(@knees, old @knees) }
+  // Nothing that's read while backing moves the seat or the ending. Under the brake, nor does a
+  // sample that's no further on, or any that follows a fault.
+  claim if old @stage is :backing
+      or (old @stage is :braking and (@final.angle == old @final.angle or old @fault is not none)) {
+    identical(@knees, old @knees)
+  }
 
   // Going forward, any load before the earliest seating angle is a fault, whatever the slope shows.
   claim if reading is some(sample)
@@ -349,10 +358,11 @@ pub fn Attempt.step(edit self, reading: Sample?) -> Command {
   claim terminates
 
   is_believable = reading is some(sample) and not @has_jumped(sample) and not @is_reversed(sample)
+  furthest = @final.angle
   if reading is some(sample) { @measure(sample) }
   believed = if is_believable { reading } else { none }
   if not is_turning(@stage) {
-    @wait_for_rest(believed)
+    @wait_for_rest(believed, has_turned: @final.angle > furthest)
   } else if believed is some(sample) {
     @turn(sample)
   } else if reading is none {
@@ -448,6 +458,7 @@ fn Attempt.measure(edit self, sample: Sample) {
 }
 
 fn Attempt.move_to(edit self, sample: Sample) {
+  proved require sample.torque <= @peak_torque
   proved require is_turning(@stage) or sample.angle >= @final.angle
 
   @final = sample
@@ -459,6 +470,7 @@ fn Attempt.move_to(edit self, sample: Sample) {
 // so a spindle at rest can begin at most one more, and never loses the torque at which it stopped.
 fn Attempt.edge_to(edit self, sample: Sample) {
   proved require 0 < sample.angle - @final.angle <= 2 * encoder_jitter
+  proved require sample.torque <= @peak_torque
 
   is_new_leg = sample.angle - @leg.angle > 2 * encoder_jitter
   earlier = if is_new_leg { @leg.torque } else { @final.torque }
@@ -478,7 +490,8 @@ fn Attempt.turn(edit self, sample: Sample) {
 
   if @turning_samples == 0 { return @brake_for(:timed_out) }
   if @stage is :taking_up { return @take_up(sample) }
-  @follow(sample)
+  @turning_samples -= 1
+  if @stage is not :backing { @follow(sample) }
   if @fault_at(sample) is some(fault) { return @brake_for(fault) }
 
   travel = sample.angle - @started_at
@@ -531,14 +544,11 @@ fn Attempt.brake_for(edit self, fault: Fault) {
   @stage = :braking
 }
 
-// Spends one sample of the time limit. If the bolt is going forward, this also passes the sample
-// through the averager to the slope and the curve.
+// Passes a sample of a bolt that's going forward through the averager, to the slope and the curve.
 fn Attempt.follow(edit self, sample: Sample) {
-  proved require is_turning(@stage) and @turning_samples > 0 and sample.torque <= @peak_torque
-  proved require @stage is not :taking_up
+  proved require @has_room_for(1) and sample.torque <= @peak_torque
+  proved require @stage is not :taking_up and @lone_loss is none
 
-  @turning_samples -= 1
-  if @stage is :backing { return }
   point = @averager.add(sample, @recipe.point_spacing) else return
   prove point.torque <= @peak_torque
   @knees.add(point, @recipe)
@@ -546,7 +556,7 @@ fn Attempt.follow(edit self, sample: Sample) {
 }
 
 inline fn Attempt.record(edit self, point: Sample) {
-  proved require @recorder.offered + @turning_samples < max_samples
+  proved require @recorder.offered + @turning_samples + @braking_samples < max_samples
 
   gap = if @knees.is_free { free_gap } else { loaded_gap }
   if point.angle - @recorded_at >= gap * @recipe.point_spacing or @recorder.offered == 0 {
@@ -593,7 +603,7 @@ fn Attempt.rundown_fault(self, sample: Sample) -> Fault? {
 }
 
 // A spindle's fault takes the place of a bolt's, since the measurements can no longer be trusted.
-fn Attempt.wait_for_rest(edit self, reading: Sample?) {
+fn Attempt.wait_for_rest(edit self, reading: Sample?, has_turned: Bool) {
   proved require @stage is :braking
 
   @has_gap = false
@@ -606,10 +616,21 @@ fn Attempt.wait_for_rest(edit self, reading: Sample?) {
     @stage = :stopped
   } else if @braking_samples > 0 {
     @braking_samples -= 1
+    if has_turned and @fault is none { @follow_braking() }
   } else {
     @give_up()
     if reading is not none { @fault = :brake_failed }
   }
+}
+
+// A fast or late spindle turns the bolt far under the brake, and it may yield or strip there. The
+// slope follows the final sample, since the latest may be of an idle spindle that has flickered.
+fn Attempt.follow_braking(edit self) {
+  proved require @stage is :braking and @fault is none and @has_room_for(1)
+
+  if @earlier is not none and @taken_up_at is none { return }
+  @follow(@final)
+  if @knees.ending == :stripped { @fault = :stripped }
 }
 
 fn Attempt.command(self) -> Command {
@@ -636,8 +657,14 @@ pub fn Attempt.report(self, position: Str) -> Report {
     result.measured.loaded_at == @knees.loaded_at
   }
 
-  claim if @earlier?.yielded_at is none { result.measured.yielded_at == @knees.yielded_at }
+  spec at_rest = if @fault is none { @knees.at_rest(@final, @recipe) } else { @knees }
+
+  claim if @earlier?.yielded_at is none { result.measured.yielded_at == at_rest.yielded_at }
+  claim if at_rest.ending == :stripped { result.verdict is :rejected(_) }
   claim if @fault is some(fault) { is_rejected_for(result, fault) }
+
+  knees = if @fault is none { @knees.at_rest(@final, @recipe) } else { @knees }
+  fault: Fault? = if knees.ending == :stripped { @fault else :stripped } else { @fault }
 
   // An attempt that never had the load back can't vouch for an earlier step's yield point.
   yielded_earlier = if @peak_torque > @recipe.safe_torque { @earlier?.yielded_at } else { none }
@@ -646,11 +673,11 @@ pub fn Attempt.report(self, position: Str) -> Report {
     taken_up_at: @taken_up_at.map(angle => i32(angle)),
     loaded_at: @carry_over(@earlier?.loaded_at).map(angle => i32(angle)) else @knees.loaded_at,
     seated_at: @seat().map(angle => i32(angle)),
-    yielded_at: @carry_over(yielded_earlier).map(angle => i32(angle)) else @knees.yielded_at,
+    yielded_at: @carry_over(yielded_earlier).map(angle => i32(angle)) else knees.yielded_at,
     final: @final,
     peak_torque: @peak_torque,
   }
 
   curve = @recorder.curve(@final)
-  Report.new(position, @recipe, @number, @fault, measured, curve, @knees, @lone_loss)
+  Report.new(position, @recipe, @number, fault, measured, curve, knees, @lone_loss)
 }

@@ -275,10 +275,10 @@ fn run_attempt(
 
   claim if result.verdict == :rejected(:crossed) { stayed_under(result.measured.peak_torque) }
 
-  // The seat and the load's start that a first step finds are those that stood when the brake went
-  // on.
+  // The seat and the load's start that a first step finds are those that stood once the brake was
+  // on and the bolt had stopped turning.
   claim every Attempt.step(attempt, _) returned command {
-    if command is :brake and done is none {
+    if command is :brake and done is none and attempt.final.angle == result.measured.final.angle {
       attempt.knees.seated_at == result.measured.seated_at
         and attempt.knees.loaded_at == result.measured.loaded_at
     }
@@ -310,8 +310,11 @@ fn run_attempt(
     invariant every Attempt.step(earlier, _) returned command {
       if command is :brake {
         not is_turning(attempt.stage)
-          and earlier.knees.seated_at == attempt.knees.seated_at
-          and earlier.knees.loaded_at == attempt.knees.loaded_at
+          and earlier.final.angle <= attempt.final.angle
+          and if earlier.final.angle == attempt.final.angle {
+            earlier.knees.seated_at == attempt.knees.seated_at
+              and earlier.knees.loaded_at == attempt.knees.loaded_at
+          }
       }
     }
 

@@ -29,6 +29,9 @@ pub type Knees {
   pub readonly flattened_at: i32? = none,
   has_flattened_low: Bool = false,
 
+  // Whether the points there were further apart than a tightening speed is allowed to put them.
+  has_flattened_fast: Bool = false,
+
   // A bolt that has yielded may go on to strip, and keeps its yield point.
   pub readonly ending: Ending? = none,
   pub readonly yielded_at: i32? = none,
@@ -58,6 +61,7 @@ pub type Knees {
 }
   claim if @ending == :yielded { @yielded_at is not none }
   claim if @yielded_at is not none { @seated_at is not none and @ending is not none }
+  claim if @flattened_at is not none { @seated_at is not none }
   claim if @seated_at is not none { @straight_slope > 0 and not @is_free }
   claim if @seated_at is not none or @loaded_points > 0 { @loaded_at is not none }
 
@@ -207,6 +211,32 @@ pub fn Knees.add(edit self, point: Sample, recipe: Recipe) {
   }
 }
 
+// A spindle that's slowing from its rundown can stop far past a knee, with too few points since for
+// it to count. So a curve that flattened at such a speed is judged by the slope at which it ended.
+pub fn Knees.at_rest(self, final: Sample, recipe: Recipe) -> Knees {
+  claim identical(result, Knees { ..self, ending: result.ending, yielded_at: result.yielded_at })
+  claim if @ending is not none { identical(result, self) }
+
+  // The limits on finding yield are the same as at any point.
+  claim if result.yielded_at != @yielded_at {
+    result.yielded_at == @flattened_at
+      and final.torque > recipe.safe_torque
+      and @fit.slope() is some(slope)
+      and 100 * slope <= recipe.yield_percent * @straight_slope
+      and 20 * slope >= -@straight_slope
+  }
+
+  if @ending is not none or @flattened_at is none or not @has_flattened_fast { return self }
+  slope = @fit.slope() else return self
+  if slope < -slope_margin(@straight_slope) { return Knees { ..self, ending: :stripped } }
+  is_yield = final.torque > recipe.safe_torque and is_flattened(slope, @straight_slope, recipe)
+  if is_yield {
+    Knees { ..self, ending: :yielded, yielded_at: @flattened_at }
+  } else {
+    self
+  }
+}
+
 // Once the whole window is loaded, only the fit counts. Otherwise a thread that bound suddenly
 // would go on looking steep for a long way.
 fn Knees.follow_climb(edit self, point: Sample, recipe: Recipe) {
@@ -291,6 +321,7 @@ fn Knees.watch_for_yield(edit self, point: Sample, recipe: Recipe) {
     @flattened_at = none
   } else if @flattened_at is none and center.torque > recipe.safe_torque {
     @flattened_at = i32(center.angle)
+    @has_flattened_fast = point.angle - center.angle > window_size * recipe.point_spacing
   }
 
   @streak = min(@streak + 1, window_size)

@@ -65,7 +65,12 @@ pub Tap is Spindle {
 // One bolt, whose steps are run one at a time.
 pub data Station { part: Part, simulator: Simulator, tap: Tap = Tap {} }
 
-pub fn Station.new(joint: Joint, recipe: Recipe, seed: Int = 0, rate: SampleRate = 4000) -> Station {
+pub fn Station.new(
+  joint: Joint,
+  recipe: Recipe,
+  seed: Int = 0,
+  rate: SampleRate = 4000,
+) -> Station {
   var simulator = Simulator.new(seed, rate: rate)
   simulator.insert("a", joint)
   Station { part: Part.new([Position { name: "a", recipe }]), simulator }
@@ -93,5 +98,10 @@ pub fn Station.finish(edit self) -> Report {
 
 // One of forty such bolts, which have different noise, and seats 0.1° apart.
 pub fn one_of_forty(number: Int, joint: Joint, recipe: Recipe, rate: SampleRate = 4000) -> Station {
-  Station.new(Joint { ..joint, seats_at: joint.seats_at + F64(number) / 10.0 }, recipe, number, rate)
+  Station.new(
+    Joint { ..joint, seats_at: joint.seats_at + F64(number) / 10.0 },
+    recipe,
+    number,
+    rate,
+  )
 }
