@@ -1,7 +1,9 @@
 // Runs joints so stiff that only a few samples fall on their straight parts.
-import wrench { AngleRange, Recipe, TorqueRange }
+import random
+import wrench { AngleRange, Recipe, Step, TorqueRange }
 import ../simulator { Joint }
-import ./bolts { fasten }
+import ../spindle { SampleRate, Speed, Torque }
+import ./bolts { between, fasten }
 import ./station { ended_at, m10_with, one_of_forty }
 
 const to_60 = m10_with([:to_torque(60_000)])
@@ -33,4 +35,39 @@ test "a stiff joint that yields as it's seen to seat doesn't pass, where the sou
 
   report = fasten(Joint {}, recipe, rate: 900).0
   expect report.verdict == :passed and ended_at(report, 45.0, 44.5)
+}
+
+// The range of angles is too wide to reject a bolt whose seat is wrong.
+test "a bolt only passes on its true angle, however stiff its joint" (seed: Int) {
+  set_time_limit(120s)
+  var rng = random.new(seed)
+  least = Torque(rng.between(40_000, 70_000))
+  is_stiff = each(false, true)
+  joint = Joint {
+    seats_at: between(edit rng, 2800.0, 2900.0),
+    stiffness: if is_stiff { between(edit rng, 1.5, 12.0) } else { between(edit rng, 0.7, 1.5) },
+    strength: F64(least) / 1000.0 * between(edit rng, 1.1, 1.4),
+    rounding: between(edit rng, 0.0, 4.0),
+  }
+
+  steps: List<Step> = match rng.below(3) {
+    0 => [:to_torque(least + 1000)]
+    1 => [:to_torque(Torque(rng.between(4000, 35_000))), :to_yield]
+    else => []
+  }
+
+  recipe = Recipe {
+    ..m10_with(steps),
+    torque: TorqueRange { min: least, max: least * 2 },
+    angle: AngleRange { min: 100, max: 40_000 },
+    rundown_speed: Speed(rng.between(300, 600)),
+  }
+
+  rate = SampleRate(each(rng.between(900, 1200), rng.between(1200, 4000)))
+  (report, bolt) = fasten(joint, recipe, seed, rate: rate)
+  if report.verdict is :passed or not is_stiff {
+    expect report.verdict == :passed
+    expect report.measured.angle_after_seating() is some(angle)
+      and (F64(angle) / 100.0 - (bolt.deepest - joint.seats_at)).abs() <= 2.0
+  }
 }
