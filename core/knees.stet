@@ -50,8 +50,9 @@ pub type Knees {
   loaded_points: Streak = 0,
   has_climbed: Bool = false,
 
-  // Where the curve last rose above `free_torque`.
+  // Where the curve last rose above `free_torque`, and its first point after that.
   pub readonly loaded_at: i32? = none,
+  first_loaded: Sample? = none,
 
   // These four are kept from seating on.
   highest_torque: Torque = 0,
@@ -111,6 +112,22 @@ pub fn Knees.is_steep(self, recipe: Recipe) -> Bool {
   @has_climbed or (@fit.slope() is some(slope) and slope >= slope_of(recipe.seating_slope))
 }
 
+// However a joint seats, its curve is never under the line of its straight part until it yields. So
+// a line that passes well over either point where the load began was drawn through a later bend,
+// and puts the seat too early. This only means something in a bolt's first step.
+pub fn Knees.is_seat_unclear(self, recipe: Recipe) -> Bool {
+  @passes_over(@last_unloaded, recipe.free_torque)
+    or @passes_over(@first_loaded, recipe.free_torque)
+}
+
+// Whether the line that placed the seat is more than `margin` over this point.
+fn Knees.passes_over(self, point: Sample?, margin: Torque) -> Bool {
+  seat = @seated_at else return false
+  Sample { angle, torque } = point else return false
+  slope = @straight.seat_slope() else @straight_slope
+  i128(angle - seat) * slope > i128(torque + margin - @straight.drag) * slope_span
+}
+
 // Takes the next point. Once the thread has stripped, further points are ignored.
 pub fn Knees.add(edit self, point: Sample, recipe: Recipe) {
   proved require recipe.seating_slope > 0
@@ -143,12 +160,17 @@ pub fn Knees.add(edit self, point: Sample, recipe: Recipe) {
     @loaded_at == old @loaded_at
   }
 
-  // The seat is first placed under load, on the line of a window that's steep.
+  // The seat is first placed under load, once the window is steep. It's the straight part's, or on
+  // the window's line if there's none yet.
   claim if old @seated_at is none and @seated_at is some(seat) {
     point.torque > recipe.free_torque
       and @fit.slope() is some(slope)
       and slope >= slope_of(recipe.seating_slope)
-      and meets_drag(seat, @fit.center(), @drag, slope, slope_span)
+      and if @straight.seat is some(straight_seat) {
+        seat == straight_seat
+      } else {
+        meets_drag(seat, @fit.center(), @drag, slope, slope_span)
+      }
   }
 
   // From then on it follows the straight part's, and the search for that is never begun afresh.
@@ -245,6 +267,7 @@ fn Knees.follow_climb(edit self, point: Sample, recipe: Recipe) {
     @last_unloaded = point
   } else if @loaded_points == 0 {
     @loaded_at = i32(@rises_at(point, recipe.free_torque))
+    @first_loaded = point
   }
 
   @loaded_points = if is_loaded { min(@loaded_points + 1, window_size) } else { 0 }
@@ -280,9 +303,9 @@ fn Knees.watch_for_seating(edit self, point: Sample, slope: Slope, recipe: Recip
 
   if @streak < window_size or not is_loaded { return }
 
-  // Following this window's line back down to the drag gives a first seat. It's too early if the
-  // slope is still rising, and only stands until the straight part has one.
-  @seated_at = i32(center.angle - (center.torque - @drag) * slope_span / slope)
+  // Following this window's line back down to the drag gives a seat that's too early if the window
+  // holds a bend. So it only stands until the straight part has one.
+  @seated_at = @straight.seat else i32(center.angle - (center.torque - @drag) * slope_span / slope)
   @highest_torque = point.torque
   @straight_slope = slope
   @descent.follow(point.angle, slope, slope, recipe)

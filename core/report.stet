@@ -18,6 +18,7 @@ pub table Fault  | meaning: Str {
   bad_reading    | "a sample was lost, or its angle or torque was impossible"
   brake_failed   | "the spindle didn't stop in time"
   command_failed | "the spindle didn't take a command"
+  seat_unclear   | "the torque rose too suddenly for the samples to place the seat"
 }
 
 // Whether it's the spindle that needs attention, and not the bolt.
@@ -107,6 +108,8 @@ pub type Report {
 
   claim @verdict is :rejected(_)
     or (has_done(@measured, @recipe.step(@step)) and has_held(@measured))
+
+  claim if @step == 1 and @knees.is_seat_unclear(@recipe) { @verdict is :rejected(_) }
 
   // A thread that bound is never blamed on the bolt's torque or angle.
   claim if @verdict is :rejected(fault) and is_over_allowance(@measured, @recipe) {
@@ -218,11 +221,12 @@ internal fn Report.new(
   proved require measured.yielded_at is none or measured.peak_torque > recipe.safe_torque
 
   spec is_sound = fault is none and has_done(measured, recipe.step(step)) and has_held(measured)
+  spec has_seat = step > 1 or not knees.is_seat_unclear(recipe)
 
   claim (result.verdict is :passed)
-    == (is_sound and step == recipe.step_count() and is_within(measured, recipe))
+    == (is_sound and has_seat and step == recipe.step_count() and is_within(measured, recipe))
   claim (result.verdict is :step_done)
-    == (is_sound and step < recipe.step_count() and is_under_limits(measured, recipe))
+    == (is_sound and has_seat and step < recipe.step_count() and is_under_limits(measured, recipe))
   claim if fault is none and has_held(measured) {
     (result.verdict == :rejected(:yielded)) == has_yielded_early(measured, recipe.step(step))
   }
@@ -241,6 +245,7 @@ internal fn Report.new(
     found = :crossed
   }
 
+  if found is none and step == 1 and knees.is_seat_unclear(recipe) { found = :seat_unclear }
   verdict: Verdict = match found {
     some(cause) => :rejected(cause)
     none => if step == recipe.step_count() { :passed } else { :step_done }

@@ -121,6 +121,9 @@ pub fn Straight.slope(self) -> Slope? {
   max(best.slope(), @steepest / 2)
 }
 
+// The slope of the line that `seat` is on.
+pub fn Straight.seat_slope(self) -> Slope? { @best?.slope() }
+
 // The most points that are waiting to be averaged into one step.
 pub fn Straight.pending(self) -> Int { max(@fine.averager.count, @coarse.averager.count) }
 

@@ -157,6 +157,11 @@ test "a thread that binds up to 10 N·m over its last 60° passes only if 35° a
   expect fasten(Joint { strength: 55.0 }, binding(60.0, 10.0), recipe).0.verdict == verdict
 }
 
+test "friction that rises more steeply than clamping leaves the seat unclear" {
+  (degrees, verdict) = each((20.0, Verdict.passed), (15.0, Verdict.rejected(:seat_unclear)))
+  expect fasten(Joint { strength: 45.0 }, binding(degrees, 20.0), strict_m10).0.verdict == verdict
+}
+
 test "friction that's as steep as clamping can use up the angle before the seat has moved past it" {
   report = fasten(Joint { strength: 50.0 }, binding(83.0, 18.0), strict_m10).0
   expect report.verdict == :rejected(:angle_high)

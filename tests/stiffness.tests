@@ -71,3 +71,10 @@ test "a bolt only passes on its true angle, however stiff its joint" (seed: Int)
       and (F64(angle) / 100.0 - (bolt.deepest - joint.seats_at)).abs() <= 2.0
   }
 }
+
+test "a stiff joint's seat is unclear only if the samples miss its straight part" {
+  recipe = Recipe { ..m10_with([]), angle: AngleRange { min: 1000, max: 40_000 } }
+  (report, bolt) = fasten(Joint { stiffness: 5.0 }, recipe)
+  expect report.verdict == :passed and ended_at(report, 67.0, bolt.deepest - 2880.0)
+  expect fasten(Joint { stiffness: 10.0 }, recipe, rate: 900).0.verdict == :rejected(:seat_unclear)
+}
