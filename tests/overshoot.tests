@@ -1,5 +1,9 @@
 // Runs steps to a torque that the step before has overshot, so that they only wind up the socket.
+import random
+import wrench { AngleRange, Recipe, Report, Step }
 import ../simulator { Joint }
+import ../spindle { SampleRate, Torque }
+import ./bolts { between }
 import ./station { Station, ended_at, m10_with, one_of_forty }
 
 test "a step that doesn't turn the bolt is done and reported, and the next one passes" {
@@ -26,4 +30,55 @@ test "a bolt is really stretched after a step that didn't turn it" {
   report = station.finish()
   expect report.verdict == :passed and ended_at(report, 65.7, 60.0)
   expect station.bolt().stretch() > 0.0
+}
+
+// The degrees by which the report overstates the angle after seating.
+fn Station.overstated_by(self, report: Report, joint: Joint) -> F64 {
+  reported = report.measured.angle_after_seating() else panic("not seated")
+  F64(reported) / 100.0 - (@bolt().deepest - joint.seats_at)
+}
+
+test "steps to torques that the bolt already has change nothing for the last" (seed: Int) {
+  set_time_limit(120s)
+  var rng = random.new(seed)
+  joint = Joint {
+    stiffness: between(edit rng, 0.8, 1.4),
+    flaw: if rng.below(4) == 0 { :strips(55.0) } else { :sound },
+    play: between(edit rng, 0.0, 10.0),
+    socket_stiffness: between(edit rng, 3.0, 20.0),
+  }
+
+  first = Step.to_torque(4000)
+  last = each(Step.to_torque(62_000), :to_yield)
+  recipe = Recipe { ..m10_with([first, last]), angle: AngleRange { min: 2000, max: 20_000 } }
+  rate = SampleRate(rng.between(900, 4000))
+  var plain = Station.new(joint, recipe, seed, rate)
+  load = plain.run_step().measured.final.torque
+  expected = plain.run_step()
+
+  // The higher of these is often in the load's last tenth.
+  higher = Torque(each(rng.between(4002, load), rng.between(load * 9 / 10, load)))
+  lower = Torque(rng.between(4001, higher - 1))
+  steps: List<Step> = [first, :to_torque(lower), :to_torque(higher), last]
+  var station = Station.new(joint, Recipe { ..recipe, steps }, seed, rate)
+  expect station.run_step().verdict == :step_done
+  depth = station.bolt().depth
+  if rng.below(3) == 0 { station.tap.delay = rng.between(1, rate / 50) }
+  expect station.run_step().verdict == :step_done and station.run_step().verdict == :step_done
+  station.tap.delay = 0
+
+  // A late spindle may run on until it does turn the bolt, and noise can make it seem to. Each step
+  // then counts the last tenth of the socket's wind-up, as any does that turns it.
+  may_have_turned = station.bolt().depth > depth or higher > load - 300
+  wind_up = F64(load) / 10_000.0 / joint.socket_stiffness
+  tolerance = 0.2 + if may_have_turned { 2.5 * wind_up } else { 0.0 }
+
+  report = station.run_step()
+  expect report.verdict == expected.verdict
+  expect (report.measured.yielded_at is none) == (expected.measured.yielded_at is none)
+  expect (station.overstated_by(report, joint) - plain.overstated_by(expected, joint)).abs()
+    < tolerance
+  if report.verdict is :passed {
+    expect (report.measured.final.torque - expected.measured.final.torque).abs() <= 500
+  }
 }
