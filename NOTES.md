@@ -24,8 +24,9 @@ README.md gives the limits within which the rules above hold of the real bolt.
 - A curve that flattened where its points were over two spacings apart, and is still flat when the spindle stops, is judged there and then. It's stripped if its slope is falling, and has otherwise yielded.
 - The recipe's highest torque and angle stop every step, and its lowest are judged only after the last. Time limits are for each attempt.
 - Only the first step finds the thread, is retried, and places the seat. A later one only turns forward, at the tightening speed.
-- A later step's angle counts from the first reading with nine tenths of the previous step's final torque. The bolt is `loosened` if that reading is further than the take-up, or hasn't come by then.
-- A step to a torque ends at that reading even if the load hasn't been taken up, as when the step before overshot. It then adds no angle, and nor does a step that's `loosened`.
+- A later step's angle counts from the first reading with nine tenths of the bolt's load, which is the final torque of the last step that turned it. The bolt is `loosened` if that reading is further than the take-up, or hasn't come by then.
+- A step to a torque ends at that reading even if the load hasn't been taken up, as when the step before overshot. Unless the spindle takes up the load as it brakes, it then adds no angle, and nor does a step that's `loosened`.
+- Nor does a step add an angle if neither its torque nor its final one is over the load, and it stopped within 16 point spacings of taking that up. Later steps go on as they would without any such step.
 - A later step judges yield against the straight part that earlier ones found, and watches the slope afresh from where it took up the load. No window spans two steps, so a slope that was on its way to flattening is taken to have fallen for 16 point spacings more. A yield that began too late to be seen is placed near the start of the step that sees it.
 - A later report repeats the seat, the load's start and any yield point, in its own angles. It leaves the yield point out if that attempt stayed at or under `safe_torque`.
 - A rejected bolt keeps the steps that it had done, so it holds back the rounds after the one that it failed in, but not that one. A replaced bolt starts again at its first step.

@@ -5,6 +5,7 @@
 import ../spindle { Angle, Command, Sample, SampleRate, Torque, reply_limit, turn }
 import ./averager { Averager, max_samples }
 import ./curve { Recorder, max_curve_size }
+import ./fit { window_size }
 import ./knees { Knees }
 import ./recipe { Recipe, Step, StepNumber, TimeLimit }
 import ./report { Fault, Loss, Measurements, Report, goes_on_from, is_rejected_for }
@@ -256,16 +257,30 @@ pub fn Attempt.step(edit self, reading: Sample?) -> Command {
 
   claim if (old self).seat() is not none { @seat() is not none }
 
-  // The load is taken up at the first sample with nine tenths of the previous step's final torque.
-  // The bolt is loosened if the spindle is past the take-up by then, and for no other reason.
-  claim if old @stage is :taking_up
+  // The load is taken up at the first sample with nine tenths of it. The bolt is loosened if the
+  // spindle is past the take-up by then, and for no other reason. A step that has ended sooner can
+  // still come to the load under the brake.
+  spec has_load = reading is some(sample)
+    and old @earlier is some(earlier)
+    and 10 * sample.torque >= 9 * earlier.load()
+  spec is_waiting = old @stage is :braking and old @fault is none and old @taken_up_at is none
+
+  claim if (old @stage is :taking_up
+        or (is_waiting and has_load and @stage is :braking and @final.angle > old @final.angle))
       and reading is some(sample)
-      and @earlier is some(earlier)
       and @fault is not some(:bad_reading | :timed_out) {
     is_too_far = sample.angle > @recipe.take_up
-    has_load = 10 * sample.torque >= 9 * earlier.final.torque
     (@fault == :loosened) == is_too_far
       and @taken_up_at == if has_load and not is_too_far { some(sample.angle) } else { none }
+  } else if @stage is :stopped and @taken_up_at != old @taken_up_at {
+    // That's only taken back if the bolt already had the step's torque, and gained no more.
+    @taken_up_at is none
+      and @fault is none
+      and old @taken_up_at is some(start)
+      and @final.angle - start < 16 * @recipe.point_spacing
+      and @earlier is some(earlier)
+      and @goal is :to_torque(torque)
+      and max(torque, @final.torque) <= earlier.load()
   } else {
     @taken_up_at == old @taken_up_at and (@fault != :loosened or old @fault == :loosened)
   }
@@ -514,17 +529,38 @@ fn Attempt.take_up(edit self, sample: Sample) {
 
   @turning_samples -= 1
   if sample.angle > @recipe.take_up { return @brake_for(:loosened) }
-  if @earlier is some(earlier) and 10 * sample.torque >= 9 * earlier.final.torque {
-    @stage = :tightening
-    @taken_up_at = sample.angle
-    @averager = Averager.new(sample.angle)
-    @knees.take_up(sample)
+  if @takes_up_load(sample) {
+    @count_from(sample)
   } else if @averager.add(sample, @recipe.point_spacing) is some(point) {
     @record(point)
   }
 
   if sample.torque > @recipe.torque.max { return @brake_for(:torque_high) }
   if @ends_step(sample) { @stage = :braking }
+}
+
+fn Attempt.takes_up_load(self, sample: Sample) -> Bool {
+  @earlier is some(earlier) and 10 * sample.torque >= 9 * earlier.load()
+}
+
+// A step to a torque that the bolt already has may stop in the last tenth of the socket's wind-up,
+// which the next step will count again. But if a whole window has passed, the bolt has given way.
+fn Attempt.has_only_wound_up(self) -> Bool {
+  @earlier is some(earlier)
+    and @goal is :to_torque(torque)
+    and max(torque, @final.torque) <= earlier.load()
+    and @taken_up_at is some(start)
+    and @final.angle - start < window_size * @recipe.point_spacing
+}
+
+// Begins a later step's angle and slope, at the sample that took up the load.
+fn Attempt.count_from(edit self, sample: Sample) {
+  proved require @earlier is not none and @taken_up_at is none
+
+  if @stage is :taking_up { @stage = :tightening }
+  @taken_up_at = sample.angle
+  @averager = Averager.new(sample.angle)
+  @knees.take_up(sample)
 }
 
 // For a bolt that has seated. Yield ends a step to a torque too, and the report then rejects it.
@@ -614,9 +650,10 @@ fn Attempt.wait_for_rest(edit self, reading: Sample?, has_turned: Bool) {
   if reading is none { @fault = :bad_reading }
   if reading is some(sample) and @standstill.observe(sample.angle) and @doubts == 0 {
     @stage = :stopped
+    if @fault is none and @has_only_wound_up() { @taken_up_at = none }
   } else if @braking_samples > 0 {
     @braking_samples -= 1
-    if has_turned and @fault is none { @follow_braking() }
+    if has_turned and @fault is none and reading is some(sample) { @follow_braking(sample) }
   } else {
     @give_up()
     if reading is not none { @fault = :brake_failed }
@@ -625,12 +662,15 @@ fn Attempt.wait_for_rest(edit self, reading: Sample?, has_turned: Bool) {
 
 // A fast or late spindle turns the bolt far under the brake, and it may yield or strip there. The
 // slope follows the final sample, since the latest may be of an idle spindle that has flickered.
-fn Attempt.follow_braking(edit self) {
+fn Attempt.follow_braking(edit self, sample: Sample) {
   proved require @stage is :braking and @fault is none and @has_room_for(1)
 
-  if @earlier is not none and @taken_up_at is none { return }
-  @follow(@final)
-  if @knees.ending == :stripped { @fault = :stripped }
+  if @earlier is none or @taken_up_at is not none {
+    @follow(@final)
+    if @knees.ending == :stripped { @fault = :stripped }
+  } else if @takes_up_load(sample) {
+    if sample.angle > @recipe.take_up { @fault = :loosened } else { @count_from(sample) }
+  }
 }
 
 fn Attempt.command(self) -> Command {
@@ -671,6 +711,7 @@ pub fn Attempt.report(self, position: Str) -> Report {
   measured = Measurements {
     started_at: i32(@started_at),
     taken_up_at: @taken_up_at.map(angle => i32(angle)),
+    kept_load: if @taken_up_at is none { @earlier?.load() } else { none },
     loaded_at: @carry_over(@earlier?.loaded_at).map(angle => i32(angle)) else @knees.loaded_at,
     seated_at: @seat().map(angle => i32(angle)),
     yielded_at: @carry_over(yielded_earlier).map(angle => i32(angle)) else knees.yielded_at,

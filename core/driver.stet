@@ -253,7 +253,7 @@ fn run_attempt(
     only_tightened(recipe)
       and goes_on_from(result.measured, earlier.measured)
       and if result.measured.taken_up_at is some(start) {
-        start <= recipe.take_up and has_read_load(start, earlier.measured.final.torque)
+        start <= recipe.take_up and has_read_load(start, earlier.measured.load())
       }
   }
 
@@ -304,7 +304,7 @@ fn run_attempt(
     invariant attempt.recipe == recipe and attempt.number == step_after(done)
     invariant attempt.earlier == done?.measured and (done is none or only_tightened(recipe))
     invariant if attempt.taken_up_at is some(start) and done is some(earlier) {
-      start <= recipe.take_up and has_read_load(start, earlier.measured.final.torque)
+      start <= recipe.take_up and has_read_load(start, earlier.measured.load())
     }
 
     invariant every Attempt.step(earlier, _) returned command {

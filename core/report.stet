@@ -47,9 +47,10 @@ pub data Measurements {
   // Where the bolt began to turn forward.
   started_at: i32 = 0,
 
-  // In a later step, where it first had nine tenths of the previous step's final torque. The step's
-  // angle counts from here.
+  // In a later step, where it took up the load that the one before left in the bolt. The step's
+  // angle counts from here. If it only wound up the socket, the bolt has kept that load instead.
   taken_up_at: i32? = none,
+  kept_load: Torque? = none,
 
   // Where its curve last rose above the recipe's `free_torque`, if it did.
   loaded_at: i32? = none,
@@ -68,6 +69,10 @@ pub data Measurements {
 
 // How far the bolt turned forward in all.
 pub fn Measurements.travel(self) -> Int { @final.angle - Int(@started_at) }
+
+// The torque that the bolt was left with. Until the load is taken up, the spindle only feels its
+// socket wind up.
+pub fn Measurements.load(self) -> Torque { @kept_load else @final.torque }
 
 // This includes the angle of any earlier steps.
 pub fn Measurements.angle_after_seating(self) -> Int? { @final.angle - Int(try @seated_at) }
@@ -172,13 +177,15 @@ pub spec fn has_done(measured: Measurements, step: Step) -> Bool {
 }
 
 // The seat and the load's start are the earlier step's, and the angle after seating has grown by
-// just what was turned once the load was taken up.
+// just what was turned once the load was taken up. If it never was, the load is as it was too.
 pub spec fn goes_on_from(measured: Measurements, earlier: Measurements) -> Bool {
   turned = if measured.taken_up_at is some(start) { measured.final.angle - start } else { 0 }
   measured.loaded_ahead() == earlier.loaded_ahead()
     and earlier.angle_after_seating() is some(angle)
     and measured.angle_after_seating() is some(total)
     and total == angle + turned
+    and measured.load()
+      == if measured.taken_up_at is none { earlier.load() } else { measured.final.torque }
 }
 
 // The number of the step that follows `done`.

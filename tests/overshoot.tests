@@ -82,3 +82,18 @@ test "steps to torques that the bolt already has change nothing for the last" (s
     expect (report.measured.final.torque - expected.measured.final.torque).abs() <= 500
   }
 }
+
+// The first step ends 1° past the knee, and the second is obeyed so late that it turns 18°.
+test "such a step is still judged if it does turn the bolt, though the load never comes back" {
+  recipe = Recipe {
+    ..m10_with([:to_torque(5000), :to_torque(10_000), :to_yield]),
+    tightening_speed: 100,
+  }
+
+  var station =
+    Station.new(Joint { flaw: :strips(21.0), fall: 0.1, socket_stiffness: 10.0 }, recipe)
+  expect station.run_step().verdict == :step_done
+  station.tap.delay = 120
+  report = station.run_step()
+  expect report.verdict == :rejected(:stripped) and report.measured.taken_up_at is not none
+}
