@@ -1,7 +1,10 @@
 // Runs bolts that pass a burr on their way down, and then have a first step to a lower torque.
-import wrench { SpindleFault }
+import random
+import wrench { AngleRange, Recipe, SpindleFault }
 import ../simulator { Joint }
-import ./station { Station, ended_at, m10_with }
+import ../spindle { SampleRate }
+import ./bolts { between }
+import ./station { Station, ended_at, m10_with, to_torque }
 
 const to_10_and_yield = m10_with([:to_torque(10_000), :to_yield])
 
@@ -32,4 +35,32 @@ test "a burr over the safe torque rules out a retry" {
   station.tap.loses_after = 6750
   _ = station.run_step() catch SpindleFault(_) {}
   expect station.bolt().attempts == attempts
+}
+
+test "a burr before the seat changes no step's verdict or end, however high" (seed: Int) {
+  set_time_limit(120s)
+  var rng = random.new(seed)
+  smooth = Joint {
+    seats_at: between(edit rng, 2800.0, 3100.0),
+    stiffness: between(edit rng, 0.8, 1.2),
+    strength: between(edit rng, 45.0, 70.0),
+    seating: each(0.0, between(edit rng, 0.0, 60.0)),
+  }
+
+  torque = between(edit rng, 4.0, 40.0)
+  recipe = Recipe {
+    ..m10_with([to_torque(torque), :to_yield]),
+    angle: AngleRange { min: 2000, max: 20_000 },
+  }
+
+  burred = Joint { ..smooth, flaw: :burr(between(edit rng, 3.0, 74.0)) }
+  var station = Station.new(burred, recipe, seed, SampleRate(rng.between(1000, 4000)))
+  done = station.run_step()
+  expect done.verdict == :step_done
+    and station.bolt().deepest > smooth.seats_at - smooth.seating / 2.0
+  expect F64(done.measured.final.torque) / 1000.0 > torque - 0.5
+
+  verdict = station.run_step().verdict
+  if smooth.strength > 55.5 { expect verdict == :passed }
+  if smooth.strength < 53.5 { expect verdict == :rejected(:torque_low) }
 }
