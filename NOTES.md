@@ -40,6 +40,7 @@ README.md gives the limits within which the rules above hold of the real bolt.
 - Both ends of a recipe's ranges are inside them. The torque that's judged is the one at the furthest angle, and the peak must not be over the range either.
 - The seating angle is where the straight part of the curve, extended back, meets the torque of free running. If there are several straight parts, as behind a gasket, it's the one that gains the most torque. One that's only straight once its ripple is averaged out counts for two thirds of its gain. A bolt that's stopped before then reports the seat as it stood.
 - `seat_unclear` is judged once a first step has stopped, and only if it has no other fault. So a joint that's far too stiff may be rejected for its angle or torque instead.
+- A load before the bolt is seen to seat was a burr's once a sample is back within `free_torque`, or the slope isn't steep. It then neither meets a step's torque nor begins a fall, but counts against the highest torque and `safe_torque`.
 - A level stretch at or under `safe_torque` is measured by how far it sets the curve back. To be sure of those of 24 point spacings, one of 22 counts too. Two shorter slips only add up if there's no straight step of the curve between them, which takes 12 to 24 point spacings.
 - The rundown speed is only used once the bolt has run free for 16 points. If it seats before then, its free-running torque is taken from its second point. One that's loaded even then has its seat put up to 2.5° late.
 - The slope is fitted to 16 points. Seating and yield each have to last for 16 points, so a shorter burr or slip is ignored, unless it loses a quarter of the torque or is a lasting drop that's long enough to look like stripping. A bolt that yields sharply turns about 35 point spacings past its yield point.

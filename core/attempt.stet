@@ -75,6 +75,9 @@ pub type Attempt {
   pub readonly final: Sample = Sample { angle: 0, torque: 0 },
   pub readonly peak_torque: Torque = 0,
 
+  // The same peak, but only since the start of the climb that seated the bolt, or may yet.
+  pub readonly clamping_peak: Torque = 0,
+
   // Where the latest short leg of braking began, and the highest torque in it.
   pub readonly leg: Sample = Sample { angle: 0, torque: 0 },
 
@@ -114,12 +117,13 @@ pub type Attempt {
   claim not (@has_gap and is_turning(@stage))
   claim if @stage is :tightening { @knees.seated_at is not none }
   claim if @stage is :tightening and @earlier is not none { @taken_up_at is not none }
+  claim @clamping_peak <= @peak_torque
   claim @final.torque <= @peak_torque and @first_doubt.torque <= @peak_torque
   claim @has_room_for(0)
   claim is_turning(@stage)
     or @fault is not none
     or (@knees.seated_at is not none and match @goal {
-      :to_torque(torque) => @peak_torque >= torque or @knees.yielded_at is not none
+      :to_torque(torque) => @clamping_peak >= torque or @knees.yielded_at is not none
       :by_angle(angle) => @taken_up_at is some(start) and @final.angle - start >= angle
       :to_yield => @knees.yielded_at is not none
     })
@@ -341,6 +345,16 @@ pub fn Attempt.step(edit self, reading: Sample?) -> Command {
     @peak_torque == old @peak_torque and @final == old @final
   }
 
+  // A burr is forgotten once the bolt runs free again, and nothing is once it has been seen to
+  // seat.
+  claim if reading is some(sample) and @seat() is not none {
+    @clamping_peak == max(old @clamping_peak, sample.torque)
+  }
+
+  claim if reading is some(sample) and @seat() is none and is_turning(@stage) {
+    sample.torque > @recipe.free_torque or @clamping_peak == sample.torque
+  }
+
   // A bolt can't pull the spindle forward before it seats, or while the play is taken up. This
   // covers a sample that has turned further than flicker could, and a test covers slower spindles.
   spec pulls_forward = reading is some(sample)
@@ -457,6 +471,7 @@ fn Attempt.measure(edit self, sample: Sample) {
   @last_angle = sample.angle
   @forward_mark = @forward_mark.clamp(sample.angle, sample.angle + 2 * encoder_jitter)
   @peak_torque = max(@peak_torque, sample.torque)
+  @clamping_peak = max(@clamping_peak, sample.torque)
 
   gain = sample.angle - @final.angle
   if @stage is :backing | :taking_up
@@ -501,7 +516,7 @@ fn Attempt.edge_to(edit self, sample: Sample) {
 
 fn Attempt.turn(edit self, sample: Sample) {
   proved require is_turning(@stage)
-  proved require sample.torque <= @peak_torque and sample.angle <= @final.angle
+  proved require sample.torque <= @clamping_peak and sample.angle <= @final.angle
 
   if @turning_samples == 0 { return @brake_for(:timed_out) }
   if @stage is :taking_up { return @take_up(sample) }
@@ -509,10 +524,16 @@ fn Attempt.turn(edit self, sample: Sample) {
   if @stage is not :backing { @follow(sample) }
   if @fault_at(sample) is some(fault) { return @brake_for(fault) }
 
-  travel = sample.angle - @started_at
   if @knees.seated_at is not none {
     @stage = if @ends_step(sample) { :braking } else { :tightening }
-  } else if @stage is :starting and travel >= @recipe.start_angle {
+    return
+  }
+
+  // Any load so far was a burr's, unless the bolt is still loaded and its curve is steep.
+  is_free = sample.torque <= @recipe.free_torque
+  if is_free or not @knees.may_be_seating() { @clamping_peak = sample.torque }
+
+  if @stage is :starting and sample.angle - @started_at >= @recipe.start_angle {
     @stage = :running_down
   } else if @stage is :backing and sample.angle <= @back_to {
     @stage = :starting
@@ -525,7 +546,7 @@ fn Attempt.turn(edit self, sample: Sample) {
 // The socket's play and wind-up go into the curve, but say nothing of the bolt's slope or angle.
 fn Attempt.take_up(edit self, sample: Sample) {
   proved require @stage is :taking_up and @turning_samples > 0
-  proved require sample.torque <= @peak_torque and sample.angle <= @final.angle
+  proved require sample.torque <= @clamping_peak and sample.angle <= @final.angle
 
   @turning_samples -= 1
   if sample.angle > @recipe.take_up { return @brake_for(:loosened) }
@@ -690,6 +711,7 @@ pub fn Attempt.report(self, position: Str) -> Report {
   claim result.curve.size <= max_curve_size and result.lone_loss == @lone_loss
   claim result.measured.final == @final and result.measured.peak_torque == @peak_torque
   claim result.measured.seated_at == @seat()
+  claim if @seat() is not none { result.measured.clamping_peak() == @clamping_peak }
   claim result.step == @number and result.measured.taken_up_at == @taken_up_at
   claim if @earlier is some(earlier) {
     goes_on_from(result.measured, earlier)
@@ -708,6 +730,7 @@ pub fn Attempt.report(self, position: Str) -> Report {
 
   // An attempt that never had the load back can't vouch for an earlier step's yield point.
   yielded_earlier = if @peak_torque > @recipe.safe_torque { @earlier?.yielded_at } else { none }
+  had_burr = @knees.seated_at is not none and @clamping_peak < @peak_torque
   measured = Measurements {
     started_at: i32(@started_at),
     taken_up_at: @taken_up_at.map(angle => i32(angle)),
@@ -717,6 +740,7 @@ pub fn Attempt.report(self, position: Str) -> Report {
     yielded_at: @carry_over(yielded_earlier).map(angle => i32(angle)) else knees.yielded_at,
     final: @final,
     peak_torque: @peak_torque,
+    peak_after_burr: if had_burr { @clamping_peak } else { none },
   }
 
   curve = @recorder.curve(@final)

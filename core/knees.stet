@@ -112,6 +112,9 @@ pub fn Knees.is_steep(self, recipe: Recipe) -> Bool {
   @has_climbed or (@fit.slope() is some(slope) and slope >= slope_of(recipe.seating_slope))
 }
 
+// For a bolt that hasn't been seen to seat, whether the window is steep, so that it soon may be.
+pub fn Knees.may_be_seating(self) -> Bool { @streak > 0 }
+
 // However a joint seats, its curve is never under the line of its straight part until it yields. So
 // a line that passes well over either point where the load began was drawn through a later bend,
 // and puts the seat too early. This only means something in a bolt's first step.

@@ -65,7 +65,13 @@ pub data Measurements {
   // sample. Both include braking, but the encoder's flicker at rest doesn't lower the final torque.
   final: Sample = Sample { angle: 0, torque: 0 },
   peak_torque: Torque = 0,
+
+  // If the peak was a burr's, which was over before the seat, the highest torque since.
+  peak_after_burr: Torque? = none,
 }
+
+// The highest torque that came of tightening the bolt.
+pub fn Measurements.clamping_peak(self) -> Torque { @peak_after_burr else @peak_torque }
 
 // How far the bolt turned forward in all.
 pub fn Measurements.travel(self) -> Int { @final.angle - Int(@started_at) }
@@ -169,7 +175,7 @@ pub spec fn is_rejected_for(report: Report, fault: Fault) -> Bool {
 // The bolt did what the step asks.
 pub spec fn has_done(measured: Measurements, step: Step) -> Bool {
   match step {
-    :to_torque(torque) => measured.peak_torque >= torque and measured.yielded_at is none
+    :to_torque(torque) => measured.clamping_peak() >= torque and measured.yielded_at is none
     :by_angle(angle) =>
       measured.taken_up_at is some(start) and measured.final.angle - start >= angle
     :to_yield => measured.yielded_at is not none
@@ -197,9 +203,9 @@ spec fn has_yielded_early(measured: Measurements, step: Step) -> Bool {
   step is :to_torque(_) and measured.yielded_at is not none
 }
 
-// The bolt still carried three quarters of its highest torque at the end.
+// The bolt still carried three quarters of its highest clamping torque at the end.
 pub spec fn has_held(measured: Measurements) -> Bool {
-  4 * measured.final.torque >= 3 * measured.peak_torque
+  4 * measured.final.torque >= 3 * measured.clamping_peak()
 }
 
 // Whether a torque is so far below an earlier one that the thread or the bolt must have given way.
@@ -271,7 +277,7 @@ fn has_bound(recipe: Recipe, measured: Measurements) -> Bool {
 fn final_fault(recipe: Recipe, step: StepNumber, measured: Measurements) -> Fault? {
   angle = measured.angle_after_seating() else panic("a step can't end before its bolt seats")
   is_last = step == recipe.step_count()
-  if has_collapsed(measured.final.torque, measured.peak_torque) { return :stripped }
+  if has_collapsed(measured.final.torque, measured.clamping_peak()) { return :stripped }
   if recipe.step(step) is :to_torque(_) and measured.yielded_at is not none { return :yielded }
   if max(measured.peak_torque, measured.final.torque) > recipe.torque.max { return :torque_high }
   if is_last and measured.final.torque < recipe.torque.min { return :torque_low }
