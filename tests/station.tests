@@ -34,6 +34,9 @@ pub data Tap {
 
   samples: List<Sample> = [],
   commands: List<Command> = [],
+
+  // This is kept from one attempt to the next.
+  has_turned_back: Bool = false,
 }
 
 pub Tap is Spindle {
@@ -57,6 +60,7 @@ pub Tap is Spindle {
 
   fn drive(edit self, command: Command) -> Spindle.drive {
     @commands.push(command)
+    if command is :backward(_) { @has_turned_back = true }
     due = @commands.get(@commands.size - 1 - @delay) else return :done
     Spindle.drive(due)
   }
