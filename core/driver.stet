@@ -52,6 +52,15 @@ spec fn has_read_load(angle: Int, torque: Int) -> Bool {
   }
 }
 
+// Whether the spindle has been further from its start than play could take it, with no load.
+spec fn has_left_play(recipe: Recipe) -> Bool {
+  any Spindle.read() returned reading {
+    reading is :ok(sample)
+      and sample.angle.abs() > recipe.take_up
+      and sample.torque <= recipe.free_torque
+  }
+}
+
 // Whether the spindle has taken every command so far.
 spec fn has_obeyed() -> Bool {
   every Spindle.drive(_) returned answer { answer is :done }
@@ -107,7 +116,15 @@ pub fn run_bolt(position: Str, recipe: Recipe, done: Report? = none) -> Run {
   // The same from the bolt's side: no attempt follows a torque that could have stretched it.
   claim before Spindle.begin(_) { has_read_no_more_than(recipe.safe_torque) }
 
-  // Nor does one follow a command that failed.
+  // Until a bolt has been seen to run free, it may have been snug from the start. No attempt
+  // follows any load on such a bolt, and none backs it out.
+  claim before Spindle.begin(_) {
+    has_left_play(recipe) or has_read_no_more_than(recipe.free_torque)
+  }
+
+  claim before run_attempt(_, _, _, depth, _) { has_left_play(recipe) or depth is none }
+
+  // No attempt follows a command that failed.
   claim before Spindle.begin(_) { has_obeyed() }
 
   // Each attempt that's retried crossed its thread, or had one lost sample as its only fault.

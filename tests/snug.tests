@@ -1,7 +1,9 @@
 // Restarts the station between steps, so that a bolt is snug already when its first step begins.
-import wrench { Part, Position, Recipe }
+import random
+import wrench { Part, Position, Recipe, SpindleFault }
 import ../simulator { Joint }
-import ../spindle { SampleRate }
+import ../spindle { SampleRate, Speed }
+import ./bolts { between }
 import ./station { Station, ended_at, m10_with, to_torque }
 
 // Finding the thread would show that such a bolt is stuck, so this recipe leaves that out.
@@ -27,4 +29,29 @@ test "a thread that really crosses is retried, even with no back angle" {
   var station = Station.new(Joint { flaw: :crosses(1) }, Recipe { ..m10_with([]), back_angle: 0 })
   report = station.run_step()
   expect report.verdict == :passed and ended_at(report, 65.5, 73.0) and station.bolt().attempts == 2
+}
+
+test "a snug bolt is never turned back, even if a sample is lost in the socket's play" (seed: Int) {
+  set_time_limit(120s)
+  var rng = random.new(seed)
+  joint = Joint {
+    seating: between(edit rng, 0.0, 40.0),
+    play: between(edit rng, 0.0, 28.0),
+    socket_stiffness: between(edit rng, 3.0, 50.0),
+  }
+
+  recipe = Recipe {
+    ..forward_only(between(edit rng, 4.0, 60.0), u8(rng.between(1, 3))),
+    finding_speed: Speed(rng.between(30, 300)),
+  }
+
+  var station = restarted(joint, recipe, seed, SampleRate(rng.between(1000, 4000)))
+  depth = station.bolt().depth
+  is_lossy = each(false, true)
+  if is_lossy { station.tap.loses_after = rng.below(100) }
+  station.tap.delay = rng.between(0, 9)
+
+  verdict = station.run_step().verdict catch SpindleFault(_) { :rejected(:bad_reading) }
+  expect verdict == :rejected(:crossed) or (is_lossy and verdict == :rejected(:bad_reading))
+  expect not station.tap.has_turned_back and station.bolt().depth >= depth
 }

@@ -26,7 +26,7 @@ pub data Tap {
   flicker: Int = 0,
   rng: random.Rng = random.new(0),
 
-  // A sample is lost once this many have come.
+  // One sample is lost, once this many have come.
   loses_after: Int? = none,
 
   // Each command is obeyed this many samples late.
@@ -55,7 +55,9 @@ pub Tap is Spindle {
 
     is_lost = @loses_after == @samples.size
     @samples.push(sample)
-    if is_lost { :failed } else { :ok(sample) }
+    if not is_lost { return :ok(sample) }
+    @loses_after = none
+    :failed
   }
 
   fn drive(edit self, command: Command) -> Spindle.drive {
