@@ -31,12 +31,12 @@ README.md gives the limits within which the rules above hold of the real bolt.
 - A later report repeats the seat, the load's start and any yield point, in its own angles. It leaves the yield point out if that attempt stayed at or under `safe_torque`.
 - A rejected bolt keeps the steps that it had done, so it holds back the rounds after the one that it failed in, but not that one. A replaced bolt starts again at its first step.
 - A curve that flattens before it's seen to seat is `crossed`, with no retry, if it lasts for the highest angle or passes `safe_torque` before it's steep again.
-- Two things are retried automatically, and share the recipe's retries: a thread that crossed before the bolt could have seated, and one sample that was lost while the spindle was driven. Neither is if the torque was ever high enough to stretch the bolt.
+- Two things are retried automatically, and share the recipe's retries: a thread that crossed before the bolt could have seated, and one sample that was lost while the spindle was driven. Neither is if the torque was ever high enough to stretch the bolt, or was over `free_torque` before the bolt had run free. It has run free once it's been driven, with no load, more than `take_up` either way from where an attempt began.
 - A lost sample isn't retried if the bolt may have seated, even under the brake. Past the earliest seating angle, that's a steep slope at the loss, or a torque over `free_torque` from the reading before it on. While backing, it's a torque that would have been `stuck`.
 - The reading after a sample that's lost while the spindle is driven may be twice as far on as any other. One that's further has jumped, as it may if the spindle ran on during a late read.
-- A retry turns back by `back_angle` and all that the request has left turned in. It may use up to `safe_torque` for that, but only `free_torque` if no attempt has gone forward yet.
+- A retry turns back by `back_angle` and all that the request has left turned in. It may use up to `safe_torque` for that. But until an attempt has gone forward and the bolt has run free, it only turns back by `back_angle`, with `free_torque`, and counts its rundown from there.
 - A request that's canceled before a lost sample's retry begins fails with `bad_reading`. If the cancel comes while the socket is being put on, it may fail with `no_socket` instead.
-- A part and its reports are kept in memory, for the caller to save. After a restart, finding the thread rejects its tight bolts as stuck. With a `back_angle` of 0 they're nudged forward instead, and rejected as crossed.
+- A part and its reports are kept in memory, for the caller to save. After a restart, finding the thread rejects its tight bolts as stuck. With a `back_angle` of 0 they're nudged forward instead, and rejected as crossed with no retry.
 - Both ends of a recipe's ranges are inside them. The torque that's judged is the one at the furthest angle, and the peak must not be over the range either.
 - The seating angle is where the straight part of the curve, extended back, meets the torque of free running. If there are several straight parts, as behind a gasket, it's the one that gains the most torque. One that's only straight once its ripple is averaged out counts for two thirds of its gain. A bolt that's stopped before then reports the seat as it stood.
 - `seat_unclear` is judged once a first step has stopped, and only if it has no other fault. So a joint that's far too stiff may be rejected for its angle or torque instead.

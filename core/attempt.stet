@@ -49,6 +49,10 @@ pub type Attempt {
   // spindle, or if the bolt may have seated.
   pub readonly lone_loss: Loss? = none,
 
+  // Whether the bolt has turned with no load for longer than the socket's play could account for,
+  // in this attempt or an earlier one. Until then it may be snug already.
+  pub readonly has_run_free: Bool = false,
+
   // Backing ends at this angle, and may take no more than this torque.
   back_to: Int,
   back_torque: Torque,
@@ -136,12 +140,13 @@ spec fn Attempt.has_room_for(self, extra: Int) -> Bool {
 
 pub fn is_turning(stage: Stage) -> Bool { stage is not (:braking | :stopped) }
 
-// `depth` is how far earlier attempts have left the bolt turned in, if any of them drove it
-// forward. This one has to back it out first.
+// `depth` is how far earlier attempts have left the bolt turned in, if any of them ran it forward
+// freely. This one has to back it out first.
 pub fn Attempt.new(recipe: Recipe, rate: SampleRate, depth: Int? = none) -> Attempt {
   proved require recipe.problem() is none
 
   claim result.recipe == recipe and result.stage is :backing and result.number == 1
+  claim result.has_run_free == (depth is not none)
 
   // Twice the recipe's fastest speed is believed, even between readings that flicker opposite ways.
   claim every speed in [recipe.finding_speed, recipe.rundown_speed, recipe.tightening_speed] {
@@ -159,6 +164,7 @@ pub fn Attempt.new(recipe: Recipe, rate: SampleRate, depth: Int? = none) -> Atte
   Attempt {
     recipe,
     goal: recipe.step(1),
+    has_run_free: depth is not none,
     back_to: -(recipe.back_angle + (depth else 0)),
     back_torque: if depth is none { recipe.free_torque } else { recipe.safe_torque },
     turning_samples: samples_in(recipe.time_limit, rate),
@@ -328,6 +334,12 @@ pub fn Attempt.step(edit self, reading: Sample?) -> Command {
       :going_forward => -@recipe.free_torque <= torque
         and (torque <= @recipe.free_torque or angle - @started_at < @recipe.rundown.min)
     }
+  }
+
+  claim if @has_run_free and not old @has_run_free {
+    reading is some(sample)
+      and sample.angle.abs() > @recipe.take_up
+      and sample.torque <= @recipe.free_torque
   }
 
   claim if @has_gap { is_turning(old @stage) and reading is none }
@@ -532,6 +544,7 @@ fn Attempt.turn(edit self, sample: Sample) {
   // Any load so far was a burr's, unless the bolt is still loaded and its curve is steep.
   is_free = sample.torque <= @recipe.free_torque
   if is_free or not @knees.may_be_seating() { @clamping_peak = sample.torque }
+  if is_free and sample.angle.abs() > @recipe.take_up { @has_run_free = true }
 
   if @stage is :starting and sample.angle - @started_at >= @recipe.start_angle {
     @stage = :running_down
@@ -709,6 +722,7 @@ pub fn Attempt.report(self, position: Str) -> Report {
 
   claim result.position == position and result.recipe == @recipe
   claim result.curve.size <= max_curve_size and result.lone_loss == @lone_loss
+  claim result.has_run_free == @has_run_free
   claim result.measured.final == @final and result.measured.peak_torque == @peak_torque
   claim result.measured.seated_at == @seat()
   claim if @seat() is not none { result.measured.clamping_peak() == @clamping_peak }
@@ -744,5 +758,5 @@ pub fn Attempt.report(self, position: Str) -> Report {
   }
 
   curve = @recorder.curve(@final)
-  Report.new(position, @recipe, @number, fault, measured, curve, knees, @lone_loss)
+  Report.new(position, @recipe, @number, fault, measured, curve, knees, @lone_loss, @has_run_free)
 }

@@ -171,6 +171,7 @@ pub fn run_bolt(position: Str, recipe: Recipe, done: Report? = none) -> Run {
 
     invariant every report in reports { report.position == position and report.recipe == recipe }
     invariant has_read_no_more_than(recipe.safe_torque) and has_obeyed()
+    invariant has_left_play(recipe) or (depth is none and has_read_no_more_than(recipe.free_torque))
     invariant every run_attempt returned earlier { is_unstretched(earlier) }
     invariant every run_attempt returned earlier {
       earlier.verdict == :rejected(:crossed) or earlier.lone_loss is not none
@@ -194,9 +195,10 @@ pub fn run_bolt(position: Str, recipe: Recipe, done: Report? = none) -> Run {
   }
 }
 
-// How far the bolt is turned in after this attempt, unless none has driven it forward. One that was
-// cut short while backing has only undone some of the depth that it began with.
+// How far the bolt is turned in after this attempt, unless none has run it forward freely. One that
+// was cut short while backing has only undone some of the depth that it began with.
 fn depth_after(report: Report, depth: Int?) -> Int? {
+  if not report.has_run_free { return none }
   travel = report.measured.travel()
   if report.lone_loss == :backing { max((try depth) + travel, 0) } else { travel }
 }
@@ -237,6 +239,8 @@ fn run_attempt(
 
   // A loss that may be retried was the only one, and every command was taken.
   claim if result.lone_loss is not none { has_obeyed() and has_lost_at_most_one() }
+
+  claim if result.has_run_free { depth is not none or has_left_play(recipe) }
 
   // Every attempt ends. It takes no more readings than fit in the recipe's two time limits and the
   // time to see it at rest, give or take their rounding.
@@ -319,6 +323,7 @@ fn run_attempt(
   while attempt.stage is not :stopped {
     invariant Spindle.read.calls.size + attempt.samples_left() <= allowed
     invariant attempt.recipe == recipe and attempt.number == step_after(done)
+    invariant if attempt.has_run_free { depth is not none or has_left_play(recipe) }
     invariant attempt.earlier == done?.measured and (done is none or only_tightened(recipe))
     invariant if attempt.taken_up_at is some(start) and done is some(earlier) {
       start <= recipe.take_up and has_read_load(start, earlier.measured.load())

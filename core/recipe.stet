@@ -25,7 +25,8 @@ pub data Recipe {
   steps: List<Step> = [],
 
   // How far the spindle may turn in a later step, before it has nine tenths of the torque at which
-  // the one before ended. Leave room for the socket's play, and for the joint to have settled.
+  // the one before ended. Leave room for the socket's play, and for the joint to have settled. A
+  // bolt that binds this soon in its first step is taken to be snug already, and isn't retried.
   take_up: Angle = 30 * degree,
 
   // How far a sound bolt turns forward before it seats.

@@ -104,6 +104,9 @@ pub type Report {
   // The lost sample that cut the attempt short, if nothing else went wrong with the spindle and the
   // bolt stayed loose.
   internal readonly lone_loss: Loss?,
+
+  // Whether the bolt was seen to turn with no load, so that it can't have been snug from the start.
+  internal readonly has_run_free: Bool,
 }
   claim if @lone_loss is not none { @verdict == :rejected(:bad_reading) }
   claim if @knees.last_unloaded is some(foot) { foot.torque <= @recipe.free_torque }
@@ -222,6 +225,7 @@ internal fn Report.new(
   take curve: List<Sample>,
   knees: Knees = Knees.new(),
   lone_loss: Loss? = none,
+  has_run_free: Bool = false,
 ) -> Report {
   proved require lone_loss is none or fault == :bad_reading
   proved require if knees.last_unloaded is some(foot) { foot.torque <= recipe.free_torque }
@@ -251,6 +255,7 @@ internal fn Report.new(
 
   claim result.position == position and result.recipe == recipe and result.step == step
   claim result.measured == measured and result.curve == old curve and result.lone_loss == lone_loss
+  claim result.has_run_free == has_run_free
 
   var found = fault else final_fault(recipe, step, measured)
   if found is none | some(:torque_low | :torque_high | :angle_low | :angle_high)
@@ -264,7 +269,7 @@ internal fn Report.new(
     none => if step == recipe.step_count() { :passed } else { :step_done }
   }
 
-  Report { position, step, verdict, recipe, measured, curve, knees, lone_loss }
+  Report { position, step, verdict, recipe, measured, curve, knees, lone_loss, has_run_free }
 }
 
 // The seat can move until the brake goes on, so this can't be judged any sooner.
@@ -287,7 +292,8 @@ fn final_fault(recipe: Recipe, step: StepNumber, measured: Measurements) -> Faul
 }
 
 // Whether the driver may back the bolt out and try again by itself. Yield shows a few degrees late,
-// so it's not enough that none was seen: the bolt must never have carried a load.
+// so it's not enough that none was seen: the bolt must never have carried a load. One
+// that binds before it has run free isn't crossed, but was snug already.
 pub fn Report.may_retry(self) -> Bool {
   claim if result { is_unstretched(self) }
 
@@ -296,6 +302,7 @@ pub fn Report.may_retry(self) -> Bool {
     and @measured.seated_at is none
     and @measured.yielded_at is none
     and @measured.peak_torque <= @recipe.safe_torque
+    and (@has_run_free or @measured.peak_torque <= @recipe.free_torque)
 }
 
 // The bolt wasn't seen to yield, and can't have done so unseen.

@@ -55,3 +55,17 @@ test "a snug bolt is never turned back, even if a sample is lost in the socket's
   expect verdict == :rejected(:crossed) or (is_lossy and verdict == :rejected(:bad_reading))
   expect not station.tap.has_turned_back and station.bolt().depth >= depth
 }
+
+test "a bolt is taken to be snug if it binds within the recipe's take-up, and else to be crossed" {
+  (play, attempts) = each((29.0, 1), (31.0, 2))
+  var station = restarted(Joint { play }, forward_only(20.0))
+  expect station.run_step().verdict == :rejected(:crossed)
+  expect station.part.records.get("a")?.reports.size == attempts
+}
+
+test "a sample that's lost within the take-up is retried, with no backing out" {
+  var station = Station.new(Joint {}, forward_only(20.0))
+  station.tap.loses_after = 100
+  expect station.finish().verdict == :passed and not station.tap.has_turned_back
+  expect station.part.records.get("a")?.reports.size == 3
+}
