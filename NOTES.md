@@ -1,7 +1,7 @@
 # Notes
 
 ## Open questions
-- Should a lost sample be retried once the bolt has seated? The ticket "Start again after one lost sample" doesn't list that as an exception, but rule 2 forbids it, and SPEC.md does for a bolt that has yielded. So it isn't retried, and nor is one in a later step. That leaves about the last fifth of an M10 bolt's samples.
+None.
 
 ## Rules that must always hold
 1. A bolt passes only after all its steps, when both its torque and its whole angle after seating are within its recipe, measured from the true seat and counting what the spindle added while it braked, and it wasn't loaded further ahead of its seat than the recipe allows.
@@ -32,7 +32,7 @@ README.md gives the limits within which the rules above hold of the real bolt.
 - A rejected bolt keeps the steps that it had done, so it holds back the rounds after the one that it failed in, but not that one. A replaced bolt starts again at its first step.
 - A curve that flattens before it's seen to seat is `crossed`, with no retry, if it lasts for the highest angle or passes `safe_torque` before it's steep again.
 - Two things are retried automatically, and share the recipe's retries: a thread that crossed before the bolt could have seated, and one sample that was lost while the spindle was driven. Neither is if the torque was ever high enough to stretch the bolt, or was over `free_torque` before the bolt had run free. It has run free once it's been driven, with no load, more than `take_up` either way from where an attempt began.
-- A lost sample isn't retried if the bolt may have seated, even under the brake. Past the earliest seating angle, that's a steep slope at the loss, or a torque over `free_torque` from the reading before it on. While backing, it's a torque that would have been `stuck`.
+- A lost sample isn't retried in a later step, or if the bolt may have seated, even under the brake. Past the earliest seating angle, that's a steep slope at the loss, or a torque over `free_torque` from the reading before it on. While backing, it's a torque that would have been `stuck`.
 - The reading after a sample that's lost while the spindle is driven may be twice as far on as any other. One that's further has jumped, as it may if the spindle ran on during a late read.
 - A retry turns back by `back_angle` and all that the request has left turned in. It may use up to `safe_torque` for that. But until an attempt has gone forward and the bolt has run free, it only turns back by `back_angle`, with `free_torque`, and counts its rundown from there.
 - A request that's canceled before a lost sample's retry begins fails with `bad_reading`. If the cancel comes while the socket is being put on, it may fail with `no_socket` instead.

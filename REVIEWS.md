@@ -1,5 +1,7 @@
 # Reviews
 
+The five bugs in these two reviews have since been fixed. The owner has kept their other points as limits.
+
 ## 2027-01-09, at a10031b
 
 I imported the package into another program, and compared its reports with what happened to the simulator's bolts. I ran README.md's examples and the demo, and 40,000 random bolts with and without lost samples, over every kind of step, joints of 0.5 to 5 N·m a degree, 1 to 20 kHz, play, flicker and flaws. I also tried restarts on snug bolts, late reads, the gaps that README.md names, a lost sample at 1 MHz and at 990 turns, and a part of 3,000 positions. Nothing panicked or was slow. I didn't try cancels or failed commands, beyond reading their code and tests.
