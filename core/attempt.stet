@@ -336,6 +336,7 @@ pub fn Attempt.step(edit self, reading: Sample?) -> Command {
     }
   }
 
+  // Only a sample with no load, beyond any play, shows that the bolt wasn't snug.
   claim if @has_run_free and not old @has_run_free {
     reading is some(sample)
       and sample.angle.abs() > @recipe.take_up
@@ -357,10 +358,12 @@ pub fn Attempt.step(edit self, reading: Sample?) -> Command {
     @peak_torque == old @peak_torque and @final == old @final
   }
 
-  // A burr is forgotten once the bolt runs free again, and nothing is once it has been seen to
-  // seat.
-  claim if reading is some(sample) and @seat() is not none {
-    @clamping_peak == max(old @clamping_peak, sample.torque)
+  // A burr is forgotten for good once the bolt runs free. Nothing is once it's seen to seat.
+  claim if reading is some(sample) {
+    highest = max(old @clamping_peak, sample.torque)
+    @clamping_peak == highest or (@seat() is none and @clamping_peak == sample.torque)
+  } else {
+    @clamping_peak == old @clamping_peak
   }
 
   claim if reading is some(sample) and @seat() is none and is_turning(@stage) {
