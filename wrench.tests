@@ -1,4 +1,4 @@
-import ./core/samples { m10 }
+import ./core/samples { m10, strict_m10 }
 import ./simulator { Joint, Simulator }
 
 fn part_with(names: [Str]) -> Part { Part.new(names.map(name => Position { name, recipe: m10 })) }
@@ -42,6 +42,19 @@ test "a part is released once every position has passed, and not before"
   part.release()
   expect part.is_released
   expect part.replace_bolt("a") fails :already_released
+}
+
+test "a released part may be released again, and its bolt isn't turned"
+    with Spindle = station([("a", Joint {})]) {
+  var part = Part.new([Position { name: "a", recipe: strict_m10 }])
+  expect part.fasten("a") == :passed
+  part.release()
+  records = copy part.records
+  commands = Spindle.drive.calls.size
+
+  part.release()
+  expect part.fasten("a") fails :already_passed
+  expect Spindle.drive.calls.size == commands and part.records == records and part.is_released
 }
 
 test "a yielded bolt waits for a person to replace it"

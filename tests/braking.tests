@@ -4,7 +4,7 @@ import wrench { AngleRange, Recipe, Step, TorqueRange, Verdict }
 import ../simulator { Joint }
 import ../spindle { SampleRate, Speed }
 import ./bolts { between }
-import ./station { Station, ended_at, m10_with, one_of_forty, to_torque }
+import ./station { Station, ended_at, m10_with, one_of_forty, to_torque, yields_at }
 
 fn to_60_at(rundown_speed: Speed) -> Recipe {
   Recipe { ..m10_with([:to_torque(60_000)]), rundown_speed }
@@ -20,6 +20,13 @@ test "a bolt that strips or yields after the brake has gone on is rejected for t
   var station = one_of_forty(each(0..40), joint, to_60_at(Speed(speed)))
   station.tap.delay = delay
   expect station.run_step().verdict == verdict and station.bolt().attempts == 1
+}
+
+test "a sound bolt that a fast rundown carries past its torque has yielded" {
+  var station = Station.new(Joint {}, to_60_at(1200))
+  report = station.run_step()
+  expect report.verdict == :rejected(:yielded) and station.bolt().attempts == 1
+  expect ended_at(report, 65.6, 76.0) and yields_at(report, 64.5)
 }
 
 test "a bolt that stays straight under the brake passes" {

@@ -19,6 +19,14 @@ test "a burr that's higher than the first step's end isn't a stripped thread" {
   expect station.run_step().verdict == :step_done and station.run_step().verdict == :passed
 }
 
+test "a burr is in its step's peak torque, but not in the clamping peak" {
+  var station = Station.new(Joint { flaw: :burr(35.0) }, to_10_and_yield)
+  first = station.run_step().measured
+  expect first.peak_torque > 30_000 and (first.clamping_peak() - 22_000).abs() <= 500
+  second = station.run_step().measured
+  expect (second.peak_torque - 65_500).abs() <= 500 and second.clamping_peak() == second.peak_torque
+}
+
 test "a thread that strips before it's seen to seat is stripped in the first step" {
   var station = Station.new(Joint { flaw: :strips(12.0) }, to_10_and_yield)
   expect station.run_step().verdict == :rejected(:stripped)

@@ -16,6 +16,16 @@ test "a step that doesn't turn the bolt is done and reported, and the next one p
   expect station.part.records.get("a")?.reports.size == 3
 }
 
+test "a step that only winds up the socket leaves the bolt's load and angle as they were" {
+  recipe = m10_with([:to_torque(5000), :to_torque(10_000), :to_torque(60_000)])
+  var station = Station.new(Joint { socket_stiffness: 5.0 }, recipe)
+  first = station.run_step().measured
+  second = station.run_step().measured
+  expect (second.final.torque - 10_000).abs() <= 500 and second.taken_up_at is none
+  expect second.load() == first.final.torque and (second.load() - 22_000).abs() <= 500
+  expect second.angle_after_seating() == first.angle_after_seating()
+}
+
 test "steps that don't turn the bolt don't make up a stiff joint's angle" {
   recipe = m10_with([:to_torque(10_000), :to_torque(15_000), :to_torque(20_000), :to_yield])
   var station = one_of_forty(each(0..40), Joint { stiffness: 2.0, socket_stiffness: 3.0 }, recipe)

@@ -4,6 +4,7 @@ import wrench { NotStarted, Part, Position, Recipe, Verdict }
 import ../core/samples { m10 }
 import ../simulator { Joint, Simulator }
 import ../spindle { SampleRate, Speed, Spindle, Torque }
+import ./station { ended_at, m10_with }
 
 // Returns none if the bolt was refused, which has to leave it unturned and still waiting.
 fn verdict_at(rate: SampleRate, recipe: Recipe = m10, joint: Joint = Joint {}) -> Verdict? {
@@ -61,3 +62,22 @@ test "a refusal says why, and a recipe with lower speeds passes on the same spin
 }
 
 expect verdict_at(899) is none and verdict_at(900) == :passed
+
+test "a later step that's refused for the rate is still due, and then passes"
+    with Spindle = Simulator.new() {
+  Spindle.insert("a")
+  var part = Part.new([Position { name: "a", recipe: m10_with([:to_torque(30_000), :to_yield]) }])
+  expect part.fasten("a") == :step_done
+  calls = (Spindle.read.calls.size, Spindle.drive.calls.size)
+
+  Spindle.begin.answer_next(:ok(899))
+  expect part.fasten("a") fails NotStarted.rate_too_low
+  expect (Spindle.read.calls.size, Spindle.drive.calls.size) == calls
+  expect part.next_position() == "a"
+  expect part.records.get("a") is some(record)
+    and record.steps_done == 1
+    and record.reports.size == 1
+
+  expect part.fasten("a") == :passed
+  expect part.records.get("a")?.reports.last() is some(report) and ended_at(report, 65.5, 73.0)
+}

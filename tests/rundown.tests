@@ -1,10 +1,11 @@
-// Runs bolts that were put in by hand, and so seat soon after they begin to turn.
+// Runs bolts whose rundowns are very long, or very short because they were put in by hand.
 import random
 import wrench { AngleRange, Recipe }
-import ../core/samples { m10 }
+import ../core/samples { m10, strict_m10 }
 import ../simulator { Joint }
-import ../spindle { SampleRate }
+import ../spindle { SampleRate, turn }
 import ./bolts { between, fasten }
+import ./station { ended_at }
 
 const started = Recipe {
   ..m10,
@@ -41,4 +42,13 @@ test "a good bolt passes with its true seat, however soon after 2° it seats" (s
 
   recipe = Recipe { ..started, back_angle: each(0, 500) }
   expect_pass(joint, recipe, seed, SampleRate(rng.between(900, 4000)))
+}
+
+// README.md gives this as a limit.
+test "a bolt that seats after 100 turns passes, with five points of its curve past the seat" {
+  recipe = Recipe { ..strict_m10, rundown: AngleRange { min: 99 * turn, max: 101 * turn } }
+  report = fasten(Joint { seats_at: 36_000.0 }, recipe).0
+  expect report.verdict == :passed and ended_at(report, 65.5, 73.0)
+  seat = report.measured.seated_at else panic("not seated")
+  expect report.curve.size <= 64 and report.curve.count(point => point.angle > seat) == 5
 }

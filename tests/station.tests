@@ -12,6 +12,13 @@ pub fn ended_at(report: Report, torque: F64, degrees: F64) -> Bool {
     and (F64(angle) / 100.0 - degrees).abs() <= 2.0
 }
 
+// Whether the report has a yield point, within 2° of this angle after seating.
+pub fn yields_at(report: Report, degrees: F64) -> Bool {
+  report.measured.yielded_at is some(knee)
+    and report.measured.seated_at is some(seat)
+    and (F64(knee - seat) / 100.0 - degrees).abs() <= 2.0
+}
+
 pub fn m10_with(take steps: List<Step>) -> Recipe { Recipe { ..strict_m10, steps } }
 
 pub fn to_torque(newton_meters: F64) -> Step {

@@ -1,11 +1,11 @@
 // Tightens bolts in steps.
 import random
-import wrench { AngleRange, Recipe, Report, SpindleFault, Step, TorqueRange, Verdict }
+import wrench { AngleRange, Recipe, SpindleFault, Step, TorqueRange, Verdict }
 import ../core/samples { strict_m10 }
 import ../simulator { Bend, Joint }
 import ../spindle { SampleRate, Torque }
 import ./bolts { between, fasten }
-import ./station { Station, Tap, ended_at, m10_with, to_torque }
+import ./station { Station, Tap, ended_at, m10_with, to_torque, yields_at }
 
 const to_45 = Recipe {
   ..strict_m10,
@@ -224,13 +224,6 @@ test "a step by an angle turns on through yield, and reports it" {
   expect yields_at(report, 64.5)
 }
 
-// Whether the report has a yield point, within 2° of this angle after seating.
-fn yields_at(report: Report, degrees: F64) -> Bool {
-  report.measured.yielded_at is some(knee)
-    and report.measured.seated_at is some(seat)
-    and (F64(knee - seat) / 100.0 - degrees).abs() <= 2.0
-}
-
 test "the recipe's highest angle stops a step by an angle" {
   report = fasten(Joint {}, m10_with([:to_torque(30_000), :by_angle(8000)])).0
   expect report.verdict == :rejected(:angle_high) and ended_at(report, 66.8, 100.0)
@@ -353,4 +346,14 @@ test "a first step that ends before the straight part leaves the seat early" {
   (report, bolt) = fasten(Joint { seating: 60.0 }, lax([:to_torque(Torque(first)), :to_yield]))
   expect report.measured.angle_after_seating() is some(angle)
     and (F64(angle - early_by) / 100.0 - (bolt.deepest - 2880.0)).abs() <= 2.0
+}
+
+// README.md warns of this.
+test "a bolt that's tightened by hand between steps passes on a wrong angle" {
+  var station = Station.new(Joint {}, m10_with([:to_torque(30_000), :by_angle(6000)]))
+  expect station.run_step().verdict == :step_done
+  station.simulator.undo("a", -25.0)
+  report = station.run_step()
+  expect report.verdict == :passed and ended_at(report, 67.5, 89.5)
+  expect (station.bolt().deepest - 2880.0 - 114.5).abs() <= 2.0
 }
