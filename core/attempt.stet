@@ -9,6 +9,7 @@ import ./fit { window_size }
 import ./knees { Knees }
 import ./recipe { Recipe, Step, StepNumber, TimeLimit }
 import ./report { Fault, Loss, Measurements, Report, goes_on_from, is_rejected_for }
+import ./sensors { Sensors }
 import ./standstill { Standstill, encoder_jitter, samples_to_rest }
 
 part flicker
@@ -64,17 +65,7 @@ pub type Attempt {
   // How many more operations may run out their time before the braking limit counts as spent.
   late_waits: Size,
 
-  // No working encoder moves further than this from one sample to the next.
-  max_jump: Int,
-  last_angle: Angle = 0,
-
-  // Whether the brake has just gone on for a lost sample, so that `last_angle` is two samples old.
-  has_gap: Bool = false,
-
-  // A reading past this shows the spindle turning forward. The angle pushes it ahead, and drags it
-  // back with enough slack that flicker can't get past it while the spindle is turning back.
-  forward_mark: Int = 2 * encoder_jitter,
-
+  pub readonly sensors: Sensors,
   started_at: Angle = 0,
   pub readonly final: Sample = Sample { angle: 0, torque: 0 },
   pub readonly peak_torque: Torque = 0,
@@ -112,13 +103,12 @@ pub type Attempt {
   claim if @knees.last_unloaded is some(foot) { foot.torque <= @recipe.free_torque }
   claim @averager.is_under(@peak_torque)
   claim if @knees.yielded_at is not none { @peak_torque > @recipe.safe_torque }
-  claim @last_angle <= @forward_mark <= @last_angle + 2 * encoder_jitter
   claim @leg.torque <= @final.torque and 0 <= @final.angle - @leg.angle <= 2 * encoder_jitter
   claim @doubts <= @max_doubts
   claim @doubts == 0 or encoder_jitter < @first_doubt.angle - @final.angle <= 2 * encoder_jitter
   claim if is_turning(@stage) { @fault is none }
   claim if @lone_loss is not none { @fault == :bad_reading and @knees.seated_at is none }
-  claim not (@has_gap and is_turning(@stage))
+  claim not (@sensors.has_gap and is_turning(@stage))
   claim if @stage is :tightening { @knees.seated_at is not none }
   claim if @stage is :tightening and @earlier is not none { @taken_up_at is not none }
   claim @clamping_peak <= @peak_torque
@@ -150,7 +140,7 @@ pub fn Attempt.new(recipe: Recipe, rate: SampleRate, depth: Int? = none) -> Atte
 
   // Twice the recipe's fastest speed is believed, even between readings that flicker opposite ways.
   claim every speed in [recipe.finding_speed, recipe.rundown_speed, recipe.tightening_speed] {
-    (result.max_jump - 2 * encoder_jitter) * rate >= 2 * speed * turn / 60
+    (result.sensors.max_jump - 2 * encoder_jitter) * rate >= 2 * speed * turn / 60
   }
 
   // At rest, flicker may stay on one side for 10 ms and for 16 samples. It can't put off the end by
@@ -159,8 +149,6 @@ pub fn Attempt.new(recipe: Recipe, rate: SampleRate, depth: Int? = none) -> Atte
   claim result.samples_to_settle()
     <= 2 * result.max_doubts + 4 * samples_to_rest(rate, recipe.slowest_speed()) + 2
 
-  // One rpm is 600 hundredths of a degree a second. Allow for twice the speed that was asked for.
-  top_speed = max(recipe.rundown_speed, max(recipe.finding_speed, recipe.tightening_speed))
   Attempt {
     recipe,
     goal: recipe.step(1),
@@ -171,7 +159,7 @@ pub fn Attempt.new(recipe: Recipe, rate: SampleRate, depth: Int? = none) -> Atte
     braking_samples: samples_in(recipe.braking_limit, rate)
       + samples_to_rest(rate, recipe.slowest_speed()),
     late_waits: recipe.braking_limit.micros().ceil_div(reply_limit.micros()),
-    max_jump: (2 * 600 * top_speed).ceil_div(rate) + 2 * encoder_jitter,
+    sensors: Sensors.new(recipe, rate),
     max_doubts: max(samples_in(10ms, rate), least_doubts),
     standstill: Standstill.new(rate, recipe.slowest_speed()),
   }
@@ -323,7 +311,8 @@ pub fn Attempt.step(edit self, reading: Sample?) -> Command {
     } else {
       old @lone_loss == loss
         and reading is some(sample)
-        and (sample.angle - old @last_angle).abs() <= (if old @has_gap { 2 } else { 1 }) * @max_jump
+        and (sample.angle - old @sensors.last_angle).abs()
+          <= (if old @sensors.has_gap { 2 } else { 1 }) * @sensors.max_jump
     }
   }
 
@@ -343,7 +332,7 @@ pub fn Attempt.step(edit self, reading: Sample?) -> Command {
       and sample.torque <= @recipe.free_torque
   }
 
-  claim if @has_gap { is_turning(old @stage) and reading is none }
+  claim if @sensors.has_gap { is_turning(old @stage) and reading is none }
 
   // A fault is never forgotten, and every sample counts toward the verdict, even under the brake.
   claim if old @fault is not none or reading is none { @fault is not none }
@@ -376,19 +365,20 @@ pub fn Attempt.step(edit self, reading: Sample?) -> Command {
     and old @stage is :starting | :running_down | :taking_up
     and sample.torque < -(old @recipe).free_torque
 
-  claim if pulls_forward and @last_angle - old @last_angle > 2 * encoder_jitter {
+  claim if pulls_forward and @sensors.last_angle - old @sensors.last_angle > 2 * encoder_jitter {
     @fault == :bad_reading
   }
 
   // Any other reading that's in step with the one before is never the cause of a bad reading.
-  claim if reading is some(sample) and (sample.angle - old @last_angle).abs() <= @max_jump {
+  claim if reading is some(sample)
+      and (sample.angle - old @sensors.last_angle).abs() <= @sensors.max_jump {
     @fault != :bad_reading
       or old @fault == :bad_reading
-      or (pulls_forward and sample.angle > old @last_angle)
+      or (pulls_forward and sample.angle > old @sensors.last_angle)
   }
 
-  claim @max_jump == old @max_jump
-  claim if reading is some(sample) { @last_angle == sample.angle }
+  claim @sensors.max_jump == old @sensors.max_jump
+  claim if reading is some(sample) { @sensors.last_angle == sample.angle }
 
   // The spindle doesn't come to rest more than the flicker past the sample that's judged.
   claim if @stage is :stopped and @fault is none {
@@ -401,9 +391,14 @@ pub fn Attempt.step(edit self, reading: Sample?) -> Command {
   claim never frees
   claim terminates
 
-  is_believable = reading is some(sample) and not @has_jumped(sample) and not @is_reversed(sample)
+  is_believable = reading is some(sample) and @believes(sample)
   furthest = @final.angle
-  if reading is some(sample) { @measure(sample) }
+  if reading is some(sample) {
+    @measure(sample)
+  } else {
+    @sensors.skip(was_driven: is_turning(@stage))
+  }
+
   believed = if is_believable { reading } else { none }
   if not is_turning(@stage) {
     @wait_for_rest(believed, has_turned: @final.angle > furthest)
@@ -418,17 +413,11 @@ pub fn Attempt.step(edit self, reading: Sample?) -> Command {
   @command()
 }
 
-fn Attempt.has_jumped(self, sample: Sample) -> Bool {
-  distance = (sample.angle - @last_angle).abs()
-  distance > @max_jump and not (@has_gap and distance.ceil_div(2) <= @max_jump)
-}
-
-// A thread resists being turned. So a backward torque is real just after backing, until the spindle
-// has turned round, but from then on it means that the sensor is reversed.
-fn Attempt.is_reversed(self, sample: Sample) -> Bool {
-  sample.torque < -@recipe.free_torque
-    and @stage is :starting | :running_down | :taking_up
-    and sample.angle > @forward_mark
+// A backward torque is only blamed on the sensor while a bolt that isn't clamping goes forward.
+fn Attempt.believes(self, sample: Sample) -> Bool {
+  not @sensors.has_jumped(sample)
+    and not (@sensors.is_reversed(sample, @recipe)
+      and @stage is :starting | :running_down | :taking_up)
 }
 
 // Brakes for a sample that's lost while the spindle is driven.
@@ -441,7 +430,6 @@ fn Attempt.lose_sample(edit self) {
     and @is_loose(@final, loss)
   @brake_for(:bad_reading)
   @lone_loss = if is_unseated { loss } else { none }
-  @has_gap = true
 }
 
 // Whether a bolt that hasn't seated could give this torque, on a sensor that isn't reversed. A bolt
@@ -483,8 +471,7 @@ fn Attempt.give_up(edit self) {
 // If it still carries the load, its angle is believed. If not, it has to be clear of both its own
 // flicker and the final sample's, or else the spindle has to stay past the first for `max_doubts`.
 fn Attempt.measure(edit self, sample: Sample) {
-  @last_angle = sample.angle
-  @forward_mark = @forward_mark.clamp(sample.angle, sample.angle + 2 * encoder_jitter)
+  @sensors.add(sample)
   @peak_torque = max(@peak_torque, sample.torque)
   @clamping_peak = max(@clamping_peak, sample.torque)
 
@@ -679,7 +666,6 @@ fn Attempt.rundown_fault(self, sample: Sample) -> Fault? {
 fn Attempt.wait_for_rest(edit self, reading: Sample?, has_turned: Bool) {
   proved require @stage is :braking
 
-  @has_gap = false
   if @lone_loss is some(loss) and not (reading is some(sample) and @is_loose(sample, loss)) {
     @lone_loss = none
   }

@@ -154,7 +154,7 @@ test "what's proved of flicker applies to a real bolt, from the moment that its 
     _ = Spindle.drive(attempt.step(sample))
   }
 
-  rest = attempt.last_angle
+  rest = attempt.sensors.last_angle
   samples = List.filled_by(300, i => Sample { angle: rest - 5 + 10 * (i % 2), torque: 50 })
   attempt.flicker_at_rest(rest, samples)
   expect attempt.stage is :stopped and attempt.report("a") == run(Joint {}).report
@@ -285,7 +285,7 @@ test "a loss isn't alone if a command then fails, or the spindle isn't seen at r
 
   attempt = copy lost
   while attempt.stage is not :stopped {
-    _ = attempt.step(Sample { angle: attempt.last_angle + 1, torque: 500 })
+    _ = attempt.step(Sample { angle: attempt.sensors.last_angle + 1, torque: 500 })
   }
 
   expect attempt.fault == :brake_failed and attempt.lone_loss is none

@@ -33,9 +33,9 @@ spec fn run_past(samples: [Sample], final: Sample) -> Int {
 
 // The spindle has stopped at `rest`. Its latest reading and its final one may have flickered too.
 pub fn Attempt.flicker_at_rest(edit self, rest: Angle, samples: [Sample]) {
-  proved require @stage is :braking and @doubts == 0 and @max_jump >= 2 * encoder_jitter
+  proved require @stage is :braking and @doubts == 0 and @sensors.max_jump >= 2 * encoder_jitter
   proved require 0 < @final.torque <= @peak_torque and @final.angle >= rest - encoder_jitter
-  proved require (@last_angle - rest).abs() <= @max_jump - encoder_jitter
+  proved require (@sensors.last_angle - rest).abs() <= @sensors.max_jump - encoder_jitter
   proved require every sample in samples { is_slack_at(sample, rest, @final) }
   proved require @braking_samples >= @samples_to_settle()
 
@@ -62,12 +62,12 @@ fn Attempt.flicker_once(edit self, rest: Angle, sample: Sample) {
   proved require @stage is :braking and @braking_samples > 0
   proved require 0 < @final.torque <= @peak_torque and @final.angle >= rest - encoder_jitter
   proved require is_slack_at(sample, rest, @final)
-    and (sample.angle - @last_angle).abs() <= @max_jump
+    and (sample.angle - @sensors.last_angle).abs() <= @sensors.max_jump
   proved require @doubts < @max_doubts or sample.angle - @final.angle <= encoder_jitter
 
   claim @final == old @final and @peak_torque == old @peak_torque and @fault == old @fault
-  claim identical(@knees, old @knees) and @last_angle == sample.angle
-  claim @max_jump == old @max_jump and @max_doubts == old @max_doubts
+  claim identical(@knees, old @knees) and @sensors.last_angle == sample.angle
+  claim @sensors.max_jump == old @sensors.max_jump and @max_doubts == old @max_doubts
   claim @doubts == if sample.angle - @final.angle > encoder_jitter { old @doubts + 1 } else { 0 }
   claim @stage is :stopped
     or (@stage is :braking
