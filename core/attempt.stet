@@ -6,6 +6,7 @@ import ../spindle { Angle, Command, Sample, SampleRate, Torque, reply_limit, tur
 import ./averager { Averager, max_samples }
 import ./curve { Recorder, max_curve_size }
 import ./fit { window_size }
+import ./furthest { Furthest }
 import ./knees { Knees }
 import ./recipe { Recipe, Step, StepNumber, TimeLimit }
 import ./report { Fault, Loss, Measurements, Report, goes_on_from, is_rejected_for }
@@ -19,10 +20,6 @@ part flicker
 // the wide gap leaves most of the curve's room for the tightening.
 const free_gap = 256
 const loaded_gap = 4
-
-// Flicker can fall on the same side for a few samples in a row, so on a slow spindle 10 ms aren't
-// enough to show that it has really turned further.
-const least_doubts = 16
 
 // Backing and starting are the two halves of finding the thread. A later step begins by taking up
 // the socket's play, and then goes straight to tightening.
@@ -67,19 +64,11 @@ pub type Attempt {
 
   pub readonly sensors: Sensors,
   started_at: Angle = 0,
-  pub readonly final: Sample = Sample { angle: 0, torque: 0 },
+  pub readonly furthest: Furthest,
   pub readonly peak_torque: Torque = 0,
 
   // The same peak, but only since the start of the climb that seated the bolt, or may yet.
   pub readonly clamping_peak: Torque = 0,
-
-  // Where the latest short leg of braking began, and the highest torque in it.
-  pub readonly leg: Sample = Sample { angle: 0, torque: 0 },
-
-  // How many samples in a row have been more than the flicker past `final`, without replacing it.
-  pub readonly doubts: Size = 0,
-  pub readonly first_doubt: Sample = Sample { angle: 0, torque: 0 },
-  max_doubts: Size,
 
   averager: Averager = Averager.new(0),
   pub readonly knees: Knees = Knees.new(),
@@ -103,22 +92,19 @@ pub type Attempt {
   claim if @knees.last_unloaded is some(foot) { foot.torque <= @recipe.free_torque }
   claim @averager.is_under(@peak_torque)
   claim if @knees.yielded_at is not none { @peak_torque > @recipe.safe_torque }
-  claim @leg.torque <= @final.torque and 0 <= @final.angle - @leg.angle <= 2 * encoder_jitter
-  claim @doubts <= @max_doubts
-  claim @doubts == 0 or encoder_jitter < @first_doubt.angle - @final.angle <= 2 * encoder_jitter
   claim if is_turning(@stage) { @fault is none }
   claim if @lone_loss is not none { @fault == :bad_reading and @knees.seated_at is none }
   claim not (@sensors.has_gap and is_turning(@stage))
   claim if @stage is :tightening { @knees.seated_at is not none }
   claim if @stage is :tightening and @earlier is not none { @taken_up_at is not none }
   claim @clamping_peak <= @peak_torque
-  claim @final.torque <= @peak_torque and @first_doubt.torque <= @peak_torque
+  claim @furthest.sample.torque <= @peak_torque and @furthest.first_doubt.torque <= @peak_torque
   claim @has_room_for(0)
   claim is_turning(@stage)
     or @fault is not none
     or (@knees.seated_at is not none and match @goal {
       :to_torque(torque) => @clamping_peak >= torque or @knees.yielded_at is not none
-      :by_angle(angle) => @taken_up_at is some(start) and @final.angle - start >= angle
+      :by_angle(angle) => @taken_up_at is some(start) and @furthest.sample.angle - start >= angle
       :to_yield => @knees.yielded_at is not none
     })
 
@@ -145,9 +131,9 @@ pub fn Attempt.new(recipe: Recipe, rate: SampleRate, depth: Int? = none) -> Atte
 
   // At rest, flicker may stay on one side for 10 ms and for 16 samples. It can't put off the end by
   // more than twice that and 40 ms, or 120 ms if the recipe has a speed under 3 rpm.
-  claim result.max_doubts == max(rate.ceil_div(100), 16)
+  claim result.furthest.max_doubts == max(rate.ceil_div(100), 16)
   claim result.samples_to_settle()
-    <= 2 * result.max_doubts + 4 * samples_to_rest(rate, recipe.slowest_speed()) + 2
+    <= 2 * result.furthest.max_doubts + 4 * samples_to_rest(rate, recipe.slowest_speed()) + 2
 
   Attempt {
     recipe,
@@ -160,7 +146,7 @@ pub fn Attempt.new(recipe: Recipe, rate: SampleRate, depth: Int? = none) -> Atte
       + samples_to_rest(rate, recipe.slowest_speed()),
     late_waits: recipe.braking_limit.micros().ceil_div(reply_limit.micros()),
     sensors: Sensors.new(recipe, rate),
-    max_doubts: max(samples_in(10ms, rate), least_doubts),
+    furthest: Furthest.new(rate),
     standstill: Standstill.new(rate, recipe.slowest_speed()),
   }
 }
@@ -189,7 +175,7 @@ pub fn Attempt.seat(self) -> Int? {
 // it stopped. None of the turning before the load was taken up counts.
 fn Attempt.carry_over(self, angle: i32?) -> Int? {
   earlier = try @earlier
-  Int(try angle) - earlier.final.angle + (@taken_up_at else @final.angle)
+  Int(try angle) - earlier.final.angle + (@taken_up_at else @furthest.sample.angle)
 }
 
 fn samples_in(time: TimeLimit, rate: SampleRate) -> Int {
@@ -208,7 +194,7 @@ pub spec fn Attempt.samples_left(self) -> Int {
 // The final sample is the furthest one. But under the brake, one that may only have flickered
 // needn't lower the torque, and one that has lost the load only counts if the spindle stays there.
 spec fn is_right_final(final: Sample, earlier: Attempt, sample: Sample) -> Bool {
-  before = earlier.final
+  before = earlier.furthest.sample
   gain = sample.angle - before.angle
   has_load = 20 * sample.torque >= 19 * before.torque.abs()
   if gain > 2 * encoder_jitter or (gain > 0 and is_turning(earlier.stage)) {
@@ -219,7 +205,8 @@ spec fn is_right_final(final: Sample, earlier: Attempt, sample: Sample) -> Bool 
   } else if gain <= encoder_jitter {
     final == before
   } else {
-    final == before or final == (if earlier.doubts == 0 { sample } else { earlier.first_doubt })
+    doubted = if earlier.furthest.doubts == 0 { sample } else { earlier.furthest.first_doubt }
+    final == before or final == doubted
   }
 }
 
@@ -264,7 +251,10 @@ pub fn Attempt.step(edit self, reading: Sample?) -> Command {
   spec is_waiting = old @stage is :braking and old @fault is none and old @taken_up_at is none
 
   claim if (old @stage is :taking_up
-        or (is_waiting and has_load and @stage is :braking and @final.angle > old @final.angle))
+        or (is_waiting
+          and has_load
+          and @stage is :braking
+          and @furthest.sample.angle > old @furthest.sample.angle))
       and reading is some(sample)
       and @fault is not some(:bad_reading | :timed_out) {
     is_too_far = sample.angle > @recipe.take_up
@@ -275,10 +265,10 @@ pub fn Attempt.step(edit self, reading: Sample?) -> Command {
     @taken_up_at is none
       and @fault is none
       and old @taken_up_at is some(start)
-      and @final.angle - start < 16 * @recipe.point_spacing
+      and @furthest.sample.angle - start < 16 * @recipe.point_spacing
       and @earlier is some(earlier)
       and @goal is :to_torque(torque)
-      and max(torque, @final.torque) <= earlier.load()
+      and max(torque, @furthest.sample.torque) <= earlier.load()
   } else {
     @taken_up_at == old @taken_up_at and (@fault != :loosened or old @fault == :loosened)
   }
@@ -288,7 +278,8 @@ pub fn Attempt.step(edit self, reading: Sample?) -> Command {
   // Nothing that's read while backing moves the seat or the ending. Under the brake, nor does a
   // sample that's no further on, or any that follows a fault.
   claim if old @stage is :backing
-      or (old @stage is :braking and (@final.angle == old @final.angle or old @fault is not none)) {
+      or (old @stage is :braking
+        and (@furthest.sample.angle == old @furthest.sample.angle or old @fault is not none)) {
     identical(@knees, old @knees)
   }
 
@@ -317,7 +308,7 @@ pub fn Attempt.step(edit self, reading: Sample?) -> Command {
   }
 
   claim if @lone_loss is some(loss) {
-    Sample { angle, torque } = if reading is some(sample) { sample } else { @final }
+    Sample { angle, torque } = if reading is some(sample) { sample } else { @furthest.sample }
     match loss {
       :backing => torque.abs() <= @back_torque
       :going_forward => -@recipe.free_torque <= torque
@@ -339,12 +330,12 @@ pub fn Attempt.step(edit self, reading: Sample?) -> Command {
   claim if reading is some(sample) {
     @peak_torque == max(old @peak_torque, sample.torque)
       and if old @stage is :backing | :taking_up {
-        @final == sample
+        @furthest.sample == sample
       } else {
-        is_right_final(@final, old self, sample)
+        is_right_final(@furthest.sample, old self, sample)
       }
   } else {
-    @peak_torque == old @peak_torque and @final == old @final
+    @peak_torque == old @peak_torque and @furthest.sample == old @furthest.sample
   }
 
   // A burr is forgotten for good once the bolt runs free. Nothing is once it's seen to seat.
@@ -382,7 +373,7 @@ pub fn Attempt.step(edit self, reading: Sample?) -> Command {
 
   // The spindle doesn't come to rest more than the flicker past the sample that's judged.
   claim if @stage is :stopped and @fault is none {
-    reading is some(sample) and sample.angle - @final.angle <= encoder_jitter
+    reading is some(sample) and sample.angle - @furthest.sample.angle <= encoder_jitter
   }
 
   claim @recipe == old @recipe and @samples_left() < (old self).samples_left()
@@ -392,7 +383,7 @@ pub fn Attempt.step(edit self, reading: Sample?) -> Command {
   claim terminates
 
   is_believable = reading is some(sample) and @believes(sample)
-  furthest = @final.angle
+  reached = @furthest.sample.angle
   if reading is some(sample) {
     @measure(sample)
   } else {
@@ -401,7 +392,7 @@ pub fn Attempt.step(edit self, reading: Sample?) -> Command {
 
   believed = if is_believable { reading } else { none }
   if not is_turning(@stage) {
-    @wait_for_rest(believed, has_turned: @final.angle > furthest)
+    @wait_for_rest(believed, has_turned: @furthest.sample.angle > reached)
   } else if believed is some(sample) {
     @turn(sample)
   } else if reading is none {
@@ -426,8 +417,8 @@ fn Attempt.lose_sample(edit self) {
 
   loss: Loss = if @stage is :backing { :backing } else { :going_forward }
   is_unseated = @knees.seated_at is none
-    and (@knees.is_free or @is_too_soon_to_seat(@final))
-    and @is_loose(@final, loss)
+    and (@knees.is_free or @is_too_soon_to_seat(@furthest.sample))
+    and @is_loose(@furthest.sample, loss)
   @brake_for(:bad_reading)
   @lone_loss = if is_unseated { loss } else { none }
 }
@@ -467,58 +458,22 @@ fn Attempt.give_up(edit self) {
   @stage = :stopped
 }
 
-// Under the brake, a sample that's only a little further may have flickered while the torque faded.
-// If it still carries the load, its angle is believed. If not, it has to be clear of both its own
-// flicker and the final sample's, or else the spindle has to stay past the first for `max_doubts`.
+// Every sample that arrives counts toward the report, even one that isn't believed.
 fn Attempt.measure(edit self, sample: Sample) {
   @sensors.add(sample)
   @peak_torque = max(@peak_torque, sample.torque)
   @clamping_peak = max(@clamping_peak, sample.torque)
 
-  gain = sample.angle - @final.angle
-  if @stage is :backing | :taking_up
-      or gain > (if is_turning(@stage) { 0 } else { 2 * encoder_jitter }) {
-    @move_to(sample)
-  } else if gain > 0 and 20 * sample.torque >= 19 * @final.torque.abs() {
-    @edge_to(sample)
-  } else if gain > encoder_jitter {
-    if @doubts == 0 { @first_doubt = sample }
-    if @doubts == @max_doubts { @move_to(@first_doubt) } else { @doubts += 1 }
-  } else {
-    @doubts = 0
+  match @stage {
+    :backing | :taking_up => @furthest.move_to(sample)
+    :starting | :running_down | :tightening => @furthest.follow_driven(sample)
+    :braking | :stopped => @furthest.follow_braking(sample)
   }
-}
-
-fn Attempt.move_to(edit self, sample: Sample) {
-  proved require sample.torque <= @peak_torque
-  proved require is_turning(@stage) or sample.angle >= @final.angle
-
-  @final = sample
-  @leg = sample
-  @doubts = 0
-}
-
-// The final torque is the highest in this leg and the one before. A leg is wider than the flicker,
-// so a spindle at rest can begin at most one more, and never loses the torque at which it stopped.
-fn Attempt.edge_to(edit self, sample: Sample) {
-  proved require 0 < sample.angle - @final.angle <= 2 * encoder_jitter
-  proved require sample.torque <= @peak_torque
-
-  is_new_leg = sample.angle - @leg.angle > 2 * encoder_jitter
-  earlier = if is_new_leg { @leg.torque } else { @final.torque }
-  @final = Sample { angle: sample.angle, torque: max(earlier, sample.torque) }
-  @leg = if is_new_leg {
-    sample
-  } else {
-    Sample { ..@leg, torque: max(@leg.torque, sample.torque) }
-  }
-
-  @doubts = 0
 }
 
 fn Attempt.turn(edit self, sample: Sample) {
   proved require is_turning(@stage)
-  proved require sample.torque <= @clamping_peak and sample.angle <= @final.angle
+  proved require sample.torque <= @clamping_peak and sample.angle <= @furthest.sample.angle
 
   if @turning_samples == 0 { return @brake_for(:timed_out) }
   if @stage is :taking_up { return @take_up(sample) }
@@ -549,7 +504,7 @@ fn Attempt.turn(edit self, sample: Sample) {
 // The socket's play and wind-up go into the curve, but say nothing of the bolt's slope or angle.
 fn Attempt.take_up(edit self, sample: Sample) {
   proved require @stage is :taking_up and @turning_samples > 0
-  proved require sample.torque <= @clamping_peak and sample.angle <= @final.angle
+  proved require sample.torque <= @clamping_peak and sample.angle <= @furthest.sample.angle
 
   @turning_samples -= 1
   if sample.angle > @recipe.take_up { return @brake_for(:loosened) }
@@ -572,9 +527,9 @@ fn Attempt.takes_up_load(self, sample: Sample) -> Bool {
 fn Attempt.has_only_wound_up(self) -> Bool {
   @earlier is some(earlier)
     and @goal is :to_torque(torque)
-    and max(torque, @final.torque) <= earlier.load()
+    and max(torque, @furthest.sample.torque) <= earlier.load()
     and @taken_up_at is some(start)
-    and @final.angle - start < window_size * @recipe.point_spacing
+    and @furthest.sample.angle - start < window_size * @recipe.point_spacing
 }
 
 // Begins a later step's angle and slope, at the sample that took up the load.
@@ -663,7 +618,7 @@ fn Attempt.rundown_fault(self, sample: Sample) -> Fault? {
 }
 
 // A spindle's fault takes the place of a bolt's, since the measurements can no longer be trusted.
-fn Attempt.wait_for_rest(edit self, reading: Sample?, has_turned: Bool) {
+inline fn Attempt.wait_for_rest(edit self, reading: Sample?, has_turned: Bool) {
   proved require @stage is :braking
 
   if @lone_loss is some(loss) and not (reading is some(sample) and @is_loose(sample, loss)) {
@@ -671,7 +626,7 @@ fn Attempt.wait_for_rest(edit self, reading: Sample?, has_turned: Bool) {
   }
 
   if reading is none { @fault = :bad_reading }
-  if reading is some(sample) and @standstill.observe(sample.angle) and @doubts == 0 {
+  if reading is some(sample) and @standstill.observe(sample.angle) and not @furthest.is_in_doubt() {
     @stage = :stopped
     if @fault is none and @has_only_wound_up() { @taken_up_at = none }
   } else if @braking_samples > 0 {
@@ -689,7 +644,7 @@ fn Attempt.follow_braking(edit self, sample: Sample) {
   proved require @stage is :braking and @fault is none and @has_room_for(1)
 
   if @earlier is none or @taken_up_at is not none {
-    @follow(@final)
+    @follow(@furthest.sample)
     if @knees.ending == :stripped { @fault = :stripped }
   } else if @takes_up_load(sample) {
     if sample.angle > @recipe.take_up { @fault = :loosened } else { @count_from(sample) }
@@ -712,7 +667,7 @@ pub fn Attempt.report(self, position: Str) -> Report {
   claim result.position == position and result.recipe == @recipe
   claim result.curve.size <= max_curve_size and result.lone_loss == @lone_loss
   claim result.has_run_free == @has_run_free
-  claim result.measured.final == @final and result.measured.peak_torque == @peak_torque
+  claim result.measured.final == @furthest.sample and result.measured.peak_torque == @peak_torque
   claim result.measured.seated_at == @seat()
   claim if @seat() is not none { result.measured.clamping_peak() == @clamping_peak }
   claim result.step == @number and result.measured.taken_up_at == @taken_up_at
@@ -722,13 +677,13 @@ pub fn Attempt.report(self, position: Str) -> Report {
     result.measured.loaded_at == @knees.loaded_at
   }
 
-  spec at_rest = if @fault is none { @knees.at_rest(@final, @recipe) } else { @knees }
+  spec at_rest = if @fault is none { @knees.at_rest(@furthest.sample, @recipe) } else { @knees }
 
   claim if @earlier?.yielded_at is none { result.measured.yielded_at == at_rest.yielded_at }
   claim if at_rest.ending == :stripped { result.verdict is :rejected(_) }
   claim if @fault is some(fault) { is_rejected_for(result, fault) }
 
-  knees = if @fault is none { @knees.at_rest(@final, @recipe) } else { @knees }
+  knees = if @fault is none { @knees.at_rest(@furthest.sample, @recipe) } else { @knees }
   fault: Fault? = if knees.ending == :stripped { @fault else :stripped } else { @fault }
 
   // An attempt that never had the load back can't vouch for an earlier step's yield point.
@@ -741,11 +696,11 @@ pub fn Attempt.report(self, position: Str) -> Report {
     loaded_at: @carry_over(@earlier?.loaded_at).map(angle => i32(angle)) else @knees.loaded_at,
     seated_at: @seat().map(angle => i32(angle)),
     yielded_at: @carry_over(yielded_earlier).map(angle => i32(angle)) else knees.yielded_at,
-    final: @final,
+    final: @furthest.sample,
     peak_torque: @peak_torque,
     peak_after_burr: if had_burr { @clamping_peak } else { none },
   }
 
-  curve = @recorder.curve(@final)
+  curve = @recorder.curve(@furthest.sample)
   Report.new(position, @recipe, @number, fault, measured, curve, knees, @lone_loss, @has_run_free)
 }

@@ -299,7 +299,9 @@ fn run_attempt(
   // The seat and the load's start that a first step finds are those that stood once the brake was
   // on and the bolt had stopped turning.
   claim every Attempt.step(attempt, _) returned command {
-    if command is :brake and done is none and attempt.final.angle == result.measured.final.angle {
+    if command is :brake
+        and done is none
+        and attempt.furthest.sample.angle == result.measured.final.angle {
       attempt.knees.seated_at == result.measured.seated_at
         and attempt.knees.loaded_at == result.measured.loaded_at
     }
@@ -332,8 +334,8 @@ fn run_attempt(
     invariant every Attempt.step(earlier, _) returned command {
       if command is :brake {
         not is_turning(attempt.stage)
-          and earlier.final.angle <= attempt.final.angle
-          and if earlier.final.angle == attempt.final.angle {
+          and earlier.furthest.sample.angle <= attempt.furthest.sample.angle
+          and if earlier.furthest.sample.angle == attempt.furthest.sample.angle {
             earlier.knees.seated_at == attempt.knees.seated_at
               and earlier.knees.loaded_at == attempt.knees.loaded_at
           }
@@ -359,18 +361,21 @@ fn run_attempt(
 
     invariant attempt.stage is :backing | :taking_up
       or attempt.fault is not none
-      or (has_read_angle(attempt.final.angle)
+      or (has_read_angle(attempt.furthest.sample.angle)
         and has_read_torque(
-          attempt.final.torque,
-          attempt.leg.angle - 4 * encoder_jitter,
-          attempt.final.angle,
+          attempt.furthest.sample.torque,
+          attempt.furthest.leg.angle - 4 * encoder_jitter,
+          attempt.furthest.sample.angle,
         )
-        and has_read_torque(attempt.leg.torque, attempt.leg.angle, attempt.final.angle)
-        and (attempt.doubts == 0 or Spindle.read returned :ok(attempt.first_doubt)))
+        and has_read_torque(
+          attempt.furthest.leg.torque, attempt.furthest.leg.angle, attempt.furthest.sample.angle,
+        )
+        and (attempt.furthest.doubts == 0
+          or Spindle.read returned :ok(attempt.furthest.first_doubt)))
 
     invariant if attempt.stage is :stopped and attempt.fault is none {
       last Spindle.read returned :ok(at_rest)
-        and at_rest.angle - attempt.final.angle <= encoder_jitter
+        and at_rest.angle - attempt.furthest.sample.angle <= encoder_jitter
     }
 
     reading = read(attempt.stage)
