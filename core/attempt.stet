@@ -8,6 +8,7 @@ import ./curve { Recorder, max_curve_size }
 import ./fit { window_size }
 import ./furthest { Furthest }
 import ./knees { Knees }
+import ./peaks { Peaks }
 import ./recipe { Recipe, Step, StepNumber, TimeLimit }
 import ./report { Fault, Loss, Measurements, Report, goes_on_from, is_rejected_for }
 import ./sensors { Sensors }
@@ -65,11 +66,7 @@ pub type Attempt {
   pub readonly sensors: Sensors,
   started_at: Angle = 0,
   pub readonly furthest: Furthest,
-  pub readonly peak_torque: Torque = 0,
-
-  // The same peak, but only since the start of the climb that seated the bolt, or may yet.
-  pub readonly clamping_peak: Torque = 0,
-
+  pub readonly peaks: Peaks = Peaks.new(),
   averager: Averager = Averager.new(0),
   pub readonly knees: Knees = Knees.new(),
   recorder: Recorder = Recorder.new(),
@@ -90,20 +87,19 @@ pub type Attempt {
 
   claim if @stage is :taking_up { @taken_up_at is none and @knees.ending is none }
   claim if @knees.last_unloaded is some(foot) { foot.torque <= @recipe.free_torque }
-  claim @averager.is_under(@peak_torque)
-  claim if @knees.yielded_at is not none { @peak_torque > @recipe.safe_torque }
+  claim @averager.is_under(@peaks.highest)
+  claim if @knees.yielded_at is not none { @peaks.highest > @recipe.safe_torque }
   claim if is_turning(@stage) { @fault is none }
   claim if @lone_loss is not none { @fault == :bad_reading and @knees.seated_at is none }
   claim not (@sensors.has_gap and is_turning(@stage))
   claim if @stage is :tightening { @knees.seated_at is not none }
   claim if @stage is :tightening and @earlier is not none { @taken_up_at is not none }
-  claim @clamping_peak <= @peak_torque
-  claim @furthest.sample.torque <= @peak_torque and @furthest.first_doubt.torque <= @peak_torque
+  claim @furthest.sample.torque <= @peaks.highest and @furthest.first_doubt.torque <= @peaks.highest
   claim @has_room_for(0)
   claim is_turning(@stage)
     or @fault is not none
     or (@knees.seated_at is not none and match @goal {
-      :to_torque(torque) => @clamping_peak >= torque or @knees.yielded_at is not none
+      :to_torque(torque) => @peaks.clamping >= torque or @knees.yielded_at is not none
       :by_angle(angle) => @taken_up_at is some(start) and @furthest.sample.angle - start >= angle
       :to_yield => @knees.yielded_at is not none
     })
@@ -328,26 +324,26 @@ pub fn Attempt.step(edit self, reading: Sample?) -> Command {
   // A fault is never forgotten, and every sample counts toward the verdict, even under the brake.
   claim if old @fault is not none or reading is none { @fault is not none }
   claim if reading is some(sample) {
-    @peak_torque == max(old @peak_torque, sample.torque)
+    @peaks.highest == max(old @peaks.highest, sample.torque)
       and if old @stage is :backing | :taking_up {
         @furthest.sample == sample
       } else {
         is_right_final(@furthest.sample, old self, sample)
       }
   } else {
-    @peak_torque == old @peak_torque and @furthest.sample == old @furthest.sample
+    @peaks.highest == old @peaks.highest and @furthest.sample == old @furthest.sample
   }
 
   // A burr is forgotten for good once the bolt runs free. Nothing is once it's seen to seat.
   claim if reading is some(sample) {
-    highest = max(old @clamping_peak, sample.torque)
-    @clamping_peak == highest or (@seat() is none and @clamping_peak == sample.torque)
+    highest = max(old @peaks.clamping, sample.torque)
+    @peaks.clamping == highest or (@seat() is none and @peaks.clamping == sample.torque)
   } else {
-    @clamping_peak == old @clamping_peak
+    @peaks.clamping == old @peaks.clamping
   }
 
   claim if reading is some(sample) and @seat() is none and is_turning(@stage) {
-    sample.torque > @recipe.free_torque or @clamping_peak == sample.torque
+    sample.torque > @recipe.free_torque or @peaks.clamping == sample.torque
   }
 
   // A bolt can't pull the spindle forward before it seats, or while the play is taken up. This
@@ -461,9 +457,7 @@ fn Attempt.give_up(edit self) {
 // Every sample that arrives counts toward the report, even one that isn't believed.
 fn Attempt.measure(edit self, sample: Sample) {
   @sensors.add(sample)
-  @peak_torque = max(@peak_torque, sample.torque)
-  @clamping_peak = max(@clamping_peak, sample.torque)
-
+  @peaks.add(sample)
   match @stage {
     :backing | :taking_up => @furthest.move_to(sample)
     :starting | :running_down | :tightening => @furthest.follow_driven(sample)
@@ -473,7 +467,7 @@ fn Attempt.measure(edit self, sample: Sample) {
 
 fn Attempt.turn(edit self, sample: Sample) {
   proved require is_turning(@stage)
-  proved require sample.torque <= @clamping_peak and sample.angle <= @furthest.sample.angle
+  proved require sample.torque <= @peaks.clamping and sample.angle <= @furthest.sample.angle
 
   if @turning_samples == 0 { return @brake_for(:timed_out) }
   if @stage is :taking_up { return @take_up(sample) }
@@ -481,14 +475,17 @@ fn Attempt.turn(edit self, sample: Sample) {
   if @stage is not :backing { @follow(sample) }
   if @fault_at(sample) is some(fault) { return @brake_for(fault) }
 
-  if @knees.seated_at is not none {
-    @stage = if @ends_step(sample) { :braking } else { :tightening }
-    return
-  }
+  if @knees.seated_at is none { return @approach_seat(sample) }
+  @stage = if @ends_step(sample) { :braking } else { :tightening }
+}
 
-  // Any load so far was a burr's, unless the bolt is still loaded and its curve is steep.
+// Takes a sample without a fault, from a bolt that hasn't been seen to seat.
+fn Attempt.approach_seat(edit self, sample: Sample) {
+  proved require is_turning(@stage) and @knees.seated_at is none
+  proved require sample.torque <= @peaks.clamping
+
+  @peaks.forget_burr(sample, @knees, @recipe)
   is_free = sample.torque <= @recipe.free_torque
-  if is_free or not @knees.may_be_seating() { @clamping_peak = sample.torque }
   if is_free and sample.angle.abs() > @recipe.take_up { @has_run_free = true }
 
   if @stage is :starting and sample.angle - @started_at >= @recipe.start_angle {
@@ -504,7 +501,7 @@ fn Attempt.turn(edit self, sample: Sample) {
 // The socket's play and wind-up go into the curve, but say nothing of the bolt's slope or angle.
 fn Attempt.take_up(edit self, sample: Sample) {
   proved require @stage is :taking_up and @turning_samples > 0
-  proved require sample.torque <= @clamping_peak and sample.angle <= @furthest.sample.angle
+  proved require sample.torque <= @peaks.clamping and sample.angle <= @furthest.sample.angle
 
   @turning_samples -= 1
   if sample.angle > @recipe.take_up { return @brake_for(:loosened) }
@@ -561,11 +558,11 @@ fn Attempt.brake_for(edit self, fault: Fault) {
 
 // Passes a sample of a bolt that's going forward through the averager, to the slope and the curve.
 fn Attempt.follow(edit self, sample: Sample) {
-  proved require @has_room_for(1) and sample.torque <= @peak_torque
+  proved require @has_room_for(1) and sample.torque <= @peaks.highest
   proved require @stage is not :taking_up and @lone_loss is none
 
   point = @averager.add(sample, @recipe.point_spacing) else return
-  prove point.torque <= @peak_torque
+  prove point.torque <= @peaks.highest
   @knees.add(point, @recipe)
   @record(point)
 }
@@ -667,9 +664,9 @@ pub fn Attempt.report(self, position: Str) -> Report {
   claim result.position == position and result.recipe == @recipe
   claim result.curve.size <= max_curve_size and result.lone_loss == @lone_loss
   claim result.has_run_free == @has_run_free
-  claim result.measured.final == @furthest.sample and result.measured.peak_torque == @peak_torque
+  claim result.measured.final == @furthest.sample and result.measured.peak_torque == @peaks.highest
   claim result.measured.seated_at == @seat()
-  claim if @seat() is not none { result.measured.clamping_peak() == @clamping_peak }
+  claim if @seat() is not none { result.measured.clamping_peak() == @peaks.clamping }
   claim result.step == @number and result.measured.taken_up_at == @taken_up_at
   claim if @earlier is some(earlier) {
     goes_on_from(result.measured, earlier)
@@ -687,8 +684,7 @@ pub fn Attempt.report(self, position: Str) -> Report {
   fault: Fault? = if knees.ending == :stripped { @fault else :stripped } else { @fault }
 
   // An attempt that never had the load back can't vouch for an earlier step's yield point.
-  yielded_earlier = if @peak_torque > @recipe.safe_torque { @earlier?.yielded_at } else { none }
-  had_burr = @knees.seated_at is not none and @clamping_peak < @peak_torque
+  yielded_earlier = if @peaks.highest > @recipe.safe_torque { @earlier?.yielded_at } else { none }
   measured = Measurements {
     started_at: i32(@started_at),
     taken_up_at: @taken_up_at.map(angle => i32(angle)),
@@ -697,8 +693,8 @@ pub fn Attempt.report(self, position: Str) -> Report {
     seated_at: @seat().map(angle => i32(angle)),
     yielded_at: @carry_over(yielded_earlier).map(angle => i32(angle)) else knees.yielded_at,
     final: @furthest.sample,
-    peak_torque: @peak_torque,
-    peak_after_burr: if had_burr { @clamping_peak } else { none },
+    peak_torque: @peaks.highest,
+    peak_after_burr: @peaks.after_burr(@knees),
   }
 
   curve = @recorder.curve(@furthest.sample)

@@ -353,7 +353,7 @@ fn run_attempt(
     invariant has_obeyed() or (attempt.fault is some(fault) and fault.blames_spindle())
     invariant every Spindle.read() returned reading {
       if reading is :ok(sample) {
-        sample.torque <= attempt.peak_torque
+        sample.torque <= attempt.peaks.highest
       } else {
         attempt.fault is some(fault) and fault.blames_spindle()
       }

@@ -42,7 +42,7 @@ pub fn Attempt.flicker_at_rest(edit self, rest: Angle, samples: [Sample]) {
   proved require @stage is :braking
     and @furthest.doubts == 0
     and @sensors.max_jump >= 2 * encoder_jitter
-  proved require 0 < @furthest.sample.torque <= @peak_torque
+  proved require 0 < @furthest.sample.torque <= @peaks.highest
     and @furthest.sample.angle >= rest - encoder_jitter
   proved require (@sensors.last_angle - rest).abs() <= @sensors.max_jump - encoder_jitter
   proved require every sample in samples { is_slack_at(sample, rest, @furthest.sample) }
@@ -55,7 +55,7 @@ pub fn Attempt.flicker_at_rest(edit self, rest: Angle, samples: [Sample]) {
 
   // Everything that the verdict rests on stays as it was, and the spindle is seen to be at rest.
   claim @furthest.sample == old @furthest.sample
-    and @peak_torque == old @peak_torque
+    and @peaks.highest == old @peaks.highest
     and @fault == old @fault
   claim identical(@knees, old @knees)
   claim if samples.size >= (old self).samples_to_settle() { @stage is :stopped }
@@ -73,7 +73,7 @@ pub fn Attempt.flicker_at_rest(edit self, rest: Angle, samples: [Sample]) {
 
 fn Attempt.flicker_once(edit self, rest: Angle, sample: Sample) {
   proved require @stage is :braking and @braking_samples > 0
-  proved require 0 < @furthest.sample.torque <= @peak_torque
+  proved require 0 < @furthest.sample.torque <= @peaks.highest
     and @furthest.sample.angle >= rest - encoder_jitter
   proved require is_slack_at(sample, rest, @furthest.sample)
     and (sample.angle - @sensors.last_angle).abs() <= @sensors.max_jump
@@ -81,7 +81,7 @@ fn Attempt.flicker_once(edit self, rest: Angle, sample: Sample) {
     or sample.angle - @furthest.sample.angle <= encoder_jitter
 
   claim @furthest.sample == old @furthest.sample
-    and @peak_torque == old @peak_torque
+    and @peaks.highest == old @peaks.highest
     and @fault == old @fault
   claim identical(@knees, old @knees) and @sensors.last_angle == sample.angle
   claim @sensors.max_jump == old @sensors.max_jump
