@@ -5,7 +5,6 @@
 import ../spindle { Angle, Command, Sample, SampleRate, Torque, reply_limit, turn }
 import ./averager { Averager, max_samples }
 import ./curve { Recorder, max_curve_size }
-import ./fit { window_size }
 import ./furthest { Furthest }
 import ./knees { Knees }
 import ./peaks { Peaks }
@@ -13,6 +12,7 @@ import ./recipe { Recipe, Step, StepNumber, TimeLimit }
 import ./report { Fault, Loss, Measurements, Report, goes_on_from, is_rejected_for }
 import ./sensors { Sensors }
 import ./standstill { Standstill, encoder_jitter, samples_to_rest }
+import ./take_up { TakeUp }
 
 part flicker
 
@@ -35,9 +35,8 @@ pub type Attempt {
   pub readonly number: StepNumber = 1,
   pub readonly goal: Step,
 
-  // In a later step, what the one before measured, and where this one took up the load.
-  pub readonly earlier: Measurements? = none,
-  pub readonly taken_up_at: Angle? = none,
+  // Only a later step has one.
+  pub readonly take_up: TakeUp? = none,
 
   pub readonly stage: Stage = :backing,
 
@@ -75,17 +74,17 @@ pub type Attempt {
 }
   claim @recipe.seating_slope > 0 and @recipe.free_torque > 0
   claim @number <= @recipe.step_count() and @goal == @recipe.step(@number)
-  claim if @earlier is some(earlier) {
+  claim if @take_up?.earlier is some(earlier) {
     @stage is not (:backing | :starting | :running_down)
       and earlier.seated_at is some(seat)
       and earlier.final.angle - seat <= @recipe.angle.max
       and earlier.loaded_at is not none
       and @knees.seated_at is not none
   } else {
-    @stage is not :taking_up and @taken_up_at is none
+    @stage is not :taking_up
   }
 
-  claim if @stage is :taking_up { @taken_up_at is none and @knees.ending is none }
+  claim if @stage is :taking_up { @take_up?.at is none and @knees.ending is none }
   claim if @knees.last_unloaded is some(foot) { foot.torque <= @recipe.free_torque }
   claim @averager.is_under(@peaks.highest)
   claim if @knees.yielded_at is not none { @peaks.highest > @recipe.safe_torque }
@@ -93,14 +92,14 @@ pub type Attempt {
   claim if @lone_loss is not none { @fault == :bad_reading and @knees.seated_at is none }
   claim not (@sensors.has_gap and is_turning(@stage))
   claim if @stage is :tightening { @knees.seated_at is not none }
-  claim if @stage is :tightening and @earlier is not none { @taken_up_at is not none }
+  claim if @stage is :tightening and @take_up is not none { @take_up?.at is not none }
   claim @furthest.sample.torque <= @peaks.highest and @furthest.first_doubt.torque <= @peaks.highest
   claim @has_room_for(0)
   claim is_turning(@stage)
     or @fault is not none
     or (@knees.seated_at is not none and match @goal {
       :to_torque(torque) => @peaks.clamping >= torque or @knees.yielded_at is not none
-      :by_angle(angle) => @taken_up_at is some(start) and @furthest.sample.angle - start >= angle
+      :by_angle(angle) => @take_up?.at is some(start) and @furthest.sample.angle - start >= angle
       :to_yield => @knees.yielded_at is not none
     })
 
@@ -156,7 +155,7 @@ pub fn Attempt.after(done: Report, rate: SampleRate) -> Attempt {
     ..Attempt.new(done.recipe, rate),
     number,
     goal: done.recipe.step(number),
-    earlier: done.measured,
+    take_up: TakeUp.new(done.measured),
     stage: :taking_up,
     knees: done.knees.for_next_step(done.recipe),
   }
@@ -164,14 +163,8 @@ pub fn Attempt.after(done: Report, rate: SampleRate) -> Attempt {
 
 // Where the bolt seated, if it has. Only its first step decides that.
 pub fn Attempt.seat(self) -> Int? {
-  if @earlier is none { Int(try @knees.seated_at) } else { @carry_over(@earlier?.seated_at) }
-}
-
-// Turns one of the previous step's angles into this step's, as if the bolt had gone on from where
-// it stopped. None of the turning before the load was taken up counts.
-fn Attempt.carry_over(self, angle: i32?) -> Int? {
-  earlier = try @earlier
-  Int(try angle) - earlier.final.angle + (@taken_up_at else @furthest.sample.angle)
+  take_up = @take_up else return Int(try @knees.seated_at)
+  take_up.carry_over(take_up.earlier.seated_at, @furthest.sample)
 }
 
 fn samples_in(time: TimeLimit, rate: SampleRate) -> Int {
@@ -223,7 +216,7 @@ pub fn Attempt.step(edit self, reading: Sample?) -> Command {
     sample.torque < torque or result is :brake
   }
 
-  claim if reading is some(sample) and @taken_up_at is some(start) and @goal is :by_angle(angle) {
+  claim if reading is some(sample) and @take_up?.at is some(start) and @goal is :by_angle(angle) {
     sample.angle - start < angle or result is :brake
   }
 
@@ -242,9 +235,9 @@ pub fn Attempt.step(edit self, reading: Sample?) -> Command {
   // spindle is past the take-up by then, and for no other reason. A step that has ended sooner can
   // still come to the load under the brake.
   spec has_load = reading is some(sample)
-    and old @earlier is some(earlier)
+    and old @take_up?.earlier is some(earlier)
     and 10 * sample.torque >= 9 * earlier.load()
-  spec is_waiting = old @stage is :braking and old @fault is none and old @taken_up_at is none
+  spec is_waiting = old @stage is :braking and old @fault is none and old @take_up?.at is none
 
   claim if (old @stage is :taking_up
         or (is_waiting
@@ -255,21 +248,21 @@ pub fn Attempt.step(edit self, reading: Sample?) -> Command {
       and @fault is not some(:bad_reading | :timed_out) {
     is_too_far = sample.angle > @recipe.take_up
     (@fault == :loosened) == is_too_far
-      and @taken_up_at == if has_load and not is_too_far { some(sample.angle) } else { none }
-  } else if @stage is :stopped and @taken_up_at != old @taken_up_at {
+      and @take_up?.at == if has_load and not is_too_far { some(sample.angle) } else { none }
+  } else if @stage is :stopped and @take_up?.at != old @take_up?.at {
     // That's only taken back if the bolt already had the step's torque, and gained no more.
-    @taken_up_at is none
+    @take_up?.at is none
       and @fault is none
-      and old @taken_up_at is some(start)
+      and old @take_up?.at is some(start)
       and @furthest.sample.angle - start < 16 * @recipe.point_spacing
-      and @earlier is some(earlier)
+      and @take_up?.earlier is some(earlier)
       and @goal is :to_torque(torque)
       and max(torque, @furthest.sample.torque) <= earlier.load()
   } else {
-    @taken_up_at == old @taken_up_at and (@fault != :loosened or old @fault == :loosened)
+    @take_up?.at == old @take_up?.at and (@fault != :loosened or old @fault == :loosened)
   }
 
-  claim @number == old @number and @earlier == old @earlier
+  claim @number == old @number and @take_up?.earlier == old @take_up?.earlier
 
   // Nothing that's read while backing moves the seat or the ending. Under the brake, nor does a
   // sample that's no further on, or any that follows a fault.
@@ -281,7 +274,7 @@ pub fn Attempt.step(edit self, reading: Sample?) -> Command {
 
   // Going forward, any load before the earliest seating angle is a fault, whatever the slope shows.
   claim if reading is some(sample)
-      and @earlier is none
+      and @take_up is none
       and old @stage is :starting | :running_down | :tightening {
     sample.torque <= @recipe.free_torque
       or sample.angle - @started_at >= @recipe.rundown.min
@@ -470,8 +463,8 @@ fn Attempt.turn(edit self, sample: Sample) {
   proved require sample.torque <= @peaks.clamping and sample.angle <= @furthest.sample.angle
 
   if @turning_samples == 0 { return @brake_for(:timed_out) }
-  if @stage is :taking_up { return @take_up(sample) }
   @turning_samples -= 1
+  if @stage is :taking_up { return @wind_up(sample) }
   if @stage is not :backing { @follow(sample) }
   if @fault_at(sample) is some(fault) { return @brake_for(fault) }
 
@@ -498,16 +491,15 @@ fn Attempt.approach_seat(edit self, sample: Sample) {
   }
 }
 
-// The socket's play and wind-up go into the curve, but say nothing of the bolt's slope or angle.
-fn Attempt.take_up(edit self, sample: Sample) {
-  proved require @stage is :taking_up and @turning_samples > 0
+// Takes a later step's sample while the spindle is driven and hasn't come to the bolt's load. The
+// socket's play and wind-up go into the curve, but say nothing of the bolt's slope or angle.
+fn Attempt.wind_up(edit self, sample: Sample) {
+  proved require @stage is :taking_up and @has_room_for(1)
   proved require sample.torque <= @peaks.clamping and sample.angle <= @furthest.sample.angle
 
-  @turning_samples -= 1
-  if sample.angle > @recipe.take_up { return @brake_for(:loosened) }
-  if @takes_up_load(sample) {
-    @count_from(sample)
-  } else if @averager.add(sample, @recipe.point_spacing) is some(point) {
+  @look_for_load(sample)
+  if @fault is not none { return }
+  if @stage is :taking_up and @averager.add(sample, @recipe.point_spacing) is some(point) {
     @record(point)
   }
 
@@ -515,28 +507,20 @@ fn Attempt.take_up(edit self, sample: Sample) {
   if @ends_step(sample) { @stage = :braking }
 }
 
-fn Attempt.takes_up_load(self, sample: Sample) -> Bool {
-  @earlier is some(earlier) and 10 * sample.torque >= 9 * earlier.load()
-}
+// A later step's angle and slope begin at the sample that takes up the load.
+fn Attempt.look_for_load(edit self, sample: Sample) {
+  proved require @stage is :taking_up | :braking and @fault is none and @take_up?.at is none
 
-// A step to a torque that the bolt already has may stop in the last tenth of the socket's wind-up,
-// which the next step will count again. But if a whole window has passed, the bolt has given way.
-fn Attempt.has_only_wound_up(self) -> Bool {
-  @earlier is some(earlier)
-    and @goal is :to_torque(torque)
-    and max(torque, @furthest.sample.torque) <= earlier.load()
-    and @taken_up_at is some(start)
-    and @furthest.sample.angle - start < window_size * @recipe.point_spacing
-}
-
-// Begins a later step's angle and slope, at the sample that took up the load.
-fn Attempt.count_from(edit self, sample: Sample) {
-  proved require @earlier is not none and @taken_up_at is none
-
-  if @stage is :taking_up { @stage = :tightening }
-  @taken_up_at = sample.angle
-  @averager = Averager.new(sample.angle)
-  @knees.take_up(sample)
+  edit take_up = @take_up else return
+  match take_up.follow(sample, is_turning(@stage), @recipe) {
+    :waiting => {}
+    :loosened => @brake_for(:loosened)
+    :taken_up => {
+      if @stage is :taking_up { @stage = :tightening }
+      @averager = Averager.new(sample.angle)
+      @knees.take_up(sample)
+    }
+  }
 }
 
 // For a bolt that has seated. Yield ends a step to a torque too, and the report then rejects it.
@@ -544,13 +528,13 @@ fn Attempt.ends_step(self, sample: Sample) -> Bool {
   has_yielded = @knees.ending == :yielded
   match @goal {
     :to_torque(torque) => has_yielded or sample.torque >= torque
-    :by_angle(angle) => @taken_up_at is some(start) and sample.angle - start >= angle
+    :by_angle(angle) => @take_up?.at is some(start) and sample.angle - start >= angle
     :to_yield => has_yielded
   }
 }
 
 fn Attempt.brake_for(edit self, fault: Fault) {
-  proved require is_turning(@stage)
+  proved require @stage is not :stopped
 
   @fault = fault
   @stage = :braking
@@ -581,7 +565,7 @@ inline fn Attempt.record(edit self, point: Sample) {
 fn Attempt.fault_at(self, sample: Sample) -> Fault? {
   if @stage is :backing and sample.torque.abs() > @back_torque { return :stuck }
   if @knees.ending == :stripped { return :stripped }
-  if @stage is not :backing and @is_loaded_early(sample) and @earlier is none { return :crossed }
+  if @stage is not :backing and @is_loaded_early(sample) and @take_up is none { return :crossed }
   if @seat() is some(seat) {
     if sample.angle - seat > @recipe.angle.max { return :angle_high }
   } else if @stage is not :backing and @rundown_fault(sample) is some(fault) {
@@ -625,7 +609,9 @@ inline fn Attempt.wait_for_rest(edit self, reading: Sample?, has_turned: Bool) {
   if reading is none { @fault = :bad_reading }
   if reading is some(sample) and @standstill.observe(sample.angle) and not @furthest.is_in_doubt() {
     @stage = :stopped
-    if @fault is none and @has_only_wound_up() { @taken_up_at = none }
+    if @fault is none and edit @take_up is some(take_up) {
+      take_up.finish(@goal, @furthest.sample, @recipe)
+    }
   } else if @braking_samples > 0 {
     @braking_samples -= 1
     if has_turned and @fault is none and reading is some(sample) { @follow_braking(sample) }
@@ -640,12 +626,9 @@ inline fn Attempt.wait_for_rest(edit self, reading: Sample?, has_turned: Bool) {
 fn Attempt.follow_braking(edit self, sample: Sample) {
   proved require @stage is :braking and @fault is none and @has_room_for(1)
 
-  if @earlier is none or @taken_up_at is not none {
-    @follow(@furthest.sample)
-    if @knees.ending == :stripped { @fault = :stripped }
-  } else if @takes_up_load(sample) {
-    if sample.angle > @recipe.take_up { @fault = :loosened } else { @count_from(sample) }
-  }
+  if @take_up is some(take_up) and take_up.at is none { return @look_for_load(sample) }
+  @follow(@furthest.sample)
+  if @knees.ending == :stripped { @brake_for(:stripped) }
 }
 
 fn Attempt.command(self) -> Command {
@@ -667,8 +650,8 @@ pub fn Attempt.report(self, position: Str) -> Report {
   claim result.measured.final == @furthest.sample and result.measured.peak_torque == @peaks.highest
   claim result.measured.seated_at == @seat()
   claim if @seat() is not none { result.measured.clamping_peak() == @peaks.clamping }
-  claim result.step == @number and result.measured.taken_up_at == @taken_up_at
-  claim if @earlier is some(earlier) {
+  claim result.step == @number and result.measured.taken_up_at == @take_up?.at
+  claim if @take_up?.earlier is some(earlier) {
     goes_on_from(result.measured, earlier)
   } else {
     result.measured.loaded_at == @knees.loaded_at
@@ -676,27 +659,24 @@ pub fn Attempt.report(self, position: Str) -> Report {
 
   spec at_rest = if @fault is none { @knees.at_rest(@furthest.sample, @recipe) } else { @knees }
 
-  claim if @earlier?.yielded_at is none { result.measured.yielded_at == at_rest.yielded_at }
+  claim if @take_up?.earlier.yielded_at is none { result.measured.yielded_at == at_rest.yielded_at }
   claim if at_rest.ending == :stripped { result.verdict is :rejected(_) }
   claim if @fault is some(fault) { is_rejected_for(result, fault) }
 
   knees = if @fault is none { @knees.at_rest(@furthest.sample, @recipe) } else { @knees }
   fault: Fault? = if knees.ending == :stripped { @fault else :stripped } else { @fault }
 
-  // An attempt that never had the load back can't vouch for an earlier step's yield point.
-  yielded_earlier = if @peaks.highest > @recipe.safe_torque { @earlier?.yielded_at } else { none }
-  measured = Measurements {
+  var measured = Measurements {
     started_at: i32(@started_at),
-    taken_up_at: @taken_up_at.map(angle => i32(angle)),
-    kept_load: if @taken_up_at is none { @earlier?.load() } else { none },
-    loaded_at: @carry_over(@earlier?.loaded_at).map(angle => i32(angle)) else @knees.loaded_at,
-    seated_at: @seat().map(angle => i32(angle)),
-    yielded_at: @carry_over(yielded_earlier).map(angle => i32(angle)) else knees.yielded_at,
+    loaded_at: @knees.loaded_at,
+    seated_at: @knees.seated_at,
+    yielded_at: knees.yielded_at,
     final: @furthest.sample,
     peak_torque: @peaks.highest,
     peak_after_burr: @peaks.after_burr(@knees),
   }
 
+  if @take_up is some(take_up) { measured = take_up.join(measured, @recipe) }
   curve = @recorder.curve(@furthest.sample)
   Report.new(position, @recipe, @number, fault, measured, curve, knees, @lone_loss, @has_run_free)
 }

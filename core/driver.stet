@@ -326,8 +326,9 @@ fn run_attempt(
     invariant Spindle.read.calls.size + attempt.samples_left() <= allowed
     invariant attempt.recipe == recipe and attempt.number == step_after(done)
     invariant if attempt.has_run_free { depth is not none or has_left_play(recipe) }
-    invariant attempt.earlier == done?.measured and (done is none or only_tightened(recipe))
-    invariant if attempt.taken_up_at is some(start) and done is some(earlier) {
+    invariant attempt.take_up?.earlier == done?.measured
+      and (done is none or only_tightened(recipe))
+    invariant if attempt.take_up?.at is some(start) and done is some(earlier) {
       start <= recipe.take_up and has_read_load(start, earlier.measured.load())
     }
 
