@@ -7,8 +7,10 @@
 pub module
 
 import ./core/driver { Run, has_recovered, only_tightened, run_bolt, was_told_to_brake }
+import ./core/measurements { goes_on_from }
 import ./core/recipe as recipes
-import ./core/report as reporting { goes_on_from, step_after }
+import ./core/report as reporting { step_after }
+import ./core/verdict as judging
 import ./spindle { Spindle }
 
 pub type Recipe = recipes.Recipe
@@ -21,9 +23,9 @@ pub type TimeLimit = recipes.TimeLimit
 pub type RecipeProblem = recipes.RecipeProblem
 
 pub type Report = reporting.Report
-pub type Measurements = reporting.Measurements
-pub type Verdict = reporting.Verdict
-pub type Fault = reporting.Fault
+pub type Measurements = measurements.Measurements
+pub type Verdict = judging.Verdict
+pub type Fault = judging.Fault
 pub type NotStarted = driver.NotStarted
 
 pub data Position { name: Text, recipe: Recipe }

@@ -7,12 +7,14 @@ import ./averager { Averager, max_samples }
 import ./curve { Recorder, max_curve_size }
 import ./furthest { Furthest }
 import ./knees { Knees }
+import ./measurements { Measurements, goes_on_from }
 import ./peaks { Peaks }
 import ./recipe { Recipe, Step, StepNumber, TimeLimit }
-import ./report { Fault, Loss, Measurements, Report, goes_on_from, is_rejected_for }
+import ./report { Loss, Report, is_rejected_for }
 import ./sensors { Sensors }
 import ./standstill { Standstill, encoder_jitter, samples_to_rest }
 import ./take_up { TakeUp }
+import ./verdict { Fault }
 
 part flicker
 

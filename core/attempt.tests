@@ -1,8 +1,8 @@
 import ../simulator { Bolt, Joint, Simulator }
 import ../spindle { Spindle }
 import ./recipe { AngleRange, TorqueRange }
-import ./report { Verdict }
 import ./samples { m10 }
+import ./verdict { Verdict }
 
 data Run { report: Report, bolt: Bolt, stages: List<Stage> }
 

@@ -1,8 +1,9 @@
 // Runs the spindle. Nothing else in the package calls its port.
 import ../spindle { Command, SampleRate, Spindle }
 import ./attempt { Attempt, Stage, is_turning }
+import ./measurements { goes_on_from }
 import ./recipe { Recipe }
-import ./report { Report, goes_on_from, is_unstretched, step_after }
+import ./report { Report, is_unstretched, step_after }
 import ./shelter { Shelter, sheltered }
 import ./standstill { encoder_jitter }
 

@@ -1,7 +1,7 @@
 import ../simulator { Bolt, Joint, Simulator }
 import ../spindle { Command, Sample, SampleRate }
-import ./report { Verdict }
 import ./samples { m10 }
+import ./verdict { Verdict }
 
 type Trouble =
   | nothing

@@ -55,6 +55,3 @@ test verdict_ahead {
 }
 
 expect Report.new("a", m10, 1, :crossed, Measurements {}, []).verdict == :rejected(:crossed)
-expect "{Verdict.passed}" == "passed"
-expect "{Verdict.step_done}" == "done, with more steps to come"
-expect "{Verdict.rejected(:timed_out)}" == "timed_out: the attempt took too long"

@@ -2,8 +2,8 @@
 // it up, and the step's angle only counts from where it has taken up the bolt's load.
 import ../spindle { Angle, Sample }
 import ./fit { window_size }
+import ./measurements { Measurements }
 import ./recipe { Recipe, Step }
-import ./report { Measurements }
 
 pub type TakeUp {
   // What the step before measured.
