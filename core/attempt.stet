@@ -3,6 +3,7 @@
 // It uses no port and no heap, and has no loop, so every sample takes about the same time.
 // test/work.py checks that of its machine code.
 import ../spindle { Angle, Command, Sample, SampleRate, Torque, reply_limit, turn }
+import ./approach { Approach }
 import ./averager { Averager, max_samples }
 import ./curve { Recorder, max_curve_size }
 import ./furthest { Furthest }
@@ -53,9 +54,7 @@ pub type Attempt {
   // in this attempt or an earlier one. Until then it may be snug already.
   pub readonly has_run_free: Bool = false,
 
-  // Backing ends at this angle, and may take no more than this torque.
-  back_to: Int,
-  back_torque: Torque,
+  approach: Approach,
 
   // What's left of the recipe's two time limits.
   turning_samples: SampleCount,
@@ -65,7 +64,6 @@ pub type Attempt {
   late_waits: Size,
 
   pub readonly sensors: Sensors,
-  started_at: Angle = 0,
   pub readonly furthest: Furthest,
   pub readonly peaks: Peaks = Peaks.new(),
   averager: Averager = Averager.new(0),
@@ -136,8 +134,10 @@ pub fn Attempt.new(recipe: Recipe, rate: SampleRate, depth: Int? = none) -> Atte
     recipe,
     goal: recipe.step(1),
     has_run_free: depth is not none,
-    back_to: -(recipe.back_angle + (depth else 0)),
-    back_torque: if depth is none { recipe.free_torque } else { recipe.safe_torque },
+    approach: Approach {
+      back_to: -(recipe.back_angle + (depth else 0)),
+      back_torque: if depth is none { recipe.free_torque } else { recipe.safe_torque },
+    },
     turning_samples: samples_in(recipe.time_limit, rate),
     braking_samples: samples_in(recipe.braking_limit, rate)
       + samples_to_rest(rate, recipe.slowest_speed()),
@@ -279,11 +279,12 @@ pub fn Attempt.step(edit self, reading: Sample?) -> Command {
       and @take_up is none
       and old @stage is :starting | :running_down | :tightening {
     sample.torque <= @recipe.free_torque
-      or sample.angle - @started_at >= @recipe.rundown.min
+      or sample.angle - @approach.started_at >= @recipe.rundown.min
       or @fault is not none
   }
 
-  claim old @stage is :backing or (@stage is not :backing and @started_at == old @started_at)
+  claim old @stage is :backing
+    or (@stage is not :backing and @approach.started_at == old @approach.started_at)
 
   // Only a lost sample that puts the brake on can be retried. A second one rules that out, and so
   // does a jump, or a torque that's reversed or could be that of a bolt that has seated.
@@ -301,9 +302,9 @@ pub fn Attempt.step(edit self, reading: Sample?) -> Command {
   claim if @lone_loss is some(loss) {
     Sample { angle, torque } = if reading is some(sample) { sample } else { @furthest.sample }
     match loss {
-      :backing => torque.abs() <= @back_torque
+      :backing => torque.abs() <= @approach.back_torque
       :going_forward => -@recipe.free_torque <= torque
-        and (torque <= @recipe.free_torque or angle - @started_at < @recipe.rundown.min)
+        and (torque <= @recipe.free_torque or angle - @approach.started_at < @recipe.rundown.min)
     }
   }
 
@@ -408,7 +409,7 @@ fn Attempt.lose_sample(edit self) {
 
   loss: Loss = if @stage is :backing { :backing } else { :going_forward }
   is_unseated = @knees.seated_at is none
-    and (@knees.is_free or @is_too_soon_to_seat(@furthest.sample))
+    and (@knees.is_free or @approach.is_too_soon_to_seat(@furthest.sample, @recipe))
     and @is_loose(@furthest.sample, loss)
   @brake_for(:bad_reading)
   @lone_loss = if is_unseated { loss } else { none }
@@ -418,8 +419,9 @@ fn Attempt.lose_sample(edit self) {
 // can seat while the spindle brakes from its rundown, when the slope is no longer watched.
 fn Attempt.is_loose(self, sample: Sample, loss: Loss) -> Bool {
   match loss {
-    :backing => sample.torque.abs() <= @back_torque
-    :going_forward => sample.torque.abs() <= @recipe.free_torque or @is_loaded_early(sample)
+    :backing => not @approach.is_stuck(sample)
+    :going_forward =>
+      sample.torque.abs() <= @recipe.free_torque or @approach.is_loaded_early(sample, @recipe)
   }
 }
 
@@ -483,11 +485,11 @@ fn Attempt.approach_seat(edit self, sample: Sample) {
   is_free = sample.torque <= @recipe.free_torque
   if is_free and sample.angle.abs() > @recipe.take_up { @has_run_free = true }
 
-  if @stage is :starting and sample.angle - @started_at >= @recipe.start_angle {
+  if @stage is :starting and @approach.travel(sample) >= @recipe.start_angle {
     @stage = :running_down
-  } else if @stage is :backing and sample.angle <= @back_to {
+  } else if @stage is :backing and sample.angle <= @approach.back_to {
     @stage = :starting
-    @started_at = sample.angle
+    @approach.started_at = sample.angle
     @recorded_at = sample.angle
     @averager = Averager.new(sample.angle)
   }
@@ -565,39 +567,20 @@ inline fn Attempt.record(edit self, point: Sample) {
 
 // Limits are tested on each raw sample, since a jammed spindle makes no points.
 fn Attempt.fault_at(self, sample: Sample) -> Fault? {
-  if @stage is :backing and sample.torque.abs() > @back_torque { return :stuck }
+  if @stage is :backing and @approach.is_stuck(sample) { return :stuck }
   if @knees.ending == :stripped { return :stripped }
-  if @stage is not :backing and @is_loaded_early(sample) and @take_up is none { return :crossed }
+  if @stage is not :backing and @approach.is_loaded_early(sample, @recipe) and @take_up is none {
+    return :crossed
+  }
+
   if @seat() is some(seat) {
     if sample.angle - seat > @recipe.angle.max { return :angle_high }
-  } else if @stage is not :backing and @rundown_fault(sample) is some(fault) {
+  } else if @stage is not :backing
+      and @approach.rundown_fault(sample, @knees, @recipe) is some(fault) {
     return fault
   }
 
   if sample.torque > @recipe.torque.max { :torque_high } else { none }
-}
-
-// A crossed thread takes torque before the bolt could have seated. That counts even if this very
-// sample has made it look seated.
-fn Attempt.is_loaded_early(self, sample: Sample) -> Bool {
-  sample.torque > @recipe.free_torque and @is_too_soon_to_seat(sample)
-}
-
-fn Attempt.is_too_soon_to_seat(self, sample: Sample) -> Bool {
-  sample.angle - @started_at < @recipe.rundown.min
-}
-
-// Later on, it takes torque without the steep slope of a bolt that's clamping: either a great deal,
-// or for longer than the recipe allows a whole tightening.
-fn Attempt.rundown_fault(self, sample: Sample) -> Fault? {
-  travel = sample.angle - @started_at
-  is_loaded = sample.torque > @recipe.free_torque
-  loaded_for = sample.angle - (@knees.last_unloaded?.angle else @started_at)
-  has_bound = sample.torque > @recipe.safe_torque or (is_loaded and loaded_for > @recipe.angle.max)
-  if not has_bound and travel <= @recipe.rundown.max { return none }
-
-  // A bolt that seats at the very end of the rundown needs a few more degrees to show it.
-  if @knees.is_steep(@recipe) { none } else if is_loaded { :crossed } else { :never_seated }
 }
 
 // A spindle's fault takes the place of a bolt's, since the measurements can no longer be trusted.
@@ -669,7 +652,7 @@ pub fn Attempt.report(self, position: Str) -> Report {
   fault: Fault? = if knees.ending == :stripped { @fault else :stripped } else { @fault }
 
   var measured = Measurements {
-    started_at: i32(@started_at),
+    started_at: i32(@approach.started_at),
     loaded_at: @knees.loaded_at,
     seated_at: @knees.seated_at,
     yielded_at: knees.yielded_at,
