@@ -11,7 +11,8 @@ import ./knees { Knees }
 import ./measurements { Measurements, goes_on_from }
 import ./peaks { Peaks }
 import ./recipe { Recipe, Step, StepNumber, TimeLimit }
-import ./report { Loss, Report, is_rejected_for }
+import ./report { Report, is_rejected_for }
+import ./retry { Evidence, Loss, Start }
 import ./sensors { Sensors }
 import ./standstill { Standstill, encoder_jitter, samples_to_rest }
 import ./take_up { TakeUp }
@@ -46,14 +47,7 @@ pub type Attempt {
   // Why the brake went on, unless that was for yield or the end of the step.
   pub readonly fault: Fault? = none,
 
-  // The lost sample that put the brake on. There's none once anything else has gone wrong with the
-  // spindle, or if the bolt may have seated.
-  pub readonly lone_loss: Loss? = none,
-
-  // Whether the bolt has turned with no load for longer than the socket's play could account for,
-  // in this attempt or an earlier one. Until then it may be snug already.
-  pub readonly has_run_free: Bool = false,
-
+  pub readonly evidence: Evidence,
   approach: Approach,
 
   // What's left of the recipe's two time limits.
@@ -89,7 +83,7 @@ pub type Attempt {
   claim @averager.is_under(@peaks.highest)
   claim if @knees.yielded_at is not none { @peaks.highest > @recipe.safe_torque }
   claim if is_turning(@stage) { @fault is none }
-  claim if @lone_loss is not none { @fault == :bad_reading and @knees.seated_at is none }
+  claim if @evidence.lone_loss is not none { @fault == :bad_reading and @knees.seated_at is none }
   claim not (@sensors.has_gap and is_turning(@stage))
   claim if @stage is :tightening { @knees.seated_at is not none }
   claim if @stage is :tightening and @take_up is not none { @take_up?.at is not none }
@@ -111,13 +105,12 @@ spec fn Attempt.has_room_for(self, extra: Int) -> Bool {
 
 pub fn is_turning(stage: Stage) -> Bool { stage is not (:braking | :stopped) }
 
-// `depth` is how far earlier attempts have left the bolt turned in, if any of them ran it forward
-// freely. This one has to back it out first.
-pub fn Attempt.new(recipe: Recipe, rate: SampleRate, depth: Int? = none) -> Attempt {
+// Begins a first step.
+pub fn Attempt.new(recipe: Recipe, rate: SampleRate, start: Start = Start {}) -> Attempt {
   proved require recipe.problem() is none
 
   claim result.recipe == recipe and result.stage is :backing and result.number == 1
-  claim result.has_run_free == (depth is not none)
+  claim result.evidence.has_run_free == start.has_run_free
 
   // Twice the recipe's fastest speed is believed, even between readings that flicker opposite ways.
   claim every speed in [recipe.finding_speed, recipe.rundown_speed, recipe.tightening_speed] {
@@ -133,11 +126,8 @@ pub fn Attempt.new(recipe: Recipe, rate: SampleRate, depth: Int? = none) -> Atte
   Attempt {
     recipe,
     goal: recipe.step(1),
-    has_run_free: depth is not none,
-    approach: Approach {
-      back_to: -(recipe.back_angle + (depth else 0)),
-      back_torque: if depth is none { recipe.free_torque } else { recipe.safe_torque },
-    },
+    evidence: Evidence.new(start),
+    approach: start.approach(recipe),
     turning_samples: samples_in(recipe.time_limit, rate),
     braking_samples: samples_in(recipe.braking_limit, rate)
       + samples_to_rest(rate, recipe.slowest_speed()),
@@ -288,18 +278,18 @@ pub fn Attempt.step(edit self, reading: Sample?) -> Command {
 
   // Only a lost sample that puts the brake on can be retried. A second one rules that out, and so
   // does a jump, or a torque that's reversed or could be that of a bolt that has seated.
-  claim if @lone_loss is some(loss) {
+  claim if @evidence.lone_loss is some(loss) {
     if is_turning(old @stage) {
       reading is none and (loss is :backing) == (old @stage is :backing)
     } else {
-      old @lone_loss == loss
+      old @evidence.lone_loss == loss
         and reading is some(sample)
         and (sample.angle - old @sensors.last_angle).abs()
           <= (if old @sensors.has_gap { 2 } else { 1 }) * @sensors.max_jump
     }
   }
 
-  claim if @lone_loss is some(loss) {
+  claim if @evidence.lone_loss is some(loss) {
     Sample { angle, torque } = if reading is some(sample) { sample } else { @furthest.sample }
     match loss {
       :backing => torque.abs() <= @approach.back_torque
@@ -309,7 +299,7 @@ pub fn Attempt.step(edit self, reading: Sample?) -> Command {
   }
 
   // Only a sample with no load, beyond any play, shows that the bolt wasn't snug.
-  claim if @has_run_free and not old @has_run_free {
+  claim if @evidence.has_run_free and not old @evidence.has_run_free {
     reading is some(sample)
       and sample.angle.abs() > @recipe.take_up
       and sample.torque <= @recipe.free_torque
@@ -408,21 +398,8 @@ fn Attempt.lose_sample(edit self) {
   proved require is_turning(@stage)
 
   loss: Loss = if @stage is :backing { :backing } else { :going_forward }
-  is_unseated = @knees.seated_at is none
-    and (@knees.is_free or @approach.is_too_soon_to_seat(@furthest.sample, @recipe))
-    and @is_loose(@furthest.sample, loss)
   @brake_for(:bad_reading)
-  @lone_loss = if is_unseated { loss } else { none }
-}
-
-// Whether a bolt that hasn't seated could give this torque, on a sensor that isn't reversed. A bolt
-// can seat while the spindle brakes from its rundown, when the slope is no longer watched.
-fn Attempt.is_loose(self, sample: Sample, loss: Loss) -> Bool {
-  match loss {
-    :backing => not @approach.is_stuck(sample)
-    :going_forward =>
-      sample.torque.abs() <= @recipe.free_torque or @approach.is_loaded_early(sample, @recipe)
-  }
+  @evidence.lose_sample(loss, @furthest.sample, @approach, @knees, @recipe)
 }
 
 // Takes the news that the last command failed, so that the spindle may be doing anything. This
@@ -430,7 +407,7 @@ fn Attempt.is_loose(self, sample: Sample, loss: Loss) -> Bool {
 pub fn Attempt.lose_command(edit self) {
   claim not is_turning(@stage) and @fault is some(fault) and fault.blames_spindle()
 
-  @lone_loss = none
+  @evidence.add_trouble()
   if @fault?.blames_spindle() != true { @fault = :command_failed }
   if is_turning(@stage) { @stage = :braking }
 }
@@ -447,7 +424,7 @@ pub fn Attempt.count_late_wait(edit self) {
 fn Attempt.give_up(edit self) {
   proved require not is_turning(@stage)
 
-  @lone_loss = none
+  @evidence.add_trouble()
   @stage = :stopped
 }
 
@@ -482,9 +459,7 @@ fn Attempt.approach_seat(edit self, sample: Sample) {
   proved require sample.torque <= @peaks.clamping
 
   @peaks.forget_burr(sample, @knees, @recipe)
-  is_free = sample.torque <= @recipe.free_torque
-  if is_free and sample.angle.abs() > @recipe.take_up { @has_run_free = true }
-
+  @evidence.follow_driven(sample, @recipe)
   if @stage is :starting and @approach.travel(sample) >= @recipe.start_angle {
     @stage = :running_down
   } else if @stage is :backing and sample.angle <= @approach.back_to {
@@ -547,7 +522,7 @@ fn Attempt.brake_for(edit self, fault: Fault) {
 // Passes a sample of a bolt that's going forward through the averager, to the slope and the curve.
 fn Attempt.follow(edit self, sample: Sample) {
   proved require @has_room_for(1) and sample.torque <= @peaks.highest
-  proved require @stage is not :taking_up and @lone_loss is none
+  proved require @stage is not :taking_up and @evidence.lone_loss is none
 
   point = @averager.add(sample, @recipe.point_spacing) else return
   prove point.torque <= @peaks.highest
@@ -587,11 +562,13 @@ fn Attempt.fault_at(self, sample: Sample) -> Fault? {
 inline fn Attempt.wait_for_rest(edit self, reading: Sample?, has_turned: Bool) {
   proved require @stage is :braking
 
-  if @lone_loss is some(loss) and not (reading is some(sample) and @is_loose(sample, loss)) {
-    @lone_loss = none
+  if reading is some(sample) {
+    @evidence.follow_braking(sample, @approach, @recipe)
+  } else {
+    @evidence.add_trouble()
+    @fault = :bad_reading
   }
 
-  if reading is none { @fault = :bad_reading }
   if reading is some(sample) and @standstill.observe(sample.angle) and not @furthest.is_in_doubt() {
     @stage = :stopped
     if @fault is none and edit @take_up is some(take_up) {
@@ -630,8 +607,7 @@ pub fn Attempt.report(self, position: Str) -> Report {
   proved require @stage is :stopped
 
   claim result.position == position and result.recipe == @recipe
-  claim result.curve.size <= max_curve_size and result.lone_loss == @lone_loss
-  claim result.has_run_free == @has_run_free
+  claim result.curve.size <= max_curve_size and result.evidence == @evidence
   claim result.measured.final == @furthest.sample and result.measured.peak_torque == @peaks.highest
   claim result.measured.seated_at == @seat()
   claim if @seat() is not none { result.measured.clamping_peak() == @peaks.clamping }
@@ -663,5 +639,5 @@ pub fn Attempt.report(self, position: Str) -> Report {
 
   if @take_up is some(take_up) { measured = take_up.join(measured, @recipe) }
   curve = @recorder.curve(@furthest.sample)
-  Report.new(position, @recipe, @number, fault, measured, curve, knees, @lone_loss, @has_run_free)
+  Report.new(position, @recipe, @number, fault, measured, curve, knees, @evidence)
 }

@@ -238,7 +238,7 @@ fn after_readings(back_angle: Angle, readings: [(Angle, Torque)?]) -> Attempt {
 }
 
 fn loss_going_forward(readings: [(Angle, Torque)?]) -> Loss? {
-  after_readings(0, readings).lone_loss
+  after_readings(0, readings).evidence.lone_loss
 }
 
 // One sample may be 1.9° from the one before.
@@ -262,7 +262,7 @@ test loss_going_forward {
 }
 
 fn loss_backing(readings: [(Angle, Torque)?]) -> Loss? {
-  after_readings(36_000, readings).lone_loss
+  after_readings(36_000, readings).evidence.lone_loss
 }
 
 test loss_backing {
@@ -277,20 +277,20 @@ test "a loss isn't alone if a command then fails, or the spindle isn't seen at r
   lost = after_readings(0, [(0, 0), none])
   var attempt = copy lost
   attempt.lose_command()
-  expect attempt.lone_loss is none
+  expect attempt.evidence.lone_loss is none
 
   attempt = copy lost
   while attempt.stage is not :stopped { attempt.count_late_wait() }
-  expect attempt.lone_loss is none
+  expect attempt.evidence.lone_loss is none
 
   attempt = copy lost
   while attempt.stage is not :stopped {
     _ = attempt.step(Sample { angle: attempt.sensors.last_angle + 1, torque: 500 })
   }
 
-  expect attempt.fault == :brake_failed and attempt.lone_loss is none
+  expect attempt.fault == :brake_failed and attempt.evidence.lone_loss is none
 
   attempt = copy lost
   while attempt.stage is not :stopped { _ = attempt.step(Sample { angle: 0, torque: 0 }) }
-  expect attempt.fault == :bad_reading and attempt.lone_loss == :going_forward
+  expect attempt.fault == :bad_reading and attempt.evidence.lone_loss == :going_forward
 }

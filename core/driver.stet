@@ -4,6 +4,7 @@ import ./attempt { Attempt, Stage, is_turning }
 import ./measurements { goes_on_from }
 import ./recipe { Recipe }
 import ./report { Report, is_unstretched, step_after }
+import ./retry { Start }
 import ./shelter { Shelter, sheltered }
 import ./standstill { encoder_jitter }
 
@@ -123,7 +124,7 @@ pub fn run_bolt(position: Str, recipe: Recipe, done: Report? = none) -> Run {
     has_left_play(recipe) or has_read_no_more_than(recipe.free_torque)
   }
 
-  claim before run_attempt(_, _, _, depth, _) { has_left_play(recipe) or depth is none }
+  claim before run_attempt(_, _, _, start, _) { has_left_play(recipe) or start == Start {} }
 
   // No attempt follows a command that failed.
   claim before Spindle.begin(_) { has_obeyed() }
@@ -131,7 +132,7 @@ pub fn run_bolt(position: Str, recipe: Recipe, done: Report? = none) -> Run {
   // Each attempt that's retried crossed its thread, or had one lost sample as its only fault.
   claim before run_attempt(_, _, _, _, _) {
     every run_attempt returned earlier {
-      earlier.verdict == :rejected(:crossed) or earlier.lone_loss is not none
+      earlier.verdict == :rejected(:crossed) or earlier.evidence.lone_loss is not none
     }
   }
 
@@ -161,7 +162,7 @@ pub fn run_bolt(position: Str, recipe: Recipe, done: Report? = none) -> Run {
     result.not_started is not none and Spindle.drive never called
   }
 
-  var reports = List<Report>(), depth: Int? = none
+  var reports = List<Report>(), start = Start {}
   loop {
     invariant reports.size <= recipe.retries
     invariant if reports.last() is some(latest) {
@@ -172,36 +173,29 @@ pub fn run_bolt(position: Str, recipe: Recipe, done: Report? = none) -> Run {
 
     invariant every report in reports { report.position == position and report.recipe == recipe }
     invariant has_read_no_more_than(recipe.safe_torque) and has_obeyed()
-    invariant has_left_play(recipe) or (depth is none and has_read_no_more_than(recipe.free_torque))
+    invariant has_left_play(recipe)
+      or (start == Start {} and has_read_no_more_than(recipe.free_torque))
     invariant every run_attempt returned earlier { is_unstretched(earlier) }
     invariant every run_attempt returned earlier {
-      earlier.verdict == :rejected(:crossed) or earlier.lone_loss is not none
+      earlier.verdict == :rejected(:crossed) or earlier.evidence.lone_loss is not none
     }
 
     rate = begin(position, recipe) catch failure {
       // A cancel can look like a late sample, and only shows here. That sample's fault then stands.
       not_started: NotStarted? = match failure {
         NotStarted(cause) => cause
-        Canceled(_) => if reports.last()?.lone_loss is none { :no_socket } else { none }
+        Canceled(_) => if reports.last()?.evidence.lone_loss is none { :no_socket } else { none }
       }
 
       return Run { reports, not_started }
     }
 
-    report = run_attempt(position, recipe, rate, depth, done)
+    report = run_attempt(position, recipe, rate, start, done)
     is_final = not report.may_retry() or reports.size == recipe.retries
-    depth = depth_after(report, depth)
+    start = start.after(report.evidence, report.measured)
     reports.push(report)
     if is_final { return Run { reports } }
   }
-}
-
-// How far the bolt is turned in after this attempt, unless none has run it forward freely. One that
-// was cut short while backing has only undone some of the depth that it began with.
-fn depth_after(report: Report, depth: Int?) -> Int? {
-  if not report.has_run_free { return none }
-  travel = report.measured.travel()
-  if report.lone_loss == :backing { max((try depth) + travel, 0) } else { travel }
 }
 
 // A canceled task's call doesn't reach the spindle. Asking `tasks` about that instead would need a
@@ -218,7 +212,7 @@ fn run_attempt(
   position: Str,
   recipe: Recipe,
   rate: SampleRate,
-  depth: Int?,
+  start: Start,
   done: Report? = none,
 ) -> Report {
   proved require recipe.problem() is none
@@ -239,9 +233,9 @@ fn run_attempt(
   claim has_worked() or (result.verdict is :rejected(fault) and fault.blames_spindle())
 
   // A loss that may be retried was the only one, and every command was taken.
-  claim if result.lone_loss is not none { has_obeyed() and has_lost_at_most_one() }
+  claim if result.evidence.lone_loss is not none { has_obeyed() and has_lost_at_most_one() }
 
-  claim if result.has_run_free { depth is not none or has_left_play(recipe) }
+  claim if result.evidence.has_run_free { start.has_run_free or has_left_play(recipe) }
 
   // Every attempt ends. It takes no more readings than fit in the recipe's two time limits and the
   // time to see it at rest, give or take their rounding.
@@ -274,8 +268,8 @@ fn run_attempt(
   claim if done is some(earlier) {
     only_tightened(recipe)
       and goes_on_from(result.measured, earlier.measured)
-      and if result.measured.taken_up_at is some(start) {
-        start <= recipe.take_up and has_read_load(start, earlier.measured.load())
+      and if result.measured.taken_up_at is some(angle) {
+        angle <= recipe.take_up and has_read_load(angle, earlier.measured.load())
       }
   }
 
@@ -319,18 +313,18 @@ fn run_attempt(
   var attempt = if done is some(report) {
     Attempt.after(report, rate)
   } else {
-    Attempt.new(recipe, rate, depth)
+    Attempt.new(recipe, rate, start)
   }
 
   spec allowed = attempt.samples_left()
   while attempt.stage is not :stopped {
     invariant Spindle.read.calls.size + attempt.samples_left() <= allowed
     invariant attempt.recipe == recipe and attempt.number == step_after(done)
-    invariant if attempt.has_run_free { depth is not none or has_left_play(recipe) }
+    invariant if attempt.evidence.has_run_free { start.has_run_free or has_left_play(recipe) }
     invariant attempt.take_up?.earlier == done?.measured
       and (done is none or only_tightened(recipe))
-    invariant if attempt.take_up?.at is some(start) and done is some(earlier) {
-      start <= recipe.take_up and has_read_load(start, earlier.measured.load())
+    invariant if attempt.take_up?.at is some(angle) and done is some(earlier) {
+      angle <= recipe.take_up and has_read_load(angle, earlier.measured.load())
     }
 
     invariant every Attempt.step(earlier, _) returned command {
@@ -348,7 +342,7 @@ fn run_attempt(
       or (has_seen_no_fault() and attempt.knees.ending != :stripped)
     invariant if is_turning(attempt.stage) { stayed_under(recipe.torque.max) }
     invariant is_turning(attempt.stage) or was_told_to_brake()
-    invariant if attempt.lone_loss is not none or is_turning(attempt.stage) {
+    invariant if attempt.evidence.lone_loss is not none or is_turning(attempt.stage) {
       has_obeyed() and has_lost_at_most_one()
     }
 

@@ -59,7 +59,7 @@ fn outcome(trouble: Trouble, from: Int = 1) -> Outcome {
   var simulator = Simulator.new(), troubled = Troubled { trouble, from }
   simulator.insert("a")
   report = with Spindle = take simulator {
-    with Spindle = edit troubled { run_attempt("a", m10, begin("a", m10), none) }
+    with Spindle = edit troubled { run_attempt("a", m10, begin("a", m10), Start {}) }
   }
 
   braked_at = troubled.braked_at else panic("the spindle was left running")
@@ -152,7 +152,7 @@ test "a crossed thread isn't retried if a sample was lost under the brake" {
   simulator.insert("a", Joint { flaw: :crosses(1) })
   var clean = Troubled { trouble: :nothing, from: 1 }
   _ = with Spindle = copy simulator {
-    with Spindle = edit clean { run_attempt("a", m10, begin("a", m10), none) }
+    with Spindle = edit clean { run_attempt("a", m10, begin("a", m10), Start {}) }
   }
 
   from = (clean.braked_at else panic("no brake")) + 2

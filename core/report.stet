@@ -5,10 +5,8 @@ import ./measurements {
   Measurements, has_done, has_held, is_under_limits, is_within, is_within_allowance,
 }
 import ./recipe { Recipe, Step, StepNumber }
+import ./retry { Evidence, Start }
 import ./verdict { Fault, Verdict }
-
-// Which way the bolt was being driven when a sample was lost.
-pub type Loss = backing | going_forward
 
 pub type Report {
   pub readonly position: Text,
@@ -24,14 +22,10 @@ pub type Report {
   // What was learned of the curve's slope, for the next step to go on from.
   internal readonly knees: Knees,
 
-  // The lost sample that cut the attempt short, if nothing else went wrong with the spindle and the
-  // bolt stayed loose.
-  internal readonly lone_loss: Loss?,
-
-  // Whether the bolt was seen to turn with no load, so that it can't have been snug from the start.
-  internal readonly has_run_free: Bool,
+  // What `may_retry` needs to know, beyond the verdict and the measurements.
+  internal readonly evidence: Evidence,
 }
-  claim if @lone_loss is not none { @verdict == :rejected(:bad_reading) }
+  claim if @evidence.lone_loss is not none { @verdict == :rejected(:bad_reading) }
   claim if @knees.last_unloaded is some(foot) { foot.torque <= @recipe.free_torque }
   claim @measured.seated_at is none
     or (@measured.loaded_at is not none and @knees.seated_at is not none)
@@ -96,10 +90,9 @@ internal fn Report.new(
   measured: Measurements,
   take curve: List<Sample>,
   knees: Knees = Knees.new(),
-  lone_loss: Loss? = none,
-  has_run_free: Bool = false,
+  evidence: Evidence = Evidence.new(Start {}),
 ) -> Report {
-  proved require lone_loss is none or fault == :bad_reading
+  proved require evidence.lone_loss is none or fault == :bad_reading
   proved require if knees.last_unloaded is some(foot) { foot.torque <= recipe.free_torque }
   proved require step <= recipe.step_count()
   proved require fault is not none
@@ -126,8 +119,7 @@ internal fn Report.new(
   }
 
   claim result.position == position and result.recipe == recipe and result.step == step
-  claim result.measured == measured and result.curve == old curve and result.lone_loss == lone_loss
-  claim result.has_run_free == has_run_free
+  claim result.measured == measured and result.curve == old curve and result.evidence == evidence
 
   var found = fault else final_fault(recipe, step, measured)
   if found is none | some(:torque_low | :torque_high | :angle_low | :angle_high)
@@ -141,7 +133,7 @@ internal fn Report.new(
     none => if step == recipe.step_count() { :passed } else { :step_done }
   }
 
-  Report { position, step, verdict, recipe, measured, curve, knees, lone_loss, has_run_free }
+  Report { position, step, verdict, recipe, measured, curve, knees, evidence }
 }
 
 // The seat can move until the brake goes on, so this can't be judged any sooner.
@@ -163,18 +155,11 @@ fn final_fault(recipe: Recipe, step: StepNumber, measured: Measurements) -> Faul
   none
 }
 
-// Whether the driver may back the bolt out and try again by itself. Yield shows a few degrees late,
-// so it's not enough that none was seen: the bolt must never have carried a load. One
-// that binds before it has run free isn't crossed, but was snug already.
+// Whether the driver may back the bolt out and try again by itself.
 pub fn Report.may_retry(self) -> Bool {
   claim if result { is_unstretched(self) }
 
-  has_crossed_early = @verdict == :rejected(:crossed) and @measured.travel() < @recipe.rundown.min
-  (has_crossed_early or @lone_loss is not none)
-    and @measured.seated_at is none
-    and @measured.yielded_at is none
-    and @measured.peak_torque <= @recipe.safe_torque
-    and (@has_run_free or @measured.peak_torque <= @recipe.free_torque)
+  @evidence.allows_retry(@verdict, @measured, @recipe)
 }
 
 // The bolt wasn't seen to yield, and can't have done so unseen.
