@@ -11,12 +11,12 @@ import ./knees { Knees }
 import ./measurements { Measurements, goes_on_from }
 import ./peaks { Peaks }
 import ./recipe { Recipe, Step, StepNumber, TimeLimit }
-import ./report { Report, is_rejected_for }
+import ./report { Report }
 import ./retry { Evidence, Loss, Start }
 import ./sensors { Sensors }
 import ./standstill { Standstill, encoder_jitter, samples_to_rest }
 import ./take_up { TakeUp }
-import ./verdict { Fault }
+import ./verdict { Fault, Findings, is_rejected_for, prevailing }
 
 part flicker
 
@@ -44,7 +44,7 @@ pub type Attempt {
 
   pub readonly stage: Stage = :backing,
 
-  // Why the brake went on, unless that was for yield or the end of the step.
+  // What has gone wrong so far. It put the brake on, or else was found under the brake.
   pub readonly fault: Fault? = none,
 
   pub readonly evidence: Evidence,
@@ -402,14 +402,11 @@ fn Attempt.lose_sample(edit self) {
   @evidence.lose_sample(loss, @furthest.sample, @approach, @knees, @recipe)
 }
 
-// Takes the news that the last command failed, so that the spindle may be doing anything. This
-// replaces a bolt's fault, but not an earlier one of the spindle's, which is nearer the cause.
+// Takes the news that the last command failed, so that the spindle may be doing anything.
 pub fn Attempt.lose_command(edit self) {
   claim not is_turning(@stage) and @fault is some(fault) and fault.blames_spindle()
 
-  @evidence.add_trouble()
-  if @fault?.blames_spindle() != true { @fault = :command_failed }
-  if is_turning(@stage) { @stage = :braking }
+  @brake_for(:command_failed)
 }
 
 // Counts an operation that ran out its time. The braking limit is otherwise counted in samples, and
@@ -512,11 +509,11 @@ fn Attempt.ends_step(self, sample: Sample) -> Bool {
   }
 }
 
+// Notes a fault, and puts the brake on unless it's on already.
 fn Attempt.brake_for(edit self, fault: Fault) {
-  proved require @stage is not :stopped
-
-  @fault = fault
-  @stage = :braking
+  @fault = prevailing(@fault, fault)
+  @evidence.add_trouble()
+  if is_turning(@stage) { @stage = :braking }
 }
 
 // Passes a sample of a bolt that's going forward through the averager, to the slope and the curve.
@@ -558,15 +555,14 @@ fn Attempt.fault_at(self, sample: Sample) -> Fault? {
   if sample.torque > @recipe.torque.max { :torque_high } else { none }
 }
 
-// A spindle's fault takes the place of a bolt's, since the measurements can no longer be trusted.
+// Takes a reading under the brake, or none if it was lost or can't be believed.
 inline fn Attempt.wait_for_rest(edit self, reading: Sample?, has_turned: Bool) {
   proved require @stage is :braking
 
   if reading is some(sample) {
     @evidence.follow_braking(sample, @approach, @recipe)
   } else {
-    @evidence.add_trouble()
-    @fault = :bad_reading
+    @brake_for(:bad_reading)
   }
 
   if reading is some(sample) and @standstill.observe(sample.angle) and not @furthest.is_in_doubt() {
@@ -579,7 +575,7 @@ inline fn Attempt.wait_for_rest(edit self, reading: Sample?, has_turned: Bool) {
     if has_turned and @fault is none and reading is some(sample) { @follow_braking(sample) }
   } else {
     @give_up()
-    if reading is not none { @fault = :brake_failed }
+    if reading is not none { @brake_for(:brake_failed) }
   }
 }
 
@@ -622,11 +618,11 @@ pub fn Attempt.report(self, position: Str) -> Report {
 
   claim if @take_up?.earlier.yielded_at is none { result.measured.yielded_at == at_rest.yielded_at }
   claim if at_rest.ending == :stripped { result.verdict is :rejected(_) }
-  claim if @fault is some(fault) { is_rejected_for(result, fault) }
+  claim if @fault is some(fault) {
+    is_rejected_for(result.verdict, fault, result.measured, @recipe)
+  }
 
   knees = if @fault is none { @knees.at_rest(@furthest.sample, @recipe) } else { @knees }
-  fault: Fault? = if knees.ending == :stripped { @fault else :stripped } else { @fault }
-
   var measured = Measurements {
     started_at: i32(@approach.started_at),
     loaded_at: @knees.loaded_at,
@@ -638,6 +634,6 @@ pub fn Attempt.report(self, position: Str) -> Report {
   }
 
   if @take_up is some(take_up) { measured = take_up.join(measured, @recipe) }
-  curve = @recorder.curve(@furthest.sample)
-  Report.new(position, @recipe, @number, fault, measured, curve, knees, @evidence)
+  findings = Findings { recipe: @recipe, step: @number, fault: @fault, measured, knees }
+  Report.new(position, findings, @recorder.curve(@furthest.sample), @evidence)
 }

@@ -203,7 +203,8 @@ fn later_attempt(goal: Step, samples: [(Angle, Torque)]) -> Attempt {
     peak_torque: 30_000,
   }
 
-  var attempt = Attempt.after(Report.new("a", recipe, 1, none, measured, [], first.knees), 4000)
+  done = Report.new("a", Findings { recipe, measured, knees: first.knees }, [])
+  var attempt = Attempt.after(done, 4000)
   for (angle, torque) in samples { _ = attempt.step(Sample { angle, torque }) }
   attempt
 }

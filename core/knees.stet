@@ -8,7 +8,6 @@ import ./averager { max_samples }
 import ./descent { Descent, is_flattened, slope_margin }
 import ./fit { Fit, Slope, slope_of, slope_span, window_size }
 import ./recipe { Recipe }
-import ./report { has_collapsed }
 import ./straight { Straight, meets_drag }
 
 pub type Ending = yielded | stripped
@@ -314,6 +313,9 @@ fn Knees.watch_for_seating(edit self, point: Sample, slope: Slope, recipe: Recip
   @descent.follow(point.angle, slope, slope, recipe)
   @streak = 0
 }
+
+// Whether a torque is so far below an earlier one that the thread or the bolt must have given way.
+pub fn has_collapsed(torque: Torque, highest: Torque) -> Bool { 4 * torque < 3 * highest }
 
 fn Knees.watch_for_yield(edit self, point: Sample, recipe: Recipe) {
   proved require @seated_at is not none and @ending != :stripped
