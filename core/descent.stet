@@ -15,6 +15,9 @@ pub fn is_flattened(slope: Slope, straight: Slope, recipe: Recipe) -> Bool {
   i128(slope) * 100 <= i128(straight) * recipe.yield_percent
 }
 
+// Whether the curve is going down, by more than noise could account for.
+pub fn is_falling(slope: Slope, straight: Slope) -> Bool { slope < -slope_margin(straight) }
+
 pub type Descent {
   // The last angles at which the slope hadn't gone halfway to flattening, and hadn't flattened.
   halfway_at: Angle = 0,

@@ -5,8 +5,9 @@
 // or a slip in the friction isn't taken for one.
 import ../spindle { Sample, Torque, degree }
 import ./averager { max_samples }
-import ./descent { Descent, is_flattened, slope_margin }
+import ./descent { Descent, is_falling, is_flattened, slope_margin }
 import ./fit { Fit, Slope, slope_of, slope_span, window_size }
+import ./flattening { Flattening }
 import ./recipe { Recipe }
 import ./straight { Straight, meets_drag }
 
@@ -23,20 +24,12 @@ pub type Knees {
   pub readonly seated_at: i32? = none,
   pub readonly straight: Straight = Straight.new(0, 0),
 
-  // Where the slope fell to the recipe's share of the straight part's, unless it has recovered.
-  // There's none if that was at a torque too low to stretch the bolt, as when a washer gives way.
-  pub readonly flattened_at: i32? = none,
-  has_flattened_low: Bool = false,
-
-  // Whether the points there were further apart than a tightening speed is allowed to put them.
-  has_flattened_fast: Bool = false,
-
   // A bolt that has yielded may go on to strip, and keeps its yield point.
   pub readonly ending: Ending? = none,
   pub readonly yielded_at: i32? = none,
 
-  // How many points in a row have been on the far side of the knee that comes next.
-  streak: Streak = 0,
+  // Until the bolt is seen to seat, how many points in a row have had a steep window.
+  steep_points: Streak = 0,
 
   // The torque that the bolt took while it last ran free, with a level curve. It starts as the
   // second point's, since the first may hold samples from before the bolt went forward.
@@ -56,12 +49,12 @@ pub type Knees {
   // These four are kept from seating on.
   highest_torque: Torque = 0,
   straight_slope: Slope = 0,
-  earlier_slope: Slope = 0,
   descent: Descent = Descent.new(),
+  flattening: Flattening = Flattening.new(),
 }
   claim if @ending == :yielded { @yielded_at is not none }
   claim if @yielded_at is not none { @seated_at is not none and @ending is not none }
-  claim if @flattened_at is not none { @seated_at is not none }
+  claim if @flattened_at() is not none { @seated_at is not none }
   claim if @seated_at is not none { @straight_slope > 0 and not @is_free }
   claim if @seated_at is not none or @loaded_points > 0 { @loaded_at is not none }
 
@@ -87,11 +80,10 @@ pub fn Knees.for_next_step(self, recipe: Recipe) -> Knees {
     ..self,
     fit: Fit.new(),
     straight,
-    flattened_at: none,
     ending: none,
     yielded_at: none,
-    streak: 0,
     descent: @descent.for_next_step(@straight_slope, recipe),
+    flattening: @flattening.for_next_step(),
   }
 }
 
@@ -112,7 +104,11 @@ pub fn Knees.is_steep(self, recipe: Recipe) -> Bool {
 }
 
 // For a bolt that hasn't been seen to seat, whether the window is steep, so that it soon may be.
-pub fn Knees.may_be_seating(self) -> Bool { @streak > 0 }
+pub fn Knees.may_be_seating(self) -> Bool { @steep_points > 0 }
+
+// Where the slope fell to the recipe's share of the straight part's, unless it has recovered, or
+// that was at a torque too low to stretch the bolt.
+pub fn Knees.flattened_at(self) -> i32? { @flattening.knee()?.angle }
 
 // However a joint seats, its curve is never under the line of its straight part until it yields. So
 // a line that passes well over either point where the load began was drawn through a later bend,
@@ -130,8 +126,9 @@ fn Knees.passes_over(self, point: Sample?, margin: Torque) -> Bool {
   i128(angle - seat) * slope > i128(torque + margin - @straight.drag) * slope_span
 }
 
-// Takes the next point. Once the thread has stripped, further points are ignored.
-pub fn Knees.add(edit self, point: Sample, recipe: Recipe) {
+// Takes the next point. Once the thread has stripped, further points are ignored. It has one
+// caller, and a call would add about 25 instructions to each point.
+pub inline fn Knees.add(edit self, point: Sample, recipe: Recipe) {
   proved require recipe.seating_slope > 0
   proved require if @last_unloaded is some(foot) { foot.torque <= recipe.free_torque }
   require @straight.pending() < max_samples
@@ -208,10 +205,10 @@ pub fn Knees.add(edit self, point: Sample, recipe: Recipe) {
 
   // Nor is it found, or its point placed, at a torque that can't stretch the bolt.
   claim if @yielded_at != old @yielded_at {
-    point.torque > recipe.safe_torque and @yielded_at == @flattened_at
+    point.torque > recipe.safe_torque and @yielded_at == @flattened_at()
   }
 
-  claim if @flattened_at != old @flattened_at and @flattened_at is some(angle) {
+  claim if @flattened_at() != (old self).flattened_at() and @flattened_at() is some(angle) {
     angle == @fit.center().angle and @fit.center().torque > recipe.safe_torque
   }
 
@@ -243,22 +240,19 @@ pub fn Knees.at_rest(self, final: Sample, recipe: Recipe) -> Knees {
 
   // The limits on finding yield are the same as at any point.
   claim if result.yielded_at != @yielded_at {
-    result.yielded_at == @flattened_at
+    result.yielded_at == @flattened_at()
       and final.torque > recipe.safe_torque
       and @fit.slope() is some(slope)
       and 100 * slope <= recipe.yield_percent * @straight_slope
       and 20 * slope >= -@straight_slope
   }
 
-  if @ending is not none or @flattened_at is none or not @has_flattened_fast { return self }
+  knee = @flattening.knee() else return self
+  if @ending is not none or not knee.is_fast { return self }
   slope = @fit.slope() else return self
-  if slope < -slope_margin(@straight_slope) { return Knees { ..self, ending: :stripped } }
+  if is_falling(slope, @straight_slope) { return Knees { ..self, ending: :stripped } }
   is_yield = final.torque > recipe.safe_torque and is_flattened(slope, @straight_slope, recipe)
-  if is_yield {
-    Knees { ..self, ending: :yielded, yielded_at: @flattened_at }
-  } else {
-    self
-  }
+  if is_yield { Knees { ..self, ending: :yielded, yielded_at: knee.angle } } else { self }
 }
 
 // Once the whole window is loaded, only the fit counts. Otherwise a thread that bound suddenly
@@ -292,7 +286,7 @@ fn Knees.watch_for_seating(edit self, point: Sample, slope: Slope, recipe: Recip
   is_steep = slope >= slope_of(recipe.seating_slope)
   is_loaded = point.torque > recipe.free_torque
   @is_free = not is_steep and not is_loaded
-  @streak = if is_steep { min(@streak + 1, window_size) } else { 0 }
+  @steep_points = if is_steep { min(@steep_points + 1, window_size) } else { 0 }
 
   // A joint that seats gradually gains torque long before it's steep, and that isn't drag. In a
   // soft joint a little torque is worth degrees, so the drag is smoothed too.
@@ -303,7 +297,7 @@ fn Knees.watch_for_seating(edit self, point: Sample, slope: Slope, recipe: Recip
     @drag += gap.sign() * gap.abs().ceil_div(8)  // Rounding down would leave it short for good.
   }
 
-  if @streak < window_size or not is_loaded { return }
+  if @steep_points < window_size or not is_loaded { return }
 
   // Following this window's line back down to the drag gives a seat that's too early if the window
   // holds a bend. So it only stands until the straight part has one.
@@ -311,7 +305,6 @@ fn Knees.watch_for_seating(edit self, point: Sample, slope: Slope, recipe: Recip
   @highest_torque = point.torque
   @straight_slope = slope
   @descent.follow(point.angle, slope, slope, recipe)
-  @streak = 0
 }
 
 // Whether a torque is so far below an earlier one that the thread or the bolt must have given way.
@@ -336,40 +329,23 @@ fn Knees.watch_for_yield(edit self, point: Sample, recipe: Recipe) {
   @straight_slope = @straight.slope() else @straight_slope
   @descent.follow(point.angle, slope, @straight_slope, recipe)
   if not is_flattened(slope, @straight_slope, recipe) {
-    @flattened_at = none
-    @has_flattened_low = false
-    @streak = 0
+    @flattening = Flattening.new()
     return
   }
 
-  // A curve that flattened low hasn't yielded, even if it goes on to creep past `safe_torque`.
-  center = @fit.center()
-  if point.torque <= recipe.safe_torque { @has_flattened_low = true }
-  if @has_flattened_low {
-    @flattened_at = none
-  } else if @flattened_at is none and center.torque > recipe.safe_torque {
-    @flattened_at = i32(center.angle)
-    @has_flattened_fast = point.angle - center.angle > window_size * recipe.point_spacing
-  }
-
-  @streak = min(@streak + 1, window_size)
-  if @streak == window_size {
-    @ending = @ending_for(point, slope, recipe) else @ending
-    if @ending == :yielded { @yielded_at = @yielded_at else @flattened_at }
-    @streak = window_size / 2
-  }
-
-  if @streak == window_size / 2 { @earlier_slope = slope }
+  @flattening.add(point, @fit.center(), recipe)
+  earlier_slope = @flattening.check(slope) else return
+  @ending = @ending_for(point, slope, earlier_slope, recipe) else @ending
+  if @ending == :yielded { @yielded_at = @yielded_at else @flattened_at() }
 }
 
 // A stripping thread flattens the curve at first, just as yield does. But its slope goes on down
 // through zero, while a yielding bolt's settles. Returns none if it's too soon to tell, since the
 // slope has moved from what it was half a window earlier, or may still be falling slowly.
-fn Knees.ending_for(self, point: Sample, slope: Slope, recipe: Recipe) -> Ending? {
-  margin = slope_margin(@straight_slope)
-  if slope < -margin { return :stripped }
-  if @flattened_at is none { return none }
-  is_steady = (i128(@earlier_slope) - slope).abs() <= margin
+fn Knees.ending_for(self, point: Sample, slope: Slope, earlier: Slope, recipe: Recipe) -> Ending? {
+  if is_falling(slope, @straight_slope) { return :stripped }
+  if @flattened_at() is none { return none }
+  is_steady = (i128(earlier) - slope).abs() <= slope_margin(@straight_slope)
   if is_steady and @descent.has_stopped(point.angle, @straight_slope, recipe) {
     :yielded
   } else {

@@ -46,13 +46,13 @@ test "a gentle rise isn't seating, but it isn't free running" {
 test "yield is placed at the knee, and is sure within 7 degrees" {
   knees = follow([(0, 1), (100, 1), (160, 61), (167, 61)])
   expect knees.ending == :yielded
-  expect knees.flattened_at is some(knee) and (knee - 16_000).abs() <= 25
+  expect knees.flattened_at() is some(knee) and (knee - 16_000).abs() <= 25
 }
 
 test "a slip in the friction is neither yield nor stripping" {
   slip = each(1..=9)
   knees = follow([(0, 1), (100, 1), (140, 41), (141, 41 - slip), (161, 61 - slip)])
-  expect knees.ending is none and knees.flattened_at is none
+  expect knees.ending is none and knees.flattened_at() is none
 }
 
 test "a curve that rounds off and falls is stripped" {
@@ -132,7 +132,7 @@ test "a sudden drop in a soft joint's friction isn't a plateau, however long it 
 
 test "a curve that flattens at the safe torque hasn't yielded, even if it creeps past that" {
   corners = [(0, 1), (100, 1), (124, 25), (134, 25), (174, 28)]
-  expect follow(corners).ending is none and follow(corners).flattened_at is none
+  expect follow(corners).ending is none and follow(corners).flattened_at() is none
   expect follow(corners + [(204, 58), (214, 58)]).ending == :yielded
   expect follow([(0, 1), (100, 1), (125, 26), (135, 26)]).ending == :yielded
 }
@@ -179,4 +179,11 @@ test "a later step sees yield or stripping, even with no straight part of its ow
 
 test "a later step sees a collapse before its window is full" {
   expect follow_later(60, [(10, 54), (11, 30), (12, 30)]).ending == :stripped
+}
+
+test "a curve that flattened at the safe torque can't yield in a later step, until it recovers" {
+  var knees = follow([(0, 1), (100, 1), (124, 25), (134, 25)]).for_next_step(m10)
+  knees.take_up(Sample { angle: 1000, torque: 26_000 })
+  expect follow([(10, 26), (30, 26)], knees).ending is none
+  expect follow([(10, 26), (40, 56), (50, 56)], knees).ending == :yielded
 }
