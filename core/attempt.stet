@@ -1,7 +1,8 @@
 // One attempt on a bolt, as a state machine that takes each sample and returns the next command.
 //
 // It uses no port and no heap, and has no loop, so every sample takes about the same time.
-// test/work.py checks that of its machine code.
+// test/work.py checks that of its machine code. The helpers that most samples go through are
+// `inline`, since each call would add 10 to 20 instructions.
 import ../spindle { Angle, Command, Sample, SampleRate, Torque, reply_limit, turn }
 import ./approach { Approach }
 import ./averager { Averager, max_samples }
@@ -39,16 +40,10 @@ pub type Attempt {
   pub readonly number: StepNumber = 1,
   pub readonly goal: Step,
 
-  // Only a later step has one.
-  pub readonly take_up: TakeUp? = none,
-
   pub readonly stage: Stage = :backing,
 
   // What has gone wrong so far. It put the brake on, or else was found under the brake.
   pub readonly fault: Fault? = none,
-
-  pub readonly evidence: Evidence,
-  approach: Approach,
 
   // What's left of the recipe's two time limits.
   turning_samples: SampleCount,
@@ -57,14 +52,20 @@ pub type Attempt {
   // How many more operations may run out their time before the braking limit counts as spent.
   late_waits: Size,
 
+  // Each of these has one job with the raw samples. Only a later step has a take-up.
   pub readonly sensors: Sensors,
   pub readonly furthest: Furthest,
   pub readonly peaks: Peaks = Peaks.new(),
+  approach: Approach,
+  pub readonly take_up: TakeUp? = none,
+  pub readonly evidence: Evidence,
+  standstill: Standstill,
+
+  // The averager turns samples into points, for the slope and the stored curve.
   averager: Averager = Averager.new(0),
   pub readonly knees: Knees = Knees.new(),
   recorder: Recorder = Recorder.new(),
   recorded_at: Angle = 0,
-  standstill: Standstill,
 }
   claim @recipe.seating_slope > 0 and @recipe.free_torque > 0
   claim @number <= @recipe.step_count() and @goal == @recipe.step(@number)
@@ -78,6 +79,8 @@ pub type Attempt {
     @stage is not :taking_up
   }
 
+  claim if @stage is :backing { @knees.seated_at is none and @knees.ending is none }
+  claim @approach.back_torque <= @recipe.torque.max
   claim if @stage is :taking_up { @take_up?.at is none and @knees.ending is none }
   claim if @knees.last_unloaded is some(foot) { foot.torque <= @recipe.free_torque }
   claim @averager.is_under(@peaks.highest)
@@ -364,33 +367,31 @@ pub fn Attempt.step(edit self, reading: Sample?) -> Command {
   claim never frees
   claim terminates
 
-  is_believable = reading is some(sample) and @believes(sample)
-  reached = @furthest.sample.angle
-  if reading is some(sample) {
-    @measure(sample)
-  } else {
-    @sensors.skip(was_driven: is_turning(@stage))
-  }
-
-  believed = if is_believable { reading } else { none }
-  if not is_turning(@stage) {
-    @wait_for_rest(believed, has_turned: @furthest.sample.angle > reached)
-  } else if believed is some(sample) {
-    @turn(sample)
-  } else if reading is none {
-    @lose_sample()
-  } else {
-    @brake_for(:bad_reading)
-  }
-
+  if is_turning(@stage) { @turn(reading) } else { @wait_for_rest(reading) }
   @command()
 }
 
-// A backward torque is only blamed on the sensor while a bolt that isn't clamping goes forward.
-fn Attempt.believes(self, sample: Sample) -> Bool {
-  not @sensors.has_jumped(sample)
-    and not (@sensors.is_reversed(sample, @recipe)
-      and @stage is :starting | :running_down | :taking_up)
+// Takes a reading while the spindle is driven. A sample counts toward the report even if it isn't
+// believed. A backward torque is only blamed on the sensor between backing and tightening.
+inline fn Attempt.turn(edit self, reading: Sample?) {
+  proved require is_turning(@stage)
+
+  sample = reading else return @lose_sample()
+  is_reversed = @sensors.is_reversed(sample, @recipe) and @stage is not (:backing | :tightening)
+  is_believable = not is_reversed and not @sensors.has_jumped(sample)
+  @sensors.add(sample)
+  @peaks.add(sample)
+  if @stage is :backing | :taking_up {
+    @furthest.move_to(sample)
+  } else {
+    @furthest.follow_driven(sample)
+  }
+
+  if not is_believable { return @brake_for(:bad_reading) }
+  if @turning_samples == 0 { return @brake_for(:timed_out) }
+  @turning_samples -= 1
+  if @stage is :backing { return @back(sample) }
+  if @stage is :taking_up { @wind_up(sample) } else { @go_forward(sample) }
 }
 
 // Brakes for a sample that's lost while the spindle is driven.
@@ -399,6 +400,7 @@ fn Attempt.lose_sample(edit self) {
 
   loss: Loss = if @stage is :backing { :backing } else { :going_forward }
   @brake_for(:bad_reading)
+  @sensors.skip(was_driven: true)
   @evidence.lose_sample(loss, @furthest.sample, @approach, @knees, @recipe)
 }
 
@@ -425,41 +427,12 @@ fn Attempt.give_up(edit self) {
   @stage = :stopped
 }
 
-// Every sample that arrives counts toward the report, even one that isn't believed.
-fn Attempt.measure(edit self, sample: Sample) {
-  @sensors.add(sample)
-  @peaks.add(sample)
-  match @stage {
-    :backing | :taking_up => @furthest.move_to(sample)
-    :starting | :running_down | :tightening => @furthest.follow_driven(sample)
-    :braking | :stopped => @furthest.follow_braking(sample)
-  }
-}
+fn Attempt.back(edit self, sample: Sample) {
+  proved require @stage is :backing and sample.torque <= @peaks.clamping
 
-fn Attempt.turn(edit self, sample: Sample) {
-  proved require is_turning(@stage)
-  proved require sample.torque <= @peaks.clamping and sample.angle <= @furthest.sample.angle
-
-  if @turning_samples == 0 { return @brake_for(:timed_out) }
-  @turning_samples -= 1
-  if @stage is :taking_up { return @wind_up(sample) }
-  if @stage is not :backing { @follow(sample) }
-  if @fault_at(sample) is some(fault) { return @brake_for(fault) }
-
-  if @knees.seated_at is none { return @approach_seat(sample) }
-  @stage = if @ends_step(sample) { :braking } else { :tightening }
-}
-
-// Takes a sample without a fault, from a bolt that hasn't been seen to seat.
-fn Attempt.approach_seat(edit self, sample: Sample) {
-  proved require is_turning(@stage) and @knees.seated_at is none
-  proved require sample.torque <= @peaks.clamping
-
-  @peaks.forget_burr(sample, @knees, @recipe)
-  @evidence.follow_driven(sample, @recipe)
-  if @stage is :starting and @approach.travel(sample) >= @recipe.start_angle {
-    @stage = :running_down
-  } else if @stage is :backing and sample.angle <= @approach.back_to {
+  if @approach.is_stuck(sample) { return @brake_for(:stuck) }
+  @follow_unseated(sample)
+  if sample.angle <= @approach.back_to {
     @stage = :starting
     @approach.started_at = sample.angle
     @recorded_at = sample.angle
@@ -467,9 +440,31 @@ fn Attempt.approach_seat(edit self, sample: Sample) {
   }
 }
 
+inline fn Attempt.go_forward(edit self, sample: Sample) {
+  proved require @stage is :starting | :running_down | :tightening and @has_room_for(1)
+  proved require sample.torque <= @peaks.clamping and sample.angle <= @furthest.sample.angle
+
+  @follow(sample)
+  if @fault_at(sample) is some(fault) { return @brake_for(fault) }
+  if @knees.seated_at is not none {
+    @stage = if @ends_step(sample) { :braking } else { :tightening }
+  } else {
+    @follow_unseated(sample)
+    if @approach.travel(sample) >= @recipe.start_angle { @stage = :running_down }
+  }
+}
+
+// Takes a sample without a fault, from a bolt that hasn't been seen to seat.
+fn Attempt.follow_unseated(edit self, sample: Sample) {
+  proved require @knees.seated_at is none and sample.torque <= @peaks.clamping
+
+  @peaks.forget_burr(sample, @knees, @recipe)
+  @evidence.follow_driven(sample, @recipe)
+}
+
 // Takes a later step's sample while the spindle is driven and hasn't come to the bolt's load. The
 // socket's play and wind-up go into the curve, but say nothing of the bolt's slope or angle.
-fn Attempt.wind_up(edit self, sample: Sample) {
+inline fn Attempt.wind_up(edit self, sample: Sample) {
   proved require @stage is :taking_up and @has_room_for(1)
   proved require sample.torque <= @peaks.clamping and sample.angle <= @furthest.sample.angle
 
@@ -537,46 +532,57 @@ inline fn Attempt.record(edit self, point: Sample) {
   }
 }
 
-// Limits are tested on each raw sample, since a jammed spindle makes no points.
-fn Attempt.fault_at(self, sample: Sample) -> Fault? {
-  if @stage is :backing and @approach.is_stuck(sample) { return :stuck }
+// The first fault that a sample shows, on a bolt that's driven forward. Limits are tested on each
+// raw sample, since a jammed spindle makes no points.
+inline fn Attempt.fault_at(self, sample: Sample) -> Fault? {
   if @knees.ending == :stripped { return :stripped }
-  if @stage is not :backing and @approach.is_loaded_early(sample, @recipe) and @take_up is none {
-    return :crossed
-  }
-
+  if @approach.is_loaded_early(sample, @recipe) and @take_up is none { return :crossed }
   if @seat() is some(seat) {
     if sample.angle - seat > @recipe.angle.max { return :angle_high }
-  } else if @stage is not :backing
-      and @approach.rundown_fault(sample, @knees, @recipe) is some(fault) {
+  } else if @approach.rundown_fault(sample, @knees, @recipe) is some(fault) {
     return fault
   }
 
   if sample.torque > @recipe.torque.max { :torque_high } else { none }
 }
 
-// Takes a reading under the brake, or none if it was lost or can't be believed.
-inline fn Attempt.wait_for_rest(edit self, reading: Sample?, has_turned: Bool) {
+// Takes a reading under the brake.
+inline fn Attempt.wait_for_rest(edit self, reading: Sample?) {
   proved require @stage is :braking
 
-  if reading is some(sample) {
-    @evidence.follow_braking(sample, @approach, @recipe)
-  } else {
-    @brake_for(:bad_reading)
+  sample = reading else {
+    @sensors.skip(was_driven: false)
+    return @wait_blind()
   }
 
-  if reading is some(sample) and @standstill.observe(sample.angle) and not @furthest.is_in_doubt() {
+  has_jumped = @sensors.has_jumped(sample)
+  reached = @furthest.sample.angle
+  @sensors.add(sample)
+  @peaks.add(sample)
+  @furthest.follow_braking(sample)
+  if has_jumped { return @wait_blind() }
+
+  @evidence.follow_braking(sample, @approach, @recipe)
+  if @standstill.observe(sample.angle) and not @furthest.is_in_doubt() {
     @stage = :stopped
     if @fault is none and edit @take_up is some(take_up) {
       take_up.finish(@goal, @furthest.sample, @recipe)
     }
   } else if @braking_samples > 0 {
     @braking_samples -= 1
-    if has_turned and @fault is none and reading is some(sample) { @follow_braking(sample) }
+    if @fault is none and @furthest.sample.angle > reached { @follow_braking(sample) }
   } else {
+    @brake_for(:brake_failed)
     @give_up()
-    if reading is not none { @brake_for(:brake_failed) }
   }
+}
+
+// A reading that's lost, or can't be believed, still uses up some of the braking limit.
+fn Attempt.wait_blind(edit self) {
+  proved require @stage is :braking
+
+  @brake_for(:bad_reading)
+  if @braking_samples > 0 { @braking_samples -= 1 } else { @give_up() }
 }
 
 // A fast or late spindle turns the bolt far under the brake, and it may yield or strip there. The

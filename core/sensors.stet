@@ -41,5 +41,5 @@ pub fn Sensors.add(edit self, sample: Sample) {
   @forward_mark = @forward_mark.clamp(sample.angle, sample.angle + 2 * encoder_jitter)
 }
 
-// Takes the news that a sample was lost. Only a spindle that was driven is allowed for the gap.
+// Takes the news that a sample was lost. A gap is only allowed for if the spindle was driven.
 pub fn Sensors.skip(edit self, was_driven: Bool) { @has_gap = was_driven }
