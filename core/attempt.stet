@@ -514,7 +514,7 @@ fn Attempt.brake_for(edit self, fault: Fault) {
 // Passes a sample of a bolt that's going forward through the averager, to the slope and the curve.
 fn Attempt.follow(edit self, sample: Sample) {
   proved require @has_room_for(1) and sample.torque <= @peaks.highest
-  proved require @stage is not :taking_up and @evidence.lone_loss is none
+  proved require @stage is not (:backing | :taking_up) and @evidence.lone_loss is none
 
   point = @averager.add(sample, @recipe.point_spacing) else return
   prove point.torque <= @peaks.highest

@@ -335,8 +335,9 @@ fn Knees.watch_for_yield(edit self, point: Sample, recipe: Recipe) {
 
   @flattening.add(point, @fit.center(), recipe)
   earlier_slope = @flattening.check(slope) else return
-  @ending = @ending_for(point, slope, earlier_slope, recipe) else @ending
-  if @ending == :yielded { @yielded_at = @yielded_at else @flattened_at() }
+  ending = @ending_for(point, slope, earlier_slope, recipe) else return
+  if ending is :yielded { @yielded_at = @yielded_at else @flattened_at() }
+  @ending = ending
 }
 
 // A stripping thread flattens the curve at first, just as yield does. But its slope goes on down

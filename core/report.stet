@@ -62,16 +62,8 @@ internal fn Report.new(
   take curve: List<Sample>,
   evidence: Evidence = Evidence.new(Start {}),
 ) -> Report {
-  proved require findings.is_complete()
+  proved require findings.is_complete() and findings.is_consistent()
   proved require evidence.lone_loss is none or findings.fault == :bad_reading
-  proved require if findings.knees.last_unloaded is some(foot) {
-    foot.torque <= findings.recipe.free_torque
-  }
-
-  proved require findings.measured.seated_at is none
-    or (findings.measured.loaded_at is not none and findings.knees.seated_at is not none)
-  proved require findings.measured.yielded_at is none
-    or findings.measured.peak_torque > findings.recipe.safe_torque
 
   claim result.verdict == (old findings).verdict()
   claim result.position == position and result.recipe == old findings.recipe

@@ -75,8 +75,16 @@ pub spec fn Findings.is_complete(self) -> Bool {
           or has_yielded_early(@measured, @recipe.step(@step)))))
 }
 
+// The measurements agree with each other, and with what was learned of the slope.
+pub spec fn Findings.is_consistent(self) -> Bool {
+  (if @knees.last_unloaded is some(foot) { foot.torque <= @recipe.free_torque })
+    and (@measured.seated_at is none
+      or (@measured.loaded_at is not none and @knees.seated_at is not none))
+    and (@measured.yielded_at is none or @measured.peak_torque > @recipe.safe_torque)
+}
+
 pub fn Findings.verdict(self) -> Verdict {
-  proved require @is_complete()
+  proved require @is_complete() and @is_consistent()
 
   spec goal = @recipe.step(@step)
   spec is_last = @step == @recipe.step_count()
