@@ -22,6 +22,9 @@ pub data Sample { angle: Angle, torque: Torque }
 // In revolutions a minute.
 pub type Speed = Int where 1 <= it <= 10_000
 
+// The angle that's turned in a second, at a speed of 1.
+internal const one_rpm = turn / 60
+
 // In samples a second.
 pub type SampleRate = Int where 100 <= it <= 1_000_000
 

@@ -1,5 +1,5 @@
 // How one kind of bolt is tightened, and what it has to measure in order to pass.
-import ../spindle { Angle, SampleRate, Speed, Torque, degree, turn }
+import ../spindle { Angle, SampleRate, Speed, Torque, degree, one_rpm, turn }
 
 // Both ends are inside the range.
 pub data TorqueRange { min: Torque, max: Torque }
@@ -24,9 +24,9 @@ pub data Recipe {
   // Without any, there's one step, to yield.
   steps: List<Step> = [],
 
-  // How far the spindle may turn in a later step, before it has nine tenths of the torque at which
-  // the one before ended. Leave room for the socket's play, and for the joint to have settled. A
-  // bolt that binds this soon in its first step is taken to be snug already, and isn't retried.
+  // How far the spindle may turn in a later step, before it has nine tenths of the load that the
+  // bolt was left with. Leave room for the socket's play, and for the joint to have settled. A bolt
+  // that binds this soon in its first step is taken to be snug already, and isn't retried.
   take_up: Angle = 30 * degree,
 
   // How far a sound bolt turns forward before it seats.
@@ -143,7 +143,6 @@ internal fn Recipe.slowest_speed(self) -> Speed {
 // Whether a spindle's samples come often enough for the recipe's speeds. From one to the next it
 // may turn 16 point spacings, which is one window of the slope, and just 2 while it's tightening.
 pub fn Recipe.suits_rate(self, rate: SampleRate) -> Bool {
-  // One rpm is 600 hundredths of a degree a second.
-  600 * max(@finding_speed, @rundown_speed) <= 16 * @point_spacing * rate
-    and 600 * @tightening_speed <= 2 * @point_spacing * rate
+  max(@finding_speed, @rundown_speed) * one_rpm <= 16 * @point_spacing * rate
+    and @tightening_speed * one_rpm <= 2 * @point_spacing * rate
 }

@@ -41,7 +41,8 @@ test problem_with {
 expect problem_with([30, 40, 50, 60, 70].map(it => Step.to_torque(Torque(1000 * it))))
   == :too_many_steps
 
-// The ticket's rule for M10, which splits the list where the steps to a torque end.
+// README.md's rule for M10's steps, in a plain version that splits the list where the steps to a
+// torque end.
 fn is_good_list(steps: [Step]) -> Bool {
   if steps is [] | [:to_yield] { return true }
   torques = steps.filter_map(step => if step is :to_torque(torque) { some(torque) } else { none })

@@ -1,5 +1,5 @@
 // Tells whether a reading could have come from working sensors, given the readings before it.
-import ../spindle { Angle, Sample, SampleRate }
+import ../spindle { Angle, Sample, SampleRate, one_rpm }
 import ./recipe { Recipe }
 import ./standstill { encoder_jitter }
 
@@ -18,9 +18,9 @@ pub type Sensors {
   claim @last_angle <= @forward_mark <= @last_angle + 2 * encoder_jitter
 
 pub fn Sensors.new(recipe: Recipe, rate: SampleRate) -> Sensors {
-  // One rpm is 600 hundredths of a degree a second. Allow for twice the speed that was asked for.
+  // Allow for twice the speed that was asked for.
   top_speed = max(recipe.rundown_speed, max(recipe.finding_speed, recipe.tightening_speed))
-  Sensors { max_jump: (2 * 600 * top_speed).ceil_div(rate) + 2 * encoder_jitter }
+  Sensors { max_jump: (2 * top_speed * one_rpm).ceil_div(rate) + 2 * encoder_jitter }
 }
 
 pub fn Sensors.has_jumped(self, sample: Sample) -> Bool {

@@ -1,5 +1,5 @@
 // Tells when a braking spindle has come to rest.
-import ../spindle { Angle, SampleRate, Speed }
+import ../spindle { Angle, SampleRate, Speed, one_rpm }
 
 // An encoder at rest may flicker by this much either way, in hundredths of a degree.
 pub const encoder_jitter = 5
@@ -7,9 +7,9 @@ pub const encoder_jitter = 5
 // The spindle is at rest once it has kept to one angle for a hundredth of a second. Under 3 rpm it
 // takes two or three of those, or flicker could hide that it's still turning.
 pub fn samples_to_rest(rate: SampleRate, slowest: Speed) -> Int {
-  // One rpm is 600 hundredths of a degree a second. That long at this speed is more than the hold's
-  // slack and the flicker of both readings.
-  claim result * 600 * slowest > 3 * encoder_jitter * rate
+  // In that time, the slowest speed turns further than the hold's slack and the flicker of both
+  // readings.
+  claim result * slowest * one_rpm > 3 * encoder_jitter * rate
   claim rate.ceil_div(100) <= result <= (if slowest < 3 { 3 * rate } else { rate }).ceil_div(100)
 
   hundredths = if slowest < 3 { 4 - slowest } else { 1 }

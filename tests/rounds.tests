@@ -106,7 +106,7 @@ fn Place.recipe(self) -> Recipe {
   }
 }
 
-// The numbers of the steps that a bolt has been through, as the ticket words the rule.
+// This keeps the number of each step that a bolt has been through, where a part only counts them.
 data Model { done: List<Int> = [], is_good: Bool = true, is_rejected: Bool = false }
 
 fn refusal_in(bolts: [Model], at: Size) -> Refusal? {
