@@ -1,4 +1,4 @@
-import ./core/samples { m10, strict_m10 }
+import ./core/samples { m10 }
 import ./simulator { Joint, Simulator }
 
 fn part_with(names: [Str]) -> Part { Part.new(names.map(name => Position { name, recipe: m10 })) }
@@ -46,7 +46,7 @@ test "a part is released once every position has passed, and not before"
 
 test "a released part may be released again, and its bolt isn't turned"
     with Spindle = station([("a", Joint {})]) {
-  var part = Part.new([Position { name: "a", recipe: strict_m10 }])
+  var part = Part.new([Position { name: "a", recipe: m10 }])
   expect part.fasten("a") == :passed
   part.release()
   records = copy part.records

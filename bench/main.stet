@@ -16,6 +16,7 @@ const m10 = Recipe {
   free_torque: 3 * newton_meter,
   safe_torque: 25 * newton_meter,
   seating_slope: newton_meter / 5,
+  seating_allowance: 25 * degree,
 }
 
 fn main() {

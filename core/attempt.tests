@@ -1,14 +1,14 @@
 import ../simulator { Bolt, Joint, Simulator }
 import ../spindle { Spindle }
 import ./recipe { AngleRange, TorqueRange }
-import ./samples { m10 }
+import ./samples { lenient_m10 }
 import ./verdict { Verdict }
 
 data Run { report: Report, bolt: Bolt, stages: List<Stage> }
 
 fn run(
   joint: Joint,
-  recipe: Recipe = m10,
+  recipe: Recipe = lenient_m10,
   seed: Int = 0,
   rate: SampleRate = 4000,
   noise: F64 = 0.05,
@@ -78,7 +78,7 @@ test "a crossed thread is stopped before it's ruined" {
 
 test "a bolt that would have passed is rejected for what braking adds" {
   unlimited = run(Joint {}).report.measured.angle_after_seating() else panic("not seated")
-  recipe = Recipe { ..m10, angle: AngleRange { min: 5000, max: Angle(unlimited - 1) } }
+  recipe = Recipe { ..lenient_m10, angle: AngleRange { min: 5000, max: Angle(unlimited - 1) } }
   report = run(Joint {}, recipe).report
   expect report.measured.yielded_at is not none
   expect report.verdict == :rejected(:angle_high)
@@ -101,14 +101,14 @@ test "a sensor that's ten times as noisy changes no verdict" {
     (Joint { flaw: :strips(62.0) }, Verdict.rejected(:stripped)),
   )
 
-  recipe = Recipe { ..m10, free_torque: 4000 }
+  recipe = Recipe { ..lenient_m10, free_torque: 4000 }
   expect run(joint, recipe, seed: each(0..20), noise: 0.5).report.verdict == verdict
 }
 
 test "a small bolt in a soft joint is stopped at yield" {
   joint = Joint { drag: 0.1, stiffness: 0.02, strength: 12.0, seating: each(0.0, 40.0, 150.0) }
   recipe = Recipe {
-    ..m10,
+    ..lenient_m10,
     torque: TorqueRange { min: 10_000, max: 14_000 },
     angle: AngleRange { min: 50_000, max: 75_000 },
     free_torque: 600,
@@ -141,14 +141,14 @@ test "a bolt that seats gradually is judged by its 73° after the true seat" {
     (AngleRange { min: 6000, max: 8000 }, Verdict.passed),
   )
 
-  expect run(Joint { seating: 40.0 }, Recipe { ..m10, angle }).report.verdict == verdict
+  expect run(Joint { seating: 40.0 }, Recipe { ..lenient_m10, angle }).report.verdict == verdict
 }
 
 test "what's proved of flicker applies to a real bolt, from the moment that its spindle stops"
     with Spindle = Simulator.new() {
   Spindle.insert("a")
   _ = Spindle.begin("a")
-  var attempt = Attempt.new(m10, 4000)
+  var attempt = Attempt.new(lenient_m10, 4000)
   while attempt.stage is not :braking or Spindle.speed != 0.0 {
     :ok(sample) = Spindle.read() else panic("no sample")
     _ = Spindle.drive(attempt.step(sample))
@@ -162,7 +162,7 @@ test "what's proved of flicker applies to a real bolt, from the moment that its 
 
 // The fault after these samples, on an attempt that goes forward from the first.
 fn fault_after(samples: [(Angle, Torque)]) -> Fault? {
-  var attempt = Attempt.new(Recipe { ..m10, back_angle: 0 }, 4000)
+  var attempt = Attempt.new(Recipe { ..lenient_m10, back_angle: 0 }, 4000)
   for (angle, torque) in samples { _ = attempt.step(Sample { angle, torque }) }
   attempt.fault
 }
@@ -194,7 +194,7 @@ type Flicker = Int where -5 <= it <= 5
 
 // The second of these steps, after a first that ended at 30 N·m and 29.5°, with these samples.
 fn later_attempt(goal: Step, samples: [(Angle, Torque)]) -> Attempt {
-  recipe = Recipe { ..m10, steps: [:to_torque(30_000), goal], take_up: 100 }
+  recipe = Recipe { ..lenient_m10, steps: [:to_torque(30_000), goal], take_up: 100 }
   first = run(Joint {}, recipe).report
   measured = Measurements {
     loaded_at: 250,
@@ -230,7 +230,7 @@ expect later_attempt(:by_angle(100), [(50, 27_000), (150, 28_000)]).stage is :br
 // An attempt after these readings, of which none is a lost sample. Its bolt can seat from 2° on.
 fn after_readings(back_angle: Angle, readings: [(Angle, Torque)?]) -> Attempt {
   rundown = AngleRange { min: 200, max: 10_000 }
-  var attempt = Attempt.new(Recipe { ..m10, back_angle, start_angle: 0, rundown }, 4000)
+  var attempt = Attempt.new(Recipe { ..lenient_m10, back_angle, start_angle: 0, rundown }, 4000)
   for reading in readings {
     _ = attempt.step(reading.map(((angle, torque)) => Sample { angle, torque }))
   }

@@ -1,5 +1,5 @@
 import ../spindle { Sample, Torque }
-import ./samples { m10, strict_m10 }
+import ./samples { m10 }
 
 // The verdict on a bolt that yielded, and ended at this torque and angle after seating.
 fn verdict_at(torque: Torque, peak_torque: Torque, angle: u16) -> Verdict {
@@ -36,7 +36,7 @@ fn verdict_ahead(ahead: u16, fault: Fault?, torque: Torque, angle: u16) -> Verdi
     peak_torque: max(torque, 60_000),
   }
 
-  Findings { recipe: strict_m10, fault, measured }.verdict()
+  Findings { recipe: m10, fault, measured }.verdict()
 }
 
 test verdict_ahead {

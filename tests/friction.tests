@@ -1,7 +1,7 @@
 // Runs bolts whose friction changes along the way, which adds torque but no clamping.
 import random
 import wrench { AngleRange, Part, Position, Recipe, Report, Verdict }
-import ../core/samples { m10, strict_m10 }
+import ../core/samples { lenient_m10, m10 }
 import ../simulator { Bend, Bolt, Joint, Simulator }
 import ../spindle { Angle, Sample, Spindle, Torque }
 import ./bolts { between }
@@ -36,7 +36,12 @@ fn Friction.at(self, depth: F64) -> F64 {
   from_torque + (to_torque - from_torque) * (depth - from) / (to - from)
 }
 
-fn fasten(joint: Joint, corners: [Corner], recipe: Recipe = m10, seed: Int = 0) -> (Report, Bolt) {
+fn fasten(
+  joint: Joint,
+  corners: [Corner],
+  recipe: Recipe = lenient_m10,
+  seed: Int = 0,
+) -> (Report, Bolt) {
   var simulator = Simulator.new(seed), part = Part.new([Position { name: "a", recipe }])
   simulator.insert("a", joint)
   with Spindle = edit simulator {
@@ -130,7 +135,7 @@ test "a bolt stops at yield even if a soft gasket gained most of its torque" (se
   gain = each(40.0, between(edit rng, 10.0, 40.0))
   slope = between(edit rng, 0.22, 0.5)
   joint = Joint { stiffness: each(3.0, between(edit rng, 1.0, 3.0)), strength: 65.0 - gain }
-  recipe = Recipe { ..m10, angle: AngleRange { min: 1000, max: 30_000 } }
+  recipe = Recipe { ..lenient_m10, angle: AngleRange { min: 1000, max: 30_000 } }
   (report, bolt) = fasten(joint, [(2880.0 - gain / slope, 0.0), (2880.0, gain)], recipe, seed)
   expect report.verdict == :passed and 0.0 < bolt.stretch() < 13.0
 }
@@ -142,16 +147,16 @@ fn binding(degrees: F64, height: F64) -> List<Corner> {
 
 test "a thread that binds up to 18 N·m over its last 110° is crossed, and isn't retried" {
   // Only 38 N·m of its 56 clamp, so it really turns just 46° after seating.
-  (report, bolt) = fasten(Joint { strength: 38.0 }, binding(110.0, 18.0), strict_m10)
+  (report, bolt) = fasten(Joint { strength: 38.0 }, binding(110.0, 18.0), m10)
   expect report.verdict == :rejected(:crossed) and bolt.attempts == 1
   expect report.measured.loaded_ahead() is some(ahead) and 7600 <= ahead <= 7800
 }
 
 test "a thread that binds up to 10 N·m over its last 60° passes only if 35° are allowed" {
   (recipe, verdict) = each(
-    (strict_m10, Verdict.rejected(:crossed)),
-    (Recipe { ..m10, seating_allowance: 4500 }, Verdict.passed),
-    (m10, Verdict.passed),
+    (m10, Verdict.rejected(:crossed)),
+    (Recipe { ..lenient_m10, seating_allowance: 4500 }, Verdict.passed),
+    (lenient_m10, Verdict.passed),
   )
 
   expect fasten(Joint { strength: 55.0 }, binding(60.0, 10.0), recipe).0.verdict == verdict
@@ -159,18 +164,18 @@ test "a thread that binds up to 10 N·m over its last 60° passes only if 35° a
 
 test "friction that rises more steeply than clamping leaves the seat unclear" {
   (degrees, verdict) = each((20.0, Verdict.passed), (15.0, Verdict.rejected(:seat_unclear)))
-  expect fasten(Joint { strength: 45.0 }, binding(degrees, 20.0), strict_m10).0.verdict == verdict
+  expect fasten(Joint { strength: 45.0 }, binding(degrees, 20.0), m10).0.verdict == verdict
 }
 
 test "friction that's as steep as clamping can use up the angle before the seat has moved past it" {
-  report = fasten(Joint { strength: 50.0 }, binding(83.0, 18.0), strict_m10).0
+  report = fasten(Joint { strength: 50.0 }, binding(83.0, 18.0), m10).0
   expect report.verdict == :rejected(:angle_high)
 }
 
 test "a bolt that seats over 60° is loaded 13° ahead, which M10 allows" {
   joint = Joint { seating: 60.0 }
-  expect fasten(joint, [], strict_m10).0.verdict == :passed
-  tight = Recipe { ..m10, seating_allowance: 800 }
+  expect fasten(joint, [], m10).0.verdict == :passed
+  tight = Recipe { ..lenient_m10, seating_allowance: 800 }
   expect fasten(joint, [], tight).0.verdict == :rejected(:crossed)
 }
 
@@ -193,7 +198,7 @@ test "a bolt is crossed if it's loaded further ahead than allowed, and else is l
   }
 
   // There's room to reach the straight part, even if the friction is taken for the seat at first.
-  recipe = Recipe { ..m10, angle: AngleRange { min: 5000, max: 20_000 } }
+  recipe = Recipe { ..lenient_m10, angle: AngleRange { min: 5000, max: 20_000 } }
   unlimited = fasten(joint, corners, recipe, seed).0
   is_allowed = each(false, true)
   allowance = if is_allowed {

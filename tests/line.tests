@@ -2,7 +2,7 @@
 // against a plain model.
 import random
 import wrench { Part, Position, Recipe, Status, AngleRange, TorqueRange }
-import ../core/samples { m10 }
+import ../core/samples { lenient_m10 }
 import ../simulator { Flaw, Joint, Simulator }
 import ../spindle { Angle, SampleRate, Spindle }
 import ./bolts { between }
@@ -31,7 +31,7 @@ test "the verdict agrees with what happened to the bolt" (seed: Int) {
   var rng = random.new(seed), simulator = Simulator.new(seed)
   joint = any_joint(edit rng)
   simulator.insert("a", joint)
-  var part = Part.new([Position { name: "a", recipe: m10 }])
+  var part = Part.new([Position { name: "a", recipe: lenient_m10 }])
   verdict = with Spindle = edit simulator { part.fasten("a") }
   bolt = simulator.bolts.get("a") else panic("no bolt")
   expect simulator.speed == 0.0
@@ -67,7 +67,7 @@ test "a bolt is judged by its angle after the true seat, however it seats" (seed
   joint.seating = each(0.0, between(edit rng, 0.0, widest), widest)
 
   lowest = Angle(rng.between(2000, 11_000))
-  recipe = Recipe { ..m10, angle: AngleRange { min: lowest, max: lowest + 3000 } }
+  recipe = Recipe { ..lenient_m10, angle: AngleRange { min: lowest, max: lowest + 3000 } }
   var simulator = Simulator.new(seed, rate: SampleRate(rng.between(1000, 5000)))
   simulator.insert("a", joint)
   var part = Part.new([Position { name: "a", recipe }])
@@ -102,7 +102,7 @@ type Steps = List<Step> where it.size <= 12
 
 // A short bolt at a low sample rate, to keep the runs quick.
 const short = Recipe {
-  ..m10,
+  ..lenient_m10,
   rundown: AngleRange { min: 0, max: 9000 },
   back_angle: 0,
   start_angle: 0,

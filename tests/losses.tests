@@ -3,7 +3,7 @@ import random
 import sim
 import tasks
 import wrench { NotStarted, Part, Position, Recipe, Record, SpindleFault, Verdict }
-import ../core/samples { strict_m10 }
+import ../core/samples { m10 }
 import ../simulator { Bolt, Joint, Simulator }
 import ../spindle { Command, Sample, Spindle, turn }
 import ./bolts { between }
@@ -67,7 +67,7 @@ type Station { part: Part, simulator: Simulator, cable: Cable }
 
 fn Station.new(
   take glitches: List<Glitch>,
-  recipe: Recipe = strict_m10,
+  recipe: Recipe = m10,
   joint: Joint = Joint {},
 ) -> Station {
   sim.set_max_delay(0ms)
@@ -102,7 +102,7 @@ fn Station.gave_up_after(self, verdicts: [Verdict]) -> Bool {
     and @simulator.speed == 0.0
 }
 
-fn with_retries(retries: u8) -> Recipe { Recipe { ..strict_m10, retries } }
+fn with_retries(retries: u8) -> Recipe { Recipe { ..m10, retries } }
 
 const bad_reading = Verdict.rejected(:bad_reading)
 const crossed = Verdict.rejected(:crossed)
@@ -189,7 +189,7 @@ test "a request that's canceled at a lost sample, or while it brakes, isn't retr
 }
 
 test "a first step is started again, and the next goes on from it" {
-  recipe = Recipe { ..strict_m10, steps: [:to_torque(30_000), :by_angle(6000)] }
+  recipe = Recipe { ..m10, steps: [:to_torque(30_000), :by_angle(6000)] }
   var station = Station.new([Glitch { sample: 5000 }], recipe)
   expect station.fasten() == :step_done and station.ended_at(30.0, 29.5)
   expect station.record().reports.map(report => report.step) == [1, 1]
@@ -259,7 +259,7 @@ test "a reversed sensor can't hide that a bolt seated under the brake" {
 test "a burr that the bolt has passed doesn't stop its retry, or its backing out" {
   var station = Station.new([Glitch { sample: 6700 }], joint: Joint { flaw: :burr(8.0) })
   expect station.fasten() == :passed and station.verdicts() == [bad_reading, :passed]
-  expect station.record().reports[0].measured.peak_torque > strict_m10.free_torque
+  expect station.record().reports[0].measured.peak_torque > m10.free_torque
 }
 
 test "a thread that crosses as the sample is lost is backed out like any other" {
@@ -272,7 +272,7 @@ test "a thread that crosses as the sample is lost is backed out like any other" 
 }
 
 test "a lost sample doesn't get a bolt that was snug already backed out" {
-  snug = Recipe { ..strict_m10, steps: [:to_torque(20_000), :to_yield] }
+  snug = Recipe { ..m10, steps: [:to_torque(20_000), :to_yield] }
   sample = each(1..4)
   var station = Station.new([Glitch { attempt: 2, sample }], snug)
   expect station.fasten() == :step_done

@@ -1,13 +1,13 @@
 // Runs good bolts on spindles that deliver few samples.
 import random
 import wrench { NotStarted, Part, Position, Recipe, Verdict }
-import ../core/samples { m10 }
+import ../core/samples { lenient_m10 }
 import ../simulator { Joint, Simulator }
 import ../spindle { SampleRate, Speed, Spindle, Torque }
 import ./station { ended_at, m10_with }
 
 // Returns none if the bolt was refused, which has to leave it unturned and still waiting.
-fn verdict_at(rate: SampleRate, recipe: Recipe = m10, joint: Joint = Joint {}) -> Verdict? {
+fn verdict_at(rate: SampleRate, recipe: Recipe = lenient_m10, joint: Joint = Joint {}) -> Verdict? {
   var simulator = Simulator.new(rate: rate), part = Part.new([Position { name: "a", recipe }])
   simulator.insert("a", joint)
   with Spindle = take simulator {
@@ -29,7 +29,7 @@ test "a slow spindle passes the sound bolt, or refuses it" {
 test "a good bolt passes or is refused, whatever the rate and the speeds" (seed: Int) {
   var rng = random.new(seed)
   recipe = Recipe {
-    ..m10,
+    ..lenient_m10,
     safe_torque: Torque(rng.between(8000, 40_000)),
     finding_speed: Speed(rng.between(30, 120)),
     rundown_speed: Speed(rng.between(60, 600)),
@@ -47,17 +47,17 @@ test "a good bolt passes or is refused, whatever the rate and the speeds" (seed:
 }
 
 test "at 1 kHz, a good bolt passes wherever it seats, and however low its safe torque" {
-  recipe = Recipe { ..m10, safe_torque: each(8000, 25_000) }
+  recipe = Recipe { ..lenient_m10, safe_torque: each(8000, 25_000) }
   expect verdict_at(1000, recipe, Joint { seats_at: each(2525.0, 2880.0, 3235.0) }) == :passed
 }
 
 test "a refusal says why, and a recipe with lower speeds passes on the same spindle"
     with Spindle = Simulator.new(rate: 100) {
   Spindle.insert("a")
-  var part = Part.new([Position { name: "a", recipe: m10 }])
+  var part = Part.new([Position { name: "a", recipe: lenient_m10 }])
   expect part.fasten("a") fails NotStarted.rate_too_low
 
-  slow = Recipe { ..m10, finding_speed: 60, rundown_speed: 60, tightening_speed: 8 }
+  slow = Recipe { ..lenient_m10, finding_speed: 60, rundown_speed: 60, tightening_speed: 8 }
   expect verdict_at(100, slow) == :passed
 }
 

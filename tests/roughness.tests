@@ -2,14 +2,14 @@
 // ones.
 import random
 import wrench { AngleRange, Recipe }
-import ../core/samples { m10 }
+import ../core/samples { lenient_m10 }
 import ../simulator { Joint }
 import ../spindle { SampleRate }
 import ./bolts { between, fasten }
 
 // The degrees by which the report overstates the angle after seating.
 fn seat_error(joint: Joint, seed: Int = 0, rate: SampleRate = 4000) -> F64 {
-  recipe = Recipe { ..m10, angle: AngleRange { min: 2000, max: 20_000 } }
+  recipe = Recipe { ..lenient_m10, angle: AngleRange { min: 2000, max: 20_000 } }
   (report, bolt) = fasten(joint, recipe, seed, rate: rate)
   reported = report.measured.angle_after_seating() else panic("not seated")
   F64(reported) / 100.0 - (bolt.deepest - joint.seats_at)
@@ -42,7 +42,7 @@ test "the seat is within 2° on a rough joint that seats within 40°" (seed: Int
 
 test "a point spacing of 0.5° copes with a ripple of 0.3 N·m every 5°" (seed: Int) {
   var rng = random.new(seed)
-  recipe = Recipe { ..m10, point_spacing: 50 }
+  recipe = Recipe { ..lenient_m10, point_spacing: 50 }
   good = Joint { seats_at: between(edit rng, 2700.0, 3100.0), ripple: 0.3, ripple_period: 5.0 }
   (report, bolt) = fasten(good, recipe, seed)
   expect report.verdict == :passed and 0.0 < bolt.stretch() < 17.0

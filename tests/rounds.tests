@@ -1,16 +1,16 @@
 // Runs parts whose bolts take their steps in rounds.
 import wrench { AngleRange, NotStarted, Part, Position, Recipe, Refusal, Step, Unfinished }
-import ../core/samples { strict_m10 }
+import ../core/samples { m10 }
 import ../simulator { Joint, Simulator }
 import ../spindle { Spindle }
 
-const snugged = Recipe { ..strict_m10, steps: [:to_torque(30_000), :to_yield] }
+const snugged = Recipe { ..m10, steps: [:to_torque(30_000), :to_yield] }
 
 fn head() -> Part {
   Part.new([
     Position { name: "a", recipe: snugged },
     Position { name: "b", recipe: snugged },
-    Position { name: "c", recipe: strict_m10 },
+    Position { name: "c", recipe: m10 },
   ])
 }
 
@@ -96,7 +96,7 @@ fn Place.recipe(self) -> Recipe {
   }
 
   Recipe {
-    ..strict_m10,
+    ..m10,
     steps,
     rundown: AngleRange { min: 0, max: 9000 },
     back_angle: 0,

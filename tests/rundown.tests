@@ -1,7 +1,7 @@
 // Runs bolts whose rundowns are very long, or very short because they were put in by hand.
 import random
 import wrench { AngleRange, Recipe }
-import ../core/samples { m10, strict_m10 }
+import ../core/samples { m10 }
 import ../simulator { Joint }
 import ../spindle { SampleRate, turn }
 import ./bolts { between, fasten }
@@ -46,7 +46,7 @@ test "a good bolt passes with its true seat, however soon after 2° it seats" (s
 
 // README.md gives this as a limit.
 test "a bolt that seats after 100 turns passes, with five points of its curve past the seat" {
-  recipe = Recipe { ..strict_m10, rundown: AngleRange { min: 99 * turn, max: 101 * turn } }
+  recipe = Recipe { ..m10, rundown: AngleRange { min: 99 * turn, max: 101 * turn } }
   report = fasten(Joint { seats_at: 36_000.0 }, recipe).0
   expect report.verdict == :passed and ended_at(report, 65.5, 73.0)
   seat = report.measured.seated_at else panic("not seated")

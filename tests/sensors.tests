@@ -1,7 +1,7 @@
 // Runs a part on a spindle whose torque sensor reads wrongly.
 import random
 import wrench { Part, Position, Recipe, SpindleFault, Verdict }
-import ../core/samples { strict_m10 }
+import ../core/samples { m10 }
 import ../simulator { Bolt, Joint, Simulator }
 import ../spindle { Command, Sample, SampleRate, Speed, Spindle, Torque, max_torque }
 import ./bolts { between }
@@ -44,7 +44,7 @@ data Outcome { verdicts: List<Verdict>, spindle_fault: SpindleFault?, bolt: Bolt
 fn outcome(
   take sensor: Sensor,
   joint: Joint = Joint {},
-  recipe: Recipe = strict_m10,
+  recipe: Recipe = m10,
   rate: SampleRate = 4000,
 ) -> Outcome {
   var simulator = Simulator.new(rate: rate), part = Part.new([Position { name: "a", recipe }])
@@ -81,7 +81,7 @@ test "a reversed sensor stretches no bolt, at any speed or rate, and with any fl
 
   // At the lower speeds, the bolt turns less from one sample to the next than its angle flickers.
   speed = Speed(each(rng.between(5, 20), rng.between(20, 600)))
-  recipe = Recipe { ..strict_m10, back_angle: 500, finding_speed: speed, rundown_speed: speed }
+  recipe = Recipe { ..m10, back_angle: 500, finding_speed: speed, rundown_speed: speed }
   rate = SampleRate(rng.between(900, 5000))
   sensor = Sensor { is_reversed: true, flicker: rng.between(0, 5), rng }
   Outcome { verdicts, spindle_fault, bolt } = outcome(sensor, joint, recipe, rate)

@@ -1,14 +1,14 @@
 // Runs screws and bolts of every size, whose curves differ only in their scale.
 import random
 import wrench { AngleRange, Recipe, TorqueRange }
-import ../core/samples { m10 }
+import ../core/samples { lenient_m10 }
 import ../simulator { Bend, Joint }
 import ./bolts { between, fasten }
 
 // Suits a soft joint that takes 600° from its seat to this torque.
 fn soft_recipe(strength: Int) -> Recipe {
   Recipe {
-    ..m10,
+    ..lenient_m10,
     torque: TorqueRange { min: strength * 8 / 10, max: strength * 12 / 10 },
     angle: AngleRange { min: 50_000, max: 100_000 },
     free_torque: strength / 20,

@@ -1,7 +1,7 @@
 // Runs one simulated bolt a step at a time, for the tests of recipes that have steps.
 import random
 import wrench { Part, Position, Recipe, Report, Step }
-import ../core/samples { strict_m10 }
+import ../core/samples { m10 }
 import ../simulator { Bolt, Joint, Simulator }
 import ../spindle { Command, Sample, SampleRate, Spindle, Torque }
 
@@ -19,7 +19,7 @@ pub fn yields_at(report: Report, degrees: F64) -> Bool {
     and (F64(knee - seat) / 100.0 - degrees).abs() <= 2.0
 }
 
-pub fn m10_with(take steps: List<Step>) -> Recipe { Recipe { ..strict_m10, steps } }
+pub fn m10_with(take steps: List<Step>) -> Recipe { Recipe { ..m10, steps } }
 
 pub fn to_torque(newton_meters: F64) -> Step {
   :to_torque(Torque((1000.0 * newton_meters).to_int() else panic("not a torque")))

@@ -1,14 +1,14 @@
 // Tightens bolts in steps.
 import random
 import wrench { AngleRange, Recipe, SpindleFault, Step, TorqueRange, Verdict }
-import ../core/samples { strict_m10 }
+import ../core/samples { m10 }
 import ../simulator { Bend, Joint }
 import ../spindle { SampleRate, Torque }
 import ./bolts { between, fasten }
 import ./station { Station, Tap, ended_at, m10_with, to_torque, yields_at }
 
 const to_45 = Recipe {
-  ..strict_m10,
+  ..m10,
   torque: TorqueRange { min: 40_000, max: 50_000 },
   angle: AngleRange { min: 3500, max: 5500 },
   steps: [:to_torque(45_000)],

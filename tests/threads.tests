@@ -1,14 +1,14 @@
 // Runs threads that strip in many ways, beside good bolts whose curves round off as theirs do.
 import random
 import wrench { AngleRange, Percent, Recipe, TorqueRange }
-import ../core/samples { m10 }
+import ../core/samples { lenient_m10 }
 import ../simulator { Bend, Joint }
 import ../spindle { SampleRate }
 import ./bolts { between, fasten }
 
 // These ranges are too wide to reject a thread that the slope lets through.
 const lax = Recipe {
-  ..m10,
+  ..lenient_m10,
   torque: TorqueRange { min: 26_000, max: 90_000 },
   angle: AngleRange { min: 1000, max: 30_000 },
   free_torque: 4000,
@@ -17,7 +17,7 @@ const lax = Recipe {
 test "a thread that strips slowly isn't taken to have yielded, even by a noisy sensor" {
   (rounding, noise) = each((20.0, 0.5), (40.0, 0.15), (40.0, 0.5), (60.0, 0.05))
   joint = Joint { flaw: :strips(62.0), rounding }
-  expect fasten(joint, m10, each(0..20), noise).0.verdict is :rejected(_)
+  expect fasten(joint, lenient_m10, each(0..20), noise).0.verdict is :rejected(_)
 }
 
 test "a thread is stripped, whatever the shape of its curve" (seed: Int) {
@@ -46,12 +46,12 @@ test "a bolt that yields slowly passes, and is stopped soon after its slope sett
 
 test "M10 has room for a bolt that takes 20° to yield" {
   joint = Joint { rounding: 20.0, bend: each(Bend.all) }
-  expect fasten(joint, m10, each(0..5), each(0.05, 0.15)).0.verdict == :passed
+  expect fasten(joint, lenient_m10, each(0..5), each(0.05, 0.15)).0.verdict == :passed
 }
 
 // With few samples to a point, the first one over `free_torque` can also be the one that seats.
 test "a thread that binds turns too early is crossed, however much it looks like seating" {
-  recipe = Recipe { ..m10, free_torque: each(3000, 8000, 12_000), rundown_speed: 150 }
+  recipe = Recipe { ..lenient_m10, free_torque: each(3000, 8000, 12_000), rundown_speed: 150 }
   joint = Joint { seats_at: 500.0 + F64(each(0..8)) / 7.0, seating: each(0.0, 60.0) }
   expect fasten(joint, recipe, rate: each(240, 900)).0.verdict == :rejected(:crossed)
 }

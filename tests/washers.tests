@@ -1,33 +1,33 @@
 // Runs bolts whose curves flatten too soon to be yield, as when a washer gives way.
 import random
 import wrench { AngleRange, Recipe }
-import ../core/samples { m10, strict_m10 }
+import ../core/samples { lenient_m10, m10 }
 import ../simulator { Joint }
 import ../spindle { SampleRate }
 import ./bolts { between, fasten }
 
 test "a bolt whose washer flattens passes, with the angle of its straight part" {
   (washer_strength, flattening) = each((10.5, 8.0), (10.5, 20.0), (20.5, 10.0))
-  report = fasten(Joint { washer_strength, flattening }, strict_m10).0
+  report = fasten(Joint { washer_strength, flattening }, m10).0
   expect report.verdict == :passed
   expect report.measured.angle_after_seating() is some(angle) and 7100 <= angle <= 7500
 }
 
 test "a washer's 8° don't count toward the recipe's angle" {
-  recipe = Recipe { ..strict_m10, angle: AngleRange { min: 7800, max: 10_000 } }
+  recipe = Recipe { ..m10, angle: AngleRange { min: 7800, max: 10_000 } }
   expect fasten(Joint { flattening: 8.0 }, recipe).0.verdict == :rejected(:angle_low)
 }
 
 test "a bolt that stays flat at 15 N·m is stopped at the highest angle, and hasn't yielded" {
-  (report, bolt) = fasten(Joint { strength: 15.0 }, strict_m10)
+  (report, bolt) = fasten(Joint { strength: 15.0 }, m10)
   expect report.verdict == :rejected(:angle_high) and bolt.attempts == 1
   expect report.measured.yielded_at is none
 }
 
 test "a curve that flattens over the safe torque has yielded, and one that falls is stripped" {
   joint = each(Joint { washer_strength: 30.5, flattening: 20.0 }, Joint { strength: 40.0 })
-  expect fasten(joint, strict_m10).0.verdict == :rejected(:torque_low)
-  expect fasten(Joint { flaw: :strips(15.0) }, strict_m10).0.verdict == :rejected(:stripped)
+  expect fasten(joint, m10).0.verdict == :rejected(:torque_low)
+  expect fasten(Joint { flaw: :strips(15.0) }, m10).0.verdict == :rejected(:stripped)
 }
 
 test "a washer that takes 6° or more changes neither a bolt's verdict nor its angle" (seed: Int) {
@@ -43,7 +43,7 @@ test "a washer that takes 6° or more changes neither a bolt's verdict nor its a
     flattening: each(6.0, between(edit rng, 6.0, 30.0)),
   }
 
-  (report, bolt) = fasten(joint, m10, seed, rate: SampleRate(rng.between(1000, 5000)))
+  (report, bolt) = fasten(joint, lenient_m10, seed, rate: SampleRate(rng.between(1000, 5000)))
   expect report.verdict == if strips { :rejected(:stripped) } else { :passed }
   clamped_for = bolt.deepest - joint.seats_at - joint.flattening
   expect report.measured.angle_after_seating() is some(angle)
@@ -57,7 +57,7 @@ test "a weak bolt is said to have yielded only if that was over the safe torque"
   is_low = each(false, true)
   strength = if is_low { between(edit rng, 10.0, 24.7) } else { between(edit rng, 25.3, 50.0) }
   joint = Joint { stiffness: between(edit rng, 0.8, 1.2), strength }
-  (report, bolt) = fasten(joint, strict_m10, seed)
+  (report, bolt) = fasten(joint, m10, seed)
   expect report.verdict == :rejected(if is_low { :angle_high } else { :torque_low })
   expect (report.measured.yielded_at is none) == is_low and bolt.attempts == 1
   expect bolt.deepest - joint.seats_at < 102.0
