@@ -50,6 +50,15 @@ fn Station.overstated_by(self, report: Report, joint: Joint) -> F64 {
 
 test "steps to torques that the bolt already has change nothing for the last" (seed: Int) {
   set_time_limit(120s)
+  compare_with_fewer_steps(seed)
+}
+
+// Its third step is to 0.84 N·m under the load, and brakes to a reading just over it.
+test "such a step only counts the socket's wind-up if it ends over the load" {
+  compare_with_fewer_steps(429_496_733_600)
+}
+
+fn compare_with_fewer_steps(seed: Int) {
   var rng = random.new(seed)
   joint = Joint {
     stiffness: between(edit rng, 0.8, 1.4),
@@ -74,12 +83,14 @@ test "steps to torques that the bolt already has change nothing for the last" (s
   expect station.run_step().verdict == :step_done
   depth = station.bolt().depth
   if rng.below(3) == 0 { station.tap.delay = rng.between(1, rate / 50) }
-  expect station.run_step().verdict == :step_done and station.run_step().verdict == :step_done
+  overshot = [station.run_step(), station.run_step()]
+  expect overshot.all(done => done.verdict == :step_done)
   station.tap.delay = 0
 
   // A late spindle may run on until it does turn the bolt, and noise can make it seem to. Each step
   // then counts the last tenth of the socket's wind-up, as any does that turns it.
-  may_have_turned = station.bolt().depth > depth or higher > load - 300
+  may_have_turned =
+    station.bolt().depth > depth or overshot.any(done => done.measured.final.torque > load)
   wind_up = F64(load) / 10_000.0 / joint.socket_stiffness
   tolerance = 0.2 + if may_have_turned { 2.5 * wind_up } else { 0.0 }
 
