@@ -40,7 +40,7 @@ test "a burr counts against the recipe's highest torque" {
 test "a burr over the safe torque rules out a retry" {
   (height, attempts) = each((20.0, 2), (35.0, 1))
   var station = Station.new(Joint { flaw: :burr(height) }, to_10_and_yield)
-  station.tap.loses_after = 6750
+  station.tap.lose(6751)
   _ = station.run_step() catch SpindleFault(_) {}
   expect station.bolt().attempts == attempts
 }

@@ -13,7 +13,7 @@ test "a step that doesn't turn the bolt is done and reported, and the next one p
   report = station.run_step()
   expect report.verdict == :passed and ended_at(report, 60.0, 59.5)
   expect report.measured.yielded_at is none
-  expect station.part.records.get("a")?.reports.size == 3
+  expect station.verdicts().size == 3
 }
 
 test "a step that only winds up the socket leaves the bolt's load and angle as they were" {

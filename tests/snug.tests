@@ -1,6 +1,6 @@
 // Restarts the station between steps, so that a bolt is snug already when its first step begins.
 import random
-import wrench { Part, Position, Recipe, SpindleFault }
+import wrench { Recipe, SpindleFault }
 import ../simulator { Joint }
 import ../spindle { SampleRate, Speed }
 import ./bolts { between }
@@ -14,7 +14,7 @@ fn forward_only(first: F64, retries: u8 = 1) -> Recipe {
 fn restarted(joint: Joint, recipe: Recipe, seed: Int = 0, rate: SampleRate = 4000) -> Station {
   var station = Station.new(joint, recipe, seed, rate)
   expect station.run_step().verdict == :step_done
-  station.part = Part.new([Position { name: "a", recipe }])
+  station.restart()
   station
 }
 
@@ -22,7 +22,7 @@ test "a snug bolt is crossed after one attempt, which only turns forward" {
   joint = each(Joint {}, Joint { play: 8.0, socket_stiffness: 10.0 })
   var station = restarted(joint, forward_only(each(20.0, 60.0), each(1, 3)))
   expect station.run_step().verdict == :rejected(:crossed)
-  expect station.part.records.get("a")?.reports.size == 1 and not station.tap.has_turned_back
+  expect station.verdicts().size == 1 and not station.tap.has_turned_back
 }
 
 test "a thread that really crosses is retried, even with no back angle" {
@@ -48,7 +48,7 @@ test "a snug bolt is never turned back, even if a sample is lost in the socket's
   var station = restarted(joint, recipe, seed, SampleRate(rng.between(1000, 4000)))
   depth = station.bolt().depth
   is_lossy = each(false, true)
-  if is_lossy { station.tap.loses_after = rng.below(100) }
+  if is_lossy { station.tap.lose(1 + rng.below(100)) }
   station.tap.delay = rng.between(0, 9)
 
   verdict = station.run_step().verdict catch SpindleFault(_) { :rejected(:bad_reading) }
@@ -60,12 +60,12 @@ test "a bolt is taken to be snug if it binds within the recipe's take-up, and el
   (play, attempts) = each((29.0, 1), (31.0, 2))
   var station = restarted(Joint { play }, forward_only(20.0))
   expect station.run_step().verdict == :rejected(:crossed)
-  expect station.part.records.get("a")?.reports.size == attempts
+  expect station.verdicts().size == attempts
 }
 
 test "a sample that's lost within the take-up is retried, with no backing out" {
   var station = Station.new(Joint {}, forward_only(20.0))
-  station.tap.loses_after = 100
+  station.tap.lose(101)
   expect station.finish().verdict == :passed and not station.tap.has_turned_back
-  expect station.part.records.get("a")?.reports.size == 3
+  expect station.verdicts().size == 3
 }

@@ -1,9 +1,10 @@
-// Runs one simulated bolt a step at a time, for the tests of recipes that have steps.
-import random
-import wrench { Part, Position, Recipe, Report, Step }
+// Runs one simulated bolt a step at a time. To make the spindle go wrong, give it a `Tap`.
+import sim
+import wrench { Part, Position, Recipe, Record, Report, Step, Verdict }
 import ../core/samples { m10 }
 import ../simulator { Bolt, Joint, Simulator }
-import ../spindle { Command, Sample, SampleRate, Spindle, Torque }
+import ../spindle { SampleRate, Spindle, Torque }
+import ./tap { Tap }
 
 // Whether the report has this torque to 0.5 N·m, and this angle after seating to 2°.
 pub fn ended_at(report: Report, torque: F64, degrees: F64) -> Bool {
@@ -25,81 +26,54 @@ pub fn to_torque(newton_meters: F64) -> Step {
   :to_torque(Torque((1000.0 * newton_meters).to_int() else panic("not a torque")))
 }
 
-// Stands between the driver and the simulator, and keeps what passed since the socket went on.
-pub data Tap {
-  is_reversed: Bool = false,
-
-  // Every angle is off by up to this much, either way.
-  flicker: Int = 0,
-  rng: random.Rng = random.new(0),
-
-  // One sample is lost, once this many have come.
-  loses_after: Int? = none,
-
-  // Each command is obeyed this many samples late.
-  delay: Int = 0,
-
-  samples: List<Sample> = [],
-  commands: List<Command> = [],
-
-  // This is kept from one attempt to the next.
-  has_turned_back: Bool = false,
-}
-
-pub Tap is Spindle {
-  fn begin(edit self, position: Str) -> Spindle.begin {
-    @samples.clear()
-    @commands.clear()
-    Spindle.begin(position)
-  }
-
-  fn read(edit self) -> Spindle.read {
-    :ok(real) = Spindle.read() else return :failed
-    sample = Sample {
-      angle: real.angle + @rng.between(-@flicker, @flicker),
-      torque: if @is_reversed { -real.torque } else { real.torque },
-    }
-
-    is_lost = @loses_after == @samples.size
-    @samples.push(sample)
-    if not is_lost { return :ok(sample) }
-    @loses_after = none
-    :failed
-  }
-
-  fn drive(edit self, command: Command) -> Spindle.drive {
-    @commands.push(command)
-    if command is :backward(_) { @has_turned_back = true }
-    due = @commands.get(@commands.size - 1 - @delay) else return :done
-    Spindle.drive(due)
-  }
-}
-
-// One bolt, whose steps are run one at a time.
-pub data Station { part: Part, simulator: Simulator, tap: Tap = Tap {} }
+// A part with one bolt, at the position "a".
+pub data Station { part: Part, simulator: Simulator, tap: Tap }
 
 pub fn Station.new(
-  joint: Joint,
-  recipe: Recipe,
+  joint: Joint = Joint {},
+  recipe: Recipe = m10,
   seed: Int = 0,
   rate: SampleRate = 4000,
+  take tap: Tap = Tap {},
 ) -> Station {
+  sim.set_max_delay(0ms)  // So that a cancel or a limit falls on an exact call.
   var simulator = Simulator.new(seed, rate: rate)
   simulator.insert("a", joint)
-  Station { part: Part.new([Position { name: "a", recipe }]), simulator }
+  Station { part: Part.new([Position { name: "a", recipe }]), simulator, tap }
 }
 
-pub fn Station.run_step(edit self) -> Report {
-  verdict = with Spindle = edit @simulator {
+// Forgets all that has been done to the bolt, as a station does when it restarts.
+pub fn Station.restart(edit self) {
+  @part = Part.new([Position { name: "a", recipe: @record().recipe }])
+}
+
+pub fn Station.fasten(edit self) -> Verdict {
+  with Spindle = edit @simulator {
     with Spindle = edit @tap { @part.fasten("a") }
   }
-
-  report = @part.records.get("a")?.reports.last() else panic("no report")
-  expect report.verdict == verdict
-  report
 }
 
+// The same, but returns the last attempt's whole report.
+pub fn Station.run_step(edit self) -> Report {
+  verdict = @fasten()
+  expect @report().verdict == verdict
+  @report()
+}
+
+pub fn Station.record(self) -> Record { @part.records.get("a") else panic("no such position") }
+pub fn Station.report(self) -> Report { @record().reports.last() else panic("no report") }
 pub fn Station.bolt(self) -> Bolt { @simulator.bolts.get("a") else panic("no bolt") }
+
+// The verdict on each attempt so far.
+pub fn Station.verdicts(self) -> List<Verdict> { @record().reports.map(report => report.verdict) }
+
+// Whether the position was rejected after just these attempts, and its spindle is at rest.
+pub fn Station.gave_up_after(self, verdicts: [Verdict]) -> Bool {
+  @record().status is :rejected
+    and @verdicts() == verdicts
+    and @bolt().attempts == verdicts.size
+    and @simulator.speed == 0.0
+}
 
 // Runs steps until one isn't just done, and returns its report.
 pub fn Station.finish(edit self) -> Report {

@@ -5,7 +5,8 @@ import ../core/samples { m10 }
 import ../simulator { Bend, Joint }
 import ../spindle { SampleRate, Torque }
 import ./bolts { between, fasten }
-import ./station { Station, Tap, ended_at, m10_with, to_torque, yields_at }
+import ./station { Station, ended_at, m10_with, to_torque, yields_at }
+import ./tap { Sensor }
 
 const to_45 = Recipe {
   ..m10,
@@ -91,7 +92,7 @@ test "a later step takes up the play, and only turns forward" {
 
   report = station.run_step()
   expect report.verdict == :passed and report.step == 2 and ended_at(report, 65.5, degrees)
-  expect station.tap.commands.all(command => command is :forward(20) | :brake)
+  expect station.tap.sent.all(sent => sent.command is :forward(20) | :brake)
   expect report.measured.loaded_ahead() == done.measured.loaded_ahead()
   station.part.release()
 
@@ -143,7 +144,7 @@ test "a sensor that's reversed between steps stops the spindle before the bolt t
   var station = Station.new(with_play, m10_with([:to_torque(30_000), :to_yield]))
   _ = station.run_step()
   depth = station.bolt().depth
-  station.tap.is_reversed = true
+  station.tap.sensor.is_reversed = true
   expect station.run_step() fails SpindleFault { fault: :bad_reading }
   expect station.bolt().depth == depth
 }
@@ -298,10 +299,10 @@ test "steps by an angle are judged by what happened to the bolt" (seed: Int) {
 test "a sample that's lost in a later step brakes at once, and the step isn't run again" {
   var station = Station.new(with_play, m10_with([:to_torque(30_000), :to_yield]))
   _ = station.run_step()
-  samples = each(0, 100, 320, 1000)
-  station.tap.loses_after = samples
+  sample = each(1, 101, 321, 1001)
+  station.tap.lose(sample)
   expect station.run_step() fails SpindleFault { fault: :bad_reading }
-  expect station.tap.commands.find(:brake) == samples and station.simulator.speed == 0.0
+  expect station.tap.braked_at[1] == sample and station.simulator.speed == 0.0
   expect station.run_step() fails :needs_new_bolt
 }
 
@@ -321,7 +322,7 @@ test "flicker of up to 0.05° changes no step's verdict, and hides no torque" (s
   recipe = m10_with([:to_torque(30_000), :to_torque(45_000), last])
   var steady = Station.new(joint, recipe, seed, SampleRate(rng.between(1000, 5000)))
   var shaky = Station { ..Station.new(joint, recipe), simulator: steady.simulator }
-  shaky.tap = Tap { flicker: rng.between(1, 5), rng }
+  shaky.tap.sensor = Sensor { flicker: rng.between(1, 5), rng }
   for verdict in [Verdict.step_done, :step_done, :passed] {
     expected = steady.run_step()
     report = shaky.run_step()
