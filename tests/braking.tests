@@ -3,8 +3,7 @@ import random
 import wrench { AngleRange, Recipe, Step, TorqueRange, Verdict }
 import ../simulator { Joint }
 import ../spindle { SampleRate, Speed }
-import ./bolts { between }
-import ./station { Station, ended_at, m10_with, one_of_forty, to_torque, yields_at }
+import ./station { Station, between, ended_at, m10_with, one_of_forty, to_torque, yields_at }
 
 fn to_60_at(rundown_speed: Speed) -> Recipe {
   Recipe { ..m10_with([:to_torque(60_000)]), rundown_speed }

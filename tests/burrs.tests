@@ -3,8 +3,7 @@ import random
 import wrench { AngleRange, Recipe, SpindleFault }
 import ../simulator { Joint }
 import ../spindle { SampleRate }
-import ./bolts { between }
-import ./station { Station, ended_at, m10_with, to_torque }
+import ./station { Station, between, ended_at, m10_with, to_torque }
 
 const to_10_and_yield = m10_with([:to_torque(10_000), :to_yield])
 

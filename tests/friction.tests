@@ -1,55 +1,19 @@
 // Runs bolts whose friction changes along the way, which adds torque but no clamping.
 import random
-import wrench { AngleRange, Part, Position, Recipe, Report, Verdict }
+import wrench { AngleRange, Recipe, Report, Verdict }
 import ../core/samples { lenient_m10, m10 }
-import ../simulator { Bend, Bolt, Joint, Simulator }
-import ../spindle { Angle, Sample, Spindle, Torque }
-import ./bolts { between }
+import ../simulator { Bend, Bolt, Joint }
+import ../spindle { Angle }
+import ./station { between, fasten }
+import ./tap { Corner, Friction, Tap }
 
-// A depth in degrees from the start of the thread, and the newton meters that are added there.
-type Corner = (F64, F64)
-
-// Stands between the driver and the simulator, and adds friction along lines between the corners.
-type Friction { corners: List<Corner>, start: Int = 0, angle: Int = 0 }
-
-Friction is Spindle {
-  forward begin, drive
-
-  fn read(edit self) -> Spindle.read {
-    :ok(real) = Spindle.read() else return :failed
-    @start = min(@start, real.angle)
-    added = if real.angle > @angle { @at(F64(real.angle - @start) / 100.0) } else { 0.0 }
-    @angle = real.angle
-    :ok(Sample {
-      ..real,
-      torque: Torque(real.torque + (1000.0 * added).to_int_clamped(-99_000, 99_000)),
-    })
-  }
-}
-
-fn Friction.at(self, depth: F64) -> F64 {
-  last = @corners.last() else return 0.0
-  next = @corners.find_where(corner => corner.0 > depth) else return last.1
-  if next == 0 { return 0.0 }
-  (from, from_torque) = @corners[next - 1]
-  (to, to_torque) = @corners[next]
-  from_torque + (to_torque - from_torque) * (depth - from) / (to - from)
-}
-
-fn fasten(
+fn with_friction(
   joint: Joint,
   corners: [Corner],
   recipe: Recipe = lenient_m10,
   seed: Int = 0,
 ) -> (Report, Bolt) {
-  var simulator = Simulator.new(seed), part = Part.new([Position { name: "a", recipe }])
-  simulator.insert("a", joint)
-  with Spindle = edit simulator {
-    with Spindle = (Friction { corners: copy corners }) { _ = part.fasten("a") }
-  }
-
-  report = part.records.get("a")?.reports.last() else panic("no report")
-  (report, simulator.bolts.get("a") else panic("no bolt"))
+  fasten(joint, recipe, seed, tap: Tap { friction: Friction { corners: copy corners } })
 }
 
 // The torque is out by `height` in the middle of these degrees. A negative one is a slip.
@@ -59,14 +23,14 @@ fn burr(from: F64, width: F64, height: F64) -> List<Corner> {
 
 test "a burr while tightening neither stops a bolt before it yields, nor overstretches it" {
   (from, height) = each((2925.0, 5.0), (2905.0, 2.0))
-  (report, bolt) = fasten(Joint { strength: 68.0 }, burr(from, 3.0, height))
+  (report, bolt) = with_friction(Joint { strength: 68.0 }, burr(from, 3.0, height))
   expect 2.0 < bolt.stretch() < 10.0
   expect report.verdict == :passed
 }
 
 test "a burr doesn't let a thread pass that's about to strip" {
   joint = Joint { flaw: :strips(62.0) }
-  expect fasten(joint, burr(2925.0, 3.0, 5.0)).0.verdict == :rejected(:stripped)
+  expect with_friction(joint, burr(2925.0, 3.0, 5.0)).0.verdict == :rejected(:stripped)
 }
 
 test "a burr or a slip in the straight part changes no verdict, and a bolt stops at yield" (
@@ -89,7 +53,7 @@ test "a burr or a slip in the straight part changes no verdict, and a bolt stops
   height = between(edit rng, -0.2, 0.2) * at * joint.stiffness
   corners = burr(joint.seats_at + at, between(edit rng, 0.1, 4.0), height)
 
-  (report, bolt) = fasten(joint, corners, seed: seed)
+  (report, bolt) = with_friction(joint, corners, seed: seed)
   expect report.verdict == if strips { :rejected(:stripped) } else { :passed }
   if not strips { expect 0.0 < bolt.stretch() < 8.0 + joint.rounding }
 }
@@ -97,7 +61,7 @@ test "a burr or a slip in the straight part changes no verdict, and a bolt stops
 test "a thread that binds at 20 N·m for its last turn is crossed" {
   // Only 45 N·m of its 65 clamp, so it really turns just 46° after seating.
   joint = Joint { stiffness: 1.2, strength: 45.0 }
-  expect fasten(joint, [(2530.0, 0.0), (2750.0, 20.0)]).0.verdict == :rejected(:crossed)
+  expect with_friction(joint, [(2530.0, 0.0), (2750.0, 20.0)]).0.verdict == :rejected(:crossed)
 }
 
 test "a thread that binds for longer than a whole tightening is crossed, wherever" (seed: Int) {
@@ -120,14 +84,15 @@ test "a thread that binds for longer than a whole tightening is crossed, whereve
     strength: if frees { 65.0 } else { 65.0 - height },
   }
 
-  (report, bolt) = fasten(joint, corners, seed: seed)
+  (report, bolt) = with_friction(joint, corners, seed: seed)
   expect report.verdict == :rejected(:crossed) and bolt.attempts == 1
 }
 
 test "a gasket that takes less than a whole tightening to crush isn't a crossed thread" {
   corners = [(2880.0 - each(20.0, 60.0, 110.0), 0.0), (2880.0, 3.5)]
-  expect fasten(Joint {}, corners).0.verdict == :passed
-  expect fasten(Joint { strength: 55.0 }, [(2770.0, 0.0), (2880.0, 10.0)]).0.verdict == :passed
+  expect with_friction(Joint {}, corners).0.verdict == :passed
+  expect with_friction(Joint { strength: 55.0 }, [(2770.0, 0.0), (2880.0, 10.0)]).0.verdict
+    == :passed
 }
 
 test "a bolt stops at yield even if a soft gasket gained most of its torque" (seed: Int) {
@@ -136,7 +101,8 @@ test "a bolt stops at yield even if a soft gasket gained most of its torque" (se
   slope = between(edit rng, 0.22, 0.5)
   joint = Joint { stiffness: each(3.0, between(edit rng, 1.0, 3.0)), strength: 65.0 - gain }
   recipe = Recipe { ..lenient_m10, angle: AngleRange { min: 1000, max: 30_000 } }
-  (report, bolt) = fasten(joint, [(2880.0 - gain / slope, 0.0), (2880.0, gain)], recipe, seed)
+  (report, bolt) =
+    with_friction(joint, [(2880.0 - gain / slope, 0.0), (2880.0, gain)], recipe, seed)
   expect report.verdict == :passed and 0.0 < bolt.stretch() < 13.0
 }
 
@@ -147,7 +113,7 @@ fn binding(degrees: F64, height: F64) -> List<Corner> {
 
 test "a thread that binds up to 18 N·m over its last 110° is crossed, and isn't retried" {
   // Only 38 N·m of its 56 clamp, so it really turns just 46° after seating.
-  (report, bolt) = fasten(Joint { strength: 38.0 }, binding(110.0, 18.0), m10)
+  (report, bolt) = with_friction(Joint { strength: 38.0 }, binding(110.0, 18.0), m10)
   expect report.verdict == :rejected(:crossed) and bolt.attempts == 1
   expect report.measured.loaded_ahead() is some(ahead) and 7600 <= ahead <= 7800
 }
@@ -159,24 +125,24 @@ test "a thread that binds up to 10 N·m over its last 60° passes only if 35° a
     (lenient_m10, Verdict.passed),
   )
 
-  expect fasten(Joint { strength: 55.0 }, binding(60.0, 10.0), recipe).0.verdict == verdict
+  expect with_friction(Joint { strength: 55.0 }, binding(60.0, 10.0), recipe).0.verdict == verdict
 }
 
 test "friction that rises more steeply than clamping leaves the seat unclear" {
   (degrees, verdict) = each((20.0, Verdict.passed), (15.0, Verdict.rejected(:seat_unclear)))
-  expect fasten(Joint { strength: 45.0 }, binding(degrees, 20.0), m10).0.verdict == verdict
+  expect with_friction(Joint { strength: 45.0 }, binding(degrees, 20.0), m10).0.verdict == verdict
 }
 
 test "friction that's as steep as clamping can use up the angle before the seat has moved past it" {
-  report = fasten(Joint { strength: 50.0 }, binding(83.0, 18.0), m10).0
+  report = with_friction(Joint { strength: 50.0 }, binding(83.0, 18.0), m10).0
   expect report.verdict == :rejected(:angle_high)
 }
 
 test "a bolt that seats over 60° is loaded 13° ahead, which M10 allows" {
   joint = Joint { seating: 60.0 }
-  expect fasten(joint, [], m10).0.verdict == :passed
+  expect with_friction(joint, [], m10).0.verdict == :passed
   tight = Recipe { ..lenient_m10, seating_allowance: 800 }
-  expect fasten(joint, [], tight).0.verdict == :rejected(:crossed)
+  expect with_friction(joint, [], tight).0.verdict == :rejected(:crossed)
 }
 
 test "a bolt is crossed if it's loaded further ahead than allowed, and else is left alone" (
@@ -199,7 +165,7 @@ test "a bolt is crossed if it's loaded further ahead than allowed, and else is l
 
   // There's room to reach the straight part, even if the friction is taken for the seat at first.
   recipe = Recipe { ..lenient_m10, angle: AngleRange { min: 5000, max: 20_000 } }
-  unlimited = fasten(joint, corners, recipe, seed).0
+  unlimited = with_friction(joint, corners, recipe, seed).0
   is_allowed = each(false, true)
   allowance = if is_allowed {
     ahead + between(edit rng, 2.0, 20.0)
@@ -208,7 +174,7 @@ test "a bolt is crossed if it's loaded further ahead than allowed, and else is l
   }
 
   seating_allowance = Angle((100.0 * allowance).to_int_clamped(0, 20_000))
-  (report, bolt) = fasten(joint, corners, Recipe { ..recipe, seating_allowance }, seed)
+  (report, bolt) = with_friction(joint, corners, Recipe { ..recipe, seating_allowance }, seed)
   expect report.verdict == if is_allowed { unlimited.verdict } else { :rejected(:crossed) }
   expect report.measured == unlimited.measured and bolt.attempts == 1
 }

@@ -5,7 +5,7 @@ import wrench { Part, Position, Recipe, Status, AngleRange, TorqueRange }
 import ../core/samples { lenient_m10 }
 import ../simulator { Flaw, Joint, Simulator }
 import ../spindle { Angle, SampleRate, Spindle }
-import ./bolts { between }
+import ./station { Station, between }
 
 // Good and bad joints of every kind, on both sides of each of the recipe's limits.
 fn any_joint(edit rng: random.Rng) -> Joint {
@@ -28,13 +28,12 @@ fn any_joint(edit rng: random.Rng) -> Joint {
 }
 
 test "the verdict agrees with what happened to the bolt" (seed: Int) {
-  var rng = random.new(seed), simulator = Simulator.new(seed)
+  var rng = random.new(seed)
   joint = any_joint(edit rng)
-  simulator.insert("a", joint)
-  var part = Part.new([Position { name: "a", recipe: lenient_m10 }])
-  verdict = with Spindle = edit simulator { part.fasten("a") }
-  bolt = simulator.bolts.get("a") else panic("no bolt")
-  expect simulator.speed == 0.0
+  var station = Station.new(joint, lenient_m10, seed)
+  verdict = station.fasten()
+  bolt = station.bolt()
+  expect station.simulator.speed == 0.0
 
   // No bolt is pulled far past yield, and one that passes has yielded, within the recipe. The
   // margins are for the sensor's noise, and for the little that a bolt hardens as it stretches.
@@ -68,16 +67,13 @@ test "a bolt is judged by its angle after the true seat, however it seats" (seed
 
   lowest = Angle(rng.between(2000, 11_000))
   recipe = Recipe { ..lenient_m10, angle: AngleRange { min: lowest, max: lowest + 3000 } }
-  var simulator = Simulator.new(seed, rate: SampleRate(rng.between(1000, 5000)))
-  simulator.insert("a", joint)
-  var part = Part.new([Position { name: "a", recipe }])
-  verdict = with Spindle = edit simulator { part.fasten("a") }
-  bolt = simulator.bolts.get("a") else panic("no bolt")
-  record = part.records.get("a") else panic("no record")
+  var station = Station.new(joint, recipe, seed, SampleRate(rng.between(1000, 5000)))
+  verdict = station.fasten()
+  bolt = station.bolt()
 
   // Only a load that begins further before the seat than the recipe's whole angle looks like
   // binding.
-  reported = record.reports[0].measured.angle_after_seating() else {
+  reported = station.record().reports[0].measured.angle_after_seating() else {
     expect verdict == :rejected(:crossed) and 100.0 * joint.seating / 2.0 > F64(recipe.angle.max)
     return
   }

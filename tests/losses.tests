@@ -5,8 +5,7 @@ import wrench { NotStarted, Recipe, SpindleFault, Verdict }
 import ../core/samples { m10 }
 import ../simulator { Joint }
 import ../spindle { turn }
-import ./bolts { between }
-import ./station { Station, ended_at }
+import ./station { Station, between, ended_at }
 import ./tap { Glitch, Mishap, Tap }
 
 fn glitchy(take glitches: List<Glitch>, recipe: Recipe = m10, joint: Joint = Joint {}) -> Station {

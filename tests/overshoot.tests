@@ -3,8 +3,7 @@ import random
 import wrench { AngleRange, Recipe, Report, Step }
 import ../simulator { Joint }
 import ../spindle { SampleRate, Torque }
-import ./bolts { between }
-import ./station { Station, ended_at, m10_with, one_of_forty }
+import ./station { Station, between, ended_at, m10_with, one_of_forty }
 
 test "a step that doesn't turn the bolt is done and reported, and the next one passes" {
   recipe = m10_with([:to_torque(5000), :to_torque(10_000), :to_torque(60_000)])

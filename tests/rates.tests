@@ -4,20 +4,15 @@ import wrench { NotStarted, Part, Position, Recipe, Verdict }
 import ../core/samples { lenient_m10 }
 import ../simulator { Joint, Simulator }
 import ../spindle { SampleRate, Speed, Spindle, Torque }
-import ./station { ended_at, m10_with }
+import ./station { Station, ended_at, m10_with }
 
 // Returns none if the bolt was refused, which has to leave it unturned and still waiting.
 fn verdict_at(rate: SampleRate, recipe: Recipe = lenient_m10, joint: Joint = Joint {}) -> Verdict? {
-  var simulator = Simulator.new(rate: rate), part = Part.new([Position { name: "a", recipe }])
-  simulator.insert("a", joint)
-  with Spindle = take simulator {
-    part.fasten("a") catch NotStarted(_) {
-      expect Spindle.drive never called
-      expect part.records.get("a") is some(record)
-        and record.status is :waiting
-        and record.reports.is_empty()
-      return none
-    }
+  var station = Station.new(joint, recipe, rate: rate)
+  station.fasten() catch NotStarted(_) {
+    expect not station.tap.has_driven
+    expect station.record().status is :waiting and station.verdicts().is_empty()
+    return none
   }
 }
 
@@ -51,11 +46,9 @@ test "at 1 kHz, a good bolt passes wherever it seats, and however low its safe t
   expect verdict_at(1000, recipe, Joint { seats_at: each(2525.0, 2880.0, 3235.0) }) == :passed
 }
 
-test "a refusal says why, and a recipe with lower speeds passes on the same spindle"
-    with Spindle = Simulator.new(rate: 100) {
-  Spindle.insert("a")
-  var part = Part.new([Position { name: "a", recipe: lenient_m10 }])
-  expect part.fasten("a") fails NotStarted.rate_too_low
+test "a refusal says why, and a recipe with lower speeds passes on the same spindle" {
+  var station = Station.new(rate: 100)
+  expect station.fasten() fails NotStarted.rate_too_low
 
   slow = Recipe { ..lenient_m10, finding_speed: 60, rundown_speed: 60, tightening_speed: 8 }
   expect verdict_at(100, slow) == :passed

@@ -5,12 +5,12 @@ import wrench { AngleRange, Recipe }
 import ../core/samples { lenient_m10 }
 import ../simulator { Joint }
 import ../spindle { SampleRate }
-import ./bolts { between, fasten }
+import ./station { between, fasten }
 
 // The degrees by which the report overstates the angle after seating.
 fn seat_error(joint: Joint, seed: Int = 0, rate: SampleRate = 4000) -> F64 {
   recipe = Recipe { ..lenient_m10, angle: AngleRange { min: 2000, max: 20_000 } }
-  (report, bolt) = fasten(joint, recipe, seed, rate: rate)
+  (report, bolt) = fasten(joint, recipe, seed, rate)
   reported = report.measured.angle_after_seating() else panic("not seated")
   F64(reported) / 100.0 - (bolt.deepest - joint.seats_at)
 }

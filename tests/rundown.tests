@@ -4,8 +4,7 @@ import wrench { AngleRange, Recipe }
 import ../core/samples { m10 }
 import ../simulator { Joint }
 import ../spindle { SampleRate, turn }
-import ./bolts { between, fasten }
-import ./station { ended_at }
+import ./station { between, ended_at, fasten }
 
 const started = Recipe {
   ..m10,
@@ -16,7 +15,7 @@ const started = Recipe {
 
 // Checks that a good bolt passes just after it yields, by its angle after the true seat.
 fn expect_pass(joint: Joint, recipe: Recipe, seed: Int, rate: SampleRate) {
-  (report, bolt) = fasten(joint, recipe, seed, rate: rate)
+  (report, bolt) = fasten(joint, recipe, seed, rate)
   expect report.verdict == :passed and 0.0 < bolt.stretch() < 13.0
   expect report.measured.angle_after_seating() is some(angle)
     and (F64(angle) / 100.0 - (bolt.deepest - joint.seats_at)).abs() <= 2.0

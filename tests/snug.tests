@@ -3,8 +3,7 @@ import random
 import wrench { Recipe, SpindleFault }
 import ../simulator { Joint }
 import ../spindle { SampleRate, Speed }
-import ./bolts { between }
-import ./station { Station, ended_at, m10_with, to_torque }
+import ./station { Station, between, ended_at, m10_with, to_torque }
 
 // Finding the thread would show that such a bolt is stuck, so this recipe leaves that out.
 fn forward_only(first: F64, retries: u8 = 1) -> Recipe {

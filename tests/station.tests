@@ -1,4 +1,6 @@
-// Runs one simulated bolt a step at a time. To make the spindle go wrong, give it a `Tap`.
+// Runs one simulated bolt. Call `fasten` to run all its steps, or make a `Station` to run one at a
+// time, or to look at a failure. Either takes a `Tap`, to make the spindle go wrong.
+import random
 import sim
 import wrench { Part, Position, Recipe, Record, Report, Step, Verdict }
 import ../core/samples { m10 }
@@ -34,10 +36,11 @@ pub fn Station.new(
   recipe: Recipe = m10,
   seed: Int = 0,
   rate: SampleRate = 4000,
+  noise: F64 = 0.05,
   take tap: Tap = Tap {},
 ) -> Station {
   sim.set_max_delay(0ms)  // So that a cancel or a limit falls on an exact call.
-  var simulator = Simulator.new(seed, rate: rate)
+  var simulator = Simulator.new(seed, noise, rate)
   simulator.insert("a", joint)
   Station { part: Part.new([Position { name: "a", recipe }]), simulator, tap }
 }
@@ -83,6 +86,20 @@ pub fn Station.finish(edit self) -> Report {
   }
 }
 
+// Finishes a new station's bolt. Returns the last report, and the bolt as it was left.
+pub fn fasten(
+  joint: Joint = Joint {},
+  recipe: Recipe = m10,
+  seed: Int = 0,
+  rate: SampleRate = 4000,
+  noise: F64 = 0.05,
+  take tap: Tap = Tap {},
+) -> (Report, Bolt) {
+  var station = Station.new(joint, recipe, seed, rate, noise, tap)
+  report = station.finish()
+  (report, station.bolt())
+}
+
 // One of forty such bolts, which have different noise, and seats 0.1° apart.
 pub fn one_of_forty(number: Int, joint: Joint, recipe: Recipe, rate: SampleRate = 4000) -> Station {
   Station.new(
@@ -91,4 +108,8 @@ pub fn one_of_forty(number: Int, joint: Joint, recipe: Recipe, rate: SampleRate 
     number,
     rate,
   )
+}
+
+pub fn between(edit rng: random.Rng, low: F64, high: F64) -> F64 {
+  low + (high - low) * rng.float()
 }

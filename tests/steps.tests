@@ -4,8 +4,7 @@ import wrench { AngleRange, Recipe, SpindleFault, Step, TorqueRange, Verdict }
 import ../core/samples { m10 }
 import ../simulator { Bend, Joint }
 import ../spindle { SampleRate, Torque }
-import ./bolts { between, fasten }
-import ./station { Station, ended_at, m10_with, to_torque, yields_at }
+import ./station { Station, between, ended_at, fasten, m10_with, to_torque, yields_at }
 import ./tap { Sensor }
 
 const to_45 = Recipe {
@@ -180,7 +179,7 @@ test "a thread that strips is never taken to yield, wherever the steps cut its c
 
   first = between(edit rng, 40.0, 60.0)
   recipe = lax([to_torque(first), to_torque(first + between(edit rng, 0.1, 4.0)), :to_yield])
-  report = fasten(joint, recipe, seed, rate: SampleRate(rng.between(1000, 5000))).0
+  report = fasten(joint, recipe, seed, SampleRate(rng.between(1000, 5000))).0
   expect report.verdict == :rejected(:stripped)
 }
 
@@ -197,7 +196,7 @@ test "a thread doesn't pass because the first step ended in the midst of its fal
     stiffness: 0.9,
   }
 
-  report = fasten(joint, lax([to_torque(first), :to_yield]), each(0..100), 0.15, 1200).0
+  report = fasten(joint, lax([to_torque(first), :to_yield]), each(0..100), 1200, 0.15).0
   expect report.verdict == :rejected(:stripped)
 }
 
@@ -207,7 +206,7 @@ test "a sound bolt is stopped soon after yield, wherever its first step ends" (s
   joint = Joint { ..any_play(edit rng), stiffness: between(edit rng, 0.8, 1.2) }
   first = each(between(edit rng, 4.0, 60.0), between(edit rng, 60.0, 65.0))
   rate = SampleRate(rng.between(1000, 5000))
-  (report, bolt) = fasten(joint, lax([to_torque(first), :to_yield]), seed, rate: rate)
+  (report, bolt) = fasten(joint, lax([to_torque(first), :to_yield]), seed, rate)
   expect report.verdict == :passed and 0.0 < bolt.stretch() < 20.0
 
   // A recipe without steps goes up to 11.7° past yield too, at rates near 1 kHz.
@@ -277,7 +276,7 @@ test "steps by an angle are judged by what happened to the bolt" (seed: Int) {
   angles =
     [rng.between(100, 4000), rng.between(1200, 4000)].map(it => Step.by_angle(spindle.Angle(it)))
   recipe = m10_with([to_torque(between(edit rng, 25.0, 50.0))] + angles)
-  (report, bolt) = fasten(joint, recipe, seed, rate: SampleRate(rng.between(1000, 5000)))
+  (report, bolt) = fasten(joint, recipe, seed, SampleRate(rng.between(1000, 5000)))
 
   // Each later step counts the last tenth of the socket's wind-up, which is under 0.9° here.
   turned = bolt.deepest - joint.seats_at

@@ -3,8 +3,7 @@ import random
 import wrench { AngleRange, Recipe, Step, TorqueRange }
 import ../simulator { Joint }
 import ../spindle { SampleRate, Speed, Torque }
-import ./bolts { between, fasten }
-import ./station { ended_at, m10_with, one_of_forty }
+import ./station { between, ended_at, fasten, m10_with, one_of_forty }
 
 const to_60 = m10_with([:to_torque(60_000)])
 const to_30_and_yield = m10_with([:to_torque(30_000), :to_yield])
@@ -64,7 +63,7 @@ test "a bolt only passes on its true angle, however stiff its joint" (seed: Int)
   }
 
   rate = SampleRate(each(rng.between(900, 1200), rng.between(1200, 4000)))
-  (report, bolt) = fasten(joint, recipe, seed, rate: rate)
+  (report, bolt) = fasten(joint, recipe, seed, rate)
   if report.verdict is :passed or not is_stiff {
     expect report.verdict == :passed
     expect report.measured.angle_after_seating() is some(angle)

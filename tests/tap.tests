@@ -2,7 +2,7 @@
 // plain `Tap {}` changes nothing. Add any new kind of trouble here, and not in another provider.
 import random
 import tasks
-import ../spindle { Command, Sample, Spindle }
+import ../spindle { Command, Sample, Spindle, Torque, max_torque }
 
 pub type Operation = begin | read | drive
 
@@ -34,16 +34,41 @@ pub data Glitch {
 pub data Sensor {
   is_reversed: Bool = false,
 
+  // It reads no more than this, either way.
+  range: Torque = max_torque,
+
   // Every angle is off by up to this much, either way.
   flicker: Int = 0,
   rng: random.Rng = random.new(0),
 }
 
 fn Sensor.read(edit self, real: Sample) -> Sample {
-  var sample = real
+  var sample = Sample { ..real, torque: real.torque.clamp(-@range, @range) }
   if @flicker > 0 { sample.angle += @rng.between(-@flicker, @flicker) }
   if @is_reversed { sample.torque = -sample.torque }
   sample
+}
+
+// A depth in degrees from the start of the thread, and the newton meters that are added there.
+pub type Corner = (F64, F64)
+
+// Adds to the torque of a bolt that's going forward, along lines between the corners.
+pub data Friction { corners: List<Corner>, start: Int = 0, angle: Int = 0 }
+
+fn Friction.add_to(edit self, real: Sample) -> Sample {
+  @start = min(@start, real.angle)
+  added = if real.angle > @angle { @at(F64(real.angle - @start) / 100.0) } else { 0.0 }
+  @angle = real.angle
+  Sample { ..real, torque: Torque(real.torque + (1000.0 * added).to_int_clamped(-99_000, 99_000)) }
+}
+
+fn Friction.at(self, depth: F64) -> F64 {
+  last = @corners.last() else return 0.0
+  next = @corners.find_where(corner => corner.0 > depth) else return last.1
+  if next == 0 { return 0.0 }
+  (from, from_torque) = @corners[next - 1]
+  (to, to_torque) = @corners[next]
+  from_torque + (to_torque - from_torque) * (depth - from) / (to - from)
 }
 
 // A command that reached the port, and how many readings its attempt had asked for by then.
@@ -52,6 +77,7 @@ pub data Sent { command: Command, after_reads: Int }
 pub data Tap {
   glitches: List<Glitch> = [],
   sensor: Sensor = Sensor {},
+  friction: Friction? = none,
 
   // Each command is obeyed this many samples late.
   delay: Int = 0,
@@ -98,7 +124,9 @@ pub Tap is Spindle {
     if not gets_through(mishap) { return :failed }
     answer = Spindle.read()
     :ok(real) = answer else return answer
-    var sample = @sensor.read(real)
+    var sample = real
+    if edit @friction is some(friction) { sample = friction.add_to(sample) }
+    sample = @sensor.read(sample)
     match mishap {
       none | some(:failed | :silent | :late) => {}
       some(:lost) => return :failed

@@ -4,7 +4,7 @@ import wrench { AngleRange, Percent, Recipe, TorqueRange }
 import ../core/samples { lenient_m10 }
 import ../simulator { Bend, Joint }
 import ../spindle { SampleRate }
-import ./bolts { between, fasten }
+import ./station { between, fasten }
 
 // These ranges are too wide to reject a thread that the slope lets through.
 const lax = Recipe {
@@ -17,7 +17,7 @@ const lax = Recipe {
 test "a thread that strips slowly isn't taken to have yielded, even by a noisy sensor" {
   (rounding, noise) = each((20.0, 0.5), (40.0, 0.15), (40.0, 0.5), (60.0, 0.05))
   joint = Joint { flaw: :strips(62.0), rounding }
-  expect fasten(joint, lenient_m10, each(0..20), noise).0.verdict is :rejected(_)
+  expect fasten(joint, lenient_m10, each(0..20), noise: noise).0.verdict is :rejected(_)
 }
 
 test "a thread is stripped, whatever the shape of its curve" (seed: Int) {
@@ -33,7 +33,7 @@ test "a thread is stripped, whatever the shape of its curve" (seed: Int) {
   recipe = Recipe { ..lax, yield_percent: Percent(rng.between(30, 70)) }
   rate = SampleRate(rng.between(1000, 5000))
   noise = each(0.0, 0.05, 0.15)
-  expect fasten(joint, recipe, seed, noise, rate).0.verdict == :rejected(:stripped)
+  expect fasten(joint, recipe, seed, rate, noise).0.verdict == :rejected(:stripped)
 }
 
 test "a bolt that yields slowly passes, and is stopped soon after its slope settles" (seed: Int) {
@@ -46,7 +46,7 @@ test "a bolt that yields slowly passes, and is stopped soon after its slope sett
 
 test "M10 has room for a bolt that takes 20° to yield" {
   joint = Joint { rounding: 20.0, bend: each(Bend.all) }
-  expect fasten(joint, lenient_m10, each(0..5), each(0.05, 0.15)).0.verdict == :passed
+  expect fasten(joint, lenient_m10, each(0..5), noise: each(0.05, 0.15)).0.verdict == :passed
 }
 
 // With few samples to a point, the first one over `free_torque` can also be the one that seats.

@@ -4,7 +4,7 @@ import wrench { AngleRange, Recipe }
 import ../core/samples { lenient_m10, m10 }
 import ../simulator { Joint }
 import ../spindle { SampleRate }
-import ./bolts { between, fasten }
+import ./station { between, fasten }
 
 test "a bolt whose washer flattens passes, with the angle of its straight part" {
   (washer_strength, flattening) = each((10.5, 8.0), (10.5, 20.0), (20.5, 10.0))
@@ -43,7 +43,7 @@ test "a washer that takes 6° or more changes neither a bolt's verdict nor its a
     flattening: each(6.0, between(edit rng, 6.0, 30.0)),
   }
 
-  (report, bolt) = fasten(joint, lenient_m10, seed, rate: SampleRate(rng.between(1000, 5000)))
+  (report, bolt) = fasten(joint, lenient_m10, seed, SampleRate(rng.between(1000, 5000)))
   expect report.verdict == if strips { :rejected(:stripped) } else { :passed }
   clamped_for = bolt.deepest - joint.seats_at - joint.flattening
   expect report.measured.angle_after_seating() is some(angle)
