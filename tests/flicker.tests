@@ -1,110 +1,44 @@
 // Runs a part on a spindle whose encoder flickers, and whose brake may be slow.
 import random
-import wrench { AngleRange, Part, Position, Recipe, Report, SpindleFault }
+import wrench { AngleRange, Recipe, Report, SpindleFault }
 import ../core/samples { m10 }
-import ../simulator { Joint, Simulator }
-import ../spindle { Command, SampleRate, Speed, Spindle, Torque }
+import ../simulator { Joint }
+import ../spindle { SampleRate, Speed }
+import ./station { Station, fasten }
+import ./tap { Sensor, Stopping, Tap, for_good }
 
-// Stands between the driver and the simulator. The samples after the brake count from 1.
-type Quirks {
-  // This sample's angle reads too high by `blip`.
-  blip_at: Int = 20,
-  blip: Int = 0,
-
-  // Every angle is off by up to this much, either way.
-  flicker: Int = 0,
+fn flickering(
+  flicker: Int,
   rng: random.Rng = random.new(0),
-
-  // The brake is obeyed this many samples late.
-  brake_delay: Int = 0,
-
-  // From this sample until the spindle stops, the bolt only takes `weak_torque`.
-  weak_from: Int? = none,
-  weak_torque: Torque = 40_000,
-
-  // At rest, the torque loses this much in each sample, and doesn't vanish at once.
-  fade: Int = 4_000_000,
-
-  since_brake: Int? = none,
-  torque: Torque = 0,
-
-  // The true angles of the last sample that wasn't weakened, and of the last one of all.
-  sound_to: Int = 0,
-  angle: Int = 0,
+  stopping: Stopping = Stopping {},
+) -> Tap {
+  Tap { sensor: Sensor { flicker, rng }, stopping }
 }
 
-Quirks is Spindle {
-  forward begin
-
-  fn read(edit self) -> Spindle.read {
-    :ok(real) = Spindle.read() else return :failed
-    var sample = real
-    sample.angle += @rng.between(-@flicker, @flicker)
-    @since_brake = @since_brake.map(count => count + 1)
-    if @since_brake == @blip_at { sample.angle += @blip }
-    if @since_brake is not none and real.torque.abs() < 300 {
-      sample.torque = max(real.torque, @torque - @fade)
-    } else if @since_brake is some(count) and @weak_from is some(first) and count >= first {
-      sample.torque = @weak_torque
-    } else {
-      @sound_to = real.angle
-    }
-
-    @torque = sample.torque
-    @angle = real.angle
-    :ok(sample)
-  }
-
-  fn drive(edit self, command: Command) -> Spindle.drive {
-    if command is :brake {
-      @since_brake = @since_brake else 0
-      if (@since_brake else 0) < @brake_delay { return :done }
-    }
-
-    Spindle.drive(command)
-  }
-}
-
-fn Quirks.report(
-  edit self,
-  joint: Joint = Joint {},
-  rate: SampleRate = 4000,
-  recipe: Recipe = m10,
-) -> Report {
-  var simulator = Simulator.new(rate: rate)
-  var part = Part.new([Position { name: "a", recipe }])
-  simulator.insert("a", joint)
-  with Spindle = take simulator {
-    with Spindle = edit self { _ = part.fasten("a") }
-  }
-
-  part.records.get("a")?.reports.last() else panic("no report")
-}
-
-fn report_with(take quirks: Quirks, joint: Joint = Joint {}, rate: SampleRate = 4000) -> Report {
-  quirks.report(joint, rate)
+fn report_with(stopping: Stopping, rate: SampleRate = 4000) -> Report {
+  fasten(rate: rate, tap: Tap { stopping }).0
 }
 
 test "one high angle at rest doesn't strip a good bolt" {
-  report = report_with(Quirks { blip: each(1, 5) })
+  report = report_with(Stopping { blip: each(1, 5) })
   expect report.verdict == :passed and 65_000 <= report.measured.final.torque <= 66_000
 }
 
 test "a thread that gives way under a slow brake is stripped" {
-  report = report_with(Quirks { brake_delay: 50, weak_from: 10 })
+  report = report_with(Stopping { brake_delay: 50, weak_from: 10 })
   expect report.verdict == :rejected(:stripped) and report.measured.final.torque == 40_000
 }
 
 test "a torque that really sags under the brake is judged where it ends" {
   (brake_delay, weak_torque) = each((50, 63_000), (50, 60_000), (1, 60_000), (2, 60_000))
-  report = report_with(Quirks { brake_delay, weak_from: 1, weak_torque })
+  report = report_with(Stopping { brake_delay, weak_from: 1, weak_torque })
   expect report.verdict == :passed and report.measured.final.torque == weak_torque
 }
 
 test "a blip at any moment of rest leaves the report as it was" {
   fade = each(4_000_000, 4000)
-  report = report_with(Quirks { blip_at: each(3, 4, 6, 20, 41), blip: each(-5, 1, 5), fade })
-  expect report == report_with(Quirks {})
+  report = report_with(Stopping { blip_at: each(3, 4, 6, 20, 41), blip: each(-5, 1, 5), fade })
+  expect report == report_with(Stopping {})
 }
 
 test "flicker of up to 0.05° on every sample changes no verdict, and hides no torque" (seed: Int) {
@@ -117,16 +51,17 @@ test "flicker of up to 0.05° on every sample changes no verdict, and hides no t
   )
 
   rate = SampleRate(rng.between(1000, 5000))
-  steady = report_with(Quirks {}, joint, rate)
-  report = report_with(Quirks { flicker: rng.between(1, 5), rng }, joint, rate)
+  steady = fasten(joint, rate: rate).0
+  flicker = rng.between(1, 5)
+  report = fasten(joint, rate: rate, tap: flickering(flicker, rng)).0
   expect report.verdict == steady.verdict
   expect (report.measured.final.torque - steady.measured.final.torque).abs()
     <= steady.measured.final.torque / 10
 }
 
 test "flicker doesn't reject a good bolt whose torque takes a few milliseconds to fade" {
-  var quirks = Quirks { flicker: 5, fade: each(4000, 600), rng: random.new(each(0..30)) }
-  report = quirks.report()
+  tap = flickering(5, random.new(each(0..30)), Stopping { fade: each(4000, 600) })
+  report = fasten(tap: tap).0
   expect report.verdict == :passed and 65_000 <= report.measured.final.torque <= 66_000
 }
 
@@ -135,10 +70,10 @@ test "flicker doesn't lower the reported torque, however slowly the torque fades
   var rng = random.new(seed)
   fade = each(rng.between(1, 100), rng.between(100, 3000), rng.between(3000, 70_000))
   rate = SampleRate(rng.between(1000, 5000))
-  brake_delay = each(0, rng.between(1, 20))
-  steady = report_with(Quirks { fade, brake_delay }, rate: rate)
+  stopping = Stopping { fade, brake_delay: each(0, rng.between(1, 20)) }
+  steady = report_with(stopping, rate)
   flicker = rng.between(1, 5)
-  report = report_with(Quirks { fade, brake_delay, flicker, rng }, rate: rate)
+  report = fasten(rate: rate, tap: flickering(flicker, rng, stopping)).0
 
   // Flicker may move the stop by a few degrees, which with the noise is worth under 0.6 N·m.
   expect report.verdict == :passed
@@ -146,19 +81,18 @@ test "flicker doesn't lower the reported torque, however slowly the torque fades
 }
 
 test "flicker isn't taken for a jump when the angle barely moves between samples" {
-  expect report_with(Quirks { flicker: 5 }, rate: 100_000).verdict == :passed
+  expect fasten(rate: 100_000, tap: flickering(5)).0.verdict == :passed
 }
 
 test "a thread is stripped if it gives way, to any torque, and then turns more than 0.05°" {
-  var quirks = Quirks {
+  stopping = Stopping {
     brake_delay: each(1..=4),
     weak_from: 1,
     weak_torque: each(0, 10_000, 48_000),
   }
 
-  report = quirks.report()
-  expect quirks.angle - quirks.sound_to > 5
-  expect report.verdict == :rejected(:stripped)
+  var station = Station.new(tap: Tap { stopping })
+  expect station.fasten() == :rejected(:stripped) and station.tap.stopping.turned_weak() > 5
 }
 
 // A short bolt, at speeds that suit the slowest spindle.
@@ -172,22 +106,24 @@ const slow = Recipe {
   tightening_speed: 8,
 }
 
+const short_bolt = Joint { seats_at: 60.0 }
+const dead_brake = Stopping { brake_delay: for_good }
+
 test "flicker doesn't strip a good bolt when 10 ms is only a few samples" {
-  var quirks = Quirks { flicker: 5, rng: random.new(each(0..100)) }
-  expect quirks.report(Joint { seats_at: 60.0 }, each(100, 240, 500), slow).verdict == :passed
+  tap = flickering(5, random.new(each(0..100)))
+  expect fasten(short_bolt, slow, rate: each(100, 240, 500), tap: tap).0.verdict == :passed
 }
 
 test "a slow spindle still sees a thread give way, if it stays more than 0.05° further on" {
-  var quirks = Quirks { weak_from: 1, weak_torque: 0 }
-  report = quirks.report(Joint { seats_at: 60.0 }, each(500, 600, 750), slow)
-  expect 5 < quirks.angle - quirks.sound_to <= 10
-  expect report.verdict == :rejected(:stripped)
+  tap = Tap { stopping: Stopping { weak_from: 1, weak_torque: 0 } }
+  var station = Station.new(short_bolt, slow, rate: each(500, 600, 750), tap: tap)
+  expect station.fasten() == :rejected(:stripped) and 5 < station.tap.stopping.turned_weak() <= 10
 }
 
 test "flicker doesn't hide a dead brake on a spindle that tightens at 1 rpm" {
-  var quirks = Quirks { flicker: 5, brake_delay: 1_000_000 }
+  tap = flickering(5, stopping: dead_brake)
   recipe = Recipe { ..slow, tightening_speed: 1 }
-  expect quirks.report(Joint { seats_at: 60.0 }, 1000, recipe) fails SpindleFault {
+  expect fasten(short_bolt, recipe, rate: 1000, tap: tap) fails SpindleFault {
     fault: :brake_failed,
   }
 }
@@ -197,8 +133,9 @@ test "a spindle that's still turning is never taken to be at rest, at any speed"
   var rng = random.new(seed)
   recipe = Recipe { ..slow, tightening_speed: each(1, 2, 3, Speed(rng.between(4, 8))) }
   rate = SampleRate(rng.between(100, 600))
-  var quirks = Quirks { flicker: rng.between(0, 5), brake_delay: 1_000_000, rng }
-  expect quirks.report(Joint { seats_at: 60.0 }, rate, recipe) fails SpindleFault {
+  flicker = rng.between(0, 5)
+  tap = flickering(flicker, rng, dead_brake)
+  expect fasten(short_bolt, recipe, rate: rate, tap: tap) fails SpindleFault {
     fault: :brake_failed,
   }
 }

@@ -15,6 +15,8 @@ pub type Mishap =
   | lost
   | takes(Duration)  // The sample takes this long to come, unless the wait is cut short.
   | jumps(Int)       // Its angle is out by this much.
+  | reads(Torque)    // It has this torque.
+  | repeats          // It's the same as the one before.
 
 // The ways in which any operation can go wrong.
 pub const failures = [Mishap.failed, :silent, :late]
@@ -71,6 +73,48 @@ fn Friction.at(self, depth: F64) -> F64 {
   from_torque + (to_torque - from_torque) * (depth - from) / (to - from)
 }
 
+// What goes wrong once the brake is on. The samples after the brake count from 1.
+pub data Stopping {
+  // The brake alone is obeyed this many samples late.
+  brake_delay: Int = 0,
+
+  // This sample's angle reads too high by `blip`.
+  blip_at: Int = 20,
+  blip: Int = 0,
+
+  // From this sample until the spindle stops, the bolt only takes `weak_torque`.
+  weak_from: Int? = none,
+  weak_torque: Torque = 40_000,
+
+  // At rest, the torque loses this much in each sample, and doesn't vanish at once.
+  fade: Int = max_torque,
+
+  // The latest torque that was read, and the true angles of the last sample that wasn't weakened
+  // and of the last one of all.
+  torque: Torque = 0,
+  sound_to: Int = 0,
+  angle: Int = 0,
+}
+
+fn Stopping.read(edit self, real: Sample, since_brake: Int?) -> Sample {
+  var sample = real
+  if since_brake == @blip_at { sample.angle += @blip }
+  if since_brake is not none and real.torque.abs() < 300 {
+    sample.torque = max(real.torque, @torque - @fade)
+  } else if since_brake is some(count) and @weak_from is some(first) and count >= first {
+    sample.torque = @weak_torque
+  } else {
+    @sound_to = real.angle
+  }
+
+  @torque = sample.torque
+  @angle = real.angle
+  sample
+}
+
+// How far the spindle really turned once the bolt had weakened.
+pub fn Stopping.turned_weak(self) -> Int { @angle - @sound_to }
+
 // A command that reached the port, and how many readings its attempt had asked for by then.
 pub data Sent { command: Command, after_reads: Int }
 
@@ -78,6 +122,7 @@ pub data Tap {
   glitches: List<Glitch> = [],
   sensor: Sensor = Sensor {},
   friction: Friction? = none,
+  stopping: Stopping = Stopping {},
 
   // Each command is obeyed this many samples late.
   delay: Int = 0,
@@ -124,7 +169,7 @@ pub Tap is Spindle {
     if not gets_through(mishap) { return :failed }
     answer = Spindle.read()
     :ok(real) = answer else return answer
-    var sample = real
+    var sample = @stopping.read(real, @since_brake())
     if edit @friction is some(friction) { sample = friction.add_to(sample) }
     sample = @sensor.read(sample)
     match mishap {
@@ -132,6 +177,8 @@ pub Tap is Spindle {
       some(:lost) => return :failed
       some(:takes(time)) => if not waits_for(time) { return :canceled }
       some(:jumps(angle)) => sample.angle += angle
+      some(:reads(torque)) => sample.torque = torque
+      some(:repeats) => sample = @samples.last() else sample
     }
 
     @samples.push(sample)
@@ -142,6 +189,7 @@ pub Tap is Spindle {
     @note(command)
     if not waits_for(@command_time) { return :canceled }
     if not gets_through(@mishap(:drive, @sent.size)) { return :failed }
+    if @since_brake() is some(count) and count < @stopping.brake_delay { return :done }
     due = @sent.get(@sent.size - 1 - @delay) else return :done
     Spindle.drive(due.command)
   }
@@ -157,6 +205,11 @@ fn Tap.note(edit self, command: Command) {
     @is_braking = true
     @braked_at.push(@reads)
   }
+}
+
+// How many readings have been asked for since this attempt's brake went on, if it has.
+pub fn Tap.since_brake(self) -> Int? {
+  if @is_braking { @reads - try @braked_at.last() } else { none }
 }
 
 fn Tap.mishap(self, operation: Operation, call: Int) -> Mishap? {
