@@ -1,5 +1,6 @@
 import ../simulator { Bolt, Joint, Simulator }
 import ../spindle { Spindle }
+import ../tests/measures { overstated_by }
 import ./recipe { AngleRange, TorqueRange }
 import ./samples { lenient_m10 }
 import ./verdict { Verdict }
@@ -123,8 +124,7 @@ test "a small bolt in a soft joint is stopped at yield" {
   expect 0.0 < bolt.stretch() < 75.0
   expect report.measured.seated_at is some(seat)
     and (seat - report.measured.started_at - 288_000).abs() < 500
-  expect report.measured.angle_after_seating() is some(angle)
-    and (F64(angle) / 100.0 - (bolt.deepest - joint.seats_at)).abs() <= 2.0
+  expect overstated_by(report, bolt, joint).abs() <= 2.0
 }
 
 fn seat_of(report: Report) -> Int { Int(report.measured.seated_at else panic("not seated")) }

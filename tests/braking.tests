@@ -1,9 +1,11 @@
 // Runs spindles that are so fast, or so late, that they turn a bolt a long way under the brake.
 import random
 import wrench { AngleRange, Recipe, Step, TorqueRange, Verdict }
+import ../core/samples { m10_with, to_torque }
 import ../simulator { Joint }
 import ../spindle { SampleRate, Speed }
-import ./station { Station, between, ended_at, m10_with, one_of_forty, to_torque, yields_at }
+import ./measures { between, ended_at, yields_at }
+import ./station { Station, one_of_forty }
 
 fn to_60_at(rundown_speed: Speed) -> Recipe {
   Recipe { ..m10_with([:to_torque(60_000)]), rundown_speed }

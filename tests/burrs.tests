@@ -1,9 +1,11 @@
 // Runs bolts that pass a burr on their way down, and then have a first step to a lower torque.
 import random
 import wrench { AngleRange, Recipe, SpindleFault }
+import ../core/samples { m10_with, to_torque }
 import ../simulator { Joint }
 import ../spindle { SampleRate }
-import ./station { Station, between, ended_at, m10_with, to_torque }
+import ./measures { between, ended_at }
+import ./station { Station }
 
 const to_10_and_yield = m10_with([:to_torque(10_000), :to_yield])
 

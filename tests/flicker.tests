@@ -1,7 +1,7 @@
 // Runs a part on a spindle whose encoder flickers, and whose brake may be slow.
 import random
-import wrench { AngleRange, Recipe, Report, SpindleFault }
-import ../core/samples { m10 }
+import wrench { Recipe, Report, SpindleFault }
+import ../core/samples { short_m10 }
 import ../simulator { Joint }
 import ../spindle { SampleRate, Speed }
 import ./station { Station, fasten }
@@ -96,15 +96,7 @@ test "a thread is stripped if it gives way, to any torque, and then turns more t
 }
 
 // A short bolt, at speeds that suit the slowest spindle.
-const slow = Recipe {
-  ..m10,
-  rundown: AngleRange { min: 0, max: 9000 },
-  back_angle: 0,
-  start_angle: 0,
-  finding_speed: 30,
-  rundown_speed: 30,
-  tightening_speed: 8,
-}
+const slow = Recipe { ..short_m10, finding_speed: 30, rundown_speed: 30, tightening_speed: 8 }
 
 const short_bolt = Joint { seats_at: 60.0 }
 const dead_brake = Stopping { brake_delay: for_good }

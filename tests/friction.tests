@@ -4,7 +4,8 @@ import wrench { AngleRange, Recipe, Report, Verdict }
 import ../core/samples { lenient_m10, m10 }
 import ../simulator { Bend, Bolt, Joint }
 import ../spindle { Angle }
-import ./station { between, fasten }
+import ./measures { between }
+import ./station { fasten }
 import ./tap { Corner, Friction, Tap }
 
 fn with_friction(

@@ -1,11 +1,12 @@
 // Checks the driver's verdicts against what really happened to the simulated bolts, and a part
 // against a plain model.
 import random
-import wrench { Part, Position, Recipe, Status, AngleRange, TorqueRange }
-import ../core/samples { lenient_m10 }
+import wrench { Part, Position, Recipe, Status, AngleRange }
+import ../core/samples { lenient_m10, short_m10 }
 import ../simulator { Flaw, Joint, Simulator }
 import ../spindle { Angle, SampleRate, Spindle }
-import ./station { Station, between }
+import ./measures { between, overstated_by, true_angle }
+import ./station { Station }
 
 // Good and bad joints of every kind, on both sides of each of the recipe's limits.
 fn any_joint(edit rng: random.Rng) -> Joint {
@@ -41,7 +42,7 @@ test "the verdict agrees with what happened to the bolt" (seed: Int) {
   if verdict is :passed {
     expect bolt.stretch() > 0.0
     expect 54.0 < joint.strength < 75.0
-    expect 49.0 < bolt.deepest - joint.seats_at < 101.0
+    expect 49.0 < true_angle(bolt, joint) < 101.0
   }
 
   to_yield = (joint.strength - joint.drag) / joint.stiffness
@@ -73,18 +74,17 @@ test "a bolt is judged by its angle after the true seat, however it seats" (seed
 
   // Only a load that begins further before the seat than the recipe's whole angle looks like
   // binding.
-  reported = station.record().reports[0].measured.angle_after_seating() else {
+  report = station.record().reports[0]
+  if report.measured.seated_at is none {
     expect verdict == :rejected(:crossed) and 100.0 * joint.seating / 2.0 > F64(recipe.angle.max)
     return
   }
 
   // A bolt that was stopped at its highest angle may not have reached its straight part.
-  true_angle = 100.0 * (bolt.deepest - joint.seats_at)
-  if true_angle >= 100.0 * (joint.seating / 2.0 + 20.0) {
-    expect (F64(reported) - true_angle).abs() <= 200.0
-  }
+  turned = true_angle(bolt, joint)
+  if turned >= joint.seating / 2.0 + 20.0 { expect overstated_by(report, bolt, joint).abs() <= 2.0 }
 
-  margin = min(true_angle - F64(recipe.angle.min), F64(recipe.angle.max) - true_angle)
+  margin = min(100.0 * turned - F64(recipe.angle.min), F64(recipe.angle.max) - 100.0 * turned)
   if verdict is :passed { expect margin >= -200.0 }
 
   // Nor is a good bolt rejected, or cut short, if its range has room for 14° past yield.
@@ -96,17 +96,9 @@ type Place = left | right
 type Step = fasten(Place) | put_good_bolt(Place) | put_weak_bolt(Place) | release
 type Steps = List<Step> where it.size <= 12
 
-// A short bolt at a low sample rate, to keep the runs quick.
-const short = Recipe {
-  ..lenient_m10,
-  rundown: AngleRange { min: 0, max: 9000 },
-  back_angle: 0,
-  start_angle: 0,
-  rundown_speed: 100,
-}
-
+// A low sample rate keeps the runs quick.
 test "a part agrees with a plain model" (steps: Steps) with Spindle = Simulator.new(rate: 1000) {
-  var part = Part.new(Place.all.map(place => Position { name: place.name, recipe: short }))
+  var part = Part.new(Place.all.map(place => Position { name: place.name, recipe: short_m10 }))
   var statuses = [Status.waiting; 2], is_good = [true; 2], is_released = false
   for place in Place.all { Spindle.insert(place.name, Joint { seats_at: 30.0 }) }
 

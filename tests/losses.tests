@@ -5,7 +5,8 @@ import wrench { NotStarted, Recipe, SpindleFault, Verdict }
 import ../core/samples { m10 }
 import ../simulator { Joint }
 import ../spindle { turn }
-import ./station { Station, between, ended_at }
+import ./measures { between, ended_at }
+import ./station { Station }
 import ./tap { Glitch, Mishap, Tap }
 
 fn glitchy(take glitches: List<Glitch>, recipe: Recipe = m10, joint: Joint = Joint {}) -> Station {

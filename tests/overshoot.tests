@@ -1,9 +1,11 @@
 // Runs steps to a torque that the step before has overshot, so that they only wind up the socket.
 import random
-import wrench { AngleRange, Recipe, Report, Step }
+import wrench { AngleRange, Recipe, Step }
+import ../core/samples { m10_with }
 import ../simulator { Joint }
 import ../spindle { SampleRate, Torque }
-import ./station { Station, between, ended_at, m10_with, one_of_forty }
+import ./measures { between, ended_at, overstated_by }
+import ./station { Station, one_of_forty }
 
 test "a step that doesn't turn the bolt is done and reported, and the next one passes" {
   recipe = m10_with([:to_torque(5000), :to_torque(10_000), :to_torque(60_000)])
@@ -39,12 +41,6 @@ test "a bolt is really stretched after a step that didn't turn it" {
   report = station.finish()
   expect report.verdict == :passed and ended_at(report, 65.7, 60.0)
   expect station.bolt().stretch() > 0.0
-}
-
-// The degrees by which the report overstates the angle after seating.
-fn Station.overstated_by(self, report: Report, joint: Joint) -> F64 {
-  reported = report.measured.angle_after_seating() else panic("not seated")
-  F64(reported) / 100.0 - (@bolt().deepest - joint.seats_at)
 }
 
 test "steps to torques that the bolt already has change nothing for the last" (seed: Int) {
@@ -96,8 +92,9 @@ fn compare_with_fewer_steps(seed: Int) {
   report = station.run_step()
   expect report.verdict == expected.verdict
   expect (report.measured.yielded_at is none) == (expected.measured.yielded_at is none)
-  expect (station.overstated_by(report, joint) - plain.overstated_by(expected, joint)).abs()
-    < tolerance
+  gained =
+    overstated_by(report, station.bolt(), joint) - overstated_by(expected, plain.bolt(), joint)
+  expect gained.abs() < tolerance
   if report.verdict is :passed {
     expect (report.measured.final.torque - expected.measured.final.torque).abs() <= 500
   }

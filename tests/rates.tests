@@ -1,10 +1,11 @@
 // Runs good bolts on spindles that deliver few samples.
 import random
 import wrench { NotStarted, Part, Position, Recipe, Verdict }
-import ../core/samples { lenient_m10 }
+import ../core/samples { lenient_m10, m10_with }
 import ../simulator { Joint, Simulator }
 import ../spindle { SampleRate, Speed, Spindle, Torque }
-import ./station { Station, ended_at, m10_with }
+import ./measures { ended_at }
+import ./station { Station }
 
 // Returns none if the bolt was refused, which has to leave it unturned and still waiting.
 fn verdict_at(rate: SampleRate, recipe: Recipe = lenient_m10, joint: Joint = Joint {}) -> Verdict? {

@@ -5,14 +5,14 @@ import wrench { AngleRange, Recipe }
 import ../core/samples { lenient_m10 }
 import ../simulator { Joint }
 import ../spindle { SampleRate }
-import ./station { between, fasten }
+import ./measures { between, overstated_by }
+import ./station { fasten }
 
 // The degrees by which the report overstates the angle after seating.
 fn seat_error(joint: Joint, seed: Int = 0, rate: SampleRate = 4000) -> F64 {
   recipe = Recipe { ..lenient_m10, angle: AngleRange { min: 2000, max: 20_000 } }
   (report, bolt) = fasten(joint, recipe, seed, rate)
-  reported = report.measured.angle_after_seating() else panic("not seated")
-  F64(reported) / 100.0 - (bolt.deepest - joint.seats_at)
+  overstated_by(report, bolt, joint)
 }
 
 test "a ripple of 0.2 N·m hardly moves a gradual seat, wherever its crests fall" {

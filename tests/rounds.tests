@@ -1,6 +1,6 @@
 // Runs parts whose bolts take their steps in rounds.
-import wrench { AngleRange, NotStarted, Part, Position, Recipe, Refusal, Step, Unfinished }
-import ../core/samples { m10 }
+import wrench { NotStarted, Part, Position, Recipe, Refusal, Step, Unfinished }
+import ../core/samples { m10, short_m10 }
 import ../simulator { Joint, Simulator }
 import ../spindle { Spindle }
 
@@ -95,15 +95,7 @@ fn Place.recipe(self) -> Recipe {
     :three => [:to_torque(20_000), :to_torque(50_000), :by_angle(1000)]
   }
 
-  Recipe {
-    ..m10,
-    steps,
-    rundown: AngleRange { min: 0, max: 9000 },
-    back_angle: 0,
-    start_angle: 0,
-    rundown_speed: 100,
-    tightening_speed: 60,
-  }
+  Recipe { ..short_m10, steps, tightening_speed: 60 }
 }
 
 // This keeps the number of each step that a bolt has been through, where a part only counts them.

@@ -1,24 +1,23 @@
 // Runs bolts whose rundowns are very long, or very short because they were put in by hand.
 import random
 import wrench { AngleRange, Recipe }
-import ../core/samples { m10 }
+import ../core/samples { m10, short_m10 }
 import ../simulator { Joint }
 import ../spindle { SampleRate, turn }
-import ./station { between, ended_at, fasten }
+import ./measures { between, ended_at, overstated_by }
+import ./station { fasten }
 
 const started = Recipe {
-  ..m10,
-  rundown: AngleRange { min: 0, max: 36_000 },
-  back_angle: 0,
-  start_angle: 0,
+  ..short_m10,
+  rundown: AngleRange { min: 0, max: turn },
+  rundown_speed: 600,
 }
 
 // Checks that a good bolt passes just after it yields, by its angle after the true seat.
 fn expect_pass(joint: Joint, recipe: Recipe, seed: Int, rate: SampleRate) {
   (report, bolt) = fasten(joint, recipe, seed, rate)
   expect report.verdict == :passed and 0.0 < bolt.stretch() < 13.0
-  expect report.measured.angle_after_seating() is some(angle)
-    and (F64(angle) / 100.0 - (bolt.deepest - joint.seats_at)).abs() <= 2.0
+  expect overstated_by(report, bolt, joint).abs() <= 2.0
 }
 
 test "a bolt that seats within its first 40° passes, with its true seat" {

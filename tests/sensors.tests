@@ -4,7 +4,8 @@ import wrench { Recipe, SpindleFault, Verdict }
 import ../core/samples { m10 }
 import ../simulator { Joint }
 import ../spindle { SampleRate, Speed, Torque }
-import ./station { Station, between }
+import ./measures { between }
+import ./station { Station }
 import ./tap { Sensor, Tap }
 
 test "a reversed sensor stops the spindle and the caller, within 30° of the seat" {

@@ -3,7 +3,8 @@ import random
 import wrench { AngleRange, Recipe, TorqueRange }
 import ../core/samples { lenient_m10 }
 import ../simulator { Bend, Joint }
-import ./station { between, fasten }
+import ./measures { between, overstated_by }
+import ./station { fasten }
 
 // Suits a soft joint that takes 600° from its seat to this torque.
 fn soft_recipe(strength: Int) -> Recipe {
@@ -41,6 +42,5 @@ test "a joint's size changes neither its verdict nor its seat" (seed: Int) {
 
   (report, bolt) = fasten(joint, soft_recipe(size), seed, noise: strength / 1300.0)
   expect report.verdict == if strips { :rejected(:stripped) } else { :passed }
-  expect report.measured.angle_after_seating() is some(angle)
-    and (F64(angle) / 100.0 - (bolt.deepest - joint.seats_at)).abs() <= 1.0
+  expect overstated_by(report, bolt, joint).abs() <= 1.0
 }

@@ -1,9 +1,11 @@
 // Restarts the station between steps, so that a bolt is snug already when its first step begins.
 import random
 import wrench { Recipe, SpindleFault }
+import ../core/samples { m10_with, to_torque }
 import ../simulator { Joint }
 import ../spindle { SampleRate, Speed }
-import ./station { Station, between, ended_at, m10_with, to_torque }
+import ./measures { between, ended_at }
+import ./station { Station }
 
 // Finding the thread would show that such a bolt is stuck, so this recipe leaves that out.
 fn forward_only(first: F64, retries: u8 = 1) -> Recipe {

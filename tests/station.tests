@@ -1,32 +1,11 @@
 // Runs one simulated bolt. Call `fasten` to run all its steps, or make a `Station` to run one at a
 // time, or to look at a failure. Either takes a `Tap`, to make the spindle go wrong.
-import random
 import sim
-import wrench { Part, Position, Recipe, Record, Report, Step, Verdict }
+import wrench { Part, Position, Recipe, Record, Report, Verdict }
 import ../core/samples { m10 }
 import ../simulator { Bolt, Joint, Simulator }
-import ../spindle { SampleRate, Spindle, Torque }
+import ../spindle { SampleRate, Spindle }
 import ./tap { Tap }
-
-// Whether the report has this torque to 0.5 N·m, and this angle after seating to 2°.
-pub fn ended_at(report: Report, torque: F64, degrees: F64) -> Bool {
-  (F64(report.measured.final.torque) / 1000.0 - torque).abs() <= 0.5
-    and report.measured.angle_after_seating() is some(angle)
-    and (F64(angle) / 100.0 - degrees).abs() <= 2.0
-}
-
-// Whether the report has a yield point, within 2° of this angle after seating.
-pub fn yields_at(report: Report, degrees: F64) -> Bool {
-  report.measured.yielded_at is some(knee)
-    and report.measured.seated_at is some(seat)
-    and (F64(knee - seat) / 100.0 - degrees).abs() <= 2.0
-}
-
-pub fn m10_with(take steps: List<Step>) -> Recipe { Recipe { ..m10, steps } }
-
-pub fn to_torque(newton_meters: F64) -> Step {
-  :to_torque(Torque((1000.0 * newton_meters).to_int() else panic("not a torque")))
-}
 
 // A part with one bolt, at the position "a".
 pub data Station { part: Part, simulator: Simulator, tap: Tap }
@@ -108,8 +87,4 @@ pub fn one_of_forty(number: Int, joint: Joint, recipe: Recipe, rate: SampleRate 
     number,
     rate,
   )
-}
-
-pub fn between(edit rng: random.Rng, low: F64, high: F64) -> F64 {
-  low + (high - low) * rng.float()
 }

@@ -1,18 +1,12 @@
 // Tightens bolts in steps.
 import random
-import wrench { AngleRange, Recipe, SpindleFault, Step, TorqueRange, Verdict }
-import ../core/samples { m10 }
+import wrench { Recipe, SpindleFault, Step, Verdict }
+import ../core/samples { m10_with, to_45, to_torque, wide_m10 }
 import ../simulator { Bend, Joint }
 import ../spindle { SampleRate, Torque }
-import ./station { Station, between, ended_at, fasten, m10_with, to_torque, yields_at }
+import ./measures { between, ended_at, overstated_by, true_angle, yields_at }
+import ./station { Station, fasten }
 import ./tap { Sensor }
-
-const to_45 = Recipe {
-  ..m10,
-  torque: TorqueRange { min: 40_000, max: 50_000 },
-  angle: AngleRange { min: 3500, max: 5500 },
-  steps: [:to_torque(45_000)],
-}
 
 test "a bolt that's tightened to a torque passes without stretching" {
   (report, bolt) = fasten(Joint {}, to_45)
@@ -74,7 +68,7 @@ test "a step to a torque ends there, unless the bolt is 10° past yield by then"
   if report.verdict == :rejected(:yielded) {
     expect bolt.stretch() > 0.0
   } else {
-    expect report.verdict == :step_done and ended_at(report, torque, bolt.deepest - joint.seats_at)
+    expect report.verdict == :step_done and ended_at(report, torque, true_angle(bolt, joint))
   }
 }
 
@@ -148,14 +142,7 @@ test "a sensor that's reversed between steps stops the spindle before the bolt t
   expect station.bolt().depth == depth
 }
 
-// These ranges are too wide to reject a thread that the slope lets through.
-fn lax(take steps: List<Step>) -> Recipe {
-  Recipe {
-    ..m10_with(steps),
-    torque: TorqueRange { min: 26_000, max: 90_000 },
-    angle: AngleRange { min: 1000, max: 30_000 },
-  }
-}
+fn lax(take steps: List<Step>) -> Recipe { Recipe { ..wide_m10, steps } }
 
 fn any_play(edit rng: random.Rng) -> Joint {
   Joint {
@@ -279,9 +266,8 @@ test "steps by an angle are judged by what happened to the bolt" (seed: Int) {
   (report, bolt) = fasten(joint, recipe, seed, SampleRate(rng.between(1000, 5000)))
 
   // Each later step counts the last tenth of the socket's wind-up, which is under 0.9° here.
-  turned = bolt.deepest - joint.seats_at
-  expect report.measured.angle_after_seating() is some(angle)
-    and -1.0 < F64(angle) / 100.0 - turned < 2.5
+  turned = true_angle(bolt, joint)
+  expect -1.0 < overstated_by(report, bolt, joint) < 2.5
   expect turned < 101.0
 
   has_fallen = necks and turned > necks_at
@@ -342,10 +328,10 @@ test "yield and stripping are seen unless they begin in a step's last 9° and 6�
 }
 
 test "a first step that ends before the straight part leaves the seat early" {
-  (first, early_by) = each((30_000, 700), (40_000, 0))
-  (report, bolt) = fasten(Joint { seating: 60.0 }, lax([:to_torque(Torque(first)), :to_yield]))
-  expect report.measured.angle_after_seating() is some(angle)
-    and (F64(angle - early_by) / 100.0 - (bolt.deepest - 2880.0)).abs() <= 2.0
+  (first, early_by) = each((30_000, 7.0), (40_000, 0.0))
+  joint = Joint { seating: 60.0 }
+  (report, bolt) = fasten(joint, lax([:to_torque(Torque(first)), :to_yield]))
+  expect (overstated_by(report, bolt, joint) - early_by).abs() <= 2.0
 }
 
 // README.md warns of this.
@@ -355,5 +341,5 @@ test "a bolt that's tightened by hand between steps passes on a wrong angle" {
   station.simulator.undo("a", -25.0)
   report = station.run_step()
   expect report.verdict == :passed and ended_at(report, 67.5, 89.5)
-  expect (station.bolt().deepest - 2880.0 - 114.5).abs() <= 2.0
+  expect (true_angle(station.bolt(), Joint {}) - 114.5).abs() <= 2.0
 }

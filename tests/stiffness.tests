@@ -1,9 +1,11 @@
 // Runs joints so stiff that only a few samples fall on their straight parts.
 import random
 import wrench { AngleRange, Recipe, Step, TorqueRange }
+import ../core/samples { m10_with, to_45 }
 import ../simulator { Joint }
 import ../spindle { SampleRate, Speed, Torque }
-import ./station { between, ended_at, fasten, m10_with, one_of_forty }
+import ./measures { between, ended_at, overstated_by, true_angle }
+import ./station { fasten, one_of_forty }
 
 const to_60 = m10_with([:to_torque(60_000)])
 const to_30_and_yield = m10_with([:to_torque(30_000), :to_yield])
@@ -22,17 +24,11 @@ test "the sound bolt passes in steps at 900 samples a second" {
 }
 
 test "a stiff joint that yields as it's seen to seat doesn't pass, where the sound bolt does" {
-  recipe = Recipe {
-    ..m10_with([:to_torque(45_000)]),
-    torque: TorqueRange { min: 40_000, max: 50_000 },
-    angle: AngleRange { min: 3500, max: 5500 },
-  }
-
   joint = Joint { stiffness: 2.2, strength: 46.0, rounding: 0.0 }
-  var station = one_of_forty(each(0..40), joint, recipe, 900)
+  var station = one_of_forty(each(0..40), joint, to_45, 900)
   expect station.finish().verdict is :rejected(_)
 
-  report = fasten(Joint {}, recipe, rate: 900).0
+  report = fasten(Joint {}, to_45, rate: 900).0
   expect report.verdict == :passed and ended_at(report, 45.0, 44.5)
 }
 
@@ -66,14 +62,14 @@ test "a bolt only passes on its true angle, however stiff its joint" (seed: Int)
   (report, bolt) = fasten(joint, recipe, seed, rate)
   if report.verdict is :passed or not is_stiff {
     expect report.verdict == :passed
-    expect report.measured.angle_after_seating() is some(angle)
-      and (F64(angle) / 100.0 - (bolt.deepest - joint.seats_at)).abs() <= 2.0
+    expect overstated_by(report, bolt, joint).abs() <= 2.0
   }
 }
 
 test "a stiff joint's seat is unclear only if the samples miss its straight part" {
   recipe = Recipe { ..m10_with([]), angle: AngleRange { min: 1000, max: 40_000 } }
-  (report, bolt) = fasten(Joint { stiffness: 5.0 }, recipe)
-  expect report.verdict == :passed and ended_at(report, 67.0, bolt.deepest - 2880.0)
+  joint = Joint { stiffness: 5.0 }
+  (report, bolt) = fasten(joint, recipe)
+  expect report.verdict == :passed and ended_at(report, 67.0, true_angle(bolt, joint))
   expect fasten(Joint { stiffness: 10.0 }, recipe, rate: 900).0.verdict == :rejected(:seat_unclear)
 }

@@ -1,18 +1,13 @@
 // Runs threads that strip in many ways, beside good bolts whose curves round off as theirs do.
 import random
-import wrench { AngleRange, Percent, Recipe, TorqueRange }
-import ../core/samples { lenient_m10 }
+import wrench { Percent, Recipe }
+import ../core/samples { lenient_m10, wide_m10 }
 import ../simulator { Bend, Joint }
 import ../spindle { SampleRate }
-import ./station { between, fasten }
+import ./measures { between }
+import ./station { fasten }
 
-// These ranges are too wide to reject a thread that the slope lets through.
-const lax = Recipe {
-  ..lenient_m10,
-  torque: TorqueRange { min: 26_000, max: 90_000 },
-  angle: AngleRange { min: 1000, max: 30_000 },
-  free_torque: 4000,
-}
+const lax = Recipe { ..wide_m10, free_torque: 4000, seating_allowance: none }
 
 test "a thread that strips slowly isn't taken to have yielded, even by a noisy sensor" {
   (rounding, noise) = each((20.0, 0.5), (40.0, 0.15), (40.0, 0.5), (60.0, 0.05))

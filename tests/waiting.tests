@@ -4,7 +4,7 @@ import wrench { AngleRange, NotStarted, Recipe, SpindleFault }
 import ../core/samples { m10 }
 import ../simulator { Joint }
 import ../spindle { Command }
-import ./station { Station }
+import ./station { Station, fasten }
 import ./tap { Glitch, Mishap, Operation, Sent, Tap, failures, for_good }
 
 // This one call of the operation goes wrong.

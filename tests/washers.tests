@@ -4,7 +4,8 @@ import wrench { AngleRange, Recipe }
 import ../core/samples { lenient_m10, m10 }
 import ../simulator { Joint }
 import ../spindle { SampleRate }
-import ./station { between, fasten }
+import ./measures { between, overstated_by, true_angle }
+import ./station { fasten }
 
 test "a bolt whose washer flattens passes, with the angle of its straight part" {
   (washer_strength, flattening) = each((10.5, 8.0), (10.5, 20.0), (20.5, 10.0))
@@ -45,9 +46,7 @@ test "a washer that takes 6° or more changes neither a bolt's verdict nor its a
 
   (report, bolt) = fasten(joint, lenient_m10, seed, SampleRate(rng.between(1000, 5000)))
   expect report.verdict == if strips { :rejected(:stripped) } else { :passed }
-  clamped_for = bolt.deepest - joint.seats_at - joint.flattening
-  expect report.measured.angle_after_seating() is some(angle)
-    and (F64(angle) / 100.0 - clamped_for).abs() <= 2.0
+  expect (overstated_by(report, bolt, joint) + joint.flattening).abs() <= 2.0
   if not strips { expect 0.0 < bolt.stretch() < 13.0 }
 }
 
@@ -60,5 +59,5 @@ test "a weak bolt is said to have yielded only if that was over the safe torque"
   (report, bolt) = fasten(joint, m10, seed)
   expect report.verdict == :rejected(if is_low { :angle_high } else { :torque_low })
   expect (report.measured.yielded_at is none) == is_low and bolt.attempts == 1
-  expect bolt.deepest - joint.seats_at < 102.0
+  expect true_angle(bolt, joint) < 102.0
 }
